@@ -1,0 +1,186 @@
+// The lanes, which branch out from the post office and never meet again, and the signs on them.
+// Nothing here knows where a spot is on the map.
+import ./pictures { Address, Pairing }
+import ./signs { Clue, Sign }
+
+pub const spot_count = 1040
+
+// A place where lanes can meet. A branch is named by the first spot on it.
+pub type Spot = Int where 0 <= it < spot_count
+
+pub const office: Spot = 547
+
+// One item for each spot.
+pub type BySpot<T> = List<T> where it.size == spot_count
+
+// A board of pairs, which is nailed under the sign for a branch.
+pub data Board { branch: Spot, pairing: Pairing }
+
+// A spot's route lists the spots from the office to it, and is empty if no lane goes there. So a
+// house is down a branch exactly when its route has that branch.
+pub type Lanes {
+  pub readonly houses: BySpot<Address?>,
+  pub readonly routes: BySpot<List<Spot>>,
+  pub readonly onward: BySpot<List<Spot>>,
+  pub readonly signs: BySpot<Sign>,
+  pub readonly boards: List<Board> = [],
+}
+  claim is_tree(@routes, @onward)
+  claim are_true(@signs, @houses, @routes)
+
+spec fn is_tree(routes: BySpot<List<Spot>>, onward: BySpot<List<Spot>>) -> Bool {
+  routes[office] == [office]
+    and every spot: Spot {
+      routes[spot].is_empty() or (routes[spot][0] == office and routes[spot].last() == spot)
+    }
+    and every spot: Spot {
+      every k in 0..routes[spot].size { routes[routes[spot][k]] == routes[spot][..k + 1] }
+    }
+    and every spot: Spot {
+      every next: Spot {
+        onward[spot].has(next)
+          == (routes[next].size > 1 and routes[next][routes[next].size - 2] == spot)
+      }
+    }
+}
+
+// Each sign has the clues of all the houses down its branch, and no others.
+spec fn are_true(
+  signs: BySpot<Sign>,
+  houses: BySpot<Address?>,
+  routes: BySpot<List<Spot>>,
+) -> Bool {
+  every branch: Spot {
+    every clue: Clue {
+      signs[branch].has(clue)
+        == any home: Spot { routes[home].has(branch) and house_gives(houses[home], clue) }
+    }
+  }
+}
+
+spec fn house_gives(house: Address?, clue: Clue) -> Bool {
+  house is some(address) and signs.gives(address, clue)
+}
+
+pub fn Lanes.new(houses: BySpot<Address?>) -> Lanes {
+  var routes: BySpot<List<Spot>> = List.filled(spot_count, [])
+  routes[office] = [office]
+  Lanes { houses, routes, onward: List.filled(spot_count, []), signs: paint_signs(houses, routes) }
+}
+
+fn paint_signs(houses: BySpot<Address?>, routes: BySpot<List<Spot>>) -> BySpot<Sign> {
+  claim are_true(result, houses, routes)
+
+  var painted: BySpot<Sign> = List.filled(spot_count, Sign())
+  for home in 0..spot_count {
+    invariant every branch: Spot {
+      every clue: Clue {
+        painted[branch].has(clue)
+          == any done in 0..home { routes[done].has(branch) and house_gives(houses[done], clue) }
+      }
+    }
+
+    add_house(edit painted, houses[home], routes[home])
+  }
+
+  painted
+}
+
+// Puts a house on every sign along its route.
+fn add_house(edit painted: BySpot<Sign>, house: Address?, route: [Spot]) {
+  claim every branch: Spot {
+    every clue: Clue {
+      painted[branch].has(clue)
+        == ((old painted)[branch].has(clue) or (route.has(branch) and house_gives(house, clue)))
+    }
+  }
+
+  address = house else return
+  for k, branch in route {
+    invariant every other: Spot {
+      every clue: Clue {
+        painted[other].has(clue)
+          == ((old painted)[other].has(clue)
+            or (route[..k].has(other) and house_gives(house, clue)))
+      }
+    }
+
+    painted[branch].add(address)
+  }
+}
+
+pub fn Lanes.reaches(self, spot: Spot) -> Bool { not @routes[spot].is_empty() }
+
+// The spot before this one, on the way from the office.
+pub fn Lanes.before(self, spot: Spot) -> Spot? {
+  route = @routes[spot]
+  if route.size > 1 { route[route.size - 2] } else { none }
+}
+
+pub fn Lanes.is_fork(self, spot: Spot) -> Bool { @onward[spot].size > 1 }
+
+// Signs only stand at forks. Anywhere else, a letter just keeps walking.
+pub fn Lanes.has_sign(self, branch: Spot) -> Bool {
+  @before(branch) is some(spot) and @is_fork(spot)
+}
+
+pub fn Lanes.boards_at(self, branch: Spot) -> List<Pairing> {
+  @boards.filter(board => board.branch == branch).map(board => board.pairing)
+}
+
+// Whether a letter with this address may go down the branch.
+pub fn Lanes.allows(self, branch: Spot, address: Address) -> Bool {
+  // A sign never rules out a branch that contains the right house.
+  claim every home: Spot {
+    if @houses[home] == address and @routes[home].has(branch) { result }
+  }
+
+  not @has_sign(branch) or @signs[branch].allows(address, @boards_at(branch))
+}
+
+// Lays a lane from a spot that has one to a spot that doesn't, or else returns false.
+pub fn Lanes.lay(edit self, from: Spot, to: Spot) -> Bool {
+  claim result == (old @reaches(from) and not old @reaches(to))
+  claim if result { @routes[to] == old @routes[from] + [to] } else { identical(self, old self) }
+  claim every other: Spot { other == to or @routes[other] == (old @routes)[other] }
+  claim @houses == old @houses and @boards == old @boards
+
+  if not @reaches(from) or @reaches(to) { return false }
+  @routes[to] = @routes[from] + [to]
+  @onward[from].push(to)
+  add_house(edit @signs, @houses[to], @routes[to])
+  true
+}
+
+// Rubs out a branch and all that's beyond it. Boards come down with the signs that they were on.
+pub fn Lanes.rub_out(edit self, branch: Spot) {
+  require branch != office
+  claim every spot: Spot {
+    @routes[spot] == if (old @routes)[spot].has(branch) { [] } else { (old @routes)[spot] }
+  }
+
+  claim @houses == old @houses and @boards.size <= old @boards.size
+
+  routes = @routes.map(route => if route.has(branch) { List<Spot>() } else { route })
+  @onward = @onward.map(spots => spots.filter(next => not routes[next].is_empty()))
+  @signs = paint_signs(@houses, routes)
+  @routes = routes
+  @boards = @boards.filter(board => @has_sign(board.branch))
+}
+
+// Returns false if there's no sign to nail the board to, or if it's there already.
+pub fn Lanes.nail_up(edit self, board: Board) -> Bool {
+  claim result == (old @has_sign(board.branch) and not old @boards.has(board))
+  claim identical(self, Lanes { ..old self, boards: @boards })
+  claim @boards == if result { old @boards + [board] } else { old @boards }
+
+  if not @has_sign(board.branch) or @boards.has(board) { return false }
+  @boards.push(board)
+  true
+}
+
+pub fn Lanes.take_down(edit self, board: Board) {
+  claim identical(self, Lanes { ..old self, boards: old @boards.filter(other => other != board) })
+
+  @boards.retain(other => other != board)
+}
