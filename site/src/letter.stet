@@ -1,0 +1,124 @@
+// How one letter looks for its house. All that it can see is the house that it's passing and the
+// signs at the fork where it stands, and all that it remembers is where it has already been.
+import ./lanes { Lanes, Spot, office, spot_count }
+import ./pictures { Address }
+
+pub type Move = down(Spot) | back(Spot) | delivered | returned
+
+// `tried` has every spot that the letter has walked down to, in order. `whim` chooses between
+// branches that look equally good.
+pub type Letter {
+  pub readonly address: Address,
+  pub readonly at: Spot = office,
+  pub readonly tried: List<Spot> = [],
+  whim: Size,
+}
+  // A letter never searches the same dead end twice.
+  claim every later in 0..@tried.size {
+    every earlier in 0..later { @tried[earlier] != @tried[later] }
+  }
+
+pub fn Letter.new(address: Address, whim: Size = 0) -> Letter { Letter { address, whim } }
+
+// The letter hasn't given up on any branch that leads to this home: it's still inside each one that
+// it has tried.
+pub spec fn can_still_find(letter: Letter, lanes: Lanes, home: Spot) -> Bool {
+  lanes.houses[home] == letter.address
+    and lanes.reaches(home)
+    and every spot in lanes.routes[home] {
+      not letter.tried.has(spot) or lanes.routes[letter.at].has(spot)
+    }
+}
+
+pub fn Letter.step(edit self, lanes: Lanes) -> Move {
+  require lanes.reaches(@at)
+  claim @address == old @address and lanes.reaches(@at)
+
+  // It's delivered where all its pictures match, and nowhere else.
+  claim (result == :delivered) == (lanes.houses[old @at] == @address)
+
+  // It keeps to the lanes, obeys the signs, and only ends its search at the office.
+  claim match result {
+    :down(next) => @at == next
+      and lanes.before(next) == old @at
+      and lanes.allows(next, @address)
+      and @tried == old @tried + [next]
+    :back(next) => @at == next and lanes.before(old @at) == next and @tried == old @tried
+    :delivered => identical(self, old self)
+    :returned => identical(self, old self) and @at == office
+  }
+
+  // It never backs out of a branch that has its house.
+  claim every home: Spot {
+    if can_still_find(old self, lanes, home) {
+      can_still_find(self, lanes, home) and result != :returned
+    }
+  }
+
+  if lanes.houses[@at] == @address { return :delivered }
+  choices = @choices(lanes)
+  prove every home: Spot {
+    if can_still_find(self, lanes, home) and lanes.routes[home].has(@at) { not choices.is_empty() }
+  } by {
+    has_a_way_on(self, lanes, home)
+  }
+
+  if not choices.is_empty() {
+    @at = choices[@whim % choices.size]
+    @tried.push(@at)
+    return :down(@at)
+  }
+
+  @at = lanes.before(@at) else return :returned
+  :back(@at)
+}
+
+fn Letter.choices(self, lanes: Lanes) -> List<Spot> {
+  lanes.onward[@at].filter(next => not @tried.has(next) and lanes.allows(next, @address))
+}
+
+// On the way to its house, the next spot on that route is always one of a letter's choices.
+proof fn has_a_way_on(letter: Letter, lanes: Lanes, home: Spot) {
+  claim if can_still_find(letter, lanes, home)
+      and lanes.routes[home].has(letter.at)
+      and letter.at != home {
+    not letter.choices(lanes).is_empty()
+  }
+
+  if can_still_find(letter, lanes, home)
+      and lanes.routes[home].has(letter.at)
+      and letter.at != home {
+    depth = lanes.routes[letter.at].size
+    prove depth < lanes.routes[home].size and lanes.routes[home][depth - 1] == letter.at
+    next = lanes.routes[home][depth]
+    prove lanes.onward[letter.at].has(next)
+    prove not lanes.routes[letter.at].has(next)
+    prove lanes.allows(next, letter.address)
+    prove letter.choices(lanes).has(next)
+  }
+}
+
+// Walks a new letter to the end of its search, and returns it as it is then.
+pub fn search(lanes: Lanes, address: Address, whim: Size = 0) -> Letter {
+  claim terminates
+  claim if any home: Spot { lanes.houses[home] == address and lanes.reaches(home) } {
+    lanes.houses[result.at] == address
+  } else {
+    result.at == office
+  }
+
+  var letter = Letter(address, whim)
+  loop {
+    invariant letter.address == address and lanes.reaches(letter.at)
+    invariant every home: Spot {
+      if lanes.houses[home] == address and lanes.reaches(home) {
+        can_still_find(letter, lanes, home)
+      }
+    }
+
+    decreases (spot_count - letter.tried.size, lanes.routes[letter.at].size)
+
+    if letter.step(lanes) is :delivered | :returned { return letter }
+    proof pigeonhole_in_range(letter.tried, spot => spot, 0, spot_count)
+  }
+}
