@@ -111,6 +111,11 @@ fn add_house(edit painted: BySpot<Sign>, house: Address?, route: [Spot]) {
 
 pub fn Lanes.reaches(self, spot: Spot) -> Bool { not @routes[spot].is_empty() }
 
+// Whether a lane leads to a house with this address.
+pub spec fn Lanes.leads_to(self, address: Address) -> Bool {
+  any home: Spot { @houses[home] == address and @reaches(home) }
+}
+
 // The spot before this one, on the way from the office.
 pub fn Lanes.before(self, spot: Spot) -> Spot? {
   route = @routes[spot]

@@ -77,6 +77,14 @@ fn Letter.choices(self, lanes: Lanes) -> List<Spot> {
   lanes.onward[@at].filter(next => not @tried.has(next) and lanes.allows(next, @address))
 }
 
+// Puts the letter down somewhere else, as when its lane is rubbed out. It forgets nothing.
+pub fn Letter.carry_to(edit self, spot: Spot) { @at = spot }
+
+// How many steps the letter spent down a branch that it has just backed out of.
+pub fn Letter.steps_wasted_in(self, branch: Spot) -> Int {
+  2 * (@tried.size - (@tried.find(branch) else panic("the letter never tried that branch")))
+}
+
 // On the way to its house, the next spot on that route is always one of a letter's choices.
 proof fn has_a_way_on(letter: Letter, lanes: Lanes, home: Spot) {
   claim if can_still_find(letter, lanes, home)
@@ -101,7 +109,7 @@ proof fn has_a_way_on(letter: Letter, lanes: Lanes, home: Spot) {
 // Walks a new letter to the end of its search, and returns it as it is then.
 pub fn search(lanes: Lanes, address: Address, whim: Size = 0) -> Letter {
   claim terminates
-  claim if any home: Spot { lanes.houses[home] == address and lanes.reaches(home) } {
+  claim if lanes.leads_to(address) {
     lanes.houses[result.at] == address
   } else {
     result.at == office

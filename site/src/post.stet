@@ -1,0 +1,114 @@
+// The lanes and the letters that are out on them. Other modules can only change either through
+// these methods, so the rules here hold however the player's edits fall between the letters' steps.
+import ./lanes { Board, Lanes, Spot, office, spot_count }
+import ./letter { Letter, Move, can_still_find }
+import ./pictures { Address }
+
+pub const starting_boards = 8
+pub const deliveries_per_board = 4
+
+// `home` is the letter's house, if a lane has led there ever since the letter was sent. The letter
+// itself can't see it.
+pub data Trip { letter: Letter, home: Spot? }
+
+pub type Post {
+  pub readonly lanes: Lanes,
+  pub readonly trips: Map<Int, Trip> = Map(),
+  pub readonly sent: Size = 0,
+  pub readonly delivered: Size = 0,
+  pub readonly returned: Size = 0,
+}
+  // No letter is ever lost.
+  claim @sent == @delivered + @returned + @trips.size
+  claim every id, trip in @trips { id < @sent and is_on_course(trip, @lanes) }
+  claim @lanes.boards.size <= boards_earned(@delivered)
+
+spec fn is_on_course(trip: Trip, lanes: Lanes) -> Bool {
+  lanes.reaches(trip.letter.at)
+    and if trip.home is some(home) { can_still_find(trip.letter, lanes, home) }
+}
+
+fn boards_earned(delivered: Size) -> Int { starting_boards + delivered / deliveries_per_board }
+
+pub fn Post.new(houses: lanes.BySpot<Address?>) -> Post { Post { lanes: Lanes(houses) } }
+
+pub fn Post.spare_boards(self) -> Int { boards_earned(@delivered) - @lanes.boards.size }
+
+// Starts a letter at the office, and returns its id.
+pub fn Post.send(edit self, address: Address, whim: Size = 0) -> Int {
+  spec has_house = (old @lanes).leads_to(address)
+  claim @trips.get(result) is some(trip)
+    and trip.letter.address == address
+    and trip.letter.at == office
+    and (trip.home is not none) == has_house
+  claim every id, trip in old @trips { @trips.get(id) == trip }
+
+  @trips[@sent] = Trip { letter: Letter(address, whim), home: find_home(@lanes, address) }
+  @sent += 1
+  @sent - 1
+}
+
+fn find_home(lanes: Lanes, address: Address) -> Spot? {
+  for spot in 0..spot_count {
+    if lanes.houses[spot] == address and lanes.reaches(spot) { return spot }
+  }
+
+  none
+}
+
+// Moves one letter on by a step. One that's delivered or returned leaves `trips`.
+pub fn Post.step(edit self, id: Int) -> Move {
+  require @trips.has(id)
+  spec before = (old @trips)[id]
+  claim (result == :delivered) == (@lanes.houses[before.letter.at] == before.letter.address)
+  claim if result == :returned { before.letter.at == office and before.home is none }
+  claim @trips.has(id) == (result is :down(_) | :back(_))
+  claim if @trips.get(id) is some(after) { remembers(after, before) and after.home == before.home }
+  claim if result is :down(next) {
+    not before.letter.tried.has(next) and @trips[id].letter.tried.has(next)
+  }
+
+  claim every other, trip in old @trips { other == id or @trips.get(other) == trip }
+
+  move = @trips[id].letter.step(@lanes)
+  match move {
+    :delivered => @delivered += 1
+    :returned => @returned += 1
+    else => return move
+  }
+
+  @trips.swap_remove(id)
+  move
+}
+
+spec fn remembers(after: Trip, before: Trip) -> Bool {
+  after.letter.address == before.letter.address
+    and after.letter.tried.starts_with(before.letter.tried)
+}
+
+pub fn Post.lay(edit self, from: Spot, to: Spot) -> Bool { @lanes.lay(from, to) }
+
+// Letters that were on the branch are carried back to where it began. The office can't be rubbed
+// out.
+pub fn Post.rub_out(edit self, branch: Spot) {
+  claim every id, before in old @trips {
+    @trips.get(id) is some(after)
+      and remembers(after, before)
+      and after.home
+        == if before.home is some(home) and @lanes.reaches(home) { before.home } else { none }
+  }
+
+  stump = @lanes.before(branch) else return
+  @lanes.rub_out(branch)
+  for _, edit trip in @trips {
+    if not @lanes.reaches(trip.letter.at) { trip.letter.carry_to(stump) }
+    if trip.home is some(home) and not @lanes.reaches(home) { trip.home = none }
+  }
+}
+
+// Returns false if there's no board to spare, or no place for it.
+pub fn Post.nail_up(edit self, board: Board) -> Bool {
+  @spare_boards() > 0 and @lanes.nail_up(board)
+}
+
+pub fn Post.take_down(edit self, board: Board) { @lanes.take_down(board) }

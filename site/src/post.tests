@@ -1,0 +1,114 @@
+import ./hamlet { cat_and_pear, cat_and_pine, cow_and_birch, goose_and_pear, goose_and_pine }
+import ./pictures { Kind, Pairing }
+
+fn open_post() -> Post { Post { lanes: hamlet.with_lanes() } }
+
+fn finish(edit post: Post, id: Int) -> Move {
+  loop {
+    move = post.step(id)
+    if move is :delivered | :returned { return move }
+  }
+}
+
+test "a letter on a lane that's rubbed out carries on from the fork, and doesn't go down it again" {
+  var post = open_post()
+  id = post.send(goose_and_pear)
+  for _ in 0..3 { _ = post.step(id) }
+  expect post.trips[id].letter.at == 3
+
+  post.rub_out(2)
+  expect post.lay(1, 2) and post.lay(2, 3)
+  expect post.trips[id].letter.at == 1
+  expect post.step(id) == :down(4) and finish(edit post, id) == :delivered
+}
+
+test "a letter whose house is cut off comes back" {
+  var post = open_post()
+  id = post.send(goose_and_pear)
+  post.rub_out(4)
+  post.rub_out(office)
+  expect finish(edit post, id) == :returned
+  expect (post.sent, post.delivered, post.returned) == (1, 0, 1)
+}
+
+test "boards run out, and four deliveries earn another" {
+  var post = open_post()
+  for branch in [2, 4, 6] {
+    for pairing in Pairing.all { _ = post.nail_up(Board { branch, pairing }) }
+  }
+
+  expect post.lanes.boards.size == 8
+  for _ in 0..4 {
+    expect post.spare_boards() == 0
+    id = post.send(cow_and_birch)
+    _ = finish(edit post, id)
+  }
+
+  expect post.nail_up(Board { branch: 6, pairing: :animal_and_tree })
+}
+
+// What a sign should say, worked out from the houses themselves.
+fn plainly_allows(lanes: Lanes, branch: Spot, address: Address) -> Bool {
+  if not lanes.has_sign(branch) { return true }
+  houses = houses_down(lanes, branch)
+  Kind.all.all(kind => houses.any(house => house.picture(kind) == address.picture(kind)))
+    and lanes.boards
+      .filter(board => board.branch == branch)
+      .all(
+        board => houses.any(
+          house => [board.pairing.first, board.pairing.second].all(
+            kind => house.picture(kind) == address.picture(kind)
+          )
+        )
+      )
+}
+
+fn houses_down(lanes: Lanes, branch: Spot) -> List<Address> {
+  var found = List<Address>()
+  if lanes.houses[branch] is some(house) { found.push(house) }
+  for next in lanes.onward[branch] { found.append(houses_down(lanes, next)) }
+  found
+}
+
+const addresses = [goose_and_pine, cat_and_pear, goose_and_pear, cow_and_birch, cat_and_pine]
+type Near = Int where 1 <= it <= 7
+type Choice = Int where 0 <= it < 5
+type Action = send(Choice) | lay(Near, Near) | rub_out(Near) | nail_up(Near, Pairing) | step_all
+
+test "several letters keep the rules while the lanes change under them" (actions: List<Action>) {
+  var post = open_post(), walked = Set<(Int, Spot)>()
+  for address in addresses { _ = post.send(address) }
+  for action in actions {
+    match action {
+      :send(choice) => _ = post.send(addresses[choice], whim: post.sent)
+      :lay(from, to) => _ = post.lay(from, to)
+      :rub_out(branch) => post.rub_out(branch)
+      :nail_up(branch, pairing) => _ = post.nail_up(Board { branch, pairing })
+      :step_all => step_all(edit post, edit walked)
+    }
+
+    for branch in 1..=7 {
+      expect addresses.all(
+        address => post.lanes.allows(branch, address) == plainly_allows(post.lanes, branch, address)
+      )
+    }
+  }
+
+  for _ in 0..15 { step_all(edit post, edit walked) }
+  expect post.trips.is_empty()
+}
+
+fn step_all(edit post: Post, edit walked: Set<(Int, Spot)>) {
+  for id in post.trips.keys() {
+    trip = copy post.trips[id]
+    match post.step(id) {
+      :down(next) => {
+        expect not walked.has((id, next))
+        walked.add((id, next))
+      }
+      :back(_) => {}
+      :delivered => expect post.lanes.houses[trip.letter.at] == trip.letter.address
+      :returned => expect trip.letter.at == office and trip.home is none
+    }
+  }
+}
