@@ -11,7 +11,7 @@ pub type Land = house(Address) | post_office | river | field | wood | pond | win
 pub type Village { pub readonly plots: List<Land>, pub readonly river: List<Plot> }
   where plots.size == plot_count
 
-// The spec's own example, which is always a short walk from the office.
+// The first letter is for this house, which is always a short walk from the office.
 pub const goose_house = Address { door: :red_door, animal: :goose, tree: :pear }
 const goose_plot: Plot = grid.plot_of(office) - 2 * columns + 3
 
