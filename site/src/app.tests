@@ -1,8 +1,11 @@
 import test_tabs { open_blank_tab, wait }
 import ./curves
+import ./gardens { Garden }
 import ./grid
-import ./lanes { office }
+import ./lanes { Spot, office }
 import ./looking { color_on_map, is_near, open_village }
+import ./pictures { Address }
+import ./village { goose_house }
 import ./world { World }
 
 with test_tabs
@@ -19,9 +22,33 @@ test "the map shows lanes, painted meadow, bare paper and the river" {
   (tab, world) = (open_village(), World(1))
   expect not tab.is_visible("This page needs WebGPU.")
   expect is_near(color_on_map(tab, curves.lane_to(world.post.lanes, office).at(0.6)), 0xf7e9c4)
-  expect is_near(color_on_map(tab, grid.place(office) + vec2(-25, 25)), 0xb5d090, slack: 30)
-  expect is_near(color_on_map(tab, grid.place(office) + vec2(-490, -290)), 0xf2ecd6)
+  expect is_near(
+    color_on_map(tab, curves.doorstep(grid.plot_of(office)) + vec2(22, 22)),
+    0xb5d090,
+    slack: 30,
+  )
+  expect is_near(color_on_map(tab, grid.place(office) + vec2(472, -206)), 0xf2ecd6)
 
   water = color_on_map(tab, grid.center(world.village.river[9]))
   expect water.b > water.r
+}
+
+fn gate_of(world: World, address: Address) -> Spot {
+  world.post.lanes.houses.find(address) else panic("no house has that address")
+}
+
+test "a house shows its own door, animal and tree, and is in pencil if it has no lane" {
+  set_time_limit(2m)
+  (tab, world) = (open_village(), World(1))
+  garden = Garden(grid.plot_of(gate_of(world, goose_house)))
+  expect is_near(color_on_map(tab, garden.doorstep + vec2(0, -12)), 0xdc3229, slack: 24)
+  expect is_near(color_on_map(tab, garden.animal() + vec2(0, -8)), 0xeae8e4, slack: 24)
+  expect is_near(color_on_map(tab, garden.tree() + vec2(0, -20)), 0x6fa246, slack: 24)
+
+  black_doors =
+    world.houses_without_lanes().filter(gate => world.post.lanes.houses[gate]?.door == :black_door)
+  nearest = black_doors.min_by(
+    gate => ((grid.place(gate) - grid.place(office)) / vec2(8, 5)).max_abs_component()
+  ) else panic("there are many")
+  expect is_near(color_on_map(tab, curves.doorstep(grid.plot_of(nearest)) + vec2(0, -12)), 0x90877c)
 }

@@ -7,12 +7,14 @@ import ./paths
 import ./post { Post }
 import ./village { Village }
 
+const old_houses = 50
+
 // `edition` goes up whenever the lanes or their signs change, which tells the painter to look
 // again.
 pub type World {
   pub readonly village: Village,
   pub readonly post: Post,
-  pub readonly laid_at: BySpot<F32> = List.filled(spot_count, -99),
+  laid_at: BySpot<F32> = List.filled(spot_count, -99),
   pub readonly edition: Int = 0,
   pub readonly time: F64 = 0.0,
   rng: Rng,
@@ -29,19 +31,26 @@ pub fn World.new(seed: Int) -> World {
 
 // Joining the middle of the village in a random order makes a few long lanes and many short ones.
 fn World.lay_old_lanes(edit self) {
-  var gates = @houses_without_lanes().filter(is_in_old_village)
+  var gates = @houses_without_lanes().sorted_by(remoteness)
+  gates.truncate(old_houses)
   @rng.shuffle(edit gates)
   for gate in gates { @lay_lane_to(gate) }
 }
 
-fn is_in_old_village(spot: Spot) -> Bool {
+// This makes the old village a ragged oval, which suits a wide window.
+fn remoteness(spot: Spot) -> F32 {
   at = grid.place(spot)
-  ((at - grid.place(office)) / vec2(560, 370)).length() < 0.8 + noise(at / 170) * 0.45
+  ((at - grid.place(office)) / vec2(500, 330)).length() + noise(at / 170) * 0.45
 }
 
 pub fn World.houses_without_lanes(self) -> List<Spot> {
   lanes = @post.lanes
   grid.all_spots().filter(spot => lanes.houses[spot] is not none and not lanes.reaches(spot))
+}
+
+// When the lane to a spot was laid, if it has one.
+pub fn World.lane_since(self, spot: Spot) -> F32? {
+  if @post.lanes.reaches(spot) { @laid_at[spot] } else { none }
 }
 
 pub fn World.lay_lane_to(edit self, goal: Spot) { @lay(paths.from_nearest_lane(@post.lanes, goal)) }

@@ -2,6 +2,6 @@ test "a new village has lanes to its middle, and leaves most houses to the playe
   world = World(seed)
   lanes = world.post.lanes
   joined = grid.all_spots().count(spot => lanes.houses[spot] is not none and lanes.reaches(spot))
-  expect 45 < joined < 110 and world.houses_without_lanes().size > 200
+  expect 50 <= joined < 70 and world.houses_without_lanes().size > 200
   expect world.houses_without_lanes().all(gate => lanes.houses[gate] != village.goose_house)
 }

@@ -4,18 +4,28 @@ import graphics as g
 import shading { transparent }
 import ../camera { Camera }
 import ../world { World }
+import ./atlas { Atlas }
 import ./canvas { Canvas, paper, wash_area }
 import ./ground { Ground }
+import ./props { Props }
 import ./roads { Roads }
 
-pub type Painter { ground: Ground, roads: Roads, edition: Int }
+pub type Painter { atlas: Atlas, ground: Ground, props: Props, roads: Roads, edition: Int }
 
 pub fn Painter.new(world: World) -> Painter {
-  Painter { ground: Ground(world.village), roads: Roads(world), edition: world.edition }
+  Painter {
+    atlas: Atlas(),
+    ground: Ground(world.village),
+    props: Props(world),
+    roads: Roads(world),
+    edition: world.edition,
+  }
 }
 
 pub fn Painter.draw(edit self, screen: HTMLCanvasElement, world: World, camera: Camera) {
-  if @edition != world.edition { (@roads, @edition) = (Roads(world), world.edition) }
+  if @edition != world.edition {
+    (@props, @roads, @edition) = (Props(world), Roads(world), world.edition)
+  }
 
   var frame = g.Frame.new(screen)
   (view, time) = (camera.view(), F32(world.time))
@@ -29,5 +39,6 @@ pub fn Painter.draw(edit self, screen: HTMLCanvasElement, world: World, camera: 
     pass.camera = view
     @ground.draw(edit pass, canvas)
     @roads.draw(edit pass, canvas)
+    @props.draw(edit pass, @atlas, canvas)
   })
 }

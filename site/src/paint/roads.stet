@@ -21,8 +21,8 @@ pub fn Roads.new(world: World) -> Roads {
   lanes = world.post.lanes
   loads = houses_beyond(lanes)
   var roads = List<Road>()
-  for spot in grid.all_spots().filter(it => lanes.reaches(it)) {
-    laid_at = world.laid_at[spot]
+  for spot in grid.all_spots() {
+    laid_at = world.lane_since(spot) else continue
     if lanes.houses[spot] is not none {
       roads.push(Road { curve: curves.garden_path(lanes, spot), radius: 2.2, laid_at })
     }
