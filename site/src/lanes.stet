@@ -116,6 +116,18 @@ pub spec fn Lanes.leads_to(self, address: Address) -> Bool {
   any home: Spot { @houses[home] == address and @reaches(home) }
 }
 
+// The gate of the house with this address, whether or not it has a lane.
+pub fn Lanes.home_of(self, address: Address) -> Spot? { Spot(try @houses.find(address)) }
+
+pub fn Lanes.houses_reached(self) -> Int {
+  var count = 0
+  for spot, house in @houses {
+    if house is not none and @reaches(spot) { count += 1 }
+  }
+
+  count
+}
+
 // The spot before this one, on the way from the office.
 pub fn Lanes.before(self, spot: Spot) -> Spot? {
   route = @routes[spot]

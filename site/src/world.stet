@@ -3,20 +3,28 @@ import random { Rng }
 import shading { noise, vec2 }
 import ./grid
 import ./lanes { BySpot, Spot, office, spot_count }
+import ./logbook { Ending, Logbook }
 import ./paths
+import ./pictures { Address }
 import ./post { Post }
+import ./senders
 import ./village { Village }
+import ./walkers { Walker }
 
 const old_houses = 50
+const warm_up_seconds = 40
 
 // `edition` goes up whenever the lanes or their signs change, which tells the painter to look
 // again.
 pub type World {
   pub readonly village: Village,
   pub readonly post: Post,
+  pub readonly walkers: List<Walker> = [],
+  pub readonly logbook: Logbook = Logbook(),
   laid_at: BySpot<F32> = List.filled(spot_count, -99),
   pub readonly edition: Int = 0,
   pub readonly time: F64 = 0.0,
+  until_next_letter: F32 = 0,
   rng: Rng,
 }
 
@@ -25,7 +33,9 @@ pub fn World.new(seed: Int) -> World {
   village = Village(edit rng)
   var world = World { post: Post(village.houses()), village, rng }
   world.lay_old_lanes()
-  world.time = 5.0
+
+  // The post has been running for a while, so there's something to see from the start.
+  for _ in 0..warm_up_seconds * 4 { world.step(0.25) }
   world
 }
 
@@ -61,7 +71,59 @@ pub fn World.lay(edit self, way: [Spot]) {
     if not @post.lay(way[k - 1], way[k]) { continue }
     @laid_at[way[k]] = F32(@time)
     @edition += 1
+
+    // Someone who had a letter returned tries again as soon as there's a lane.
+    if @logbook.cross_off(way[k]) and @post.lanes.houses[way[k]] is some(address) {
+      _ = @send(address)
+    }
   }
 }
 
-pub fn World.step(edit self, seconds: F32) { @time += seconds }
+// Returns the new letter's id.
+pub fn World.send(edit self, address: Address) -> Int {
+  id = @post.send(address, whim: @rng.below(6))
+  @walkers.push(Walker { id, address })
+  id
+}
+
+pub fn World.step(edit self, seconds: F32) {
+  @time += seconds
+  @open_the_mailbag(seconds)
+  for walker in replace(edit @walkers, []) {
+    if @move_on(walker, seconds) is some(moved) { @walkers.push(moved) }
+  }
+}
+
+// The office only has so many letters out at once, so the less they wander, the more get through.
+fn World.open_the_mailbag(edit self, seconds: F32) {
+  @until_next_letter -= seconds
+  if @until_next_letter > 0 { return }
+  joined = @post.lanes.houses_reached()
+  @until_next_letter = 0.45 + 30 / F32(joined + 10)
+  if @walkers.size < 8 + joined / 5 { _ = @send(senders.choose_address(@post.lanes, edit @rng)) }
+}
+
+// Returns none once the walker has gone indoors.
+fn World.move_on(edit self, take walker: Walker, seconds: F32) -> Walker? {
+  var left = seconds
+  while walker.walk(left) is some(spare) {
+    if walker.is_on_last_leg() {
+      @finish(walker)
+      return none
+    }
+
+    here = @post.trips[walker.id].letter.at
+    walker.begin(@post.step(walker.id), here, @post.lanes)
+    left = spare
+  }
+
+  walker
+}
+
+fn World.finish(edit self, walker: Walker) {
+  gate = if walker.leg is :up_garden(spot) { some(spot) } else { none }
+  @logbook.record(Ending { walker, gate, time: F32(@time) })
+  if @post.lanes.home_of(walker.address) is some(home) and not @post.lanes.reaches(home) {
+    @logbook.note_missed(home)
+  }
+}

@@ -1,7 +1,61 @@
+import ./curves
+
+fn run_for(edit world: World, seconds: Int) {
+  for _ in 0..seconds * 4 { world.step(0.25) }
+}
+
+fn run_to_ending(edit world: World, id: Int) -> Ending {
+  for _ in 0..2000 {
+    world.step(0.25)
+    if world.logbook.endings.first_where(ending => ending.walker.id == id) is some(ending) {
+      return ending
+    }
+  }
+
+  panic("the letter never came to an end")
+}
+
 test "a new village has lanes to its middle, and leaves most houses to the player" (seed: u8) {
   world = World(seed)
   lanes = world.post.lanes
-  joined = grid.all_spots().count(spot => lanes.houses[spot] is not none and lanes.reaches(spot))
+  joined = lanes.houses_reached()
   expect 50 <= joined < 70 and world.houses_without_lanes().size > 200
   expect world.houses_without_lanes().all(gate => lanes.houses[gate] != village.goose_house)
+}
+
+test "a letter walks from the office's door to its house's, and never jumps" {
+  var world = World(1)
+  id = world.send(village.goose_house)
+  var last = curves.doorstep(grid.plot_of(office))
+  while world.walkers.first_where(walker => walker.id == id) is some(walker) {
+    expect (walker.place(world.post.lanes) - last).length() < 6
+    last = walker.place(world.post.lanes)
+    world.step(0.02)
+  }
+
+  home = world.post.lanes.home_of(village.goose_house) else panic("every village has it")
+  expect (last - curves.doorstep(grid.plot_of(home))).length() < 6
+  expect world.logbook.endings.any(ending => ending.walker.id == id and ending.gate == home)
+}
+
+test "a house that missed a letter gets a new one once it has a lane" {
+  var world = World(1)
+  home = world.houses_without_lanes()[0]
+  address = world.post.lanes.houses[home] else panic("it's a house")
+  id = world.send(address)
+  expect run_to_ending(edit world, id).gate is none and world.logbook.missed.has(home)
+
+  world.lay_lane_to(home)
+  again =
+    world.walkers.last_where(walker => walker.address == address)?.id else panic("none was sent")
+  expect again != id and not world.logbook.missed.has(home)
+  expect run_to_ending(edit world, again).gate == home and world.logbook.received[home] >= 1
+}
+
+test "left alone, the post delivers most letters and returns some" {
+  var world = World(1)
+  run_for(edit world, 300)
+  expect world.post.delivered > 3 * world.post.returned > 30
+  expect 10 < world.logbook.percent_in_vain() < 80
+  expect 10 < world.walkers.size < 25
 }
