@@ -36,5 +36,9 @@ pub fn Logbook.cross_off(edit self, gate: Spot) -> Bool {
 pub fn Logbook.percent_in_vain(self) -> Int {
   delivered = @endings.filter(ending => ending.gate is not none)
   steps = delivered.sum(ending => ending.walker.steps)
-  if steps == 0 { 0 } else { 100 * delivered.sum(ending => ending.walker.steps_in_vain()) / steps }
+  if steps == 0 {
+    0
+  } else {
+    100 * delivered.sum(ending => ending.walker.steps_in_vain()) / steps
+  }
 }

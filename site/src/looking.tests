@@ -2,6 +2,7 @@
 import shading { Vec2, vec2 }
 import test_tabs { BrowserTab, TestColor, css, open_blank_tab, wait }
 import ./camera { Camera }
+import ./world { World }
 
 pub const map = css("canvas")
 
@@ -14,6 +15,13 @@ pub fn open_village(width: Int = 1280, height: Int = 800) -> BrowserTab {
   tab.visit("/")
   wait(250ms)
   tab
+}
+
+// The world as the page has it once `open_village` returns, a quarter of a second in.
+pub fn opening_world() -> World {
+  var world = World(1)
+  world.step(0.25)
+  world
 }
 
 // Where a place on the map is in the window, until the camera is moved.

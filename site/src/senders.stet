@@ -16,11 +16,17 @@ pub fn choose_address(lanes: Lanes, edit rng: Rng) -> Address {
     addresses_where(lanes, gate => lanes.reaches(gate))
   }
 
-  rng.choice(addresses) else rng.choice(addresses_where(lanes, _ => true)) else panic("a village has houses")
+  rng.choice(addresses)
+    else rng.choice(addresses_where(lanes, _ => true))
+    else panic("a village has houses")
 }
 
 fn addresses_where(lanes: Lanes, is_wanted: fn(Spot) -> Bool) -> List<Address> {
-  grid.all_spots().filter_map(gate => if lanes.houses[gate] is some(address) and is_wanted(gate) { some(address) } else { none })
+  grid.all_spots().filter_map(gate => if lanes.houses[gate] is some(address) and is_wanted(gate) {
+    some(address)
+  } else {
+    none
+  })
 }
 
 fn is_near_a_lane(lanes: Lanes, gate: Spot) -> Bool {

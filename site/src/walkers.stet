@@ -46,7 +46,14 @@ pub fn Walker.is_on_last_leg(self) -> Bool { @leg is :up_garden(_) or @leg == :b
 // Sets off from `here` on the move that its letter has just made.
 pub fn Walker.begin(edit self, move: Move, here: Spot, lanes: Lanes) {
   @is_puzzled = @leg is :down(_) and move is :back(_)
-  @pause = if @is_puzzled { puzzling_seconds } else if lanes.is_fork(here) { reading_seconds } else { 0 }
+  @pause = if @is_puzzled {
+    puzzling_seconds
+  } else if lanes.is_fork(here) {
+    reading_seconds
+  } else {
+    0
+  }
+
   @progress = 0
   @leg = match move {
     :down(next) => :down(next)

@@ -31,3 +31,9 @@ pub fn sketched(color: Rgb) -> Rgb {
   lightness = color.r * 0.3 + color.g * 0.55 + color.b * 0.15
   pencil.mix(paper, smoothstep(0.02, 0.2, lightness)).mix(color, 0.24)
 }
+
+// How far a point is outside a box that's centered on the origin.
+pub fn box_distance(at: Vec2, half: Vec2, rounding: F32) -> F32 {
+  corner = at.abs() - half + rounding
+  corner.max(Vec2.zero()).length() + min(max(corner.x, corner.y), 0) - rounding
+}

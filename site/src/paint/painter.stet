@@ -1,14 +1,18 @@
 // Draws the world, layer by layer. It keeps on the GPU whatever seldom changes.
 import browser
+import gpu
 import graphics as g
 import shading { transparent }
 import ../camera { Camera }
 import ../world { World }
 import ./atlas { Atlas }
 import ./canvas { Canvas, paper, wash_area }
+import ./envelopes
 import ./ground { Ground }
+import ./news
 import ./props { Props }
 import ./roads { Roads }
+import ./sprites
 
 pub type Painter { atlas: Atlas, ground: Ground, props: Props, roads: Roads, edition: Int }
 
@@ -40,5 +44,8 @@ pub fn Painter.draw(edit self, screen: HTMLCanvasElement, world: World, camera: 
     @ground.draw(edit pass, canvas)
     @roads.draw(edit pass, canvas)
     @props.draw(edit pass, @atlas, canvas)
+    sprites.draw(edit pass, gpu.Buffer.of(news.flowers(world.logbook)), @atlas, canvas)
+    envelopes.draw(edit pass, world.walkers, world.post.lanes, camera.scale, @atlas, canvas)
+    sprites.draw(edit pass, gpu.Buffer.of(news.bubbles(world, camera.scale)), @atlas, canvas)
   })
 }
