@@ -3,10 +3,13 @@ import ./curves
 import ./gardens { Garden }
 import ./grid
 import ./lanes { Spot, office }
-import ./looking { color_on_map, is_near, open_village, opening_world }
-import ./paint/envelopes
+import ./logbook { Ending }
+import ./looking {
+  color_on_map, is_in_plain_sight, is_near, open_village, opening_world, run_until,
+}
 import ./paint/news
-import ./pictures { Address, Picture }
+import ./pictures { Address }
+import ./signposts
 import ./village { goose_house }
 import ./world { World }
 
@@ -23,13 +26,16 @@ test "the map shows lanes, painted meadow, bare paper and the river" {
   set_time_limit(2m)
   (tab, world) = (open_village(), opening_world())
   expect not tab.is_visible("This page needs WebGPU.")
-  expect is_near(color_on_map(tab, curves.lane_to(world.post.lanes, office).at(0.6)), 0xf7e9c4)
+  expect is_near(
+    color_on_map(tab, curves.garden_path(world.post.lanes, gate_of(world, goose_house)).start),
+    0xf7e9c4,
+  )
   expect is_near(
     color_on_map(tab, curves.doorstep(grid.plot_of(office)) + vec2(22, 22)),
     0xb5d090,
     slack: 30,
   )
-  expect is_near(color_on_map(tab, grid.place(office) + vec2(472, -206)), 0xf2ecd6)
+  expect is_near(color_on_map(tab, grid.place(office) + vec2(570, -257)), 0xf2ecd6)
 
   water = color_on_map(tab, grid.center(world.village.river[9]))
   expect water.b > water.r
@@ -55,26 +61,66 @@ test "a house shows its own door, animal and tree, and is in pencil if it has no
   expect is_near(color_on_map(tab, curves.doorstep(grid.plot_of(nearest)) + vec2(0, -12)), 0x90877c)
 }
 
-test "envelopes show their pictures, and houses show a delivery or a missed letter" {
+const door_paints = [0xdc3229, 0xf78c1f, 0xf9dc3c, 0x2fa552, 0x2f7be0, 0x8a48c7, 0xfb9cc6, 0x2a2830]
+
+test "each envelope is where its letter is, and shows its door" {
   set_time_limit(2m)
   (tab, world) = (open_village(), opening_world())
-  for (door, paint) in [(Picture.blue_door, 0x2f7be0), (:pink_door, 0xfb9cc6)] {
-    centers = world.walkers
-      .filter(walker => walker.address.door == door)
-      .map(walker => envelopes.center_of(walker, world.post.lanes, 1.25))
-    front = centers.max_by(center => center.y) else panic("some letter has that door")
-    expect is_near(color_on_map(tab, front + vec2(-10.2, -1)), paint, slack: 30)
-  }
-
-  missed = world.logbook.missed[0]
-  expect is_near(color_on_map(tab, news.over_roof(missed) + vec2(0, -22)), 0xffffff)
-
-  delivered = world.logbook.endings.last()?.gate else panic("the last letter was delivered")
-  expect [0, 1, 2, 3].any(
-    k => is_near(
-      color_on_map(tab, news.over_roof(delivered) + vec2(0, F32(k) * -8)),
-      0xf0506a,
-      slack: 24,
-    )
+  lanes = world.post.lanes
+  alone = world.walkers.filter(
+    walker => walker.steps > 0
+      and not walker.is_on_last_leg()
+      and is_in_plain_sight(world, walker.place(lanes), letters: 1)
   )
+  expect alone.size >= 3
+  for walker in alone {
+    seen = color_on_map(tab, walker.place(lanes) + vec2(-10.7, -17))
+    expect is_near(seen, door_paints[Int(walker.address.door)], slack: 34)
+  }
+}
+
+test "a delivery brings a heart and flowers, and a house that missed a letter says so" {
+  set_time_limit(2m)
+  var tab = open_village(), world = opening_world()
+  run_until(
+    tab,
+    edit world,
+    now => now.logbook.endings.any(ending => has_full_heart(now, ending))
+      and now.logbook.missed.any(gate => is_in_plain_sight(now, news.over_roof(gate))),
+  )
+  gate = world.logbook.endings.last_where(ending => ending.time < F32(world.time) - 0.65)?.gate
+    else panic("there's a heart")
+  expect is_near(color_on_map(tab, news.over_roof(gate) + vec2(0, -6)), 0xf0506a, slack: 24)
+
+  flower =
+    color_on_map(tab, curves.doorstep(grid.plot_of(gate)) + news.flower_beds[0] + vec2(0, -6.8))
+  expect flower.r > flower.g
+
+  missed = world.logbook.missed.first_where(it => is_in_plain_sight(world, news.over_roof(it)))
+    else panic("there's one")
+  expect is_near(color_on_map(tab, news.over_roof(missed) + vec2(-4.5, -14)), 0xd2402f, slack: 30)
+}
+
+fn has_full_heart(world: World, ending: Ending) -> Bool {
+  ending.gate is some(gate)
+    and 0.6 < F32(world.time) - ending.time < 0.75
+    and is_in_plain_sight(world, news.over_roof(gate))
+}
+
+test "a sign points down each branch, and shows the pictures that are there" {
+  set_time_limit(2m)
+  (tab, world) = (open_village(), opening_world())
+  lanes = world.post.lanes
+
+  // A branch with a single house has three large pictures, and the first is its door.
+  arms = signposts.all_arms(lanes).filter(
+    arm => lanes.onward[arm.branch].is_empty()
+      and lanes.houses[arm.branch]?.door == :blue_door
+      and is_in_plain_sight(world, arm.center())
+  )
+  expect not arms.is_empty()
+  for arm in arms {
+    expect is_near(color_on_map(tab, arm.place(vec2(-8.7, 0))), 0x2f7be0, slack: 40)
+    expect is_near(color_on_map(tab, arm.center() + arm.heading * 14.5), 0xfce4ad, slack: 24)
+  }
 }

@@ -6,7 +6,7 @@ import ./lanes { office }
 // `window` is in CSS pixels, and `scale` is how many of those a unit of the map takes.
 pub type Camera {
   pub readonly center: Vec2 = grid.place(office) - vec2(0, 30),
-  pub readonly scale: F32 = 1.25,
+  pub readonly scale: F32 = 1.1,
   pub readonly window: Vec2 = vec2(1280, 800),
 }
 

@@ -30,7 +30,7 @@ pub fn Curve.at(self, t: F32) -> Vec2 {
 pub fn Curve.heading(self, t: F32) -> Vec2 { (@at(t + 0.01) - @at(t - 0.01)).normalize_or_zero() }
 
 // Where the front door of a plot's building meets the ground.
-pub fn doorstep(plot: grid.Plot) -> Vec2 { grid.center(plot) + vec2(0, 18) }
+pub fn doorstep(plot: grid.Plot) -> Vec2 { grid.center(plot) + vec2(0, 20) }
 
 // The lane that ends at a spot. The office's own comes from its door.
 pub fn lane_to(lanes: Lanes, spot: Spot) -> Curve {

@@ -10,6 +10,6 @@ test "each lane starts where the last one ended, and goes on in the same directi
     (last, next) = (lane_to(lanes, way[k - 1]), lane_to(lanes, way[k]))
     expect (last.at(1) - next.at(0)).length() < 0.01
     expect last.heading(1).dot(next.heading(0)) > 0.99
-    expect (next.end - grid.place(way[k])).length() < 15
+    expect (next.end - grid.place(way[k])).length() < 19
   }
 }

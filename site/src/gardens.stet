@@ -14,6 +14,6 @@ pub fn Garden.new(plot: Plot) -> Garden {
 
 fn Garden.place(self, x: F32, y: F32) -> Vec2 { @doorstep + vec2(x * @facing, y) }
 
-pub fn Garden.tree(self) -> Vec2 { @place(-28, 5) }
-pub fn Garden.animal(self) -> Vec2 { @place(24, 12) }
+pub fn Garden.tree(self) -> Vec2 { @place(-33, 3) }
+pub fn Garden.animal(self) -> Vec2 { @place(29, 9) }
 pub fn Garden.chimney(self) -> Vec2 { @place(10.5, -45) }

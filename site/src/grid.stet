@@ -7,9 +7,9 @@ import ./lanes { Spot, spot_count }
 pub const columns = 26
 pub const rows = 20
 pub const plot_count = columns * rows
-pub const plot_width: F32 = 100
-pub const row_height: F32 = 86.6
-const corner_radius: F32 = 57.7
+pub const plot_width: F32 = 125
+pub const row_height: F32 = 108.25
+const corner_radius: F32 = 72.1
 
 pub const size = vec2(plot_width * columns, row_height * rows)
 
@@ -42,14 +42,14 @@ fn unbent_center(plot: Plot) -> Vec2 {
 }
 
 fn bend(at: Vec2) -> Vec2 {
-  at + (vec2(noise(at / 380), noise(at / 380 + vec2(31, 17))) - 0.5) * 110
+  at + (vec2(noise(at / 475), noise(at / 475 + vec2(31, 17))) - 0.5) * 137
 }
 
 pub fn center(plot: Plot) -> Vec2 { bend(unbent_center(plot)) }
 
 const places: List<Vec2> = List.filled_by(spot_count, spot => {
   drop = if is_gate(spot) { corner_radius } else { -corner_radius }
-  jitter = (vec2(random(spot), random(spot + spot_count)) - 0.5) * 9
+  jitter = (vec2(random(spot), random(spot + spot_count)) - 0.5) * 11
   bend(unbent_center(plot_of(spot)) + vec2(0, drop)) + jitter
 })
 

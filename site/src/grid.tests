@@ -2,7 +2,7 @@ test "neighbors agree with each other, and are about an edge apart" {
   for spot in all_spots() {
     for other in neighbors(spot) {
       expect neighbors(other).has(spot)
-      expect 35.0 < (place(spot) - place(other)).length() < 85.0
+      expect 44.0 < (place(spot) - place(other)).length() < 106.0
     }
   }
 }

@@ -20,8 +20,30 @@ pub fn open_village(width: Int = 1280, height: Int = 800) -> BrowserTab {
 // The world as the page has it once `open_village` returns, a quarter of a second in.
 pub fn opening_world() -> World {
   var world = World(1)
-  world.step(0.25)
+  for seconds in [F32(0.05), 0.1, 0.1] { world.step(seconds) }
   world
+}
+
+// Runs the page and the test's copy of its world side by side, until something is true of that.
+pub fn run_until(tab: BrowserTab, edit world: World, is_ready: fn(World) -> Bool) {
+  tab.set_gpu_drawing(false)
+  while not is_ready(world) {
+    expect world.time < 100
+    world.step(0.1)
+    wait(100ms)
+  }
+
+  tab.set_gpu_drawing(true)
+  world.step(0.1)
+  wait(100ms)
+}
+
+// Whether a place is in the window, with no more than `letters` letters near enough to hide it.
+pub fn is_in_plain_sight(world: World, at: Vec2, letters: Int = 0) -> Bool {
+  20 < in_window(at).x < 1260
+    and 20 < in_window(at).y < 780
+    and world.walkers.count(walker => (walker.place(world.post.lanes) - at).length() < 50)
+      <= letters
 }
 
 // Where a place on the map is in the window, until the camera is moved.

@@ -63,7 +63,7 @@ fn countryside(plot: Plot, edit rng: Rng) -> Land? {
   roll = rng.below(100)
   if roll < 7 { return :windmill }
   if roll < 20 { return :pond }
-  if noise(at / 300 + vec2(5, 9)) > 0.5 { :wood } else { :field }
+  if noise(at / 375 + vec2(5, 9)) > 0.5 { :wood } else { :field }
 }
 
 // Neighbors tend to like the same things, so a lane that keeps to one neighborhood has a sign that

@@ -44,13 +44,13 @@ fn World.lay_old_lanes(edit self) {
   var gates = @houses_without_lanes().sorted_by(remoteness)
   gates.truncate(old_houses)
   @rng.shuffle(edit gates)
-  for gate in gates { @lay_lane_to(gate) }
+  for gate in grid.neighbors(office) + gates { @lay_lane_to(gate) }
 }
 
 // This makes the old village a ragged oval, which suits a wide window.
 fn remoteness(spot: Spot) -> F32 {
   at = grid.place(spot)
-  ((at - grid.place(office)) / vec2(500, 330)).length() + noise(at / 170) * 0.45
+  ((at - grid.place(office)) / vec2(625, 412)).length() + noise(at / 212) * 0.45
 }
 
 pub fn World.houses_without_lanes(self) -> List<Spot> {
@@ -99,8 +99,8 @@ fn World.open_the_mailbag(edit self, seconds: F32) {
   @until_next_letter -= seconds
   if @until_next_letter > 0 { return }
   joined = @post.lanes.houses_reached()
-  @until_next_letter = 0.45 + 30 / F32(joined + 10)
-  if @walkers.size < 8 + joined / 5 { _ = @send(senders.choose_address(@post.lanes, edit @rng)) }
+  @until_next_letter = 0.3 + 22 / F32(joined + 10)
+  if @walkers.size < 12 + joined / 5 { _ = @send(senders.choose_address(@post.lanes, edit @rng)) }
 }
 
 // Returns none once the walker has gone indoors.

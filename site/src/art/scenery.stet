@@ -1,5 +1,6 @@
 // Drawings of everything that isn't part of an address. The houses are in quiet colors, and have no
 // doors of their own, so that each one's door stands out.
+import ../pictures { Pairing }
 import ./shapes { Drawing, Shape, box, dot, inked, layers, line, oval, pen, plain, triangle }
 
 pub type Scenery =
@@ -18,8 +19,17 @@ pub type Scenery =
   | heart
   | question
   | missed_letter
+  | door_and_animal_board
+  | door_and_tree_board
+  | animal_and_tree_board
 
 pub const house_styles = [Scenery.thatched_house, :gabled_house, :slate_house, :tall_house]
+
+pub table board_for(pairing: Pairing) -> Scenery {
+  :door_and_animal => :door_and_animal_board
+  :door_and_tree   => :door_and_tree_board
+  :animal_and_tree => :animal_and_tree_board
+}
 
 const cream: u32 = 0xfff6df
 const brick: u32 = 0xc08a6c
@@ -47,6 +57,9 @@ pub fn Scenery.drawing(self) -> Drawing {
     )
     :question => question()
     :missed_letter => missed_letter()
+    :door_and_animal_board => board(0xe0533f, door_mark(30) + animal_mark(69))
+    :door_and_tree_board => board(0x2f8fd0, door_mark(30) + tree_mark(69))
+    :animal_and_tree_board => board(0x3a9d5c, animal_mark(31) + tree_mark(69))
   }
 }
 
@@ -189,4 +202,19 @@ fn missed_letter() -> Drawing {
   bubble()
     + inked(post_red, [box(28, 27, 72, 56)])
     + plain(0xffffff, [line(30, 29, 50, 44, 3.5), line(70, 29, 50, 44, 3.5)])
+}
+
+// A board of pairs has a color of its own, and the outlines of the two kinds that it lists.
+fn board(color: u32, marks: [Shape]) -> Drawing {
+  inked(color, [box(9, 20, 91, 80, rounding: 10)], width: 5) + plain(0xffffff, marks)
+}
+
+fn door_mark(x: F32) -> List<Shape> { [dot(x, 43, 12), box(x - 12, 43, x + 12, 69)] }
+
+fn animal_mark(x: F32) -> List<Shape> {
+  [oval(x, 59, 12, 9), dot(x - 11, 45, 5), dot(x, 38, 5.5), dot(x + 11, 45, 5)]
+}
+
+fn tree_mark(x: F32) -> List<Shape> {
+  [triangle(x - 15, 61, x, 29, x + 15, 61), line(x, 60, x, 68, 6)]
 }

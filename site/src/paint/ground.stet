@@ -16,7 +16,7 @@ const dry_grass = srgb(0xe6e0a0)
 const shallows = srgb(0xb4dfdc)
 const deep_water = srgb(0x74b6cf)
 const crops = [srgb(0xeccb70), srgb(0xc9a276), srgb(0xb9a5d6), srgb(0x93bb6e)]
-pub const river_radius: F32 = 17
+const river_radius: F32 = 19
 
 // A field or a pond. `furrows` points across a field's rows.
 data Patch { center: Vec2, is_pond: Bool, crop: Rgb, furrows: Vec2 }
@@ -54,7 +54,7 @@ pub fn Ground.draw(self, edit pass: g.RenderPass, canvas: Canvas) {
   pass.draw_quads(
     @patches,
     :alpha,
-    patch => Quad.square(patch.center, 50),
+    patch => Quad.square(patch.center, 60),
     (pixel, patch) => patch.color_at(pixel.position_2d(), canvas),
   )
   ribbon.draw(
@@ -98,12 +98,12 @@ fn tuft(at: Vec2, canvas: Canvas) -> F32 {
 fn Patch.color_at(self, at: Vec2, canvas: Canvas) -> Rgba {
   offset = at - @center
   if @is_pond {
-    return water(at, (offset * vec2(1, 1.3)).length() - 24 - noise(at / 26) * 12, canvas)
+    return water(at, (offset * vec2(1, 1.3)).length() - 30 - noise(at / 26) * 12, canvas)
   }
 
   // A field is a rounded square that's turned to follow its rows.
   turned = vec2(offset.dot(@furrows), offset.cross(@furrows))
-  outside = (turned.abs() - 16).max(Vec2.zero()).length() - 13 - noise(at / 22) * 4
+  outside = (turned.abs() - 22).max(Vec2.zero()).length() - 13 - noise(at / 22) * 4
   row = smoothstep(0.1, 0.8, sin(turned.x * 0.95 + noise(at / 15) * 1.5))
     * smoothstep(3, 1, canvas.pixel)
   color = (@crop * (1.05 - row * 0.3)).mix(@crop * 0.45, canvas.cover(-outside - 0.9))

@@ -3,11 +3,10 @@
 import shading { Vec2, vec2 }
 import ../curves
 import ../grid
-import ../lanes { Spot, office }
+import ../lanes { Spot }
 import ../logbook { Logbook }
 import ../world { World }
 import ./envelopes
-import ./props { prop }
 import ./sprites { Sprite }
 
 const heart_seconds: F32 = 2.5
@@ -19,7 +18,7 @@ pub fn flowers(logbook: Logbook) -> List<Sprite> {
   var planted = List<Sprite>()
   for gate, count in logbook.received {
     for bed in flower_beds[..min(count, flower_beds.size)] {
-      planted.push(prop(:flowers, curves.doorstep(grid.plot_of(gate)) + bed, 11, :swaying))
+      planted.push(sprites.of(:flowers, curves.doorstep(grid.plot_of(gate)) + bed, 11, :swaying))
     }
   }
 
@@ -27,11 +26,12 @@ pub fn flowers(logbook: Logbook) -> List<Sprite> {
 }
 
 pub fn bubbles(world: World, zoom: F32) -> List<Sprite> {
-  var all = world.logbook.missed.map(gate => prop(:missed_letter, over_roof(gate), 30, :bobbing))
+  var all =
+    world.logbook.missed.map(gate => sprites.of(:missed_letter, over_roof(gate), 30, :bobbing))
   for walker in world.walkers {
     if not walker.is_puzzled or walker.pause == 0 { continue }
     all.push(
-      prop(:question, envelopes.center_of(walker, world.post.lanes, zoom) + vec2(10, -11), 19)
+      sprites.of(:question, envelopes.center_of(walker, world.post.lanes, zoom) + vec2(10, -11), 19)
     )
   }
 
@@ -40,11 +40,10 @@ pub fn bubbles(world: World, zoom: F32) -> List<Sprite> {
     age = (F32(world.time) - ending.time) / heart_seconds
     if age >= 1 { continue }
     size = 24 * shading.smoothstep(-0.02, 0.12, age) * shading.smoothstep(1.02, 0.7, age)
-    all.push(prop(:heart, over_roof(gate) + vec2(0, 14 - age * 30), size))
+    all.push(sprites.of(:heart, over_roof(gate) + vec2(0, 14 - age * 30), size))
   }
 
-  // The office is always painted, so these are in color even over a sketch.
-  all.map(bubble => Sprite { ..bubble, root: grid.place(office) })
+  all
 }
 
 pub fn over_roof(gate: Spot) -> Vec2 { curves.doorstep(grid.plot_of(gate)) - vec2(0, 32) }

@@ -8,43 +8,49 @@ import ../world { World }
 import ./atlas { Atlas }
 import ./canvas { Canvas, paper, wash_area }
 import ./envelopes
+import ./fingerposts { Fingerposts }
 import ./ground { Ground }
 import ./news
 import ./props { Props }
 import ./roads { Roads }
 import ./sprites
 
-pub type Painter { atlas: Atlas, ground: Ground, props: Props, roads: Roads, edition: Int }
+pub type Painter { atlas: Atlas, ground: Ground, layout: Layout }
+
+// All that has to be made again when the lanes change.
+type Layout { edition: Int, roads: Roads, props: Props, signs: Fingerposts }
 
 pub fn Painter.new(world: World) -> Painter {
-  Painter {
-    atlas: Atlas(),
-    ground: Ground(world.village),
-    props: Props(world),
-    roads: Roads(world),
+  Painter { atlas: Atlas(), ground: Ground(world.village), layout: Layout(world) }
+}
+
+fn Layout.new(world: World) -> Layout {
+  Layout {
     edition: world.edition,
+    roads: Roads(world),
+    props: Props(world),
+    signs: Fingerposts(world.post.lanes),
   }
 }
 
 pub fn Painter.draw(edit self, screen: HTMLCanvasElement, world: World, camera: Camera) {
-  if @edition != world.edition {
-    (@props, @roads, @edition) = (Props(world), Roads(world), world.edition)
-  }
+  if @layout.edition != world.edition { @layout = Layout(world) }
 
   var frame = g.Frame.new(screen)
   (view, time) = (camera.view(), F32(world.time))
   wash = frame.render_to_texture(260, 188, transparent, (edit pass) => {
     pass.camera = wash_area
-    @roads.wet_paper(edit pass, time)
+    @layout.roads.wet_paper(edit pass, time)
   })
 
   canvas = Canvas { time, pixel: view.size.y / F32(frame.height), wash }
   frame.render_to_screen(paper, (edit pass) => {
     pass.camera = view
     @ground.draw(edit pass, canvas)
-    @roads.draw(edit pass, canvas)
-    @props.draw(edit pass, @atlas, canvas)
+    @layout.roads.draw(edit pass, canvas)
+    @layout.props.draw(edit pass, @atlas, canvas)
     sprites.draw(edit pass, gpu.Buffer.of(news.flowers(world.logbook)), @atlas, canvas)
+    @layout.signs.draw(edit pass, @atlas, canvas)
     envelopes.draw(edit pass, world.walkers, world.post.lanes, camera.scale, @atlas, canvas)
     sprites.draw(edit pass, gpu.Buffer.of(news.bubbles(world, camera.scale)), @atlas, canvas)
   })

@@ -10,7 +10,7 @@ import ../grid { Plot }
 import ../pictures { Address }
 import ../village { Land }
 import ../world { World }
-import ./atlas { Atlas, picture_tile, scenery_tile }
+import ./atlas { Atlas, picture_tile }
 import ./canvas { Canvas }
 import ./sprites { Motion, Sprite }
 
@@ -44,7 +44,7 @@ fn things_on(plot: Plot, land: Land, joined_at: F32?) -> List<Sprite> {
   match land {
     :house(address) => homestead(plot, address)
       .map(thing => Sprite { ..thing, joined_at: joined_at else never_joined })
-    :post_office => [Sprite { ..prop(:post_office, doorstep + vec2(0, 2), 84), shadow: 1 }]
+    :post_office => [Sprite { ..prop(:post_office, doorstep + vec2(0, 2), 92), shadow: 1 }]
     :windmill => [
       Sprite { ..prop(:mill, doorstep, 62), shadow: 0.6 },
       Sprite { ..prop(:sails, doorstep - vec2(0, 37), 62, :spinning), root: doorstep },
@@ -56,8 +56,8 @@ fn things_on(plot: Plot, land: Land, joined_at: F32?) -> List<Sprite> {
       []
     }
     :pond => [
-      prop(:reeds, center + vec2(-24, 6), 22, :swaying),
-      prop(:reeds, center + vec2(17, 20), 18, :swaying),
+      prop(:reeds, center + vec2(-32, 6), 22, :swaying),
+      prop(:reeds, center + vec2(22, 25), 18, :swaying),
     ]
     :river => if random(plot + 50) < 0.25 {
       [prop(:boat, center + vec2(0, 8), 26, :bobbing)]
@@ -67,8 +67,8 @@ fn things_on(plot: Plot, land: Land, joined_at: F32?) -> List<Sprite> {
   }
 }
 
-pub fn prop(thing: Scenery, foot: Vec2, size: F32, motion: Motion = :still) -> Sprite {
-  Sprite { tile: scenery_tile(thing), foot, size, root: foot, motion }
+fn prop(thing: Scenery, foot: Vec2, size: F32, motion: Motion = :still) -> Sprite {
+  Sprite { ..sprites.of(thing, foot, size, motion), root: foot }
 }
 
 fn homestead(plot: Plot, address: Address) -> List<Sprite> {
@@ -100,8 +100,8 @@ fn homestead(plot: Plot, address: Address) -> List<Sprite> {
 fn thicket(plot: Plot) -> List<Sprite> {
   bushes = List.filled_by(6, k => {
     offset = direction(F32(k) * tau / 5 + F32(plot))
-      * (if k == 5 { 0 } else { 17 + random(plot + k) * 10 })
-    size = 24 + random(plot * 7 + k) * 14
+      * (if k == 5 { 0 } else { 21 + random(plot + k) * 10 })
+    size = 28 + random(plot * 7 + k) * 14
     Sprite { ..prop(:bush, grid.center(plot) + offset + vec2(0, 10), size, :swaying), shadow: 0.95 }
   })
 

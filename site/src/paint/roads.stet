@@ -29,7 +29,7 @@ pub fn Roads.new(world: World) -> Roads {
 
     // A lane is wider the more houses it serves.
     curve = curves.lane_to(lanes, spot)
-    radius = 3.4 + F32(loads[spot]).pow(0.36) * 0.85
+    radius = 4.2 + F32(loads[spot]).pow(0.36) * 0.9
     roads.push(Road { curve, radius, laid_at, is_bridge: crosses_river(world, spot) })
   }
 
@@ -50,7 +50,7 @@ fn houses_beyond(lanes: Lanes) -> List<Int> {
 fn crosses_river(world: World, spot: Spot) -> Bool {
   before = world.post.lanes.before(spot) else return false
   middle = grid.place(before).mix(grid.place(spot), 0.5)
-  world.village.river.count(plot => (grid.center(plot) - middle).length() < 68) == 2
+  world.village.river.count(plot => (grid.center(plot) - middle).length() < 85) == 2
 }
 
 // Each lane wets a round patch of paper, which grows for a moment after the lane is laid.
@@ -58,7 +58,7 @@ pub fn Roads.wet_paper(self, edit pass: g.RenderPass, time: F32) {
   pass.draw_quads(
     @all,
     :max,
-    road => Quad.square(road.curve.end, 1 + 150 * saturate((time - road.laid_at) * 0.7).sqrt()),
+    road => Quad.square(road.curve.end, 1 + 180 * saturate((time - road.laid_at) * 0.7).sqrt()),
     (pixel, _) => (white * smoothstep(0.5, 0.05, (pixel.uv - 0.5).length())).opaque(),
   )
 }
@@ -84,7 +84,7 @@ fn Road.outside(self, point: Point) -> F32 {
 }
 
 fn Road.surface(self, point: Point, canvas: Canvas) -> Rgba {
-  if @is_bridge and abs(point.along - 0.5) < 0.42 {
+  if @is_bridge and abs(point.along - 0.5) < 0.38 {
     outside = abs(point.across) - @radius - 3
     gap = smoothstep(0.3, 0.1, fract(point.along * 14)) * 0.5
     return planks.mix(pen, max(gap, canvas.cover(-outside - 1.4))).with_alpha(canvas.cover(outside))

@@ -2,6 +2,7 @@
 import gpu
 import graphics as g
 import shading { Quad, Rgba, Vec2, abs, direction, fract, sin, smoothstep, srgb, vec2 }
+import ../art/scenery { Scenery }
 import ../art/shapes { ground_line }
 import ./atlas { Atlas, Tile }
 import ./canvas { Canvas, sketched }
@@ -11,21 +12,26 @@ const shade = srgb(0x3f5a3c)
 pub type Motion = still | swaying | hopping | spinning | bobbing
 
 // `foot` is where it stands, and `size` is the width of its tile. With a `facing` of -1 it's
-// mirrored. It's in pencil until the watercolor reaches its `root`, and the time is past
+// mirrored. If it has a `root`, it's in pencil until the watercolor gets there and the time is past
 // `joined_at`.
 pub data Sprite {
   tile: Tile,
   foot: Vec2,
   size: F32,
-  root: Vec2,
+  root: Vec2? = none,
   facing: F32 = 1,
   motion: Motion = :still,
   shadow: F32 = 0,
   joined_at: F32 = -99,
 }
 
+pub fn of(thing: Scenery, foot: Vec2, size: F32, motion: Motion = :still) -> Sprite {
+  Sprite { tile: atlas.scenery_tile(thing), foot, size, motion }
+}
+
 fn Sprite.painted(self, canvas: Canvas) -> F32 {
-  canvas.painted(@root) * smoothstep(0, 0.8, canvas.time - @joined_at)
+  root = @root else return 1
+  canvas.painted(root) * smoothstep(0, 0.8, canvas.time - @joined_at)
 }
 
 pub fn draw(edit pass: g.RenderPass, sprites: gpu.Buffer<Sprite>, atlas: Atlas, canvas: Canvas) {
