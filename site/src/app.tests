@@ -1,4 +1,4 @@
-import test_tabs { open_blank_tab, wait }
+import test_tabs { TestColor, open_blank_tab, wait }
 import ./curves
 import ./gardens { Garden }
 import ./grid
@@ -123,4 +123,30 @@ test "a sign points down each branch, and shows the pictures that are there" {
     expect is_near(color_on_map(tab, arm.place(vec2(-8.7, 0))), 0x2f7be0, slack: 40)
     expect is_near(color_on_map(tab, arm.center() + arm.heading * 14.5), 0xfce4ad, slack: 24)
   }
+}
+
+fn is_inky(color: TestColor) -> Bool { Int(color.b) > Int(color.r) + 12 }
+
+test "ink stains the lanes that letters back out of, and blots the signs that misled them" {
+  set_time_limit(2m)
+  (tab, world) = (open_village(), opening_world())
+  lanes = world.post.lanes
+  visible = grid.all_spots().filter(
+    spot => lanes.reaches(spot)
+      and not lanes.has_sign(spot)
+      and is_in_plain_sight(world, curves.lane_to(lanes, spot).at(0.4))
+  )
+  by_ink = visible.sorted_by(spot => world.ink.trails.count(trail => trail.lane == spot))
+  for (spot, has_ink) in [(by_ink[0], false), (by_ink[by_ink.size - 1], true)] {
+    lane = curves.lane_to(lanes, spot)
+    across = List.filled_by(9, k => lane.at(0.4) + lane.heading(0.4).perpendicular() * F32(k - 4))
+    expect across.any(at => is_inky(color_on_map(tab, at))) == has_ink
+  }
+
+  blame = world.ink.blame()
+  arms = signposts.all_arms(lanes)
+    .filter(arm => is_in_plain_sight(world, arm.center()))
+    .sorted_by(arm => blame.get(arm.branch)?.steps else 0)
+  expect not is_inky(color_on_map(tab, arms[0].place(vec2(0, -9))))
+  expect is_inky(color_on_map(tab, arms[arms.size - 1].place(vec2(0, -9))))
 }

@@ -2,6 +2,7 @@
 import random { Rng }
 import shading { noise, vec2 }
 import ./grid
+import ./ink { Ink, Mistake, Trail }
 import ./lanes { BySpot, Spot, office, spot_count }
 import ./logbook { Ending, Logbook }
 import ./paths
@@ -21,6 +22,7 @@ pub type World {
   pub readonly post: Post,
   pub readonly walkers: List<Walker> = [],
   pub readonly logbook: Logbook = Logbook(),
+  pub readonly ink: Ink = Ink(),
   laid_at: BySpot<F32> = List.filled(spot_count, -99),
   pub readonly edition: Int = 0,
   pub readonly time: F64 = 0.0,
@@ -88,6 +90,7 @@ pub fn World.send(edit self, address: Address) -> Int {
 
 pub fn World.step(edit self, seconds: F32) {
   @time += seconds
+  @ink.fade(F32(@time))
   @open_the_mailbag(seconds)
   for walker in replace(edit @walkers, []) {
     if @move_on(walker, seconds) is some(moved) { @walkers.push(moved) }
@@ -114,10 +117,25 @@ fn World.move_on(edit self, take walker: Walker, seconds: F32) -> Walker? {
 
     here = @post.trips[walker.id].letter.at
     walker.begin(@post.step(walker.id), here, @post.lanes)
+    if walker.leg is :back(lane) and lane != office { @spill_ink(walker, lane, F32(@time) - spare) }
     left = spare
   }
 
   walker
+}
+
+fn World.spill_ink(edit self, walker: Walker, lane: Spot, time: F32) {
+  @ink.add_trail(Trail {
+    lane: u16(lane),
+    seed: shading.random(walker.id) * 200,
+    time: time + walker.pause,
+    seconds: walker.leg_seconds(),
+    is_from_dead_end: walker.is_puzzled,
+  })
+
+  if not @post.lanes.has_sign(lane) or not @post.lanes.allows(lane, walker.address) { return }
+  steps = @post.trips[walker.id].letter.steps_wasted_in(lane)
+  @ink.add_mistake(Mistake { branch: lane, address: walker.address, steps, time })
 }
 
 fn World.finish(edit self, walker: Walker) {

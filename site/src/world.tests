@@ -1,4 +1,5 @@
 import ./curves
+import ./letter
 
 fn run_for(edit world: World, seconds: Int) {
   for _ in 0..seconds * 4 { world.step(0.25) }
@@ -58,4 +59,23 @@ test "left alone, the post delivers most letters and returns some" {
   expect world.post.delivered > 3 * world.post.returned > 30
   expect 10 < world.logbook.percent_in_vain() < 80
   expect 10 < world.walkers.size < 25
+}
+
+test "a letter leaves ink on just the lanes that it backs out of, and blames their signs" {
+  var world = World(1)
+  lanes = copy world.post.lanes
+  stray = pictures.all_addresses()
+      .filter(address => not lanes.houses.has(address))
+      .max_by(address => letter.search(lanes, address).tried.size)
+    else panic("some addresses have no house")
+  tried = letter.search(lanes, stray).tried
+
+  (world.walkers, world.ink, world.until_next_letter) = ([], Ink(), 999)
+  id = world.send(stray)
+  expect run_to_ending(edit world, id).walker.steps_in_vain() == 2 * tried.size
+  expect world.ink.trails.map(trail => Int(trail.lane)).sorted() == tried.sorted()
+  expect world.ink.blame().keys().sorted() == tried.filter(spot => lanes.has_sign(spot)).sorted()
+  for branch, blame in world.ink.blame() {
+    expect blame.steps == 2 * tried.count(spot => lanes.routes[spot].has(branch))
+  }
 }

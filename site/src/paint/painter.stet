@@ -14,11 +14,12 @@ import ./news
 import ./props { Props }
 import ./roads { Roads }
 import ./sprites
+import ./stains { Stains }
 
 pub type Painter { atlas: Atlas, ground: Ground, layout: Layout }
 
 // All that has to be made again when the lanes change.
-type Layout { edition: Int, roads: Roads, props: Props, signs: Fingerposts }
+type Layout { edition: Int, roads: Roads, props: Props, signs: Fingerposts, stains: Stains }
 
 pub fn Painter.new(world: World) -> Painter {
   Painter { atlas: Atlas(), ground: Ground(world.village), layout: Layout(world) }
@@ -30,6 +31,7 @@ fn Layout.new(world: World) -> Layout {
     roads: Roads(world),
     props: Props(world),
     signs: Fingerposts(world.post.lanes),
+    stains: Stains(world.post.lanes),
   }
 }
 
@@ -48,6 +50,8 @@ pub fn Painter.draw(edit self, screen: HTMLCanvasElement, world: World, camera: 
     pass.camera = view
     @ground.draw(edit pass, canvas)
     @layout.roads.draw(edit pass, canvas)
+    @layout.stains.draw_trails(edit pass, world.ink, canvas)
+    stains.draw_blots(edit pass, world.ink, world.post.lanes, canvas)
     @layout.props.draw(edit pass, @atlas, canvas)
     sprites.draw(edit pass, gpu.Buffer.of(news.flowers(world.logbook)), @atlas, canvas)
     @layout.signs.draw(edit pass, @atlas, canvas)

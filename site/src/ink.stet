@@ -1,0 +1,68 @@
+// A letter that backs out of a branch drags ink behind it, and the sign that sent it there gets the
+// blame. Both fade, so the map shows what's misleading now.
+import ./lanes { Board, Lanes, Spot }
+import ./pictures { Address }
+import ./signs
+
+pub const fading_seconds: F32 = 60
+
+// One letter's line back along one lane. It's drawn over `seconds`, starting at `time`.
+pub data Trail { lane: u16, seed: F32, time: F32, seconds: F32, is_from_dead_end: Bool }
+
+// A letter went down a branch because its sign allowed it, and found nothing.
+pub data Mistake { branch: Spot, address: Address, steps: Int, time: F32 }
+
+pub data Blame { letters: Int = 0, steps: Int = 0 }
+
+pub type Ink { pub readonly trails: List<Trail> = [], mistakes: List<Mistake> = [] }
+
+pub fn Ink.new() -> Ink { Ink {} }
+
+pub fn Ink.add_trail(edit self, trail: Trail) { @trails.push(trail) }
+
+pub fn Ink.add_mistake(edit self, mistake: Mistake) { @mistakes.push(mistake) }
+
+pub fn Ink.fade(edit self, time: F32) {
+  @trails.retain(trail => time - trail.time < fading_seconds)
+  @mistakes.retain(mistake => time - mistake.time < fading_seconds)
+}
+
+// Ink goes with the lane that it was on. A sign is forgiven the letters that it would now turn
+// away.
+pub fn Ink.keep_up_with(edit self, lanes: Lanes) {
+  @trails.retain(trail => lanes.reaches(trail.lane))
+  @mistakes.retain(
+    mistake => lanes.has_sign(mistake.branch) and lanes.allows(mistake.branch, mistake.address)
+  )
+}
+
+// Each sign that has misled a letter lately.
+pub fn Ink.blame(self) -> Map<Spot, Blame> {
+  var blamed = Map<Spot, Blame>()
+  for mistake in @mistakes { blamed.get_or_insert(mistake.branch, Blame {}).add(mistake) }
+  blamed
+}
+
+fn Blame.add(edit self, mistake: Mistake) {
+  @letters += 1
+  @steps += mistake.steps
+}
+
+// The sign that has wasted the most steps.
+pub fn Ink.worst_sign(self) -> Spot? {
+  blamed = @blame()
+  blamed.keys().max_by(branch => blamed[branch].steps)
+}
+
+// The part of a sign's blame that this board would have prevented.
+pub fn Ink.saved_by(self, board: Board, lanes: Lanes) -> Blame {
+  var saved = Blame {}
+  for mistake in @mistakes {
+    if mistake.branch != board.branch { continue }
+    if not lanes.signs[board.branch].has(signs.pair_in(mistake.address, board.pairing)) {
+      saved.add(mistake)
+    }
+  }
+
+  saved
+}
