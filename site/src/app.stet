@@ -1,47 +1,9 @@
-// The page: it finds a GPU, and then moves the village on and draws it for each frame.
-import browser
-import gpu
-import graphics
-import shading { vec2 }
-import ./game
-import ./paint/painter { Painter }
-
-var screen: HTMLCanvasElement? = none
-var has_gpu: Bool? = none
-
-// A browser may take its GPU away, as after a long sleep, and then have none for a while.
-task find_gpu {
-  loop {
-    @has_gpu = await gpu.start()
-    if @has_gpu == true {
-      await gpu.lost()
-      @has_gpu = none
-    }
-
-    await sleep(2s)
-  }
-}
-
-task play {
-  run while @has_gpu == true and @screen is some(canvas)
-
-  var painter = Painter(game.world)
-  var last_frame = await Window.next_frame()
-  loop {
-    now = await Window.next_frame()
-
-    // A hidden tab gets no frames, so the gap is limited.
-    seconds = F32(min(now - last_frame, 250.0) / 1000.0)
-    last_frame = now
-    graphics.resize_to_display(canvas)
-    game.advance(seconds, vec2(F32(canvas.client_width), F32(canvas.client_height)))
-    painter.draw(canvas, game.world, game.camera)
-  }
-}
+// The page: a map that fills the window, with a few cards lying on it.
+import ./map_view { MapView }
 
 view Page() {
   <main>
-    <canvas role="img" aria-label="A map of the village" on.mount={@screen = element}></canvas>
-    if @has_gpu == false { <p>"This page needs WebGPU."</p> }
+    <MapView/>
+    if map_view.has_gpu == false { <p>"This page needs WebGPU."</p> }
   </main>
 }

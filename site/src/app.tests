@@ -1,11 +1,14 @@
+import shading { vec2 }
 import test_tabs { TestColor, open_blank_tab, wait }
+import extra/gestures { Motion }
+import ./camera { Camera }
 import ./curves
 import ./gardens { Garden }
 import ./grid
 import ./lanes { Spot, office }
 import ./logbook { Ending }
 import ./looking {
-  color_on_map, is_in_plain_sight, is_near, open_village, opening_world, run_until,
+  color_on_map, is_in_plain_sight, is_near, map, open_village, opening_world, run_until,
 }
 import ./paint/news
 import ./pictures { Address }
@@ -58,7 +61,7 @@ test "a house shows its own door, animal and tree, and is in pencil if it has no
   nearest = black_doors.min_by(
     gate => ((grid.place(gate) - grid.place(office)) / vec2(8, 5)).max_abs_component()
   ) else panic("there are many")
-  expect is_near(color_on_map(tab, curves.doorstep(grid.plot_of(nearest)) + vec2(0, -12)), 0x90877c)
+  expect is_near(color_on_map(tab, curves.doorstep(grid.plot_of(nearest)) + vec2(0, -12)), 0x6d655a)
 }
 
 const door_paints = [0xdc3229, 0xf78c1f, 0xf9dc3c, 0x2fa552, 0x2f7be0, 0x8a48c7, 0xfb9cc6, 0x2a2830]
@@ -149,4 +152,22 @@ test "ink stains the lanes that letters back out of, and blots the signs that mi
     .sorted_by(arm => blame.get(arm.branch)?.steps else 0)
   expect not is_inky(color_on_map(tab, arms[0].place(vec2(0, -9))))
   expect is_inky(color_on_map(tab, arms[arms.size - 1].place(vec2(0, -9))))
+}
+
+test "dragging open land moves the map, and a key zooms it" {
+  set_time_limit(2m)
+  (tab, world) = (open_village(), opening_world())
+  door = curves.doorstep(grid.plot_of(gate_of(world, goose_house))) + vec2(0, -12)
+  tab.point_at(map, 1230.0, 120.0)
+  tab.pointer_down()
+  tab.point_at(map, 900.0, 250.0)
+  tab.pointer_up()
+  tab.press_in(map, "+")
+  wait(100ms)
+
+  var camera = Camera()
+  camera.follow(Motion { x: 900.0, y: 250.0, dx: -330.0, dy: 130.0 })
+  camera.zoom(2.0)
+  pixel = camera.in_window(door)
+  expect is_near(tab.color_at(map, F64(pixel.x), F64(pixel.y)), 0xdc3229, slack: 24)
 }

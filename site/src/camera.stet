@@ -1,7 +1,10 @@
 // Which part of the map the window shows.
 import shading { Camera2d, Vec2, clamp, vec2 }
+import extra/gestures { Motion }
 import ./grid
 import ./lanes { office }
+
+const closest: F32 = 5
 
 // `window` is in CSS pixels, and `scale` is how many of those a unit of the map takes.
 pub type Camera {
@@ -21,3 +24,20 @@ pub fn Camera.on_map(self, pixel: Vec2) -> Vec2 { @center + (pixel - @window / 2
 pub fn Camera.in_window(self, at: Vec2) -> Vec2 { (at - @center) * @scale + @window / 2 }
 
 pub fn Camera.resize(edit self, window: Vec2) { @window = window.max(vec2(1, 1)) }
+
+// Keeps what was under a gesture under it, as far as the edges of the map allow.
+pub fn Camera.follow(edit self, motion: Motion) {
+  pixel = vec2(F32(motion.x), F32(motion.y))
+  held = @on_map(pixel - vec2(F32(motion.dx), F32(motion.dy)))
+  whole_map = min(@window.x / grid.size.x, @window.y / grid.size.y) * 0.92
+  @scale = clamp(@scale * F32(motion.scale), min(whole_map, 1), closest)
+  @center += held - @on_map(pixel)
+
+  // The farther out it is, the nearer the middle it has to stay, so the map can't get lost.
+  slack = grid.size / 2 * min(@scale / whole_map - 0.9, 1)
+  @center = @center.max(grid.size / 2 - slack).min(grid.size / 2 + slack)
+}
+
+pub fn Camera.zoom(edit self, factor: F64) {
+  @follow(Motion { x: F64(@window.x / 2), y: F64(@window.y / 2), scale: factor })
+}

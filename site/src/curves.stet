@@ -1,6 +1,6 @@
 // The shapes of the lanes. Each is a curve that leaves a spot in the direction that the one before
 // it arrived, so that they flow into each other like the branches of a tree.
-import shading { Vec2, vec2 }
+import shading { Vec2, random, vec2 }
 import ./grid
 import ./lanes { Lanes, Spot, office }
 
@@ -30,7 +30,9 @@ pub fn Curve.at(self, t: F32) -> Vec2 {
 pub fn Curve.heading(self, t: F32) -> Vec2 { (@at(t + 0.01) - @at(t - 0.01)).normalize_or_zero() }
 
 // Where the front door of a plot's building meets the ground.
-pub fn doorstep(plot: grid.Plot) -> Vec2 { grid.center(plot) + vec2(0, 20) }
+pub fn doorstep(plot: grid.Plot) -> Vec2 {
+  grid.center(plot) + vec2(random(plot + 1500) * 12 - 6, 11 + random(plot + 2500) * 17)
+}
 
 // The lane that ends at a spot. The office's own comes from its door.
 pub fn lane_to(lanes: Lanes, spot: Spot) -> Curve {

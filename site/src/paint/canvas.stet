@@ -6,7 +6,7 @@ import ../grid
 
 pub const paper = srgb(0xf6eedb)
 pub const pen = srgb(0x43342c)
-pub const pencil = srgb(0x9d9283)
+pub const pencil = srgb(0x7d7365)
 
 // The wash covers the map and a margin around it.
 pub const wash_area = Camera2d { top_left: vec2(-260, -260), size: grid.size + 520 }
@@ -29,7 +29,7 @@ pub fn Canvas.painted(self, at: Vec2) -> F32 { smoothstep(0.42, 0.58, @wetness(a
 // A color as it looks in the sketch, where there's only a hint of it.
 pub fn sketched(color: Rgb) -> Rgb {
   lightness = color.r * 0.3 + color.g * 0.55 + color.b * 0.15
-  pencil.mix(paper, smoothstep(0.02, 0.2, lightness)).mix(color, 0.24)
+  pencil.mix(paper, smoothstep(0.02, 0.62, lightness)).mix(color, 0.28)
 }
 
 // How far a point is outside a box that's centered on the origin.

@@ -26,8 +26,9 @@ pub fn flowers(logbook: Logbook) -> List<Sprite> {
 }
 
 pub fn bubbles(world: World, zoom: F32) -> List<Sprite> {
-  var all =
-    world.logbook.missed.map(gate => sprites.of(:missed_letter, over_roof(gate), 30, :bobbing))
+  var all = world.logbook.missed.map(
+    gate => sprites.of(:missed_letter, over_roof(gate), 30 * max(1 / zoom, 1).sqrt(), :bobbing)
+  )
   for walker in world.walkers {
     if not walker.is_puzzled or walker.pause == 0 { continue }
     all.push(

@@ -10,7 +10,7 @@ import ../signposts
 import ./canvas { Canvas }
 import ./ribbon { Point }
 
-const indigo = srgb(0x1f2ba0)
+const indigo = srgb(0x27339c)
 const widest_wobble: F32 = 7.5
 
 data Blot { center: Vec2, radius: F32 }
@@ -47,7 +47,8 @@ fn trail_color(trail: Trail, point: Point, canvas: Canvas) -> Rgba? {
   }
 
   // Each line also bleeds a little, which adds up to a stain where many have passed.
-  strength = canvas.cover(min(line - 0.7, splash)) * 0.9 + smoothstep(6, 1, line) * 0.09
+  strength = canvas.cover(min(line - 0.35 - canvas.pixel * 0.35, splash)) * 0.9
+    + smoothstep(6, 1, line) * 0.09
   indigo.with_alpha(strength * smoothstep(fading_seconds, fading_seconds * 0.4, age))
 }
 

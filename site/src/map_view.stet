@@ -1,0 +1,72 @@
+// The canvas: it turns the pointer and the keys into moves, and draws the village on each frame.
+import browser
+import gpu
+import graphics
+import shading { vec2 }
+import extra/gestures
+import ./game
+import ./paint/painter { Painter }
+
+var screen: HTMLCanvasElement? = none
+pub var has_gpu: Bool? = none
+var pointers = gestures.Pointers.new()
+
+// A browser may take its GPU away, as after a long sleep, and then have none for a while.
+task find_gpu {
+  loop {
+    @has_gpu = await gpu.start()
+    if @has_gpu == true {
+      await gpu.lost()
+      @has_gpu = none
+    }
+
+    await sleep(2s)
+  }
+}
+
+task play {
+  run while @has_gpu == true and @screen is some(canvas)
+
+  var painter = Painter(game.world)
+  var last_frame = await Window.next_frame()
+  loop {
+    now = await Window.next_frame()
+
+    // A hidden tab gets no frames, so the gap is limited.
+    seconds = F32(min(now - last_frame, 250.0) / 1000.0)
+    last_frame = now
+    graphics.resize_to_display(canvas)
+    game.advance(seconds, vec2(F32(canvas.client_width), F32(canvas.client_height)))
+    painter.draw(canvas, game.world, game.camera)
+  }
+}
+
+fn move(event: PointerEvent) {
+  if @pointers.move(event) is some(motion) { game.move_camera(motion) }
+}
+
+fn turn_wheel(event: PointerEvent) {
+  event.prevent_default()
+  game.move_camera(gestures.wheel(event, always_zooms: true))
+}
+
+fn press_key(event: KeyEvent) {
+  window = game.camera.window
+  game.move_camera(gestures.key(event, F64(window.x), F64(window.y)) else return)
+  event.prevent_default()
+}
+
+pub view MapView() {
+  <canvas
+    role="img"
+    aria-label="A map of the village. The arrow keys move it, and plus and minus zoom."
+    tabindex="0"
+    on.mount={@screen = element}
+    on.pointerdown={@pointers.press(event)}
+    on.pointermove={move(event)}
+    on.pointerup={@pointers.lift(event)}
+    on.pointercancel={@pointers.cancel(event)}
+    on.wheel={turn_wheel(event)}
+    on.keydown={press_key(event)}
+  ></canvas>
+}
