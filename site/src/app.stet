@@ -1,9 +1,13 @@
 // The page: a map that fills the window, with a few cards lying on it.
+import widgets/toasts
 import ./map_view { MapView }
+import ./toolbar { Toolbar }
 
 view Page() {
-  <main>
+  <main class="light">
     <MapView/>
-    if map_view.has_gpu == false { <p>"This page needs WebGPU."</p> }
+    <Toolbar/>
+    <toasts.ToastList/>
+    if map_view.has_gpu == false { <p class="no-gpu sheet">"This page needs WebGPU."</p> }
   </main>
 }

@@ -8,10 +8,13 @@ import ./grid
 import ./lanes { Spot, office }
 import ./logbook { Ending }
 import ./looking {
-  color_on_map, is_in_plain_sight, is_near, map, open_village, opening_world, run_until,
+  click_on_map, color_on_map, is_in_plain_sight, is_near, map, open_village, opening_world,
+  point_on_map, run_until,
 }
 import ./paint/news
+import ./paths
 import ./pictures { Address }
+import ./pointing
 import ./signposts
 import ./village { goose_house }
 import ./world { World }
@@ -170,4 +173,43 @@ test "dragging open land moves the map, and a key zooms it" {
   camera.zoom(2.0)
   pixel = camera.in_window(door)
   expect is_near(tab.color_at(map, F64(pixel.x), F64(pixel.y)), 0xdc3229, slack: 24)
+}
+
+test "dragging from a lane onto a house draws a lane, and paints the house" {
+  set_time_limit(2m)
+  var tab = open_village(), world = opening_world()
+  lanes = copy world.post.lanes
+  gate = world.houses_without_lanes().first_where(
+    it => lanes.houses[it]?.door == :blue_door and is_in_plain_sight(world, grid.place(it))
+  ) else panic("there's one in view")
+  door = curves.doorstep(grid.plot_of(gate)) + vec2(0, -12)
+  expect not is_near(color_on_map(tab, door), 0x2f7be0, slack: 24)
+
+  point_on_map(tab, curves.junction(lanes, paths.from_nearest_lane(lanes, gate)[0]))
+  tab.pointer_down()
+  point_on_map(tab, pointing.middle_of_building(gate))
+  tab.pointer_up()
+  looking.skip(tab, 2s)
+  expect is_near(color_on_map(tab, door), 0x2f7be0, slack: 24)
+  expect is_near(color_on_map(tab, grid.place(gate)), 0xf7e9c4)
+}
+
+test "the rubber shows what it will take, rubs that out, and can be undone" {
+  set_time_limit(2m)
+  (tab, world) = (open_village(), opening_world())
+  lane = curves.lane_to(world.post.lanes, gate_of(world, goose_house))
+  tab.click("Rub out")
+  point_on_map(tab, lane.at(0.6))
+  wait(100ms)
+  expect is_near(color_on_map(tab, lane.at(0.6) + lane.heading(0.6).perpendicular() * 11), 0xe8483a)
+
+  click_on_map(tab, lane.at(0.6))
+  wait(100ms)
+  houses = world.post.lanes.spots_down(gate_of(world, goose_house))
+    .count(spot => world.post.lanes.houses[spot] is not none)
+  expect tab.is_visible("Rubbed out the lanes to {houses.with_noun("house", "houses")}.")
+  expect not is_near(color_on_map(tab, lane.at(0.6)), 0xf7e9c4)
+  tab.click("Undo")
+  wait(100ms)
+  expect is_near(color_on_map(tab, lane.at(0.6)), 0xf7e9c4)
 }

@@ -134,6 +134,11 @@ pub fn Lanes.before(self, spot: Spot) -> Spot? {
   if route.size > 1 { route[route.size - 2] } else { none }
 }
 
+// A branch and all the spots beyond it, each after the one that leads to it.
+pub fn Lanes.spots_down(self, branch: Spot) -> List<Spot> {
+  [branch] + @onward[branch].flat_map(next => @spots_down(next))
+}
+
 pub fn Lanes.is_fork(self, spot: Spot) -> Bool { @onward[spot].size > 1 }
 
 // Signs only stand at forks. Anywhere else, a letter just keeps walking.

@@ -24,6 +24,14 @@ pub fn opening_world() -> World {
   world
 }
 
+// Lets time pass, and only draws the last frame.
+pub fn skip(tab: BrowserTab, time: Duration) {
+  tab.set_gpu_drawing(false)
+  wait(time)
+  tab.set_gpu_drawing(true)
+  wait(100ms)
+}
+
 // Runs the page and the test's copy of its world side by side, until something is true of that.
 pub fn run_until(tab: BrowserTab, edit world: World, is_ready: fn(World) -> Bool) {
   tab.set_gpu_drawing(false)
@@ -48,6 +56,16 @@ pub fn is_in_plain_sight(world: World, at: Vec2, letters: Int = 0) -> Bool {
 
 // Where a place on the map is in the window, until the camera is moved.
 pub fn in_window(at: Vec2) -> Vec2 { Camera().in_window(at) }
+
+pub fn point_on_map(tab: BrowserTab, at: Vec2) {
+  tab.point_at(map, F64(in_window(at).x), F64(in_window(at).y))
+}
+
+pub fn click_on_map(tab: BrowserTab, at: Vec2) {
+  point_on_map(tab, at)
+  tab.pointer_down()
+  tab.pointer_up()
+}
 
 pub fn color_on_map(tab: BrowserTab, at: Vec2) -> TestColor {
   pixel = in_window(at)

@@ -2,7 +2,7 @@
 import browser
 import gpu
 import graphics
-import shading { vec2 }
+import shading { Vec2, vec2 }
 import extra/gestures
 import ./game
 import ./paint/painter { Painter }
@@ -37,12 +37,35 @@ task play {
     last_frame = now
     graphics.resize_to_display(canvas)
     game.advance(seconds, vec2(F32(canvas.client_width), F32(canvas.client_height)))
-    painter.draw(canvas, game.world, game.camera)
+    painter.draw(canvas, game.world, game.camera, game.current_marks())
+  }
+}
+
+fn pixel_of(event: PointerEvent) -> Vec2 { vec2(F32(event.x), F32(event.y)) }
+
+// A second finger, or any button but the main one, always moves the map.
+fn press(event: PointerEvent) {
+  @pointers.press(event)
+  if @pointers.count() == 1 and event.button == 0 {
+    game.put_pen_down(pixel_of(event))
+  } else {
+    game.lift_pen()
   }
 }
 
 fn move(event: PointerEvent) {
-  if @pointers.move(event) is some(motion) { game.move_camera(motion) }
+  game.hover(pixel_of(event))
+  if @pointers.move(event) is some(motion) { game.drag(pixel_of(event), motion) }
+}
+
+fn lift(event: PointerEvent) {
+  game.lift_pen()
+  if @pointers.lift(event) and event.button == 0 { game.tap(pixel_of(event)) }
+}
+
+fn cancel(event: PointerEvent) {
+  game.lift_pen()
+  @pointers.cancel(event)
 }
 
 fn turn_wheel(event: PointerEvent) {
@@ -62,10 +85,12 @@ pub view MapView() {
     aria-label="A map of the village. The arrow keys move it, and plus and minus zoom."
     tabindex="0"
     on.mount={@screen = element}
-    on.pointerdown={@pointers.press(event)}
+    on.pointerdown={press(event)}
     on.pointermove={move(event)}
-    on.pointerup={@pointers.lift(event)}
-    on.pointercancel={@pointers.cancel(event)}
+    on.pointerup={lift(event)}
+    on.pointercancel={cancel(event)}
+    on.pointerleave={game.hover(none)}
+    on.contextmenu={event.prevent_default()}
     on.wheel={turn_wheel(event)}
     on.keydown={press_key(event)}
   ></canvas>

@@ -10,13 +10,9 @@ test "a way goes from neighbor to neighbor, and is as short as it can be" {
   for k in 1..way.size { expect grid.neighbors(way[k - 1]).has(way[k]) }
 }
 
-test "a way starts from the nearest lane, unless it's told where to start" {
+test "a way starts from the nearest lane" {
   var lanes = hamlet.without_lanes()
   first = from_nearest_lane(lanes, east)
   expect lanes.lay(first[0], first[1]) and lanes.lay(first[1], first[2])
   expect from_nearest_lane(lanes, east) == first[2..]
-
-  around = between(lanes, office, east)
-  expect around.size > 5 and around.filter(spot => lanes.reaches(spot)) == [office]
-  expect between(lanes, office, first[2]).is_empty()
 }

@@ -65,6 +65,10 @@ pub fn Walker.begin(edit self, move: Move, here: Spot, lanes: Lanes) {
   if move is :back(_) { @steps_back += 1 }
 }
 
+pub fn Walker.waiting_at(self, spot: Spot) -> Walker {
+  Walker { ..self, leg: :down(spot), progress: 1, pause: 0, is_puzzled: false }
+}
+
 // Each step back undoes a step down, so both were in vain.
 pub fn Walker.steps_in_vain(self) -> Int { 2 * @steps_back }
 

@@ -3,7 +3,7 @@ import random { Rng }
 import shading { noise, vec2 }
 import ./grid
 import ./ink { Ink, Mistake, Trail }
-import ./lanes { BySpot, Spot, office, spot_count }
+import ./lanes { Board, BySpot, Spot, office, spot_count }
 import ./logbook { Ending, Logbook }
 import ./paths
 import ./pictures { Address }
@@ -79,6 +79,54 @@ pub fn World.lay(edit self, way: [Spot]) {
       _ = @send(address)
     }
   }
+}
+
+// What it takes to undo a rubbing out.
+pub data Rubbings { lanes: List<(Spot, Spot)>, boards: List<Board> }
+
+// Returns none if there's no such branch.
+pub fn World.rub_out(edit self, branch: Spot) -> Rubbings? {
+  lanes = @post.lanes
+  if lanes.before(branch) is none { return none }
+  rubbings = Rubbings {
+    lanes: lanes.spots_down(branch).map(spot => (lanes.before(spot) else office, spot)),
+    boards: lanes.boards,
+  }
+
+  @post.rub_out(branch)
+  @rescue_walkers()
+  @note_change()
+  Rubbings {
+    ..rubbings,
+    boards: rubbings.boards.filter(board => not @post.lanes.boards.has(board)),
+  }
+}
+
+// A walker whose lane has gone joins its letter. One that was already in a garden goes straight in.
+fn World.rescue_walkers(edit self) {
+  for walker in replace(edit @walkers, []) {
+    if @post.lanes.reaches(walker.leg.spot()) {
+      @walkers.push(walker)
+    } else if @post.trips.get(walker.id) is some(trip) {
+      @walkers.push(walker.waiting_at(trip.letter.at))
+    } else {
+      @finish(walker)
+    }
+  }
+}
+
+pub fn World.restore(edit self, rubbings: Rubbings) {
+  for (from, to) in rubbings.lanes { @lay([from, to]) }
+  for board in rubbings.boards { @nail_up(board) }
+}
+
+pub fn World.nail_up(edit self, board: Board) {
+  if @post.nail_up(board) { @note_change() }
+}
+
+fn World.note_change(edit self) {
+  @ink.keep_up_with(@post.lanes)
+  @edition += 1
 }
 
 // Returns the new letter's id.

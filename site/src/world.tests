@@ -79,3 +79,47 @@ test "a letter leaves ink on just the lanes that it backs out of, and blames the
     expect blame.steps == 2 * tried.count(spot => lanes.routes[spot].has(branch))
   }
 }
+
+test "rubbing out a busy branch strands no letter, and can be undone" {
+  var world = World(1)
+  before = copy world.post.lanes
+  branch = world.ink.worst_sign() else panic("some sign has misled")
+  world.nail_up(Board { branch, pairing: :door_and_tree })
+  expect world.walkers.any(walker => before.routes[walker.leg.spot()].has(branch))
+
+  rubbings = world.rub_out(branch) else panic("it's a branch")
+  expect world.walkers.all(walker => world.post.lanes.reaches(walker.leg.spot()))
+  expect world.ink.trails.all(trail => world.post.lanes.reaches(trail.lane))
+  expect world.post.lanes.boards.is_empty() and world.rub_out(office) is none
+  run_for(edit world, 5)
+
+  world.restore(rubbings)
+  expect world.post.lanes.routes == before.routes and world.post.lanes.boards.size == 1
+}
+
+type Edit = rub_out_under(u8) | undo | lay_lane_to(Spot) | wait(u8)
+type Edits = List<Edit> where it.size <= 12
+
+test "every letter has a walker on a lane, whatever is done to the lanes" (edits: Edits) {
+  var world = World(1), undoable = List<Rubbings>()
+  for change in edits {
+    match change {
+      :rub_out_under(k) => if world.walkers.get(k % 16) is some(walker)
+          and world.rub_out(walker.leg.spot()) is some(rubbings) {
+        undoable.push(rubbings)
+      }
+      :undo => if undoable.pop() is some(rubbings) { world.restore(rubbings) }
+      :lay_lane_to(spot) => world.lay_lane_to(spot)
+      :wait(ticks) => for _ in 0..ticks % 32 { world.step(0.2) }
+    }
+
+    expect world.walkers.all(walker => world.post.lanes.reaches(walker.leg.spot()))
+    expect world.walkers
+        .filter(walker => not walker.is_on_last_leg())
+        .map(walker => walker.id)
+        .sorted()
+      == world.post.trips.keys().sorted()
+  }
+
+  run_for(edit world, 10)
+}

@@ -10,6 +10,7 @@ import ./canvas { Canvas, paper, wash_area }
 import ./envelopes
 import ./fingerposts { Fingerposts }
 import ./ground { Ground }
+import ./marks { Marks }
 import ./news
 import ./props { Props }
 import ./roads { Roads }
@@ -35,7 +36,13 @@ fn Layout.new(world: World) -> Layout {
   }
 }
 
-pub fn Painter.draw(edit self, screen: HTMLCanvasElement, world: World, camera: Camera) {
+pub fn Painter.draw(
+  edit self,
+  screen: HTMLCanvasElement,
+  world: World,
+  camera: Camera,
+  marks: Marks,
+) {
   if @layout.edition != world.edition { @layout = Layout(world) }
 
   var frame = g.Frame.new(screen)
@@ -49,12 +56,14 @@ pub fn Painter.draw(edit self, screen: HTMLCanvasElement, world: World, camera: 
   frame.render_to_screen(paper, (edit pass) => {
     pass.camera = view
     @ground.draw(edit pass, canvas)
+    marks.draw_under_lanes(edit pass, canvas)
     @layout.roads.draw(edit pass, canvas)
     @layout.stains.draw_trails(edit pass, world.ink, canvas)
     stains.draw_blots(edit pass, world.ink, world.post.lanes, canvas)
     @layout.props.draw(edit pass, @atlas, canvas)
     sprites.draw(edit pass, gpu.Buffer.of(news.flowers(world.logbook)), @atlas, canvas)
     @layout.signs.draw(edit pass, @atlas, canvas)
+    marks.draw_rings(edit pass, canvas)
     envelopes.draw(edit pass, world.walkers, world.post.lanes, camera.scale, @atlas, canvas)
     sprites.draw(edit pass, gpu.Buffer.of(news.bubbles(world, camera.scale)), @atlas, canvas)
   })
