@@ -37,3 +37,36 @@ canvas { position: fixed; inset: 0; width: 100%; height: 100%; touch-action: non
 }
 
 .toasts { --toasts-inset: auto 12px 76px auto; }
+
+/* The card for whatever is chosen. */
+.chosen {
+  position: fixed;
+  inset: 12px 12px auto auto;
+  display: grid;
+  gap: 10px;
+  width: 272px;
+  max-height: calc(100dvh - 88px);
+  overflow-y: auto;
+}
+.chosen h2 { font-size: 17px; font-style: italic; }
+.chosen h2, .chosen p, .chosen figure { margin: 0; }
+.chosen .close { position: absolute; inset: 8px 8px auto auto; }
+.news { font-weight: 600; }
+.switch { display: flex; gap: 8px; align-items: center; }
+
+.drawn { display: block; width: 100%; aspect-ratio: 1; }
+.address { display: grid; grid-template-columns: repeat(3, 1fr); text-align: center; }
+.address .drawn { width: 56px; margin: auto; }
+.address figcaption { font-size: 12px; font-style: italic; color: var(--pen); }
+.envelope {
+  padding: 8px 2px 4px;
+  background: white;
+  border: 6px solid;
+  border-image: repeating-linear-gradient(135deg, #df4a3c 0 9px, white 0 15px, #3a66c4 0 24px, white 0 30px) 6;
+  box-shadow: 0 1px 3px rgb(67 52 44 / 0.4);
+  rotate: -1.2deg;
+}
+
+.pictures { display: grid; grid-template-columns: repeat(8, 1fr); gap: 2px; }
+.pictures button { padding: 1px; min-height: 0; border-radius: 5px; }
+.pictures [aria-pressed=true] { background: #ffd772; outline: 1.5px solid var(--pen); }

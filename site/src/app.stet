@@ -1,11 +1,13 @@
 // The page: a map that fills the window, with a few cards lying on it.
 import widgets/toasts
+import ./cards/card { Card }
 import ./map_view { MapView }
 import ./toolbar { Toolbar }
 
 view Page() {
   <main class="light">
     <MapView/>
+    <Card/>
     <Toolbar/>
     <toasts.ToastList/>
     if map_view.has_gpu == false { <p class="no-gpu sheet">"This page needs WebGPU."</p> }

@@ -33,7 +33,7 @@ test "the map shows lanes, painted meadow, bare paper and the river" {
   (tab, world) = (open_village(), opening_world())
   expect not tab.is_visible("This page needs WebGPU.")
   expect is_near(
-    color_on_map(tab, curves.garden_path(world.post.lanes, gate_of(world, goose_house)).start),
+    color_on_map(tab, curves.lane_to(world.post.lanes, quiet_lane(world)).at(0.6)),
     0xf7e9c4,
   )
   expect is_near(
@@ -45,6 +45,19 @@ test "the map shows lanes, painted meadow, bare paper and the river" {
 
   water = color_on_map(tab, grid.center(world.village.river[9]))
   expect water.b > water.r
+}
+
+// A lane near the office that has no sign, ink or letter on it.
+fn quiet_lane(world: World) -> Spot {
+  lanes = world.post.lanes
+  quiet = grid.all_spots().filter(
+    spot => lanes.onward[spot].size == 1
+      and not lanes.has_sign(spot)
+      and world.ink.trails.all(trail => trail.lane != spot)
+      and world.walkers.all(walker => (walker.place(lanes) - grid.place(spot)).length() > 120)
+  )
+  quiet.min_by(spot => (grid.place(spot) - grid.place(office)).length())
+    else panic("there are many")
 }
 
 fn gate_of(world: World, address: Address) -> Spot {
@@ -161,15 +174,15 @@ test "dragging open land moves the map, and a key zooms it" {
   set_time_limit(2m)
   (tab, world) = (open_village(), opening_world())
   door = curves.doorstep(grid.plot_of(gate_of(world, goose_house))) + vec2(0, -12)
-  tab.point_at(map, 1230.0, 120.0)
+  tab.point_at(map, 880.0, 60.0)
   tab.pointer_down()
-  tab.point_at(map, 900.0, 250.0)
+  tab.point_at(map, 650.0, 10.0)
   tab.pointer_up()
   tab.press_in(map, "+")
   wait(100ms)
 
   var camera = Camera()
-  camera.follow(Motion { x: 900.0, y: 250.0, dx: -330.0, dy: 130.0 })
+  camera.follow(Motion { x: 650.0, y: 10.0, dx: -230.0, dy: -50.0 })
   camera.zoom(2.0)
   pixel = camera.in_window(door)
   expect is_near(tab.color_at(map, F64(pixel.x), F64(pixel.y)), 0xdc3229, slack: 24)
@@ -197,7 +210,7 @@ test "dragging from a lane onto a house draws a lane, and paints the house" {
 test "the rubber shows what it will take, rubs that out, and can be undone" {
   set_time_limit(2m)
   (tab, world) = (open_village(), opening_world())
-  lane = curves.lane_to(world.post.lanes, gate_of(world, goose_house))
+  lane = curves.lane_to(world.post.lanes, quiet_lane(world))
   tab.click("Rub out")
   point_on_map(tab, lane.at(0.6))
   wait(100ms)
@@ -205,7 +218,7 @@ test "the rubber shows what it will take, rubs that out, and can be undone" {
 
   click_on_map(tab, lane.at(0.6))
   wait(100ms)
-  houses = world.post.lanes.spots_down(gate_of(world, goose_house))
+  houses = world.post.lanes.spots_down(quiet_lane(world))
     .count(spot => world.post.lanes.houses[spot] is not none)
   expect tab.is_visible("Rubbed out the lanes to {houses.with_noun("house", "houses")}.")
   expect not is_near(color_on_map(tab, lane.at(0.6)), 0xf7e9c4)

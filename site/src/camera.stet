@@ -1,5 +1,5 @@
 // Which part of the map the window shows.
-import shading { Camera2d, Vec2, clamp, vec2 }
+import shading { Camera2d, Vec2, clamp, exp, vec2 }
 import extra/gestures { Motion }
 import ./grid
 import ./lanes { office }
@@ -36,6 +36,10 @@ pub fn Camera.follow(edit self, motion: Motion) {
   // The farther out it is, the nearer the middle it has to stay, so the map can't get lost.
   slack = grid.size / 2 * min(@scale / whole_map - 0.9, 1)
   @center = @center.max(grid.size / 2 - slack).min(grid.size / 2 + slack)
+}
+
+pub fn Camera.glide_toward(edit self, at: Vec2, seconds: F32) {
+  @center = at.mix(@center, exp(seconds * -2.5))
 }
 
 pub fn Camera.zoom(edit self, factor: F64) {

@@ -27,6 +27,13 @@ pub fn Curve.at(self, t: F32) -> Vec2 {
   @start.mix(@start_handle, t).mix(middle, t).mix(middle.mix(@end_handle.mix(@end, t), t), t)
 }
 
+// Keeps just the part up to `t`.
+pub fn Curve.cut_at(edit self, t: F32) {
+  handle = @start.mix(@start_handle, t)
+  (@start_handle, @end_handle, @end) =
+    (handle, handle.mix(@start_handle.mix(@end_handle, t), t), @at(t))
+}
+
 pub fn Curve.heading(self, t: F32) -> Vec2 { (@at(t + 0.01) - @at(t - 0.01)).normalize_or_zero() }
 
 // Where the front door of a plot's building meets the ground.

@@ -13,3 +13,10 @@ test "each lane starts where the last one ended, and goes on in the same directi
     expect (next.end - grid.place(way[k])).length() < 19
   }
 }
+
+test "a curve that's cut short follows the same line" {
+  whole = Curve(vec2(0, 0), vec2(1, 0), vec2(60, 40), vec2(0, 1))
+  var part = copy whole
+  part.cut_at(0.6)
+  expect (part.at(0.5) - whole.at(0.3)).length() < 0.01 and part.end == whole.at(0.6)
+}

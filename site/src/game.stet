@@ -6,14 +6,21 @@ import ./camera { Camera }
 import ./highlights
 import ./lanes { Spot }
 import ./paint/marks { Marks }
-import ./pointing
+import ./pictures { Address }
+import ./pointing { Thing }
 import ./world { World }
 
 pub type Tool = pen | rubber
 
+const lingering_seconds: F32 = 5
+
 pub var world = World(1)
 pub var camera = Camera()
 pub var tool = Tool.pen
+pub var chosen: Thing? = newest_letter(@world)
+
+// Whether the camera goes with the chosen letter.
+pub var is_riding = false
 
 // Where the pointer is in the window, and where the pen is while a lane is being drawn.
 var pointer: Vec2? = none
@@ -23,11 +30,36 @@ var pen: Spot? = none
 pub fn advance(seconds: F32, window: Vec2) {
   @camera.resize(window)
   @world.step(seconds)
+  if @chosen is some(:letter(id)) { keep_up_with(id, seconds) }
 }
+
+// A little while after a letter's story ends, the card goes on to a new one.
+fn keep_up_with(id: Int, seconds: F32) {
+  if @world.walker(id) is some(walker) {
+    if @is_riding and @pen is none {
+      @camera.glide_toward(walker.place(@world.post.lanes), seconds)
+    }
+  } else if F32(@world.time) - (@world.logbook.ending_of(id)?.time else 0) > lingering_seconds {
+    @chosen = newest_letter(@world)
+  }
+}
+
+fn newest_letter(village: World) -> Thing? { :letter(try village.walkers.last()?.id) }
+
+pub fn choose(thing: Thing?) { @chosen = thing }
+
+pub fn ride_along(is_on: Bool) { @is_riding = is_on }
+
+pub fn post_letter(address: Address) { @chosen = :letter(@world.send(address)) }
+
+pub fn lay_lane_to(gate: Spot) { @world.lay_lane_to(gate) }
 
 pub fn choose_tool(chosen: Tool) { @tool = chosen }
 
-pub fn move_camera(motion: Motion) { @camera.follow(motion) }
+pub fn move_camera(motion: Motion) {
+  @camera.follow(motion)
+  if motion.scale == 1.0 { @is_riding = false }
+}
 
 // ## The pointer
 
@@ -50,10 +82,11 @@ pub fn drag(pixel: Vec2, motion: Motion) {
 }
 
 pub fn tap(pixel: Vec2) {
-  if @tool == :rubber
-      and pointing.lane_at(@world.post.lanes, @camera.on_map(pixel), @camera.scale)
-        is some(branch) {
+  at = @camera.on_map(pixel)
+  if @tool == :rubber and pointing.lane_at(@world.post.lanes, at, @camera.scale) is some(branch) {
     rub_out(branch)
+  } else {
+    choose(pointing.thing_at(@world, at, @camera.scale))
   }
 }
 
@@ -71,16 +104,20 @@ action rub_out(branch: Spot) {
   }
 }
 
-pub fn current_marks() -> Marks {
+// The marks for what's chosen, and then those for what the pointer would do.
+pub fn current_marks() -> List<Marks> {
+  [
+    @chosen.map(thing => highlights.of_thing(@world, thing, @camera.scale)),
+    pointer_marks(),
+  ].filter_map(marks => marks)
+}
+
+fn pointer_marks() -> Marks? {
   lanes = @world.post.lanes
   if @pen is some(spot) { return highlights.around_pen(lanes, spot) }
-  at = @camera.on_map(@pointer else return Marks {})
+  at = @camera.on_map(try @pointer)
   match @tool {
-    :pen => pointing.pen_start(lanes, at, @camera.scale)
-        .map(spot => highlights.around_pen(lanes, spot))
-      else Marks {}
-    :rubber => pointing.lane_at(lanes, at, @camera.scale)
-        .map(spot => highlights.doomed(lanes, spot))
-      else Marks {}
+    :pen => highlights.around_pen(lanes, try pointing.pen_start(lanes, at, @camera.scale))
+    :rubber => highlights.doomed(lanes, try pointing.lane_at(lanes, at, @camera.scale))
   }
 }

@@ -56,7 +56,3 @@ const places: List<Vec2> = List.filled_by(spot_count, spot => {
 pub fn place(spot: Spot) -> Vec2 { places[spot] }
 
 pub fn all_spots() -> List<Spot> { List.filled_by(spot_count, spot => Spot(spot)) }
-
-pub fn nearest_spot(at: Vec2) -> Spot {
-  all_spots().min_by(spot => (place(spot) - at).length_squared()) else panic("there are spots")
-}

@@ -10,5 +10,4 @@ test "neighbors agree with each other, and are about an edge apart" {
 test "the office is the gate of a plot in the middle" {
   expect lanes.office == gate(plot_at(13, 10) else panic("it's on the map"))
   expect neighbors(lanes.office).size == 3
-  expect nearest_spot(place(lanes.office) + vec2(9, -9)) == lanes.office
 }

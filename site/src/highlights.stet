@@ -2,7 +2,46 @@
 import ./curves { Curve }
 import ./grid
 import ./lanes { Lanes, Spot, office }
+import ./paint/envelopes
 import ./paint/marks { Marks, Ring }
+import ./pointing { Thing }
+import ./world { World }
+
+pub fn of_thing(world: World, thing: Thing, zoom: F32) -> Marks {
+  lanes = world.post.lanes
+  match thing {
+    :letter(id) => of_letter(world, id, zoom)
+    :house(gate) => Marks { lit: curves_of(lanes, lanes.routes[gate]), rings: [ring_round(gate)] }
+    :post_office => Marks {}
+  }
+}
+
+// Lights the way that a letter has come, and rings both it and its house.
+fn of_letter(world: World, id: Int, zoom: F32) -> Marks {
+  lanes = world.post.lanes
+  walker = world.walker(id) else world.logbook.ending_of(id)?.walker else return Marks {}
+  var shown = Marks {}
+  if lanes.home_of(walker.address) is some(home) { shown.rings.push(ring_round(home)) }
+  if world.walker(id) is none { return shown }
+
+  shown.lit = curves_of(lanes, lanes.routes[walker.leg.spot()])
+  match walker.leg {
+    :down(_) => shown.lit[shown.lit.size - 1].cut_at(walker.progress)
+    :back(_) => shown.lit[shown.lit.size - 1].cut_at(1 - walker.progress)
+    :up_garden(_) => {}
+  }
+
+  shown.rings.push(Ring {
+    center: envelopes.center_of(walker, lanes, zoom),
+    radius: 25 * envelopes.scale_of(walker, zoom),
+  })
+
+  shown
+}
+
+fn ring_round(gate: Spot) -> Ring {
+  Ring { center: pointing.middle_of_building(gate), radius: 54 }
+}
 
 // Shows the pen, and the ways that it could go from there.
 pub fn around_pen(lanes: Lanes, pen: Spot) -> Marks {

@@ -22,6 +22,10 @@ pub fn Logbook.record(edit self, ending: Ending) {
   if @endings.size > endings_kept { @endings.remove(0) }
 }
 
+pub fn Logbook.ending_of(self, id: Int) -> Ending? {
+  @endings.first_where(ending => ending.walker.id == id)
+}
+
 pub fn Logbook.note_missed(edit self, gate: Spot) {
   if not @missed.has(gate) { @missed.push(gate) }
 }

@@ -51,7 +51,14 @@ pub fn Address.picture(self, kind: Kind) -> Picture {
   }
 }
 
-pub fn Address.label(self) -> Text { "{@door.label}, {@animal.label} and {@tree.label}" }
+// Puts a picture in place of the one of its kind.
+pub fn Address.set(edit self, picture: Picture) {
+  match picture.kind {
+    :door => @door = picture
+    :animal => @animal = picture
+    :tree => @tree = picture
+  }
+}
 
 pub fn all_addresses() -> List<Address> {
   var addresses = List<Address>()

@@ -2,7 +2,23 @@
 import shading { Vec2, vec2 }
 import ./curves
 import ./grid
-import ./lanes { Lanes, Spot }
+import ./lanes { Lanes, Spot, office }
+import ./paint/envelopes
+import ./world { World }
+
+pub type Thing = letter(Int) | house(Spot) | post_office
+
+pub fn thing_at(world: World, at: Vec2, zoom: F32) -> Thing? {
+  lanes = world.post.lanes
+  if world.walkers.min_by(walker => (envelopes.center_of(walker, lanes, zoom) - at).length())
+        is some(walker)
+      and (envelopes.center_of(walker, lanes, zoom) - at).length() < 6 + 18 / zoom.sqrt() {
+    return :letter(walker.id)
+  }
+
+  if is_over_building(office, at) { return :post_office }
+  :house(try house_at(lanes, at))
+}
 
 // The lane under the pointer, named by the spot at its far end.
 pub fn lane_at(lanes: Lanes, at: Vec2, zoom: F32) -> Spot? {
@@ -41,12 +57,12 @@ pub fn pen_stroke(lanes: Lanes, start: Spot, at: Vec2) -> List<Spot> {
 }
 
 // The gate of the house under the pointer.
-pub fn house_at(lanes: Lanes, at: Vec2) -> Spot? {
+fn house_at(lanes: Lanes, at: Vec2) -> Spot? {
   grid.all_spots()
     .first_where(gate => lanes.houses[gate] is not none and is_over_building(gate, at))
 }
 
-pub fn is_over_building(gate: Spot, at: Vec2) -> Bool {
+fn is_over_building(gate: Spot, at: Vec2) -> Bool {
   ((middle_of_building(gate) - at) * vec2(0.75, 1)).length() < 34
 }
 

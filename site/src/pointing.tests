@@ -1,6 +1,3 @@
-import ./lanes { office }
-import ./world { World }
-
 test "the pointer finds the lane that it's over, and nothing in a garden" {
   lanes = World(1).post.lanes
   for spot in lanes.onward[office] {

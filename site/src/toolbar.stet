@@ -12,5 +12,8 @@ pub view Toolbar() {
         <Icon name={icons.eraser}/><span>"Rub out"</span>
       </button>
     </div>
+    <button class="ghost" on.click={game.choose(:post_office)}>
+      <Icon name={icons.mail}/><span>"Write a letter"</span>
+    </button>
   </nav>
 }

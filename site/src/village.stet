@@ -13,7 +13,7 @@ pub type Village { pub readonly plots: List<Land>, pub readonly river: List<Plot
 
 // The first letter is for this house, which is always a short walk from the office.
 pub const goose_house = Address { door: :red_door, animal: :goose, tree: :pear }
-const goose_plot: Plot = grid.plot_of(office) - 2 * columns + 3
+const goose_plot: Plot = grid.plot_of(office) + 2 * columns + 2
 
 pub fn Village.new(edit rng: Rng) -> Village {
   river = trace_river(edit rng)

@@ -9,7 +9,7 @@ import ./paths
 import ./pictures { Address }
 import ./post { Post }
 import ./senders
-import ./village { Village }
+import ./village { Village, goose_house }
 import ./walkers { Walker }
 
 const old_houses = 50
@@ -38,15 +38,23 @@ pub fn World.new(seed: Int) -> World {
 
   // The post has been running for a while, so there's something to see from the start.
   for _ in 0..warm_up_seconds * 4 { world.step(0.25) }
+  _ = world.send(goose_house)
   world
 }
 
-// Joining the middle of the village in a random order makes a few long lanes and many short ones.
+// A high street leaves the office in each direction. Joining the other houses in a random order
+// then makes a few long lanes and many short ones.
 fn World.lay_old_lanes(edit self) {
   var gates = @houses_without_lanes().sorted_by(remoteness)
   gates.truncate(old_houses)
+  for first in grid.neighbors(office) {
+    goal = grid.place(office).mix(grid.place(first), 4)
+    @lay([office, first])
+    @lay_lane_to(gates.min_by(gate => (grid.place(gate) - goal).length()) else first)
+  }
+
   @rng.shuffle(edit gates)
-  for gate in grid.neighbors(office) + gates { @lay_lane_to(gate) }
+  for gate in gates { @lay_lane_to(gate) }
 }
 
 // This makes the old village a ragged oval, which suits a wide window.
@@ -135,6 +143,8 @@ pub fn World.send(edit self, address: Address) -> Int {
   @walkers.push(Walker { id, address })
   id
 }
+
+pub fn World.walker(self, id: Int) -> Walker? { @walkers.first_where(walker => walker.id == id) }
 
 pub fn World.step(edit self, seconds: F32) {
   @time += seconds

@@ -8,9 +8,7 @@ fn run_for(edit world: World, seconds: Int) {
 fn run_to_ending(edit world: World, id: Int) -> Ending {
   for _ in 0..2000 {
     world.step(0.25)
-    if world.logbook.endings.first_where(ending => ending.walker.id == id) is some(ending) {
-      return ending
-    }
+    if world.logbook.ending_of(id) is some(ending) { return ending }
   }
 
   panic("the letter never came to an end")
@@ -28,7 +26,7 @@ test "a letter walks from the office's door to its house's, and never jumps" {
   var world = World(1)
   id = world.send(village.goose_house)
   var last = curves.doorstep(grid.plot_of(office))
-  while world.walkers.first_where(walker => walker.id == id) is some(walker) {
+  while world.walker(id) is some(walker) {
     expect (walker.place(world.post.lanes) - last).length() < 6
     last = walker.place(world.post.lanes)
     world.step(0.02)

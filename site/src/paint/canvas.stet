@@ -29,7 +29,7 @@ pub fn Canvas.painted(self, at: Vec2) -> F32 { smoothstep(0.42, 0.58, @wetness(a
 // A color as it looks in the sketch, where there's only a hint of it.
 pub fn sketched(color: Rgb) -> Rgb {
   lightness = color.r * 0.3 + color.g * 0.55 + color.b * 0.15
-  pencil.mix(paper, smoothstep(0.02, 0.62, lightness)).mix(color, 0.28)
+  pencil.mix(paper, smoothstep(0.02, 0.4, lightness)).mix(color, 0.28)
 }
 
 // How far a point is outside a box that's centered on the origin.

@@ -27,7 +27,7 @@ pub fn center_of(walker: Walker, lanes: Lanes, zoom: F32) -> Vec2 {
 }
 
 // A letter shrinks to go through a door, and is drawn larger than life on a distant map.
-fn scale_of(walker: Walker, zoom: F32) -> F32 {
+pub fn scale_of(walker: Walker, zoom: F32) -> F32 {
   from_door = if walker.is_on_last_leg() {
     1 - walker.progress
   } else if walker.leg == :down(office) {

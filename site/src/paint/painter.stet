@@ -41,7 +41,7 @@ pub fn Painter.draw(
   screen: HTMLCanvasElement,
   world: World,
   camera: Camera,
-  marks: Marks,
+  all_marks: [Marks],
 ) {
   if @layout.edition != world.edition { @layout = Layout(world) }
 
@@ -56,14 +56,14 @@ pub fn Painter.draw(
   frame.render_to_screen(paper, (edit pass) => {
     pass.camera = view
     @ground.draw(edit pass, canvas)
-    marks.draw_under_lanes(edit pass, canvas)
+    for marks in all_marks { marks.draw_under_lanes(edit pass, canvas) }
     @layout.roads.draw(edit pass, canvas)
     @layout.stains.draw_trails(edit pass, world.ink, canvas)
     stains.draw_blots(edit pass, world.ink, world.post.lanes, canvas)
     @layout.props.draw(edit pass, @atlas, canvas)
     sprites.draw(edit pass, gpu.Buffer.of(news.flowers(world.logbook)), @atlas, canvas)
     @layout.signs.draw(edit pass, @atlas, canvas)
-    marks.draw_rings(edit pass, canvas)
+    for marks in all_marks { marks.draw_rings(edit pass, canvas) }
     envelopes.draw(edit pass, world.walkers, world.post.lanes, camera.scale, @atlas, canvas)
     sprites.draw(edit pass, gpu.Buffer.of(news.bubbles(world, camera.scale)), @atlas, canvas)
   })

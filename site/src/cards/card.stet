@@ -1,0 +1,21 @@
+// The card at the side of the window, which is about whatever has been chosen.
+import icons { Icon }
+import ../game
+import ./house_card { HouseCard }
+import ./letter_card { LetterCard }
+import ./writing_card { WritingCard }
+
+pub view Card() {
+  chosen = game.chosen else return
+
+  <aside class="chosen sheet" aria-label="Chosen">
+    <button class="close ghost icon small" aria-label="Close" on.click={game.choose(none)}>
+      <Icon name={icons.x}/>
+    </button>
+    match chosen {
+      :letter(id) => <LetterCard id={id}/>
+      :house(gate) => <HouseCard gate={gate}/>
+      :post_office => <WritingCard/>
+    }
+  </aside>
+}

@@ -1,0 +1,82 @@
+import shading { vec2 }
+import test_tabs { BrowserTab, css, wait }
+import ../grid
+import ../lanes
+import ../looking {
+  click_on_map, color_on_map, is_in_plain_sight, is_near, open_village, opening_world, run_until,
+}
+import ../paint/envelopes
+import ../pictures { Kind }
+import ../pointing
+import ../village { goose_house }
+
+with test_tabs
+
+fn pictures_shown(tab: BrowserTab) -> List<Text> { tab.texts(css(".chosen figcaption")) }
+
+fn news(tab: BrowserTab) -> Text { tab.texts(css(".chosen .news")).join("") }
+
+test "the first card follows the letter with the goose to its house" {
+  set_time_limit(3m)
+  var tab = open_village(), world = opening_world()
+  id = world.walkers.last_where(walker => walker.address == goose_house)?.id
+    else panic("it was sent")
+  expect pictures_shown(tab) == ["red door", "goose", "pear tree"]
+  expect news(tab) == "Following the signs."
+
+  home = world.post.lanes.home_of(goose_house) else panic("every village has it")
+  expect is_near(
+    color_on_map(tab, pointing.middle_of_building(home) + vec2(0, -54)),
+    0xffb81f,
+    slack: 30,
+  )
+
+  run_until(tab, edit world, now => now.logbook.ending_of(id) is not none)
+  walker = world.logbook.ending_of(id)?.walker else panic("it has ended")
+  in_vain = walker.steps - (world.post.lanes.routes[home].size - 1)
+  expect news(tab) == "Delivered!"
+  expect tab.texts(css(".steps")) == ["{walker.steps} steps, {in_vain} in vain"]
+}
+
+test "clicking a letter or a house shows its card, and a house can be given a lane from there" {
+  set_time_limit(3m)
+  (tab, world) = (open_village(), opening_world())
+  lanes = world.post.lanes
+  tab.click("Close")
+  expect pictures_shown(tab).is_empty()
+
+  walker = world.walkers.first_where(
+    it => it.leg is :back(_) and it.progress > 0.2 and in_the_middle(it.place(lanes))
+  ) else panic("one is backing out")
+  click_on_map(tab, envelopes.center_of(walker, lanes, 1.1) + vec2(0, -6))
+  expect pictures_shown(tab) == Kind.all.map(kind => Text(walker.address.picture(kind).label))
+  expect news(tab) == "Misled! Backing out."
+
+  gate = world.houses_without_lanes().last_where(it => is_in_plain_sight(world, grid.place(it)))
+    else panic("there's one in view")
+  click_on_map(tab, pointing.middle_of_building(gate))
+  expect pictures_shown(tab).first() == lanes.houses[gate]?.door.label
+  expect news(tab) == "No lane comes here yet."
+  tab.click("Lay a lane to it")
+  expect news(tab) == "It has had 0 letters."
+}
+
+fn in_the_middle(at: shading.Vec2) -> Bool { (at - grid.place(lanes.office)).length() < 250 }
+
+test "a letter that's written to no house comes back" {
+  set_time_limit(3m)
+  var tab = open_village()
+  world = opening_world()
+  stray = pictures.all_addresses().last_where(address => world.post.lanes.home_of(address) is none)
+    else panic("some addresses have no house")
+  labels = Kind.all.map(kind => Text(stray.picture(kind).label))
+  tab.set_gpu_drawing(false)
+  tab.click("Write a letter")
+  for label in labels { tab.click(test_tabs.role(:button, label)) }
+  tab.click("Post it")
+  expect pictures_shown(tab) == labels
+  expect test_tabs.becomes_true(
+    40s,
+    () => news(tab) == "It came back, because no house has all three.",
+  )
+}
