@@ -70,3 +70,20 @@ canvas { position: fixed; inset: 0; width: 100%; height: 100%; touch-action: non
 .pictures { display: grid; grid-template-columns: repeat(8, 1fr); gap: 2px; }
 .pictures button { padding: 1px; min-height: 0; border-radius: 5px; }
 .pictures [aria-pressed=true] { background: #ffd772; outline: 1.5px solid var(--pen); }
+.absent { opacity: 0.13; filter: grayscale(1); }
+
+.board { display: grid; grid-template-columns: 34px 1fr auto; gap: 8px; align-items: center; }
+.board > div { display: grid; justify-items: start; line-height: 1.25; }
+.board .link { font-size: 12px; }
+.pairs { display: grid; grid-template-columns: repeat(9, 1fr); gap: 1px; }
+.pairs span { background: #f7edd0; }
+.pairs .pair { background: radial-gradient(var(--pen) 28%, #f7edd0 33%); }
+
+/* The title and the figures. */
+.tally { position: fixed; inset: 12px auto auto 12px; width: 236px; }
+.tally h1 { margin: 0; font-size: 21px; font-style: italic; line-height: 1.1; color: #27339c; }
+.tally p { margin: 6px 0 8px; font-size: 13px; line-height: 1.3; }
+.tally dl { display: block; margin: 0; }
+.tally dl div { display: flex; justify-content: space-between; border-top: 1px dotted #bfae90; }
+.tally dt, .tally dd { margin: 0; color: inherit; }
+.tally dd { font-weight: 600; font-variant-numeric: tabular-nums lining-nums; }

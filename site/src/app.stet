@@ -1,12 +1,14 @@
 // The page: a map that fills the window, with a few cards lying on it.
 import widgets/toasts
 import ./cards/card { Card }
+import ./cards/tally { Tally }
 import ./map_view { MapView }
 import ./toolbar { Toolbar }
 
 view Page() {
   <main class="light">
     <MapView/>
+    <Tally/>
     <Card/>
     <Toolbar/>
     <toasts.ToastList/>

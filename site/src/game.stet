@@ -4,10 +4,11 @@ import extra/gestures { Motion }
 import widgets/toasts
 import ./camera { Camera }
 import ./highlights
-import ./lanes { Spot }
+import ./lanes { Board, Spot }
 import ./paint/marks { Marks }
 import ./pictures { Address }
 import ./pointing { Thing }
+import ./signposts
 import ./world { World }
 
 pub type Tool = pen | rubber
@@ -26,19 +27,22 @@ pub var is_riding = false
 var pointer: Vec2? = none
 var pen: Spot? = none
 
+// A place that the camera is on its way to.
+var destination: Vec2? = none
+
 // Moves everything on to the next frame.
 pub fn advance(seconds: F32, window: Vec2) {
   @camera.resize(window)
   @world.step(seconds)
   if @chosen is some(:letter(id)) { keep_up_with(id, seconds) }
+  if @chosen is some(:sign(branch)) and not @world.post.lanes.has_sign(branch) { @chosen = none }
+  if @destination is some(at) and @pen is none { @camera.glide_toward(at, seconds) }
 }
 
 // A little while after a letter's story ends, the card goes on to a new one.
 fn keep_up_with(id: Int, seconds: F32) {
   if @world.walker(id) is some(walker) {
-    if @is_riding and @pen is none {
-      @camera.glide_toward(walker.place(@world.post.lanes), seconds)
-    }
+    if @is_riding { @destination = walker.place(@world.post.lanes) }
   } else if F32(@world.time) - (@world.logbook.ending_of(id)?.time else 0) > lingering_seconds {
     @chosen = newest_letter(@world)
   }
@@ -48,17 +52,27 @@ fn newest_letter(village: World) -> Thing? { :letter(try village.walkers.last()?
 
 pub fn choose(thing: Thing?) { @chosen = thing }
 
-pub fn ride_along(is_on: Bool) { @is_riding = is_on }
+pub fn ride_along(is_on: Bool) { (@is_riding, @destination) = (is_on, none) }
 
 pub fn post_letter(address: Address) { @chosen = :letter(@world.send(address)) }
 
 pub fn lay_lane_to(gate: Spot) { @world.lay_lane_to(gate) }
 
+pub fn nail_up(board: Board) { @world.nail_up(board) }
+
+pub fn take_down(board: Board) { @world.take_down(board) }
+
+pub fn find_inkiest_sign() {
+  branch = @world.ink.worst_sign() else return toasts.show("No sign has misled anyone lately.")
+  @chosen = :sign(branch)
+  @destination = signposts.arm_for(@world.post.lanes, branch).center()
+}
+
 pub fn choose_tool(chosen: Tool) { @tool = chosen }
 
 pub fn move_camera(motion: Motion) {
   @camera.follow(motion)
-  if motion.scale == 1.0 { @is_riding = false }
+  if motion.scale == 1.0 or not @is_riding { ride_along(false) }
 }
 
 // ## The pointer
@@ -93,9 +107,8 @@ pub fn tap(pixel: Vec2) {
 action rub_out(branch: Spot) {
   overlap if running
 
-  houses_before = @world.post.lanes.houses_reached()
+  houses = @world.post.lanes.houses_down(branch)
   rubbings = @world.rub_out(branch) else return
-  houses = houses_before - @world.post.lanes.houses_reached()
   if await toasts.show_with_button(
     "Rubbed out the lanes to {houses.with_noun("house", "houses")}.",
     "Undo",

@@ -119,15 +119,6 @@ pub spec fn Lanes.leads_to(self, address: Address) -> Bool {
 // The gate of the house with this address, whether or not it has a lane.
 pub fn Lanes.home_of(self, address: Address) -> Spot? { Spot(try @houses.find(address)) }
 
-pub fn Lanes.houses_reached(self) -> Int {
-  var count = 0
-  for spot, house in @houses {
-    if house is not none and @reaches(spot) { count += 1 }
-  }
-
-  count
-}
-
 // The spot before this one, on the way from the office.
 pub fn Lanes.before(self, spot: Spot) -> Spot? {
   route = @routes[spot]
@@ -138,6 +129,10 @@ pub fn Lanes.before(self, spot: Spot) -> Spot? {
 pub fn Lanes.spots_down(self, branch: Spot) -> List<Spot> {
   [branch] + @onward[branch].flat_map(next => @spots_down(next))
 }
+
+pub fn Lanes.houses_down(self, branch: Spot) -> Int { @spots_down(branch).count(spot => @houses[spot] is not none) }
+
+pub fn Lanes.houses_reached(self) -> Int { @houses_down(office) }
 
 pub fn Lanes.is_fork(self, spot: Spot) -> Bool { @onward[spot].size > 1 }
 

@@ -4,20 +4,25 @@ import ./curves
 import ./grid
 import ./lanes { Lanes, Spot, office }
 import ./paint/envelopes
+import ./signposts
 import ./world { World }
 
-pub type Thing = letter(Int) | house(Spot) | post_office
+pub type Thing = letter(Int) | sign(Spot) | house(Spot) | post_office
 
+// Signs come first, because the busiest ones always have letters in front of them.
 pub fn thing_at(world: World, at: Vec2, zoom: F32) -> Thing? {
   lanes = world.post.lanes
-  if world.walkers.min_by(walker => (envelopes.center_of(walker, lanes, zoom) - at).length())
-        is some(walker)
-      and (envelopes.center_of(walker, lanes, zoom) - at).length() < 6 + 18 / zoom.sqrt() {
-    return :letter(walker.id)
-  }
-
+  arms = signposts.all_arms(lanes).map(arm => (Thing.sign(arm.branch), arm.center()))
+  letters = world.walkers.map(walker => (Thing.letter(walker.id), envelopes.center_of(walker, lanes, zoom)))
+  if nearest_within(arms, at, 11 + 5 / zoom) is some(sign) { return sign }
+  if nearest_within(letters, at, 6 + 18 / zoom.sqrt()) is some(letter) { return letter }
   if is_over_building(office, at) { return :post_office }
   :house(try house_at(lanes, at))
+}
+
+fn nearest_within(things: [(Thing, Vec2)], at: Vec2, reach: F32) -> Thing? {
+  (thing, center) = try things.min_by(((_, place)) => (place - at).length())
+  if (center - at).length() < reach { thing } else { none }
 }
 
 // The lane under the pointer, named by the spot at its far end.

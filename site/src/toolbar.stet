@@ -15,5 +15,8 @@ pub view Toolbar() {
     <button class="ghost" on.click={game.choose(:post_office)}>
       <Icon name={icons.mail}/><span>"Write a letter"</span>
     </button>
+    <button class="ghost" on.click={game.find_inkiest_sign()}>
+      <Icon name={icons.signpost}/><span>"Inkiest sign"</span>
+    </button>
   </nav>
 }

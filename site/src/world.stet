@@ -132,6 +132,11 @@ pub fn World.nail_up(edit self, board: Board) {
   if @post.nail_up(board) { @note_change() }
 }
 
+pub fn World.take_down(edit self, board: Board) {
+  @post.take_down(board)
+  @note_change()
+}
+
 fn World.note_change(edit self) {
   @ink.keep_up_with(@post.lanes)
   @edition += 1

@@ -3,6 +3,7 @@ import icons { Icon }
 import ../game
 import ./house_card { HouseCard }
 import ./letter_card { LetterCard }
+import ./sign_card { SignCard }
 import ./writing_card { WritingCard }
 
 pub view Card() {
@@ -15,6 +16,7 @@ pub view Card() {
     match chosen {
       :letter(id) => <LetterCard id={id}/>
       :house(gate) => <HouseCard gate={gate}/>
+      :sign(branch) => <SignCard branch={branch}/>
       :post_office => <WritingCard/>
     }
   </aside>

@@ -1,13 +1,14 @@
 import shading { vec2 }
 import test_tabs { BrowserTab, css, wait }
 import ../grid
-import ../lanes
+import ../lanes { Board }
 import ../looking {
   click_on_map, color_on_map, is_in_plain_sight, is_near, open_village, opening_world, run_until,
 }
 import ../paint/envelopes
-import ../pictures { Kind }
+import ../pictures { Kind, Pairing }
 import ../pointing
+import ../signposts
 import ../village { goose_house }
 
 with test_tabs
@@ -79,4 +80,59 @@ test "a letter that's written to no house comes back" {
     40s,
     () => news(tab) == "It came back, because no house has all three.",
   )
+}
+
+fn figures(tab: BrowserTab) -> List<Text> { tab.texts(css(".tally dd")) }
+
+test "the tally has the office's figures" {
+  set_time_limit(3m)
+  (tab, world) = (open_village(), opening_world())
+  (post, reached) = (world.post, world.post.lanes.houses_reached())
+  houses = reached + world.houses_without_lanes().size
+  expect post.delivered != post.returned
+  expect figures(tab) == [
+    "{reached} of {houses}",
+    "{post.delivered}",
+    "{post.returned}",
+    "{world.logbook.percent_in_vain()}%",
+    "{8 + post.delivered / 4}",
+  ]
+}
+
+test "a sign's card has its pictures and its blame, and a board goes up and comes down" {
+  set_time_limit(3m)
+  (tab, world) = (open_village(), opening_world())
+  (lanes, blame) = (world.post.lanes, world.ink.blame())
+  arm = signposts.all_arms(lanes)
+      .filter(it => is_in_plain_sight(world, it.center()))
+      .max_by(it => blame.get(it.branch)?.steps else 0)
+    else panic("there are signs")
+  houses = lanes.spots_down(arm.branch).filter_map(spot => lanes.houses[spot])
+  click_on_map(tab, arm.center())
+  expect tab.texts(css(".chosen h2")) == ["A sign for {houses.size} houses"]
+  expect news(tab)
+    == "It has lately misled {blame[arm.branch].letters} letters, and wasted {blame[arm.branch].steps} steps."
+  expect tab.count(css(".pictures span:not(.absent)"))
+    == Set.of(houses.flat_map(house => [house.door, house.animal, house.tree])).size
+  expect tab.texts(css(".board small")) == Pairing.all.map(
+    pairing => "would have stopped {world.ink.saved_by(Board { branch: arm.branch, pairing }, lanes).letters}"
+  )
+
+  tab.click("Nail up door and tree")
+  tab.click("Its pairs")
+  expect figures(tab).last() == "{world.post.spare_boards() - 1}"
+  expect tab.count(css(".pair")) == Set.of(houses.map(house => (house.door, house.tree))).size
+  wait(100ms)
+  expect is_near(color_on_map(tab, arm.place(vec2(0, 10.2)) + vec2(0, -2.4)), 0x2f8fd0, slack: 50)
+
+  tab.click("Take down door and tree")
+  expect tab.count(css(".pair")) == 0 and not tab.is_disabled("Nail up door and tree")
+}
+
+test "a button finds the sign that has wasted the most steps" {
+  set_time_limit(3m)
+  (tab, world) = (open_village(), opening_world())
+  tab.click("Inkiest sign")
+  most = world.ink.blame().values().map(blame => blame.steps).max() else 0
+  expect news(tab).ends_with("wasted {most} steps.")
 }

@@ -1,0 +1,73 @@
+// The card for a sign, where boards of pairs are nailed up and taken down.
+import ../art/scenery
+import ../game
+import ../ink { Blame }
+import ../lanes { Board, Spot }
+import ../pictures { Pairing, Picture }
+import ./drawn { Drawn, DrawnPicture }
+
+pub view SignCard(branch: Spot) {
+  live houses = game.world.post.lanes.houses_down(branch)
+  live shown = Picture.all.filter(picture => game.world.post.lanes.signs[branch].has(:single(picture)))
+  live blame = game.world.ink.blame().get(branch) else Blame {}
+
+  <h2>"A sign for {@houses.with_noun("house", "houses")}"</h2>
+  <div class="pictures">
+    for picture in Picture.all {
+      <span class.absent={not @shown.has(picture)} aria-hidden={not @shown.has(picture)}><DrawnPicture picture={picture}/></span>
+    }
+  </div>
+  <p class="news">
+    if @blame.letters == 0 {
+      "It hasn't misled anyone lately."
+    } else {
+      "It has lately misled {@blame.letters.with_noun("letter", "letters")}, and wasted {@blame.steps} steps."
+    }
+  </p>
+  for pairing in Pairing.all { <BoardRow board={Board { branch, pairing }}/> }
+}
+
+view BoardRow(board: Board) {
+  var is_open = false
+  live is_up = game.world.post.lanes.boards.has(board)
+  live has_spare = game.world.post.spare_boards() > 0
+  live saved = game.world.ink.saved_by(board, game.world.post.lanes).letters
+
+  name = "{board.pairing.first.name} and {board.pairing.second.name}"
+  <div class="board">
+    <Drawn drawing={scenery.board_for(board.pairing).drawing()} label="Board"/>
+    <div>
+      <strong>{name}</strong>
+      if @is_up {
+        <button class="link" aria-expanded={@is_open} on.click={@is_open = not @is_open}>"Its pairs"</button>
+      } else {
+        <small>"would have stopped {@saved}"</small>
+      }
+    </div>
+    if @is_up {
+      <button class="small" aria-label="Take down {name}" on.click={game.take_down(board)}>"Take down"</button>
+    } else {
+      <button class="small" class.primary={@saved > 0} aria-label="Nail up {name}" disabled={not @has_spare} on.click={game.nail_up(board)}>"Nail up"</button>
+    }
+  </div>
+  if @is_up and @is_open { <Pairs board={board}/> }
+}
+
+// A chart with a dot for each pair that's found at one house.
+view Pairs(board: Board) {
+  (downward, across) = (board.pairing.first.pictures(), board.pairing.second.pictures())
+  <div class="pairs">
+    <span></span>
+    for picture in across { <DrawnPicture picture={picture}/> }
+    for first in downward {
+      <DrawnPicture picture={first}/>
+      for second in across { <Pair branch={board.branch} first={first} second={second}/> }
+    }
+  </div>
+}
+
+view Pair(branch: Spot, first: Picture, second: Picture) {
+  live is_there = game.world.post.lanes.signs[branch].has(:pair(first, second))
+
+  if @is_there { <span class="pair" role="img" aria-label="{first.label} and {second.label}"></span> } else { <span></span> }
+}

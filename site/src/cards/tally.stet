@@ -1,0 +1,23 @@
+// The title, and the office's figures.
+import ../game
+
+pub view Tally() {
+  live reached = game.world.post.lanes.houses_reached()
+  live houses = game.world.post.lanes.houses.count(house => house is not none)
+  live delivered = game.world.post.delivered
+  live returned = game.world.post.returned
+  live in_vain = game.world.logbook.percent_in_vain()
+  live spare = game.world.post.spare_boards()
+
+  <header class="tally sheet">
+    <h1>"Addressed With Little Drawings"</h1>
+    <p>"Drag from a lane to reach the houses in pencil. Click an inky sign to sharpen it."</p>
+    <dl>
+      <div><dt>"Houses on lanes"</dt><dd>"{@reached} of {@houses}"</dd></div>
+      <div><dt>"Delivered"</dt><dd>{@delivered.with_commas()}</dd></div>
+      <div><dt>"Came back"</dt><dd>{@returned.with_commas()}</dd></div>
+      <div><dt>"Steps in vain"</dt><dd>"{@in_vain}%"</dd></div>
+      <div><dt>"Spare boards"</dt><dd>{@spare}</dd></div>
+    </dl>
+  </header>
+}
