@@ -87,3 +87,4 @@ canvas { position: fixed; inset: 0; width: 100%; height: 100%; touch-action: non
 .tally dl div { display: flex; justify-content: space-between; border-top: 1px dotted #bfae90; }
 .tally dt, .tally dd { margin: 0; color: inherit; }
 .tally dd { font-weight: 600; font-variant-numeric: tabular-nums lining-nums; }
+.tally .switch { margin-top: 6px; }

@@ -2,6 +2,7 @@
 import shading { Vec2 }
 import extra/gestures { Motion }
 import widgets/toasts
+import ./apprentice { Apprentice }
 import ./camera { Camera }
 import ./highlights
 import ./lanes { Board, Spot }
@@ -20,6 +21,10 @@ pub var camera = Camera()
 pub var tool = Tool.pen
 pub var chosen: Thing? = newest_letter(@world)
 
+// The apprentice steps aside as soon as the player changes a lane or a sign.
+pub var has_apprentice = true
+var apprentice = Apprentice()
+
 // Whether the camera goes with the chosen letter.
 pub var is_riding = false
 
@@ -34,13 +39,14 @@ var destination: Vec2? = none
 pub fn advance(seconds: F32, window: Vec2) {
   @camera.resize(window)
   @world.step(seconds)
-  if @chosen is some(:letter(id)) { keep_up_with(id, seconds) }
+  if @has_apprentice { @apprentice.work(edit @world, seconds) }
+  if @chosen is some(:letter(id)) { keep_up_with(id) }
   if @chosen is some(:sign(branch)) and not @world.post.lanes.has_sign(branch) { @chosen = none }
   if @destination is some(at) and @pen is none { @camera.glide_toward(at, seconds) }
 }
 
 // A little while after a letter's story ends, the card goes on to a new one.
-fn keep_up_with(id: Int, seconds: F32) {
+fn keep_up_with(id: Int) {
   if @world.walker(id) is some(walker) {
     if @is_riding { @destination = walker.place(@world.post.lanes) }
   } else if F32(@world.time) - (@world.logbook.ending_of(id)?.time else 0) > lingering_seconds {
@@ -56,17 +62,29 @@ pub fn ride_along(is_on: Bool) { (@is_riding, @destination) = (is_on, none) }
 
 pub fn post_letter(address: Address) { @chosen = :letter(@world.send(address)) }
 
-pub fn lay_lane_to(gate: Spot) { @world.lay_lane_to(gate) }
+pub fn lay_lane_to(gate: Spot) {
+  @has_apprentice = false
+  @world.lay_lane_to(gate)
+}
 
-pub fn nail_up(board: Board) { @world.nail_up(board) }
+pub fn nail_up(board: Board) {
+  @has_apprentice = false
+  @world.nail_up(board)
+}
 
-pub fn take_down(board: Board) { @world.take_down(board) }
+pub fn take_down(board: Board) {
+  @has_apprentice = false
+  @world.take_down(board)
+}
 
 pub fn find_inkiest_sign() {
-  branch = @world.ink.worst_sign() else return toasts.show("No sign has misled anyone lately.")
+  branch = @world.ink.worst_sign(@world.post.lanes)
+    else return toasts.show("No sign has misled anyone lately.")
   @chosen = :sign(branch)
   @destination = signposts.arm_for(@world.post.lanes, branch).center()
 }
+
+pub fn employ_apprentice(is_on: Bool) { @has_apprentice = is_on }
 
 pub fn choose_tool(chosen: Tool) { @tool = chosen }
 
@@ -92,7 +110,9 @@ pub fn drag(pixel: Vec2, motion: Motion) {
   start = @pen else return move_camera(motion)
   stroke = pointing.pen_stroke(@world.post.lanes, start, @camera.on_map(pixel))
   @pen = stroke.last()
-  if stroke.size > 1 { @world.lay(stroke) }
+  if stroke.all(spot => @world.post.lanes.reaches(spot)) { return }
+  @has_apprentice = false
+  @world.lay(stroke)
 }
 
 pub fn tap(pixel: Vec2) {
@@ -109,6 +129,7 @@ action rub_out(branch: Spot) {
 
   houses = @world.post.lanes.houses_down(branch)
   rubbings = @world.rub_out(branch) else return
+  @has_apprentice = false
   if await toasts.show_with_button(
     "Rubbed out the lanes to {houses.with_noun("house", "houses")}.",
     "Undo",

@@ -13,7 +13,10 @@ pub fn of_thing(world: World, thing: Thing, zoom: F32) -> Marks {
   match thing {
     :letter(id) => of_letter(world, id, zoom)
     :house(gate) => Marks { lit: curves_of(lanes, lanes.routes[gate]), rings: [ring_round(gate)] }
-    :sign(branch) => Marks { lit: curves_of(lanes, lanes.spots_down(branch)), rings: [Ring { center: signposts.arm_for(lanes, branch).center(), radius: 23 }] }
+    :sign(branch) => Marks {
+      lit: curves_of(lanes, lanes.spots_down(branch)),
+      rings: [Ring { center: signposts.arm_for(lanes, branch).center(), radius: 23 }],
+    }
     :post_office => Marks {}
   }
 }

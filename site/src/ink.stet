@@ -1,7 +1,7 @@
 // A letter that backs out of a branch drags ink behind it, and the sign that sent it there gets the
 // blame. Both fade, so the map shows what's misleading now.
 import ./lanes { Board, Lanes, Spot }
-import ./pictures { Address }
+import ./pictures { Address, Pairing }
 import ./signs
 
 pub const fading_seconds: F32 = 60
@@ -48,10 +48,12 @@ fn Blame.add(edit self, mistake: Mistake) {
   @steps += mistake.steps
 }
 
-// The sign that has wasted the most steps.
-pub fn Ink.worst_sign(self) -> Spot? {
+// The sign that has wasted the most steps, of those that have room for another board.
+pub fn Ink.worst_sign(self, lanes: Lanes) -> Spot? {
   blamed = @blame()
-  blamed.keys().max_by(branch => blamed[branch].steps)
+  blamed.keys()
+    .filter(branch => lanes.boards_at(branch).size < Pairing.all.size)
+    .max_by(branch => blamed[branch].steps)
 }
 
 // The part of a sign's blame that this board would have prevented.

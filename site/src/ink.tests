@@ -1,5 +1,4 @@
 import ./hamlet { goose_and_pear }
-import ./pictures { Pairing }
 
 // In the hamlet, the sign for 2 has a red door, a goose and a pear tree, but no pair with the pear.
 fn stained() -> Ink {
@@ -12,11 +11,12 @@ fn stained() -> Ink {
 
 test "the worst sign is the one that wasted the most steps, until that's forgotten" {
   var ink = stained()
-  expect ink.blame()[2] == Blame { letters: 2, steps: 8 } and ink.worst_sign() == 6
+  lanes = hamlet.with_lanes()
+  expect ink.blame()[2] == Blame { letters: 2, steps: 8 } and ink.worst_sign(lanes) == 6
   ink.fade(75)
-  expect ink.blame()[2] == Blame { letters: 1, steps: 4 } and ink.worst_sign() == 2
+  expect ink.blame()[2] == Blame { letters: 1, steps: 4 } and ink.worst_sign(lanes) == 2
   ink.fade(95)
-  expect ink.worst_sign() is none
+  expect ink.worst_sign(lanes) is none
 }
 
 test "a board is credited with just the letters that it would have turned away" {
@@ -26,4 +26,10 @@ test "a board is credited with just the letters that it would have turned away" 
   expect lanes.nail_up(Board { branch: 2, pairing: :door_and_tree })
   ink.keep_up_with(lanes)
   expect ink.blame()[2] == Blame { letters: 1, steps: 4 }
+}
+
+test "a sign that has all its boards is passed over" {
+  var lanes = hamlet.with_lanes()
+  for pairing in Pairing.all { expect lanes.nail_up(Board { branch: 6, pairing }) }
+  expect stained().worst_sign(lanes) == 2
 }

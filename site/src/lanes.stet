@@ -130,7 +130,9 @@ pub fn Lanes.spots_down(self, branch: Spot) -> List<Spot> {
   [branch] + @onward[branch].flat_map(next => @spots_down(next))
 }
 
-pub fn Lanes.houses_down(self, branch: Spot) -> Int { @spots_down(branch).count(spot => @houses[spot] is not none) }
+pub fn Lanes.houses_down(self, branch: Spot) -> Int {
+  @spots_down(branch).count(spot => @houses[spot] is not none)
+}
 
 pub fn Lanes.houses_reached(self) -> Int { @houses_down(office) }
 

@@ -6,13 +6,15 @@ import ./world { World }
 
 pub const map = css("canvas")
 
-// Ten frames a second are enough, and are much quicker to draw in software.
+// Ten frames a second are enough, and are much quicker to draw in software. The apprentice is
+// sent home, so that only the test changes the lanes.
 pub fn open_village(width: Int = 1280, height: Int = 800) -> BrowserTab {
   tab = open_blank_tab()
   tab.add_gpu()
   tab.resize(width, height)
   tab.set_frame_rate(10)
   tab.visit("/")
+  tab.click("Apprentice at work")
   wait(250ms)
   tab
 }

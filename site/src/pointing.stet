@@ -13,7 +13,8 @@ pub type Thing = letter(Int) | sign(Spot) | house(Spot) | post_office
 pub fn thing_at(world: World, at: Vec2, zoom: F32) -> Thing? {
   lanes = world.post.lanes
   arms = signposts.all_arms(lanes).map(arm => (Thing.sign(arm.branch), arm.center()))
-  letters = world.walkers.map(walker => (Thing.letter(walker.id), envelopes.center_of(walker, lanes, zoom)))
+  letters =
+    world.walkers.map(walker => (Thing.letter(walker.id), envelopes.center_of(walker, lanes, zoom)))
   if nearest_within(arms, at, 11 + 5 / zoom) is some(sign) { return sign }
   if nearest_within(letters, at, 6 + 18 / zoom.sqrt()) is some(letter) { return letter }
   if is_over_building(office, at) { return :post_office }

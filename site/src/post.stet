@@ -4,8 +4,8 @@ import ./lanes { Board, Lanes, Spot, office, spot_count }
 import ./letter { Letter, Move, can_still_find }
 import ./pictures { Address }
 
-pub const starting_boards = 8
-pub const deliveries_per_board = 4
+const starting_boards = 7
+const deliveries_per_board = 25
 
 // `home` is the letter's house, if a lane has led there ever since the letter was sent. The letter
 // itself can't see it.
@@ -33,6 +33,10 @@ fn boards_earned(delivered: Size) -> Int { starting_boards + delivered / deliver
 pub fn Post.new(houses: lanes.BySpot<Address?>) -> Post { Post { lanes: Lanes(houses) } }
 
 pub fn Post.spare_boards(self) -> Int { boards_earned(@delivered) - @lanes.boards.size }
+
+pub fn Post.deliveries_to_next_board(self) -> Int {
+  deliveries_per_board - @delivered % deliveries_per_board
+}
 
 // Starts a letter at the office, and returns its id.
 pub fn Post.send(edit self, address: Address, whim: Size = 0) -> Int {

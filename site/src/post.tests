@@ -31,15 +31,15 @@ test "a letter whose house is cut off comes back" {
   expect (post.sent, post.delivered, post.returned) == (1, 0, 1)
 }
 
-test "boards run out, and four deliveries earn another" {
+test "boards run out, and 25 deliveries earn another" {
   var post = open_post()
   for branch in [2, 4, 6] {
     for pairing in Pairing.all { _ = post.nail_up(Board { branch, pairing }) }
   }
 
-  expect post.lanes.boards.size == 8
-  for _ in 0..4 {
-    expect post.spare_boards() == 0
+  expect post.lanes.boards.size == 7
+  for done in 0..25 {
+    expect post.spare_boards() == 0 and post.deliveries_to_next_board() == 25 - done
     id = post.send(cow_and_birch)
     _ = finish(edit post, id)
   }

@@ -81,7 +81,7 @@ test "a letter leaves ink on just the lanes that it backs out of, and blames the
 test "rubbing out a busy branch strands no letter, and can be undone" {
   var world = World(1)
   before = copy world.post.lanes
-  branch = world.ink.worst_sign() else panic("some sign has misled")
+  branch = world.ink.worst_sign(before) else panic("some sign has misled")
   world.nail_up(Board { branch, pairing: :door_and_tree })
   expect world.walkers.any(walker => before.routes[walker.leg.spot()].has(branch))
 

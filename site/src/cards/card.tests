@@ -95,7 +95,8 @@ test "the tally has the office's figures" {
     "{post.delivered}",
     "{post.returned}",
     "{world.logbook.percent_in_vain()}%",
-    "{8 + post.delivered / 4}",
+    "{7 + post.delivered / 25}",
+    "{25 - post.delivered % 25} deliveries",
   ]
 }
 
@@ -120,7 +121,7 @@ test "a sign's card has its pictures and its blame, and a board goes up and come
 
   tab.click("Nail up door and tree")
   tab.click("Its pairs")
-  expect figures(tab).last() == "{world.post.spare_boards() - 1}"
+  expect figures(tab)[4] == "{world.post.spare_boards() - 1}"
   expect tab.count(css(".pair")) == Set.of(houses.map(house => (house.door, house.tree))).size
   wait(100ms)
   expect is_near(color_on_map(tab, arm.place(vec2(0, 10.2)) + vec2(0, -2.4)), 0x2f8fd0, slack: 50)
@@ -135,4 +136,23 @@ test "a button finds the sign that has wasted the most steps" {
   tab.click("Inkiest sign")
   most = world.ink.blame().values().map(blame => blame.steps).max() else 0
   expect news(tab).ends_with("wasted {most} steps.")
+}
+
+test "the apprentice lays lanes until the player takes over" {
+  set_time_limit(3m)
+  tab = open_village()
+  tab.set_gpu_drawing(false)
+  at_first = figures(tab)[0]
+  wait(20s)
+  expect figures(tab)[0] == at_first
+
+  tab.click("Apprentice at work")
+  wait(30s)
+  later = figures(tab)[0]
+  expect later != at_first and tab.is_checked("Apprentice at work")
+
+  tab.click("Inkiest sign")
+  tab.click(css(".board:last-of-type button.small"))
+  wait(20s)
+  expect figures(tab)[0] == later and not tab.is_checked("Apprentice at work")
 }

@@ -8,13 +8,16 @@ import ./drawn { Drawn, DrawnPicture }
 
 pub view SignCard(branch: Spot) {
   live houses = game.world.post.lanes.houses_down(branch)
-  live shown = Picture.all.filter(picture => game.world.post.lanes.signs[branch].has(:single(picture)))
+  live shown =
+    Picture.all.filter(picture => game.world.post.lanes.signs[branch].has(:single(picture)))
   live blame = game.world.ink.blame().get(branch) else Blame {}
 
   <h2>"A sign for {@houses.with_noun("house", "houses")}"</h2>
   <div class="pictures">
     for picture in Picture.all {
-      <span class.absent={not @shown.has(picture)} aria-hidden={not @shown.has(picture)}><DrawnPicture picture={picture}/></span>
+      <span class.absent={not @shown.has(picture)} aria-hidden={not @shown.has(picture)}>
+        <DrawnPicture picture={picture}/>
+      </span>
     }
   </div>
   <p class="news">
@@ -34,20 +37,33 @@ view BoardRow(board: Board) {
   live saved = game.world.ink.saved_by(board, game.world.post.lanes).letters
 
   name = "{board.pairing.first.name} and {board.pairing.second.name}"
+
   <div class="board">
     <Drawn drawing={scenery.board_for(board.pairing).drawing()} label="Board"/>
     <div>
       <strong>{name}</strong>
       if @is_up {
-        <button class="link" aria-expanded={@is_open} on.click={@is_open = not @is_open}>"Its pairs"</button>
+        <button class="link" aria-expanded={@is_open} on.click={@is_open = not @is_open}>
+          "Its pairs"
+        </button>
       } else {
         <small>"would have stopped {@saved}"</small>
       }
     </div>
     if @is_up {
-      <button class="small" aria-label="Take down {name}" on.click={game.take_down(board)}>"Take down"</button>
+      <button class="small" aria-label="Take down {name}" on.click={game.take_down(board)}>
+        "Take down"
+      </button>
     } else {
-      <button class="small" class.primary={@saved > 0} aria-label="Nail up {name}" disabled={not @has_spare} on.click={game.nail_up(board)}>"Nail up"</button>
+      <button
+        class="small"
+        class.primary={@saved > 0}
+        aria-label="Nail up {name}"
+        disabled={not @has_spare}
+        on.click={game.nail_up(board)}
+      >
+        "Nail up"
+      </button>
     }
   </div>
   if @is_up and @is_open { <Pairs board={board}/> }
@@ -56,12 +72,15 @@ view BoardRow(board: Board) {
 // A chart with a dot for each pair that's found at one house.
 view Pairs(board: Board) {
   (downward, across) = (board.pairing.first.pictures(), board.pairing.second.pictures())
+
   <div class="pairs">
     <span></span>
     for picture in across { <DrawnPicture picture={picture}/> }
     for first in downward {
       <DrawnPicture picture={first}/>
-      for second in across { <Pair branch={board.branch} first={first} second={second}/> }
+      for second in across {
+        <Pair branch={board.branch} first={first} second={second}/>
+      }
     }
   </div>
 }
@@ -69,5 +88,9 @@ view Pairs(board: Board) {
 view Pair(branch: Spot, first: Picture, second: Picture) {
   live is_there = game.world.post.lanes.signs[branch].has(:pair(first, second))
 
-  if @is_there { <span class="pair" role="img" aria-label="{first.label} and {second.label}"></span> } else { <span></span> }
+  if @is_there {
+    <span class="pair" role="img" aria-label="{first.label} and {second.label}"></span>
+  } else {
+    <span></span>
+  }
 }

@@ -8,6 +8,7 @@ pub view Tally() {
   live returned = game.world.post.returned
   live in_vain = game.world.logbook.percent_in_vain()
   live spare = game.world.post.spare_boards()
+  live to_next_board = game.world.post.deliveries_to_next_board()
 
   <header class="tally sheet">
     <h1>"Addressed With Little Drawings"</h1>
@@ -18,6 +19,18 @@ pub view Tally() {
       <div><dt>"Came back"</dt><dd>{@returned.with_commas()}</dd></div>
       <div><dt>"Steps in vain"</dt><dd>"{@in_vain}%"</dd></div>
       <div><dt>"Spare boards"</dt><dd>{@spare}</dd></div>
+      <div>
+        <dt>"Next board in"</dt><dd>{@to_next_board.with_noun("delivery", "deliveries")}</dd>
+      </div>
     </dl>
+    <label class="switch">
+      <input
+        type="checkbox"
+        role="switch"
+        checked={game.has_apprentice}
+        on.change={game.employ_apprentice(checked)}
+      />
+      "Apprentice at work"
+    </label>
   </header>
 }

@@ -1,0 +1,30 @@
+fn run_for(edit world: World, seconds: Int, has_apprentice: Bool) {
+  var apprentice = Apprentice()
+  for _ in 0..seconds * 4 {
+    world.step(0.25)
+    if has_apprentice { apprentice.work(edit world, 0.25) }
+  }
+}
+
+test "in twenty minutes the apprentice reaches every house, and leaves some boards spare" {
+  set_time_limit(2m)
+  var world = World(1)
+  run_for(edit world, 1200, true)
+  expect world.houses_without_lanes().is_empty() and world.logbook.missed.is_empty()
+  expect world.post.lanes.boards.size > 20 and world.post.spare_boards() >= boards_left_spare
+}
+
+test "on the same lanes, boards cut the wandering and get more letters delivered" {
+  set_time_limit(2m)
+  var plain = World(1)
+  for gate in plain.houses_without_lanes()
+      .sorted_by(it => (grid.place(it) - grid.place(office)).length()) {
+    plain.lay_lane_to(gate)
+  }
+
+  var boarded = copy plain
+  run_for(edit plain, 900, false)
+  run_for(edit boarded, 900, true)
+  expect boarded.logbook.percent_in_vain() < plain.logbook.percent_in_vain() - 15
+  expect boarded.post.delivered * 4 > plain.post.delivered * 5
+}
