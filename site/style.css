@@ -11,7 +11,9 @@
 }
 
 html, body { height: 100%; overflow: hidden; background: #f6eedb; }
-canvas { position: fixed; inset: 0; width: 100%; height: 100%; touch-action: none; }
+canvas { position: fixed; inset: 0; width: 100%; height: 100%; touch-action: none; cursor: grab; }
+canvas.over-lane { cursor: crosshair; }
+canvas.over-thing { cursor: pointer; }
 
 /* Whatever lies on the map is a sheet of paper. */
 .sheet {
@@ -36,6 +38,8 @@ canvas { position: fixed; inset: 0; width: 100%; height: 100%; touch-action: non
   white-space: nowrap;
 }
 
+.toolbar > [aria-pressed=true] { background: #ffd772; }
+.zoom { position: fixed; inset: auto 4px 4px auto; }
 .toasts { --toasts-inset: auto 12px 76px auto; }
 
 /* The card for whatever is chosen. */
@@ -88,3 +92,33 @@ canvas { position: fixed; inset: 0; width: 100%; height: 100%; touch-action: non
 .tally dt, .tally dd { margin: 0; color: inherit; }
 .tally dd { font-weight: 600; font-variant-numeric: tabular-nums lining-nums; }
 .tally .switch { margin-top: 6px; }
+
+.help { max-width: min(34rem, 100vw - 24px); padding: 20px 24px; }
+.help h2 { font-style: italic; }
+.help p { color: inherit; }
+.help ul { margin: 0 0 12px; padding-left: 1.2em; }
+.help dl.shortcuts { columns: 2; display: block; }
+
+@media (max-width: 860px) {
+  .toolbar span { display: none; }
+}
+
+/* On a phone, the cards shrink to strips along the top and the bottom. */
+@media (max-width: 640px), (max-height: 480px) {
+  .sheet { padding: 8px 10px; }
+  .toolbar { gap: 0; padding: 4px; }
+  .tally h1 { font-size: 16px; }
+  .tally p { margin: 2px 0 4px; font-size: 12px; }
+  .tally dl, .tally .switch { font-size: 12px; }
+  .chosen { gap: 6px; }
+  .address .drawn { width: 34px; }
+  .envelope { padding: 2px; border-width: 4px; }
+}
+
+@media (max-width: 640px) {
+  .tally { inset: 8px 8px auto; width: auto; }
+  .tally dl { display: grid; grid-template-columns: 1fr 1fr; gap: 0 14px; }
+  .chosen { inset: auto 8px 72px; width: auto; max-height: 42dvh; }
+  .pictures, .pairs { width: 272px; justify-self: center; }
+  .zoom { display: none; }
+}

@@ -29,18 +29,24 @@ pub fn Camera.resize(edit self, window: Vec2) { @window = window.max(vec2(1, 1))
 pub fn Camera.follow(edit self, motion: Motion) {
   pixel = vec2(F32(motion.x), F32(motion.y))
   held = @on_map(pixel - vec2(F32(motion.dx), F32(motion.dy)))
-  whole_map = min(@window.x / grid.size.x, @window.y / grid.size.y) * 0.92
-  @scale = clamp(@scale * F32(motion.scale), min(whole_map, 1), closest)
+  @scale = clamp(@scale * F32(motion.scale), min(@whole_map(), 1), closest)
   @center += held - @on_map(pixel)
 
   // The farther out it is, the nearer the middle it has to stay, so the map can't get lost.
-  slack = grid.size / 2 * min(@scale / whole_map - 0.9, 1)
+  slack = grid.size / 2 * min(@scale / @whole_map() - 0.9, 1)
   @center = @center.max(grid.size / 2 - slack).min(grid.size / 2 + slack)
 }
 
 pub fn Camera.glide_toward(edit self, at: Vec2, seconds: F32) {
   @center = at.mix(@center, exp(seconds * -2.5))
 }
+
+pub fn Camera.can_zoom_in(self) -> Bool { @scale < closest }
+
+pub fn Camera.can_zoom_out(self) -> Bool { @scale > min(@whole_map(), 1) }
+
+// The scale at which all of the map shows.
+fn Camera.whole_map(self) -> F32 { min(@window.x / grid.size.x, @window.y / grid.size.y) * 0.92 }
 
 pub fn Camera.zoom(edit self, factor: F64) {
   @follow(Motion { x: F64(@window.x / 2), y: F64(@window.y / 2), scale: factor })

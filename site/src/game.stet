@@ -14,9 +14,18 @@ import ./world { World }
 
 pub type Tool = pen | rubber
 
+pub table Pace | speed: F32 {
+  paused       | 0
+  steady       | 1
+  hurried      | 4
+}
+
 const lingering_seconds: F32 = 5
 
-pub var world = World(1)
+// Everyone's first village is the same one.
+pub var seed = 1
+pub var world = World(@seed)
+pub var pace = Pace.steady
 pub var camera = Camera()
 pub var tool = Tool.pen
 pub var chosen: Thing? = newest_letter(@world)
@@ -31,6 +40,8 @@ pub var is_riding = false
 // Where the pointer is in the window, and where the pen is while a lane is being drawn.
 var pointer: Vec2? = none
 var pen: Spot? = none
+pub var is_over_lane = false
+pub var is_over_thing = false
 
 // A place that the camera is on its way to.
 var destination: Vec2? = none
@@ -38,8 +49,8 @@ var destination: Vec2? = none
 // Moves everything on to the next frame.
 pub fn advance(seconds: F32, window: Vec2) {
   @camera.resize(window)
-  @world.step(seconds)
-  if @has_apprentice { @apprentice.work(edit @world, seconds) }
+  @world.step(seconds * @pace.speed)
+  if @has_apprentice { @apprentice.work(edit @world, seconds * @pace.speed) }
   if @chosen is some(:letter(id)) { keep_up_with(id) }
   if @chosen is some(:sign(branch)) and not @world.post.lanes.has_sign(branch) { @chosen = none }
   if @destination is some(at) and @pen is none { @camera.glide_toward(at, seconds) }
@@ -86,6 +97,18 @@ pub fn find_inkiest_sign() {
 
 pub fn employ_apprentice(is_on: Bool) { @has_apprentice = is_on }
 
+pub fn start_over() {
+  @seed += 1 + Random.below(1_000_000)
+  @world = World(@seed)
+  (@camera, @chosen, @destination, @pace) = (Camera(), newest_letter(@world), none, :steady)
+}
+
+pub fn toggle_pace(wanted: Pace) {
+  @pace = if @pace == wanted { :steady } else { wanted }
+}
+
+pub fn zoom(factor: F64) { @camera.zoom(factor) }
+
 pub fn choose_tool(chosen: Tool) { @tool = chosen }
 
 pub fn move_camera(motion: Motion) {
@@ -95,7 +118,13 @@ pub fn move_camera(motion: Motion) {
 
 // ## The pointer
 
-pub fn hover(pixel: Vec2?) { @pointer = pixel }
+pub fn hover(pixel: Vec2?) {
+  @pointer = pixel
+  if @pen is not none { return }
+  at = @camera.on_map(pixel else return)
+  @is_over_lane = pointing.lane_at(@world.post.lanes, at, @camera.scale) is not none
+  @is_over_thing = @tool == :pen and pointing.thing_at(@world, at, @camera.scale) is not none
+}
 
 // A drag that starts on a lane draws, and any other moves the map.
 pub fn put_pen_down(pixel: Vec2) {
@@ -127,6 +156,7 @@ pub fn tap(pixel: Vec2) {
 action rub_out(branch: Spot) {
   overlap if running
 
+  rubbed_in = @seed
   houses = @world.post.lanes.houses_down(branch)
   rubbings = @world.rub_out(branch) else return
   @has_apprentice = false
@@ -134,7 +164,7 @@ action rub_out(branch: Spot) {
     "Rubbed out the lanes to {houses.with_noun("house", "houses")}.",
     "Undo",
   ) {
-    @world.restore(rubbings)
+    if @seed == rubbed_in { @world.restore(rubbings) }
   }
 }
 

@@ -4,6 +4,7 @@ import gpu
 import graphics
 import shading { Vec2, vec2 }
 import extra/gestures
+import extra/zoomable/buttons { Buttons }
 import ./game
 import ./paint/painter { Painter }
 
@@ -26,6 +27,7 @@ task find_gpu {
 
 task play {
   run while @has_gpu == true and @screen is some(canvas)
+  restart on game.seed
 
   var painter = Painter(game.world)
   var last_frame = await Window.next_frame()
@@ -81,6 +83,8 @@ fn press_key(event: KeyEvent) {
 
 pub view MapView() {
   <canvas
+    class.over-lane={game.is_over_lane}
+    class.over-thing={game.is_over_thing}
     role="img"
     aria-label="A map of the village. The arrow keys move it, and plus and minus zoom."
     tabindex="0"
@@ -94,4 +98,11 @@ pub view MapView() {
     on.wheel={turn_wheel(event)}
     on.keydown={press_key(event)}
   ></canvas>
+  <div class="zoom">
+    <Buttons
+      can_zoom_in={game.camera.can_zoom_in()}
+      can_zoom_out={game.camera.can_zoom_out()}
+      on.zoom={game.zoom(value)}
+    />
+  </div>
 }

@@ -1,0 +1,59 @@
+import test_tabs { BrowserTab, css, wait }
+import ./looking { open_village }
+
+with test_tabs
+
+fn delivered(tab: BrowserTab) -> Int {
+  tab.texts(css(".tally dd"))[1].to_int() else panic("it's a number")
+}
+
+fn delivered_in_twenty_seconds(tab: BrowserTab) -> Int {
+  before = delivered(tab)
+  wait(20s)
+  delivered(tab) - before
+}
+
+test "the post can be paused and hurried, by a button or a key" {
+  set_time_limit(3m)
+  tab = open_village()
+  tab.set_gpu_drawing(false)
+  tab.click("Pause")
+  expect delivered_in_twenty_seconds(tab) == 0
+  tab.press("p")
+  steady = delivered_in_twenty_seconds(tab)
+  tab.press("h")
+  expect delivered_in_twenty_seconds(tab) > 2 * steady > 0
+}
+
+test "the help can start a new village, and the old one outlasts a lost GPU" {
+  set_time_limit(3m)
+  tab = open_village()
+  tab.click("Pause")
+  wait(100ms)
+  (figures, picture) = (tab.texts(css(".tally dd")), samples(tab))
+  tab.lose_gpu(missing_for: 1s)
+  looking.skip(tab, 3s)
+  expect tab.texts(css(".tally dd")) == figures and samples(tab) == picture
+
+  tab.click("How to play")
+  tab.click("Start a new village")
+  tab.click("Leave it")
+  wait(300ms)
+  expect tab.texts(css(".tally dd")) != figures and samples(tab) != picture
+}
+
+fn samples(tab: BrowserTab) -> List<test_tabs.TestColor> {
+  List.filled_by(6, k => tab.color_at(looking.map, 300.0 + F64(k) * 110.0, 520.0))
+}
+
+test "on a phone, the cards fit the window and leave the middle of the map clear" {
+  set_time_limit(3m)
+  tab = open_village(390, 800)
+  (tally, card, tools) = (
+    tab.bounding_box(css(".tally")),
+    tab.bounding_box(css(".chosen")),
+    tab.bounding_box(css(".toolbar")),
+  )
+  expect [tally, card, tools].all(box => box.x >= 0 and box.x + box.width <= 390)
+  expect tally.y + tally.height < 220 and card.y > 500 and card.y + card.height < tools.y
+}
