@@ -1,6 +1,6 @@
 // The lanes, which branch out from the post office and never meet again, and the signs on them.
 // Nothing here knows where a spot is on the map.
-import ./pictures { Address, Pairing }
+import ./pictures { Address, Kind, Pairing }
 import ./signs { Clue, Sign }
 
 pub const spot_count = 1040
@@ -154,7 +154,33 @@ pub fn Lanes.allows(self, branch: Spot, address: Address) -> Bool {
     if @houses[home] == address and @routes[home].has(branch) { result }
   }
 
+  // It lets a letter by exactly when each picture is down there, and each boarded pair shares a
+  // house.
+  claim result
+    == (not @has_sign(branch)
+      or (every kind: Kind { @has_house_like(branch, address, kind, kind) }
+        and every board in @boards {
+          board.branch != branch
+            or @has_house_like(branch, address, board.pairing.first, board.pairing.second)
+        }))
+
   not @has_sign(branch) or @signs[branch].allows(address, @boards_at(branch))
+}
+
+// Whether one house down the branch has the address's pictures of both these kinds.
+spec fn Lanes.has_house_like(
+  self,
+  branch: Spot,
+  address: Address,
+  first: Kind,
+  second: Kind,
+) -> Bool {
+  any home: Spot {
+    @routes[home].has(branch)
+      and @houses[home] is some(house)
+      and house.picture(first) == address.picture(first)
+      and house.picture(second) == address.picture(second)
+  }
 }
 
 // Lays a lane from a spot that has one to a spot that doesn't, or else returns false.

@@ -42,6 +42,7 @@ pub table Pairing | first: Kind | second: Kind {
 }
 
 pub data Address { door: Picture, animal: Picture, tree: Picture }
+  where door.kind == :door and animal.kind == :animal and tree.kind == :tree
 
 pub fn Address.picture(self, kind: Kind) -> Picture {
   match kind {

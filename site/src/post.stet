@@ -66,6 +66,7 @@ pub fn Post.step(edit self, id: Int) -> Move {
   spec before = (old @trips)[id]
   claim (result == :delivered) == (@lanes.houses[before.letter.at] == before.letter.address)
   claim if result == :returned { before.letter.at == office and before.home is none }
+  claim @delivered == old @delivered + (if result == :delivered { 1 } else { 0 })
   claim @trips.has(id) == (result is :down(_) | :back(_))
   claim if @trips.get(id) is some(after) { remembers(after, before) and after.home == before.home }
   claim if result is :down(next) {
@@ -90,7 +91,11 @@ spec fn remembers(after: Trip, before: Trip) -> Bool {
     and after.letter.tried.starts_with(before.letter.tried)
 }
 
-pub fn Post.lay(edit self, from: Spot, to: Spot) -> Bool { @lanes.lay(from, to) }
+pub fn Post.lay(edit self, from: Spot, to: Spot) -> Bool {
+  claim identical(@trips, old @trips)
+
+  @lanes.lay(from, to)
+}
 
 // Letters that were on the branch are carried back to where it began. The office can't be rubbed
 // out.
@@ -112,7 +117,13 @@ pub fn Post.rub_out(edit self, branch: Spot) {
 
 // Returns false if there's no board to spare, or no place for it.
 pub fn Post.nail_up(edit self, board: Board) -> Bool {
+  claim identical(@trips, old @trips)
+
   @spare_boards() > 0 and @lanes.nail_up(board)
 }
 
-pub fn Post.take_down(edit self, board: Board) { @lanes.take_down(board) }
+pub fn Post.take_down(edit self, board: Board) {
+  claim identical(@trips, old @trips)
+
+  @lanes.take_down(board)
+}
