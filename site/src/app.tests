@@ -1,6 +1,8 @@
-import shading { vec2 }
+import shading { Vec2, vec2 }
 import test_tabs { TestColor, open_blank_tab, wait }
 import extra/gestures { Motion }
+import ./art/catalog
+import ./art/shapes { Drawing }
 import ./camera { Camera }
 import ./curves
 import ./gardens { Garden }
@@ -11,12 +13,14 @@ import ./looking {
   click_on_map, color_on_map, is_in_plain_sight, is_near, map, open_village, opening_world,
   point_on_map, run_until,
 }
+import ./paint/envelopes
 import ./paint/news
 import ./paths
-import ./pictures { Address }
+import ./pictures { Address, Kind }
 import ./pointing
 import ./signposts
 import ./village { goose_house }
+import ./walkers { Walker }
 import ./world { World }
 
 with test_tabs
@@ -107,7 +111,7 @@ test "a delivery brings a heart and flowers, and a house that missed a letter sa
     now => now.logbook.endings.any(ending => has_full_heart(now, ending))
       and now.logbook.missed.any(gate => is_in_plain_sight(now, news.over_roof(gate))),
   )
-  gate = world.logbook.endings.last_where(ending => ending.time < F32(world.time) - 0.65)?.gate
+  gate = world.logbook.endings.last_where(ending => has_full_heart(world, ending))?.gate
     else panic("there's a heart")
   expect is_near(color_on_map(tab, news.over_roof(gate) + vec2(0, -6)), 0xf0506a, slack: 24)
 
@@ -122,7 +126,7 @@ test "a delivery brings a heart and flowers, and a house that missed a letter sa
 
 fn has_full_heart(world: World, ending: Ending) -> Bool {
   ending.gate is some(gate)
-    and 0.6 < F32(world.time) - ending.time < 0.75
+    and 0.7 < F32(world.time) - ending.time < 0.85
     and is_in_plain_sight(world, news.over_roof(gate))
 }
 
@@ -225,4 +229,79 @@ test "the rubber shows what it will take, rubs that out, and can be undone" {
   tab.click("Undo")
   wait(100ms)
   expect is_near(color_on_map(tab, lane.at(0.6)), 0xf7e9c4)
+}
+
+// The place in a drawing that's deepest inside one color, and that color.
+fn boldest_patch(drawing: Drawing) -> (Vec2, Int) {
+  var boldest = (vec2(0, 0), 0), deepest: F32 = 0
+  for k in 0..625 {
+    at = vec2(F32(k % 25), F32(k / 25)) * 4
+    top = drawing.find_last_where(shape => shape.distance(at) < 0) else continue
+    depth = drawing[top..].map(shape => shape.distance(at).abs()).min() else 0
+    if depth > deepest { (boldest, deepest) = ((at, Int(drawing[top].color)), depth) }
+  }
+
+  boldest
+}
+
+test "close up, an envelope has all three of its pictures, in order" {
+  set_time_limit(2m)
+  var tab = open_village(), world = opening_world(), camera = Camera()
+  tab.press_in(map, "+")
+  camera.zoom(2.0)
+  run_until(tab, edit world, now => resting_letter(now) is not none)
+
+  walker = resting_letter(world) else panic("one is resting")
+  center = envelopes.center_of(walker, world.post.lanes, camera.scale)
+  for kind in Kind.all {
+    (at, color) = boldest_patch(catalog.drawing_of(walker.address.picture(kind)))
+    offset = vec2(F32(Int(kind) - 1) * 9.8, 0.6) + (at - 50) * 0.11
+    pixel = camera.in_window(center + offset * envelopes.scale_of(walker, camera.scale))
+    expect is_near(tab.color_at(map, F64(pixel.x), F64(pixel.y)), color, slack: 30)
+  }
+}
+
+// A letter that's standing still by itself, near the middle of the window.
+fn resting_letter(world: World) -> Walker? {
+  world.walkers.first_where(walker => {
+    at = walker.place(world.post.lanes)
+    walker.pause > 0
+      and (at - Camera().center).length() < 160
+      and is_in_plain_sight(world, at, letters: 1)
+  })
+}
+
+test "a letter that turns back is puzzled, and the chosen letter's way is lit" {
+  set_time_limit(2m)
+  var tab = open_village(), world = opening_world()
+  lanes = copy world.post.lanes
+  chosen =
+    world.walkers.last_where(walker => walker.address == goose_house)?.id else panic("it was sent")
+  run_until(
+    tab,
+    edit world,
+    now => (now.walker(chosen)?.steps else 0) > 3 and puzzled_letter(now) is not none,
+  )
+  puzzled = puzzled_letter(world) else panic("one is puzzled")
+  expect is_near(
+    color_on_map(tab, envelopes.center_of(puzzled, lanes, 1.1) + vec2(5, -21)),
+    0xffffff,
+  )
+
+  lane = curves.lane_to(lanes, lanes.routes[world.walker(chosen)?.leg.spot() else office][2])
+  expect [F32(-11.5), 11.5].any(
+    side => is_near(
+      color_on_map(tab, lane.at(0.6) + lane.heading(0.6).perpendicular() * side),
+      0xffb81f,
+      slack: 30,
+    )
+  )
+}
+
+fn puzzled_letter(world: World) -> Walker? {
+  world.walkers.first_where(
+    walker => walker.is_puzzled
+      and walker.pause > 0
+      and is_in_plain_sight(world, walker.place(world.post.lanes) - vec2(0, 20), letters: 1)
+  )
 }

@@ -20,7 +20,7 @@ pub table Pace | speed: F32 {
   hurried      | 4
 }
 
-const lingering_seconds: F32 = 5
+const lingering_seconds: F32 = 8
 
 // Everyone's first village is the same one.
 pub var seed = 1

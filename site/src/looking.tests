@@ -34,18 +34,14 @@ pub fn skip(tab: BrowserTab, time: Duration) {
   wait(100ms)
 }
 
-// Runs the page and the test's copy of its world side by side, until something is true of that.
+// Runs the test's copy of the world until something is true of it, and the page for just as long.
 pub fn run_until(tab: BrowserTab, edit world: World, is_ready: fn(World) -> Bool) {
-  tab.set_gpu_drawing(false)
-  while not is_ready(world) {
-    expect world.time < 100
+  for frames in 0..600 {
     world.step(0.1)
-    wait(100ms)
+    if is_ready(world) { return skip(tab, 100ms * frames) }
   }
 
-  tab.set_gpu_drawing(true)
-  world.step(0.1)
-  wait(100ms)
+  panic("it didn't happen within a minute")
 }
 
 // Whether a place is in the window, with no more than `letters` letters near enough to hide it.
