@@ -40,11 +40,15 @@ pub var is_riding = false
 // Where the pointer is in the window, and where the pen is while a lane is being drawn.
 var pointer: Vec2? = none
 var pen: Spot? = none
+
+// These choose the cursor.
 pub var is_over_lane = false
 pub var is_over_thing = false
 
 // A place that the camera is on its way to.
 var destination: Vec2? = none
+
+// ## Time
 
 // Moves everything on to the next frame.
 pub fn advance(seconds: F32, window: Vec2) {
@@ -54,6 +58,29 @@ pub fn advance(seconds: F32, window: Vec2) {
   if @chosen is some(:letter(id)) { keep_up_with(id) }
   if @chosen is some(:sign(branch)) and not @world.post.lanes.has_sign(branch) { @chosen = none }
   if @destination is some(at) and @pen is none { @camera.glide_toward(at, seconds) }
+}
+
+pub fn toggle_pace(wanted: Pace) {
+  @pace = if @pace == wanted { :steady } else { wanted }
+}
+
+pub fn start_over() {
+  @seed += 1 + Random.below(1_000_000)
+  @world = World(@seed)
+  (@camera, @chosen, @destination, @pace) = (Camera(), newest_letter(@world), none, :steady)
+}
+
+// ## What's chosen
+
+pub fn choose(thing: Thing?) { @chosen = thing }
+
+pub fn post_letter(address: Address) { @chosen = :letter(@world.send(address)) }
+
+pub fn find_inkiest_sign() {
+  branch = @world.ink.worst_sign(@world.post.lanes)
+    else return toasts.show("No sign has misled anyone lately.")
+  @chosen = :sign(branch)
+  @destination = signposts.arm_for(@world.post.lanes, branch).center()
 }
 
 // A little while after a letter's story ends, the card goes on to a new one.
@@ -67,11 +94,21 @@ fn keep_up_with(id: Int) {
 
 fn newest_letter(village: World) -> Thing? { :letter(try village.walkers.last()?.id) }
 
-pub fn choose(thing: Thing?) { @chosen = thing }
+// ## The camera
+
+// Someone who is riding along can zoom, but any other move takes the camera back.
+pub fn move_camera(motion: Motion) {
+  @camera.follow(motion)
+  if motion.scale == 1.0 or not @is_riding { ride_along(false) }
+}
+
+pub fn zoom(factor: F64) { @camera.zoom(factor) }
 
 pub fn ride_along(is_on: Bool) { (@is_riding, @destination) = (is_on, none) }
 
-pub fn post_letter(address: Address) { @chosen = :letter(@world.send(address)) }
+// ## Lanes and signs
+
+pub fn employ_apprentice(is_on: Bool) { @has_apprentice = is_on }
 
 pub fn lay_lane_to(gate: Spot) {
   @has_apprentice = false
@@ -88,35 +125,24 @@ pub fn take_down(board: Board) {
   @world.take_down(board)
 }
 
-pub fn find_inkiest_sign() {
-  branch = @world.ink.worst_sign(@world.post.lanes)
-    else return toasts.show("No sign has misled anyone lately.")
-  @chosen = :sign(branch)
-  @destination = signposts.arm_for(@world.post.lanes, branch).center()
-}
+action rub_out(branch: Spot) {
+  overlap if running
 
-pub fn employ_apprentice(is_on: Bool) { @has_apprentice = is_on }
-
-pub fn start_over() {
-  @seed += 1 + Random.below(1_000_000)
-  @world = World(@seed)
-  (@camera, @chosen, @destination, @pace) = (Camera(), newest_letter(@world), none, :steady)
-}
-
-pub fn toggle_pace(wanted: Pace) {
-  @pace = if @pace == wanted { :steady } else { wanted }
-}
-
-pub fn zoom(factor: F64) { @camera.zoom(factor) }
-
-pub fn choose_tool(chosen: Tool) { @tool = chosen }
-
-pub fn move_camera(motion: Motion) {
-  @camera.follow(motion)
-  if motion.scale == 1.0 or not @is_riding { ride_along(false) }
+  rubbed_in = @seed
+  houses = @world.post.lanes.houses_down(branch)
+  rubbings = @world.rub_out(branch) else return
+  @has_apprentice = false
+  if await toasts.show_with_button(
+    "Rubbed out the lanes to {houses.with_noun("house", "houses")}.",
+    "Undo",
+  ) {
+    if @seed == rubbed_in { @world.restore(rubbings) }
+  }
 }
 
 // ## The pointer
+
+pub fn choose_tool(wanted: Tool) { @tool = wanted }
 
 pub fn hover(pixel: Vec2?) {
   @pointer = pixel
@@ -150,21 +176,6 @@ pub fn tap(pixel: Vec2) {
     rub_out(branch)
   } else {
     choose(pointing.thing_at(@world, at, @camera.scale))
-  }
-}
-
-action rub_out(branch: Spot) {
-  overlap if running
-
-  rubbed_in = @seed
-  houses = @world.post.lanes.houses_down(branch)
-  rubbings = @world.rub_out(branch) else return
-  @has_apprentice = false
-  if await toasts.show_with_button(
-    "Rubbed out the lanes to {houses.with_noun("house", "houses")}.",
-    "Undo",
-  ) {
-    if @seed == rubbed_in { @world.restore(rubbings) }
   }
 }
 

@@ -63,6 +63,8 @@ fn remoteness(spot: Spot) -> F32 {
   ((at - grid.place(office)) / vec2(625, 412)).length() + noise(at / 212) * 0.45
 }
 
+// ## Lanes and signs
+
 pub fn World.houses_without_lanes(self) -> List<Spot> {
   lanes = @post.lanes
   grid.all_spots().filter(spot => lanes.houses[spot] is not none and not lanes.reaches(spot))
@@ -142,6 +144,8 @@ fn World.note_change(edit self) {
   @edition += 1
 }
 
+// ## Letters
+
 // Returns the new letter's id.
 pub fn World.send(edit self, address: Address) -> Int {
   id = @post.send(address, whim: @rng.below(6))
@@ -204,7 +208,8 @@ fn World.spill_ink(edit self, walker: Walker, lane: Spot, time: F32) {
 fn World.finish(edit self, walker: Walker) {
   gate = if walker.leg is :up_garden(spot) { some(spot) } else { none }
   @logbook.record(Ending { walker, gate, time: F32(@time) })
-  if @post.lanes.home_of(walker.address) is some(home) and not @post.lanes.reaches(home) {
-    @logbook.note_missed(home)
-  }
+  if gate is not none { return }
+
+  home = @post.lanes.home_of(walker.address) else return
+  if not @post.lanes.reaches(home) { @logbook.note_missed(home) }
 }

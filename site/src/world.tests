@@ -121,3 +121,12 @@ test "every letter has a walker on a lane, whatever is done to the lanes" (edits
 
   run_for(edit world, 10)
 }
+
+test "a letter that's in the garden when its lane is rubbed out still counts as received" {
+  var world = World(1)
+  id = world.send(village.goose_house)
+  while world.walker(id)?.leg is not some(:up_garden(_)) { world.step(0.1) }
+  home = world.post.lanes.home_of(village.goose_house) else panic("every village has it")
+  _ = world.rub_out(home)
+  expect world.logbook.ending_of(id)?.gate == home and not world.logbook.missed.has(home)
+}
