@@ -19,7 +19,7 @@ import ./paths
 import ./pictures { Address, Kind }
 import ./pointing
 import ./signposts
-import ./village { goose_house }
+import ./village { Land, goose_house }
 import ./walkers { Walker }
 import ./world { World }
 
@@ -47,8 +47,17 @@ test "the map shows lanes, painted meadow, bare paper and the river" {
   )
   expect is_near(color_on_map(tab, grid.place(office) + vec2(570, -257)), 0xf2ecd6)
 
+  (field, pond) = (nearest_plot(world, :field), nearest_plot(world, :pond))
+  expect not is_near(color_on_map(tab, grid.center(field) - vec2(0, 12)), 0xb5d090, slack: 30)
+  expect color_on_map(tab, grid.center(pond)).b > color_on_map(tab, grid.center(pond)).r
+
   water = color_on_map(tab, grid.center(world.village.river[9]))
   expect water.b > water.r
+}
+
+fn nearest_plot(world: World, land: Land) -> grid.Plot {
+  plots = grid.all_spots().map(grid.plot_of).filter(plot => world.village.plots[plot] == land)
+  plots.min_by(plot => (grid.center(plot) - Camera().center).length()) else panic("there are many")
 }
 
 // A lane near the office that has no sign, ink or letter on it.
@@ -188,8 +197,7 @@ test "dragging open land moves the map, and a key zooms it" {
   var camera = Camera()
   camera.follow(Motion { x: 650.0, y: 10.0, dx: -230.0, dy: -50.0 })
   camera.zoom(2.0)
-  pixel = camera.in_window(door)
-  expect is_near(tab.color_at(map, F64(pixel.x), F64(pixel.y)), 0xdc3229, slack: 24)
+  expect is_near(color_on_map(tab, door, camera: camera), 0xdc3229, slack: 24)
 }
 
 test "dragging from a lane onto a house draws a lane, and paints the house" {
@@ -256,8 +264,8 @@ test "close up, an envelope has all three of its pictures, in order" {
   for kind in Kind.all {
     (at, color) = boldest_patch(catalog.drawing_of(walker.address.picture(kind)))
     offset = vec2(F32(Int(kind) - 1) * 9.8, 0.6) + (at - 50) * 0.11
-    pixel = camera.in_window(center + offset * envelopes.scale_of(walker, camera.scale))
-    expect is_near(tab.color_at(map, F64(pixel.x), F64(pixel.y)), color, slack: 30)
+    on_map = center + offset * envelopes.scale_of(walker, camera.scale)
+    expect is_near(color_on_map(tab, on_map, camera: camera), color, slack: 30)
   }
 }
 
@@ -304,4 +312,35 @@ fn puzzled_letter(world: World) -> Walker? {
       and walker.pause > 0
       and is_in_plain_sight(world, walker.place(world.post.lanes) - vec2(0, 20), letters: 1)
   )
+}
+
+test "a lane that's drawn over the river has a bridge, and dots show where it can go next" {
+  set_time_limit(2m)
+  (tab, world) = (open_village(), opening_world())
+  lanes = world.post.lanes
+  river = world.village.river
+  water = grid.center(river[7]).mix(grid.center(river[8]), 0.5)
+  banks = grid.all_spots()
+    .sorted_by(spot => (grid.place(spot) - water).length())[..2]
+    .sorted_by(spot => -grid.place(spot).x)
+  start =
+    pointing.pen_start(lanes, Camera().on_map(vec2(305, 285)), 1) else panic("a lane ends there")
+  way = pointing.pen_stroke(lanes, start, grid.place(banks[0])) + [banks[1]]
+  expect color_on_map(tab, water).b > color_on_map(tab, water).r
+
+  point_on_map(tab, curves.junction(lanes, way[0]))
+  tab.pointer_down()
+  for spot in way[1..] { point_on_map(tab, grid.place(spot)) }
+  wait(100ms)
+  var drawn = copy world
+  drawn.lay(way)
+  expect is_near(
+    color_on_map(tab, curves.lane_to(drawn.post.lanes, banks[1]).at(0.545)),
+    0xc9975f,
+    slack: 30,
+  )
+
+  next = grid.neighbors(banks[1]).first_where(spot => spot != banks[0]) else panic("there are two")
+  dot = curves.Curve.straight(grid.place(banks[1]), grid.place(next)).at(0.5)
+  expect color_on_map(tab, dot).g < 150
 }

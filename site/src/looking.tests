@@ -65,8 +65,8 @@ pub fn click_on_map(tab: BrowserTab, at: Vec2) {
   tab.pointer_up()
 }
 
-pub fn color_on_map(tab: BrowserTab, at: Vec2) -> TestColor {
-  pixel = in_window(at)
+pub fn color_on_map(tab: BrowserTab, at: Vec2, camera: Camera = Camera()) -> TestColor {
+  pixel = camera.in_window(at)
   tab.color_at(map, F64(pixel.x), F64(pixel.y))
 }
 

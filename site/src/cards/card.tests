@@ -156,3 +156,16 @@ test "the apprentice lays lanes until the player takes over" {
   wait(20s)
   expect figures(tab)[0] == later and not tab.is_checked("Apprentice at work")
 }
+
+test "riding along keeps the letter in the middle of the window" {
+  set_time_limit(3m)
+  var tab = open_village(), world = opening_world()
+  id = world.walkers.last_where(walker => walker.address == goose_house)?.id
+    else panic("it was sent")
+  tab.click("Ride along")
+  run_until(tab, edit world, now => now.logbook.ending_of(id) is not none)
+  looking.skip(tab, 3s)
+
+  // The letter has gone in, so it's the red door that's in the middle.
+  expect is_near(tab.color_at(looking.map, 640.0, 382.0), 0xdc3229, slack: 24)
+}
