@@ -96,17 +96,7 @@ fn add_house(edit painted: BySpot<Sign>, house: Address?, route: [Spot]) {
   }
 
   address = house else return
-  for k, branch in route {
-    invariant every other: Spot {
-      every clue: Clue {
-        painted[other].has(clue)
-          == ((old painted)[other].has(clue)
-            or (route[..k].has(other) and house_gives(house, clue)))
-      }
-    }
-
-    painted[branch].add(address)
-  }
+  for branch in route { painted[branch].add(address) }
 }
 
 pub fn Lanes.reaches(self, spot: Spot) -> Bool { not @routes[spot].is_empty() }

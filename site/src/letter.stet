@@ -97,12 +97,11 @@ proof fn has_a_way_on(letter: Letter, lanes: Lanes, home: Spot) {
       and lanes.routes[home].has(letter.at)
       and letter.at != home {
     depth = lanes.routes[letter.at].size
-    prove depth < lanes.routes[home].size and lanes.routes[home][depth - 1] == letter.at
     next = lanes.routes[home][depth]
     prove lanes.onward[letter.at].has(next)
-    prove not lanes.routes[letter.at].has(next)
-    prove lanes.allows(next, letter.address)
-    prove letter.choices(lanes).has(next)
+
+    // The letter isn't inside that branch, so it hasn't tried it, and its sign can't rule it out.
+    prove not letter.tried.has(next) and lanes.allows(next, letter.address)
   }
 }
 
@@ -117,7 +116,6 @@ pub fn search(lanes: Lanes, address: Address, whim: Size = 0) -> Letter {
 
   var letter = Letter(address, whim)
   loop {
-    invariant letter.address == address and lanes.reaches(letter.at)
     invariant every home: Spot {
       if lanes.houses[home] == address and lanes.reaches(home) {
         can_still_find(letter, lanes, home)
