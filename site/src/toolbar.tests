@@ -1,4 +1,6 @@
 import test_tabs { BrowserTab, css, wait }
+import ./curves
+import ./lanes { office }
 import ./looking { open_village }
 
 with test_tabs
@@ -56,4 +58,23 @@ test "on a phone, the cards fit the window and leave the middle of the map clear
   )
   expect [tally, card, tools].all(box => box.x >= 0 and box.x + box.width <= 390)
   expect tally.y + tally.height < 220 and card.y > 500 and card.y + card.height < tools.y
+}
+
+test "with every lane rubbed out, letters only come back, and the paint is gone" {
+  set_time_limit(3m)
+  tab = open_village()
+  lanes = looking.opening_world().post.lanes
+  tab.click("Rub out")
+  for branch in lanes.onward[office] {
+    looking.click_on_map(tab, curves.lane_to(lanes, branch).at(0.7))
+  }
+
+  looking.skip(tab, 2s)
+  expect tab.texts(css(".tally dd"))[0].starts_with("0 of ")
+
+  returned = tab.texts(css(".tally dd"))[2]
+  tab.set_gpu_drawing(false)
+  expect delivered_in_twenty_seconds(tab) == 0 and tab.texts(css(".tally dd"))[2] != returned
+  looking.skip(tab, 0s)
+  expect looking.is_near(tab.color_at(looking.map, 300.0, 520.0), 0xf2ecd6, slack: 24)
 }
