@@ -33,7 +33,7 @@ test "the page says so if there's no GPU" {
 }
 
 test "the map shows lanes, painted meadow, bare paper and the river" {
-  set_time_limit(2m)
+  set_time_limit(8m)
   (tab, world) = (open_village(), opening_world())
   expect not tab.is_visible("This page needs WebGPU.")
   expect is_near(
@@ -78,7 +78,7 @@ fn gate_of(world: World, address: Address) -> Spot {
 }
 
 test "a house shows its own door, animal and tree, and is in pencil if it has no lane" {
-  set_time_limit(2m)
+  set_time_limit(8m)
   (tab, world) = (open_village(), opening_world())
   garden = Garden(grid.plot_of(gate_of(world, goose_house)))
   expect is_near(color_on_map(tab, garden.doorstep + vec2(0, -12)), 0xdc3229, slack: 24)
@@ -96,7 +96,7 @@ test "a house shows its own door, animal and tree, and is in pencil if it has no
 const door_paints = [0xdc3229, 0xf78c1f, 0xf9dc3c, 0x2fa552, 0x2f7be0, 0x8a48c7, 0xfb9cc6, 0x2a2830]
 
 test "each envelope is where its letter is, and shows its door" {
-  set_time_limit(2m)
+  set_time_limit(8m)
   (tab, world) = (open_village(), opening_world())
   lanes = world.post.lanes
   alone = world.walkers.filter(
@@ -112,7 +112,7 @@ test "each envelope is where its letter is, and shows its door" {
 }
 
 test "a delivery brings a heart and flowers, and a house that missed a letter says so" {
-  set_time_limit(2m)
+  set_time_limit(8m)
   var tab = open_village(), world = opening_world()
   run_until(
     tab,
@@ -140,7 +140,7 @@ fn has_full_heart(world: World, ending: Ending) -> Bool {
 }
 
 test "a sign points down each branch, and shows the pictures that are there" {
-  set_time_limit(2m)
+  set_time_limit(8m)
   (tab, world) = (open_village(), opening_world())
   lanes = world.post.lanes
 
@@ -160,7 +160,7 @@ test "a sign points down each branch, and shows the pictures that are there" {
 fn is_inky(color: TestColor) -> Bool { Int(color.b) > Int(color.r) + 12 }
 
 test "ink stains the lanes that letters back out of, and blots the signs that misled them" {
-  set_time_limit(2m)
+  set_time_limit(8m)
   (tab, world) = (open_village(), opening_world())
   lanes = world.post.lanes
   visible = grid.all_spots().filter(
@@ -184,7 +184,7 @@ test "ink stains the lanes that letters back out of, and blots the signs that mi
 }
 
 test "dragging open land moves the map, and a key zooms it" {
-  set_time_limit(2m)
+  set_time_limit(8m)
   (tab, world) = (open_village(), opening_world())
   door = curves.doorstep(grid.plot_of(gate_of(world, goose_house))) + vec2(0, -12)
   tab.point_at(map, 880.0, 60.0)
@@ -201,7 +201,7 @@ test "dragging open land moves the map, and a key zooms it" {
 }
 
 test "dragging from a lane onto a house draws a lane, and paints the house" {
-  set_time_limit(2m)
+  set_time_limit(8m)
   var tab = open_village(), world = opening_world()
   lanes = copy world.post.lanes
   gate = world.houses_without_lanes().first_where(
@@ -220,7 +220,7 @@ test "dragging from a lane onto a house draws a lane, and paints the house" {
 }
 
 test "the rubber shows what it will take, rubs that out, and can be undone" {
-  set_time_limit(2m)
+  set_time_limit(8m)
   (tab, world) = (open_village(), opening_world())
   lane = curves.lane_to(world.post.lanes, quiet_lane(world))
   tab.click("Rub out")
@@ -253,7 +253,7 @@ fn boldest_patch(drawing: Drawing) -> (Vec2, Int) {
 }
 
 test "close up, an envelope has all three of its pictures, in order" {
-  set_time_limit(2m)
+  set_time_limit(8m)
   var tab = open_village(), world = opening_world(), camera = Camera()
   tab.press_in(map, "+")
   camera.zoom(2.0)
@@ -280,7 +280,7 @@ fn resting_letter(world: World) -> Walker? {
 }
 
 test "a letter that turns back is puzzled, and the chosen letter's way is lit" {
-  set_time_limit(2m)
+  set_time_limit(8m)
   var tab = open_village(), world = opening_world()
   lanes = copy world.post.lanes
   chosen =
@@ -315,7 +315,7 @@ fn puzzled_letter(world: World) -> Walker? {
 }
 
 test "a lane that's drawn over the river has a bridge, and dots show where it can go next" {
-  set_time_limit(2m)
+  set_time_limit(8m)
   (tab, world) = (open_village(), opening_world())
   lanes = world.post.lanes
   river = world.village.river

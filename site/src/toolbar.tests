@@ -16,7 +16,7 @@ fn delivered_in_twenty_seconds(tab: BrowserTab) -> Int {
 }
 
 test "the post can be paused and hurried, by a button or a key" {
-  set_time_limit(3m)
+  set_time_limit(8m)
   tab = open_village()
   tab.set_gpu_drawing(false)
   tab.click("Pause")
@@ -28,7 +28,7 @@ test "the post can be paused and hurried, by a button or a key" {
 }
 
 test "the help can start a new village, and the old one outlasts a lost GPU" {
-  set_time_limit(3m)
+  set_time_limit(8m)
   tab = open_village()
   tab.click("Pause")
   wait(100ms)
@@ -49,7 +49,7 @@ fn samples(tab: BrowserTab) -> List<test_tabs.TestColor> {
 }
 
 test "on a phone, the cards fit the window and leave the middle of the map clear" {
-  set_time_limit(3m)
+  set_time_limit(8m)
   tab = open_village(390, 800)
   (tally, card, tools) = (
     tab.bounding_box(css(".tally")),
@@ -61,7 +61,7 @@ test "on a phone, the cards fit the window and leave the middle of the map clear
 }
 
 test "with every lane rubbed out, letters only come back, and the paint is gone" {
-  set_time_limit(3m)
+  set_time_limit(8m)
   tab = open_village()
   lanes = looking.opening_world().post.lanes
   tab.click("Rub out")

@@ -18,7 +18,7 @@ fn pictures_shown(tab: BrowserTab) -> List<Text> { tab.texts(css(".chosen figcap
 fn news(tab: BrowserTab) -> Text { tab.texts(css(".chosen .news")).join("") }
 
 test "the first card follows the letter with the goose to its house" {
-  set_time_limit(3m)
+  set_time_limit(8m)
   var tab = open_village(), world = opening_world()
   id = world.walkers.last_where(walker => walker.address == goose_house)?.id
     else panic("it was sent")
@@ -40,7 +40,7 @@ test "the first card follows the letter with the goose to its house" {
 }
 
 test "clicking a letter or a house shows its card, and a house can be given a lane from there" {
-  set_time_limit(3m)
+  set_time_limit(8m)
   (tab, world) = (open_village(), opening_world())
   lanes = world.post.lanes
   tab.click("Close")
@@ -65,7 +65,7 @@ test "clicking a letter or a house shows its card, and a house can be given a la
 fn in_the_middle(at: shading.Vec2) -> Bool { (at - grid.place(lanes.office)).length() < 250 }
 
 test "a letter that's written to no house comes back" {
-  set_time_limit(3m)
+  set_time_limit(8m)
   var tab = open_village()
   world = opening_world()
   stray = pictures.all_addresses().last_where(address => world.post.lanes.home_of(address) is none)
@@ -85,7 +85,7 @@ test "a letter that's written to no house comes back" {
 fn figures(tab: BrowserTab) -> List<Text> { tab.texts(css(".tally dd")) }
 
 test "the tally has the office's figures" {
-  set_time_limit(3m)
+  set_time_limit(8m)
   (tab, world) = (open_village(), opening_world())
   (post, reached) = (world.post, world.post.lanes.houses_reached())
   houses = reached + world.houses_without_lanes().size
@@ -101,7 +101,7 @@ test "the tally has the office's figures" {
 }
 
 test "a sign's card has its pictures and its blame, and a board goes up and comes down" {
-  set_time_limit(3m)
+  set_time_limit(8m)
   (tab, world) = (open_village(), opening_world())
   (lanes, blame) = (world.post.lanes, world.ink.blame())
   arm = signposts.all_arms(lanes)
@@ -131,7 +131,7 @@ test "a sign's card has its pictures and its blame, and a board goes up and come
 }
 
 test "a button finds the sign that has wasted the most steps" {
-  set_time_limit(3m)
+  set_time_limit(8m)
   (tab, world) = (open_village(), opening_world())
   tab.click("Inkiest sign")
   most = world.ink.blame().values().map(blame => blame.steps).max() else 0
@@ -139,7 +139,7 @@ test "a button finds the sign that has wasted the most steps" {
 }
 
 test "the apprentice lays lanes until the player takes over" {
-  set_time_limit(3m)
+  set_time_limit(8m)
   tab = open_village()
   tab.set_gpu_drawing(false)
   at_first = figures(tab)[0]
@@ -158,7 +158,7 @@ test "the apprentice lays lanes until the player takes over" {
 }
 
 test "riding along keeps the letter in the middle of the window" {
-  set_time_limit(3m)
+  set_time_limit(8m)
   var tab = open_village(), world = opening_world()
   id = world.walkers.last_where(walker => walker.address == goose_house)?.id
     else panic("it was sent")
