@@ -26,6 +26,7 @@ pub type Lanes {
   pub readonly boards: List<Board> = [],
 }
   claim is_tree(@routes, @onward)
+  claim every spot: Spot { @onward[spot].all_distinct(next => next) }
   claim are_true(@signs, @houses, @routes)
 
 spec fn is_tree(routes: BySpot<List<Spot>>, onward: BySpot<List<Spot>>) -> Bool {
@@ -107,10 +108,20 @@ pub spec fn Lanes.leads_to(self, address: Address) -> Bool {
 }
 
 // The gate of the house with this address, whether or not it has a lane.
-pub fn Lanes.home_of(self, address: Address) -> Spot? { Spot(try @houses.find(address)) }
+pub fn Lanes.home_of(self, address: Address) -> Spot? {
+  claim if result is some(home) { @houses[home] == address } else { not @houses.has(address) }
+
+  Spot(try @houses.find(address))
+}
 
 // The spot before this one, on the way from the office.
 pub fn Lanes.before(self, spot: Spot) -> Spot? {
+  claim if result is some(previous) {
+    @reaches(previous) and @routes[spot] == @routes[previous] + [spot]
+  } else {
+    spot == office or @routes[spot].is_empty()
+  }
+
   route = @routes[spot]
   if route.size > 1 { route[route.size - 2] } else { none }
 }
@@ -130,6 +141,11 @@ pub fn Lanes.is_fork(self, spot: Spot) -> Bool { @onward[spot].size > 1 }
 
 // Signs only stand at forks. Anywhere else, a letter just keeps walking.
 pub fn Lanes.has_sign(self, branch: Spot) -> Bool {
+  // A branch has a sign exactly when another lane starts where it does.
+  claim result
+    == (@before(branch) is some(fork)
+      and any other: Spot { other != branch and @before(other) == fork })
+
   @before(branch) is some(spot) and @is_fork(spot)
 }
 

@@ -45,6 +45,8 @@ pub data Address { door: Picture, animal: Picture, tree: Picture }
   where door.kind == :door and animal.kind == :animal and tree.kind == :tree
 
 pub fn Address.picture(self, kind: Kind) -> Picture {
+  claim result.kind == kind and (result == @door or result == @animal or result == @tree)
+
   match kind {
     :door => @door
     :animal => @animal
