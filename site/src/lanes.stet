@@ -64,6 +64,9 @@ spec fn house_gives(house: Address?, clue: Clue) -> Bool {
 }
 
 pub fn Lanes.new(houses: BySpot<Address?>) -> Lanes {
+  claim result.houses == houses and result.boards.is_empty()
+  claim every spot: Spot { result.reaches(spot) == (spot == office) }
+
   var routes: BySpot<List<Spot>> = List.filled(spot_count, [])
   routes[office] = [office]
   Lanes { houses, routes, onward: List.filled(spot_count, []), signs: paint_signs(houses, routes) }
@@ -211,6 +214,9 @@ pub fn Lanes.rub_out(edit self, branch: Spot) {
   }
 
   claim @houses == old @houses and @boards.size <= old @boards.size
+  claim every board: Board {
+    @boards.has(board) == ((old @boards).has(board) and @has_sign(board.branch))
+  }
 
   routes = @routes.map(route => if route.has(branch) { List<Spot>() } else { route })
   @onward = @onward.map(spots => spots.filter(next => not routes[next].is_empty()))

@@ -32,7 +32,12 @@ fn boards_earned(delivered: Size) -> Int { starting_boards + delivered / deliver
 
 pub fn Post.new(houses: lanes.BySpot<Address?>) -> Post { Post { lanes: Lanes(houses) } }
 
-pub fn Post.spare_boards(self) -> Int { boards_earned(@delivered) - @lanes.boards.size }
+pub fn Post.spare_boards(self) -> Int {
+  // These are README.md's numbers, written out so that the limit doesn't come from the code.
+  claim result >= 0 and result + @lanes.boards.size == 7 + @delivered / 25
+
+  boards_earned(@delivered) - @lanes.boards.size
+}
 
 pub fn Post.deliveries_to_next_board(self) -> Int {
   deliveries_per_board - @delivered % deliveries_per_board
@@ -44,8 +49,11 @@ pub fn Post.send(edit self, address: Address, whim: Size = 0) -> Int {
   claim @trips.get(result) is some(trip)
     and trip.letter.address == address
     and trip.letter.at == office
+    and trip.letter.tried.is_empty()
     and (trip.home is not none) == has_house
   claim every id, trip in old @trips { @trips.get(id) == trip }
+  claim result == old @sent and every id, _ in @trips { id == result or (old @trips).has(id) }
+  claim identical(self, Post { ..old self, trips: @trips, sent: @sent }) and @sent == old @sent + 1
 
   @trips[@sent] = Trip { letter: Letter(address, whim), home: find_home(@lanes, address) }
   @sent += 1
@@ -67,6 +75,7 @@ pub fn Post.step(edit self, id: Int) -> Move {
   claim (result == :delivered) == (@lanes.houses[before.letter.at] == before.letter.address)
   claim if result == :returned { before.letter.at == office and before.home is none }
   claim @delivered == old @delivered + (if result == :delivered { 1 } else { 0 })
+  claim @returned == old @returned + (if result == :returned { 1 } else { 0 })
   claim @trips.has(id) == (result is :down(_) | :back(_))
   claim if @trips.get(id) is some(after) { remembers(after, before) and after.home == before.home }
   claim if result is :down(next) {
@@ -74,6 +83,8 @@ pub fn Post.step(edit self, id: Int) -> Move {
   }
 
   claim every other, trip in old @trips { other == id or @trips.get(other) == trip }
+  claim every other, _ in @trips { (old @trips).has(other) }
+  claim identical(@lanes, old @lanes) and @sent == old @sent
 
   move = @trips[id].letter.step(@lanes)
   match move {
@@ -92,7 +103,19 @@ spec fn remembers(after: Trip, before: Trip) -> Bool {
 }
 
 pub fn Post.lay(edit self, from: Spot, to: Spot) -> Bool {
-  claim identical(@trips, old @trips)
+  claim result == (old @lanes.reaches(from) and not old @lanes.reaches(to))
+  claim if result {
+    @lanes.routes[to] == old @lanes.routes[from] + [to]
+  } else {
+    identical(self, old self)
+  }
+
+  claim every other: Spot {
+    other == to or @lanes.routes[other] == (old @lanes).routes[other]
+  }
+
+  claim @lanes.houses == old @lanes.houses and @lanes.boards == old @lanes.boards
+  claim identical(self, Post { ..old self, lanes: @lanes })
 
   @lanes.lay(from, to)
 }
@@ -100,6 +123,36 @@ pub fn Post.lay(edit self, from: Spot, to: Spot) -> Bool {
 // Letters that were on the branch are carried back to where it began. The office can't be rubbed
 // out.
 pub fn Post.rub_out(edit self, branch: Spot) {
+  spec routes = old @lanes.routes
+  spec start = (old @lanes).before(branch)
+  claim if start is none { identical(self, old self) }
+
+  // Just that branch goes, and the boards that are left without a sign.
+  claim if start is not none {
+    every spot: Spot {
+      @lanes.routes[spot] == if routes[spot].has(branch) { [] } else { routes[spot] }
+    }
+      and every board: Board {
+        @lanes.boards.has(board)
+          == ((old @lanes).boards.has(board) and @lanes.has_sign(board.branch))
+      }
+  }
+
+  claim @lanes.houses == old @lanes.houses
+  claim (@sent, @delivered, @returned) == old (@sent, @delivered, @returned)
+  claim every id, _ in @trips { (old @trips).has(id) }
+
+  // A letter on the branch goes to its start, and any other stays where it is.
+  claim every id, before in old @trips {
+    @trips.get(id) is some(after)
+      and after.letter.at
+        == if start is some(spot) and routes[before.letter.at].has(branch) {
+          spot
+        } else {
+          before.letter.at
+        }
+  }
+
   claim every id, before in old @trips {
     @trips.get(id) is some(after)
       and remembers(after, before)
@@ -117,13 +170,23 @@ pub fn Post.rub_out(edit self, branch: Spot) {
 
 // Returns false if there's no board to spare, or no place for it.
 pub fn Post.nail_up(edit self, board: Board) -> Bool {
-  claim identical(@trips, old @trips)
+  claim result
+    == old (@spare_boards() > 0 and @lanes.has_sign(board.branch) and not @lanes.boards.has(board))
+  claim @lanes.boards == if result { old @lanes.boards + [board] } else { old @lanes.boards }
+  claim differs_only_in_boards(self, old self)
 
   @spare_boards() > 0 and @lanes.nail_up(board)
 }
 
 pub fn Post.take_down(edit self, board: Board) {
-  claim identical(@trips, old @trips)
+  claim @lanes.boards == old @lanes.boards.filter(other => other != board)
+  claim differs_only_in_boards(self, old self)
 
   @lanes.take_down(board)
+}
+
+spec fn differs_only_in_boards(after: Post, before: Post) -> Bool {
+  identical(after, Post { ..before, lanes: after.lanes })
+    and after.lanes.houses == before.lanes.houses
+    and after.lanes.routes == before.lanes.routes
 }
