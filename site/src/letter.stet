@@ -30,6 +30,16 @@ pub spec fn can_still_find(letter: Letter, lanes: Lanes, home: Spot) -> Bool {
     }
 }
 
+// The most steps that a letter could still take: down and back along each lane that it hasn't
+// tried, back to the office, and in at a door.
+pub spec fn steps_left(letter: Letter, lanes: Lanes) -> Int {
+  claim result >= lanes.routes[letter.at].size
+
+  proof pigeonhole_in_range(letter.tried, spot => spot, 0, spot_count)
+
+  2 * (spot_count - letter.tried.size) + lanes.routes[letter.at].size
+}
+
 pub fn Letter.step(edit self, lanes: Lanes) -> Move {
   require lanes.reaches(@at)
   claim @address == old @address and lanes.reaches(@at)
@@ -46,6 +56,10 @@ pub fn Letter.step(edit self, lanes: Lanes) -> Move {
     :back(next) => @at == next and lanes.before(old @at) == next and @tried == old @tried
     :delivered => identical(self, old self)
     :returned => identical(self, old self) and @at == office
+  }
+
+  claim if result is :down(_) | :back(_) {
+    steps_left(self, lanes) == steps_left(old self, lanes) - 1
   }
 
   // It never backs out of a branch that has its house.

@@ -1,7 +1,7 @@
 // The lanes and the letters that are out on them. Other modules can only change either through
 // these methods, so the rules here hold however the player's edits fall between the letters' steps.
 import ./lanes { Board, Lanes, Spot, office, spot_count }
-import ./letter { Letter, Move, can_still_find }
+import ./letter { Letter, Move, can_still_find, steps_left }
 import ./pictures { Address }
 
 const starting_boards = 7
@@ -78,6 +78,10 @@ pub fn Post.step(edit self, id: Int) -> Move {
   claim @returned == old @returned + (if result == :returned { 1 } else { 0 })
   claim @trips.has(id) == (result is :down(_) | :back(_))
   claim if @trips.get(id) is some(after) { remembers(after, before) and after.home == before.home }
+  claim if @trips.get(id) is some(after) {
+    steps_left(after.letter, @lanes) < steps_left(before.letter, @lanes)
+  }
+
   claim if result is :down(next) {
     not before.letter.tried.has(next) and @trips[id].letter.tried.has(next)
   }
