@@ -27,7 +27,7 @@ pub data Walker {
   pause: F32 = 0,
   is_puzzled: Bool = false,
   steps: Int = 0,
-  steps_back: Int = 0,
+  steps_from_office: Int = 0,
 }
 
 // Each letter has a pace of its own, so that they don't walk on top of each other for long.
@@ -61,16 +61,19 @@ pub fn Walker.begin(edit self, move: Move, here: Spot, lanes: Lanes) {
     :delivered => :up_garden(here)
   }
 
-  if move is :down(_) | :back(_) { @steps += 1 }
-  if move is :back(_) { @steps_back += 1 }
+  if move is :down(next) | :back(next) {
+    @steps += 1
+    @steps_from_office = lanes.routes[next].size - 1
+  }
 }
 
-pub fn Walker.waiting_at(self, spot: Spot) -> Walker {
-  Walker { ..self, leg: :down(spot), progress: 1, pause: 0, is_puzzled: false }
+pub fn Walker.waiting_at(self, spot: Spot, lanes: Lanes) -> Walker {
+  steps_from_office = lanes.routes[spot].size - 1
+  Walker { ..self, leg: :down(spot), progress: 1, pause: 0, is_puzzled: false, steps_from_office }
 }
 
-// Each step back undoes a step down, so both were in vain.
-pub fn Walker.steps_in_vain(self) -> Int { 2 * @steps_back }
+// Every step was in vain, but for those on the straight way to where its letter is now.
+pub fn Walker.steps_in_vain(self) -> Int { @steps - @steps_from_office }
 
 pub fn Walker.place(self, lanes: Lanes) -> Vec2 {
   match @leg {

@@ -118,7 +118,7 @@ fn World.rescue_walkers(edit self) {
     if @post.lanes.reaches(walker.leg.spot()) {
       @walkers.push(walker)
     } else if @post.trips.get(walker.id) is some(trip) {
-      @walkers.push(walker.waiting_at(trip.letter.at))
+      @walkers.push(walker.waiting_at(trip.letter.at, @post.lanes))
     } else {
       @finish(walker)
     }

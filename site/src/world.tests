@@ -1,5 +1,6 @@
 import ./curves
 import ./letter
+import ./watching { Watcher }
 
 fn run_for(edit world: World, seconds: Int) {
   for _ in 0..seconds * 4 { world.step(0.25) }
@@ -129,4 +130,65 @@ test "a letter that's in the garden when its lane is rubbed out still counts as 
   home = world.post.lanes.home_of(village.goose_house) else panic("every village has it")
   _ = world.rub_out(home)
   expect world.logbook.ending_of(id)?.gate == home and not world.logbook.missed.has(home)
+}
+
+// ## Against someone who watches
+
+// The first village before any letter has been sent, so that a watcher sees every step.
+fn village_at_dawn() -> World {
+  var rng = random.new(1)
+  land = Village(edit rng)
+  var world = World { post: Post(land.houses()), village: land, rng }
+  world.lay_old_lanes()
+  world
+}
+
+// Rubs out a branch that a letter is on, undoes any earlier rubbing, lays a lane to a letter's
+// house, or moves a board.
+fn meddle(edit world: World, edit undoable: List<Rubbings>, edit rng: Rng) {
+  lanes = copy world.post.lanes
+  walker = rng.choice(world.walkers) else return
+  branch = rng.choice(lanes.routes[walker.leg.spot()]) else panic("it's on a lane")
+  match rng.below(6) {
+    0 => if world.rub_out(branch) is some(rubbings) { undoable.push(rubbings) }
+    1 | 2 => if not undoable.is_empty() { world.restore(undoable.remove(rng.below(undoable.size))) }
+    3 => for other in copy world.walkers {
+      if lanes.home_of(other.address) is some(home) { world.lay_lane_to(home) }
+    }
+    4 => world.nail_up(Board { branch, pairing: pictures.Pairing.all[rng.below(3)] })
+    else => if rng.choice(lanes.boards) is some(board) { world.take_down(board) }
+  }
+}
+
+// Watches a hundred seconds of meddling, and checks after each change.
+fn watch_meddling(seed: Int, check: fn(World, Watcher)) {
+  var world = village_at_dawn(), watcher = Watcher {}
+  var undoable = List<Rubbings>(), rng = random.new(seed)
+  for tick in 0..400 {
+    watcher.watch(edit world)
+    check(world, watcher)
+    if tick < 40 or not rng.chance(0.15) { continue }
+    meddle(edit world, edit undoable, edit rng)
+    check(world, watcher)
+  }
+}
+
+test "a letter's steps are in vain unless they're on the way to where it is" (seed: u16) {
+  set_time_limit(2m)
+  watch_meddling(seed, (world, watcher) => {
+    for walker in world.walkers {
+      at = world.post.trips.get(walker.id)?.letter.at else walker.leg.spot()
+      expect walker.steps == watcher.steps_of(walker.id)
+      expect walker.steps_in_vain() == walker.steps - (world.post.lanes.routes[at].size - 1)
+      expect 0 <= walker.steps_in_vain() <= walker.steps
+    }
+  })
+}
+
+test "the steps down a lane that's rubbed out were in vain" {
+  var world = village_at_dawn()
+  id = world.send(village.goose_house)
+  while world.walker(id)?.steps != 3 { world.step(0.1) }
+  _ = world.rub_out(world.post.trips[id].letter.tried[0])
+  expect world.walker(id)?.steps_in_vain() == 3
 }

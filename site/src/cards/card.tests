@@ -90,11 +90,21 @@ test "the tally has the office's figures" {
   (post, reached) = (world.post, world.post.lanes.houses_reached())
   houses = reached + world.houses_without_lanes().size
   expect post.delivered != post.returned
+
+  // A delivered letter only needed the steps on the way to its house.
+  var walked = 0, needed = 0
+  for ending in world.logbook.endings {
+    gate = ending.gate else continue
+    walked += ending.walker.steps
+    needed += post.lanes.routes[gate].size - 1
+  }
+
+  expect walked > needed > 0
   expect figures(tab) == [
     "{reached} of {houses}",
     "{post.delivered}",
     "{post.returned}",
-    "{world.logbook.percent_in_vain()}%",
+    "{100 * (walked - needed) / walked}%",
     "{7 + post.delivered / 25}",
     "{25 - post.delivered % 25} deliveries",
   ]
