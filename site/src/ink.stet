@@ -16,6 +16,11 @@ pub data Blame { letters: Int = 0, steps: Int = 0 }
 
 pub type Ink { pub readonly trails: List<Trail> = [], mistakes: List<Mistake> = [] }
 
+// No sign is blamed for a letter whose house is down its branch.
+pub spec fn Ink.is_fair_to(self, lanes: Lanes) -> Bool {
+  every mistake in @mistakes { not lanes.has_house_down(mistake.branch, mistake.address) }
+}
+
 pub fn Ink.new() -> Ink { Ink {} }
 
 pub fn Ink.add_trail(edit self, trail: Trail) { @trails.push(trail) }
@@ -36,8 +41,23 @@ pub fn Ink.keep_up_with(edit self, lanes: Lanes) {
   )
 }
 
+// Once a lane reaches a house, the signs on the way there are right to let its letters by.
+pub fn Ink.forgive(edit self, address: Address, route: [Spot]) {
+  @mistakes.retain(mistake => mistake.address != address or not route.has(mistake.branch))
+}
+
 // Each sign that has misled a letter lately.
 pub fn Ink.blame(self) -> Map<Spot, Blame> {
+  claim every branch: Spot {
+    letters = @mistakes.count(mistake => mistake.branch == branch)
+    steps = @mistakes.sum(mistake => if mistake.branch == branch { mistake.steps } else { 0 })
+    if result.get(branch) is some(blame) {
+      blame.letters == letters and blame.steps == steps and letters > 0
+    } else {
+      letters == 0 and steps == 0
+    }
+  }
+
   var blamed = Map<Spot, Blame>()
   for mistake in @mistakes { blamed.get_or_insert(mistake.branch, Blame {}).add(mistake) }
   blamed

@@ -192,6 +192,23 @@ spec fn Lanes.has_house_like(
   }
 }
 
+// Whether a branch has a sign that lets this letter by, though its house isn't down there.
+pub fn Lanes.misleads(self, branch: Spot, address: Address) -> Bool {
+  claim result
+    == (@has_sign(branch) and @allows(branch, address) and not @has_house_down(branch, address))
+
+  if not @has_sign(branch) or not @allows(branch, address) { return false }
+  for home in 0..spot_count {
+    if @houses[home] == address and @routes[home].has(branch) { return false }
+  }
+
+  true
+}
+
+pub spec fn Lanes.has_house_down(self, branch: Spot, address: Address) -> Bool {
+  any home: Spot { @houses[home] == address and @routes[home].has(branch) }
+}
+
 // Lays a lane from a spot that has one to a spot that doesn't, or else returns false.
 pub fn Lanes.lay(edit self, from: Spot, to: Spot) -> Bool {
   claim result == (old @reaches(from) and not old @reaches(to))

@@ -94,9 +94,10 @@ fn Letter.choices(self, lanes: Lanes) -> List<Spot> {
 // Puts the letter down somewhere else, as when its lane is rubbed out. It forgets nothing.
 pub fn Letter.carry_to(edit self, spot: Spot) { @at = spot }
 
-// How many steps the letter spent down a branch that it has just backed out of.
-pub fn Letter.steps_wasted_in(self, branch: Spot) -> Int {
-  2 * (@tried.size - (@tried.find(branch) else panic("the letter never tried that branch")))
+// What a branch has cost a letter that backs out of it: a step down and a step back for each of its
+// lanes that the letter tried.
+pub fn Letter.steps_wasted_in(self, branch: Spot, lanes: Lanes) -> Int {
+  2 * @tried.count(spot => lanes.routes[spot].has(branch))
 }
 
 // On the way to its house, the next spot on that route is always one of a letter's choices.

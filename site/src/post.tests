@@ -1,5 +1,6 @@
 import ./hamlet { cat_and_pear, cat_and_pine, cow_and_birch, goose_and_pear, goose_and_pine }
-import ./pictures { Kind, Pairing }
+import ./pictures { Pairing }
+import ./plainly
 
 fn open_post() -> Post { Post { lanes: hamlet.with_lanes() } }
 
@@ -47,29 +48,6 @@ test "boards run out, and 25 deliveries earn another" {
   expect post.nail_up(Board { branch: 6, pairing: :animal_and_tree })
 }
 
-// What a sign should say, worked out from the houses themselves.
-fn plainly_allows(lanes: Lanes, branch: Spot, address: Address) -> Bool {
-  if not lanes.has_sign(branch) { return true }
-  houses = houses_down(lanes, branch)
-  Kind.all.all(kind => houses.any(house => house.picture(kind) == address.picture(kind)))
-    and lanes.boards
-      .filter(board => board.branch == branch)
-      .all(
-        board => houses.any(
-          house => [board.pairing.first, board.pairing.second].all(
-            kind => house.picture(kind) == address.picture(kind)
-          )
-        )
-      )
-}
-
-fn houses_down(lanes: Lanes, branch: Spot) -> List<Address> {
-  var found = List<Address>()
-  if lanes.houses[branch] is some(house) { found.push(house) }
-  for next in lanes.onward[branch] { found.append(houses_down(lanes, next)) }
-  found
-}
-
 const addresses = [goose_and_pine, cat_and_pear, goose_and_pear, cow_and_birch, cat_and_pine]
 type Near = Int where 1 <= it <= 7
 type Choice = Int where 0 <= it < 5
@@ -89,7 +67,7 @@ test "several letters keep the rules while the lanes change under them" (actions
 
     for branch in 1..=7 {
       expect addresses.all(
-        address => post.lanes.allows(branch, address) == plainly_allows(post.lanes, branch, address)
+        address => post.lanes.allows(branch, address) == plainly.allows(post.lanes, branch, address)
       )
     }
   }

@@ -29,6 +29,7 @@ pub type World {
   until_next_letter: F32 = 0,
   rng: Rng,
 }
+  claim @ink.is_fair_to(@post.lanes)
 
 pub fn World.new(seed: Int) -> World {
   var rng = random.new(seed)
@@ -83,11 +84,11 @@ pub fn World.lay(edit self, way: [Spot]) {
     if not @post.lay(way[k - 1], way[k]) { continue }
     @laid_at[way[k]] = F32(@time)
     @edition += 1
+    address = @post.lanes.houses[way[k]] else continue
+    @ink.forgive(address, @post.lanes.routes[way[k]])
 
     // Someone who had a letter returned tries again as soon as there's a lane.
-    if @logbook.cross_off(way[k]) and @post.lanes.houses[way[k]] is some(address) {
-      _ = @send(address)
-    }
+    if @logbook.cross_off(way[k]) { _ = @send(address) }
   }
 }
 
@@ -200,8 +201,8 @@ fn World.spill_ink(edit self, walker: Walker, lane: Spot, time: F32) {
     is_from_dead_end: walker.is_puzzled,
   })
 
-  if not @post.lanes.has_sign(lane) or not @post.lanes.allows(lane, walker.address) { return }
-  steps = @post.trips[walker.id].letter.steps_wasted_in(lane)
+  if not @post.lanes.misleads(lane, walker.address) { return }
+  steps = @post.trips[walker.id].letter.steps_wasted_in(lane, @post.lanes)
   @ink.add_mistake(Mistake { branch: lane, address: walker.address, steps, time })
 }
 

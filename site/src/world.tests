@@ -160,22 +160,27 @@ fn meddle(edit world: World, edit undoable: List<Rubbings>, edit rng: Rng) {
   }
 }
 
-// Watches a hundred seconds of meddling, and checks after each change.
-fn watch_meddling(seed: Int, check: fn(World, Watcher)) {
+// Watches some quarter seconds of meddling with a busy post, and checks after each change.
+fn watch_meddling(seed: Int, ticks: Int, check: fn(World, Watcher)) {
   var world = village_at_dawn(), watcher = Watcher {}
   var undoable = List<Rubbings>(), rng = random.new(seed)
-  for tick in 0..400 {
+  for _ in 0..30 {
+    _ = world.send(senders.choose_address(world.post.lanes, edit rng))
+  }
+
+  for tick in 0..ticks {
     watcher.watch(edit world)
     check(world, watcher)
-    if tick < 40 or not rng.chance(0.15) { continue }
+    if tick < 20 or not rng.chance(0.15) { continue }
     meddle(edit world, edit undoable, edit rng)
+    watcher.notice_changes(world.post.lanes)
     check(world, watcher)
   }
 }
 
 test "a letter's steps are in vain unless they're on the way to where it is" (seed: u16) {
   set_time_limit(2m)
-  watch_meddling(seed, (world, watcher) => {
+  watch_meddling(seed, 400, (world, watcher) => {
     for walker in world.walkers {
       at = world.post.trips.get(walker.id)?.letter.at else walker.leg.spot()
       expect walker.steps == watcher.steps_of(walker.id)
@@ -191,4 +196,42 @@ test "the steps down a lane that's rubbed out were in vain" {
   while world.walker(id)?.steps != 3 { world.step(0.1) }
   _ = world.rub_out(world.post.trips[id].letter.tried[0])
   expect world.walker(id)?.steps_in_vain() == 3
+}
+
+test "no sign is to blame for a letter whose house is down its branch" {
+  var world = village_at_dawn()
+  world.until_next_letter = 999
+  id = world.send(village.goose_house)
+  home = world.post.lanes.home_of(village.goose_house) else panic("every village has it")
+  way = copy world.post.lanes.routes[home]
+
+  // The last lane is drawn again once the letter has tried it, so it backs all the way out.
+  while world.post.trips[id].letter.at != home { world.step(0.1) }
+  _ = world.rub_out(home)
+  is_drawn_at_once = each(true, false)
+  if is_drawn_at_once { world.lay(way) }
+  expect run_to_ending(edit world, id).gate is none
+  expect way.any(branch => world.ink.blame().has(branch)) == not is_drawn_at_once
+  world.lay(way)
+  expect not way.any(branch => world.ink.blame().has(branch))
+}
+
+test "the ink and the blame of many letters are exact, while the lanes and boards change" (
+  seed: u16,
+) {
+  set_time_limit(2m)
+  watch_meddling(seed, 240, (world, watcher) => {
+    expect world.ink.trails.map(trail => Spot(trail.lane)) == watcher.inked
+    expect world.ink.blame() == watcher.blame()
+  })
+}
+
+test "ink and blame last for a minute" {
+  var world = village_at_dawn()
+  while world.ink.blame().is_empty() { world.step(0.25) }
+  (world.walkers, world.until_next_letter) = ([], 999)
+  run_for(edit world, 59)
+  expect not world.ink.blame().is_empty() and not world.ink.trails.is_empty()
+  run_for(edit world, 2)
+  expect world.ink.blame().is_empty() and world.ink.trails.is_empty()
 }
