@@ -11,6 +11,7 @@ pub type Event =
   | step(Int)
   | lay(Spot, Spot)
   | rub_out(Spot)
+  | put_back(Int)
   | nail_up(Board)
   | take_down(Board)
 
@@ -20,14 +21,18 @@ pub data Journey { steps: Int = 0, ending: Move? = none }
 // Sends a letter, lets the events happen, and tells how that letter fared.
 pub fn follow(take post: Post, address: Address, whim: Size, events: [Event]) -> Journey {
   spec own_step = Event.step(old post.sent)
+  spec own_undo = Event.put_back(old post.sent)
+  spec has_house = old post.lanes.houses.has(address)
 
-  // Every search ends, if the letter is given enough steps.
-  claim if events.count(event => event == own_step) > 2 * spot_count {
+  // Every search ends, if the letter is given enough steps. Each time that it's put back, it may
+  // have further to walk to the office, but a letter with no house is never put back.
+  spec undos = if has_house { events.count(event => event == own_undo) } else { 0 }
+  claim if events.count(event => event == own_step) > (2 + undos) * spot_count {
     result.ending is some(:delivered | :returned)
   }
 
   // A letter with no house can only end by coming back.
-  claim if not old post.lanes.houses.has(address) { result.ending is none | some(:returned) }
+  claim if not has_house { result.ending is none | some(:returned) }
 
   spec houses = post.lanes.houses
   id = post.send(address, whim: whim)
@@ -37,7 +42,9 @@ pub fn follow(take post: Post, address: Address, whim: Size, events: [Event]) ->
     invariant journey.steps == events[..k].count(it => it == own_step)
     invariant post.trips.get(id) is some(trip)
       and trip.letter.address == address
-      and journey.steps + steps_left(trip.letter, post.lanes) <= 2 * spot_count + 1
+      and journey.steps + steps_left(trip.letter, post.lanes)
+        <= (2 + (if has_house { events[..k].count(it => it == own_undo) } else { 0 })) * spot_count
+          + 1
 
     if event != :step(id) {
       apply(edit post, event)
@@ -60,7 +67,13 @@ fn apply(edit post: Post, event: Event) {
     event == :step(id)
       or (post.trips.get(id) is some(after)
         and after.letter.address == before.letter.address
-        and steps_left(after.letter, post.lanes) <= steps_left(before.letter, old post.lanes))
+        and steps_left(after.letter, post.lanes)
+          <= steps_left(before.letter, old post.lanes)
+            + (if event == :put_back(id) and post.lanes.houses.has(before.letter.address) {
+              spot_count
+            } else {
+              0
+            }))
   }
 
   match event {
@@ -68,6 +81,10 @@ fn apply(edit post: Post, event: Event) {
     :step(id) => if post.trips.has(id) { _ = post.step(id) }
     :lay(from, to) => _ = post.lay(from, to)
     :rub_out(branch) => post.rub_out(branch)
+    :put_back(id) => if post.trips.has(id) {
+      post.put_back(id)
+      proof lanes.no_route_is_longer_than_the_map(post.lanes, post.trips[id].letter.at)
+    }
     :nail_up(board) => _ = post.nail_up(board)
     :take_down(board) => post.take_down(board)
   }

@@ -105,6 +105,14 @@ fn add_house(edit painted: BySpot<Sign>, house: Address?, route: [Spot]) {
 
 pub fn Lanes.reaches(self, spot: Spot) -> Bool { not @routes[spot].is_empty() }
 
+pub proof fn no_route_is_longer_than_the_map(lanes: Lanes, spot: Spot) {
+  claim lanes.routes[spot].size <= spot_count
+
+  route = lanes.routes[spot]
+  prove every k in 0..route.size { lanes.routes[route[k]].size == k + 1 }
+  pigeonhole_in_range(route, each => each, 0, spot_count)
+}
+
 // Whether a lane leads to a house with this address.
 pub spec fn Lanes.leads_to(self, address: Address) -> Bool {
   any home: Spot { @houses[home] == address and @reaches(home) }

@@ -30,6 +30,11 @@ pub spec fn can_still_find(letter: Letter, lanes: Lanes, home: Spot) -> Bool {
     }
 }
 
+// The letter has gone down each lane between the office and where it is.
+pub spec fn has_walked_here(letter: Letter, lanes: Lanes) -> Bool {
+  every spot in lanes.routes[letter.at] { spot == office or letter.tried.has(spot) }
+}
+
 // The most steps that a letter could still take: down and back along each lane that it hasn't
 // tried, back to the office, and in at a door.
 pub spec fn steps_left(letter: Letter, lanes: Lanes) -> Int {
@@ -43,6 +48,7 @@ pub spec fn steps_left(letter: Letter, lanes: Lanes) -> Int {
 pub fn Letter.step(edit self, lanes: Lanes) -> Move {
   require lanes.reaches(@at)
   claim @address == old @address and lanes.reaches(@at)
+  claim if has_walked_here(old self, lanes) { has_walked_here(self, lanes) }
 
   // It's delivered where all its pictures match, and nowhere else.
   claim (result == :delivered) == (lanes.houses[old @at] == @address)
@@ -93,6 +99,35 @@ fn Letter.choices(self, lanes: Lanes) -> List<Spot> {
 
 // Puts the letter down somewhere else, as when its lane is rubbed out. It forgets nothing.
 pub fn Letter.carry_to(edit self, spot: Spot) { @at = spot }
+
+// What the letter has tried of this route is all in one stretch, from the office.
+pub spec fn has_tried_in_order(letter: Letter, route: [Spot]) -> Bool {
+  every later in 1..route.size {
+    every earlier in 1..later { if letter.tried.has(route[later]) { letter.tried.has(route[earlier]) } }
+  }
+}
+
+// Puts the letter back as far along the way to its house as it had got, so that it needn't go down
+// any lane again. Returns false if there's no such place, since the way has been drawn anew.
+pub fn Letter.rejoin_way_to(edit self, home: Spot, lanes: Lanes) -> Bool {
+  require lanes.houses[home] == @address and lanes.reaches(home)
+  claim result == has_tried_in_order(old self, lanes.routes[home])
+  claim if result { can_still_find(self, lanes, home) } else { @at == old @at }
+  claim identical(self, Letter { ..old self, at: @at })
+  claim @at == old @at or (lanes.routes[home].has(@at) and has_walked_here(self, lanes))
+
+  route = lanes.routes[home]
+  var walked = 0
+  while walked + 1 < route.size and @tried.has(route[walked + 1]) {
+    invariant 0 <= walked < route.size and every k in 1..=walked { @tried.has(route[k]) }
+
+    walked += 1
+  }
+
+  if route[walked + 1..].any(spot => @tried.has(spot)) { return false }
+  if not lanes.routes[@at].has(route[walked]) { @at = route[walked] }
+  true
+}
 
 // What a branch has cost a letter that backs out of it: a step down and a step back for each of its
 // lanes that the letter tried.

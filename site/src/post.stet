@@ -1,14 +1,14 @@
 // The lanes and the letters that are out on them. Other modules can only change either through
 // these methods, so the rules here hold however the player's edits fall between the letters' steps.
 import ./lanes { Board, Lanes, Spot, office, spot_count }
-import ./letter { Letter, Move, can_still_find, steps_left }
+import ./letter { Letter, Move, can_still_find, has_tried_in_order, has_walked_here, steps_left }
 import ./pictures { Address }
 
 const starting_boards = 7
 const deliveries_per_board = 25
 
-// `home` is the letter's house, if a lane has led there ever since the letter was sent. The letter
-// itself can't see it.
+// `home` is the letter's house, if a lane has led there ever since the letter was sent or put back.
+// The letter itself can't see it.
 pub data Trip { letter: Letter, home: Spot? }
 
 pub type Post {
@@ -21,6 +21,7 @@ pub type Post {
   // No letter is ever lost.
   claim @sent == @delivered + @returned + @trips.size
   claim every id, trip in @trips { id < @sent and is_on_course(trip, @lanes) }
+  claim every _, trip in @trips { has_walked_here(trip.letter, @lanes) }
   claim @lanes.boards.size <= boards_earned(@delivered)
 
 spec fn is_on_course(trip: Trip, lanes: Lanes) -> Bool {
@@ -170,6 +171,32 @@ pub fn Post.rub_out(edit self, branch: Spot) {
     if not @lanes.reaches(trip.letter.at) { trip.letter.carry_to(stump) }
     if trip.home is some(home) and not @lanes.reaches(home) { trip.home = none }
   }
+}
+
+// A letter won't go down a lane twice, so if its house was cut off, drawing the lanes again isn't
+// enough to undo that. This puts it back on its way.
+pub fn Post.put_back(edit self, id: Int) {
+  require @trips.has(id)
+  spec before = (old @trips)[id]
+  claim @trips.get(id) is some(after)
+    and after.letter.address == before.letter.address
+    and after.letter.tried == before.letter.tried
+    and (after == before or (before.home is none and after.home is not none))
+  claim if @lanes.leads_to(before.letter.address) and every home: Spot {
+    if @lanes.houses[home] == before.letter.address {
+      has_tried_in_order(before.letter, @lanes.routes[home])
+    }
+  } {
+    @trips[id].home is not none
+  }
+
+  claim every other, trip in old @trips { other == id or @trips.get(other) == trip }
+  claim identical(self, Post { ..old self, trips: @trips })
+
+  if @trips[id].home is not none { return }
+  home = find_home(@lanes, @trips[id].letter.address) else return
+  edit trip = @trips[id]
+  if trip.letter.rejoin_way_to(home, @lanes) { trip.home = home }
 }
 
 // Returns false if there's no board to spare, or no place for it.

@@ -92,14 +92,14 @@ pub fn World.lay(edit self, way: [Spot]) {
   }
 }
 
-// What it takes to undo a rubbing out.
-pub data Rubbings { lanes: List<(Spot, Spot)>, boards: List<Board> }
+// What it takes to undo a rubbing out. `approach` is the way from the office to where it began.
+pub data Rubbings { approach: List<Spot>, lanes: List<(Spot, Spot)>, boards: List<Board> }
 
 // Returns none if there's no such branch.
 pub fn World.rub_out(edit self, branch: Spot) -> Rubbings? {
   lanes = @post.lanes
-  if lanes.before(branch) is none { return none }
   rubbings = Rubbings {
+    approach: lanes.routes[try lanes.before(branch)],
     lanes: lanes.spots_down(branch).map(spot => (lanes.before(spot) else office, spot)),
     boards: lanes.boards,
   }
@@ -127,8 +127,23 @@ fn World.rescue_walkers(edit self) {
 }
 
 pub fn World.restore(edit self, rubbings: Rubbings) {
+  // Some of the approach may have been rubbed out since.
+  start = rubbings.approach.find_last_where(spot => @post.lanes.reaches(spot))
+    else panic("it starts at the office")
+  @lay(rubbings.approach[start..])
   for (from, to) in rubbings.lanes { @lay([from, to]) }
   for board in rubbings.boards { @nail_up(board) }
+  @put_back_letters_for(rubbings.lanes.filter_map(((_, spot)) => @post.lanes.houses[spot]))
+}
+
+fn World.put_back_letters_for(edit self, houses: [Address]) {
+  for edit walker in @walkers {
+    if walker.is_on_last_leg() or not houses.has(walker.address) { continue }
+    was_at = @post.trips[walker.id].letter.at
+    @post.put_back(walker.id)
+    at = @post.trips[walker.id].letter.at
+    if at != was_at { walker = walker.waiting_at(at, @post.lanes) }
+  }
 }
 
 pub fn World.nail_up(edit self, board: Board) {
@@ -186,6 +201,7 @@ fn World.move_on(edit self, take walker: Walker, seconds: F32) -> Walker? {
     here = @post.trips[walker.id].letter.at
     walker.begin(@post.step(walker.id), here, @post.lanes)
     if walker.leg is :back(lane) and lane != office { @spill_ink(walker, lane, F32(@time) - spare) }
+    if walker.leg == :back(office) { @note_return(walker.address) }
     left = spare
   }
 
@@ -209,8 +225,10 @@ fn World.spill_ink(edit self, walker: Walker, lane: Spot, time: F32) {
 fn World.finish(edit self, walker: Walker) {
   gate = if walker.leg is :up_garden(spot) { some(spot) } else { none }
   @logbook.record(Ending { walker, gate, time: F32(@time) })
-  if gate is not none { return }
+}
 
-  home = @post.lanes.home_of(walker.address) else return
+// This is done as soon as a letter gives up, since the lane may come while it's walking indoors.
+fn World.note_return(edit self, address: Address) {
+  home = @post.lanes.home_of(address) else return
   if not @post.lanes.reaches(home) { @logbook.note_missed(home) }
 }

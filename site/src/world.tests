@@ -235,3 +235,67 @@ test "ink and blame last for a minute" {
   run_for(edit world, 2)
   expect world.ink.blame().is_empty() and world.ink.trails.is_empty()
 }
+
+// ## Undo
+
+fn full_village() -> World {
+  var world = World(1)
+  for gate in world.houses_without_lanes().sorted_by(remoteness) { world.lay_lane_to(gate) }
+  run_for(edit world, 120)
+  world.until_next_letter = 9999
+  world
+}
+
+// Runs until every letter is in, and gives the house that took each, or none if it came back.
+fn run_out(edit world: World) -> Map<Int, Spot?> {
+  var gates = Map<Int, Spot?>()
+  for _ in 0..8000 {
+    for ending in world.logbook.endings { gates[ending.walker.id] = ending.gate }
+    if world.walkers.is_empty() { return gates }
+    world.step(0.25)
+  }
+
+  panic("some letter never came to an end")
+}
+
+test "if a high street is rubbed out and that's undone at once, each letter ends as it would have" {
+  var world = full_village(), undisturbed = copy world
+  ids = world.walkers.map(walker => walker.id)
+  street = world.post.lanes.onward[office][each(0..3)]
+  rubbings = world.rub_out(street) else panic("it's a branch")
+
+  // A paused page still draws frames.
+  for _ in 0..each(0, 5) { world.step(0) }
+  world.restore(rubbings)
+  (gates, wanted) = (run_out(edit world), run_out(edit undisturbed))
+  expect ids.size > 70 and ids.count(id => gates[id] != wanted[id]) == 0
+  expect world.post.returned == undisturbed.post.returned
+}
+
+test "after a later undo, a letter that's still out is delivered, and one that gave up is sent again" {
+  var world = full_village()
+  (trips, received) = (copy world.post.trips, copy world.logbook.received)
+  street = world.post.lanes.onward[office][each(0..3)]
+  rubbings = world.rub_out(street) else panic("it's a branch")
+  run_for(edit world, each(1, 3, 10))
+  still_out = world.post.trips.keys()
+  world.restore(rubbings)
+
+  gates = run_out(edit world)
+  for id, trip in trips {
+    if still_out.has(id) { expect gates[id] == trip.home }
+    if trip.home is some(home) { expect world.logbook.received[home] > received[home] }
+  }
+}
+
+test "two rubbings out, one inside the other, can be undone in either order" {
+  var world = World(1)
+  before = copy world.post.lanes
+  home = before.home_of(village.goose_house) else panic("every village has it")
+  id = world.send(village.goose_house)
+  inner = world.rub_out(home) else panic("it's a branch")
+  outer = world.rub_out(before.routes[home][1]) else panic("it's a branch")
+  for rubbings in each([inner, outer], [outer, inner]) { world.restore(rubbings) }
+  expect grid.all_spots().all(spot => world.post.lanes.routes[spot] == before.routes[spot])
+  expect run_to_ending(edit world, id).gate == home
+}
