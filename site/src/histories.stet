@@ -1,7 +1,7 @@
 // What's proved of a letter's whole journey, whatever else happens between its steps. The page
 // doesn't call this, but all that it can do to a Post is some list of these events.
-import ./lanes { Board, Spot, spot_count }
-import ./letter { Move, steps_left }
+import ./lanes { Board, Lanes, Spot, spot_count }
+import ./letter { Move, has_tried_in_order, steps_left }
 import ./pictures { Address }
 import ./post { Post }
 
@@ -87,5 +87,52 @@ fn apply(edit post: Post, event: Event) {
     }
     :nail_up(board) => _ = post.nail_up(board)
     :take_down(board) => post.take_down(board)
+  }
+}
+
+// Rubs out a branch, lets a letter walk on, and then undoes that for the way to its house.
+pub fn rub_out_and_undo(edit post: Post, branch: Spot, id: Int, home: Spot, steps_between: Size) {
+  require post.trips.get(id) is some(trip) and trip.home == home
+  require every other in 0..spot_count {
+    other == home or post.lanes.houses[other] != post.lanes.houses[home]
+  }
+
+  // If the letter is still out, it's sure of its house again, and so it won't come back.
+  claim if post.trips.get(id) is some(after) { after.home == home } else { steps_between > 0 }
+
+  spec houses = post.lanes.houses
+  way = copy post.lanes.routes[home]
+  proof letter.has_come_in_order(post.trips[id].letter, post.lanes, home)
+  post.rub_out(branch)
+  spec rubbed = post.lanes
+  prove is_laid_as_it_was(way, rubbed)
+  prove every k in 1..way.size {
+    rubbed.before(way[k]) is none or rubbed.before(way[k]) == way[k - 1]
+  }
+
+  for _ in 0..steps_between {
+    invariant identical(post.lanes, rubbed)
+    invariant post.trips.has(id) and houses[home] == post.trips[id].letter.address
+    invariant has_tried_in_order(post.trips[id].letter, way)
+
+    if post.step(id) is :delivered | :returned { return }
+  }
+
+  spec trips = post.trips
+  for k in 1..way.size {
+    invariant identical(post.trips, trips) and post.lanes.houses == houses
+    invariant is_laid_as_it_was(way, post.lanes) and post.lanes.reaches(way[k - 1])
+
+    _ = post.lay(way[k - 1], way[k])
+  }
+
+  prove post.lanes.routes[home] == way and post.lanes.leads_to(post.trips[id].letter.address)
+  post.put_back(id)
+}
+
+// Whatever there is of this way runs where it used to.
+spec fn is_laid_as_it_was(way: [Spot], lanes: Lanes) -> Bool {
+  every k in 0..way.size {
+    not lanes.reaches(way[k]) or lanes.routes[way[k]] == way[..k + 1]
   }
 }

@@ -103,7 +103,9 @@ pub fn Letter.carry_to(edit self, spot: Spot) { @at = spot }
 // What the letter has tried of this route is all in one stretch, from the office.
 pub spec fn has_tried_in_order(letter: Letter, route: [Spot]) -> Bool {
   every later in 1..route.size {
-    every earlier in 1..later { if letter.tried.has(route[later]) { letter.tried.has(route[earlier]) } }
+    every earlier in 1..later {
+      if letter.tried.has(route[later]) { letter.tried.has(route[earlier]) }
+    }
   }
 }
 
@@ -152,6 +154,21 @@ proof fn has_a_way_on(letter: Letter, lanes: Lanes, home: Spot) {
 
     // The letter isn't inside that branch, so it hasn't tried it, and its sign can't rule it out.
     prove not letter.tried.has(next) and lanes.allows(next, letter.address)
+  }
+}
+
+// A letter that can still find its house has tried just the start of the way there.
+pub proof fn has_come_in_order(letter: Letter, lanes: Lanes, home: Spot) {
+  require can_still_find(letter, lanes, home) and has_walked_here(letter, lanes)
+  claim has_tried_in_order(letter, lanes.routes[home])
+
+  way = lanes.routes[home]
+  prove every later in 1..way.size {
+    every earlier in 1..later {
+      if letter.tried.has(way[later]) {
+        lanes.routes[letter.at].has(way[earlier]) and way[earlier] != office
+      }
+    }
   }
 }
 

@@ -1,4 +1,5 @@
-// A slow, plain model of the signs, which only looks at the houses and at where each lane goes on to.
+// A slow, plain model of the signs, which only looks at the houses and at where each lane goes on
+// to.
 import ./lanes { Lanes, Spot }
 import ./pictures { Address, Kind }
 
@@ -30,5 +31,7 @@ pub fn houses_down(lanes: Lanes, branch: Spot) -> List<Address> {
 }
 
 pub fn misleads(lanes: Lanes, branch: Spot, address: Address) -> Bool {
-  has_sign(lanes, branch) and allows(lanes, branch, address) and not houses_down(lanes, branch).has(address)
+  has_sign(lanes, branch)
+    and allows(lanes, branch, address)
+    and not houses_down(lanes, branch).has(address)
 }

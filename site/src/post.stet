@@ -83,6 +83,18 @@ pub fn Post.step(edit self, id: Int) -> Move {
     steps_left(after.letter, @lanes) < steps_left(before.letter, @lanes)
   }
 
+  claim if @trips.get(id) is some(after) {
+    if result is :down(next) {
+      after.letter.at == next
+        and @lanes.before(next) == before.letter.at
+        and after.letter.tried == before.letter.tried + [next]
+    } else {
+      result == :back(after.letter.at)
+        and @lanes.before(before.letter.at) == after.letter.at
+        and after.letter.tried == before.letter.tried
+    }
+  }
+
   claim if result is :down(next) {
     not before.letter.tried.has(next) and @trips[id].letter.tried.has(next)
   }
@@ -161,6 +173,7 @@ pub fn Post.rub_out(edit self, branch: Spot) {
   claim every id, before in old @trips {
     @trips.get(id) is some(after)
       and remembers(after, before)
+      and after.letter.tried == before.letter.tried
       and after.home
         == if before.home is some(home) and @lanes.reaches(home) { before.home } else { none }
   }

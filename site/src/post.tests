@@ -90,3 +90,13 @@ fn step_all(edit post: Post, edit walked: Set<(Int, Spot)>) {
     }
   }
 }
+
+test "a letter isn't put back on a lane that now starts from somewhere that it hasn't been" {
+  var post = open_post()
+  id = post.send(goose_and_pear, whim: 1)
+  expect post.step(id) == :down(1) and post.step(id) == :down(4)
+  post.rub_out(4)
+  expect post.lay(6, 4) and post.lay(4, 5)
+  post.put_back(id)
+  expect post.trips[id].letter.at == 1 and finish(edit post, id) == :returned
+}

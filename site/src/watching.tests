@@ -7,7 +7,11 @@ import ./world { World }
 
 // `legs` has the steps that each letter has been seen to take, and `inked` has a lane for each time
 // that one backed along it. Nothing fades here, so the ink is only right for the first minute.
-pub data Watcher { legs: Map<Int, List<Leg>> = Map(), inked: List<Spot> = [], mistakes: List<Mistake> = [] }
+pub data Watcher {
+  legs: Map<Int, List<Leg>> = Map(),
+  inked: List<Spot> = [],
+  mistakes: List<Mistake> = [],
+}
 
 // Runs the world for a quarter of a second, which is too short for a letter to start two legs.
 pub fn Watcher.watch(edit self, edit world: World) {
