@@ -33,13 +33,12 @@ pub data Walker {
 // Each letter has a pace of its own, so that they don't walk on top of each other for long.
 pub fn Walker.leg_seconds(self) -> F32 { 0.5 + random(@id) * 0.22 }
 
-// Returns the time that's left over, if that takes it past the end of its leg. One that has been
-// put down at the very end stays there until some time passes.
+// Returns the time that's left over, if that takes it to the end of its leg.
 pub fn Walker.walk(edit self, seconds: F32) -> F32? {
   waited = min(@pause, seconds)
   @pause -= waited
   @progress += (seconds - waited) / @leg_seconds()
-  if @progress > 1 { (@progress - 1) * @leg_seconds() } else { none }
+  if @progress >= 1 and @pause == 0 { (@progress - 1) * @leg_seconds() } else { none }
 }
 
 pub fn Walker.is_on_last_leg(self) -> Bool { @leg is :up_garden(_) or @leg == :back(office) }

@@ -15,6 +15,9 @@ import ./walkers { Walker }
 const old_houses = 50
 const warm_up_seconds = 40
 
+// A letter that's carried to the office might give up at once, before anyone could press Undo.
+const seconds_to_undo: F32 = 3
+
 // `edition` goes up whenever the lanes or their signs change, which tells the painter to look
 // again.
 pub type World {
@@ -119,7 +122,8 @@ fn World.rescue_walkers(edit self) {
     if @post.lanes.reaches(walker.leg.spot()) {
       @walkers.push(walker)
     } else if @post.trips.get(walker.id) is some(trip) {
-      @walkers.push(walker.waiting_at(trip.letter.at, @post.lanes))
+      carried = walker.waiting_at(trip.letter.at, @post.lanes)
+      @walkers.push(Walker { ..carried, pause: seconds_to_undo, is_puzzled: true })
     } else {
       @finish(walker)
     }

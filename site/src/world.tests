@@ -272,6 +272,19 @@ test "if a high street is rubbed out and that's undone at once, each letter ends
   expect world.post.returned == undisturbed.post.returned
 }
 
+test "a letter that's carried off a branch waits three seconds, which leaves time to undo" {
+  var world = full_village()
+  lanes = copy world.post.lanes
+  street = lanes.onward[office][each(0..3)]
+  carried =
+    world.post.trips.keys().filter(id => lanes.routes[world.post.trips[id].letter.at].has(street))
+  _ = world.rub_out(street)
+  for _ in 0..11 { world.step(0.25) }
+  expect carried.size > 5 and carried.all(id => world.walker(id)?.leg == :down(office))
+  world.step(0.25)
+  expect carried.all(id => world.walker(id)?.leg != :down(office))
+}
+
 test "after a later undo, a letter that's still out is delivered, and one that gave up is sent again" {
   var world = full_village()
   (trips, received) = (copy world.post.trips, copy world.logbook.received)

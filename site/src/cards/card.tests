@@ -1,11 +1,13 @@
 import shading { vec2 }
 import test_tabs { BrowserTab, css, wait }
+import ../curves
 import ../grid
-import ../lanes { Board }
+import ../lanes { Board, Spot }
 import ../looking {
   click_on_map, color_on_map, is_in_plain_sight, is_near, open_village, opening_world, run_until,
 }
 import ../paint/envelopes
+import ../paths
 import ../pictures { Kind, Pairing }
 import ../pointing
 import ../signposts
@@ -80,6 +82,61 @@ test "a letter that's written to no house comes back" {
     40s,
     () => news(tab) == "It came back, because no house has all three.",
   )
+}
+
+test "a letter's card says that its house has no lane yet, or that the lane came too late" {
+  set_time_limit(8m)
+  var tab = open_village(), world = opening_world()
+  lanes = copy world.post.lanes
+  gate = world.houses_without_lanes().last_where(it => is_in_plain_sight(world, grid.place(it)))
+    else panic("there's one in view")
+  address = lanes.houses[gate] else panic("it's a house")
+
+  write_to(tab, gate)
+  first = world.send(address)
+  run_until(tab, edit world, now => now.logbook.ending_of(first) is not none)
+  expect news(tab) == "It came back, because its house has no lane yet."
+
+  // The lane is drawn just after a second letter has given up.
+  run_until(tab, edit world, now => is_in_plain_sight(now, pointing.middle_of_building(gate)))
+  write_to(tab, gate)
+  second = world.send(address)
+  run_until(tab, edit world, now => not now.post.trips.has(second))
+  tab.set_gpu_drawing(false)
+  way = paths.from_nearest_lane(lanes, gate)
+  looking.point_on_map(tab, curves.junction(lanes, way[0]))
+  tab.pointer_down()
+  for spot in way[1..] { looking.point_on_map(tab, grid.place(spot)) }
+  tab.pointer_up()
+  expect news(tab) == "There's nowhere left to look."
+  wait(2s)
+  expect news(tab) == "It came back. The lane to its house came too late."
+}
+
+fn write_to(tab: BrowserTab, gate: Spot) {
+  click_on_map(tab, pointing.middle_of_building(gate))
+  tab.click("Write to it")
+}
+
+test "a letter whose lane is rubbed out under it is still delivered after Undo" {
+  set_time_limit(8m)
+  var tab = open_village(), world = opening_world()
+  id = world.walkers.last_where(walker => walker.address == goose_house)?.id
+    else panic("it was sent")
+  lanes = copy world.post.lanes
+  way = lanes.routes[lanes.home_of(goose_house) else panic("every village has it")]
+  run_until(tab, edit world, now => now.walker(id)?.leg == :down(way[3]))
+
+  tab.set_gpu_drawing(false)
+  tab.click("Rub out")
+  click_on_map(tab, curves.lane_to(lanes, way[1]).at(0.7))
+  wait(2s)
+  tab.click("Undo")
+  expect test_tabs.becomes_true(
+    30s,
+    () => news(tab) == "Delivered!" or news(tab).starts_with("It came back"),
+  )
+  expect news(tab) == "Delivered!" and pictures_shown(tab) == ["red door", "goose", "pear tree"]
 }
 
 fn figures(tab: BrowserTab) -> List<Text> { tab.texts(css(".tally dd")) }
