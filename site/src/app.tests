@@ -1,5 +1,5 @@
 import shading { Vec2, vec2 }
-import test_tabs { TestColor, open_blank_tab, wait }
+import test_tabs { BrowserTab, TestColor, open_blank_tab, wait }
 import extra/gestures { Motion }
 import ./art/catalog
 import ./art/shapes { Drawing }
@@ -7,18 +7,21 @@ import ./camera { Camera }
 import ./curves
 import ./gardens { Garden }
 import ./grid
-import ./lanes { Spot, office }
+import ./lanes { Lanes, Spot, office }
 import ./logbook { Ending }
 import ./looking {
   click_on_map, color_on_map, is_in_plain_sight, is_near, map, open_village, opening_world,
   point_on_map, run_until,
 }
+import ./paint/atlas
 import ./paint/envelopes
+import ./paint/fingerposts
 import ./paint/news
 import ./paths
-import ./pictures { Address, Kind }
+import ./pictures { Address, Kind, Picture }
+import ./plainly
 import ./pointing
-import ./signposts
+import ./signposts { Arm }
 import ./village { Land, goose_house }
 import ./walkers { Walker }
 import ./world { World }
@@ -250,6 +253,89 @@ fn boldest_patch(drawing: Drawing) -> (Vec2, Int) {
   }
 
   boldest
+}
+
+test "close up, a sign has every picture that's down its branch, in one row, two or three" {
+  set_time_limit(8m)
+  var tab = open_village(), camera = Camera()
+  world = opening_world()
+  tab.click("Pause")
+  tab.click("Close")
+  for (fewest, most) in [(3, 4), (5, 12), (13, 24)] {
+    arm = signposts.all_arms(world.post.lanes)
+        .filter(it => is_in_plain_sight(world, it.center()))
+        .filter(it => fewest <= plainly.pictures_down(world.post.lanes, it.branch).size <= most)
+        .max_by(it => plainly.pictures_down(world.post.lanes, it.branch).size)
+      else panic("there's a sign of each size")
+    look_closely(tab, edit camera, arm.center())
+    expect pictures_missing(tab, camera, arm, world.post.lanes) == []
+  }
+}
+
+test "a sign is painted afresh when a lane brings it new pictures, and its boards don't hide them" {
+  set_time_limit(8m)
+  var tab = open_village(), world = opening_world(), camera = Camera()
+  before = copy world.post.lanes
+  gate = world.houses_without_lanes().last_where(it => is_in_plain_sight(world, grid.place(it)))
+    else panic("there's one in view")
+  tab.click("Pause")
+  click_on_map(tab, pointing.middle_of_building(gate))
+  tab.click("Lay a lane to it")
+  world.lay_lane_to(gate)
+
+  lanes = world.post.lanes
+  arm = signposts.all_arms(lanes).first_where(
+    it => before.has_sign(it.branch)
+      and is_in_plain_sight(world, it.center())
+      and plainly.pictures_down(lanes, it.branch) != plainly.pictures_down(before, it.branch)
+  ) else panic("some sign has a new picture")
+  click_on_map(tab, arm.center())
+  for pair in ["door and animal", "door and tree", "animal and tree"] {
+    tab.click("Nail up {pair}")
+  }
+
+  look_closely(tab, edit camera, arm.center())
+  expect pictures_missing(tab, camera, arm, lanes) == []
+}
+
+// Zooms right in, and drags a place into view. With the rubber in hand, any drag moves the map.
+fn look_closely(tab: BrowserTab, edit camera: Camera, at: Vec2) {
+  tab.set_gpu_drawing(false)
+  tab.click("Rub out")
+  while camera.can_zoom_in() {
+    tab.press_in(map, "+")
+    camera.zoom(2.0)
+  }
+
+  while (camera.in_window(at) - camera.window / 2).length() > 100 {
+    pull =
+      (camera.window / 2 - camera.in_window(at)).map(it => shading.clamp(it, -200, 200).round())
+    motion = Motion {
+      x: 640.0 + F64(pull.x),
+      y: 400.0 + F64(pull.y),
+      dx: F64(pull.x),
+      dy: F64(pull.y),
+    }
+
+    tab.point_at(map, 640.0, 400.0)
+    tab.pointer_down()
+    tab.point_at(map, motion.x, motion.y)
+    tab.pointer_up()
+    camera.follow(motion)
+  }
+
+  looking.skip(tab, 0s)
+}
+
+// The pictures that are down a branch, but can't be seen on its sign.
+fn pictures_missing(tab: BrowserTab, camera: Camera, arm: Arm, lanes: Lanes) -> List<Picture> {
+  sprites = fingerposts.pictures_on(arm, lanes)
+  plainly.pictures_down(lanes, arm.branch).filter(picture => {
+    sprite = sprites.first_where(it => it.tile == atlas.picture_tile(picture)) else return true
+    (patch, color) = boldest_patch(catalog.drawing_of(picture))
+    at = sprite.foot + (patch - vec2(50, shapes.ground_line)) * sprite.size / 100
+    not is_near(color_on_map(tab, at, camera: camera), color, slack: 30)
+  })
 }
 
 test "close up, an envelope has all three of its pictures, in order" {

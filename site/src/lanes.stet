@@ -1,6 +1,6 @@
 // The lanes, which branch out from the post office and never meet again, and the signs on them.
 // Nothing here knows where a spot is on the map.
-import ./pictures { Address, Kind, Pairing }
+import ./pictures { Address, Kind, Pairing, Picture }
 import ./signs { Clue, Sign }
 
 pub const spot_count = 1040
@@ -158,6 +158,19 @@ pub fn Lanes.has_sign(self, branch: Spot) -> Bool {
       and any other: Spot { other != branch and @before(other) == fork })
 
   @before(branch) is some(spot) and @is_fork(spot)
+}
+
+// The pictures to paint on a sign, which are just those of the houses down its branch.
+pub fn Lanes.pictures_down(self, branch: Spot) -> List<Picture> {
+  claim every picture: Picture {
+    result.has(picture) == any home: Spot {
+      @routes[home].has(branch)
+        and @houses[home] is some(house)
+        and house.picture(picture.kind) == picture
+    }
+  }
+
+  Picture.all.filter(picture => @signs[branch].has(:single(picture)))
 }
 
 pub fn Lanes.boards_at(self, branch: Spot) -> List<Pairing> {

@@ -1,7 +1,7 @@
 // A slow, plain model of the signs, which only looks at the houses and at where each lane goes on
 // to.
 import ./lanes { Lanes, Spot }
-import ./pictures { Address, Kind }
+import ./pictures { Address, Kind, Picture }
 
 fn has_sign(lanes: Lanes, branch: Spot) -> Bool {
   lanes.onward.any(spots => spots.size > 1 and spots.has(branch))
@@ -34,4 +34,9 @@ pub fn misleads(lanes: Lanes, branch: Spot, address: Address) -> Bool {
   has_sign(lanes, branch)
     and allows(lanes, branch, address)
     and not houses_down(lanes, branch).has(address)
+}
+
+pub fn pictures_down(lanes: Lanes, branch: Spot) -> List<Picture> {
+  found = houses_down(lanes, branch).flat_map(house => [house.door, house.animal, house.tree])
+  Picture.all.filter(picture => found.has(picture))
 }

@@ -69,6 +69,12 @@ fn remoteness(spot: Spot) -> F32 {
 
 // ## Lanes and signs
 
+// If the lanes or their signs have changed, there's a new edition, so no sign is left out of date.
+spec fn is_noted(after: World, before: World) -> Bool {
+  after.edition > before.edition
+    or (after.edition == before.edition and identical(after.post.lanes, before.post.lanes))
+}
+
 pub fn World.houses_without_lanes(self) -> List<Spot> {
   lanes = @post.lanes
   grid.all_spots().filter(spot => lanes.houses[spot] is not none and not lanes.reaches(spot))
@@ -83,6 +89,8 @@ pub fn World.lay_lane_to(edit self, goal: Spot) { @lay(paths.from_nearest_lane(@
 
 // Lays a lane through these spots, of which the first has one already.
 pub fn World.lay(edit self, way: [Spot]) {
+  claim is_noted(self, old self)
+
   for k in 1..way.size {
     if not @post.lay(way[k - 1], way[k]) { continue }
     @laid_at[way[k]] = F32(@time)
@@ -100,6 +108,8 @@ pub data Rubbings { approach: List<Spot>, lanes: List<(Spot, Spot)>, boards: Lis
 
 // Returns none if there's no such branch.
 pub fn World.rub_out(edit self, branch: Spot) -> Rubbings? {
+  claim is_noted(self, old self)
+
   lanes = @post.lanes
   rubbings = Rubbings {
     approach: lanes.routes[try lanes.before(branch)],
@@ -131,6 +141,8 @@ fn World.rescue_walkers(edit self) {
 }
 
 pub fn World.restore(edit self, rubbings: Rubbings) {
+  claim is_noted(self, old self)
+
   // Some of the approach may have been rubbed out since.
   start = rubbings.approach.find_last_where(spot => @post.lanes.reaches(spot))
     else panic("it starts at the office")
@@ -151,10 +163,14 @@ fn World.put_back_letters_for(edit self, houses: [Address]) {
 }
 
 pub fn World.nail_up(edit self, board: Board) {
+  claim is_noted(self, old self)
+
   if @post.nail_up(board) { @note_change() }
 }
 
 pub fn World.take_down(edit self, board: Board) {
+  claim is_noted(self, old self)
+
   @post.take_down(board)
   @note_change()
 }

@@ -182,6 +182,13 @@ test "a sign's card has its pictures and its blame, and a board goes up and come
     == "It has lately misled {blame[arm.branch].letters} letters, and wasted {blame[arm.branch].steps} steps."
   expect tab.count(css(".pictures span:not(.absent)"))
     == Set.of(houses.flat_map(house => [house.door, house.animal, house.tree])).size
+  for picture in houses.flat_map(house => [house.door, house.animal, house.tree]) {
+    expect tab.attribute(
+      css(".pictures span:nth-child({Int(picture) + 1}):not(.absent) svg"),
+      "aria-label",
+    ) == picture.label
+  }
+
   expect tab.texts(css(".board small")) == Pairing.all.map(
     pairing => "would have stopped {world.ink.saved_by(Board { branch: arm.branch, pairing }, lanes).letters}"
   )
@@ -190,6 +197,10 @@ test "a sign's card has its pictures and its blame, and a board goes up and come
   tab.click("Its pairs")
   expect figures(tab)[4] == "{world.post.spare_boards() - 1}"
   expect tab.count(css(".pair")) == Set.of(houses.map(house => (house.door, house.tree))).size
+  for house in houses {
+    expect tab.is_visible(test_tabs.role(:img, "{house.door.label} and {house.tree.label}"))
+  }
+
   wait(100ms)
   expect is_near(color_on_map(tab, arm.place(vec2(0, 10.2)) + vec2(0, -2.4)), 0x2f8fd0, slack: 50)
 

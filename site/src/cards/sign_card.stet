@@ -8,8 +8,7 @@ import ./drawn { Drawn, DrawnPicture }
 
 pub view SignCard(branch: Spot) {
   live houses = game.world.post.lanes.houses_down(branch)
-  live shown =
-    Picture.all.filter(picture => game.world.post.lanes.signs[branch].has(:single(picture)))
+  live shown = game.world.post.lanes.pictures_down(branch)
   live blame = game.world.ink.blame().get(branch) else Blame {}
 
   <h2>"A sign for {@houses.with_noun("house", "houses")}"</h2>

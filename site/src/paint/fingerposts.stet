@@ -4,7 +4,6 @@ import graphics as g
 import shading { Quad, Rgba, Vec2, abs, noise, srgb, vec2 }
 import ../art/scenery
 import ../lanes { Lanes }
-import ../pictures { Picture }
 import ../signposts { Arm, arm_half_size, post_height }
 import ./atlas { Atlas, picture_tile }
 import ./canvas { Canvas, box_distance, pen }
@@ -32,8 +31,8 @@ pub fn Fingerposts.new(lanes: Lanes) -> Fingerposts {
 }
 
 // The more pictures a sign has, the smaller they are, so a vague sign looks crowded from afar.
-fn pictures_on(arm: Arm, lanes: Lanes) -> List<Sprite> {
-  shown = Picture.all.filter(picture => lanes.signs[arm.branch].has(:single(picture)))
+pub fn pictures_on(arm: Arm, lanes: Lanes) -> List<Sprite> {
+  shown = lanes.pictures_down(arm.branch)
   rows = if shown.size <= 4 { 1 } else if shown.size <= 12 { 2 } else { 3 }
   columns = max(shown.size.ceil_div(rows), 1)
   size = min((arm_half_size.x * 2 - 2) / F32(columns), (arm_half_size.y * 2 - 1.6) / F32(rows))
