@@ -186,6 +186,32 @@ test "ink stains the lanes that letters back out of, and blots the signs that mi
   expect is_inky(color_on_map(tab, arms[arms.size - 1].place(vec2(0, -9))))
 }
 
+test "the more steps a sign has wasted, the more of the ground its blot covers" {
+  set_time_limit(8m)
+  (tab, world) = (open_village(), opening_world())
+  blame = world.ink.blame()
+  arms = signposts.all_arms(world.post.lanes)
+    .filter(arm => blame.has(arm.branch) and is_in_plain_sight(world, arm.center()))
+    .sorted_by(arm => blame[arm.branch].steps)
+  (mildest, middling, worst) = (arms[0], arms[arms.size / 2], arms[arms.size - 1])
+  expect blame[mildest.branch].steps < blame[middling.branch].steps < blame[worst.branch].steps
+  expect ink_round(tab, mildest) < ink_round(tab, middling) < ink_round(tab, worst)
+}
+
+// Of some places on each side of an arm, how many are solid ink.
+fn ink_round(tab: BrowserTab, arm: Arm) -> Int {
+  var inky = 0
+  for along in [F32(-6), 0, 6] {
+    for across in 8..=24 by 2 {
+      inky += [-across, across].count(
+        y => is_near(color_on_map(tab, arm.place(vec2(along, F32(y)))), 0x3c489c, slack: 28)
+      )
+    }
+  }
+
+  inky
+}
+
 test "dragging open land moves the map, and a key zooms it" {
   set_time_limit(8m)
   (tab, world) = (open_village(), opening_world())

@@ -54,14 +54,16 @@ fn trail_color(trail: Trail, point: Point, canvas: Canvas) -> Rgba? {
 
 fn blot_radius(steps_wasted: Int) -> F32 { 6 + F32(steps_wasted).pow(0.42) * 3.2 }
 
-pub fn draw_blots(edit pass: g.RenderPass, ink: Ink, lanes: Lanes, canvas: Canvas) {
-  blots = ink.blame().map((branch, blame) => Blot {
+fn blots(ink: Ink, lanes: Lanes) -> List<Blot> {
+  ink.blame().map((branch, blame) => Blot {
     center: signposts.arm_for(lanes, branch).center(),
     radius: blot_radius(blame.steps),
   })
+}
 
+pub fn draw_blots(edit pass: g.RenderPass, ink: Ink, lanes: Lanes, canvas: Canvas) {
   pass.draw_quads(
-    gpu.Buffer.of(blots),
+    gpu.Buffer.of(blots(ink, lanes)),
     :alpha,
     blot => Quad.square(blot.center, blot.radius * 1.5),
     (pixel, blot) => blot.color_at(pixel.position_2d(), canvas),
