@@ -62,18 +62,14 @@ pub fn follow(take post: Post, address: Address, whim: Size, events: [Event]) ->
 fn apply(edit post: Post, event: Event) {
   claim post.lanes.houses == old post.lanes.houses
 
-  // Nothing that happens to the lanes, the boards or another letter makes a search longer.
+  // Nothing makes a letter's search longer, except putting it back.
   claim every id, before in old post.trips {
+    is_put_back = event == :put_back(id) and post.lanes.houses.has(before.letter.address)
+    most = steps_left(before.letter, old post.lanes) + (if is_put_back { spot_count } else { 0 })
     event == :step(id)
       or (post.trips.get(id) is some(after)
         and after.letter.address == before.letter.address
-        and steps_left(after.letter, post.lanes)
-          <= steps_left(before.letter, old post.lanes)
-            + (if event == :put_back(id) and post.lanes.houses.has(before.letter.address) {
-              spot_count
-            } else {
-              0
-            }))
+        and steps_left(after.letter, post.lanes) <= most)
   }
 
   match event {

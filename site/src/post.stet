@@ -73,16 +73,21 @@ fn find_home(lanes: Lanes, address: Address) -> Spot? {
 pub fn Post.step(edit self, id: Int) -> Move {
   require @trips.has(id)
   spec before = (old @trips)[id]
+  claim terminates
+  claim never panics
   claim (result == :delivered) == (@lanes.houses[before.letter.at] == before.letter.address)
   claim if result == :returned { before.letter.at == office and before.home is none }
   claim @delivered == old @delivered + (if result == :delivered { 1 } else { 0 })
   claim @returned == old @returned + (if result == :returned { 1 } else { 0 })
   claim @trips.has(id) == (result is :down(_) | :back(_))
   claim if @trips.get(id) is some(after) { remembers(after, before) and after.home == before.home }
+
+  // Each step brings its search nearer to an end.
   claim if @trips.get(id) is some(after) {
     steps_left(after.letter, @lanes) < steps_left(before.letter, @lanes)
   }
 
+  // It makes the move that's returned.
   claim if @trips.get(id) is some(after) {
     if result is :down(next) {
       after.letter.at == next
@@ -195,6 +200,8 @@ pub fn Post.put_back(edit self, id: Int) {
     and after.letter.address == before.letter.address
     and after.letter.tried == before.letter.tried
     and (after == before or (before.home is none and after.home is not none))
+
+  // It's sure of its house again, unless the way there has been drawn anew across its tracks.
   claim if @lanes.leads_to(before.letter.address) and every home: Spot {
     if @lanes.houses[home] == before.letter.address {
       has_tried_in_order(before.letter, @lanes.routes[home])

@@ -161,7 +161,7 @@ fn meddle(edit world: World, edit undoable: List<Rubbings>, edit rng: Rng) {
 }
 
 // Watches some quarter seconds of meddling with a busy post, and checks after each change.
-fn watch_meddling(seed: Int, ticks: Int, check: fn(World, Watcher)) {
+fn watch_meddling(seed: Int, ticks: Int, check: fn(World, Watcher)) -> World {
   var world = village_at_dawn(), watcher = Watcher {}
   var undoable = List<Rubbings>(), rng = random.new(seed)
   for _ in 0..30 {
@@ -176,11 +176,13 @@ fn watch_meddling(seed: Int, ticks: Int, check: fn(World, Watcher)) {
     watcher.notice_changes(world.post.lanes)
     check(world, watcher)
   }
+
+  world
 }
 
 test "a letter's steps are in vain unless they're on the way to where it is" (seed: u16) {
   set_time_limit(2m)
-  watch_meddling(seed, 400, (world, watcher) => {
+  _ = watch_meddling(seed, 400, (world, watcher) => {
     for walker in world.walkers {
       at = world.post.trips.get(walker.id)?.letter.at else walker.leg.spot()
       expect walker.steps == watcher.steps_of(walker.id)
@@ -220,7 +222,7 @@ test "the ink and the blame of many letters are exact, while the lanes and board
   seed: u16,
 ) {
   set_time_limit(2m)
-  watch_meddling(seed, 240, (world, watcher) => {
+  _ = watch_meddling(seed, 240, (world, watcher) => {
     expect world.ink.trails.map(trail => Spot(trail.lane)) == watcher.inked
     expect world.ink.blame() == watcher.blame()
   })
@@ -311,4 +313,19 @@ test "two rubbings out, one inside the other, can be undone in either order" {
   for rubbings in each([inner, outer], [outer, inner]) { world.restore(rubbings) }
   expect grid.all_spots().all(spot => world.post.lanes.routes[spot] == before.routes[spot])
   expect run_to_ending(edit world, id).gate == home
+}
+
+test "after any meddling, every letter comes in, and the office counts each once" (seed: u16) {
+  set_time_limit(2m)
+  var world = watch_meddling(seed, 200, (_, _) => {})
+  trips = copy world.post.trips
+  world.until_next_letter = 9999
+  gates = run_out(edit world)
+  for id, trip in trips {
+    home = world.post.lanes.home_of(trip.letter.address)
+    expect gates[id] == home or (gates[id] is none and trip.home is none)
+  }
+
+  expect world.post.delivered == world.logbook.received.sum()
+  expect world.post.sent == world.post.delivered + world.post.returned
 }
