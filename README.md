@@ -10,49 +10,75 @@ that backs out drags ink behind it, and the sign that sent it there gets a blot.
 - **Draw lanes** by dragging from a lane. Houses are in pencil until a lane reaches them. Neighbors
   tend to share pictures, so a branch that keeps to one neighborhood misleads less.
 - **Click a sign** to see what it says, and nail up a board of pairs, such as which doors go with
-  which animals. You start with a few boards, and earn one for every 25 deliveries.
-- **Rub out** a branch to lay it better. That can be undone.
+  which animals. You start with seven boards, and earn one for every 25 deliveries.
+- **Rub out** a branch to lay it better. Undo brings it back, and puts its letters back on their way.
 - **Click a letter** to follow it, or write your own, even to a house that doesn't exist.
 - **Or just watch.** An apprentice lays lanes and nails up boards until you take over.
 
 Drag open land to move the map, and scroll or pinch to zoom. `?` lists the keys. A reload starts
 again from the first village.
 
-## The rules
+## What's proved
 
-These are proved, for any houses and lanes, and however edits fall between the letters' steps:
+These hold for any houses and lanes, and however edits fall between the letters' steps:
 
-- **A sign never rules out a branch that contains the right house.** It lets a letter by exactly when
-  each of its pictures is down the branch, and each pair that has a board is at one house there.
-- **A letter never searches the same dead end twice.** It never goes down any lane twice, even one
+- **A sign never rules out a branch that contains the right house.** Every branch of a fork has a
+  sign, and no other lane does. It has just the pictures that are down its branch, and lets a letter
+  by exactly when all three are there, and each pair that has a board is at one house there.
+- **A letter never searches the same dead end twice.** It never walks down any lane twice, even one
   that has been rubbed out and drawn again.
 - **A letter is delivered only where all its pictures match,** and always when it's at such a house.
 - **A letter only gives up at the office,** and never if a lane has led to its house ever since it
   was sent.
+- **Every search ends, and a letter with no house comes back,** within 2,081 moves. Only Undo can
+  stretch that: by up to 1,040 moves each time, for a letter that has a house.
 - **No letter is lost.** The number sent is the number delivered, returned or still out, and each
   that's out is on a lane.
+- **An edit does its job and no more.** Laying a lane, rubbing out a branch, and nailing up or taking
+  down a board each work whenever they're allowed. A letter on a lane that's rubbed out is carried
+  back to where the branch began, and the others stay where they are.
 - **Lanes never make a loop,** and no more boards are up than have been earned.
+- **No sign is blamed for a letter whose house is down its branch.**
 
-It's also proved that, while the lanes and boards stay as they are, every search ends: at the right
-house if a lane leads to one, and otherwise **back at the office**. That a search ends when they
-change under it is only tested.
+Undo is proved for one letter and the way to its house, given that no two houses are alike and that
+nothing else is edited in between: if the letter was sure to be delivered and is still out, it's sure
+to be again. That the page's Undo takes those steps for every letter is only tested.
 
-The proofs are about the letters' moves from one spot to the next, in lanes.stet, letter.stet and
-post.stet. These are only tested: that every fork has signs, that no two houses are alike, that the
-envelopes on the screen keep up with those moves, the ink and the blame, that boards cut the
-wandering, the controls and the figures. Page tests look in the picture for the land, lanes, bridges,
-houses, signs, boards, envelopes, ink and highlights. Nothing checks the smoke, the woods, the mills,
-the boats, or how things sway and hop. It has only been seen on Chromium's software GPU.
+## What's only tested
+
+The proofs stop at the letters' moves from one spot to the next, and at the list of pictures for a
+sign. Tests cover these:
+
+- That the envelopes keep every letter moving until it's in, and that no two houses are alike.
+- Which lanes get ink, how much blame a sign gets, and the steps in vain. They're compared exactly
+  with a model that watches the envelopes, while lanes and boards change at random.
+- That each of a sign's pictures has its own place on the arm, for every sign in three full villages,
+  and shows on the screen, for four signs.
+- That a sign that has wasted more steps has a larger blot, and that boards cut the wandering.
+- The controls, the tally and the cards, including each reason for a letter's coming back.
+
+Page tests also look in the picture for the land, lanes, bridges, houses, boards, envelopes, ink and
+highlights. Nothing checks the smoke, the woods, the mills, the boats, or how things sway and hop. It
+has only been seen on Chromium's software GPU.
 
 ## Where the brief was silent
 
 - Signs stand only at forks, so a letter walks to the end of a lane that has none.
 - A house that has no lane counts as no match. It then shows an envelope, and gets a new letter when
-  a lane reaches it. A letter may also come back if that lane came after it had set out.
-- A letter on a lane that's rubbed out is carried back to where the branch began. Boards that lose
-  their sign are spare again.
-- Ink and blame fade in a minute. A new board clears the blame for the letters that it would have
-  stopped.
+  a lane reaches it. A letter may also come back if that lane came, or was drawn again by hand, after
+  it had set out.
+- A letter that's carried off a rubbed-out lane waits three seconds. Boards that lose their sign are
+  spare again.
+- Undo lays the branch again, with any of the way to it that has gone since, but leaves newer lanes
+  as they are. Its boards go back up if they have a sign and there are enough to spare.
+- Undo also puts each letter for that branch back as far along its way as it had got, unless newer
+  lanes have changed that way. One that has already given up stays returned, and its house gets one
+  new letter.
+- A step is in vain unless it's on the straight way to where the letter is now. The tally gives their
+  share for the letters that were delivered, of the last 50 to come in.
+- A sign is blamed two steps for each of its branch's lanes that a misled letter tried. Ink and blame
+  fade in a minute. A new board clears the blame for the letters that it would have stopped, and a
+  new lane for those whose house it joins to the branch.
 
 ## The code
 
@@ -61,11 +87,13 @@ It's all in site/src.
 | | |
 |-|-|
 | The rules | pictures, signs, lanes, letter and post, which know nothing of places or time |
+| Their proofs | beside the code, and in histories for a letter's whole journey |
 | The map | grid, village, paths, curves, gardens and signposts |
 | Life on it | world, with walkers, senders, ink, logbook and apprentice |
 | The drawings | art/, as lists of shapes that both the GPU and the cards' SVG draw |
 | The picture | paint/, starting from painter |
 | The page | app, map_view, toolbar and cards/, with their state in game |
+| The tests' models | plainly for the signs, and watching for the ink and the figures |
 
 The page uses Stet's look, icons, dialogs, toasts, tooltips, shortcuts, gestures and zoom buttons. It
 leaves extra/zoomable's frame, which scales markup, since this map is drawn afresh at each zoom. It
