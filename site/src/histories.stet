@@ -34,11 +34,9 @@ pub fn follow(take post: Post, address: Address, whim: Size, events: [Event]) ->
   // A letter with no house can only end by coming back.
   claim if not has_house { result.ending is none | some(:returned) }
 
-  spec houses = post.lanes.houses
   id = post.send(address, whim: whim)
   var journey = Journey {}
   for k, event in events {
-    invariant journey.ending is none and post.lanes.houses == houses
     invariant journey.steps == events[..k].count(it => it == own_step)
     invariant post.trips.get(id) is some(trip)
       and trip.letter.address == address

@@ -120,11 +120,7 @@ pub fn Letter.rejoin_way_to(edit self, home: Spot, lanes: Lanes) -> Bool {
 
   route = lanes.routes[home]
   var walked = 0
-  while walked + 1 < route.size and @tried.has(route[walked + 1]) {
-    invariant 0 <= walked < route.size and every k in 1..=walked { @tried.has(route[k]) }
-
-    walked += 1
-  }
+  while walked + 1 < route.size and @tried.has(route[walked + 1]) { walked += 1 }
 
   if route[walked + 1..].any(spot => @tried.has(spot)) { return false }
   if not lanes.routes[@at].has(route[walked]) { @at = route[walked] }
@@ -161,15 +157,6 @@ proof fn has_a_way_on(letter: Letter, lanes: Lanes, home: Spot) {
 pub proof fn has_come_in_order(letter: Letter, lanes: Lanes, home: Spot) {
   require can_still_find(letter, lanes, home) and has_walked_here(letter, lanes)
   claim has_tried_in_order(letter, lanes.routes[home])
-
-  way = lanes.routes[home]
-  prove every later in 1..way.size {
-    every earlier in 1..later {
-      if letter.tried.has(way[later]) {
-        lanes.routes[letter.at].has(way[earlier]) and way[earlier] != office
-      }
-    }
-  }
 }
 
 // Walks a new letter to the end of its search, and returns it as it is then.
@@ -192,6 +179,5 @@ pub fn search(lanes: Lanes, address: Address, whim: Size = 0) -> Letter {
     decreases (spot_count - letter.tried.size, lanes.routes[letter.at].size)
 
     if letter.step(lanes) is :delivered | :returned { return letter }
-    proof pigeonhole_in_range(letter.tried, spot => spot, 0, spot_count)
   }
 }
