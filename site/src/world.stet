@@ -90,6 +90,9 @@ pub fn World.lay_lane_to(edit self, goal: Spot) { @lay(paths.from_nearest_lane(@
 // Lays a lane through these spots, of which the first has one already.
 pub fn World.lay(edit self, way: [Spot]) {
   claim is_noted(self, old self)
+  claim if way.first() is some(start) and (old @post.lanes).reaches(start) {
+    every spot in way { @post.lanes.reaches(spot) }
+  }
 
   for k in 1..way.size {
     if not @post.lay(way[k - 1], way[k]) { continue }
@@ -109,6 +112,7 @@ pub data Rubbings { approach: List<Spot>, lanes: List<(Spot, Spot)>, boards: Lis
 // Returns none if there's no such branch.
 pub fn World.rub_out(edit self, branch: Spot) -> Rubbings? {
   claim is_noted(self, old self)
+  claim branch == office or not @post.lanes.reaches(branch)
 
   lanes = @post.lanes
   rubbings = Rubbings {
@@ -164,12 +168,16 @@ fn World.put_back_letters_for(edit self, houses: [Address]) {
 
 pub fn World.nail_up(edit self, board: Board) {
   claim is_noted(self, old self)
+  claim if old (@post.spare_boards() > 0 and @post.lanes.has_sign(board.branch)) {
+    @post.lanes.boards.has(board)
+  }
 
   if @post.nail_up(board) { @note_change() }
 }
 
 pub fn World.take_down(edit self, board: Board) {
   claim is_noted(self, old self)
+  claim not @post.lanes.boards.has(board)
 
   @post.take_down(board)
   @note_change()
