@@ -329,3 +329,19 @@ test "after any meddling, every letter comes in, and the office counts each once
   expect world.post.delivered == world.logbook.received.sum()
   expect world.post.sent == world.post.delivered + world.post.returned
 }
+
+// ## Letters that come back
+
+test "when a high street is rubbed out and drawn again by hand, its houses still get their post" {
+  var world = full_village()
+  (lanes, trips) = (copy world.post.lanes, copy world.post.trips)
+  received = copy world.logbook.received
+  street = lanes.onward[office][each(0..3)]
+  _ = world.rub_out(street)
+  for spot in lanes.spots_down(street) { world.lay(lanes.routes[spot]) }
+
+  gates = run_out(edit world)
+  homes = trips.values().filter_map(trip => trip.home)
+  expect trips.any((id, trip) => trip.home is not none and gates[id] is none)
+  expect homes.count(home => world.logbook.received[home] == received[home]) == 0
+}
