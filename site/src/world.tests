@@ -345,3 +345,16 @@ test "when a high street is rubbed out and drawn again by hand, its houses still
   expect trips.any((id, trip) => trip.home is not none and gates[id] is none)
   expect homes.count(home => world.logbook.received[home] == received[home]) == 0
 }
+
+test "a house whose letter came back is waiting for a lane, or has another on its way" (seed: u16) {
+  set_time_limit(2m)
+  _ = watch_meddling(seed, 300, (world, watcher) => {
+    for address in watcher.owed {
+      home = world.post.lanes.home_of(address) else continue
+      expect world.logbook.missed.has(home)
+        or world.post.trips.any((_, trip) => trip.letter.address == address)
+    }
+
+    expect not world.logbook.missed.any(home => world.post.lanes.reaches(home))
+  })
+}
