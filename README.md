@@ -66,7 +66,7 @@ has only been seen on Chromium's software GPU.
 - Signs stand only at forks, so a letter walks to the end of a lane that has none.
 - A house that has no lane counts as no match. It then shows an envelope, and gets a new letter when
   a lane reaches it. A letter may also come back if that lane came, or was drawn again by hand, after
-  it had set out.
+  it had set out. Its house then gets a new letter at once.
 - A letter that's carried off a rubbed-out lane waits three seconds. Boards that lose their sign are
   spare again.
 - Undo lays the branch again, with any of the way to it that has gone since, but leaves newer lanes

@@ -255,8 +255,9 @@ fn World.finish(edit self, walker: Walker) {
   @logbook.record(Ending { walker, gate, time: F32(@time) })
 }
 
-// This is done as soon as a letter gives up, since the lane may come while it's walking indoors.
+// The sender tries again, now if the house has a lane, and otherwise when it gets one. This is done
+// as soon as a letter gives up, since the lane may come while it's walking indoors.
 fn World.note_return(edit self, address: Address) {
   home = @post.lanes.home_of(address) else return
-  if not @post.lanes.reaches(home) { @logbook.note_missed(home) }
+  if @post.lanes.reaches(home) { _ = @send(address) } else { @logbook.note_missed(home) }
 }
