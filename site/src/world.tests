@@ -358,3 +358,17 @@ test "a house whose letter came back is waiting for a lane, or has another on it
     expect not world.logbook.missed.any(home => world.post.lanes.reaches(home))
   })
 }
+
+// ## Pause
+
+test "rubbing out and undoing while the post is paused delivers nothing" {
+  var world = full_village()
+  delivered = world.post.delivered
+  for _ in 0..20 {
+    rubbings = world.rub_out(world.post.lanes.onward[office][0]) else panic("it's a branch")
+    world.restore(rubbings)
+    world.step(0)
+  }
+
+  expect world.post.delivered == delivered
+}
