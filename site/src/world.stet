@@ -200,6 +200,9 @@ pub fn World.send(edit self, address: Address) -> Int {
 pub fn World.walker(self, id: Int) -> Walker? { @walkers.first_where(walker => walker.id == id) }
 
 pub fn World.step(edit self, seconds: F32) {
+  // Nothing happens while the post is paused.
+  claim if seconds == 0 { identical(self, old self) }
+
   @time += seconds
   @ink.fade(F32(@time))
   @open_the_mailbag(seconds)
