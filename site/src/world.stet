@@ -203,6 +203,7 @@ pub fn World.step(edit self, seconds: F32) {
   // Nothing happens while the post is paused.
   claim if seconds == 0 { identical(self, old self) }
 
+  if seconds == 0 { return }
   @time += seconds
   @ink.fade(F32(@time))
   @open_the_mailbag(seconds)
