@@ -303,6 +303,24 @@ test "after a later undo, a letter that's still out is delivered, and one that g
   }
 }
 
+test "rubbing out a high street and undoing that, over and over, keeps no letter out" {
+  set_time_limit(2m)
+  var world = full_village()
+  street = world.post.lanes.onward[office][each(0..3)]
+  ids = world.post.trips.keys()
+
+  // It's gone for nearly as long as a carried letter waits, and is only back for one frame.
+  for _ in 0..200 {
+    if not ids.any(id => world.post.trips.has(id)) { break }
+    rubbings = world.rub_out(street) else panic("it's a branch")
+    for _ in 0..11 { world.step(0.25) }
+    world.restore(rubbings)
+    world.step(0.02)
+  }
+
+  expect ids.count(id => world.post.trips.has(id)) == 0
+}
+
 test "two rubbings out, one inside the other, can be undone in either order" {
   var world = World(1)
   before = copy world.post.lanes
