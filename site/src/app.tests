@@ -268,6 +268,22 @@ test "the rubber shows what it will take, rubs that out, and can be undone" {
   expect is_near(color_on_map(tab, lane.at(0.6)), 0xf7e9c4)
 }
 
+test "a house is painted when a lane reaches it, even while the post is paused" {
+  set_time_limit(8m)
+  var tab = open_village(), world = opening_world()
+  tab.set_gpu_drawing(false)
+  tab.click("Pause")
+  gate = world.houses_without_lanes().first_where(
+    it => world.post.lanes.houses[it]?.door == :blue_door
+      and is_in_plain_sight(world, grid.place(it))
+  ) else panic("there's one in view")
+  click_on_map(tab, pointing.middle_of_building(gate))
+  tab.click("Lay a lane to it")
+  looking.skip(tab, 2s)
+  door = curves.doorstep(grid.plot_of(gate)) + vec2(0, -12)
+  expect is_near(color_on_map(tab, door), 0x2f7be0, slack: 24)
+}
+
 // The place in a drawing that's deepest inside one color, and that color.
 fn boldest_patch(drawing: Drawing) -> (Vec2, Int) {
   var boldest = (vec2(0, 0), 0), deepest: F32 = 0
