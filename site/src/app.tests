@@ -284,6 +284,49 @@ test "a house is painted when a lane reaches it, even while the post is paused" 
   expect is_near(color_on_map(tab, door), 0x2f7be0, slack: 24)
 }
 
+test "after any edits during a pause, just the houses that have lanes are painted" {
+  set_time_limit(8m)
+  var tab = open_village(), world = opening_world()
+  lanes = copy world.post.lanes
+  tab.set_gpu_drawing(false)
+  tab.click("Pause")
+
+  // One high street is rubbed out and comes back, and another stays gone.
+  tab.click("Rub out")
+  for k, street in lanes.onward[office][..2] {
+    click_on_map(tab, curves.lane_to(lanes, street).at(0.7))
+    rubbings = world.rub_out(street) else panic("it's a branch")
+    if k > 0 { continue }
+    tab.click("Undo")
+    world.restore(rubbings)
+  }
+
+  tab.click("Draw lanes")
+  way = world.houses_without_lanes()
+      .map(gate => paths.from_nearest_lane(world.post.lanes, gate))
+      .first_where(spots => spots.all(spot => (grid.place(spot) - Camera().center).length() < 300))
+    else panic("there's one in view")
+  point_on_map(tab, curves.junction(world.post.lanes, way[0]))
+  tab.pointer_down()
+  for spot in way[1..] { point_on_map(tab, grid.place(spot)) }
+  tab.pointer_up()
+  world.lay(way)
+
+  looking.skip(tab, 2s)
+  var painted = List<Spot>(), reached = List<Spot>()
+  for spot in grid.all_spots() {
+    house = lanes.houses[spot] else continue
+    door = curves.doorstep(grid.plot_of(spot)) + vec2(0, -12)
+    if not is_in_plain_sight(world, door) { continue }
+    if world.post.lanes.reaches(spot) { reached.push(spot) }
+    if is_near(color_on_map(tab, door), door_paints[Int(house.door)], slack: 24) {
+      painted.push(spot)
+    }
+  }
+
+  expect reached.size > 20 and reached.has(way[way.size - 1]) and painted == reached
+}
+
 // The place in a drawing that's deepest inside one color, and that color.
 fn boldest_patch(drawing: Drawing) -> (Vec2, Int) {
   var boldest = (vec2(0, 0), 0), deepest: F32 = 0
