@@ -53,6 +53,7 @@ var destination: Vec2? = none
 // Moves everything on to the next frame.
 pub fn advance(seconds: F32, window: Vec2) {
   @camera.resize(window)
+  @world.let_paint_dry(seconds)
   @world.step(seconds * @pace.speed)
   if @has_apprentice { @apprentice.work(edit @world, seconds * @pace.speed) }
   if @chosen is some(:letter(id)) { keep_up_with(id) }

@@ -19,7 +19,7 @@ const warm_up_seconds = 40
 const seconds_to_undo: F32 = 3
 
 // `edition` goes up whenever the lanes or their signs change, which tells the painter to look
-// again.
+// again. `time` is the post's, which can be paused and hurried, but paint dries in `real_time`.
 pub type World {
   pub readonly village: Village,
   pub readonly post: Post,
@@ -29,6 +29,7 @@ pub type World {
   laid_at: BySpot<F32> = List.filled(spot_count, -99),
   pub readonly edition: Int = 0,
   pub readonly time: F64 = 0.0,
+  pub readonly real_time: F64 = 0.0,
   until_next_letter: F32 = 0,
   rng: Rng,
 }
@@ -42,6 +43,7 @@ pub fn World.new(seed: Int) -> World {
 
   // The post has been running for a while, so there's something to see from the start.
   for _ in 0..warm_up_seconds * 4 { world.step(0.25) }
+  world.let_paint_dry(warm_up_seconds)
   _ = world.send(goose_house)
   world
 }
@@ -80,10 +82,12 @@ pub fn World.houses_without_lanes(self) -> List<Spot> {
   grid.all_spots().filter(spot => lanes.houses[spot] is not none and not lanes.reaches(spot))
 }
 
-// When the lane to a spot was laid, if it has one.
+// The real time when the lane to a spot was laid, if it has one.
 pub fn World.lane_since(self, spot: Spot) -> F32? {
   if @post.lanes.reaches(spot) { @laid_at[spot] } else { none }
 }
+
+pub fn World.let_paint_dry(edit self, real_seconds: F32) { @real_time += real_seconds }
 
 pub fn World.lay_lane_to(edit self, goal: Spot) { @lay(paths.from_nearest_lane(@post.lanes, goal)) }
 
@@ -96,7 +100,7 @@ pub fn World.lay(edit self, way: [Spot]) {
 
   for k in 1..way.size {
     if not @post.lay(way[k - 1], way[k]) { continue }
-    @laid_at[way[k]] = F32(@time)
+    @laid_at[way[k]] = F32(@real_time)
     @edition += 1
     address = @post.lanes.houses[way[k]] else continue
     @ink.forgive(address, @post.lanes.routes[way[k]])

@@ -12,7 +12,7 @@ pub const pencil = srgb(0x7d7365)
 pub const wash_area = Camera2d { top_left: vec2(-260, -260), size: grid.size + 520 }
 
 // `pixel` is the width of one pixel on the map. `wash` says how near each place is to a lane.
-pub data Canvas { time: F32, pixel: F32, wash: g.Texture }
+pub data Canvas { time: F32, real_time: F32, pixel: F32, wash: g.Texture }
 
 // How much of a pixel is inside a shape, given how far outside the shape its center is.
 pub fn Canvas.cover(self, distance: F32) -> F32 {

@@ -46,13 +46,13 @@ pub fn Painter.draw(
   if @layout.edition != world.edition { @layout = Layout(world) }
 
   var frame = g.Frame.new(screen)
-  (view, time) = (camera.view(), F32(world.time))
+  (view, time, real_time) = (camera.view(), F32(world.time), F32(world.real_time))
   wash = frame.render_to_texture(260, 188, transparent, (edit pass) => {
     pass.camera = wash_area
-    @layout.roads.wet_paper(edit pass, time)
+    @layout.roads.wet_paper(edit pass, real_time)
   })
 
-  canvas = Canvas { time, pixel: view.size.y / F32(frame.height), wash }
+  canvas = Canvas { time, real_time, pixel: view.size.y / F32(frame.height), wash }
   frame.render_to_screen(paper, (edit pass) => {
     pass.camera = view
     @ground.draw(edit pass, canvas)

@@ -12,8 +12,8 @@ const shade = srgb(0x3f5a3c)
 pub type Motion = still | swaying | hopping | spinning | bobbing
 
 // `foot` is where it stands, and `size` is the width of its tile. With a `facing` of -1 it's
-// mirrored. If it has a `root`, it's in pencil until the watercolor gets there and the time is past
-// `joined_at`.
+// mirrored. If it has a `root`, it's in pencil until the watercolor gets there and the real time is
+// past `joined_at`.
 pub data Sprite {
   tile: Tile,
   foot: Vec2,
@@ -31,7 +31,7 @@ pub fn of(thing: Scenery, foot: Vec2, size: F32, motion: Motion = :still) -> Spr
 
 fn Sprite.painted(self, canvas: Canvas) -> F32 {
   root = @root else return 1
-  canvas.painted(root) * smoothstep(0, 0.8, canvas.time - @joined_at)
+  canvas.painted(root) * smoothstep(0, 0.8, canvas.real_time - @joined_at)
 }
 
 pub fn draw(edit pass: g.RenderPass, sprites: gpu.Buffer<Sprite>, atlas: Atlas, canvas: Canvas) {
