@@ -333,6 +333,19 @@ test "two rubbings out, one inside the other, can be undone in either order" {
   expect run_to_ending(edit world, id).gate == home
 }
 
+test "a board comes back when the inner of two rubbings out is undone first" {
+  var world = World(1)
+  lanes = copy world.post.lanes
+  way = lanes.routes[lanes.home_of(village.goose_house) else panic("every village has it")]
+  branch = way.last_where(spot => lanes.has_sign(spot)) else panic("there's a fork on the way")
+  world.nail_up(Board { branch, pairing: :door_and_tree })
+  inner = world.rub_out(branch) else panic("it's a branch")
+  outer = world.rub_out(way[1]) else panic("it's a branch")
+  world.restore(inner)
+  world.restore(outer)
+  expect world.post.lanes.boards == [Board { branch, pairing: :door_and_tree }]
+}
+
 test "after any meddling, every letter comes in, and the office counts each once" (seed: u16) {
   set_time_limit(2m)
   var world = watch_meddling(seed, 200, (_, _) => {})
