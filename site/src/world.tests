@@ -346,6 +346,28 @@ test "a board comes back when the inner of two rubbings out is undone first" {
   expect world.post.lanes.boards == [Board { branch, pairing: :door_and_tree }]
 }
 
+test "undoing every rubbing out, in any order, brings back all the lanes and boards" (seed: u16) {
+  var world = village_at_dawn(), rng = random.new(seed)
+  signs = grid.all_spots().filter(branch => world.post.lanes.has_sign(branch))
+  for _ in 0..7 {
+    branch = rng.choice(signs) else panic("there are many")
+    world.nail_up(Board { branch, pairing: pictures.Pairing.all[rng.below(3)] })
+  }
+
+  before = copy world.post.lanes
+  var undoable = List<Rubbings>()
+  for _ in 0..5 {
+    board = rng.choice(before.boards) else panic("some are up")
+    branch = rng.choice(before.routes[board.branch]) else panic("it's on a lane")
+    if world.rub_out(branch) is some(rubbings) { undoable.push(rubbings) }
+  }
+
+  rng.shuffle(edit undoable)
+  for rubbings in undoable { world.restore(rubbings) }
+  expect grid.all_spots().all(spot => world.post.lanes.routes[spot] == before.routes[spot])
+  expect Set.of(world.post.lanes.boards) == Set.of(before.boards)
+}
+
 test "after any meddling, every letter comes in, and the office counts each once" (seed: u16) {
   set_time_limit(2m)
   var world = watch_meddling(seed, 200, (_, _) => {})
