@@ -70,7 +70,8 @@ has only been seen on Chromium's software GPU.
 - A letter that's carried off a rubbed-out lane waits three seconds. Boards that lose their sign are
   spare again.
 - Undo lays the branch again, with any of the way to it that has gone since, but leaves newer lanes
-  as they are. Its boards go back up if they have a sign and there are enough to spare.
+  as they are. Its boards go back up if there are enough to spare. One whose sign is still missing
+  waits for the Undo that brings that back.
 - Undo also puts each letter for that branch back as far along its way as it had got, unless newer
   lanes have changed that way. One that has already given up stays returned, and its house gets one
   new letter.

@@ -20,6 +20,7 @@ const seconds_to_undo: F32 = 3
 
 // `edition` goes up whenever the lanes or their signs change, which tells the painter to look
 // again. `time` is the post's, which can be paused and hurried, but paint dries in `real_time`.
+// `boards_due` are those that Undo had no sign for, which a later Undo may bring back.
 pub type World {
   pub readonly village: Village,
   pub readonly post: Post,
@@ -27,6 +28,7 @@ pub type World {
   pub readonly logbook: Logbook = Logbook(),
   pub readonly ink: Ink = Ink(),
   laid_at: BySpot<F32> = List.filled(spot_count, -99),
+  boards_due: List<Board> = [],
   pub readonly edition: Int = 0,
   pub readonly time: F64 = 0.0,
   pub readonly real_time: F64 = 0.0,
@@ -102,6 +104,7 @@ pub fn World.lay(edit self, way: [Spot]) {
     if not @post.lay(way[k - 1], way[k]) { continue }
     @laid_at[way[k]] = F32(@real_time)
     @edition += 1
+    @boards_due.retain(board => not @post.lanes.has_sign(board.branch))
     address = @post.lanes.houses[way[k]] else continue
     @ink.forgive(address, @post.lanes.routes[way[k]])
 
@@ -151,12 +154,15 @@ fn World.rescue_walkers(edit self) {
 pub fn World.restore(edit self, rubbings: Rubbings) {
   claim is_noted(self, old self)
 
+  boards = @boards_due + rubbings.boards
+
   // Some of the approach may have been rubbed out since.
   start = rubbings.approach.find_last_where(spot => @post.lanes.reaches(spot))
     else panic("it starts at the office")
   @lay(rubbings.approach[start..])
   for (from, to) in rubbings.lanes { @lay([from, to]) }
-  for board in rubbings.boards { @nail_up(board) }
+  for board in boards { @nail_up(board) }
+  @boards_due = boards.filter(board => not @post.lanes.has_sign(board.branch))
   @put_back_letters_for(rubbings.lanes.filter_map(((_, spot)) => @post.lanes.houses[spot]))
 }
 
