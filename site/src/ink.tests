@@ -33,3 +33,10 @@ test "a sign that has all its boards is passed over" {
   for pairing in Pairing.all { expect lanes.nail_up(Board { branch: 6, pairing }) }
   expect stained().worst_sign(lanes) == 2
 }
+
+test "a sign that has all its boards is still found, if no other has misled anyone" {
+  var ink = stained(), lanes = hamlet.with_lanes()
+  for pairing in Pairing.all { expect lanes.nail_up(Board { branch: 2, pairing }) }
+  ink.fade(75)
+  expect ink.blame().keys() == [2] and ink.worst_sign(lanes) == 2
+}
