@@ -70,6 +70,9 @@ fn Blame.add(edit self, mistake: Mistake) {
 
 // The sign that has wasted the most steps, of those that have room for another board.
 pub fn Ink.worst_sign(self, lanes: Lanes) -> Spot? {
+  // It finds a sign that has misled a letter, whenever there is one.
+  claim if result is some(branch) { @blame().has(branch) } else { @blame().is_empty() }
+
   blamed = @blame()
   blamed.keys()
     .filter(branch => lanes.boards_at(branch).size < Pairing.all.size)
