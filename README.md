@@ -77,6 +77,7 @@ has only been seen on Chromium's software GPU.
   new letter.
 - A step is in vain unless it's on the straight way to where the letter is now. The tally gives their
   share for the letters that were delivered, of the last 50 to come in.
+- "Inkiest sign" passes over a sign that has all three boards, unless no other has any blame.
 - A sign is blamed two steps for each of its branch's lanes that a misled letter tried. Ink and blame
   fade in a minute. A new board clears the blame for the letters that it would have stopped, and a
   new lane for those whose house it joins to the branch.

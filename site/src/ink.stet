@@ -68,15 +68,14 @@ fn Blame.add(edit self, mistake: Mistake) {
   @steps += mistake.steps
 }
 
-// The sign that has wasted the most steps, of those that have room for another board.
+// The sign that has wasted the most steps. Those that have room for another board come first.
 pub fn Ink.worst_sign(self, lanes: Lanes) -> Spot? {
   // It finds a sign that has misled a letter, whenever there is one.
   claim if result is some(branch) { @blame().has(branch) } else { @blame().is_empty() }
 
   blamed = @blame()
   blamed.keys()
-    .filter(branch => lanes.boards_at(branch).size < Pairing.all.size)
-    .max_by(branch => blamed[branch].steps)
+    .max_by(branch => (lanes.boards_at(branch).size < Pairing.all.size, blamed[branch].steps))
 }
 
 // The part of a sign's blame that this board would have prevented.
