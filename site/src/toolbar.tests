@@ -78,3 +78,18 @@ test "with every lane rubbed out, letters only come back, and the paint is gone"
   looking.skip(tab, 0s)
   expect looking.is_near(tab.color_at(looking.map, 300.0, 520.0), 0xf2ecd6, slack: 24)
 }
+
+test "the map stays where Show all puts it, once there's no letter to ride along with" {
+  set_time_limit(8m)
+  tab = open_village()
+  tab.set_gpu_drawing(false)
+  tab.click("Ride along")
+  expect test_tabs.becomes_true(30s, () => tab.is_visible("Delivered!"))
+  tab.click("Close")
+  tab.click("Pause")
+  tab.click("Show all")
+  looking.skip(tab, 0s)
+  picture = samples(tab)
+  looking.skip(tab, 3s)
+  expect samples(tab) == picture
+}
