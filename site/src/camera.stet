@@ -7,10 +7,12 @@ import ./lanes { office }
 const closest: F32 = 5
 
 // `window` is in CSS pixels, and `scale` is how many of those a unit of the map takes.
+// `destination` is a place that the camera is on its way to.
 pub type Camera {
   pub readonly center: Vec2 = grid.place(office) - vec2(0, 30),
   pub readonly scale: F32 = 1.1,
   pub readonly window: Vec2 = vec2(1280, 800),
+  destination: Vec2? = none,
 }
 
 pub fn Camera.new() -> Camera { Camera {} }
@@ -27,6 +29,9 @@ pub fn Camera.resize(edit self, window: Vec2) { @window = window.max(vec2(1, 1))
 
 // Keeps what was under a gesture under it, as far as the edges of the map allow.
 pub fn Camera.follow(edit self, motion: Motion) {
+  // It stays where a person has put it.
+  claim @destination is none
+
   pixel = vec2(F32(motion.x), F32(motion.y))
   held = @on_map(pixel - vec2(F32(motion.dx), F32(motion.dy)))
   @scale = clamp(@scale * F32(motion.scale), min(@whole_map(), 1), closest)
@@ -37,8 +42,10 @@ pub fn Camera.follow(edit self, motion: Motion) {
   @center = @center.max(grid.size / 2 - slack).min(grid.size / 2 + slack)
 }
 
-pub fn Camera.glide_toward(edit self, at: Vec2, seconds: F32) {
-  @center = at.mix(@center, exp(seconds * -2.5))
+pub fn Camera.head_for(edit self, destination: Vec2?) { @destination = destination }
+
+pub fn Camera.glide(edit self, seconds: F32) {
+  if @destination is some(at) { @center = at.mix(@center, exp(seconds * -2.5)) }
 }
 
 pub fn Camera.can_zoom_in(self) -> Bool { @scale < closest }

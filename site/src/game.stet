@@ -45,9 +45,6 @@ var pen: Spot? = none
 pub var is_over_lane = false
 pub var is_over_thing = false
 
-// A place that the camera is on its way to.
-var destination: Vec2? = none
-
 // ## Time
 
 // Moves everything on to the next frame.
@@ -58,7 +55,7 @@ pub fn advance(seconds: F32, window: Vec2) {
   if @has_apprentice { @apprentice.work(edit @world, seconds * @pace.speed) }
   if @chosen is some(:letter(id)) { keep_up_with(id) }
   if @chosen is some(:sign(branch)) and not @world.post.lanes.has_sign(branch) { @chosen = none }
-  if @destination is some(at) and @pen is none { @camera.glide_toward(at, seconds) }
+  if @pen is none { @camera.glide(seconds) }
 }
 
 pub fn toggle_pace(wanted: Pace) {
@@ -68,7 +65,7 @@ pub fn toggle_pace(wanted: Pace) {
 pub fn start_over() {
   @seed += 1 + Random.below(1_000_000)
   @world = World(@seed)
-  (@camera, @chosen, @destination, @pace) = (Camera(), newest_letter(@world), none, :steady)
+  (@camera, @chosen, @pace) = (Camera(), newest_letter(@world), :steady)
 }
 
 // ## What's chosen
@@ -81,13 +78,13 @@ pub fn find_inkiest_sign() {
   branch = @world.ink.worst_sign(@world.post.lanes)
     else return toasts.show("No sign has misled anyone lately.")
   @chosen = :sign(branch)
-  @destination = signposts.arm_for(@world.post.lanes, branch).center()
+  @camera.head_for(signposts.arm_for(@world.post.lanes, branch).center())
 }
 
 // A little while after a letter's story ends, the card goes on to a new one.
 fn keep_up_with(id: Int) {
   if @world.walker(id) is some(walker) {
-    if @is_riding { @destination = walker.place(@world.post.lanes) }
+    if @is_riding { @camera.head_for(walker.place(@world.post.lanes)) }
   } else if F32(@world.time) - (@world.logbook.ending_of(id)?.time else 0) > lingering_seconds {
     @chosen = newest_letter(@world)
   }
@@ -105,7 +102,10 @@ pub fn move_camera(motion: Motion) {
 
 pub fn zoom(factor: F64) { @camera.zoom(factor) }
 
-pub fn ride_along(is_on: Bool) { (@is_riding, @destination) = (is_on, none) }
+pub fn ride_along(is_on: Bool) {
+  @is_riding = is_on
+  @camera.head_for(none)
+}
 
 // ## Lanes and signs
 

@@ -58,7 +58,10 @@ pub fn Roads.wet_paper(self, edit pass: g.RenderPass, real_time: F32) {
   pass.draw_quads(
     @all,
     :max,
-    road => Quad.square(road.curve.end, 1 + 180 * saturate((real_time - road.laid_at) * 0.7).sqrt()),
+    road => Quad.square(
+      road.curve.end,
+      1 + 180 * saturate((real_time - road.laid_at) * 0.7).sqrt(),
+    ),
     (pixel, _) => (white * smoothstep(0.5, 0.05, (pixel.uv - 0.5).length())).opaque(),
   )
 }
