@@ -32,6 +32,7 @@ pub fn Camera.follow(edit self, motion: Motion) {
   // It stays where a person has put it.
   claim @destination is none
 
+  @destination = none
   pixel = vec2(F32(motion.x), F32(motion.y))
   held = @on_map(pixel - vec2(F32(motion.dx), F32(motion.dy)))
   @scale = clamp(@scale * F32(motion.scale), min(@whole_map(), 1), closest)

@@ -97,7 +97,7 @@ fn newest_letter(village: World) -> Thing? { :letter(try village.walkers.last()?
 // Someone who is riding along can zoom, but any other move takes the camera back.
 pub fn move_camera(motion: Motion) {
   @camera.follow(motion)
-  if motion.scale == 1.0 or not @is_riding { ride_along(false) }
+  if motion.scale == 1.0 { @is_riding = false }
 }
 
 pub fn zoom(factor: F64) { @camera.zoom(factor) }
