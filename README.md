@@ -15,8 +15,9 @@ that backs out drags ink behind it, and the sign that sent it there gets a blot.
 - **Click a letter** to follow it, or write your own, even to a house that doesn't exist.
 - **Or just watch.** An apprentice lays lanes and nails up boards until you take over.
 
-Drag open land to move the map, and scroll or pinch to zoom. `?` lists the keys. A reload starts
-again from the first village.
+Drag open land to move the map, and scroll or pinch to zoom. With a keyboard, the arrows move the
+map under a sight, in small steps with Shift. Enter clicks there, and Space puts the pen down or lifts
+it. `?` lists the keys. A reload starts again from the first village.
 
 ## What's proved
 

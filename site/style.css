@@ -15,6 +15,21 @@ canvas { position: fixed; inset: 0; width: 100%; height: 100%; touch-action: non
 canvas.over-lane { cursor: crosshair; }
 canvas.over-thing { cursor: pointer; }
 
+/* The keys' pointer. */
+.sight {
+  display: none;
+  position: fixed;
+  inset: 50% auto auto 50%;
+  translate: -50% -50%;
+  width: 22px;
+  height: 22px;
+  border: 2px solid var(--pen);
+  border-radius: 50%;
+  box-shadow: 0 0 0 2px white, inset 0 0 0 2px white;
+  pointer-events: none;
+}
+canvas:focus-visible + .sight { display: block; }
+
 /* Whatever lies on the map is a sheet of paper. */
 .sheet {
   padding: 12px 14px;

@@ -143,7 +143,7 @@ action rub_out(branch: Spot) {
 
 // ## The pointer
 
-pub fn choose_tool(wanted: Tool) { @tool = wanted }
+pub fn choose_tool(wanted: Tool) { (@tool, @pen) = (wanted, none) }
 
 pub fn hover(pixel: Vec2?) {
   @pointer = pixel
@@ -162,8 +162,20 @@ pub fn put_pen_down(pixel: Vec2) {
 
 pub fn lift_pen() { @pen = none }
 
+pub fn toggle_pen(pixel: Vec2) { if @pen is none { put_pen_down(pixel) } else { lift_pen() } }
+
 pub fn drag(pixel: Vec2, motion: Motion) {
-  start = @pen else return move_camera(motion)
+  if @pen is none { move_camera(motion) } else { pull_pen(pixel) }
+}
+
+// The keys have moved the map under the pointer.
+pub fn aim(pixel: Vec2) {
+  hover(pixel)
+  pull_pen(pixel)
+}
+
+fn pull_pen(pixel: Vec2) {
+  start = @pen else return
   stroke = pointing.pen_stroke(@world.post.lanes, start, @camera.on_map(pixel))
   @pen = stroke.last()
   if stroke.all(spot => @world.post.lanes.reaches(spot)) { return }

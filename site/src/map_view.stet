@@ -3,10 +3,13 @@ import browser
 import gpu
 import graphics
 import shading { Vec2, vec2 }
-import extra/gestures
+import extra/gestures { Motion }
 import extra/zoomable/buttons { Buttons }
 import ./game
 import ./paint/painter { Painter }
+
+// How many pixels an arrow key moves the map while Shift is held.
+const nudge = 10.0
 
 var screen: HTMLCanvasElement? = none
 pub var has_gpu: Bool? = none
@@ -76,9 +79,25 @@ fn turn_wheel(event: PointerEvent) {
 }
 
 fn press_key(event: KeyEvent) {
-  window = game.camera.window
-  game.move_camera(gestures.key(event, F64(window.x), F64(window.y)) else return)
+  motion = motion_for(event) else return
   event.prevent_default()
+  game.move_camera(motion)
+  use_sight(pixel => game.aim(pixel))
+}
+
+fn motion_for(event: KeyEvent) -> Motion? {
+  window = game.camera.window
+  if not event.shift or not event.key.starts_with("Arrow") {
+    return gestures.key(event, F64(window.x), F64(window.y))
+  }
+
+  // A window that's ten nudges across moves by just one.
+  gestures.key(KeyEvent { ..event, shift: false }, nudge * 10, nudge * 10)
+}
+
+// For the keys, a sight in the middle of the window is the pointer, unless a real one is down.
+fn use_sight(act: fn(Vec2)) {
+  if @pointers.count() == 0 { act(game.camera.window / 2) }
 }
 
 pub view MapView() {
@@ -86,7 +105,7 @@ pub view MapView() {
     class.over-lane={game.is_over_lane}
     class.over-thing={game.is_over_thing}
     role="img"
-    aria-label="A map of the village. The arrow keys move it, and plus and minus zoom."
+    aria-label="A map of the village. The arrow keys move it, and plus and minus zoom. Enter clicks in its middle, and Space puts the pen down there or lifts it."
     tabindex="0"
     on.mount={@screen = element}
     on.pointerdown={press(event)}
@@ -97,7 +116,11 @@ pub view MapView() {
     on.contextmenu={event.prevent_default()}
     on.wheel={turn_wheel(event)}
     on.keydown={press_key(event)}
+    on.keydown.enter={if not event.repeat { use_sight(pixel => game.tap(pixel)) }}
+    on.keydown.space={if not event.repeat { use_sight(pixel => game.toggle_pen(pixel)) }}
+    on.blur={game.lift_pen()}
   ></canvas>
+  <div class="sight"></div>
   <div class="zoom">
     <Buttons
       can_zoom_in={game.camera.can_zoom_in()}

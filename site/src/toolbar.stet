@@ -100,6 +100,9 @@ view Help(on.close) {
         "Neighbors like the same things, so a branch that keeps to one neighborhood misleads less."
       </li>
       <li>"Click a letter to follow it, or a house to write to it."</li>
+      <li>
+        "With a keyboard, tab to the map and bring a place to its middle with the arrows. Shift makes the steps small. Enter clicks there, and Space puts the pen down or lifts it. F8 goes to Undo."
+      </li>
     </ul>
     <shortcuts.Sheet commands={commands}/>
     <footer class="row">
