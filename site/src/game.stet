@@ -162,7 +162,9 @@ pub fn put_pen_down(pixel: Vec2) {
 
 pub fn lift_pen() { @pen = none }
 
-pub fn toggle_pen(pixel: Vec2) { if @pen is none { put_pen_down(pixel) } else { lift_pen() } }
+pub fn toggle_pen(pixel: Vec2) {
+  if @pen is none { put_pen_down(pixel) } else { lift_pen() }
+}
 
 pub fn drag(pixel: Vec2, motion: Motion) {
   if @pen is none { move_camera(motion) } else { pull_pen(pixel) }
