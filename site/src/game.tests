@@ -16,11 +16,17 @@ fn open_paused() -> BrowserTab {
   tab
 }
 
-// Lays a lane to one of the houses in view that had none at first.
-fn join_house(tab: BrowserTab, which: Int) {
+// The houses in view that have no lane at first, from the south up.
+fn gates_in_view() -> List<Spot> {
   first = opening_world()
-  gates = first.houses_without_lanes().filter(it => is_in_plain_sight(first, grid.place(it)))
-  click_on_map(tab, pointing.middle_of_building(gates.reversed()[which]))
+  first.houses_without_lanes().reversed().filter(gate => {
+    at = pointing.middle_of_building(gate)
+    is_in_plain_sight(first, at) and looking.in_window(at).y > 300
+  })
+}
+
+fn join_house(tab: BrowserTab, which: Int) {
+  click_on_map(tab, pointing.middle_of_building(gates_in_view()[which]))
   tab.click("Lay a lane to it")
 }
 
@@ -31,4 +37,93 @@ test "a lane is still there after a reload" {
   expect figures(tab)[0] == "51 of 351"
   tab.reload()
   expect figures(tab)[0] == "51 of 351"
+}
+
+// All of the tally but the steps in vain, which are only those of the latest letters.
+fn lasting_figures(tab: BrowserTab) -> List<Text> {
+  var all = figures(tab)
+  all.remove(3)
+  all
+}
+
+fn expect_to_outlast_reload(tab: BrowserTab, earlier: [Text]) {
+  now = lasting_figures(tab)
+  expect now != earlier
+  tab.reload()
+  tab.click("Pause")
+  expect lasting_figures(tab) == now
+  wait(200ms)
+}
+
+test "a reload loses nothing that the player has done or earned" {
+  set_time_limit(8m)
+  tab = open_paused()
+  first = opening_world()
+  street = curves.lane_to(first.post.lanes, first.post.lanes.onward[office][0])
+  arm = signposts.all_arms(first.post.lanes).last() else panic("there are many")
+  for deed in 0..7 {
+    var earlier = lasting_figures(tab)
+    match deed {
+      0 | 1 => {
+        click_on_map(tab, arm.center())
+        tab.click(if deed == 0 { "Nail up door and tree" } else { "Take down door and tree" })
+      }
+      2 => join_house(tab, 0)
+      3 => {
+        tab.click("Pause")
+        wait(40s)
+        tab.click("Pause")
+      }
+      4 | 5 => {
+        tab.click("Rub out")
+        click_on_map(tab, street.at(0.7))
+        if deed == 4 {
+          earlier = lasting_figures(tab)
+          tab.click("Undo")
+        }
+      }
+      else => {
+        tab.click("How to play")
+        tab.click("Start a new village")
+        tab.click("Leave it")
+      }
+    }
+
+    expect_to_outlast_reload(tab, earlier)
+  }
+}
+
+test "two tabs share one village, so neither undoes the other's work" {
+  set_time_limit(8m)
+  (left, right) = (open_paused(), open_paused())
+  join_house(left, 0)
+  wait(200ms)
+  expect figures(right)[0] == figures(left)[0] == "51 of 351"
+  looking.skip(right, 0s)
+  expect looking.is_near(looking.color_on_map(right, grid.place(gates_in_view()[0])), 0xf7e9c4)
+  right.set_gpu_drawing(false)
+  join_house(right, 1)
+  wait(200ms)
+  joined = figures(right)[0]
+  expect joined != "51 of 351" and figures(left)[0] == joined
+
+  // Both run on, and each delivers its own letters.
+  before = (figures(left)[1], figures(right)[1])
+  for tab in [left, right] { tab.click("Pause") }
+  wait(20s)
+  expect figures(left)[1] != before.0 and figures(right)[1] != before.1
+  left.reload()
+  expect figures(left)[0] == joined and figures(right)[0] == joined
+}
+
+test "a new village takes away the old one's Undo" {
+  set_time_limit(8m)
+  tab = open_paused()
+  lanes = opening_world().post.lanes
+  tab.click("Rub out")
+  click_on_map(tab, curves.lane_to(lanes, lanes.onward[office][0]).at(0.7))
+  expect tab.is_visible("Undo")
+  for button in ["How to play", "Start a new village", "Leave it"] { tab.click(button) }
+  wait(1s)
+  expect not tab.is_visible("Undo")
 }
