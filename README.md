@@ -17,7 +17,7 @@ that backs out drags ink behind it, and the sign that sent it there gets a blot.
 
 Drag open land to move the map, and scroll or pinch to zoom. With a keyboard, the arrows move the
 map under a sight, in small steps with Shift. Enter clicks there, and Space puts the pen down or lifts
-it. `?` lists the keys. A reload starts again from the first village.
+it. `?` lists the keys.
 
 ## What's proved
 
@@ -76,6 +76,9 @@ has only been seen on Chromium's software GPU.
 - Undo also puts each letter for that branch back as far along its way as it had got, unless newer
   lanes have changed that way. One that has already given up stays returned, and its house gets one
   new letter.
+- The browser keeps a village from when the player first changes it: its lanes, boards and tally, but
+  not its ink or Undo. After a reload, the letters that were out are posted afresh. Two tabs share
+  the lanes and boards, and the tally that's kept is from the one that was last opened or edited.
 - A step is in vain unless it's on the straight way to where the letter is now. The tally gives their
   share for the letters that were delivered, of the last 50 to come in.
 - "Inkiest sign" passes over a sign that has all three boards, unless no other has any blame.
@@ -93,6 +96,7 @@ It's all in site/src.
 | Their proofs | beside the code, and in histories for a letter's whole journey |
 | The map | grid, village, paths, curves, gardens and signposts |
 | Life on it | world, with walkers, senders, ink, logbook and apprentice |
+| What the browser keeps | saves, whose layout is recorded in saved/ at the project's top |
 | The drawings | art/, as lists of shapes that both the GPU and the cards' SVG draw |
 | The picture | paint/, starting from painter |
 | The page | app, map_view, toolbar and cards/, with their state in game |

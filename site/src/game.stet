@@ -1,5 +1,6 @@
 // The page's state, and the things that a person can do to it.
 import shading { Vec2 }
+import storage
 import extra/gestures { Motion }
 import widgets/toasts
 import ./apprentice { Apprentice }
@@ -9,6 +10,7 @@ import ./lanes { Board, Spot }
 import ./paint/marks { Marks }
 import ./pictures { Address }
 import ./pointing { Thing }
+import ./saves { Save }
 import ./signposts
 import ./world { World }
 
@@ -22,16 +24,17 @@ pub table Pace | speed: F32 {
 
 const lingering_seconds: F32 = 8
 
+live saved = storage.slot<Save?>("village", none, on.outside_change: follow_other_tab())
+
 // Everyone's first village is the same one.
-pub var seed = 1
-pub var world = World(@seed)
+pub var world = if @saved.value is some(save) { World.resume(save) } else { World(1) }
 pub var pace = Pace.steady
 pub var camera = Camera()
 pub var tool = Tool.pen
 pub var chosen: Thing? = newest_letter(@world)
 
 // The apprentice steps aside as soon as the player changes a lane or a sign.
-pub var has_apprentice = true
+pub var has_apprentice = @saved.value?.has_apprentice else true
 var apprentice = Apprentice()
 
 // Whether the camera goes with the chosen letter.
@@ -44,6 +47,35 @@ var pen: Spot? = none
 // These choose the cursor.
 pub var is_over_lane = false
 pub var is_over_thing = false
+
+// ## Saving
+
+// A village is saved once the player has changed it, by the tab that was last opened or edited.
+var is_saved_here = @saved.value is not none
+
+task keep_saved {
+  run while @is_saved_here
+  restart on @world.seed, @world.edition, @world.post.sent, @world.post.trips.size, @has_apprentice
+
+  @saved.set(saves.of(@world, @has_apprentice))
+}
+
+fn take_over() { (@has_apprentice, @is_saved_here) = (false, true) }
+
+// This tab takes up the other's lanes and boards, so that it can't save old ones over them.
+fn follow_other_tab() {
+  @is_saved_here = false
+  save = @saved.value else return
+  if save.plan == saves.plan_of(@world) { return }
+  @has_apprentice = false
+  move_to(World.resume(save, edition: @world.edition + 1))
+}
+
+fn move_to(take village: World) {
+  rub_out.stop()
+  (@chosen, @pen) = (newest_letter(village), none)
+  @world = village
+}
 
 // ## Time
 
@@ -63,9 +95,8 @@ pub fn toggle_pace(wanted: Pace) {
 }
 
 pub fn start_over() {
-  @seed += 1 + Random.below(1_000_000)
-  @world = World(@seed)
-  (@camera, @chosen, @pace) = (Camera(), newest_letter(@world), :steady)
+  move_to(World(@world.seed +% (1 + Random.below(1_000_000))))
+  (@camera, @pace, @is_saved_here) = (Camera(), :steady, true)
 }
 
 // ## What's chosen
@@ -112,32 +143,32 @@ pub fn ride_along(is_on: Bool) {
 pub fn employ_apprentice(is_on: Bool) { @has_apprentice = is_on }
 
 pub fn lay_lane_to(gate: Spot) {
-  @has_apprentice = false
+  take_over()
   @world.lay_lane_to(gate)
 }
 
 pub fn nail_up(board: Board) {
-  @has_apprentice = false
+  take_over()
   @world.nail_up(board)
 }
 
 pub fn take_down(board: Board) {
-  @has_apprentice = false
+  take_over()
   @world.take_down(board)
 }
 
 action rub_out(branch: Spot) {
   overlap if running
 
-  rubbed_in = @seed
   houses = @world.post.lanes.houses_down(branch)
   rubbings = @world.rub_out(branch) else return
-  @has_apprentice = false
+  take_over()
   if await toasts.show_with_button(
     "Rubbed out the lanes to {houses.with_noun("house", "houses")}.",
     "Undo",
   ) {
-    if @seed == rubbed_in { @world.restore(rubbings) }
+    @is_saved_here = true
+    @world.restore(rubbings)
   }
 }
 
@@ -181,7 +212,7 @@ fn pull_pen(pixel: Vec2) {
   stroke = pointing.pen_stroke(@world.post.lanes, start, @camera.on_map(pixel))
   @pen = stroke.last()
   if stroke.all(spot => @world.post.lanes.reaches(spot)) { return }
-  @has_apprentice = false
+  take_over()
   @world.lay(stroke)
 }
 

@@ -1,5 +1,6 @@
 // The lanes, which branch out from the post office and never meet again, and the signs on them.
 // Nothing here knows where a spot is on the map.
+import json { Json }
 import ./pictures { Address, Kind, Pairing, Picture }
 import ./signs { Clue, Sign }
 
@@ -15,6 +16,7 @@ pub type BySpot<T> = List<T> where it.size == spot_count
 
 // A board of pairs, which is nailed under the sign for a branch.
 pub data Board { branch: Spot, pairing: Pairing }
+Board is Json
 
 // A spot's route lists the spots from the office to it, and is empty if no lane goes there. So a
 // house is down a branch exactly when its route has that branch.

@@ -16,6 +16,8 @@ pub type Logbook {
 
 pub fn Logbook.new() -> Logbook { Logbook {} }
 
+pub fn Logbook.resume(received: BySpot<Int>) -> Logbook { Logbook { received } }
+
 pub fn Logbook.record(edit self, ending: Ending) {
   if ending.gate is some(gate) { @received[gate] += 1 }
   @endings.push(ending)

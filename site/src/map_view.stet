@@ -30,7 +30,7 @@ task find_gpu {
 
 task play {
   run while @has_gpu == true and @screen is some(canvas)
-  restart on game.seed
+  restart on game.world.seed
 
   var painter = Painter(game.world)
   var last_frame = await Window.next_frame()

@@ -1,6 +1,8 @@
 // The pictures that stand in for addresses. A house has a door, an animal and a tree, and an
 // envelope shows one of each.
 
+import json { Json }
+
 pub type Kind = door | animal | tree
 
 pub const pictures_per_kind = 8
@@ -31,6 +33,7 @@ pub table Picture | kind: Kind | label: Str {
   birch           | :tree      | "birch"
   lilac           | :tree      | "lilac"
 }
+Picture is Json
 
 pub fn Kind.pictures(self) -> List<Picture> { Picture.all.filter(picture => picture.kind == self) }
 
@@ -40,9 +43,11 @@ pub table Pairing | first: Kind | second: Kind {
   door_and_tree   | :door       | :tree
   animal_and_tree | :animal     | :tree
 }
+Pairing is Json
 
 pub data Address { door: Picture, animal: Picture, tree: Picture }
   where door.kind == :door and animal.kind == :animal and tree.kind == :tree
+Address is Json
 
 pub fn Address.picture(self, kind: Kind) -> Picture {
   claim result.kind == kind and (result == @door or result == @animal or result == @tree)

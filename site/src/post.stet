@@ -31,7 +31,9 @@ spec fn is_on_course(trip: Trip, lanes: Lanes) -> Bool {
 
 fn boards_earned(delivered: Size) -> Int { starting_boards + delivered / deliveries_per_board }
 
-pub fn Post.new(houses: lanes.BySpot<Address?>) -> Post { Post { lanes: Lanes(houses) } }
+pub fn Post.new(houses: lanes.BySpot<Address?>, delivered: Size = 0, returned: Size = 0) -> Post {
+  Post { lanes: Lanes(houses), sent: delivered + returned, delivered, returned }
+}
 
 pub fn Post.spare_boards(self) -> Int {
   // These are README.md's numbers, written out so that the limit doesn't come from the code.

@@ -8,6 +8,7 @@ import ./logbook { Ending, Logbook }
 import ./paths
 import ./pictures { Address }
 import ./post { Post }
+import ./saves { Save }
 import ./senders
 import ./village { Village, goose_house }
 import ./walkers { Walker }
@@ -22,6 +23,7 @@ const seconds_to_undo: F32 = 3
 // again. `time` is the post's, which can be paused and hurried, but paint dries in `real_time`.
 // `boards_due` are those that Undo had no sign for, which a later Undo may bring back.
 pub type World {
+  pub readonly seed: Int,
   pub readonly village: Village,
   pub readonly post: Post,
   pub readonly walkers: List<Walker> = [],
@@ -40,13 +42,42 @@ pub type World {
 pub fn World.new(seed: Int) -> World {
   var rng = random.new(seed)
   village = Village(edit rng)
-  var world = World { post: Post(village.houses()), village, rng }
+  var world = World { seed, post: Post(village.houses()), village, rng }
   world.lay_old_lanes()
 
   // The post has been running for a while, so there's something to see from the start.
   for _ in 0..warm_up_seconds * 4 { world.step(0.25) }
   world.let_paint_dry(warm_up_seconds)
   _ = world.send(goose_house)
+  world
+}
+
+// A save may have been written by hand, so whatever couldn't have been done in the village is left
+// out. The letters that were out start again from the office.
+pub fn World.resume(save: Save, edition: Int = 0) -> World {
+  var rng = random.new(save.plan.seed)
+  village = Village(edit rng)
+  received = save.received.map(count => Int(count))
+  var world = World {
+    seed: save.plan.seed,
+    post: Post(village.houses(), delivered: received.sum(), returned: save.returned),
+    logbook: Logbook.resume(received),
+    village,
+    edition,
+    rng,
+  }
+
+  for (from, to) in save.plan.lanes {
+    if grid.neighbors(from).has(to) { world.lay([from, to]) }
+  }
+
+  for board in save.plan.boards { world.nail_up(board) }
+  for gate in save.missed {
+    if world.post.lanes.houses[gate] is some(address) { world.note_return(address) }
+  }
+
+  for address in save.out { _ = world.send(address) }
+  world.let_paint_dry(warm_up_seconds)
   world
 }
 

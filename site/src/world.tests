@@ -138,7 +138,7 @@ test "a letter that's in the garden when its lane is rubbed out still counts as 
 fn village_at_dawn() -> World {
   var rng = random.new(1)
   land = Village(edit rng)
-  var world = World { post: Post(land.houses()), village: land, rng }
+  var world = World { seed: 1, post: Post(land.houses()), village: land, rng }
   world.lay_old_lanes()
   world
 }
