@@ -5,7 +5,8 @@ import ./letter { Move, has_tried_in_order, steps_left }
 import ./pictures { Address }
 import ./post { Post }
 
-// There's a case for each method that changes a Post.
+// There's a case for each method that changes a Post. If one is added without a case, the claims on
+// Post itself still stop it from losing a letter or making a search longer.
 pub type Event =
   | send(Address, Size)
   | step(Int)

@@ -33,6 +33,7 @@ pub table Picture | kind: Kind | label: Str {
   birch           | :tree      | "birch"
   lilac           | :tree      | "lilac"
 }
+
 Picture is Json
 
 pub fn Kind.pictures(self) -> List<Picture> { Picture.all.filter(picture => picture.kind == self) }
@@ -43,10 +44,12 @@ pub table Pairing | first: Kind | second: Kind {
   door_and_tree   | :door       | :tree
   animal_and_tree | :animal     | :tree
 }
+
 Pairing is Json
 
 pub data Address { door: Picture, animal: Picture, tree: Picture }
   where door.kind == :door and animal.kind == :animal and tree.kind == :tree
+
 Address is Json
 
 pub fn Address.picture(self, kind: Kind) -> Picture {

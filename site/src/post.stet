@@ -23,6 +23,26 @@ pub type Post {
   claim every id, trip in @trips { id < @sent and is_on_course(trip, @lanes) }
   claim every _, trip in @trips { has_walked_here(trip.letter, @lanes) }
   claim @lanes.boards.size <= boards_earned(@delivered)
+  // These bind any method that's added later, too.
+  claim every method { @lanes.houses == old @lanes.houses }
+  claim every method except [step] { keeps_letters(self, old self) }
+  claim every method except [step, put_back] { lengthens_no_search(self, old self) }
+
+// Each letter is still out, forgets nothing, and is still sure of its house if that has a lane.
+spec fn keeps_letters(after: Post, before: Post) -> Bool {
+  every id, was in before.trips {
+    after.trips.get(id) is some(now)
+      and remembers(now, was)
+      and if was.home is some(home) and after.lanes.reaches(home) { now.home == home }
+  }
+}
+
+spec fn lengthens_no_search(after: Post, before: Post) -> Bool {
+  every id, was in before.trips {
+    after.trips.get(id) is some(now)
+      and steps_left(now.letter, after.lanes) <= steps_left(was.letter, before.lanes)
+  }
+}
 
 spec fn is_on_course(trip: Trip, lanes: Lanes) -> Bool {
   lanes.reaches(trip.letter.at)
