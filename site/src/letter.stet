@@ -35,6 +35,15 @@ pub spec fn has_walked_here(letter: Letter, lanes: Lanes) -> Bool {
   every spot in lanes.routes[letter.at] { spot == office or letter.tried.has(spot) }
 }
 
+// Each lane that goes on from where the letter is has been tried, or is ruled out by its sign.
+pub spec fn has_no_way_on(letter: Letter, lanes: Lanes) -> Bool {
+  every next: Spot {
+    if lanes.before(next) == letter.at {
+      letter.tried.has(next) or not lanes.allows(next, letter.address)
+    }
+  }
+}
+
 // The most steps that a letter could still take: down and back along each lane that it hasn't
 // tried, back to the office, and in at a door.
 pub spec fn steps_left(letter: Letter, lanes: Lanes) -> Int {
@@ -63,6 +72,8 @@ pub fn Letter.step(edit self, lanes: Lanes) -> Move {
     :delivered => identical(self, old self)
     :returned => identical(self, old self) and @at == office
   }
+
+  claim if result is :back(_) | :returned { has_no_way_on(old self, lanes) }
 
   claim if result is :down(_) | :back(_) {
     steps_left(self, lanes) == steps_left(old self, lanes) - 1

@@ -1,7 +1,9 @@
 // The lanes and the letters that are out on them. Other modules can only change either through
 // these methods, so the rules here hold however the player's edits fall between the letters' steps.
 import ./lanes { Board, Lanes, Spot, office, spot_count }
-import ./letter { Letter, Move, can_still_find, has_tried_in_order, has_walked_here, steps_left }
+import ./letter {
+  Letter, Move, can_still_find, has_no_way_on, has_tried_in_order, has_walked_here, steps_left,
+}
 import ./pictures { Address }
 
 const starting_boards = 7
@@ -125,6 +127,10 @@ pub fn Post.step(edit self, id: Int) -> Move {
   claim if result is :down(next) {
     not before.letter.tried.has(next) and @trips[id].letter.tried.has(next)
   }
+
+  // It obeys the signs, and only turns back when it must, whether or not it has a house.
+  claim if result is :down(next) { @lanes.allows(next, before.letter.address) }
+  claim if result is :back(_) | :returned { has_no_way_on(before.letter, @lanes) }
 
   claim every other, trip in old @trips { other == id or @trips.get(other) == trip }
   claim every other, _ in @trips { (old @trips).has(other) }
