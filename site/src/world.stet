@@ -3,7 +3,7 @@ import random { Rng }
 import shading { noise, vec2 }
 import ./grid
 import ./ink { Ink, Mistake, Trail }
-import ./lanes { Board, BySpot, Spot, office, spot_count }
+import ./lanes { Board, BySpot, Lanes, Spot, office, spot_count }
 import ./logbook { Ending, Logbook }
 import ./paths
 import ./pictures { Address }
@@ -38,6 +38,7 @@ pub type World {
   rng: Rng,
 }
   claim @ink.is_fair_to(@post.lanes)
+  claim every pub method { is_noted(self, old self) }
 
 pub fn World.new(seed: Int) -> World {
   var rng = random.new(seed)
@@ -110,6 +111,13 @@ spec fn is_noted(after: World, before: World) -> Bool {
     or (after.edition == before.edition and identical(after.post.lanes, before.post.lanes))
 }
 
+// Every lane that was there still runs the same way, and every board is still up.
+spec fn only_adds(after: Lanes, before: Lanes) -> Bool {
+  every spot: Spot {
+    not before.reaches(spot) or after.routes[spot] == before.routes[spot]
+  } and after.boards.starts_with(before.boards)
+}
+
 pub fn World.houses_without_lanes(self) -> List<Spot> {
   lanes = @post.lanes
   grid.all_spots().filter(spot => lanes.houses[spot] is not none and not lanes.reaches(spot))
@@ -126,9 +134,13 @@ pub fn World.lay_lane_to(edit self, goal: Spot) { @lay(paths.from_nearest_lane(@
 
 // Lays a lane through these spots, of which the first has one already.
 pub fn World.lay(edit self, way: [Spot]) {
-  claim is_noted(self, old self)
   claim if way.first() is some(start) and (old @post.lanes).reaches(start) {
     every spot in way { @post.lanes.reaches(spot) }
+  }
+
+  claim only_adds(@post.lanes, old @post.lanes)
+  claim every spot: Spot {
+    way.has(spot) or @post.lanes.routes[spot] == (old @post.lanes).routes[spot]
   }
 
   for k in 1..way.size {
@@ -149,7 +161,12 @@ pub data Rubbings { approach: List<Spot>, lanes: List<(Spot, Spot)>, boards: Lis
 
 // Returns none if there's no such branch.
 pub fn World.rub_out(edit self, branch: Spot) -> Rubbings? {
-  claim is_noted(self, old self)
+  spec routes = old @post.lanes.routes
+  claim every spot: Spot {
+    @post.lanes.routes[spot]
+      == if branch != office and routes[spot].has(branch) { [] } else { routes[spot] }
+  }
+
   claim branch == office or not @post.lanes.reaches(branch)
 
   lanes = @post.lanes
@@ -183,7 +200,7 @@ fn World.rescue_walkers(edit self) {
 }
 
 pub fn World.restore(edit self, rubbings: Rubbings) {
-  claim is_noted(self, old self)
+  claim only_adds(@post.lanes, old @post.lanes)
 
   boards = @boards_due + rubbings.boards
 
@@ -208,17 +225,18 @@ fn World.put_back_letters_for(edit self, houses: [Address]) {
 }
 
 pub fn World.nail_up(edit self, board: Board) {
-  claim is_noted(self, old self)
   claim if old (@post.spare_boards() > 0 and @post.lanes.has_sign(board.branch)) {
     @post.lanes.boards.has(board)
   }
+
+  claim only_adds(@post.lanes, old @post.lanes)
 
   if @post.nail_up(board) { @note_change() }
 }
 
 pub fn World.take_down(edit self, board: Board) {
-  claim is_noted(self, old self)
-  claim not @post.lanes.boards.has(board)
+  claim @post.lanes.boards == old @post.lanes.boards.filter(other => other != board)
+  claim @post.lanes.routes == old @post.lanes.routes
 
   @post.take_down(board)
   @note_change()
@@ -243,6 +261,9 @@ pub fn World.walker(self, id: Int) -> Walker? { @walkers.first_where(walker => w
 pub fn World.step(edit self, seconds: F32) {
   // Nothing happens while the post is paused.
   claim if seconds == 0 { identical(self, old self) }
+
+  // Only an edit changes the lanes or the boards.
+  claim identical(@post.lanes, old @post.lanes)
 
   if seconds == 0 { return }
   @time += seconds
