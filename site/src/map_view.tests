@@ -119,3 +119,17 @@ test "the keys can rub out a street, undo that, and draw a lane" {
   steer_to(tab, edit camera, grid.place(world.houses_without_lanes()[0]))
   expect houses_on_lanes(tab) == before
 }
+
+test "zooming out with the pen down draws nothing, though it moves the middle of the map" {
+  set_time_limit(8m)
+  var tab = open_paused(), camera = Camera()
+  lanes = opening_world().post.lanes
+  east = lanes.spots_down(office).max_by(spot => grid.place(spot).x) else office
+  steer_to(tab, edit camera, grid.place(east))
+  tab.press("space")
+  for _ in 0..10 { tab.press("down") }
+  drawn = houses_on_lanes(tab)
+  expect drawn != lanes.houses_reached()
+  for key in ["0", "up"] { tab.press(key) }
+  expect houses_on_lanes(tab) == drawn
+}
