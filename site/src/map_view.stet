@@ -75,14 +75,20 @@ fn cancel(event: PointerEvent) {
 
 fn turn_wheel(event: PointerEvent) {
   event.prevent_default()
-  game.move_camera(gestures.wheel(event, always_zooms: true))
+  move_map(gestures.wheel(event, always_zooms: true))
 }
 
 fn press_key(event: KeyEvent) {
   motion = motion_for(event) else return
   event.prevent_default()
-  game.move_camera(motion)
+  move_map(motion)
   use_sight(pixel => game.aim(pixel))
+}
+
+// A zoom can put some other place under the sight, and the pen mustn't be dragged there.
+fn move_map(motion: Motion) {
+  if motion.scale != 1.0 and @pointers.count() == 0 { game.lift_pen() }
+  game.move_camera(motion)
 }
 
 fn motion_for(event: KeyEvent) -> Motion? {
