@@ -15,9 +15,9 @@ that backs out drags ink behind it, and the sign that sent it there gets a blot.
 - **Click a letter** to follow it, or write your own, even to a house that doesn't exist.
 - **Or just watch.** An apprentice lays lanes and nails up boards until you take over.
 
-Drag open land to move the map, and scroll or pinch to zoom. With a keyboard, the arrows move the
-map under a sight, in small steps with Shift. Enter clicks there, and Space puts the pen down or lifts
-it. `?` lists the keys.
+Drag open land to move the map, and scroll or pinch to zoom. With a keyboard, tab to the map, and the
+arrows move it under a sight, in small steps with Shift. Enter clicks there, and Space puts the pen
+down or lifts it. `?` lists the keys.
 
 ## What's proved
 
@@ -28,6 +28,7 @@ These hold for any houses and lanes, and however edits fall between the letters'
   by exactly when all three are there, and each pair that has a board is at one house there.
 - **A letter never searches the same dead end twice.** It never walks down any lane twice, even one
   that has been rubbed out and drawn again.
+- **A letter obeys the signs,** and only turns back when each way on has been tried or is ruled out.
 - **A letter is delivered only where all its pictures match,** and always when it's at such a house.
 - **A letter only gives up at the office,** and never if a lane has led to its house ever since it
   was sent.
@@ -37,13 +38,16 @@ These hold for any houses and lanes, and however edits fall between the letters'
   that's out is on a lane.
 - **An edit does its job and no more.** Laying a lane, rubbing out a branch, and nailing up or taking
   down a board each work whenever they're allowed. A letter on a lane that's rubbed out is carried
-  back to where the branch began, and the others stay where they are.
+  back to where the branch began, and the others stay where they are. Undo never moves a lane or
+  takes a board down.
 - **Lanes never make a loop,** and no more boards are up than have been earned.
 - **No sign is blamed for a letter whose house is down its branch.**
+- **No letter moves in a frame that takes no time,** which is what Pause gives the post.
 
 Undo is proved for one letter and the way to its house, given that no two houses are alike and that
 nothing else is edited in between: if the letter was sure to be delivered and is still out, it's sure
-to be again. That the page's Undo takes those steps for every letter is only tested.
+to be again. That the page's Undo takes those steps for every letter is only tested, and so is that it
+brings back every lane and board, in whatever order the rubbings out are undone.
 
 ## What's only tested
 
@@ -51,12 +55,16 @@ The proofs stop at the letters' moves from one spot to the next, and at the list
 sign. Tests cover these:
 
 - That the envelopes keep every letter moving until it's in, and that no two houses are alike.
+- That a house whose letter came back is sent another, once it has a lane.
+- That rubbing out and undoing, over and over, keeps no letter out.
+- That a reload keeps the village, and that two tabs don't undo each other's work.
 - Which lanes get ink, how much blame a sign gets, and the steps in vain. They're compared exactly
   with a model that watches the envelopes, while lanes and boards change at random.
 - That each of a sign's pictures has its own place on the arm, for every sign in three full villages,
   and shows on the screen, for four signs.
 - That a sign that has wasted more steps has a larger blot, and that boards cut the wandering.
-- The controls, the tally and the cards, including each reason for a letter's coming back.
+- The controls, by pointer and by keys, the tally and the cards, including each reason for a letter's
+  coming back.
 
 Page tests also look in the picture for the land, lanes, bridges, houses, boards, envelopes, ink and
 highlights. Nothing checks the smoke, the woods, the mills, the boats, or how things sway and hop. It
@@ -68,11 +76,11 @@ has only been seen on Chromium's software GPU.
 - A house that has no lane counts as no match. It then shows an envelope, and gets a new letter when
   a lane reaches it. A letter may also come back if that lane came, or was drawn again by hand, after
   it had set out. Its house then gets a new letter at once.
-- A letter that's carried off a rubbed-out lane waits three seconds. Boards that lose their sign are
-  spare again.
+- A letter that's carried off a rubbed-out lane waits three seconds, or a quarter of that in a
+  hurry. Boards that lose their sign are spare again.
 - Undo lays the branch again, with any of the way to it that has gone since, but leaves newer lanes
   as they are. Its boards go back up if there are enough to spare. One whose sign is still missing
-  waits for the Undo that brings that back.
+  waits for the Undo that brings that back. The branch's ink and blame don't come back.
 - Undo also puts each letter for that branch back as far along its way as it had got, unless newer
   lanes have changed that way. One that has already given up stays returned, and its house gets one
   new letter.
@@ -100,7 +108,7 @@ It's all in site/src.
 | The drawings | art/, as lists of shapes that both the GPU and the cards' SVG draw |
 | The picture | paint/, starting from painter |
 | The page | app, map_view, toolbar and cards/, with their state in game |
-| The tests' models | plainly for the signs, and watching for the ink and the figures |
+| The tests' models | plainly for the signs, and watching for the ink, the figures and the letters owed |
 
 The page uses Stet's look, icons, dialogs, toasts, tooltips, shortcuts, gestures and zoom buttons. It
 leaves extra/zoomable's frame, which scales markup, since this map is drawn afresh at each zoom. It
