@@ -212,10 +212,27 @@ pub fn Post.rub_out(edit self, branch: Spot) {
   }
 
   stump = @lanes.before(branch) else return
+  spec whole = @lanes
   @lanes.rub_out(branch)
   for _, edit trip in @trips {
+    proof if trip.home is some(home) {
+      ways_part_by_stump(trip.letter.at, home, whole, branch, stump)
+    }
+
     if not @lanes.reaches(trip.letter.at) { trip.letter.carry_to(stump) }
     if trip.home is some(home) and not @lanes.reaches(home) { trip.home = none }
+    prove is_on_course(trip, @lanes)
+  }
+}
+
+// What a rubbed-out way shared with one that's left is all on the way to the stump.
+proof fn ways_part_by_stump(at: Spot, home: Spot, lanes: Lanes, branch: Spot, stump: Spot) {
+  claim if lanes.before(branch) == stump
+      and lanes.routes[at].has(branch)
+      and not lanes.routes[home].has(branch) {
+    every spot in lanes.routes[home] {
+      if lanes.routes[at].has(spot) { lanes.routes[stump].has(spot) }
+    }
   }
 }
 

@@ -54,7 +54,8 @@ pub fn World.new(seed: Int) -> World {
 }
 
 // A save may have been written by hand, so whatever couldn't have been done in the village is left
-// out. The letters that were out start again from the office.
+// out. The letters that were out start again from the office. To replace a world that has been
+// drawn, pass a later `edition` than its own.
 pub fn World.resume(save: Save, edition: Int = 0) -> World {
   var rng = random.new(save.plan.seed)
   village = Village(edit rng)
