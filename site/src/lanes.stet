@@ -110,8 +110,9 @@ pub fn Lanes.reaches(self, spot: Spot) -> Bool { not @routes[spot].is_empty() }
 pub proof fn no_route_is_longer_than_the_map(lanes: Lanes, spot: Spot) {
   claim lanes.routes[spot].size <= spot_count
 
-  // Each spot on a route is at a different distance from the office, so none comes twice.
   route = lanes.routes[spot]
+
+  // Each spot on a route is at a different distance from the office, so none comes twice.
   prove every k in 0..route.size { lanes.routes[route[k]].size == k + 1 }
   pigeonhole_in_range(route, each => each, 0, spot_count)
 }
