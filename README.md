@@ -19,6 +19,23 @@ Drag open land to move the map, and scroll or pinch to zoom. With a keyboard, ta
 arrows move it under a sight, in small steps with Shift. Enter clicks there, and Space puts the pen
 down or lifts it. `?` lists the keys.
 
+## The survey, stars and the best plan
+
+- A house's **worst walk** is the steps that its letter would take if it searched every wrong branch
+  that the signs allow before each right one. The tally has the average for the houses on lanes,
+  rounded up to a tenth, and says whether the latest edit raised or lowered it.
+- A sign **fools** a house if the way there passes its fork, takes another branch, and the sign lets
+  that house's letter by. Its card has how many it fools, what that costs them, and the costliest
+  one's envelope, whose pictures are ringed at the houses down the branch.
+- A board's row says how many steps it would take off the sum of all worst walks, or how many taking
+  it down would add.
+- A plan counts once every house is on a lane. It earns one **star**, two at an average of 35 or
+  less, and three at 27 or less. The apprentice's work counts. A village never loses a star.
+- The village remembers its **best plan**, which is the earliest with the lowest average that counted.
+  "Back to best" asks, and then brings back just its lanes and boards. A letter whose way from the
+  office changes is carried back to the last spot whose way doesn't. The counts of letters stay, the
+  apprentice steps aside, and any waiting Undo goes.
+
 ## What's proved
 
 These hold for any houses and lanes, and however edits fall between the letters' steps:
