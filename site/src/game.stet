@@ -28,6 +28,10 @@ live saved = storage.slot<Save?>("village", none, on.outside_change: follow_othe
 
 // Everyone's first village is the same one.
 pub var world = if @saved.value is some(save) { World.resume(save) } else { World(1) }
+
+// The world changes on every frame, so what's slow to work out reads the lanes from here.
+pub live current_lanes = @world.post.lanes
+
 pub var pace = Pace.steady
 pub var camera = Camera()
 pub var tool = Tool.pen

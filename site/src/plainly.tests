@@ -1,6 +1,6 @@
-// A slow, plain model of the signs, which only looks at the houses and at where each lane goes on
-// to.
-import ./lanes { Lanes, Spot }
+// A slow, plain model of the signs and the survey, which only looks at the houses and at where each
+// lane goes on to.
+import ./lanes { Lanes, Spot, office }
 import ./pictures { Address, Kind, Picture }
 
 fn has_sign(lanes: Lanes, branch: Spot) -> Bool {
@@ -39,4 +39,39 @@ pub fn misleads(lanes: Lanes, branch: Spot, address: Address) -> Bool {
 pub fn pictures_down(lanes: Lanes, branch: Spot) -> List<Picture> {
   found = houses_down(lanes, branch).flat_map(house => [house.door, house.animal, house.tree])
   Picture.all.filter(picture => found.has(picture))
+}
+
+// The steps that a letter takes down a wrong branch and back, if it searches all that it may.
+pub fn steps_searching(lanes: Lanes, branch: Spot, address: Address) -> Int {
+  if not allows(lanes, branch, address) { return 0 }
+  2 + lanes.onward[branch].sum(next => steps_searching(lanes, next, address))
+}
+
+// The spots from the office to a house.
+pub fn way_to(lanes: Lanes, address: Address) -> List<Spot> {
+  var way: List<Spot> = [office], at = office
+  while lanes.houses[at] != address {
+    at = lanes.onward[at].first_where(next => houses_down(lanes, next).has(address))
+      else panic("the house has no lane")
+    way.push(at)
+  }
+
+  way
+}
+
+// At each fork on the way, the letter searches every wrong branch before the right one.
+pub fn worst_walk(lanes: Lanes, address: Address) -> Int {
+  way = way_to(lanes, address)
+  var steps = 0
+  for k in 1..way.size {
+    for branch in lanes.onward[way[k - 1]] {
+      steps += if branch == way[k] { 1 } else { steps_searching(lanes, branch, address) }
+    }
+  }
+
+  steps
+}
+
+pub fn sum_of_worst_walks(lanes: Lanes) -> Int {
+  houses_down(lanes, office).sum(address => worst_walk(lanes, address))
 }

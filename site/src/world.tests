@@ -1,5 +1,6 @@
 import ./curves
 import ./letter
+import ./survey
 import ./watching { Watcher }
 
 fn run_for(edit world: World, seconds: Int) {
@@ -190,6 +191,23 @@ test "a letter's steps are in vain unless they're on the way to where it is" (se
       expect 0 <= walker.steps_in_vain() <= walker.steps
     }
   })
+}
+
+test "while nothing is edited, no letter takes more steps than its house's worst walk" (seed: u8) {
+  set_time_limit(2m)
+  var world = World(seed), as_long = 0
+  for _ in 0..240 {
+    world.step(0.5)
+    for walker in world.walkers {
+      home = world.post.lanes.home_of(walker.address) else continue
+      worst = survey.worst_walk(world.post.lanes, home) else continue
+      expect walker.steps <= worst.steps
+      if walker.steps == worst.steps and worst.in_vain > 0 { as_long += 1 }
+    }
+  }
+
+  // Some letters do have no luck at all.
+  expect as_long > 0
 }
 
 test "the steps down a lane that's rubbed out were in vain" {

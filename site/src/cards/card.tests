@@ -64,6 +64,19 @@ test "clicking a letter or a house shows its card, and a house can be given a la
   expect news(tab) == "It has had 0 letters."
 }
 
+test "a house's card gives its worst walk, if it has a lane" {
+  set_time_limit(8m)
+  (tab, world) = (open_village(), opening_world())
+  tab.set_gpu_drawing(false)
+  home = world.post.lanes.home_of(goose_house) else panic("every village has it")
+  click_on_map(tab, pointing.middle_of_building(home))
+  expect tab.texts(css(".steps")) == ["Worst walk: 14 steps, 4 in vain"]
+
+  tab.click("Rub out")
+  click_on_map(tab, curves.lane_to(world.post.lanes, home).at(0.7))
+  expect news(tab) == "No lane comes here yet." and tab.count(css(".steps")) == 0
+}
+
 fn in_the_middle(at: shading.Vec2) -> Bool { (at - grid.place(lanes.office)).length() < 250 }
 
 test "a letter that's written to no house comes back" {

@@ -1,0 +1,72 @@
+// How far each house's letter would walk if it had no luck at all. This only reads the lanes, and
+// sends no letters.
+import ./lanes { Board, BySpot, Lanes, Spot, office, spot_count }
+import ./pictures { Address, Pairing }
+
+// The boards under each branch's sign. A survey reads every sign many times, so it sorts them once.
+type Boards = BySpot<List<Pairing>>
+
+fn by_branch(boards: [Board]) -> Boards {
+  var sorted: Boards = List.filled(spot_count, [])
+  for board in boards { sorted[board.branch].push(board.pairing) }
+  sorted
+}
+
+// The office, and each spot that the signs let a letter reach without passing its house.
+fn spots_searched(lanes: Lanes, boards: Boards, home: Spot, address: Address) -> List<Spot> {
+  var found: List<Spot> = [office], done = 0
+  while done < found.size {
+    spot = found[done]
+    done += 1
+    if spot == home { continue }
+    for next in lanes.onward[spot] {
+      if not lanes.is_fork(spot) or lanes.signs[next].allows(address, boards[next]) {
+        found.push(next)
+      }
+    }
+  }
+
+  found
+}
+
+// ## Houses
+
+pub data Walk { steps: Int, in_vain: Int }
+
+// Returns none unless there's a house at this spot, and it has a lane.
+pub fn worst_walk(lanes: Lanes, home: Spot) -> Walk? {
+  walk_to(lanes, by_branch(lanes.boards), home)
+}
+
+// The letter goes down each lane that it searches, and back up all but those on the straight way.
+fn walk_to(lanes: Lanes, boards: Boards, home: Spot) -> Walk? {
+  address = try lanes.houses[home]
+  if not lanes.reaches(home) { return none }
+  straight = lanes.routes[home].size - 1
+  in_vain = 2 * (spots_searched(lanes, boards, home, address).size - 1 - straight)
+  Walk { steps: straight + in_vain, in_vain }
+}
+
+// ## The village
+
+// How many houses are on lanes, and the sum of their worst walks.
+pub data Survey { houses: Int = 0, steps: Int = 0 }
+
+pub fn of(lanes: Lanes) -> Survey {
+  boards = by_branch(lanes.boards)
+  var houses = 0, steps = 0
+  for home in 0..spot_count {
+    walk = walk_to(lanes, boards, home) else continue
+    houses += 1
+    steps += walk.steps
+  }
+
+  Survey { houses, steps }
+}
+
+// The average worst walk, rounded up to one decimal.
+pub fn Survey.average(self) -> Text {
+  if @houses == 0 { return "–" }
+  tenths = (@steps * 10).ceil_div(@houses)
+  "{tenths / 10}.{tenths % 10}"
+}

@@ -1,0 +1,63 @@
+import random
+import ./grid
+import ./hamlet
+import ./plainly
+import ./village { goose_house }
+import ./world { World }
+
+test "in the hamlet, only the goose and pear tree is misled" {
+  lanes = hamlet.with_lanes()
+  expect [2, 3, 5, 6].map(home => worst_walk(lanes, home)?.steps else 0) == [2, 3, 7, 2]
+  expect [2, 3, 5, 6].map(home => worst_walk(lanes, home)?.in_vain else 9) == [0, 0, 4, 0]
+  expect of(lanes) == Survey { houses: 4, steps: 14 } and of(lanes).average() == "3.5"
+}
+
+test "a house without a lane is left out until it's joined" {
+  var lanes = hamlet.with_lanes()
+  expect worst_walk(lanes, 7) is none and worst_walk(lanes, 4) is none
+  expect lanes.lay(6, 7)
+  expect worst_walk(lanes, 7)?.steps == 7 and of(lanes).average() == "4.2"
+}
+
+fn walk_of(lanes: Lanes, address: Address) -> Walk? {
+  worst_walk(lanes, try lanes.home_of(address))
+}
+
+test "everyone's first village has worst walks that sum to 1,028" {
+  lanes = World(1).post.lanes
+  expect of(lanes) == Survey { houses: 50, steps: 1028 } and of(lanes).average() == "20.6"
+  expect walk_of(lanes, goose_house) == Walk { steps: 14, in_vain: 4 }
+  expect walk_of(lanes, Address { door: :black_door, animal: :rabbit, tree: :birch })
+    == Walk { steps: 48, in_vain: 42 }
+}
+
+test "the average is rounded up, and is a dash if there are no houses to take it over" {
+  expect [12_286, 12_285, 9_478, 9_477].map(steps => Survey { houses: 351, steps }.average())
+    == ["35.1", "35.0", "27.1", "27.0"]
+  expect of(hamlet.without_lanes()).average() == "–"
+}
+
+// A first village with some more lanes, which needn't end at houses, and many boards.
+fn tangled_lanes(seed: Int) -> Lanes {
+  var lanes = copy World(seed).post.lanes, rng = random.new(seed)
+  for _ in 0..80 {
+    spot = rng.choice(lanes.spots_down(office)) else panic("there's the office")
+    _ = lanes.lay(spot, rng.choice(grid.neighbors(spot)) else spot)
+    _ = lanes.nail_up(Board { branch: spot, pairing: Pairing.all[rng.below(3)] })
+  }
+
+  lanes
+}
+
+test "the worst walks agree with a plain model" (seed: u8) {
+  set_time_limit(2m)
+  lanes = tangled_lanes(seed)
+  houses = plainly.houses_down(lanes, office)
+  for address in houses {
+    steps = plainly.worst_walk(lanes, address)
+    in_vain = steps - (plainly.way_to(lanes, address).size - 1)
+    expect walk_of(lanes, address) == Walk { steps, in_vain }
+  }
+
+  expect of(lanes) == Survey { houses: houses.size, steps: plainly.sum_of_worst_walks(lanes) }
+}
