@@ -12,6 +12,7 @@ import ./pictures { Address }
 import ./pointing { Thing }
 import ./saves { Save }
 import ./signposts
+import ./survey { Detour }
 import ./world { World }
 
 pub type Tool = pen | rubber
@@ -104,6 +105,15 @@ pub fn start_over() {
 }
 
 // ## What's chosen
+
+// The houses that the chosen sign fools.
+pub live detours: List<Detour> = if @chosen is some(:sign(branch)) {
+  survey.fooled_by(@current_lanes, branch)
+} else {
+  []
+}
+
+pub live costliest = @detours.max_by(detour => detour.steps)
 
 pub fn choose(thing: Thing?) { @chosen = thing }
 

@@ -2,6 +2,7 @@
 import shading { Vec2, vec2 }
 import test_tabs { BrowserTab, TestColor, css, open_blank_tab, wait }
 import ./camera { Camera }
+import ./lanes { Lanes, Spot, office }
 import ./world { World }
 
 pub const map = css("canvas")
@@ -24,6 +25,12 @@ pub fn opening_world() -> World {
   var world = World(1)
   for seconds in [F32(0.05), 0.1, 0.1] { world.step(seconds) }
   world
+}
+
+// The first village's high street that has 20 houses.
+pub fn street_of_twenty(lanes: Lanes) -> Spot {
+  lanes.onward[office].first_where(street => lanes.houses_down(street) == 20)
+    else panic("the first village has one")
 }
 
 // Lets time pass, and only draws the last frame.

@@ -75,3 +75,12 @@ pub fn worst_walk(lanes: Lanes, address: Address) -> Int {
 pub fn sum_of_worst_walks(lanes: Lanes) -> Int {
   houses_down(lanes, office).sum(address => worst_walk(lanes, address))
 }
+
+// The houses whose way passes a branch's fork and takes another, though its sign lets them by.
+pub fn fooled_by(lanes: Lanes, branch: Spot) -> List<Address> {
+  siblings = lanes.onward.first_where(spots => spots.has(branch)) else return []
+  siblings
+    .filter(other => other != branch)
+    .flat_map(other => houses_down(lanes, other))
+    .filter(address => allows(lanes, branch, address))
+}

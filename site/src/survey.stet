@@ -70,3 +70,48 @@ pub fn Survey.average(self) -> Text {
   tenths = (@steps * 10).ceil_div(@houses)
   "{tenths / 10}.{tenths % 10}"
 }
+
+// ## Signs and boards
+
+// A house that a sign fools, and the steps that the sign's branch costs it.
+pub data Detour { address: Address, steps: Int }
+
+// The way to a fooled house passes the sign's fork and takes another branch, but the sign lets its
+// letter by.
+pub fn fooled_by(lanes: Lanes, branch: Spot) -> List<Detour> {
+  fork = lanes.before(branch) else return []
+  boards = by_branch(lanes.boards)
+  var detours = List<Detour>()
+  for home in 0..spot_count {
+    address = lanes.houses[home] else continue
+    way = lanes.routes[home]
+    if home == fork or not way.has(fork) or way.has(branch) { continue }
+    if not lanes.allows(branch, address) { continue }
+    searched = spots_searched(lanes, boards, home, address)
+    steps = 2 * searched.count(spot => lanes.routes[spot].has(branch))
+    detours.push(Detour { address, steps })
+  }
+
+  detours
+}
+
+// How much lower the sum of all worst walks is with this board than without it. That's not only for
+// the houses that its sign fools, since an earlier sign may have sent other letters this way.
+pub fn worth_of(lanes: Lanes, board: Board) -> Int {
+  var bare = copy lanes
+  bare.take_down(board)
+  var boarded = copy bare
+  _ = boarded.nail_up(board)
+
+  (fewer, more) = (by_branch(bare.boards), by_branch(boarded.boards))
+  var saved = 0
+  for home in 0..spot_count {
+    address = lanes.houses[home] else continue
+    if bare.allows(board.branch, address) == boarded.allows(board.branch, address) { continue }
+    longer = walk_to(bare, fewer, home) else continue
+    shorter = walk_to(boarded, more, home) else continue
+    saved += longer.steps - shorter.steps
+  }
+
+  saved
+}

@@ -1,6 +1,6 @@
 import random
 import ./grid
-import ./hamlet
+import ./hamlet { cat_and_pine, goose_and_pear }
 import ./plainly
 import ./village { goose_house }
 import ./world { World }
@@ -60,4 +60,52 @@ test "the worst walks agree with a plain model" (seed: u8) {
   }
 
   expect of(lanes) == Survey { houses: houses.size, steps: plainly.sum_of_worst_walks(lanes) }
+}
+
+fn rows_at(lanes: Lanes, branch: Spot) -> List<Int> {
+  Pairing.all.map(pairing => worth_of(lanes, Board { branch, pairing }))
+}
+
+test "the hamlet's first sign fools one house, and then two, until it has a board" {
+  var lanes = hamlet.with_lanes()
+  expect fooled_by(lanes, 2) == [Detour { address: goose_and_pear, steps: 4 }]
+  expect rows_at(lanes, 2) == [0, 4, 4]
+
+  expect lanes.lay(6, 7)
+  expect fooled_by(lanes, 2)
+    == [Detour { address: goose_and_pear, steps: 4 }, Detour { address: cat_and_pine, steps: 4 }]
+  expect rows_at(lanes, 2) == [4, 4, 8]
+
+  expect lanes.nail_up(Board { branch: 2, pairing: :animal_and_tree })
+  expect of(lanes).average() == "2.6" and rows_at(lanes, 2) == [0, 0, 8]
+  expect fooled_by(lanes, 2).is_empty()
+}
+
+test "each sign's houses and steps agree with a plain model" (seed: u8) {
+  set_time_limit(2m)
+  lanes = tangled_lanes(seed)
+  var in_vain = 0
+  for branch in lanes.spots_down(office) {
+    wanted = plainly.fooled_by(lanes, branch)
+      .map(address => Detour { address, steps: plainly.steps_searching(lanes, branch, address) })
+    found = fooled_by(lanes, branch)
+    expect found.size == wanted.size and wanted.all(detour => found.has(detour))
+    in_vain += found.sum(detour => detour.steps)
+  }
+
+  // Each step in vain is the fault of just one sign.
+  expect in_vain == grid.all_spots().sum(home => worst_walk(lanes, home)?.in_vain else 0)
+}
+
+test "a board changes the model's sum by just what its row said" (seed: u8) {
+  set_time_limit(2m)
+  var lanes = tangled_lanes(seed), rng = random.new(seed)
+  signs = grid.all_spots().filter(spot => lanes.has_sign(spot) and lanes.houses_down(spot) > 3)
+  for _ in 0..6 {
+    board = Board { branch: signs[rng.below(signs.size)], pairing: Pairing.all[rng.below(3)] }
+    (row, before) = (worth_of(lanes, board), plainly.sum_of_worst_walks(lanes))
+    was_up = lanes.boards.has(board)
+    if was_up { lanes.take_down(board) } else { expect lanes.nail_up(board) }
+    expect plainly.sum_of_worst_walks(lanes) == if was_up { before + row } else { before - row }
+  }
 }

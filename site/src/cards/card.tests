@@ -9,6 +9,7 @@ import ../looking {
 import ../paint/envelopes
 import ../paths
 import ../pictures { Kind, Pairing }
+import ../plainly
 import ../pointing
 import ../signposts
 import ../village { goose_house }
@@ -202,9 +203,11 @@ test "a sign's card has its pictures and its blame, and a board goes up and come
     ) == picture.label
   }
 
-  expect tab.texts(css(".board small")) == Pairing.all.map(
-    pairing => "would have stopped {world.ink.saved_by(Board { branch: arm.branch, pairing }, lanes).letters}"
-  )
+  expect tab.texts(css(".board small")) == Pairing.all.map(pairing => {
+    var boarded = copy lanes
+    expect boarded.nail_up(Board { branch: arm.branch, pairing })
+    "would save {plainly.sum_of_worst_walks(lanes) - plainly.sum_of_worst_walks(boarded)} steps"
+  })
 
   tab.click("Nail up door and tree")
   tab.click("Its pairs")
@@ -219,6 +222,30 @@ test "a sign's card has its pictures and its blame, and a board goes up and come
 
   tab.click("Take down door and tree")
   expect tab.count(css(".pair")) == 0 and not tab.is_disabled("Nail up door and tree")
+}
+
+test "a sign's card says whom it fools and what each board is worth, and follows an edit at once" {
+  set_time_limit(8m)
+  (tab, lanes) = (open_village(), opening_world().post.lanes)
+  tab.set_gpu_drawing(false)
+  tab.click("Pause")
+  click_on_map(tab, signposts.arm_for(lanes, looking.street_of_twenty(lanes)).center())
+  expect tab.texts(css(".fools")) == ["It fools 22 houses, for 272 steps."]
+  expect pictures_shown(tab) == ["yellow door", "rabbit", "birch"]
+  expect tab.texts(css(".costliest")) == ["This one loses the most: 24 steps."]
+  expect tab.texts(css(".board small"))
+    == ["would save 102 steps", "would save 120 steps", "would save 150 steps"]
+
+  tab.click("Nail up animal and tree")
+  expect tab.texts(css(".fools")) == ["It fools 8 houses, for 122 steps."]
+  expect tab.texts(css(".board small"))
+    == ["would save 30 steps", "would save 98 steps", "taking it down would add 150 steps"]
+
+  // A sign for one house has just that house's pictures.
+  arm = signposts.all_arms(lanes).last_where(it => lanes.houses_down(it.branch) == 1)
+    else panic("there are many")
+  click_on_map(tab, arm.center())
+  expect tab.texts(css(".fools")) == ["It fools no house."] and pictures_shown(tab).is_empty()
 }
 
 test "a button finds the sign that has wasted the most steps" {

@@ -4,7 +4,8 @@ import ../game
 import ../ink { Blame }
 import ../lanes { Board, Spot }
 import ../pictures { Pairing, Picture }
-import ./drawn { Drawn, DrawnPicture }
+import ../survey
+import ./drawn { Drawn, DrawnAddress, DrawnPicture }
 
 pub view SignCard(branch: Spot) {
   live houses = game.world.post.lanes.houses_down(branch)
@@ -26,14 +27,29 @@ pub view SignCard(branch: Spot) {
       "It has lately misled {@blame.letters.with_noun("letter", "letters")}, and wasted {@blame.steps} steps."
     }
   </p>
+  <Fooled/>
   for pairing in Pairing.all { <BoardRow board={Board { branch, pairing }}/> }
+}
+
+view Fooled() {
+  live steps = game.detours.sum(detour => detour.steps)
+
+  if game.costliest is some(costliest) {
+    <p class="fools">
+      "It fools {game.detours.size.with_noun("house", "houses")}, for {@steps.with_commas()} steps."
+    </p>
+    <DrawnAddress class="envelope" address={costliest.address}/>
+    <p class="costliest muted">"This one loses the most: {costliest.steps.with_commas()} steps."</p>
+  } else {
+    <p class="fools">"It fools no house."</p>
+  }
 }
 
 view BoardRow(board: Board) {
   var is_open = false
   live is_up = game.world.post.lanes.boards.has(board)
   live has_spare = game.world.post.spare_boards() > 0
-  live saved = game.world.ink.saved_by(board, game.world.post.lanes).letters
+  live worth = survey.worth_of(game.current_lanes, board)
 
   name = "{board.pairing.first.name} and {board.pairing.second.name}"
 
@@ -42,11 +58,12 @@ view BoardRow(board: Board) {
     <div>
       <strong>{name}</strong>
       if @is_up {
+        <small>"taking it down would add {@worth.with_commas()} steps"</small>
         <button class="link" aria-expanded={@is_open} on.click={@is_open = not @is_open}>
           "Its pairs"
         </button>
       } else {
-        <small>"would have stopped {@saved}"</small>
+        <small>"would save {@worth.with_commas()} steps"</small>
       }
     </div>
     if @is_up {
@@ -56,7 +73,7 @@ view BoardRow(board: Board) {
     } else {
       <button
         class="small"
-        class.primary={@saved > 0}
+        class.primary={@worth > 0}
         aria-label="Nail up {name}"
         disabled={not @has_spare}
         on.click={game.nail_up(board)}
