@@ -108,6 +108,13 @@ canvas:focus-visible + .sight { display: block; }
 .tally dd { font-weight: 600; font-variant-numeric: tabular-nums lining-nums; }
 .tally .switch { margin-top: 6px; }
 
+.standing { margin-bottom: 6px; padding: 4px 6px; background: #f7edd0; border-radius: 6px; }
+.standing > div { display: flex; gap: 0 6px; align-items: baseline; justify-content: space-between; }
+.standing strong { font-variant-numeric: tabular-nums lining-nums; }
+.trend { margin-left: auto; font-size: 12px; white-space: nowrap; }
+.trend.raised { color: #b3261e; }
+.trend.lowered { color: #1c6b35; }
+
 .help { max-width: min(34rem, 100vw - 24px); padding: 20px 24px; }
 .help h2 { font-style: italic; }
 .help p { color: inherit; }

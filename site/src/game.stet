@@ -48,6 +48,7 @@ pub var is_riding = false
 // Where the pointer is in the window, and where the pen is while a lane is being drawn.
 var pointer: Vec2? = none
 var pen: Spot? = none
+var has_pen_drawn = false
 
 // These choose the cursor.
 pub var is_over_lane = false
@@ -200,6 +201,7 @@ pub fn hover(pixel: Vec2?) {
 
 // A drag that starts on a lane draws, and any other moves the map.
 pub fn put_pen_down(pixel: Vec2) {
+  @has_pen_drawn = false
   if @tool == :pen {
     @pen = pointing.pen_start(@world.post.lanes, @camera.on_map(pixel), @camera.scale)
   }
@@ -227,7 +229,8 @@ fn pull_pen(pixel: Vec2) {
   @pen = stroke.last()
   if stroke.all(spot => @world.post.lanes.reaches(spot)) { return }
   take_over()
-  @world.lay(stroke)
+  @world.lay(stroke, goes_on: @has_pen_drawn)
+  @has_pen_drawn = true
 }
 
 pub fn tap(pixel: Vec2) {

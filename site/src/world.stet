@@ -9,6 +9,7 @@ import ./paths
 import ./pictures { Address }
 import ./post { Post }
 import ./saves { Save }
+import ./score { Score }
 import ./senders
 import ./village { Village, goose_house }
 import ./walkers { Walker }
@@ -29,6 +30,7 @@ pub type World {
   pub readonly walkers: List<Walker> = [],
   pub readonly logbook: Logbook = Logbook(),
   pub readonly ink: Ink = Ink(),
+  pub readonly score: Score = Score(),
   laid_at: BySpot<F32> = List.filled(spot_count, -99),
   boards_due: List<Board> = [],
   pub readonly edition: Int = 0,
@@ -45,6 +47,7 @@ pub fn World.new(seed: Int) -> World {
   village = Village(edit rng)
   var world = World { seed, post: Post(village.houses()), village, rng }
   world.lay_old_lanes()
+  world.take_stock()
 
   // The post has been running for a while, so there's something to see from the start.
   for _ in 0..warm_up_seconds * 4 { world.step(0.25) }
@@ -70,16 +73,17 @@ pub fn World.resume(save: Save, edition: Int = 0) -> World {
   }
 
   for (from, to) in save.plan.lanes {
-    if grid.neighbors(from).has(to) { world.lay([from, to]) }
+    if grid.neighbors(from).has(to) { world.extend([from, to]) }
   }
 
-  for board in save.plan.boards { world.nail_up(board) }
+  for board in save.plan.boards { world.put_up(board) }
   for gate in save.missed {
     if world.post.lanes.houses[gate] is some(address) { world.note_return(address) }
   }
 
   for address in save.out { _ = world.send(address) }
   world.let_paint_dry(warm_up_seconds)
+  world.take_stock()
   world
 }
 
@@ -90,12 +94,12 @@ fn World.lay_old_lanes(edit self) {
   gates.truncate(old_houses)
   for first in grid.neighbors(office) {
     goal = grid.place(office).mix(grid.place(first), 4)
-    @lay([office, first])
-    @lay_lane_to(gates.min_by(gate => (grid.place(gate) - goal).length()) else first)
+    @extend([office, first])
+    @extend_to(gates.min_by(gate => (grid.place(gate) - goal).length()) else first)
   }
 
   @rng.shuffle(edit gates)
-  for gate in gates { @lay_lane_to(gate) }
+  for gate in gates { @extend_to(gate) }
 }
 
 // This makes the old village a ragged oval, which suits a wide window.
@@ -131,10 +135,19 @@ pub fn World.lane_since(self, spot: Spot) -> F32? {
 
 pub fn World.let_paint_dry(edit self, real_seconds: F32) { @real_time += real_seconds }
 
-pub fn World.lay_lane_to(edit self, goal: Spot) { @lay(paths.from_nearest_lane(@post.lanes, goal)) }
+// Each edit ends with this, so that a plan is never judged when it's half made.
+fn World.take_stock(edit self, goes_on: Bool = false) {
+  @score.keep_up_with(@post.lanes, goes_on: goes_on)
+}
 
-// Lays a lane through these spots, of which the first has one already.
-pub fn World.lay(edit self, way: [Spot]) {
+pub fn World.lay_lane_to(edit self, goal: Spot) {
+  @extend_to(goal)
+  @take_stock()
+}
+
+// Lays a lane through these spots, of which the first has one already. A stroke of the pen is one
+// edit, so each piece after its first `goes_on`.
+pub fn World.lay(edit self, way: [Spot], goes_on: Bool = false) {
   claim if way.first() is some(start) and (old @post.lanes).reaches(start) {
     every spot in way { @post.lanes.reaches(spot) }
   }
@@ -144,6 +157,13 @@ pub fn World.lay(edit self, way: [Spot]) {
     way.has(spot) or @post.lanes.routes[spot] == (old @post.lanes).routes[spot]
   }
 
+  @extend(way)
+  @take_stock(goes_on: goes_on)
+}
+
+fn World.extend_to(edit self, goal: Spot) { @extend(paths.from_nearest_lane(@post.lanes, goal)) }
+
+fn World.extend(edit self, way: [Spot]) {
   for k in 1..way.size {
     if not @post.lay(way[k - 1], way[k]) { continue }
     @laid_at[way[k]] = F32(@real_time)
@@ -180,6 +200,7 @@ pub fn World.rub_out(edit self, branch: Spot) -> Rubbings? {
   @post.rub_out(branch)
   @rescue_walkers()
   @note_change()
+  @take_stock()
   Rubbings {
     ..rubbings,
     boards: rubbings.boards.filter(board => not @post.lanes.boards.has(board)),
@@ -208,11 +229,12 @@ pub fn World.restore(edit self, rubbings: Rubbings) {
   // Some of the approach may have been rubbed out since.
   start = rubbings.approach.find_last_where(spot => @post.lanes.reaches(spot))
     else panic("it starts at the office")
-  @lay(rubbings.approach[start..])
-  for (from, to) in rubbings.lanes { @lay([from, to]) }
-  for board in boards { @nail_up(board) }
+  @extend(rubbings.approach[start..])
+  for (from, to) in rubbings.lanes { @extend([from, to]) }
+  for board in boards { @put_up(board) }
   @boards_due = boards.filter(board => not @post.lanes.has_sign(board.branch))
   @put_back_letters_for(rubbings.lanes.filter_map(((_, spot)) => @post.lanes.houses[spot]))
+  @take_stock()
 }
 
 fn World.put_back_letters_for(edit self, houses: [Address]) {
@@ -232,6 +254,11 @@ pub fn World.nail_up(edit self, board: Board) {
 
   claim only_adds(@post.lanes, old @post.lanes)
 
+  @put_up(board)
+  @take_stock()
+}
+
+fn World.put_up(edit self, board: Board) {
   if @post.nail_up(board) { @note_change() }
 }
 
@@ -241,6 +268,7 @@ pub fn World.take_down(edit self, board: Board) {
 
   @post.take_down(board)
   @note_change()
+  @take_stock()
 }
 
 fn World.note_change(edit self) {

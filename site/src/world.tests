@@ -1,5 +1,6 @@
 import ./curves
 import ./letter
+import ./looking
 import ./survey
 import ./watching { Watcher }
 
@@ -442,4 +443,24 @@ test "rubbing out and undoing while the post is paused delivers nothing" {
   }
 
   expect world.post.delivered == delivered
+}
+
+// ## The survey
+
+test "the survey is up to date after any edit" (seed: u16) {
+  set_time_limit(2m)
+  var world = World(1), undoable = List<Rubbings>(), rng = random.new(seed)
+  for _ in 0..20 {
+    meddle(edit world, edit undoable, edit rng)
+    expect world.score.now == survey.of(world.post.lanes)
+    run_for(edit world, 1)
+  }
+}
+
+test "without the 20 houses of one high street, the first village's sum is 358" {
+  var world = World(1)
+  rubbings = world.rub_out(looking.street_of_twenty(world.post.lanes)) else panic("it's a branch")
+  expect world.score.now == survey.Survey { houses: 30, steps: 358 }
+  world.restore(rubbings)
+  expect world.score.now == survey.Survey { houses: 50, steps: 1028 }
 }

@@ -13,6 +13,7 @@ pub view Tally() {
   <header class="tally sheet">
     <h1>"Addressed With Little Drawings"</h1>
     <p>"Drag from a lane to reach the houses in pencil. Click an inky sign to sharpen it."</p>
+    <Standing/>
     <dl>
       <div><dt>"Houses on lanes"</dt><dd>"{@reached} of {@houses}"</dd></div>
       <div><dt>"Delivered"</dt><dd>{@delivered.with_commas()}</dd></div>
@@ -33,4 +34,17 @@ pub view Tally() {
       "Apprentice at work"
     </label>
   </header>
+}
+
+view Standing() {
+  live average = game.world.score.now.average()
+  live trend = game.world.score.trend()
+
+  <section class="standing" aria-label="Survey">
+    <div>
+      <span>"Average worst walk"</span>
+      if @trend is some(trend) { <small class="trend {trend.name}">{trend.name}</small> }
+      <strong class="average">{@average}</strong>
+    </div>
+  </section>
 }

@@ -1,0 +1,71 @@
+// The survey, as the tally shows it.
+import test_tabs { BrowserTab, css, wait }
+import ../curves
+import ../grid
+import ../lanes { office }
+import ../looking {
+  click_on_map, is_in_plain_sight, open_village, opening_world, point_on_map, street_of_twenty,
+}
+import ../paths
+import ../signposts
+
+with test_tabs
+
+fn open_paused() -> BrowserTab {
+  tab = open_village()
+  tab.set_gpu_drawing(false)
+  tab.click("Pause")
+  tab
+}
+
+fn average(tab: BrowserTab) -> Text {
+  (tab.texts(css(".average")) + tab.texts(css(".trend"))).join(" ")
+}
+
+test "the average follows each board at once, and says which way it went" {
+  set_time_limit(8m)
+  (tab, lanes) = (open_paused(), opening_world().post.lanes)
+  expect average(tab) == "20.6"
+  click_on_map(tab, signposts.arm_for(lanes, street_of_twenty(lanes)).center())
+  tab.click("Nail up animal and tree")
+  expect average(tab) == "17.6 lowered"
+  tab.click("Take down animal and tree")
+  expect average(tab) == "20.6 raised"
+}
+
+test "the average follows rubbing out and Undo, and is a dash with no house on a lane" {
+  set_time_limit(8m)
+  (tab, lanes) = (open_paused(), opening_world().post.lanes)
+  tab.click("Rub out")
+  click_on_map(tab, curves.lane_to(lanes, street_of_twenty(lanes)).at(0.7))
+  expect average(tab) == "12.0 lowered"
+  tab.click("Undo")
+  expect average(tab) == "20.6 raised"
+  for street in lanes.onward[office] { click_on_map(tab, curves.lane_to(lanes, street).at(0.7)) }
+  expect average(tab) == "–"
+}
+
+test "a stroke of the pen is one edit, however many pieces it's drawn in" {
+  set_time_limit(8m)
+  var tab = open_paused(), world = opening_world()
+  way = world.houses_without_lanes()
+      .map(gate => paths.from_nearest_lane(world.post.lanes, gate))
+      .first_where(spots => spots.all(spot => is_in_plain_sight(world, grid.place(spot))))
+    else panic("there's one in view")
+  point_on_map(tab, curves.junction(world.post.lanes, way[0]))
+  tab.pointer_down()
+  for spot in way[1..] { point_on_map(tab, grid.place(spot)) }
+  world.lay(way)
+  expect average(tab) == "{world.score.now.average()} raised"
+
+  // The pen goes on to draw a stub each way. The second makes a fork, whose signs turn letters
+  // away.
+  gate = way[way.size - 1]
+  for stub in grid.neighbors(gate).filter(spot => not way.has(spot)) {
+    for spot in [gate, stub] { point_on_map(tab, grid.place(spot)) }
+    world.lay([gate, stub])
+  }
+
+  expect world.score.trend() == :lowered
+  expect average(tab) == "{world.score.now.average()} raised"
+}
