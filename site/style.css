@@ -111,9 +111,13 @@ canvas:focus-visible + .sight { display: block; }
 .standing { margin-bottom: 6px; padding: 4px 6px; background: #f7edd0; border-radius: 6px; }
 .standing > div { display: flex; gap: 0 6px; align-items: baseline; justify-content: space-between; }
 .standing strong { font-variant-numeric: tabular-nums lining-nums; }
-.trend { margin-left: auto; font-size: 12px; white-space: nowrap; }
-.trend.raised { color: #b3261e; }
-.trend.lowered { color: #1c6b35; }
+.standing small { font-size: 12px; color: inherit; }
+.stars, .stars span { display: flex; align-self: center; }
+.stars svg { width: 18px; height: 18px; opacity: 0.35; }
+.stars .earned svg { fill: #ffb81f; opacity: 1; }
+.trend { margin-left: auto; white-space: nowrap; }
+.standing .raised { color: #b3261e; }
+.standing .lowered { color: #1c6b35; }
 
 .help { max-width: min(34rem, 100vw - 24px); padding: 20px 24px; }
 .help h2 { font-style: italic; }

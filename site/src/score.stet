@@ -1,10 +1,34 @@
-// How good the village's plan is.
+// How good the village's plan is, and the best that it has ever been.
 import ./lanes { Lanes }
 import ./survey { Survey }
 
 pub type Trend = raised | lowered | unchanged
 
-pub type Score { pub readonly now: Survey = Survey {}, before_edit: Survey = Survey {} }
+pub const most_stars = 3
+const average_for_two_stars = 35
+const average_for_three_stars = 27
+
+// A plan only counts, and earns stars, if every house is on a lane.
+fn stars_for(plan: Survey) -> Int {
+  if plan.left_out > 0 { return 0 }
+  if plan.steps <= average_for_three_stars * plan.houses { return 3 }
+  if plan.steps <= average_for_two_stars * plan.houses { 2 } else { 1 }
+}
+
+pub table next_star_needs(stars: Int) -> Text {
+  0    => "Next star: every house on a lane."
+  1    => "Next star: every house, at {average_for_two_stars} or less."
+  2    => "Next star: every house, at {average_for_three_stars} or less."
+  else => "That's all three stars!"
+}
+
+pub data Best { lanes: Lanes, survey: Survey }
+
+pub type Score {
+  pub readonly now: Survey = Survey {},
+  before_edit: Survey = Survey {},
+  pub readonly best: Best? = none,
+}
 
 pub fn Score.new() -> Score { Score {} }
 
@@ -12,7 +36,18 @@ pub fn Score.new() -> Score { Score {} }
 pub fn Score.keep_up_with(edit self, lanes: Lanes, goes_on: Bool = false) {
   if not goes_on { @before_edit = @now }
   @now = survey.of(lanes)
+  @consider(lanes, copy @now)
 }
+
+// Every plan that counts has the same houses, so the lower sum is the lower average.
+fn Score.consider(edit self, lanes: Lanes, found: Survey) {
+  if stars_for(found) == 0 { return }
+  if @best is some(best) and best.survey.steps <= found.steps { return }
+  @best = Best { lanes, survey: found }
+}
+
+// The stars are those of the best plan, so they need no record of their own.
+pub fn Score.stars(self) -> Int { stars_for(@best?.survey else return 0) }
 
 // What the latest edit did to the exact average, if there was one both before and after it.
 pub fn Score.trend(self) -> Trend? {

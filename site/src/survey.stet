@@ -49,8 +49,8 @@ fn walk_to(lanes: Lanes, boards: Boards, home: Spot) -> Walk? {
 
 // ## The village
 
-// How many houses are on lanes, and the sum of their worst walks.
-pub data Survey { houses: Int = 0, steps: Int = 0 }
+// How many houses are on lanes, the sum of their worst walks, and how many have no lane.
+pub data Survey { houses: Int = 0, steps: Int = 0, left_out: Int = 0 }
 
 pub fn of(lanes: Lanes) -> Survey {
   boards = by_branch(lanes.boards)
@@ -61,7 +61,7 @@ pub fn of(lanes: Lanes) -> Survey {
     steps += walk.steps
   }
 
-  Survey { houses, steps }
+  Survey { houses, steps, left_out: lanes.houses.count(house => house is not none) - houses }
 }
 
 // The average worst walk, rounded up to one decimal.

@@ -9,7 +9,7 @@ test "in the hamlet, only the goose and pear tree is misled" {
   lanes = hamlet.with_lanes()
   expect [2, 3, 5, 6].map(home => worst_walk(lanes, home)?.steps else 0) == [2, 3, 7, 2]
   expect [2, 3, 5, 6].map(home => worst_walk(lanes, home)?.in_vain else 9) == [0, 0, 4, 0]
-  expect of(lanes) == Survey { houses: 4, steps: 14 } and of(lanes).average() == "3.5"
+  expect of(lanes) == Survey { houses: 4, steps: 14, left_out: 1 } and of(lanes).average() == "3.5"
 }
 
 test "a house without a lane is left out until it's joined" {
@@ -25,7 +25,8 @@ fn walk_of(lanes: Lanes, address: Address) -> Walk? {
 
 test "everyone's first village has worst walks that sum to 1,028" {
   lanes = World(1).post.lanes
-  expect of(lanes) == Survey { houses: 50, steps: 1028 } and of(lanes).average() == "20.6"
+  expect of(lanes) == Survey { houses: 50, steps: 1028, left_out: 301 }
+  expect of(lanes).average() == "20.6"
   expect walk_of(lanes, goose_house) == Walk { steps: 14, in_vain: 4 }
   expect walk_of(lanes, Address { door: :black_door, animal: :rabbit, tree: :birch })
     == Walk { steps: 48, in_vain: 42 }
@@ -59,7 +60,7 @@ test "the worst walks agree with a plain model" (seed: u8) {
     expect walk_of(lanes, address) == Walk { steps, in_vain }
   }
 
-  expect of(lanes) == Survey { houses: houses.size, steps: plainly.sum_of_worst_walks(lanes) }
+  expect (of(lanes).houses, of(lanes).steps) == (houses.size, plainly.sum_of_worst_walks(lanes))
 }
 
 fn rows_at(lanes: Lanes, branch: Spot) -> List<Int> {

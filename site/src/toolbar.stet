@@ -99,6 +99,15 @@ view Help(on.close) {
       <li>
         "Neighbors like the same things, so a branch that keeps to one neighborhood misleads less."
       </li>
+      <li>
+        "A house's worst walk is the steps that its letter takes if it searches every wrong branch that the signs allow. The tally gives the average, and says whether your latest edit raised or lowered it."
+      </li>
+      <li>
+        "A sign fools a house if it lets that house's letter down the wrong branch. Its card says what that costs, and how many steps each board would save."
+      </li>
+      <li>
+        "Put every house on a lane to earn a star. An average of 35 or less then earns two, and 27 or less earns three. The apprentice's work counts, and stars are never lost."
+      </li>
       <li>"Click a letter to follow it, or a house to write to it."</li>
       <li>
         "With a keyboard, tab to the map and bring a place to its middle with the arrows. Shift makes the steps small. Enter clicks there, and Space puts the pen down or lifts it. F8 goes to Undo."

@@ -460,7 +460,28 @@ test "the survey is up to date after any edit" (seed: u16) {
 test "without the 20 houses of one high street, the first village's sum is 358" {
   var world = World(1)
   rubbings = world.rub_out(looking.street_of_twenty(world.post.lanes)) else panic("it's a branch")
-  expect world.score.now == survey.Survey { houses: 30, steps: 358 }
+  expect world.score.now == survey.Survey { houses: 30, steps: 358, left_out: 321 }
   world.restore(rubbings)
-  expect world.score.now == survey.Survey { houses: 50, steps: 1028 }
+  expect world.score.now == survey.Survey { houses: 50, steps: 1028, left_out: 301 }
+}
+
+test "left alone for ten minutes, the first village keeps its average, and earns no star" {
+  var world = World(1)
+  run_for(edit world, 600)
+  expect world.score.now.average() == "20.6" and world.score.trend() is none
+  expect world.score.stars() == 0 and world.score.best is none
+}
+
+test "a stroke is only judged when it's all laid" {
+  var world = World(1)
+  last = world.houses_without_lanes().max_by(remoteness) else panic("there are many")
+  for gate in world.houses_without_lanes().sorted_by(remoteness) {
+    if gate != last { world.lay_lane_to(gate) }
+  }
+
+  expect world.score.now.left_out == 1 and world.score.best is none
+  beyond = grid.neighbors(last).filter(spot => not world.post.lanes.reaches(spot))
+  way = paths.from_nearest_lane(world.post.lanes, last)
+  world.lay(way + beyond.filter(spot => not way.has(spot)))
+  expect world.score.best?.lanes == world.post.lanes and world.score.stars() == 1
 }

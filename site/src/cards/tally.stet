@@ -1,5 +1,7 @@
 // The title, and the office's figures.
+import icons { Icon }
 import ../game
+import ../score { most_stars }
 
 pub view Tally() {
   live reached = game.world.post.lanes.houses_reached()
@@ -39,6 +41,8 @@ pub view Tally() {
 view Standing() {
   live average = game.world.score.now.average()
   live trend = game.world.score.trend()
+  live stars = game.world.score.stars()
+  live best = game.world.score.best?.survey.average()
 
   <section class="standing" aria-label="Survey">
     <div>
@@ -46,5 +50,14 @@ view Standing() {
       if @trend is some(trend) { <small class="trend {trend.name}">{trend.name}</small> }
       <strong class="average">{@average}</strong>
     </div>
+    <div>
+      <span class="stars" role="img" aria-label="{@stars} of {most_stars} stars">
+        for star in 1..=most_stars {
+          <span class.earned={star <= @stars}><Icon name={icons.star}/></span>
+        }
+      </span>
+      if @best is some(best) { <span class="best">"Best " <strong>{best}</strong></span> }
+    </div>
+    <small class="next-star">{score.next_star_needs(@stars)}</small>
   </section>
 }

@@ -25,7 +25,7 @@ fn average(tab: BrowserTab) -> Text {
 test "the average follows each board at once, and says which way it went" {
   set_time_limit(8m)
   (tab, lanes) = (open_paused(), opening_world().post.lanes)
-  expect average(tab) == "20.6"
+  expect average(tab) == "20.6" and tab.count(css(".best")) == 0
   click_on_map(tab, signposts.arm_for(lanes, street_of_twenty(lanes)).center())
   tab.click("Nail up animal and tree")
   expect average(tab) == "17.6 lowered"
@@ -39,6 +39,8 @@ test "the average follows rubbing out and Undo, and is a dash with no house on a
   tab.click("Rub out")
   click_on_map(tab, curves.lane_to(lanes, street_of_twenty(lanes)).at(0.7))
   expect average(tab) == "12.0 lowered"
+    and tab.attribute(css(".stars"), "aria-label") == "0 of 3 stars"
+  expect tab.texts(css(".next-star")) == ["Next star: every house on a lane."]
   tab.click("Undo")
   expect average(tab) == "20.6 raised"
   for street in lanes.onward[office] { click_on_map(tab, curves.lane_to(lanes, street).at(0.7)) }
