@@ -1,4 +1,5 @@
 // The page's state, and the things that a person can do to it.
+import json
 import shading { Vec2 }
 import storage
 import extra/gestures { Motion }
@@ -10,7 +11,7 @@ import ./lanes { Board, Spot }
 import ./paint/marks { Marks }
 import ./pictures { Address }
 import ./pointing { Thing }
-import ./saves { Save }
+import ./saves { Plan, Save }
 import ./signposts
 import ./survey { Detour }
 import ./world { World }
@@ -25,7 +26,9 @@ pub table Pace | speed: F32 {
 
 const lingering_seconds: F32 = 8
 
-live saved = storage.slot<Save?>("village", none, on.outside_change: follow_other_tab())
+const storage_key = "village"
+
+live saved = storage.slot<Save?>(storage_key, none, on.outside_change: follow_other_tab())
 
 // Everyone's first village is the same one.
 pub var world = if @saved.value is some(save) { World.resume(save) } else { World(1) }
@@ -56,25 +59,39 @@ pub var is_over_thing = false
 
 // ## Saving
 
-// A village is saved once the player has changed it, by the tab that was last opened or edited.
+// A village is saved once the player has changed it or it has a best plan. That's done by the tab
+// that was last opened or edited, or that has found a better plan.
 var is_saved_here = @saved.value is not none
 
 task keep_saved {
   run while @is_saved_here
   restart on @world.seed, @world.edition, @world.post.sent, @world.post.trips.size, @has_apprentice
 
+  @world.remember(unheard_of_best())
   @saved.set(saves.of(@world, @has_apprentice))
+}
+
+// Another tab may have saved a best plan a moment ago. This goes round the slot, since reading that
+// again would take up the other tab's lanes too, and lose the edit that's being saved.
+fn unheard_of_best() -> Plan? {
+  best = (try json.try_decode<Save>(try Storage.get(:local, storage_key))).best
+  if best == @saved.value?.best { none } else { best }
 }
 
 fn take_over() { (@has_apprentice, @is_saved_here) = (false, true) }
 
-// This tab takes up the other's lanes and boards, so that it can't save old ones over them.
+// This tab takes up the other's lanes and boards, so that it can't save old ones over them. It only
+// holds on to a best plan that's better than the other's.
 fn follow_other_tab() {
   @is_saved_here = false
   save = @saved.value else return
-  if save.plan == saves.plan_of(@world) { return }
+  best = saves.best_of(@world)
+  if save.plan == saves.plan_of(@world) and save.best == best { return }
   @has_apprentice = false
-  move_to(World.resume(save, edition: @world.edition + 1))
+  var village = World.resume(save, edition: @world.edition + 1)
+  village.remember(best)
+  @is_saved_here = saves.best_of(village) != save.best
+  move_to(village)
 }
 
 fn move_to(take village: World) {
@@ -90,10 +107,16 @@ pub fn advance(seconds: F32, window: Vec2) {
   @camera.resize(window)
   @world.let_paint_dry(seconds)
   @world.step(seconds * @pace.speed)
-  if @has_apprentice { @apprentice.work(edit @world, seconds * @pace.speed) }
+  if @has_apprentice { let_apprentice_work(seconds * @pace.speed) }
   if @chosen is some(:letter(id)) { keep_up_with(id) }
   if @chosen is some(:sign(branch)) and not @world.post.lanes.has_sign(branch) { @chosen = none }
   if @pen is none { @camera.glide(seconds) }
+}
+
+fn let_apprentice_work(seconds: F32) {
+  best = @world.score.best?.survey
+  @apprentice.work(edit @world, seconds)
+  if @world.score.best?.survey != best { @is_saved_here = true }
 }
 
 pub fn toggle_pace(wanted: Pace) {

@@ -1,9 +1,11 @@
 // What the page keeps when it's reloaded.
+import json
 import test_tabs { BrowserTab, css, wait }
 import ./curves
 import ./grid
 import ./lanes { office }
 import ./looking { click_on_map, is_in_plain_sight, open_village, opening_world }
+import ./planned { standing }
 
 with test_tabs
 
@@ -126,4 +128,77 @@ test "a new village takes away the old one's Undo" {
   for button in ["How to play", "Start a new village", "Leave it"] { tab.click(button) }
   wait(1s)
   expect not tab.is_visible("Undo")
+}
+
+// ## Stars and the best plan
+
+fn rub_out_street(tab: BrowserTab, of: World) {
+  tab.click("Rub out")
+  click_on_map(tab, curves.lane_to(of.post.lanes, of.post.lanes.onward[office][0]).at(0.7))
+}
+
+test "a village that was saved before there were stars is judged as it stands" {
+  set_time_limit(8m)
+  village = planned.village(down_to: 39)
+  save = saves.of(village, false)
+  tab = planned.open_saved("""
+    \{"plan":{json.encode(save.plan)},"received":{json.encode(save.received)},"returned":9,
+    "missed":[],"out":[],"has_apprentice":false}
+    """)
+  expect standing(tab) == (1, "38.8") and tab.texts(css(".average")) == ["38.8"]
+  expect tab.texts(css(".next-star")) == ["Next star: every house, at 35 or less."]
+  expect figures(tab)[..3] == ["351 of 351", "5,265", "9"]
+  expect figures(tab)[4] == "{7 + 5265 / 25 - save.plan.boards.size}"
+
+  for button in ["How to play", "Start a new village", "Leave it"] { tab.click(button) }
+  expect standing(tab) == (0, "")
+  tab.reload()
+  expect standing(tab) == (0, "")
+}
+
+test "the stars and the best figure survive rubbing out, a second tab and a reload" {
+  set_time_limit(8m)
+  village = planned.village(down_to: 35)
+  left = planned.open(village)
+  expect standing(left) == (2, "34.9")
+  expect left.texts(css(".next-star")) == ["Next star: every house, at 27 or less."]
+  right = open_paused()
+  rub_out_street(right, village)
+  wait(200ms)
+  expect figures(left)[0] == figures(right)[0] and figures(left)[0] != "351 of 351"
+  expect standing(left) == standing(right) == (2, "34.9")
+  left.reload()
+  expect standing(left) == (2, "34.9")
+}
+
+test "when two tabs save at the same moment, the better of their best plans is kept" {
+  set_time_limit(8m)
+  (better, worse) = (planned.village(down_to: 35), planned.village(down_to: 39))
+  is_ours_better = each(true, false)
+  tab = planned.open(if is_ours_better { better } else { worse })
+
+  // If ours is better, theirs lands on top of it. Otherwise this tab saves before it has heard.
+  theirs = saves.of(if is_ours_better { worse } else { better }, false)
+  tab.store(:local, "village", json.encode(theirs), is_heard: is_ours_better)
+  if not is_ours_better { rub_out_street(tab, worse) }
+  wait(200ms)
+  expect standing(tab) == (2, "34.9")
+  tab.reload()
+  expect standing(tab) == (2, "34.9") and (figures(tab)[0] == "351 of 351") == is_ours_better
+}
+
+test "a star that the apprentice earns is saved, even by a tab that wasn't saving" {
+  set_time_limit(8m)
+  var village = planned.joined_village()
+  _ = village.rub_out(planned.last_house_in_view(village))
+  save = Save { ..saves.of(village, true), received: List.filled(lanes.spot_count, 0), best: none }
+  tab = planned.open_saved(json.encode(save))
+
+  // Another tab takes over the saving, and is then closed.
+  tab.store(:local, "village", json.encode(Save { ..save, returned: 99 }))
+  expect standing(tab).0 == 0
+  tab.click("Hurry")
+  expect test_tabs.becomes_true(30s, () => standing(tab).0 == 1)
+  tab.reload()
+  expect standing(tab).0 == 1
 }

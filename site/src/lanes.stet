@@ -146,6 +146,11 @@ pub fn Lanes.spots_down(self, branch: Spot) -> List<Spot> {
   [branch] + @onward[branch].flat_map(next => @spots_down(next))
 }
 
+// The two ends of every lane, each after the one that leads to it.
+pub fn Lanes.pieces(self) -> List<(Spot, Spot)> {
+  @spots_down(office).filter_map(spot => (try @before(spot), spot))
+}
+
 pub fn Lanes.houses_down(self, branch: Spot) -> Int {
   @spots_down(branch).count(spot => @houses[spot] is not none)
 }

@@ -1,6 +1,7 @@
 // What the browser keeps of a village. The land and the houses come from its seed.
 import json { Json }
-import ./lanes { Board, BySpot, Spot, office }
+import ./grid
+import ./lanes { Board, BySpot, Lanes, Spot }
 import ./pictures { Address }
 import ./world { World }
 
@@ -9,7 +10,8 @@ pub data Plan { seed: Int, lanes: List<(Spot, Spot)>, boards: List<Board> }
 Plan is Json
 
 // `received` counts each house's letters, `missed` has the houses that are owed one, and `out` has
-// the letters that were still searching.
+// the letters that were still searching. `best` is surveyed afresh when it's read, which gives the
+// stars too.
 pub data Save {
   plan: Plan,
   received: BySpot<u32>,
@@ -17,17 +19,28 @@ pub data Save {
   missed: List<Spot>,
   out: List<Address>,
   has_apprentice: Bool,
+  best: Plan? = none,
 }
 
 Save is Json
 
-pub fn plan_of(world: World) -> Plan {
-  lanes = world.post.lanes
-  Plan {
-    seed: world.seed,
-    lanes: lanes.spots_down(office).filter_map(spot => (try lanes.before(spot), spot)),
-    boards: lanes.boards,
+pub fn plan_of(world: World) -> Plan { Plan(world.seed, world.post.lanes) }
+
+pub fn best_of(world: World) -> Plan? { Plan(world.seed, try world.score.best?.lanes) }
+
+fn Plan.new(seed: Int, lanes: Lanes) -> Plan {
+  Plan { seed, lanes: lanes.pieces(), boards: lanes.boards }
+}
+
+// A plan may have been written by hand, so this leaves out any lane or board that has no place.
+pub fn Plan.laid_out(self, houses: BySpot<Address?>) -> Lanes {
+  var laid = Lanes(houses)
+  for (from, to) in @lanes {
+    if grid.neighbors(from).has(to) { _ = laid.lay(from, to) }
   }
+
+  for board in @boards { _ = laid.nail_up(board) }
+  laid
 }
 
 pub fn of(world: World, has_apprentice: Bool) -> Save {
@@ -44,6 +57,7 @@ pub fn of(world: World, has_apprentice: Bool) -> Save {
     missed: world.logbook.missed,
     out: world.post.trips.map((_, trip) => trip.letter.address),
     has_apprentice,
+    best: best_of(world),
   }
 }
 

@@ -1,5 +1,6 @@
 import ./apprentice { Apprentice }
-import ./grid
+import ./lanes { office }
+import ./planned
 import ./village
 
 test "a village is the same after it's saved and resumed" (seed: u8, seconds: u8) {
@@ -22,6 +23,7 @@ test "a village is the same after it's saved and resumed" (seed: u8, seconds: u8
 
 test "a save that was written by hand still makes a village that runs" (
   plan: Plan,
+  best: Plan?,
   missed: List<Spot>,
   count: u32,
 ) {
@@ -34,9 +36,11 @@ test "a save that was written by hand still makes a village that runs" (
     missed,
     out: [village.goose_house],
     has_apprentice: true,
+    best: best.map(other => Plan { ..other, seed: plan.seed }),
   })
 
   for (from, to) in plan_of(world).lanes { expect grid.neighbors(from).has(to) }
+  expect world.score.stars() == 0
   expect world.logbook.missed.all(gate => world.houses_without_lanes().has(gate))
 
   var apprentice = Apprentice()
@@ -46,4 +50,36 @@ test "a save that was written by hand still makes a village that runs" (
   }
 
   expect of(world, true).returned >= count
+}
+
+fn saved_and_resumed(world: World) -> World {
+  World.resume(json.try_decode<Save>(json.encode(of(world, false))) else panic("it can be read"))
+}
+
+test "the stars and the best plan are saved, whatever has become of the lanes" {
+  var world = planned.village(down_to: 35)
+  best = copy world.post.lanes
+  _ = world.rub_out(best.onward[office][0])
+  resumed = saved_and_resumed(world)
+  expect resumed.score.stars() == 2 and resumed.score.best?.lanes == best
+  expect resumed.score.now == world.score.now and resumed.score.trend() is none
+}
+
+test "a saved best wins a tie with the plan that's on the map" {
+  var world = planned.village(down_to: 60)
+  best = copy world.post.lanes
+  branch = grid.all_spots().first_where(spot => best.has_sign(spot) and best.houses_down(spot) == 1)
+    else panic("there are many")
+  world.nail_up(Board { branch, pairing: :door_and_tree })
+  expect world.post.lanes != best and world.score.best?.survey == world.score.now
+  expect saved_and_resumed(world).score.best?.lanes == best
+}
+
+test "another village's best plan is no use" {
+  var world = World(1)
+  plan = plan_of(planned.village(down_to: 60))
+  world.remember(Plan { ..plan, seed: 2 })
+  expect world.score.best is none
+  world.remember(plan)
+  expect world.score.stars() == 1
 }

@@ -39,6 +39,9 @@ pub fn Score.keep_up_with(edit self, lanes: Lanes, goes_on: Bool = false) {
   @consider(lanes, copy @now)
 }
 
+// Hears of a plan that the village had before a reload, or in another tab.
+pub fn Score.remember(edit self, lanes: Lanes) { @consider(lanes, survey.of(lanes)) }
+
 // Every plan that counts has the same houses, so the lower sum is the lower average.
 fn Score.consider(edit self, lanes: Lanes, found: Survey) {
   if stars_for(found) == 0 { return }

@@ -8,7 +8,7 @@ import ./logbook { Ending, Logbook }
 import ./paths
 import ./pictures { Address }
 import ./post { Post }
-import ./saves { Save }
+import ./saves { Plan, Save }
 import ./score { Score }
 import ./senders
 import ./village { Village, goose_house }
@@ -83,8 +83,16 @@ pub fn World.resume(save: Save, edition: Int = 0) -> World {
 
   for address in save.out { _ = world.send(address) }
   world.let_paint_dry(warm_up_seconds)
+  world.remember(save.best)
   world.take_stock()
   world
+}
+
+// Takes a saved plan as the best, if it's for this village and is better than any so far.
+pub fn World.remember(edit self, best: Plan?) {
+  if best is some(plan) and plan.seed == @seed and best != saves.best_of(self) {
+    @score.remember(plan.laid_out(@post.lanes.houses))
+  }
 }
 
 // A high street leaves the office in each direction. Joining the other houses in a random order
