@@ -97,7 +97,27 @@ fn follow_other_tab() {
 fn move_to(take village: World) {
   rub_out.stop()
   (@chosen, @pen) = (newest_letter(village), none)
+  @stars_celebrated = village.score.stars()
   @world = village
+}
+
+// ## Stars
+
+// Those of a saved best plan were celebrated when they were earned.
+var stars_celebrated = if @saved.value?.best is none { 0 } else { @world.score.stars() }
+
+task celebrate {
+  restart on @world.score.stars()
+
+  for earned in @stars_celebrated..@world.score.stars() {
+    @world.celebrate()
+    toasts.show(
+      "The office celebrates your {["first", "second", "third"][earned]} star!",
+      kind: :success,
+    )
+  }
+
+  @stars_celebrated = @world.score.stars()
 }
 
 // ## Time

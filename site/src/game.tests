@@ -1,10 +1,12 @@
 // What the page keeps when it's reloaded.
 import json
+import shading { vec2 }
 import test_tabs { BrowserTab, css, wait }
 import ./curves
 import ./grid
 import ./lanes { office }
 import ./looking { click_on_map, is_in_plain_sight, open_village, opening_world }
+import ./paint/news
 import ./planned { standing }
 
 with test_tabs
@@ -145,6 +147,7 @@ test "a village that was saved before there were stars is judged as it stands" {
     \{"plan":{json.encode(save.plan)},"received":{json.encode(save.received)},"returned":9,
     "missed":[],"out":[],"has_apprentice":false}
     """)
+  expect cheers(tab) == ["first"]
   expect standing(tab) == (1, "38.8") and tab.texts(css(".average")) == ["38.8"]
   expect tab.texts(css(".next-star")) == ["Next star: every house, at 35 or less."]
   expect figures(tab)[..3] == ["351 of 351", "5,265", "9"]
@@ -201,4 +204,46 @@ test "a star that the apprentice earns is saved, even by a tab that wasn't savin
   expect test_tabs.becomes_true(30s, () => standing(tab).0 == 1)
   tab.reload()
   expect standing(tab).0 == 1
+}
+
+fn cheers(tab: BrowserTab) -> List<Text> {
+  ["first", "second", "third"]
+    .filter(star => tab.is_visible("The office celebrates your {star} star!"))
+    .map(star => Text(star))
+}
+
+fn has_star_over_office(tab: BrowserTab) -> Bool {
+  looking.skip(tab, 0s)
+  color = looking.color_on_map(tab, news.over_office() + vec2(-24, -18))
+  tab.set_gpu_drawing(false)
+  looking.is_near(color, 0xffc933, slack: 30)
+}
+
+test "the office celebrates each new star once, even in a pause, and only in the tab that earned it" {
+  set_time_limit(8m)
+  var village = planned.village(down_to: 34)
+  gate = planned.last_house_in_view(village)
+  _ = village.rub_out(gate)
+  save = Save { ..saves.of(village, false), best: none }
+  tab = planned.open_saved(json.encode(save), will_look: true)
+  other = open_paused()
+  expect standing(tab).0 == 0 and cheers(tab).is_empty()
+
+  click_on_map(tab, pointing.middle_of_building(gate))
+  tab.click("Lay a lane to it")
+  wait(1s)
+  expect standing(tab).0 == 2 and cheers(tab) == ["first", "second"] and has_star_over_office(tab)
+  expect standing(other).0 == 2 and cheers(other).is_empty()
+  other.close()
+  wait(7s)
+  expect cheers(tab).is_empty() and not has_star_over_office(tab)
+
+  rub_out_street(tab, village)
+  tab.click("Undo")
+  expect figures(tab)[0] == "351 of 351" and cheers(tab).is_empty()
+  tab.set_gpu_drawing(true)
+  tab.reload()
+  wait(100ms)
+  looking.skip(tab, 1s)
+  expect standing(tab).0 == 2 and cheers(tab).is_empty() and not has_star_over_office(tab)
 }

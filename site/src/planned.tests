@@ -49,17 +49,19 @@ pub fn last_house_in_view(world: World) -> Spot {
     else panic("there are many")
 }
 
-// Opens the page on a saved village, and pauses it.
-pub fn open_saved(text: Str) -> BrowserTab {
+// Opens the page on a saved village, and pauses it. The little drawings are painted as it opens, so a
+// test that will look at the map has to say so.
+pub fn open_saved(text: Str, will_look: Bool = false) -> BrowserTab {
   tab = open_blank_tab()
   tab.add_gpu()
   tab.resize(1280, 800)
   tab.set_frame_rate(10)
-  tab.set_gpu_drawing(false)
+  tab.set_gpu_drawing(will_look)
   tab.store(:local, "village", text)
   tab.visit("/")
   tab.click("Pause")
   wait(200ms)
+  tab.set_gpu_drawing(false)
   tab
 }
 

@@ -31,6 +31,7 @@ pub type World {
   pub readonly logbook: Logbook = Logbook(),
   pub readonly ink: Ink = Ink(),
   pub readonly score: Score = Score(),
+  pub readonly celebrated_at: F32? = none,
   laid_at: BySpot<F32> = List.filled(spot_count, -99),
   boards_due: List<Board> = [],
   pub readonly edition: Int = 0,
@@ -140,6 +141,9 @@ pub fn World.houses_without_lanes(self) -> List<Spot> {
 pub fn World.lane_since(self, spot: Spot) -> F32? {
   if @post.lanes.reaches(spot) { @laid_at[spot] } else { none }
 }
+
+// A star may be earned during a pause, so this goes by the real time too.
+pub fn World.celebrate(edit self) { @celebrated_at = F32(@real_time) }
 
 pub fn World.let_paint_dry(edit self, real_seconds: F32) { @real_time += real_seconds }
 

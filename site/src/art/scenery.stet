@@ -17,6 +17,7 @@ pub type Scenery =
   | reeds
   | flowers
   | heart
+  | star
   | question
   | missed_letter
   | door_and_animal_board
@@ -55,6 +56,7 @@ pub fn Scenery.drawing(self) -> Drawing {
       [dot(34, 38, 19), dot(66, 38, 19), triangle(20, 50, 80, 50, 50, 84)],
       width: 4,
     )
+    :star => star()
     :question => question()
     :missed_letter => missed_letter()
     :door_and_animal_board => board(0xe0533f, door_mark(30) + animal_mark(69))
@@ -185,6 +187,19 @@ fn flowers() -> Drawing {
     inked(0x8fb4f5, [dot(78, 54, 13)], width: 3),
     plain(0xffd43b, [dot(23, 52, 5), dot(50, 30, 5), dot(78, 54, 5)]),
   ])
+}
+
+fn star() -> Drawing {
+  // Each triangle has two of the five points, and the notch that's across from them.
+  inked(
+    0xffc933,
+    [
+      triangle(8, 38, 92, 38, 50, 69),
+      triangle(50, 8, 24, 88, 66, 57),
+      triangle(50, 8, 76, 88, 34, 57),
+    ],
+    width: 4,
+  )
 }
 
 fn bubble() -> Drawing {
