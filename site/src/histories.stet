@@ -12,6 +12,7 @@ pub type Event =
   | step(Int)
   | lay(Spot, Spot)
   | rub_out(Spot)
+  | keep_shared_with(Lanes)
   | put_back(Int)
   | nail_up(Board)
   | take_down(Board)
@@ -76,6 +77,7 @@ fn apply(edit post: Post, event: Event) {
     :step(id) => if post.trips.has(id) { _ = post.step(id) }
     :lay(from, to) => _ = post.lay(from, to)
     :rub_out(branch) => post.rub_out(branch)
+    :keep_shared_with(other) => post.keep_shared_with(other)
     :put_back(id) => if post.trips.has(id) {
       post.put_back(id)
       proof lanes.no_route_is_longer_than_the_map(post.lanes, post.trips[id].letter.at)

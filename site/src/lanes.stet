@@ -157,6 +157,11 @@ pub fn Lanes.houses_down(self, branch: Spot) -> Int {
 
 pub fn Lanes.houses_reached(self) -> Int { @houses_down(office) }
 
+// Whether the lanes and boards are the same, whatever order they were made in.
+pub fn Lanes.is_same_plan_as(self, other: Lanes) -> Bool {
+  @routes == other.routes and Set.of(@boards) == Set.of(other.boards)
+}
+
 pub fn Lanes.is_fork(self, spot: Spot) -> Bool { @onward[spot].size > 1 }
 
 // Signs only stand at forks. Anywhere else, a letter just keeps walking.
@@ -265,7 +270,17 @@ pub fn Lanes.rub_out(edit self, branch: Spot) {
     @boards.has(board) == ((old @boards).has(board) and @has_sign(board.branch))
   }
 
-  routes = @routes.map(route => if route.has(branch) { List<Spot>() } else { route })
+  @cut_down_to(@routes.map(route => if route.has(branch) { List<Spot>() } else { route }))
+}
+
+// Rubs out every lane but those that have the same way from the office in the other lanes.
+pub fn Lanes.keep_shared_with(edit self, other: Lanes) {
+  @cut_down_to(List.filled_by(spot_count, spot => {
+    if @routes[spot] == other.routes[spot] { @routes[spot] } else { List<Spot>() }
+  }))
+}
+
+fn Lanes.cut_down_to(edit self, take routes: BySpot<List<Spot>>) {
   @onward = @onward.map(spots => spots.filter(next => not routes[next].is_empty()))
   @signs = paint_signs(@houses, routes)
   @routes = routes

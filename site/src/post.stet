@@ -236,6 +236,19 @@ proof fn ways_part_by_stump(at: Spot, home: Spot, lanes: Lanes, branch: Spot, st
   }
 }
 
+// Rubs out every lane whose way from the office isn't the same in the other lanes. Letters on those
+// are carried back to the last spot whose way is.
+pub fn Post.keep_shared_with(edit self, other: Lanes) {
+  ways = copy @lanes.routes
+  @lanes.keep_shared_with(other)
+  for _, edit trip in @trips {
+    last_shared = ways[trip.letter.at].last_where(spot => @lanes.reaches(spot))
+      else panic("every way starts at the office")
+    trip.letter.carry_to(last_shared)
+    if trip.home is some(home) and not @lanes.reaches(home) { trip.home = none }
+  }
+}
+
 // A letter won't go down a lane twice, so if its house was cut off, drawing the lanes again isn't
 // enough to undo that. This puts it back on its way.
 pub fn Post.put_back(edit self, id: Int) {

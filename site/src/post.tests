@@ -32,6 +32,19 @@ test "a letter whose house is cut off comes back" {
   expect (post.sent, post.delivered, post.returned) == (1, 0, 1)
 }
 
+test "a letter whose way has changed is carried back to the last spot whose way hasn't" {
+  var post = open_post(), other = hamlet.with_lanes()
+  other.rub_out(3)
+  expect other.lay(6, 3)
+  (moved, left) = (post.send(goose_and_pear), post.send(goose_and_pear, whim: 1))
+  for id in [moved, left, moved, left, moved, left] { _ = post.step(id) }
+  expect (post.trips[moved].letter.at, post.trips[left].letter.at) == (3, 5)
+
+  post.keep_shared_with(other)
+  expect (post.trips[moved].letter.at, post.trips[left].letter.at) == (2, 5)
+  expect not post.lanes.reaches(3) and finish(edit post, moved) == :delivered
+}
+
 test "boards run out, and 25 deliveries earn another" {
   var post = open_post()
   for branch in [2, 4, 6] {

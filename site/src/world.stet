@@ -259,6 +259,22 @@ fn World.put_back_letters_for(edit self, houses: [Address]) {
   }
 }
 
+// If two tabs have saved at once, the tally that was kept may not have earned all of the best
+// plan's boards. Just those that it has go up.
+pub fn World.go_back_to_best(edit self) {
+  best = copy @score.best?.lanes else return
+  @post.keep_shared_with(best)
+  for board in copy @post.lanes.boards { @post.take_down(board) }
+  @boards_due = []
+  @rescue_walkers()
+  @note_change()
+
+  for way in best.routes { @extend(way) }
+  for board in best.boards { _ = @post.nail_up(board) }
+  @note_change()
+  @take_stock()
+}
+
 pub fn World.nail_up(edit self, board: Board) {
   claim if old (@post.spare_boards() > 0 and @post.lanes.has_sign(board.branch)) {
     @post.lanes.boards.has(board)
