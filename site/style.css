@@ -115,6 +115,7 @@ canvas:focus-visible + .sight { display: block; }
 .stars, .stars span { display: flex; align-self: center; }
 .stars svg { width: 18px; height: 18px; opacity: 0.35; }
 .stars .earned svg { fill: #ffb81f; opacity: 1; }
+.standing button { width: 100%; margin: 4px 0 2px; background: var(--paper); border: 1px solid var(--pen); }
 .trend { margin-left: auto; white-space: nowrap; }
 .standing .raised { color: #b3261e; }
 .standing .lowered { color: #1c6b35; }

@@ -67,7 +67,9 @@ task keep_saved {
   run while @is_saved_here
   restart on @world.seed, @world.edition, @world.post.sent, @world.post.trips.size, @has_apprentice
 
+  stars = @world.score.stars()
   @world.remember(unheard_of_best())
+  if @world.score.stars() > stars { @stars_celebrated = @world.score.stars() }
   @saved.set(saves.of(@world, @has_apprentice))
 }
 
@@ -101,7 +103,7 @@ fn move_to(take village: World) {
   @world = village
 }
 
-// ## Stars
+// ## Stars and the best plan
 
 // Those of a saved best plan were celebrated when they were earned.
 var stars_celebrated = if @saved.value?.best is none { 0 } else { @world.score.stars() }
@@ -118,6 +120,18 @@ task celebrate {
   }
 
   @stars_celebrated = @world.score.stars()
+}
+
+live best_lanes = @world.score.best?.lanes
+pub live differs_from_best = @best_lanes is some(best) and not @current_lanes.is_same_plan_as(best)
+
+pub fn go_back_to_best() {
+  // Another tab may have started a new village while the question was being asked.
+  if not @differs_from_best { return }
+  take_over()
+  rub_out.stop()
+  lift_pen()
+  @world.go_back_to_best()
 }
 
 // ## Time

@@ -153,8 +153,10 @@ test "a village that was saved before there were stars is judged as it stands" {
   expect figures(tab)[..3] == ["351 of 351", "5,265", "9"]
   expect figures(tab)[4] == "{7 + 5265 / 25 - save.plan.boards.size}"
 
+  rub_out_street(tab, village)
+  expect tab.is_visible("Back to best")
   for button in ["How to play", "Start a new village", "Leave it"] { tab.click(button) }
-  expect standing(tab) == (0, "")
+  expect standing(tab) == (0, "") and not tab.is_visible("Back to best")
   tab.reload()
   expect standing(tab) == (0, "")
 }
@@ -246,4 +248,59 @@ test "the office celebrates each new star once, even in a pause, and only in the
   wait(100ms)
   looking.skip(tab, 1s)
   expect standing(tab).0 == 2 and cheers(tab).is_empty() and not has_star_over_office(tab)
+}
+
+fn saved_plan(tab: BrowserTab) -> Plan? {
+  json.try_decode<Save>(try tab.stored(:local, "village"))?.plan
+}
+
+test "after a reload, Back to best asks, and then brings back the old lanes and boards" {
+  set_time_limit(8m)
+  village = planned.village(down_to: 39)
+  tab = planned.open(village)
+  expect not tab.is_visible("Back to best")
+
+  // The house at the far end of the street, of those in view, is nearer to another street.
+  lanes = village.post.lanes
+  gate = lanes.spots_down(lanes.onward[office][0])
+      .filter(spot => lanes.houses[spot] is not none)
+      .filter(spot => (grid.place(spot) - grid.place(office)).length() < 330)
+      .max_by(spot => lanes.routes[spot].size)
+    else panic("there's one in view")
+  rub_out_street(tab, village)
+  tab.click("Draw lanes")
+  click_on_map(tab, pointing.middle_of_building(gate))
+  tab.click("Lay a lane to it")
+  tab.reload()
+  tab.click("Pause")
+  (changed, before) = (saved_plan(tab) else panic("it's saved"), figures(tab))
+  expect changed.lanes.any(piece => not lanes.pieces().has(piece))
+  expect standing(tab) == (1, "38.8") and cheers(tab).is_empty()
+
+  for button in ["Back to best", "Keep these"] { tab.click(button) }
+  expect saved_plan(tab) == changed and figures(tab) == before
+
+  for button in ["Back to best", "Go back"] { tab.click(button) }
+  back = saved_plan(tab) else panic("it's saved")
+  expect Set.of(back.lanes) == Set.of(lanes.pieces()) and back.boards == lanes.boards
+  expect tab.texts(css(".average")) == ["38.8"] and not tab.is_visible("Back to best")
+  expect figures(tab)[..3] == ["351 of 351", before[1], before[2]]
+}
+
+test "going back sends the apprentice home and takes away Undo, and an Undo ends the offer" {
+  set_time_limit(8m)
+  village = planned.village(down_to: 39)
+  tab = planned.open(village)
+  rub_out_street(tab, village)
+  expect tab.is_visible("Back to best")
+  tab.click("Undo")
+  expect not tab.is_visible("Back to best")
+
+  wait(1s)
+  rub_out_street(tab, village)
+  tab.click("Apprentice at work")
+  expect tab.is_visible("Undo") and tab.is_checked("Apprentice at work")
+  for button in ["Back to best", "Go back"] { tab.click(button) }
+  wait(1s)
+  expect not tab.is_visible("Undo") and not tab.is_checked("Apprentice at work")
 }

@@ -108,6 +108,9 @@ view Help(on.close) {
       <li>
         "Put every house on a lane to earn a star. An average of 35 or less then earns two, and 27 or less earns three. The apprentice's work counts, and stars are never lost."
       </li>
+      <li>
+        "The village remembers its best plan that had every house, so try things freely. Back to best brings back that plan's lanes and boards."
+      </li>
       <li>"Click a letter to follow it, or a house to write to it."</li>
       <li>
         "With a keyboard, tab to the map and bring a place to its middle with the arrows. Shift makes the steps small. Enter clicks there, and Space puts the pen down or lifts it. F8 goes to Undo."

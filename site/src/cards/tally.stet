@@ -1,5 +1,6 @@
 // The title, and the office's figures.
 import icons { Icon }
+import widgets/dialog
 import ../game
 import ../score { most_stars }
 
@@ -59,5 +60,20 @@ view Standing() {
       if @best is some(best) { <span class="best">"Best " <strong>{best}</strong></span> }
     </div>
     <small class="next-star">{score.next_star_needs(@stars)}</small>
+    if game.differs_from_best { <button class="small" on.click={go_back()}>"Back to best"</button> }
   </section>
+}
+
+action go_back() {
+  skip if running
+
+  if await dialog.confirm(
+    "Go back to the best plan?",
+    detail: "Its lanes and boards will replace the ones that are there now, and that can't be undone.",
+    accept: "Go back",
+    decline: "Keep these",
+    is_destructive: true,
+  ) {
+    game.go_back_to_best()
+  }
 }
