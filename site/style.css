@@ -94,6 +94,7 @@ canvas:focus-visible + .sight { display: block; }
 .board { display: grid; grid-template-columns: 34px 1fr auto; gap: 8px; align-items: center; }
 .board > div { display: grid; justify-items: start; line-height: 1.25; }
 .board .link { font-size: 12px; }
+.costliest { display: grid; gap: 6px; font-size: 13px; line-height: 1.3; }
 .pairs { display: grid; grid-template-columns: repeat(9, 1fr); gap: 1px; }
 .pairs span { background: #f7edd0; }
 .pairs .pair { background: radial-gradient(var(--pen) 28%, #f7edd0 33%); }

@@ -160,6 +160,29 @@ test "a sign points down each branch, and shows the pictures that are there" {
   }
 }
 
+test "a chosen sign marks the houses down its branch that have its costliest letter's door" {
+  set_time_limit(8m)
+  (tab, world) = (open_village(), opening_world())
+  lanes = world.post.lanes
+  street = looking.street_of_twenty(lanes)
+  tab.click("Pause")
+  click_on_map(tab, signposts.arm_for(lanes, street).center())
+  wait(100ms)
+
+  // That letter is for the yellow door, rabbit and birch. A door is the first of a house's badges.
+  var marked = List<Spot>(), wanted = List<Spot>()
+  for gate in lanes.spots_down(office) {
+    house = lanes.houses[gate] else continue
+    others = [house.animal == :rabbit, house.tree == :birch].count(has_it => has_it)
+    at = news.over_roof(gate) + vec2(F32(others) * -17, -20)
+    if not is_in_plain_sight(world, at, letters: 9) { continue }
+    if is_near(color_on_map(tab, at), 0xf9dc3c, slack: 24) { marked.push(gate) }
+    if house.door == :yellow_door and lanes.routes[gate].has(street) { wanted.push(gate) }
+  }
+
+  expect not wanted.is_empty() and marked == wanted
+}
+
 fn is_inky(color: TestColor) -> Bool { Int(color.b) > Int(color.r) + 12 }
 
 test "ink stains the lanes that letters back out of, and blots the signs that misled them" {

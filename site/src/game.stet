@@ -303,8 +303,14 @@ pub fn tap(pixel: Vec2) {
 pub fn current_marks() -> List<Marks> {
   [
     @chosen.map(thing => highlights.of_thing(@world, thing, @camera.scale)),
+    costliest_marks(),
     pointer_marks(),
   ].filter_map(marks => marks)
+}
+
+fn costliest_marks() -> Marks? {
+  some(:sign(branch)) = @chosen else return none
+  highlights.of_pictures(@current_lanes, branch, try @costliest?.address, @camera.scale)
 }
 
 fn pointer_marks() -> Marks? {

@@ -1,9 +1,12 @@
 // Works out which marks to put on the map.
+import shading { vec2 }
 import ./curves { Curve }
 import ./grid
 import ./lanes { Lanes, Spot, office }
 import ./paint/envelopes
-import ./paint/marks { Marks, Ring }
+import ./paint/marks { Badge, Marks, Ring }
+import ./paint/news
+import ./pictures { Address, Kind }
 import ./pointing { Thing }
 import ./signposts
 import ./world { World }
@@ -42,6 +45,27 @@ fn of_letter(world: World, id: Int, zoom: F32) -> Marks {
   })
 
   shown
+}
+
+// Shows how a sign fools a letter: each house down the branch holds up those of the letter's
+// pictures that it has. They're drawn larger than life on a distant map.
+pub fn of_pictures(lanes: Lanes, branch: Spot, address: Address, zoom: F32) -> Marks {
+  size = 40 * max(1 / zoom, 1).sqrt()
+  var badges = List<Badge>()
+  for gate in lanes.spots_down(branch) {
+    house = lanes.houses[gate] else continue
+    shared = Kind.all.filter(kind => house.picture(kind) == address.picture(kind))
+    for k, kind in shared {
+      across = (F32(k) - F32(shared.size - 1) / 2) * size * 0.85
+      badges.push(Badge {
+        picture: house.picture(kind),
+        foot: news.over_roof(gate) + vec2(across, 0),
+        size,
+      })
+    }
+  }
+
+  Marks { badges }
 }
 
 fn ring_round(gate: Spot) -> Ring {

@@ -18,6 +18,7 @@ pub type Scenery =
   | flowers
   | heart
   | star
+  | bubble
   | question
   | missed_letter
   | door_and_animal_board
@@ -57,6 +58,7 @@ pub fn Scenery.drawing(self) -> Drawing {
       width: 4,
     )
     :star => star()
+    :bubble => bubble()
     :question => question()
     :missed_letter => missed_letter()
     :door_and_animal_board => board(0xe0533f, door_mark(30) + animal_mark(69))

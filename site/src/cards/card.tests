@@ -232,7 +232,8 @@ test "a sign's card says whom it fools and what each board is worth, and follows
   click_on_map(tab, signposts.arm_for(lanes, looking.street_of_twenty(lanes)).center())
   expect tab.texts(css(".fools")) == ["It fools 22 houses, for 272 steps."]
   expect pictures_shown(tab) == ["yellow door", "rabbit", "birch"]
-  expect tab.texts(css(".costliest")) == ["This one loses the most: 24 steps."]
+  expect tab.texts(css(".costliest p"))
+    == ["The costliest loses 24 steps. The map marks its pictures down the branch."]
   expect tab.texts(css(".board small"))
     == ["would save 102 steps", "would save 120 steps", "would save 150 steps"]
 

@@ -11,6 +11,7 @@ pub view SignCard(branch: Spot) {
   live houses = game.world.post.lanes.houses_down(branch)
   live shown = game.world.post.lanes.pictures_down(branch)
   live blame = game.world.ink.blame().get(branch) else Blame {}
+  live lost = game.detours.sum(detour => detour.steps)
 
   <h2>"A sign for {@houses.with_noun("house", "houses")}"</h2>
   <div class="pictures">
@@ -27,21 +28,23 @@ pub view SignCard(branch: Spot) {
       "It has lately misled {@blame.letters.with_noun("letter", "letters")}, and wasted {@blame.steps} steps."
     }
   </p>
-  <Fooled/>
+  <p class="fools">
+    if game.detours.is_empty() {
+      "It fools no house."
+    } else {
+      "It fools {game.detours.size.with_noun("house", "houses")}, for {@lost.with_commas()} steps."
+    }
+  </p>
   for pairing in Pairing.all { <BoardRow board={Board { branch, pairing }}/> }
-}
 
-view Fooled() {
-  live steps = game.detours.sum(detour => detour.steps)
-
+  // This comes and goes as boards do, so it's last, where it can't move their buttons.
   if game.costliest is some(costliest) {
-    <p class="fools">
-      "It fools {game.detours.size.with_noun("house", "houses")}, for {@steps.with_commas()} steps."
-    </p>
-    <DrawnAddress class="envelope" address={costliest.address}/>
-    <p class="costliest muted">"This one loses the most: {costliest.steps.with_commas()} steps."</p>
-  } else {
-    <p class="fools">"It fools no house."</p>
+    <div class="costliest">
+      <p>
+        "The costliest loses {costliest.steps.with_commas()} steps. The map marks its pictures down the branch."
+      </p>
+      <DrawnAddress class="envelope" address={costliest.address}/>
+    </div>
   }
 }
 

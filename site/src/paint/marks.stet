@@ -3,13 +3,19 @@ import gpu
 import graphics as g
 import shading { Quad, Rgb, Vec2, abs, fract, sin, smoothstep, srgb, vec2, white }
 import ../curves { Curve }
+import ../pictures { Picture }
+import ./atlas { Atlas, picture_tile }
 import ./canvas { Canvas, pen }
 import ./ribbon
+import ./sprites { Sprite }
 
 pub const gold = srgb(0xffb81f)
 pub const red = srgb(0xe8483a)
 
 pub data Ring { center: Vec2, radius: F32 }
+
+// A picture in a bubble, whose point is at `foot`.
+pub data Badge { picture: Picture, foot: Vec2, size: F32 }
 
 // `lit` lanes glow in `color`, and `dotted` ones are where a new lane could go.
 pub data Marks {
@@ -17,6 +23,7 @@ pub data Marks {
   lit: List<Curve> = [],
   dotted: List<Curve> = [],
   rings: List<Ring> = [],
+  badges: List<Badge> = [],
 }
 
 pub fn Marks.draw_under_lanes(self, edit pass: g.RenderPass, canvas: Canvas) {
@@ -50,4 +57,16 @@ pub fn Marks.draw_rings(self, edit pass: g.RenderPass, canvas: Canvas) {
       pen.mix(color, canvas.cover(off - width)).with_alpha(canvas.cover(off - width - 0.7))
     },
   )
+}
+
+pub fn Marks.draw_badges(self, edit pass: g.RenderPass, atlas: Atlas, canvas: Canvas) {
+  drawn = @badges.flat_map(badge => [
+    sprites.of(:bubble, badge.foot, badge.size),
+    Sprite {
+      tile: picture_tile(badge.picture),
+      foot: badge.foot - vec2(0, badge.size * 0.26),
+      size: badge.size * 0.6,
+    },
+  ])
+  sprites.draw(edit pass, gpu.Buffer.of(drawn), atlas, canvas)
 }

@@ -65,6 +65,7 @@ pub fn Painter.draw(
     @layout.signs.draw(edit pass, @atlas, canvas)
     for marks in all_marks { marks.draw_rings(edit pass, canvas) }
     envelopes.draw(edit pass, world.walkers, world.post.lanes, camera.scale, @atlas, canvas)
+    for marks in all_marks { marks.draw_badges(edit pass, @atlas, canvas) }
     tidings = news.bubbles(world, camera.scale) + news.celebration(world, camera.scale)
     sprites.draw(edit pass, gpu.Buffer.of(tidings), @atlas, canvas)
   })
