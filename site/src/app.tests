@@ -406,6 +406,31 @@ test "a sign is painted afresh when a lane brings it new pictures, and its board
   expect pictures_missing(tab, camera, arm, lanes) == []
 }
 
+test "the office's signs can be read, however many envelopes are at its fork" {
+  set_time_limit(8m)
+  var tab = open_village(), world = opening_world(), camera = Camera()
+  tab.set_gpu_drawing(false)
+  tab.click("Write a letter")
+  for _ in 0..6 {
+    tab.click("Post it")
+    tab.click("Write a letter")
+    _ = world.send(goose_house)
+  }
+
+  lanes = copy world.post.lanes
+  run_until(
+    tab,
+    edit world,
+    now => now.walkers.count(walker => (walker.place(lanes) - grid.place(office)).length() < 8)
+      >= 4,
+  )
+  tab.click("Pause")
+  look_closely(tab, edit camera, grid.place(office))
+  for street in lanes.onward[office] {
+    expect pictures_missing(tab, camera, signposts.arm_for(lanes, street), lanes) == []
+  }
+}
+
 // Zooms right in, and drags a place into view. With the rubber in hand, any drag moves the map.
 fn look_closely(tab: BrowserTab, edit camera: Camera, at: Vec2) {
   tab.set_gpu_drawing(false)

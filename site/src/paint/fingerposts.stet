@@ -18,8 +18,7 @@ data Plank { center: Vec2, heading: Vec2, foot: Vec2 }
 
 pub type Fingerposts { planks: gpu.Buffer<Plank>, marks: gpu.Buffer<Sprite> }
 
-pub fn Fingerposts.new(lanes: Lanes) -> Fingerposts {
-  arms = signposts.all_arms(lanes)
+pub fn Fingerposts.new(lanes: Lanes, arms: [Arm]) -> Fingerposts {
   Fingerposts {
     planks: gpu.Buffer.of(arms.map(arm => Plank {
       center: arm.center(),

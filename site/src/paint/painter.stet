@@ -4,6 +4,8 @@ import gpu
 import graphics as g
 import shading { transparent }
 import ../camera { Camera }
+import ../lanes { office }
+import ../signposts
 import ../world { World }
 import ./atlas { Atlas }
 import ./canvas { Canvas, paper, wash_area }
@@ -20,19 +22,22 @@ import ./stains { Stains }
 pub type Painter { atlas: Atlas, ground: Ground, layout: Layout }
 
 // All that has to be made again when the lanes change.
-type Layout { edition: Int, roads: Roads, props: Props, signs: Fingerposts, stains: Stains }
+type Layout { edition: Int, roads: Roads, props: Props, signs: Fingerposts, office_signs: Fingerposts, stains: Stains }
 
 pub fn Painter.new(world: World) -> Painter {
   Painter { atlas: Atlas(), ground: Ground(world.village), layout: Layout(world) }
 }
 
 fn Layout.new(world: World) -> Layout {
+  lanes = world.post.lanes
+  arms = signposts.all_arms(lanes)
   Layout {
     edition: world.edition,
     roads: Roads(world),
     props: Props(world),
-    signs: Fingerposts(world.post.lanes),
-    stains: Stains(world.post.lanes),
+    signs: Fingerposts(lanes, arms.filter(arm => lanes.before(arm.branch) != office)),
+    office_signs: Fingerposts(lanes, arms.filter(arm => lanes.before(arm.branch) == office)),
+    stains: Stains(lanes),
   }
 }
 
@@ -68,5 +73,8 @@ pub fn Painter.draw(
     for marks in all_marks { marks.draw_badges(edit pass, @atlas, canvas) }
     tidings = news.bubbles(world, camera.scale) + news.celebration(world, camera.scale)
     sprites.draw(edit pass, gpu.Buffer.of(tidings), @atlas, canvas)
+
+    // Every letter passes the office's fork, so there they go behind the signs.
+    @layout.office_signs.draw(edit pass, @atlas, canvas)
   })
 }
