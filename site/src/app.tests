@@ -221,6 +221,33 @@ test "the more steps a sign has wasted, the more of the ground its blot covers" 
   expect ink_round(tab, mildest) < ink_round(tab, middling) < ink_round(tab, worst)
 }
 
+test "the worst blot is red, and is still large under Show all" {
+  set_time_limit(8m)
+  var tab = open_village(), camera = Camera()
+  world = opening_world()
+  blame = world.ink.blame()
+  arms =
+    signposts.all_arms(world.post.lanes).sorted_by(arm => -(blame.get(arm.branch)?.steps else 0))
+  tab.click("Pause")
+  expect red_round(tab, camera, arms[0]) >= 4
+
+  // Envelopes have red stripes, so this leaves out the signs that have one near.
+  others = arms[1..].filter(arm => is_in_plain_sight(world, arm.center()))
+  expect others[..3].all(arm => blame.has(arm.branch) and red_round(tab, camera, arm) == 0)
+
+  tab.click("Show all")
+  camera.zoom(0.01)
+  wait(100ms)
+  expect red_round(tab, camera, arms[0]) >= 4
+}
+
+// Of twelve places that are 17 pixels from a sign, how many are red ink.
+fn red_round(tab: BrowserTab, camera: Camera, arm: Arm) -> Int {
+  List
+    .filled_by(12, k => arm.center() + shading.direction(F32(k) * 0.524) * 17 / camera.scale)
+    .count(at => is_near(color_on_map(tab, at, camera: camera), 0xd82a50, slack: 36))
+}
+
 // Of some places on each side of an arm, how many are solid ink.
 fn ink_round(tab: BrowserTab, arm: Arm) -> Int {
   var inky = 0

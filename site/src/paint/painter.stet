@@ -64,7 +64,7 @@ pub fn Painter.draw(
     for marks in all_marks { marks.draw_under_lanes(edit pass, canvas) }
     @layout.roads.draw(edit pass, canvas)
     @layout.stains.draw_trails(edit pass, world.ink, canvas)
-    stains.draw_blots(edit pass, world.ink, world.post.lanes, canvas)
+    stains.draw_blots(edit pass, world.ink, world.post.lanes, camera.scale, canvas)
     @layout.props.draw(edit pass, @atlas, canvas)
     sprites.draw(edit pass, gpu.Buffer.of(news.flowers(world.logbook)), @atlas, canvas)
     @layout.signs.draw(edit pass, @atlas, canvas)

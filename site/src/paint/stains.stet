@@ -1,7 +1,7 @@
 // The ink: trails along the lanes, and blots round the signs that are to blame for them.
 import gpu
 import graphics as g
-import shading { Quad, Rgba, Vec2, abs, noise, saturate, smoothstep, srgb, vec2 }
+import shading { Quad, Rgba, Vec2, abs, noise, saturate, smoothstep, srgb, vec2, white }
 import ../curves { Curve }
 import ../grid
 import ../ink { Ink, Trail, fading_seconds }
@@ -11,9 +11,13 @@ import ./canvas { Canvas }
 import ./ribbon { Point }
 
 const indigo = srgb(0x27339c)
+const crimson = srgb(0xd81b4a)
 const widest_wobble: F32 = 7.5
 
-data Blot { center: Vec2, radius: F32 }
+// However far away the map is, the worst blot has a radius of this many pixels.
+const least_worst_radius: F32 = 26
+
+data Blot { center: Vec2, radius: F32, is_worst: Bool = false }
 
 // A trail only names its lane, so this has the curve of each.
 pub type Stains { lanes: gpu.Buffer<Curve> }
@@ -54,16 +58,21 @@ fn trail_color(trail: Trail, point: Point, canvas: Canvas) -> Rgba? {
 
 fn blot_radius(steps_wasted: Int) -> F32 { 6 + F32(steps_wasted).pow(0.42) * 3.2 }
 
-fn blots(ink: Ink, lanes: Lanes) -> List<Blot> {
-  ink.blame().map((branch, blame) => Blot {
+// Worse blots come later, so that they lie on top of their neighbors.
+fn blots(ink: Ink, lanes: Lanes, zoom: F32) -> List<Blot> {
+  var all = ink.blame().map((branch, blame) => Blot {
     center: signposts.arm_for(lanes, branch).center(),
     radius: blot_radius(blame.steps),
   })
+
+  all.sort_by(blot => blot.radius)
+  worst = all.pop() else return []
+  all + [Blot { ..worst, radius: max(worst.radius, least_worst_radius / zoom), is_worst: true }]
 }
 
-pub fn draw_blots(edit pass: g.RenderPass, ink: Ink, lanes: Lanes, canvas: Canvas) {
+pub fn draw_blots(edit pass: g.RenderPass, ink: Ink, lanes: Lanes, zoom: F32, canvas: Canvas) {
   pass.draw_quads(
-    gpu.Buffer.of(blots(ink, lanes)),
+    gpu.Buffer.of(blots(ink, lanes, zoom)),
     :alpha,
     blot => Quad.square(blot.center, blot.radius * 1.5),
     (pixel, blot) => blot.color_at(pixel.position_2d(), canvas),
@@ -76,5 +85,10 @@ fn Blot.color_at(self, at: Vec2, canvas: Canvas) -> Rgba {
   body = distance - @radius * (0.72 + noise(outward * 3.2 + @center).powi(3) * 0.6)
   drops = (0.86 + smoothstep(1.1, 1.5, distance / @radius) * 0.3 - noise(at / 3.2)) * 5
   outside = min(body, drops)
-  indigo.with_alpha(canvas.cover(outside) * (0.98 - saturate(-outside / 8) * 0.07))
+  strength = canvas.cover(outside) * (0.98 - saturate(-outside / 8) * 0.07)
+  if not @is_worst { return indigo.with_alpha(strength) }
+
+  // The worst is in red ink, and a white edge parts it from the rest.
+  edge = canvas.cover(body - @radius * 0.09)
+  white.mix(crimson, canvas.cover(outside)).with_alpha(max(strength, edge))
 }
