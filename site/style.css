@@ -100,7 +100,13 @@ canvas:focus-visible + .sight { display: block; }
 .pairs .pair { background: radial-gradient(var(--pen) 28%, #f7edd0 33%); }
 
 /* The title and the figures. */
-.tally { position: fixed; inset: 12px auto auto 12px; width: 236px; }
+.tally {
+  position: fixed;
+  inset: 12px auto auto 12px;
+  width: 236px;
+  max-height: calc(100dvh - 80px);
+  overflow-y: auto;
+}
 .tally h1 { margin: 0; font-size: 21px; font-style: italic; line-height: 1.1; color: #27339c; }
 .tally p { margin: 6px 0 8px; font-size: 13px; line-height: 1.3; }
 .tally dl { display: block; margin: 0; }
@@ -122,7 +128,7 @@ canvas:focus-visible + .sight { display: block; }
 .standing .lowered { color: #1c6b35; }
 
 .help { max-width: min(34rem, 100vw - 24px); padding: 20px 24px; }
-.help h2 { font-style: italic; }
+.help h2 { font-style: italic; outline: none; }
 .help p { color: inherit; }
 .help ul { margin: 0 0 12px; padding-left: 1.2em; }
 .help dl.shortcuts { columns: 2; display: block; }
@@ -137,7 +143,9 @@ canvas:focus-visible + .sight { display: block; }
   .toolbar { gap: 0; padding: 4px; }
   .tally h1 { font-size: 16px; }
   .tally p { margin: 2px 0 4px; font-size: 12px; }
-  .tally dl, .tally .switch { font-size: 12px; }
+  .tally dl, .tally .switch, .standing { font-size: 12px; }
+  .standing { margin-bottom: 2px; padding: 2px 6px; }
+  .standing button { min-height: 26px; margin: 0; font-size: 12px; }
   .chosen { gap: 6px; }
   .address .drawn { width: 34px; }
   .envelope { padding: 2px; border-width: 4px; }
@@ -149,4 +157,24 @@ canvas:focus-visible + .sight { display: block; }
   .chosen { inset: auto 8px 72px; width: auto; max-height: 42dvh; }
   .pictures, .pairs { width: 272px; justify-self: center; }
   .zoom { display: none; }
+
+  .standing { display: flex; flex-wrap: wrap; gap: 0 14px; align-items: center; justify-content: space-between; }
+  .standing > div { flex: auto; }
+  .standing button { width: auto; }
+
+  /* A sign's card is the tallest. It's packed tight, and the tally keeps just the survey and the boards. */
+  .chosen:has(.board) { gap: 4px; font-size: 12px; }
+  .chosen:has(.board) .pictures { grid-template-columns: repeat(12, 1fr); }
+  .board { grid-template-columns: 26px 1fr auto; }
+  .board > div { display: flex; flex-wrap: wrap; gap: 0 6px; align-items: baseline; }
+  .costliest { grid-template-columns: 1fr 190px; align-items: center; font-size: 12px; }
+  .costliest .drawn { width: 24px; }
+  .costliest figcaption { font-size: 11px; }
+  main:has(.board) .tally :is(h1, p, .switch, dl div:nth-child(-n + 4)) { display: none; }
+}
+
+/* A small phone has no room for the hint. */
+@media (max-width: 640px) and (max-height: 740px), (max-height: 480px) {
+  .tally p { display: none; }
+  .tally h1 { margin-bottom: 4px; }
 }

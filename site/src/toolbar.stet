@@ -85,7 +85,8 @@ view Button(does: Action, children: view(), is_on: Bool? = none, has_words: Bool
 
 view Help(on.close) {
   <dialog.Dialog class="help sheet" aria-label="How to play" on.close={on.close()}>
-    <h2>"How to play"</h2>
+    // The focus starts here, or a small window would open at the buttons, far down the text.
+    <h2 tabindex="-1" autofocus>"How to play"</h2>
     <p>
       "Each envelope shows a door, an animal and a tree, and at most one house has all three. A sign shows every picture that's down its branch, but they may be at different houses. A letter that's been misled backs out, and leaves a trail of ink. The sign that has lately wasted the most steps has a red blot."
     </p>

@@ -2,6 +2,7 @@ import test_tabs { BrowserTab, css, wait }
 import ./curves
 import ./lanes { office }
 import ./looking { open_village }
+import ./planned
 
 with test_tabs
 
@@ -58,6 +59,34 @@ test "on a phone, the cards fit the window and leave the middle of the map clear
   )
   expect [tally, card, tools].all(box => box.x >= 0 and box.x + box.width <= 390)
   expect tally.y + tally.height < 220 and card.y > 500 and card.y + card.height < tools.y
+}
+
+test "on a phone, the fullest tally and a sign's card leave room to play, and the help starts at its top" {
+  set_time_limit(8m)
+  var village = planned.village(down_to: 100)
+  _ = village.rub_out(village.post.lanes.onward[office][0])
+  tab = planned.open(village)
+  tab.click("Hurry")
+  wait(10s)
+  tab.click("Pause")
+  for (width, height, room) in [(390, 800, 320.0), (360, 640, 190.0)] {
+    tab.resize(width, height)
+    for buttons in [["Write a letter", "Post it"], ["Close", "Inkiest sign"]] {
+      for button in buttons { tab.click(button) }
+      (tally, card) = (tab.bounding_box(css(".tally")), tab.bounding_box(css(".chosen")))
+      expect card.y - (tally.y + tally.height) > room
+      expect tab.is_visible("Back to best") and tab.is_visible("Spare boards")
+      expect not [".tally", ".chosen"].any(sheet => tab.overflows_horizontally(css(sheet)))
+    }
+
+    expect tab.count(css(".costliest")) == 1
+  }
+
+  tab.click("How to play")
+  expect tab.bounding_box(css(".help h2")).y > 0
+  for words in ["worst walk", "fools", "35 or less", "27 or less", "Back to best"] {
+    expect tab.has_text(css(".help"), words)
+  }
 }
 
 test "with every lane rubbed out, letters only come back, and the paint is gone" {
