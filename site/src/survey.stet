@@ -2,6 +2,7 @@
 // sends no letters.
 import ./lanes { Board, BySpot, Lanes, Spot, office, spot_count }
 import ./pictures { Address, Pairing }
+import ./signs { pair_in }
 
 // The boards under each branch's sign. A survey reads every sign many times, so it sorts them once.
 type Boards = BySpot<List<Pairing>>
@@ -87,12 +88,17 @@ pub fn fooled_by(lanes: Lanes, branch: Spot) -> List<Detour> {
     way = lanes.routes[home]
     if home == fork or not way.has(fork) or way.has(branch) { continue }
     if not lanes.allows(branch, address) { continue }
-    searched = spots_searched(lanes, boards, home, address)
-    steps = 2 * searched.count(spot => lanes.routes[spot].has(branch))
-    detours.push(Detour { address, steps })
+    detours.push(Detour { address, steps: steps_lost_in(lanes, boards, branch, home, address) })
   }
 
   detours
+}
+
+// Two steps for each of a wrong branch's lanes that the letter may search.
+fn steps_lost_in(lanes: Lanes, boards: Boards, branch: Spot, home: Spot, address: Address) -> Int {
+  depth = lanes.routes[branch].size - 1
+  2 * spots_searched(lanes, boards, home, address)
+    .count(spot => lanes.routes[spot].get(depth) == branch)
 }
 
 // How much lower the sum of all worst walks is with this board than without it. That's not only for
@@ -100,17 +106,16 @@ pub fn fooled_by(lanes: Lanes, branch: Spot) -> List<Detour> {
 pub fn worth_of(lanes: Lanes, board: Board) -> Int {
   var bare = copy lanes
   bare.take_down(board)
-  var boarded = copy bare
-  _ = boarded.nail_up(board)
-
-  (fewer, more) = (by_branch(bare.boards), by_branch(boarded.boards))
+  boards = by_branch(bare.boards)
+  sign = bare.signs[board.branch]
   var saved = 0
   for home in 0..spot_count {
-    address = lanes.houses[home] else continue
-    if bare.allows(board.branch, address) == boarded.allows(board.branch, address) { continue }
-    longer = walk_to(bare, fewer, home) else continue
-    shorter = walk_to(boarded, more, home) else continue
-    saved += longer.steps - shorter.steps
+    address = bare.houses[home] else continue
+    if not bare.reaches(home) or sign.has(pair_in(address, board.pairing)) { continue }
+
+    // This spares a search for the many letters that the sign turns away already.
+    if not sign.allows(address, boards[board.branch]) { continue }
+    saved += steps_lost_in(bare, boards, board.branch, home, address)
   }
 
   saved
