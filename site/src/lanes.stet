@@ -275,12 +275,43 @@ pub fn Lanes.rub_out(edit self, branch: Spot) {
 
 // Rubs out every lane but those that have the same way from the office in the other lanes.
 pub fn Lanes.keep_shared_with(edit self, other: Lanes) {
+  claim every spot: Spot {
+    @routes[spot] == if (old @routes)[spot] == other.routes[spot] { other.routes[spot] } else { [] }
+  }
+
+  claim @houses == old @houses and @boards.size <= old @boards.size
+
   @cut_down_to(List.filled_by(spot_count, spot => {
     if @routes[spot] == other.routes[spot] { @routes[spot] } else { List<Spot>() }
   }))
 }
 
+// Of the spots on the way to `end`, this is the last whose own way is the same in the other lanes.
+pub spec fn is_last_shared(spot: Spot, end: Spot, lanes: Lanes, other: Lanes) -> Bool {
+  lanes.routes[end].has(spot)
+    and lanes.routes[spot] == other.routes[spot]
+    and every on_way in lanes.routes[end] {
+      if lanes.routes[on_way] == other.routes[on_way] { lanes.routes[spot].has(on_way) }
+    }
+}
+
+pub fn Lanes.last_shared_with(self, other: Lanes, end: Spot) -> Spot {
+  require @reaches(end)
+  claim is_last_shared(result, end, self, other)
+
+  @routes[end].last_where(spot => @routes[spot] == other.routes[spot])
+    else panic("every way starts at the office")
+}
+
+// Each of these routes is either gone or as it was, and so is all of the way to one that's kept.
 fn Lanes.cut_down_to(edit self, take routes: BySpot<List<Spot>>) {
+  proved require not routes[office].is_empty()
+  proved require every spot: Spot {
+    routes[spot].is_empty()
+      or (routes[spot] == @routes[spot]
+        and every on_way in routes[spot] { not routes[on_way].is_empty() })
+  }
+
   @onward = @onward.map(spots => spots.filter(next => not routes[next].is_empty()))
   @signs = paint_signs(@houses, routes)
   @routes = routes

@@ -44,13 +44,13 @@ pub fn village(down_to: Int) -> World {
 pub fn last_house_in_view(world: World) -> Spot {
   lanes = world.post.lanes
   grid.all_spots()
-    .filter(gate => lanes.houses[gate] is not none and lanes.onward[gate].is_empty())
-    .min_by(gate => (grid.place(gate) - grid.place(office)).length())
+      .filter(gate => lanes.houses[gate] is not none and lanes.onward[gate].is_empty())
+      .min_by(gate => (grid.place(gate) - grid.place(office)).length())
     else panic("there are many")
 }
 
-// Opens the page on a saved village, and pauses it. The little drawings are painted as it opens, so a
-// test that will look at the map has to say so.
+// Opens the page on a saved village, and pauses it. The little drawings are painted as it opens, so
+// a test that will look at the map has to say so.
 pub fn open_saved(text: Str, will_look: Bool = false) -> BrowserTab {
   tab = open_blank_tab()
   tab.add_gpu()

@@ -1,6 +1,6 @@
 // The lanes and the letters that are out on them. Other modules can only change either through
 // these methods, so the rules here hold however the player's edits fall between the letters' steps.
-import ./lanes { Board, Lanes, Spot, office, spot_count }
+import ./lanes { Board, Lanes, Spot, is_last_shared, office, spot_count }
 import ./letter {
   Letter, Move, can_still_find, has_no_way_on, has_tried_in_order, has_walked_here, steps_left,
 }
@@ -239,13 +239,29 @@ proof fn ways_part_by_stump(at: Spot, home: Spot, lanes: Lanes, branch: Spot, st
 // Rubs out every lane whose way from the office isn't the same in the other lanes. Letters on those
 // are carried back to the last spot whose way is.
 pub fn Post.keep_shared_with(edit self, other: Lanes) {
-  ways = copy @lanes.routes
+  spec routes = old @lanes.routes
+  claim every spot: Spot {
+    @lanes.routes[spot] == if routes[spot] == other.routes[spot] { routes[spot] } else { [] }
+  }
+
+  claim (@sent, @delivered, @returned) == old (@sent, @delivered, @returned)
+  claim every id, _ in @trips { (old @trips).has(id) }
+  claim every id, before in old @trips {
+    @trips.get(id) is some(after)
+      and after.letter.tried == before.letter.tried
+      and is_last_shared(after.letter.at, before.letter.at, old @lanes, other)
+  }
+
+  whole = copy @lanes
   @lanes.keep_shared_with(other)
   for _, edit trip in @trips {
-    last_shared = ways[trip.letter.at].last_where(spot => @lanes.reaches(spot))
-      else panic("every way starts at the office")
-    trip.letter.carry_to(last_shared)
+    invariant every done, now in @trips {
+      _rest.has(done) or is_last_shared(now.letter.at, (old @trips)[done].letter.at, whole, other)
+    }
+
+    trip.letter.carry_to(whole.last_shared_with(other, trip.letter.at))
     if trip.home is some(home) and not @lanes.reaches(home) { trip.home = none }
+    prove is_on_course(trip, @lanes)
   }
 }
 

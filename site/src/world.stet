@@ -3,7 +3,7 @@ import random { Rng }
 import shading { noise, vec2 }
 import ./grid
 import ./ink { Ink, Mistake, Trail }
-import ./lanes { Board, BySpot, Lanes, Spot, office, spot_count }
+import ./lanes { Board, BySpot, Lanes, Spot, is_last_shared, office, spot_count }
 import ./logbook { Ending, Logbook }
 import ./paths
 import ./pictures { Address }
@@ -74,7 +74,7 @@ pub fn World.resume(save: Save, edition: Int = 0) -> World {
   }
 
   for (from, to) in save.plan.lanes {
-    if grid.neighbors(from).has(to) { world.extend([from, to]) }
+    if grid.neighbors(from).has(to) { world.lay_piece(from, to) }
   }
 
   for board in save.plan.boards { world.put_up(board) }
@@ -103,7 +103,7 @@ fn World.lay_old_lanes(edit self) {
   gates.truncate(old_houses)
   for first in grid.neighbors(office) {
     goal = grid.place(office).mix(grid.place(first), 4)
-    @extend([office, first])
+    @lay_piece(office, first)
     @extend_to(gates.min_by(gate => (grid.place(gate) - goal).length()) else first)
   }
 
@@ -132,6 +132,17 @@ spec fn only_adds(after: Lanes, before: Lanes) -> Bool {
   } and after.boards.starts_with(before.boards)
 }
 
+spec fn is_part_of(lanes: Lanes, plan: Lanes) -> Bool {
+  every spot: Spot {
+    not lanes.reaches(spot) or lanes.routes[spot] == plan.routes[spot]
+  }
+}
+
+spec fn moves_no_letter(after: Post, before: Post) -> Bool {
+  (after.delivered, after.returned) == (before.delivered, before.returned)
+    and every id, trip in before.trips { after.trips.get(id) == trip }
+}
+
 pub fn World.houses_without_lanes(self) -> List<Spot> {
   lanes = @post.lanes
   grid.all_spots().filter(spot => lanes.houses[spot] is not none and not lanes.reaches(spot))
@@ -149,6 +160,8 @@ pub fn World.let_paint_dry(edit self, real_seconds: F32) { @real_time += real_se
 
 // Each edit ends with this, so that a plan is never judged when it's half made.
 fn World.take_stock(edit self, goes_on: Bool = false) {
+  claim identical(self, World { ..old self, score: @score })
+
   @score.keep_up_with(@post.lanes, goes_on: goes_on)
 }
 
@@ -176,17 +189,31 @@ pub fn World.lay(edit self, way: [Spot], goes_on: Bool = false) {
 fn World.extend_to(edit self, goal: Spot) { @extend(paths.from_nearest_lane(@post.lanes, goal)) }
 
 fn World.extend(edit self, way: [Spot]) {
-  for k in 1..way.size {
-    if not @post.lay(way[k - 1], way[k]) { continue }
-    @laid_at[way[k]] = F32(@real_time)
-    @edition += 1
-    @boards_due.retain(board => not @post.lanes.has_sign(board.branch))
-    address = @post.lanes.houses[way[k]] else continue
-    @ink.forgive(address, @post.lanes.routes[way[k]])
+  claim only_adds(@post.lanes, old @post.lanes) and is_noted(self, old self)
 
-    // Someone who had a letter returned tries again as soon as there's a lane.
-    if @logbook.cross_off(way[k]) { _ = @send(address) }
+  for k in 1..way.size { @lay_piece(way[k - 1], way[k]) }
+}
+
+fn World.lay_piece(edit self, from: Spot, to: Spot) {
+  spec before = old @post.lanes
+  claim every spot: Spot {
+    is_new = spot == to and before.reaches(from) and not before.reaches(to)
+    @post.lanes.routes[spot]
+      == if is_new { before.routes[from] + [to] } else { before.routes[spot] }
   }
+
+  claim @post.lanes.boards == before.boards
+  claim moves_no_letter(@post, old @post) and is_noted(self, old self)
+
+  if not @post.lay(from, to) { return }
+  @laid_at[to] = F32(@real_time)
+  @edition += 1
+  @boards_due.retain(board => not @post.lanes.has_sign(board.branch))
+  address = @post.lanes.houses[to] else return
+  @ink.forgive(address, @post.lanes.routes[to])
+
+  // Someone who had a letter returned tries again as soon as there's a lane.
+  if @logbook.cross_off(to) { _ = @send(address) }
 }
 
 // What it takes to undo a rubbing out. `approach` is the way from the office to where it began.
@@ -242,7 +269,7 @@ pub fn World.restore(edit self, rubbings: Rubbings) {
   start = rubbings.approach.find_last_where(spot => @post.lanes.reaches(spot))
     else panic("it starts at the office")
   @extend(rubbings.approach[start..])
-  for (from, to) in rubbings.lanes { @extend([from, to]) }
+  for (from, to) in rubbings.lanes { @lay_piece(from, to) }
   for board in boards { @put_up(board) }
   @boards_due = boards.filter(board => not @post.lanes.has_sign(board.branch))
   @put_back_letters_for(rubbings.lanes.filter_map(((_, spot)) => @post.lanes.houses[spot]))
@@ -262,17 +289,76 @@ fn World.put_back_letters_for(edit self, houses: [Address]) {
 // If two tabs have saved at once, the tally that was kept may not have earned all of the best
 // plan's boards. Just those that it has go up.
 pub fn World.go_back_to_best(edit self) {
+  claim if old @score.best is some(best) { is_laid_out_like(@post, best.lanes) }
+  claim (@post.delivered, @post.returned) == old (@post.delivered, @post.returned)
+  claim every id, before in old @post.trips {
+    if old @score.best is some(best) {
+      @post.trips.get(id) is some(after)
+        and is_last_shared(after.letter.at, before.letter.at, old @post.lanes, best.lanes)
+    }
+  }
+
   best = copy @score.best?.lanes else return
   @post.keep_shared_with(best)
-  for board in copy @post.lanes.boards { @post.take_down(board) }
-  @boards_due = []
   @rescue_walkers()
   @note_change()
-
-  for way in best.routes { @extend(way) }
-  for board in best.boards { _ = @post.nail_up(board) }
-  @note_change()
+  @lay_rest_of(best)
+  @replace_boards(best.boards)
+  @boards_due = []
   @take_stock()
+}
+
+fn World.lay_rest_of(edit self, plan: Lanes) {
+  proved require is_part_of(@post.lanes, plan)
+  claim every spot: Spot { @post.lanes.routes[spot] == plan.routes[spot] }
+  claim moves_no_letter(@post, old @post) and is_noted(self, old self)
+
+  for end, way in plan.routes {
+    invariant is_part_of(@post.lanes, plan) and moves_no_letter(@post, old @post)
+    invariant every done in 0..end { @post.lanes.reaches(done) == plan.reaches(done) }
+
+    for k in 1..way.size {
+      invariant is_part_of(@post.lanes, plan) and moves_no_letter(@post, old @post)
+      invariant every done in 0..end { @post.lanes.reaches(done) == plan.reaches(done) }
+      invariant way.is_empty() or @post.lanes.reaches(way[k - 1])
+
+      prove plan.routes[way[k]] == plan.routes[way[k - 1]] + [way[k]]
+      @lay_piece(way[k - 1], way[k])
+    }
+  }
+}
+
+fn World.replace_boards(edit self, boards: [Board]) {
+  claim @post.lanes.routes == old @post.lanes.routes and @edition > old @edition
+  claim moves_no_letter(@post, old @post)
+  claim every board in @post.lanes.boards { boards.has(board) }
+  claim every board in boards {
+    @post.lanes.boards.has(board)
+      or @post.spare_boards() == 0
+      or not @post.lanes.has_sign(board.branch)
+  }
+
+  up = copy @post.lanes.boards
+  for k, board in up {
+    invariant every left in @post.lanes.boards { up[k..].has(left) }
+
+    @post.take_down(board)
+  }
+
+  prove @post.lanes.boards.is_empty()
+  for board in boards { _ = @post.nail_up(board) }
+  @note_change()
+}
+
+// It has just the plan's lanes, and just its boards, as far as those that have been earned will go.
+spec fn is_laid_out_like(post: Post, plan: Lanes) -> Bool {
+  every spot: Spot { post.lanes.routes[spot] == plan.routes[spot] }
+    and every board in post.lanes.boards { plan.boards.has(board) }
+    and every board in plan.boards {
+      post.lanes.boards.has(board)
+        or post.spare_boards() == 0
+        or not post.lanes.has_sign(board.branch)
+    }
 }
 
 pub fn World.nail_up(edit self, board: Board) {
@@ -287,6 +373,8 @@ pub fn World.nail_up(edit self, board: Board) {
 }
 
 fn World.put_up(edit self, board: Board) {
+  claim is_noted(self, old self)
+
   if @post.nail_up(board) { @note_change() }
 }
 
@@ -308,6 +396,8 @@ fn World.note_change(edit self) {
 
 // Returns the new letter's id.
 pub fn World.send(edit self, address: Address) -> Int {
+  claim moves_no_letter(@post, old @post) and identical(@post.lanes, old @post.lanes)
+
   id = @post.send(address, whim: @rng.below(6))
   @walkers.push(Walker { id, address })
   id

@@ -60,7 +60,9 @@ view Standing() {
       if @best is some(best) { <span class="best">"Best " <strong>{best}</strong></span> }
     </div>
     <small class="next-star">{score.next_star_needs(@stars)}</small>
-    if game.differs_from_best { <button class="small" on.click={go_back()}>"Back to best"</button> }
+    if game.differs_from_best {
+      <button class="small" on.click={go_back()}>"Back to best"</button>
+    }
   </section>
 }
 

@@ -61,9 +61,10 @@ pub fn celebration(world: World, zoom: F32) -> List<Sprite> {
   List.filled_by(sparks, k => {
     outward = direction(F32(k) * tau / sparks + age * 2) * (2 + age * 2)
     sprites.of(:star, middle + outward * size, size * 0.4)
-  }) + List.filled_by(stars, k => {
-    sprites.of(:star, middle + vec2(F32(k) - F32(stars - 1) / 2, 0) * size, size)
   })
+    + List.filled_by(stars, k => {
+      sprites.of(:star, middle + vec2(F32(k) - F32(stars - 1) / 2, 0) * size, size)
+    })
 }
 
 pub fn over_office() -> Vec2 { over_roof(office) - vec2(0, 46) }

@@ -22,7 +22,14 @@ import ./stains { Stains }
 pub type Painter { atlas: Atlas, ground: Ground, layout: Layout }
 
 // All that has to be made again when the lanes change.
-type Layout { edition: Int, roads: Roads, props: Props, signs: Fingerposts, office_signs: Fingerposts, stains: Stains }
+type Layout {
+  edition: Int,
+  roads: Roads,
+  props: Props,
+  signs: Fingerposts,
+  office_signs: Fingerposts,
+  stains: Stains,
+}
 
 pub fn Painter.new(world: World) -> Painter {
   Painter { atlas: Atlas(), ground: Ground(world.village), layout: Layout(world) }
