@@ -334,3 +334,7 @@ pub fn Lanes.take_down(edit self, board: Board) {
 
   @boards.retain(other => other != board)
 }
+
+pub fn Lanes.without(self, board: Board) -> Lanes {
+  Lanes { ..self, boards: @boards.filter(other => other != board) }
+}

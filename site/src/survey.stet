@@ -4,10 +4,50 @@ import ./lanes { Board, BySpot, Lanes, Spot, office, spot_count }
 import ./pictures { Address, Pairing }
 import ./signs { pair_in }
 
+// ## What a worst walk is
+
+// Each sign on the way to the spot lets the letter by, and it doesn't pass its own house first.
+pub spec fn may_search(lanes: Lanes, home: Spot, address: Address, spot: Spot) -> Bool {
+  lanes.reaches(spot) and every on_way in lanes.routes[spot] {
+    lanes.allows(on_way, address) and (on_way != home or on_way == spot)
+  }
+}
+
+pub spec fn every_spot() -> List<Spot> {
+  claim result.size == spot_count and every k in 0..spot_count { result[k] == k }
+
+  range_list(0, spot_count).map(k => Spot(k))
+}
+
+// A step down each lane that the letter may search, and one back up all but those on the straight
+// way. It's 0 unless there's a house here that has a lane.
+pub spec fn worst_steps(lanes: Lanes, home: Spot) -> Int {
+  address = lanes.houses[home] else return 0
+  if not lanes.reaches(home) { return 0 }
+  searched = every_spot().count(spot => may_search(lanes, home, address, spot))
+  2 * (searched - 1) - (lanes.routes[home].size - 1)
+}
+
+pub spec fn sum_of_worst_steps(lanes: Lanes) -> Int {
+  every_spot().sum(home => worst_steps(lanes, home))
+}
+
+// ## Searching
+
 // The boards under each branch's sign. A survey reads every sign many times, so it sorts them once.
 type Boards = BySpot<List<Pairing>>
 
+spec fn has_just(sorted: Boards, boards: [Board]) -> Bool {
+  every branch: Spot {
+    every pairing: Pairing {
+      sorted[branch].has(pairing) == boards.has(Board { branch, pairing })
+    }
+  }
+}
+
 fn by_branch(boards: [Board]) -> Boards {
+  claim has_just(result, boards)
+
   var sorted: Boards = List.filled(spot_count, [])
   for board in boards { sorted[board.branch].push(board.pairing) }
   sorted
@@ -15,19 +55,97 @@ fn by_branch(boards: [Board]) -> Boards {
 
 // The office, and each spot that the signs let a letter reach without passing its house.
 fn spots_searched(lanes: Lanes, boards: Boards, home: Spot, address: Address) -> List<Spot> {
+  proved require has_just(boards, lanes.boards)
+  claim result.all_distinct(spot => spot)
+  claim every spot: Spot { result.has(spot) == may_search(lanes, home, address, spot) }
+
   var found: List<Spot> = [office], done = 0
   while done < found.size {
+    invariant 0 <= done <= found.size and found.all_distinct(spot => spot)
+    invariant every spot in found { may_search(lanes, home, address, spot) }
+    invariant every next: Spot {
+      found.has(next)
+        == (next == office
+          or (lanes.before(next) is some(spot)
+            and found[..done].has(spot)
+            and spot != home
+            and lanes.allows(next, address)))
+    }
+
     spot = found[done]
+    prove not found[..done].has(spot)
     done += 1
     if spot == home { continue }
-    for next in lanes.onward[spot] {
-      if not lanes.is_fork(spot) or lanes.signs[next].allows(address, boards[next]) {
-        found.push(next)
-      }
+    onward = ways_on(lanes, boards, spot, address)
+    prove every next in onward {
+      not found.has(next) and may_search(lanes, home, address, next)
     }
+
+    found.extend(onward)
+  }
+
+  prove every spot: Spot {
+    if may_search(lanes, home, address, spot) { found.has(spot) }
+  } by {
+    misses_none(found, lanes, home, address, spot)
   }
 
   found
+}
+
+fn ways_on(lanes: Lanes, boards: Boards, spot: Spot, address: Address) -> List<Spot> {
+  proved require has_just(boards, lanes.boards)
+  claim result.all_distinct(next => next)
+  claim every next: Spot {
+    result.has(next) == (lanes.before(next) == spot and lanes.allows(next, address))
+  }
+
+  if not lanes.is_fork(spot) { return lanes.onward[spot] }
+  prove every next in lanes.onward[spot] {
+    lanes.allows(next, address) == lanes.signs[next].allows(address, boards[next])
+  } by {
+    reads_alike(lanes, boards, next, address)
+  }
+
+  lanes.onward[spot].filter(next => lanes.signs[next].allows(address, boards[next]))
+}
+
+proof fn reads_alike(lanes: Lanes, boards: Boards, branch: Spot, address: Address) {
+  require has_just(boards, lanes.boards), lanes.has_sign(branch)
+  claim lanes.allows(branch, address) == lanes.signs[branch].allows(address, boards[branch])
+
+  prove every pairing: Pairing {
+    lanes.boards_at(branch).has(pairing) == boards[branch].has(pairing)
+  }
+}
+
+// If the search goes on from every spot that it finds, it finds all that the letter may reach.
+proof fn misses_none(found: [Spot], lanes: Lanes, home: Spot, address: Address, end: Spot) {
+  require found.has(office)
+  require every next: Spot {
+    if lanes.before(next) is some(spot)
+        and found.has(spot)
+        and spot != home
+        and lanes.allows(next, address) {
+      found.has(next)
+    }
+  }
+
+  decreases lanes.routes[end].size
+  claim if may_search(lanes, home, address, end) { found.has(end) }
+
+  if lanes.before(end) is some(spot) { misses_none(found, lanes, home, address, spot) }
+}
+
+proof fn counts_its_spots(spots: [Spot], is_wanted: fn(Spot) -> Bool) {
+  require spots.all_distinct(spot => spot), every spot: Spot { spots.has(spot) == is_wanted(spot) }
+  claim spots.size == every_spot().count(is_wanted)
+
+  wanted = every_spot().filter(is_wanted)
+  prove every_spot().all_distinct(spot => spot)
+  prove every spot in spots { every_spot()[spot] == spot and wanted.has(spot) }
+  pigeonhole(spots, spot => spot, wanted)
+  pigeonhole(wanted, spot => spot, spots)
 }
 
 // ## Houses
@@ -36,15 +154,29 @@ pub data Walk { steps: Int, in_vain: Int }
 
 // Returns none unless there's a house at this spot, and it has a lane.
 pub fn worst_walk(lanes: Lanes, home: Spot) -> Walk? {
+  claim is_worst_walk(result, lanes, home)
+
   walk_to(lanes, by_branch(lanes.boards), home)
 }
 
-// The letter goes down each lane that it searches, and back up all but those on the straight way.
+pub spec fn is_worst_walk(found: Walk?, lanes: Lanes, home: Spot) -> Bool {
+  (found is not none) == (lanes.houses[home] is not none and lanes.reaches(home))
+    and if found is some(walk) {
+      walk.steps == worst_steps(lanes, home)
+        and walk.in_vain == walk.steps - (lanes.routes[home].size - 1)
+    }
+}
+
 fn walk_to(lanes: Lanes, boards: Boards, home: Spot) -> Walk? {
+  proved require has_just(boards, lanes.boards)
+  claim is_worst_walk(result, lanes, home)
+
   address = try lanes.houses[home]
   if not lanes.reaches(home) { return none }
   straight = lanes.routes[home].size - 1
-  in_vain = 2 * (spots_searched(lanes, boards, home, address).size - 1 - straight)
+  searched = spots_searched(lanes, boards, home, address)
+  proof counts_its_spots(searched, spot => may_search(lanes, home, address, spot))
+  in_vain = 2 * (searched.size - 1 - straight)
   Walk { steps: straight + in_vain, in_vain }
 }
 
@@ -53,16 +185,35 @@ fn walk_to(lanes: Lanes, boards: Boards, home: Spot) -> Walk? {
 // How many houses are on lanes, the sum of their worst walks, and how many have no lane.
 pub data Survey { houses: Int = 0, steps: Int = 0, left_out: Int = 0 }
 
+pub spec fn is_survey_of(found: Survey, lanes: Lanes) -> Bool {
+  found.steps == sum_of_worst_steps(lanes)
+    and found.houses
+      == every_spot().count(home => lanes.houses[home] is not none and lanes.reaches(home))
+    and found.left_out
+      == every_spot().count(home => lanes.houses[home] is not none and not lanes.reaches(home))
+}
+
 pub fn of(lanes: Lanes) -> Survey {
+  claim is_survey_of(result, lanes)
+
   boards = by_branch(lanes.boards)
-  var houses = 0, steps = 0
+  var houses = 0, steps = 0, left_out = 0
   for home in 0..spot_count {
-    walk = walk_to(lanes, boards, home) else continue
-    houses += 1
-    steps += walk.steps
+    invariant steps == every_spot()[..home].sum(done => worst_steps(lanes, done))
+    invariant houses
+      == every_spot()[..home].count(done => lanes.houses[done] is not none and lanes.reaches(done))
+    invariant left_out == every_spot()[..home]
+      .count(done => lanes.houses[done] is not none and not lanes.reaches(done))
+
+    if walk_to(lanes, boards, home) is some(walk) {
+      houses += 1
+      steps += walk.steps
+    } else if lanes.houses[home] is not none {
+      left_out += 1
+    }
   }
 
-  Survey { houses, steps, left_out: lanes.houses.count(house => house is not none) - houses }
+  Survey { houses, steps, left_out }
 }
 
 // The average worst walk, rounded up to one decimal.
@@ -95,28 +246,69 @@ pub fn fooled_by(lanes: Lanes, branch: Spot) -> List<Detour> {
 }
 
 // Two steps for each of a wrong branch's lanes that the letter may search.
+pub spec fn cost_of(lanes: Lanes, branch: Spot, home: Spot, address: Address) -> Int {
+  2 * every_spot()
+    .count(spot => may_search(lanes, home, address, spot) and lanes.routes[spot].has(branch))
+}
+
 fn steps_lost_in(lanes: Lanes, boards: Boards, branch: Spot, home: Spot, address: Address) -> Int {
+  proved require has_just(boards, lanes.boards)
+  claim result == cost_of(lanes, branch, home, address)
+
   depth = lanes.routes[branch].size - 1
-  2 * spots_searched(lanes, boards, home, address)
-    .count(spot => lanes.routes[spot].get(depth) == branch)
+  prove every spot: Spot {
+    (lanes.routes[spot].get(depth) == branch) == lanes.routes[spot].has(branch)
+  }
+
+  searched = spots_searched(lanes, boards, home, address)
+  proof counts_its_spots(
+    searched.filter(spot => lanes.routes[spot].get(depth) == branch),
+    spot => may_search(lanes, home, address, spot) and lanes.routes[spot].has(branch),
+  )
+
+  2 * searched.count(spot => lanes.routes[spot].get(depth) == branch)
+}
+
+// A board spares a house the whole of its branch, unless the house's pair is on it.
+pub spec fn steps_spared(bare: Lanes, board: Board, home: Spot) -> Int {
+  address = bare.houses[home] else return 0
+  if not bare.reaches(home) or bare.signs[board.branch].has(pair_in(address, board.pairing)) {
+    return 0
+  }
+
+  cost_of(bare, board.branch, home, address)
 }
 
 // How much lower the sum of all worst walks is with this board than without it. That's not only for
 // the houses that its sign fools, since an earlier sign may have sent other letters this way.
 pub fn worth_of(lanes: Lanes, board: Board) -> Int {
-  var bare = copy lanes
-  bare.take_down(board)
+  claim if lanes.has_sign(board.branch) {
+    result == every_spot().sum(home => steps_spared(lanes.without(board), board, home))
+  }
+
+  if not lanes.has_sign(board.branch) { return 0 }
+  bare = lanes.without(board)
   boards = by_branch(bare.boards)
-  sign = bare.signs[board.branch]
   var saved = 0
   for home in 0..spot_count {
-    address = bare.houses[home] else continue
-    if not bare.reaches(home) or sign.has(pair_in(address, board.pairing)) { continue }
+    invariant saved == every_spot()[..home].sum(done => steps_spared(bare, board, done))
 
-    // This spares a search for the many letters that the sign turns away already.
-    if not sign.allows(address, boards[board.branch]) { continue }
-    saved += steps_lost_in(bare, boards, board.branch, home, address)
+    saved += spared_for(bare, boards, board, home)
   }
 
   saved
+}
+
+fn spared_for(bare: Lanes, boards: Boards, board: Board, home: Spot) -> Int {
+  proved require has_just(boards, bare.boards) and bare.has_sign(board.branch)
+  claim result == steps_spared(bare, board, home)
+
+  address = bare.houses[home] else return 0
+  sign = bare.signs[board.branch]
+  if not bare.reaches(home) or sign.has(pair_in(address, board.pairing)) { return 0 }
+
+  // There's no need to search for the many letters that the sign turns away already.
+  proof reads_alike(bare, boards, board.branch, address)
+  if not sign.allows(address, boards[board.branch]) { return 0 }
+  steps_lost_in(bare, boards, board.branch, home, address)
 }

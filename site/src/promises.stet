@@ -1,0 +1,135 @@
+// What the survey promises, proved against the real letters and boards. The page doesn't call this.
+import ./lanes { Board, Lanes, Spot, office, spot_count }
+import ./pictures { Address, Pairing }
+import ./post { Post }
+import ./signs { pair_in }
+import ./survey { cost_of, every_spot, may_search, steps_spared, sum_of_worst_steps, worst_steps }
+
+// Sends a letter to a house, and counts its steps until it's delivered. Only an edit could change
+// its way, since other letters' steps leave it and the lanes alone.
+pub fn steps_to_deliver(edit post: Post, home: Spot, address: Address, whim: Size) -> Int {
+  require post.lanes.houses[home] == address and post.lanes.reaches(home)
+  require every other in 0..spot_count { other == home or post.lanes.houses[other] != address }
+  claim result <= worst_steps(old post.lanes, home)
+  claim post.delivered == old post.delivered + 1
+
+  spec lanes = post.lanes
+  id = post.send(address, whim: whim)
+  var steps = 0
+  loop {
+    invariant identical(post.lanes, lanes) and post.delivered == old post.delivered
+    invariant post.trips.get(id) is some(trip)
+      and trip.home == home
+      and trip.letter.address == address
+      and steps == 2 * trip.letter.tried.size - (lanes.routes[trip.letter.at].size - 1)
+      and may_search(lanes, home, address, trip.letter.at)
+      and every spot in trip.letter.tried {
+        spot != office and may_search(lanes, home, address, spot)
+      }
+
+    spec tried = post.trips[id].letter.tried
+    prove tried.all_distinct(spot => spot)
+    proof are_all_counted(tried, lanes, home, address)
+    if post.step(id) == :delivered { return steps }
+    steps += 1
+  }
+}
+
+proof fn are_all_counted(tried: [Spot], lanes: Lanes, home: Spot, address: Address) {
+  require tried.all_distinct(spot => spot)
+  require every spot in tried { spot != office and may_search(lanes, home, address, spot) }
+  claim tried.size < every_spot().count(spot => may_search(lanes, home, address, spot))
+
+  searchable = every_spot().filter(spot => may_search(lanes, home, address, spot))
+  prove may_search(lanes, home, address, office)
+  prove every spot in tried + [office] { every_spot()[spot] == spot and searchable.has(spot) }
+  pigeonhole(tried + [office], spot => spot, searchable)
+}
+
+// Nails up a board, and returns what its row said beforehand.
+pub fn nail_up(edit post: Post, board: Board) -> Int {
+  require post.spare_boards() > 0 and post.lanes.has_sign(board.branch)
+  require not post.lanes.boards.has(board)
+  claim sum_of_worst_steps(post.lanes) == sum_of_worst_steps(old post.lanes) - result
+  claim every home: Spot {
+    worst_steps(post.lanes, home) <= worst_steps(old post.lanes, home)
+  }
+
+  spec before = post.lanes
+  row = survey.worth_of(post.lanes, board)
+  _ = post.nail_up(board)
+  prove identical(before.without(board), before)
+  proof spares_just_that(before, post.lanes, board)
+  row
+}
+
+// Takes down a board, and returns what its row said beforehand.
+pub fn take_down(edit post: Post, board: Board) -> Int {
+  require post.lanes.boards.has(board) and post.lanes.has_sign(board.branch)
+  claim sum_of_worst_steps(post.lanes) == sum_of_worst_steps(old post.lanes) + result
+
+  spec before = post.lanes
+  row = survey.worth_of(post.lanes, board)
+  post.take_down(board)
+  prove identical(before.without(board), post.lanes)
+  proof spares_just_that(post.lanes, before, board)
+  row
+}
+
+spec fn has_one_more(boarded: Lanes, bare: Lanes, board: Board) -> Bool {
+  bare.has_sign(board.branch)
+    and (boarded.houses, boarded.routes, boarded.onward) == (bare.houses, bare.routes, bare.onward)
+    and identical(boarded.signs, bare.signs)
+    and every other: Board {
+      boarded.boards.has(other) == (bare.boards.has(other) or other == board)
+    }
+}
+
+proof fn spares_just_that(bare: Lanes, boarded: Lanes, board: Board) {
+  require has_one_more(boarded, bare, board)
+  claim sum_of_worst_steps(boarded)
+    == sum_of_worst_steps(bare) - every_spot().sum(home => steps_spared(bare, board, home))
+  claim every home: Spot { worst_steps(boarded, home) <= worst_steps(bare, home) }
+
+  prove every home: Spot {
+    worst_steps(boarded, home) == worst_steps(bare, home) - steps_spared(bare, board, home)
+      and steps_spared(bare, board, home) >= 0
+  } by {
+    spares_one_house(bare, boarded, board, home)
+  }
+}
+
+proof fn spares_one_house(bare: Lanes, boarded: Lanes, board: Board, home: Spot) {
+  require has_one_more(boarded, bare, board)
+  claim worst_steps(boarded, home) == worst_steps(bare, home) - steps_spared(bare, board, home)
+  claim steps_spared(bare, board, home) >= 0
+
+  if bare.houses[home] is some(address) {
+    is_on_board = bare.signs[board.branch].has(pair_in(address, board.pairing))
+    prove every spot: Spot {
+      boarded.allows(spot, address)
+        == (bare.allows(spot, address) and (is_on_board or spot != board.branch))
+    } by {
+      only_adds_a_test(bare, boarded, board, spot, address)
+    }
+
+    prove every spot: Spot {
+      may_search(boarded, home, address, spot)
+        == (may_search(bare, home, address, spot)
+          and (is_on_board or not bare.routes[spot].has(board.branch)))
+    }
+  }
+}
+
+proof fn only_adds_a_test(bare: Lanes, boarded: Lanes, board: Board, spot: Spot, address: Address) {
+  require has_one_more(boarded, bare, board)
+  claim boarded.allows(spot, address)
+    == (bare.allows(spot, address)
+      and (spot != board.branch or bare.signs[spot].has(pair_in(address, board.pairing))))
+
+  prove boarded.has_sign(spot) == bare.has_sign(spot)
+  prove every pairing: Pairing {
+    boarded.boards_at(spot).has(pairing) == boarded.boards.has(Board { branch: spot, pairing })
+      and bare.boards_at(spot).has(pairing) == bare.boards.has(Board { branch: spot, pairing })
+  }
+}
