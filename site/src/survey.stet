@@ -216,6 +216,17 @@ pub fn of(lanes: Lanes) -> Survey {
   Survey { houses, steps, left_out }
 }
 
+pub spec fn has_lower_average(one: Survey, other: Survey) -> Bool {
+  one.steps * other.houses < other.steps * one.houses
+}
+
+// This compares the exact averages.
+pub fn Survey.is_lower_than(self, other: Survey) -> Bool {
+  claim result == has_lower_average(self, other)
+
+  @steps * other.houses < other.steps * @houses
+}
+
 // The average worst walk, rounded up to one decimal.
 pub fn Survey.average(self) -> Text {
   if @houses == 0 { return "–" }

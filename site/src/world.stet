@@ -9,7 +9,7 @@ import ./paths
 import ./pictures { Address }
 import ./post { Post }
 import ./saves { Plan, Save }
-import ./score { Score }
+import ./score { Score, is_no_worse }
 import ./senders
 import ./village { Village, goose_house }
 import ./walkers { Walker }
@@ -42,8 +42,14 @@ pub type World {
 }
   claim @ink.is_fair_to(@post.lanes)
   claim every pub method { is_noted(self, old self) }
+  claim every pub method { is_no_worse(@score, old @score) }
+  claim every pub method {
+    if (old @score).is_up_to_date(old @post.lanes) { @score.is_up_to_date(@post.lanes) }
+  }
 
 pub fn World.new(seed: Int) -> World {
+  claim result.score.is_up_to_date(result.post.lanes)
+
   var rng = random.new(seed)
   village = Village(edit rng)
   var world = World { seed, post: Post(village.houses()), village, rng }
@@ -61,6 +67,8 @@ pub fn World.new(seed: Int) -> World {
 // out. The letters that were out start again from the office. To replace a world that has been
 // drawn, pass a later `edition` than its own.
 pub fn World.resume(save: Save, edition: Int = 0) -> World {
+  claim result.score.is_up_to_date(result.post.lanes)
+
   var rng = random.new(save.plan.seed)
   village = Village(edit rng)
   received = save.received.map(count => Int(count))
