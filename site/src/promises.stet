@@ -41,7 +41,6 @@ proof fn are_all_counted(tried: [Spot], lanes: Lanes, home: Spot, address: Addre
   claim tried.size < every_spot().count(spot => may_search(lanes, home, address, spot))
 
   searchable = every_spot().filter(spot => may_search(lanes, home, address, spot))
-  prove may_search(lanes, home, address, office)
   prove every spot in tried + [office] { every_spot()[spot] == spot and searchable.has(spot) }
   pigeonhole(tried + [office], spot => spot, searchable)
 }
@@ -58,7 +57,6 @@ pub fn nail_up(edit post: Post, board: Board) -> Int {
   spec before = post.lanes
   row = survey.worth_of(post.lanes, board)
   _ = post.nail_up(board)
-  prove identical(before.without(board), before)
   proof spares_just_that(before, post.lanes, board)
   row
 }
@@ -71,7 +69,6 @@ pub fn take_down(edit post: Post, board: Board) -> Int {
   spec before = post.lanes
   row = survey.worth_of(post.lanes, board)
   post.take_down(board)
-  prove identical(before.without(board), post.lanes)
   proof spares_just_that(post.lanes, before, board)
   row
 }

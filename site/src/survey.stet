@@ -61,7 +61,6 @@ fn spots_searched(lanes: Lanes, boards: Boards, home: Spot, address: Address) ->
 
   var found: List<Spot> = [office], done = 0
   while done < found.size {
-    invariant 0 <= done <= found.size and found.all_distinct(spot => spot)
     invariant every spot in found { may_search(lanes, home, address, spot) }
     invariant every next: Spot {
       found.has(next)
@@ -73,15 +72,9 @@ fn spots_searched(lanes: Lanes, boards: Boards, home: Spot, address: Address) ->
     }
 
     spot = found[done]
-    prove not found[..done].has(spot)
     done += 1
     if spot == home { continue }
-    onward = ways_on(lanes, boards, spot, address)
-    prove every next in onward {
-      not found.has(next) and may_search(lanes, home, address, next)
-    }
-
-    found.extend(onward)
+    found.extend(ways_on(lanes, boards, spot, address))
   }
 
   prove every spot: Spot {
@@ -142,7 +135,6 @@ proof fn counts_its_spots(spots: [Spot], is_wanted: fn(Spot) -> Bool) {
   claim spots.size == every_spot().count(is_wanted)
 
   wanted = every_spot().filter(is_wanted)
-  prove every_spot().all_distinct(spot => spot)
   prove every spot in spots { every_spot()[spot] == spot and wanted.has(spot) }
   pigeonhole(spots, spot => spot, wanted)
   pigeonhole(wanted, spot => spot, spots)
@@ -266,6 +258,7 @@ fn steps_lost_in(lanes: Lanes, boards: Boards, branch: Spot, home: Spot, address
   proved require has_just(boards, lanes.boards)
   claim result == cost_of(lanes, branch, home, address)
 
+  // A branch is at the same depth in every route that has it, so there's just one place to look.
   depth = lanes.routes[branch].size - 1
   prove every spot: Spot {
     (lanes.routes[spot].get(depth) == branch) == lanes.routes[spot].has(branch)
@@ -301,12 +294,7 @@ pub fn worth_of(lanes: Lanes, board: Board) -> Int {
   bare = lanes.without(board)
   boards = by_branch(bare.boards)
   var saved = 0
-  for home in 0..spot_count {
-    invariant saved == every_spot()[..home].sum(done => steps_spared(bare, board, done))
-
-    saved += spared_for(bare, boards, board, home)
-  }
-
+  for home in 0..spot_count { saved += spared_for(bare, boards, board, home) }
   saved
 }
 

@@ -322,15 +322,11 @@ fn World.lay_rest_of(edit self, plan: Lanes) {
   claim moves_no_letter(@post, old @post) and is_noted(self, old self)
 
   for end, way in plan.routes {
-    invariant is_part_of(@post.lanes, plan) and moves_no_letter(@post, old @post)
-    invariant every done in 0..end { @post.lanes.reaches(done) == plan.reaches(done) }
-
     for k in 1..way.size {
       invariant is_part_of(@post.lanes, plan) and moves_no_letter(@post, old @post)
       invariant every done in 0..end { @post.lanes.reaches(done) == plan.reaches(done) }
       invariant way.is_empty() or @post.lanes.reaches(way[k - 1])
 
-      prove plan.routes[way[k]] == plan.routes[way[k - 1]] + [way[k]]
       @lay_piece(way[k - 1], way[k])
     }
   }
@@ -353,7 +349,6 @@ fn World.replace_boards(edit self, boards: [Board]) {
     @post.take_down(board)
   }
 
-  prove @post.lanes.boards.is_empty()
   for board in boards { _ = @post.nail_up(board) }
   @note_change()
 }

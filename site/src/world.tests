@@ -473,7 +473,7 @@ test "left alone for ten minutes, the first village keeps its average, and earns
   expect world.score.stars() == 0 and world.score.best is none
 }
 
-test "a stroke is only judged when it's all laid" {
+test "lanes that are laid in one go are only judged once they're all there" {
   var world = World(1)
   last = world.houses_without_lanes().max_by(remoteness) else panic("there are many")
   for gate in world.houses_without_lanes().sorted_by(remoteness) {
