@@ -74,7 +74,7 @@ fn spots_searched(lanes: Lanes, boards: Boards, home: Spot, address: Address) ->
     spot = found[done]
     done += 1
     if spot == home { continue }
-    found.extend(ways_on(lanes, boards, spot, address))
+    add_ways_on(edit found, lanes, boards, spot, address)
   }
 
   prove every spot: Spot {
@@ -86,21 +86,27 @@ fn spots_searched(lanes: Lanes, boards: Boards, home: Spot, address: Address) ->
   found
 }
 
-fn ways_on(lanes: Lanes, boards: Boards, spot: Spot, address: Address) -> List<Spot> {
+fn add_ways_on(edit found: List<Spot>, lanes: Lanes, boards: Boards, spot: Spot, address: Address) {
   proved require has_just(boards, lanes.boards)
+  claim found == old found + ways_on(lanes, spot, address)
+
+  is_fork = lanes.is_fork(spot)
+  for k, next in lanes.onward[spot] {
+    invariant found
+      == old found + lanes.onward[spot][..k].filter(done => lanes.allows(done, address))
+
+    proof if is_fork { reads_alike(lanes, boards, next, address) }
+    if not is_fork or lanes.signs[next].allows(address, boards[next]) { found.push(next) }
+  }
+}
+
+spec fn ways_on(lanes: Lanes, spot: Spot, address: Address) -> List<Spot> {
   claim result.all_distinct(next => next)
   claim every next: Spot {
     result.has(next) == (lanes.before(next) == spot and lanes.allows(next, address))
   }
 
-  if not lanes.is_fork(spot) { return lanes.onward[spot] }
-  prove every next in lanes.onward[spot] {
-    lanes.allows(next, address) == lanes.signs[next].allows(address, boards[next])
-  } by {
-    reads_alike(lanes, boards, next, address)
-  }
-
-  lanes.onward[spot].filter(next => lanes.signs[next].allows(address, boards[next]))
+  lanes.onward[spot].filter(next => lanes.allows(next, address))
 }
 
 proof fn reads_alike(lanes: Lanes, boards: Boards, branch: Spot, address: Address) {
