@@ -3,7 +3,7 @@
 A village of some 350 houses with no street names. An envelope shows a door, an animal and a tree,
 and walks from the post office to the one house that has all three. The sign at each fork collects
 the pictures down each branch, but they may be at different houses, so letters are often misled. One
-that backs out drags ink behind it, and the sign that sent it there gets a blot.
+that backs out drags ink behind it, and the sign that sent it there gets a blot. The worst blot is red.
 
     stet run    # serves it at http://127.0.0.1:8080, for a browser that has WebGPU
 
@@ -13,6 +13,7 @@ that backs out drags ink behind it, and the sign that sent it there gets a blot.
   which animals. You start with seven boards, and earn one for every 25 deliveries.
 - **Rub out** a branch to lay it better. Undo brings it back, and puts its letters back on their way.
 - **Click a letter** to follow it, or write your own, even to a house that doesn't exist.
+- **Earn stars** by joining every house, and then bringing the average worst walk down.
 - **Or just watch.** An apprentice lays lanes and nails up boards until you take over.
 
 Drag open land to move the map, and scroll or pinch to zoom. With a keyboard, tab to the map, and the
@@ -26,7 +27,7 @@ down or lifts it. `?` lists the keys.
   rounded up to a tenth, and says whether the latest edit raised or lowered it.
 - A sign **fools** a house if the way there passes its fork, takes another branch, and the sign lets
   that house's letter by. Its card has how many it fools, what that costs them, and the costliest
-  one's envelope, whose pictures are ringed at the houses down the branch.
+  one's envelope. Each house down the branch holds up those of its pictures that it has.
 - A board's row says how many steps it would take off the sum of all worst walks, or how many taking
   it down would add.
 - A plan counts once every house is on a lane. It earns one **star**, two at an average of 35 or
@@ -47,8 +48,8 @@ These hold for any houses and lanes, and however edits fall between the letters'
   that has been rubbed out and drawn again.
 - **A letter obeys the signs,** and only turns back when each way on has been tried or is ruled out.
 - **A letter is delivered only where all its pictures match,** and always when it's at such a house.
-- **A letter only gives up at the office,** and never if a lane has led to its house ever since it
-  was sent.
+- **A letter only gives up at the office,** and never if the same lanes have led to its house ever
+  since it was sent.
 - **Every search ends, and a letter with no house comes back,** within 2,081 moves. Only Undo can
   stretch that: by up to 1,040 moves each time, for a letter that has a house.
 - **No letter is lost.** The number sent is the number delivered, returned or still out, and each
@@ -60,6 +61,18 @@ These hold for any houses and lanes, and however edits fall between the letters'
 - **Lanes never make a loop,** and no more boards are up than have been earned.
 - **No sign is blamed for a letter whose house is down its branch.**
 - **No letter moves in a frame that takes no time,** which is what Pause gives the post.
+- **The survey is never out of date,** and taking it changes nothing but the score. A worst walk is
+  exactly a step down each lane that the signs let the letter reach, short of passing its house, and
+  a step back up each of those that's off the straight way.
+- **No letter takes more steps than its house's worst walk,** if nothing is edited after it's sent,
+  and no other house has its address.
+- **A board changes the sum by exactly what its row said,** and nailing one up lengthens no worst
+  walk.
+- **No edit loses a star or makes the best worse,** or replaces it with a tie. After each, the best
+  is at least as good as the plan on the map, if that counts. Stars go by the limits above.
+- **Going back gives just the best plan's lanes.** Just its boards are up, and each of them is, if it
+  has a sign and enough have been earned. Each letter is at the last spot whose way is unchanged, and
+  the counts of those delivered and returned stay as they were.
 
 Undo is proved for one letter and the way to its house, given that no two houses are alike and that
 nothing else is edited in between: if the letter was sure to be delivered and is still out, it's sure
@@ -75,6 +88,11 @@ sign. Tests cover these:
 - That a house whose letter came back is sent another, once it has a lane.
 - That rubbing out and undoing, over and over, keeps no letter out.
 - That a reload keeps the village, and that two tabs don't undo each other's work.
+- That stars and the best plan outlast a reload, a second tab and two tabs that save at once, that an
+  older save opens, and that each star is celebrated once.
+- That the worst walks are those of a plain model, which searches fork by fork, and that a letter's
+  card never counts more steps. Which houses a sign fools is compared with that model too.
+- The rounding of the average, whether an edit raised or lowered it, and when Back to best is offered.
 - Which lanes get ink, how much blame a sign gets, and the steps in vain. They're compared exactly
   with a model that watches the envelopes, while lanes and boards change at random.
 - That each of a sign's pictures has its own place on the arm, for every sign in three full villages,
@@ -83,8 +101,8 @@ sign. Tests cover these:
 - The controls, by pointer and by keys, the tally and the cards, including each reason for a letter's
   coming back.
 
-Page tests also look in the picture for the land, lanes, bridges, houses, boards, envelopes, ink and
-highlights. Nothing checks the smoke, the woods, the mills, the boats, or how things sway and hop. It
+Page tests also look in the picture for the land, lanes, bridges, houses, boards, envelopes, ink,
+highlights and stars, and for the office's signs in a crowd. Nothing checks the smoke, the woods, the mills, the boats, or how things sway and hop. It
 has only been seen on Chromium's software GPU.
 
 ## Where the brief was silent
@@ -101,12 +119,22 @@ has only been seen on Chromium's software GPU.
 - Undo also puts each letter for that branch back as far along its way as it had got, unless newer
   lanes have changed that way. One that has already given up stays returned, and its house gets one
   new letter.
-- The browser keeps a village from when the player first changes it: its lanes, boards and tally, but
-  not its ink or Undo. After a reload, the letters that were out are posted afresh. Two tabs share
-  the lanes and boards, and the tally that's kept is from the one that was last opened or edited.
+- The browser keeps a village from when the player first changes it, or it first earns a star: its
+  lanes, boards, best plan and tally, but not its ink or Undo. After a reload, the letters that were
+  out are posted afresh. Two tabs share the lanes and boards, and the better of their best plans. The
+  tally that's kept is from the one that was last opened or edited, or that last bettered the plan.
+- If two tabs save at once, that tally may not have earned all of the best plan's boards. Going back
+  then puts up as many as it has, and stays on offer.
+- "Raised", "lowered" and the stars go by the exact average, so an edit can lower it without changing
+  the figure. One stroke of the pen is one edit, though each piece of it can make a best plan. The
+  apprentice's edits count, and nothing is shown after a reload or another tab's edit.
+- A star is celebrated in the tab that earns it. A village that was saved before there were stars
+  celebrates its own when it's first opened.
 - A step is in vain unless it's on the straight way to where the letter is now. The tally gives their
   share for the letters that were delivered, of the last 50 to come in.
-- "Inkiest sign" passes over a sign that has all three boards, unless no other has any blame.
+- "Inkiest sign" passes over a sign that has all three boards, unless no other has any blame. The red
+  blot doesn't: it's the one that has wasted the most steps.
+- On a phone, the tally shows only the survey and the boards while a sign's card is open.
 - A sign is blamed two steps for each of its branch's lanes that a misled letter tried. Ink and blame
   fade in a minute. A new board clears the blame for the letters that it would have stopped, and a
   new lane for those whose house it joins to the branch.
@@ -117,15 +145,15 @@ It's all in site/src.
 
 | | |
 |-|-|
-| The rules | pictures, signs, lanes, letter and post, which know nothing of places or time |
-| Their proofs | beside the code, and in histories for a letter's whole journey |
+| The rules | pictures, signs, lanes, letter, post, survey and score, which know nothing of places or time |
+| Their proofs | beside the code, in histories for a letter's whole journey, and in promises for the survey |
 | The map | grid, village, paths, curves, gardens and signposts |
 | Life on it | world, with walkers, senders, ink, logbook and apprentice |
 | What the browser keeps | saves, whose layout is recorded in saved/ at the project's top |
 | The drawings | art/, as lists of shapes that both the GPU and the cards' SVG draw |
 | The picture | paint/, starting from painter |
 | The page | app, map_view, toolbar and cards/, with their state in game |
-| The tests' models | plainly for the signs, and watching for the ink, the figures and the letters owed |
+| The tests' models | plainly for the signs and the survey, and watching for the ink, the figures and the letters owed |
 
 The page uses Stet's look, icons, dialogs, toasts, tooltips, shortcuts, gestures and zoom buttons. It
 leaves extra/zoomable's frame, which scales markup, since this map is drawn afresh at each zoom. It
