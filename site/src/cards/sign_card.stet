@@ -39,12 +39,12 @@ pub view SignCard(branch: Spot) {
 
   // This comes and goes as boards do, so it's last, where it can't move their buttons.
   if game.costliest is some(costliest) {
-    <div class="costliest">
+    <section class="costliest">
       <p>
         "The costliest loses {costliest.steps.with_commas()} steps. The map marks its pictures down the branch."
       </p>
       <DrawnAddress class="envelope" address={costliest.address}/>
-    </div>
+    </section>
   }
 }
 
