@@ -515,12 +515,14 @@ test "close up, an envelope has all three of its pictures, in order" {
   }
 }
 
-// A letter that's standing still by itself, near the middle of the window.
+// A letter that's standing still by itself, near the middle of the window. At the office's fork it
+// would be behind the signs.
 fn resting_letter(world: World) -> Walker? {
   world.walkers.first_where(walker => {
     at = walker.place(world.post.lanes)
     walker.pause > 0
       and (at - Camera().center).length() < 160
+      and (at - grid.place(office)).length() > 60
       and is_in_plain_sight(world, at, letters: 1)
   })
 }
