@@ -3,7 +3,7 @@
 A village of some 350 houses with no street names. An envelope shows a door, an animal and a tree,
 and walks from the post office to the one house that has all three. The sign at each fork collects
 the pictures down each branch, but they may be at different houses, so letters are often misled. One
-that backs out drags ink behind it, and the sign that sent it there gets a blot. The worst blot is red.
+that backs out drags ink behind it, and the sign that sent it there gets a blot. The worst is red.
 
     stet run    # serves it at http://127.0.0.1:8080, for a browser that has WebGPU
 
@@ -32,10 +32,10 @@ down or lifts it. `?` lists the keys.
   it down would add.
 - A plan counts once every house is on a lane. It earns one **star**, two at an average of 35 or
   less, and three at 27 or less. The apprentice's work counts. A village never loses a star.
-- The village remembers its **best plan**, which is the earliest with the lowest average that counted.
-  "Back to best" asks, and then brings back just its lanes and boards. A letter whose way from the
-  office changes is carried back to the last spot whose way doesn't. The counts of letters stay, the
-  apprentice steps aside, and any waiting Undo goes.
+- The village remembers its **best plan**, which is the earliest with the lowest average that
+  counted. "Back to best" asks, and then brings back just its lanes and boards. A letter whose way
+  from the office changes is carried back to the last spot whose way doesn't. The counts of letters
+  stay, the apprentice steps aside, and any waiting Undo goes.
 
 ## What's proved
 
@@ -92,7 +92,8 @@ sign. Tests cover these:
   older save opens, and that each star is celebrated once.
 - That the worst walks are those of a plain model, which searches fork by fork, and that a letter's
   card never counts more steps. Which houses a sign fools is compared with that model too.
-- The rounding of the average, whether an edit raised or lowered it, and when Back to best is offered.
+- The rounding of the average, whether an edit raised or lowered it, and when Back to best is
+  offered.
 - Which lanes get ink, how much blame a sign gets, and the steps in vain. They're compared exactly
   with a model that watches the envelopes, while lanes and boards change at random.
 - That each of a sign's pictures has its own place on the arm, for every sign in three full villages,
@@ -102,8 +103,8 @@ sign. Tests cover these:
   coming back.
 
 Page tests also look in the picture for the land, lanes, bridges, houses, boards, envelopes, ink,
-highlights and stars, and for the office's signs in a crowd. Nothing checks the smoke, the woods, the mills, the boats, or how things sway and hop. It
-has only been seen on Chromium's software GPU.
+highlights and stars, and for the office's signs in a crowd. Nothing checks the smoke, the woods,
+the mills, the boats, or how things sway and hop. It has only been seen on Chromium's software GPU.
 
 ## Where the brief was silent
 
