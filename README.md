@@ -11,6 +11,7 @@ that backs out drags ink behind it, and the sign that sent it there gets a blot.
   tend to share pictures, so a branch that keeps to one neighborhood misleads less.
 - **Click a sign** to see what it says, and nail up a board of pairs, such as which doors go with
   which animals. You start with seven boards, and earn one for every 25 deliveries.
+- **Turn an envelope away** from a sign's card, which pins a notice to the sign.
 - **Rub out** a branch to lay it better. Undo brings it back, and puts its letters back on their way.
 - **Click a letter** to follow it, or write your own, even to a house that doesn't exist.
 - **Earn stars** by joining every house, and then bringing the average worst walk down.
@@ -36,6 +37,20 @@ down or lifts it. `?` lists the keys.
   counted. "Back to best" asks, and then brings back just its lanes and boards. A letter whose way
   from the office changes is carried back to the last spot whose way doesn't. The counts of letters
   stay, the apprentice steps aside, and any waiting Undo goes.
+
+## Notices
+
+- "Turn it away" pins a **notice** for a sign's costliest envelope. The sign then turns away letters
+  with exactly those three pictures. One that's already past it carries on.
+- A notice is written on a spare board, and a sign may have several. It stays until it's taken down
+  or its sign goes. The apprentice pins none. In all else, what this page says of boards goes for
+  notices too.
+- **A notice never turns a letter away from its own house.** The ticket doesn't say what happens if
+  that house is later joined down the notice's branch, and the brief says that a sign never rules
+  out the right branch. So the notice stays up and keeps its board, but does nothing while the house
+  is there, and its row says so.
+- If a board that isn't up would save more steps than the sign's fooled houses lose, the card says
+  why: it also stops letters that an earlier sign sent this way. One line does for all three boards.
 
 ## What's proved
 
