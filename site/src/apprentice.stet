@@ -29,7 +29,7 @@ pub fn Apprentice.work(edit self, edit world: World, seconds: F32) {
 fn best_board(world: World) -> Board? {
   boards = world.ink.blame()
     .keys()
-    .flat_map(branch => Pairing.all.map(pairing => Board { branch, pairing }))
+    .flat_map(branch => Pairing.all.map(pairing => Board { branch, face: :pairs(pairing) }))
   best = try boards.max_by(board => world.ink.saved_by(board, world.post.lanes).steps)
   if world.ink.saved_by(best, world.post.lanes).steps > 0 { best } else { none }
 }

@@ -282,7 +282,7 @@ test "after a reload, Back to best asks, and then brings back the old lanes and 
 
   for button in ["Back to best", "Go back"] { tab.click(button) }
   back = saved_plan(tab) else panic("it's saved")
-  expect Set.of(back.lanes) == Set.of(lanes.pieces()) and back.boards == lanes.boards
+  expect Set.of(back.lanes) == Set.of(lanes.pieces()) and back.all_boards() == lanes.boards
   expect tab.texts(css(".average")) == ["38.8"] and not tab.is_visible("Back to best")
   expect figures(tab)[..3] == ["351 of 351", before[1], before[2]]
 }

@@ -2,7 +2,6 @@
 // blame. Both fade, so the map shows what's misleading now.
 import ./lanes { Board, Lanes, Spot }
 import ./pictures { Address, Pairing }
-import ./signs
 
 pub const fading_seconds: F32 = 60
 
@@ -75,15 +74,14 @@ pub fn Ink.worst_sign(self, lanes: Lanes) -> Spot? {
 
   blamed = @blame()
   blamed.keys()
-    .max_by(branch => (lanes.boards_at(branch).size < Pairing.all.size, blamed[branch].steps))
+    .max_by(branch => (lanes.pairings_at(branch).size < Pairing.all.size, blamed[branch].steps))
 }
 
 // The part of a sign's blame that this board would have prevented.
 pub fn Ink.saved_by(self, board: Board, lanes: Lanes) -> Blame {
   var saved = Blame {}
   for mistake in @mistakes {
-    if mistake.branch != board.branch { continue }
-    if not lanes.signs[board.branch].has(signs.pair_in(mistake.address, board.pairing)) {
+    if mistake.branch == board.branch and lanes.is_stopped_by(board, mistake.address) {
       saved.add(mistake)
     }
   }

@@ -21,22 +21,29 @@ test "the worst sign is the one that wasted the most steps, until that's forgott
 
 test "a board is credited with just the letters that it would have turned away" {
   var ink = stained(), lanes = hamlet.with_lanes()
-  expect Pairing.all.map(pairing => ink.saved_by(Board { branch: 2, pairing }, lanes).letters)
-    == [1, 1, 2]
-  expect lanes.nail_up(Board { branch: 2, pairing: :door_and_tree })
+  expect Pairing.all.map(
+    pairing => ink.saved_by(Board { branch: 2, face: :pairs(pairing) }, lanes).letters
+  ) == [1, 1, 2]
+  expect lanes.nail_up(Board { branch: 2, face: :pairs(:door_and_tree) })
   ink.keep_up_with(lanes)
   expect ink.blame()[2] == Blame { letters: 1, steps: 4 }
 }
 
 test "a sign that has all its boards is passed over" {
   var lanes = hamlet.with_lanes()
-  for pairing in Pairing.all { expect lanes.nail_up(Board { branch: 6, pairing }) }
+  for pairing in Pairing.all {
+    expect lanes.nail_up(Board { branch: 6, face: :pairs(pairing) })
+  }
+
   expect stained().worst_sign(lanes) == 2
 }
 
 test "a sign that has all its boards is still found, if no other has misled anyone" {
   var ink = stained(), lanes = hamlet.with_lanes()
-  for pairing in Pairing.all { expect lanes.nail_up(Board { branch: 2, pairing }) }
+  for pairing in Pairing.all {
+    expect lanes.nail_up(Board { branch: 2, face: :pairs(pairing) })
+  }
+
   ink.fade(75)
   expect ink.blame().keys() == [2] and ink.worst_sign(lanes) == 2
 }

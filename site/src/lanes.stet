@@ -1,6 +1,5 @@
 // The lanes, which branch out from the post office and never meet again, and the signs on them.
 // Nothing here knows where a spot is on the map.
-import json { Json }
 import ./pictures { Address, Kind, Pairing, Picture }
 import ./signs { Clue, Sign }
 
@@ -14,9 +13,11 @@ pub const office: Spot = 547
 // One item for each spot.
 pub type BySpot<T> = List<T> where it.size == spot_count
 
-// A board of pairs, which is nailed under the sign for a branch.
-pub data Board { branch: Spot, pairing: Pairing }
-Board is Json
+// What's written on a board.
+pub type Face = pairs(Pairing)
+
+// A board is nailed to the sign for a branch.
+pub data Board { branch: Spot, face: Face }
 
 // A spot's route lists the spots from the office to it, and is empty if no lane goes there. So a
 // house is down a branch exactly when its route has that branch.
@@ -187,8 +188,12 @@ pub fn Lanes.pictures_down(self, branch: Spot) -> List<Picture> {
   Picture.all.filter(picture => @signs[branch].has(:single(picture)))
 }
 
-pub fn Lanes.boards_at(self, branch: Spot) -> List<Pairing> {
-  @boards.filter(board => board.branch == branch).map(board => board.pairing)
+pub fn Lanes.faces_at(self, branch: Spot) -> List<Face> {
+  @boards.filter(board => board.branch == branch).map(board => board.face)
+}
+
+pub fn Lanes.pairings_at(self, branch: Spot) -> List<Pairing> {
+  @faces_at(branch).filter_map(face => if face is :pairs(pairing) { pairing } else { none })
 }
 
 // Whether a letter with this address may go down the branch.
@@ -204,11 +209,25 @@ pub fn Lanes.allows(self, branch: Spot, address: Address) -> Bool {
     == (not @has_sign(branch)
       or (every kind: Kind { @has_house_like(branch, address, kind, kind) }
         and every board in @boards {
-          board.branch != branch
-            or @has_house_like(branch, address, board.pairing.first, board.pairing.second)
+          board.branch != branch or match board.face {
+            :pairs(pairing) => @has_house_like(branch, address, pairing.first, pairing.second)
+          }
         }))
 
-  not @has_sign(branch) or @signs[branch].allows(address, @boards_at(branch))
+  not @has_sign(branch) or @lets_by(branch, address, @faces_at(branch))
+}
+
+// Whether the branch's sign would let a letter by, if it had just these boards.
+pub fn Lanes.lets_by(self, branch: Spot, address: Address, faces: [Face]) -> Bool {
+  @signs[branch].has_pictures_of(address)
+    and faces.all(face => not @is_stopped_by(Board { branch, face }, address))
+}
+
+// Whether a board turns this letter away, or would if it were up.
+pub fn Lanes.is_stopped_by(self, board: Board, address: Address) -> Bool {
+  match board.face {
+    :pairs(pairing) => not @signs[board.branch].has_pair_of(address, pairing)
+  }
 }
 
 // Whether one house down the branch has the address's pictures of both these kinds.

@@ -22,17 +22,17 @@ test "a sign follows the houses that are joined to its branch, and those that ar
 
 test "a board only changes its own sign" {
   var lanes = hamlet.with_lanes()
-  expect lanes.nail_up(Board { branch: 6, pairing: :door_and_tree })
+  expect lanes.nail_up(Board { branch: 6, face: :pairs(:door_and_tree) })
   expect lanes.allows(2, goose_and_pear)
-  expect lanes.nail_up(Board { branch: 2, pairing: :door_and_tree })
+  expect lanes.nail_up(Board { branch: 2, face: :pairs(:door_and_tree) })
   expect not lanes.allows(2, goose_and_pear)
-  lanes.take_down(Board { branch: 2, pairing: :door_and_tree })
+  lanes.take_down(Board { branch: 2, face: :pairs(:door_and_tree) })
   expect lanes.allows(2, goose_and_pear)
 }
 
 test "a board needs a sign, and comes down with it" {
   var lanes = hamlet.with_lanes()
-  board = Board { branch: 4, pairing: :door_and_animal }
+  board = Board { branch: 4, face: :pairs(:door_and_animal) }
   expect not lanes.nail_up(Board { ..board, branch: 5 })
   expect lanes.nail_up(board) and not lanes.nail_up(board)
   lanes.rub_out(2)

@@ -14,7 +14,7 @@ test "a misled letter backs out, and tries the next branch" {
 
 test "a board of pairs saves the detour" {
   var lanes = hamlet.with_lanes()
-  expect lanes.nail_up(Board { branch: 2, pairing: :animal_and_tree })
+  expect lanes.nail_up(Board { branch: 2, face: :pairs(:animal_and_tree) })
   expect moves(lanes, goose_and_pear) == [:down(1), :down(4), :down(5), :delivered]
 }
 

@@ -12,15 +12,13 @@ pub fn allows(lanes: Lanes, branch: Spot, address: Address) -> Bool {
   if not has_sign(lanes, branch) { return true }
   houses = houses_down(lanes, branch)
   Kind.all.all(kind => houses.any(house => house.picture(kind) == address.picture(kind)))
-    and lanes.boards
-      .filter(board => board.branch == branch)
-      .all(
-        board => houses.any(
-          house => [board.pairing.first, board.pairing.second].all(
-            kind => house.picture(kind) == address.picture(kind)
-          )
+    and lanes.boards.filter(board => board.branch == branch).all(board => match board.face {
+      :pairs(pairing) => houses.any(
+        house => [pairing.first, pairing.second].all(
+          kind => house.picture(kind) == address.picture(kind)
         )
       )
+    })
 }
 
 pub fn houses_down(lanes: Lanes, branch: Spot) -> List<Address> {

@@ -26,7 +26,7 @@ pub fn boards_by_size(world: World) -> List<Board> {
   grid.all_spots()
     .filter(branch => lanes.has_sign(branch))
     .sorted_by(branch => -lanes.houses_down(branch))
-    .flat_map(branch => Pairing.all.map(pairing => Board { branch, pairing }))
+    .flat_map(branch => Pairing.all.map(pairing => Board { branch, face: :pairs(pairing) }))
 }
 
 // That village, with just enough boards to bring its average down to this.

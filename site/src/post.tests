@@ -48,7 +48,7 @@ test "a letter whose way has changed is carried back to the last spot whose way 
 test "boards run out, and 25 deliveries earn another" {
   var post = open_post()
   for branch in [2, 4, 6] {
-    for pairing in Pairing.all { _ = post.nail_up(Board { branch, pairing }) }
+    for pairing in Pairing.all { _ = post.nail_up(Board { branch, face: :pairs(pairing) }) }
   }
 
   expect post.lanes.boards.size == 7
@@ -58,7 +58,7 @@ test "boards run out, and 25 deliveries earn another" {
     _ = finish(edit post, id)
   }
 
-  expect post.nail_up(Board { branch: 6, pairing: :animal_and_tree })
+  expect post.nail_up(Board { branch: 6, face: :pairs(:animal_and_tree) })
 }
 
 const addresses = [goose_and_pine, cat_and_pear, goose_and_pear, cow_and_birch, cat_and_pine]
@@ -74,7 +74,7 @@ test "several letters keep the rules while the lanes change under them" (actions
       :send(choice) => _ = post.send(addresses[choice], whim: post.sent)
       :lay(from, to) => _ = post.lay(from, to)
       :rub_out(branch) => post.rub_out(branch)
-      :nail_up(branch, pairing) => _ = post.nail_up(Board { branch, pairing })
+      :nail_up(branch, pairing) => _ = post.nail_up(Board { branch, face: :pairs(pairing) })
       :step_all => step_all(edit post, edit walked)
     }
 

@@ -1,8 +1,7 @@
 // What the survey promises, proved against the real letters and boards. The page doesn't call this.
-import ./lanes { Board, Lanes, Spot, office, spot_count }
-import ./pictures { Address, Pairing }
+import ./lanes { Board, Face, Lanes, Spot, office, spot_count }
+import ./pictures { Address }
 import ./post { Post }
-import ./signs { pair_in }
 import ./survey { cost_of, every_spot, may_search, steps_spared, sum_of_worst_steps, worst_steps }
 
 // Sends a letter to a house, and counts its steps until it's delivered. Only an edit could change
@@ -102,10 +101,10 @@ proof fn spares_one_house(bare: Lanes, boarded: Lanes, board: Board, home: Spot)
   claim steps_spared(bare, board, home) >= 0
 
   if bare.houses[home] is some(address) {
-    is_on_board = bare.signs[board.branch].has(pair_in(address, board.pairing))
+    gets_by = not bare.is_stopped_by(board, address)
     prove every spot: Spot {
       boarded.allows(spot, address)
-        == (bare.allows(spot, address) and (is_on_board or spot != board.branch))
+        == (bare.allows(spot, address) and (gets_by or spot != board.branch))
     } by {
       only_adds_a_test(bare, boarded, board, spot, address)
     }
@@ -113,7 +112,7 @@ proof fn spares_one_house(bare: Lanes, boarded: Lanes, board: Board, home: Spot)
     prove every spot: Spot {
       may_search(boarded, home, address, spot)
         == (may_search(bare, home, address, spot)
-          and (is_on_board or not bare.routes[spot].has(board.branch)))
+          and (gets_by or not bare.routes[spot].has(board.branch)))
     }
   }
 }
@@ -122,11 +121,11 @@ proof fn only_adds_a_test(bare: Lanes, boarded: Lanes, board: Board, spot: Spot,
   require has_one_more(boarded, bare, board)
   claim boarded.allows(spot, address)
     == (bare.allows(spot, address)
-      and (spot != board.branch or bare.signs[spot].has(pair_in(address, board.pairing))))
+      and (spot != board.branch or not bare.is_stopped_by(board, address)))
 
   prove boarded.has_sign(spot) == bare.has_sign(spot)
-  prove every pairing: Pairing {
-    boarded.boards_at(spot).has(pairing) == boarded.boards.has(Board { branch: spot, pairing })
-      and bare.boards_at(spot).has(pairing) == bare.boards.has(Board { branch: spot, pairing })
+  prove every face: Face {
+    boarded.faces_at(spot).has(face) == boarded.boards.has(Board { branch: spot, face })
+      and bare.faces_at(spot).has(face) == bare.boards.has(Board { branch: spot, face })
   }
 }

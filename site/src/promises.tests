@@ -5,7 +5,7 @@ test "an unlucky letter takes its whole worst walk, until a board spares it what
   for (from, to) in hamlet.with_lanes().pieces() { expect post.lay(from, to) }
   expect [0, 1].map(whim => steps_to_deliver(edit post, 5, goose_and_pear, whim)) == [7, 3]
 
-  board = Board { branch: 2, pairing: :door_and_tree }
+  board = Board { branch: 2, face: :pairs(:door_and_tree) }
   expect nail_up(edit post, board) == 4 and steps_to_deliver(edit post, 5, goose_and_pear, 0) == 3
   expect take_down(edit post, board) == 4 and steps_to_deliver(edit post, 5, goose_and_pear, 0) == 7
 }

@@ -2,11 +2,14 @@
 import json { Json }
 import ./grid
 import ./lanes { Board, BySpot, Lanes, Spot }
-import ./pictures { Address }
+import ./pictures { Address, Pairing }
 import ./world { World }
 
+pub data BoardOfPairs { branch: Spot, pairing: Pairing }
+BoardOfPairs is Json
+
 // What the player has made. Each lane comes after the one that leads to it.
-pub data Plan { seed: Int, lanes: List<(Spot, Spot)>, boards: List<Board> }
+pub data Plan { seed: Int, lanes: List<(Spot, Spot)>, boards: List<BoardOfPairs> }
 Plan is Json
 
 // `received` counts each house's letters, `missed` has the houses that are owed one, and `out` has
@@ -29,7 +32,18 @@ pub fn plan_of(world: World) -> Plan { Plan(world.seed, world.post.lanes) }
 pub fn best_of(world: World) -> Plan? { Plan(world.seed, try world.score.best?.lanes) }
 
 fn Plan.new(seed: Int, lanes: Lanes) -> Plan {
-  Plan { seed, lanes: lanes.pieces(), boards: lanes.boards }
+  var plan = Plan { seed, lanes: lanes.pieces(), boards: [] }
+  for board in lanes.boards {
+    match board.face {
+      :pairs(pairing) => plan.boards.push(BoardOfPairs { branch: board.branch, pairing })
+    }
+  }
+
+  plan
+}
+
+pub fn Plan.all_boards(self) -> List<Board> {
+  @boards.map(board => Board { branch: board.branch, face: :pairs(board.pairing) })
 }
 
 // A plan may have been written by hand, so this leaves out any lane or board that has no place.
@@ -39,7 +53,7 @@ pub fn Plan.laid_out(self, houses: BySpot<Address?>) -> Lanes {
     if grid.neighbors(from).has(to) { _ = laid.lay(from, to) }
   }
 
-  for board in @boards { _ = laid.nail_up(board) }
+  for board in @all_boards() { _ = laid.nail_up(board) }
   laid
 }
 

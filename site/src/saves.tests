@@ -70,7 +70,7 @@ test "a saved best wins a tie with the plan that's on the map" {
   best = copy world.post.lanes
   branch = grid.all_spots().first_where(spot => best.has_sign(spot) and best.houses_down(spot) == 1)
     else panic("there are many")
-  world.nail_up(Board { branch, pairing: :door_and_tree })
+  world.nail_up(Board { branch, face: :pairs(:door_and_tree) })
   expect world.post.lanes != best and world.score.best?.survey == world.score.now
   expect saved_and_resumed(world).score.best?.lanes == best
 }

@@ -11,11 +11,11 @@ test "the trend is that of the average, and not of the sum" {
   score.keep_up_with(lanes)
   expect score.now.steps == 12 and score.trend() == :raised
 
-  expect lanes.nail_up(Board { branch: 2, pairing: :door_and_animal })
+  expect lanes.nail_up(Board { branch: 2, face: :pairs(:door_and_animal) })
   score.keep_up_with(lanes)
   expect score.trend() == :unchanged
 
-  expect lanes.nail_up(Board { branch: 2, pairing: :door_and_tree })
+  expect lanes.nail_up(Board { branch: 2, face: :pairs(:door_and_tree) })
   score.keep_up_with(lanes)
   expect score.trend() == :lowered
 
@@ -48,16 +48,16 @@ test "the best is the earliest of the lowest plans that counted" {
   score.keep_up_with(lanes)
   expect score.best?.survey.steps == 21 and score.stars() == 3
 
-  expect lanes.nail_up(Board { branch: 2, pairing: :animal_and_tree })
+  expect lanes.nail_up(Board { branch: 2, face: :pairs(:animal_and_tree) })
   score.keep_up_with(lanes)
   best = copy lanes
   expect score.best?.survey.steps == 13
 
   // One plan ties with it, one is worse, and one is lower but leaves a house out.
-  expect lanes.nail_up(Board { branch: 2, pairing: :door_and_tree })
+  expect lanes.nail_up(Board { branch: 2, face: :pairs(:door_and_tree) })
   score.keep_up_with(lanes)
   expect score.now.steps == 13
-  lanes.take_down(Board { branch: 2, pairing: :animal_and_tree })
+  lanes.take_down(Board { branch: 2, face: :pairs(:animal_and_tree) })
   score.keep_up_with(lanes)
   expect score.now.steps == 17
   lanes.rub_out(2)

@@ -4,7 +4,7 @@ import ./pictures { Address, Pairing, Picture }
 
 pub type Clue = single(Picture) | pair(Picture, Picture)
 
-pub fn pair_in(address: Address, pairing: Pairing) -> Clue {
+fn pair_in(address: Address, pairing: Pairing) -> Clue {
   :pair(address.picture(pairing.first), address.picture(pairing.second))
 }
 
@@ -38,11 +38,12 @@ pub fn Sign.add(edit self, address: Address) {
   @clues.add(pair_in(address, :animal_and_tree))
 }
 
-// Whether a letter could be for this branch. Every sign shows its single pictures, but a letter can
-// only read the pairs for which a board has been nailed up.
-pub fn Sign.allows(self, address: Address, boards: [Pairing]) -> Bool {
-  @has(:single(address.door))
-    and @has(:single(address.animal))
-    and @has(:single(address.tree))
-    and boards.all(pairing => @has(pair_in(address, pairing)))
+// Every sign shows its single pictures.
+pub fn Sign.has_pictures_of(self, address: Address) -> Bool {
+  @has(:single(address.door)) and @has(:single(address.animal)) and @has(:single(address.tree))
+}
+
+// A letter can only read the pairs for which a board has been nailed up.
+pub fn Sign.has_pair_of(self, address: Address, pairing: Pairing) -> Bool {
+  @has(pair_in(address, pairing))
 }

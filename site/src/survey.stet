@@ -1,8 +1,7 @@
 // How far each house's letter would walk if it had no luck at all. This only reads the lanes, and
 // sends no letters.
-import ./lanes { Board, BySpot, Lanes, Spot, office, spot_count }
-import ./pictures { Address, Pairing }
-import ./signs { pair_in }
+import ./lanes { Board, BySpot, Face, Lanes, Spot, office, spot_count }
+import ./pictures { Address }
 
 // ## What a worst walk is
 
@@ -35,12 +34,12 @@ pub spec fn sum_of_worst_steps(lanes: Lanes) -> Int {
 // ## Searching
 
 // The boards under each branch's sign. A survey reads every sign many times, so it sorts them once.
-type Boards = BySpot<List<Pairing>>
+type Boards = BySpot<List<Face>>
 
 spec fn has_just(sorted: Boards, boards: [Board]) -> Bool {
   every branch: Spot {
-    every pairing: Pairing {
-      sorted[branch].has(pairing) == boards.has(Board { branch, pairing })
+    every face: Face {
+      sorted[branch].has(face) == boards.has(Board { branch, face })
     }
   }
 }
@@ -49,7 +48,7 @@ fn by_branch(boards: [Board]) -> Boards {
   claim has_just(result, boards)
 
   var sorted: Boards = List.filled(spot_count, [])
-  for board in boards { sorted[board.branch].push(board.pairing) }
+  for board in boards { sorted[board.branch].push(board.face) }
   sorted
 }
 
@@ -96,7 +95,7 @@ fn add_ways_on(edit found: List<Spot>, lanes: Lanes, boards: Boards, spot: Spot,
       == old found + lanes.onward[spot][..k].filter(done => lanes.allows(done, address))
 
     proof if is_fork { reads_alike(lanes, boards, next, address) }
-    if not is_fork or lanes.signs[next].allows(address, boards[next]) { found.push(next) }
+    if not is_fork or lanes.lets_by(next, address, boards[next]) { found.push(next) }
   }
 }
 
@@ -111,11 +110,9 @@ spec fn ways_on(lanes: Lanes, spot: Spot, address: Address) -> List<Spot> {
 
 proof fn reads_alike(lanes: Lanes, boards: Boards, branch: Spot, address: Address) {
   require has_just(boards, lanes.boards), lanes.has_sign(branch)
-  claim lanes.allows(branch, address) == lanes.signs[branch].allows(address, boards[branch])
+  claim lanes.allows(branch, address) == lanes.lets_by(branch, address, boards[branch])
 
-  prove every pairing: Pairing {
-    lanes.boards_at(branch).has(pairing) == boards[branch].has(pairing)
-  }
+  prove every face: Face { lanes.faces_at(branch).has(face) == boards[branch].has(face) }
 }
 
 // If the search goes on from every spot that it finds, it finds all that the letter may reach.
@@ -279,12 +276,10 @@ fn steps_lost_in(lanes: Lanes, boards: Boards, branch: Spot, home: Spot, address
   2 * searched.count(spot => lanes.routes[spot].get(depth) == branch)
 }
 
-// A board spares a house the whole of its branch, unless the house's pair is on it.
+// A board spares a house the whole of its branch, if it stops that house's letter.
 pub spec fn steps_spared(bare: Lanes, board: Board, home: Spot) -> Int {
   address = bare.houses[home] else return 0
-  if not bare.reaches(home) or bare.signs[board.branch].has(pair_in(address, board.pairing)) {
-    return 0
-  }
+  if not bare.reaches(home) or not bare.is_stopped_by(board, address) { return 0 }
 
   cost_of(bare, board.branch, home, address)
 }
@@ -309,11 +304,10 @@ fn spared_for(bare: Lanes, boards: Boards, board: Board, home: Spot) -> Int {
   claim result == steps_spared(bare, board, home)
 
   address = bare.houses[home] else return 0
-  sign = bare.signs[board.branch]
-  if not bare.reaches(home) or sign.has(pair_in(address, board.pairing)) { return 0 }
+  if not bare.reaches(home) or not bare.is_stopped_by(board, address) { return 0 }
 
   // There's no need to search for the many letters that the sign turns away already.
   proof reads_alike(bare, boards, board.branch, address)
-  if not sign.allows(address, boards[board.branch]) { return 0 }
+  if not bare.lets_by(board.branch, address, boards[board.branch]) { return 0 }
   steps_lost_in(bare, boards, board.branch, home, address)
 }

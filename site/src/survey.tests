@@ -1,6 +1,7 @@
 import random
 import ./grid
 import ./hamlet { cat_and_pine, goose_and_pear }
+import ./pictures { Pairing }
 import ./plainly
 import ./village { goose_house }
 import ./world { World }
@@ -44,7 +45,7 @@ fn tangled_lanes(seed: Int) -> Lanes {
   for _ in 0..80 {
     spot = rng.choice(lanes.spots_down(office)) else panic("there's the office")
     _ = lanes.lay(spot, rng.choice(grid.neighbors(spot)) else spot)
-    _ = lanes.nail_up(Board { branch: spot, pairing: Pairing.all[rng.below(3)] })
+    _ = lanes.nail_up(Board { branch: spot, face: :pairs(Pairing.all[rng.below(3)]) })
   }
 
   lanes
@@ -64,7 +65,7 @@ test "the worst walks agree with a plain model" (seed: u8) {
 }
 
 fn rows_at(lanes: Lanes, branch: Spot) -> List<Int> {
-  Pairing.all.map(pairing => worth_of(lanes, Board { branch, pairing }))
+  Pairing.all.map(pairing => worth_of(lanes, Board { branch, face: :pairs(pairing) }))
 }
 
 test "the hamlet's first sign fools one house, and then two, until it has a board" {
@@ -77,7 +78,7 @@ test "the hamlet's first sign fools one house, and then two, until it has a boar
     == [Detour { address: goose_and_pear, steps: 4 }, Detour { address: cat_and_pine, steps: 4 }]
   expect rows_at(lanes, 2) == [4, 4, 8]
 
-  expect lanes.nail_up(Board { branch: 2, pairing: :animal_and_tree })
+  expect lanes.nail_up(Board { branch: 2, face: :pairs(:animal_and_tree) })
   expect of(lanes).average() == "2.6" and rows_at(lanes, 2) == [0, 0, 8]
   expect fooled_by(lanes, 2).is_empty()
 }
@@ -103,7 +104,8 @@ test "a board changes the model's sum by just what its row said" (seed: u8) {
   var lanes = tangled_lanes(seed), rng = random.new(seed)
   signs = grid.all_spots().filter(spot => lanes.has_sign(spot) and lanes.houses_down(spot) > 3)
   for _ in 0..6 {
-    board = Board { branch: signs[rng.below(signs.size)], pairing: Pairing.all[rng.below(3)] }
+    board = Board { branch: signs[rng.below(signs.size)], face: :pairs(Pairing.all[rng.below(3)]) }
+
     (row, before) = (worth_of(lanes, board), plainly.sum_of_worst_walks(lanes))
     was_up = lanes.boards.has(board)
     if was_up { lanes.take_down(board) } else { expect lanes.nail_up(board) }

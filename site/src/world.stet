@@ -85,7 +85,7 @@ pub fn World.resume(save: Save, edition: Int = 0) -> World {
     if grid.neighbors(from).has(to) { world.lay_piece(from, to) }
   }
 
-  for board in save.plan.boards { world.put_up(board) }
+  for board in save.plan.all_boards() { world.put_up(board) }
   for gate in save.missed {
     if world.post.lanes.houses[gate] is some(address) { world.note_return(address) }
   }

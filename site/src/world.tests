@@ -86,7 +86,7 @@ test "rubbing out a busy branch strands no letter, and can be undone" {
   var world = World(1)
   before = copy world.post.lanes
   branch = world.ink.worst_sign(before) else panic("some sign has misled")
-  world.nail_up(Board { branch, pairing: :door_and_tree })
+  world.nail_up(Board { branch, face: :pairs(:door_and_tree) })
   expect world.walkers.any(walker => before.routes[walker.leg.spot()].has(branch))
 
   rubbings = world.rub_out(branch) else panic("it's a branch")
@@ -158,7 +158,7 @@ fn meddle(edit world: World, edit undoable: List<Rubbings>, edit rng: Rng) {
     3 => for other in copy world.walkers {
       if lanes.home_of(other.address) is some(home) { world.lay_lane_to(home) }
     }
-    4 => world.nail_up(Board { branch, pairing: pictures.Pairing.all[rng.below(3)] })
+    4 => world.nail_up(Board { branch, face: :pairs(pictures.Pairing.all[rng.below(3)]) })
     else => if rng.choice(lanes.boards) is some(board) { world.take_down(board) }
   }
 }
@@ -358,12 +358,12 @@ test "a board comes back when the inner of two rubbings out is undone first" {
   lanes = copy world.post.lanes
   way = lanes.routes[lanes.home_of(village.goose_house) else panic("every village has it")]
   branch = way.last_where(spot => lanes.has_sign(spot)) else panic("there's a fork on the way")
-  world.nail_up(Board { branch, pairing: :door_and_tree })
+  world.nail_up(Board { branch, face: :pairs(:door_and_tree) })
   inner = world.rub_out(branch) else panic("it's a branch")
   outer = world.rub_out(way[1]) else panic("it's a branch")
   world.restore(inner)
   world.restore(outer)
-  expect world.post.lanes.boards == [Board { branch, pairing: :door_and_tree }]
+  expect world.post.lanes.boards == [Board { branch, face: :pairs(:door_and_tree) }]
 }
 
 test "undoing every rubbing out, in any order, brings back all the lanes and boards" (seed: u16) {
@@ -371,7 +371,7 @@ test "undoing every rubbing out, in any order, brings back all the lanes and boa
   signs = grid.all_spots().filter(branch => world.post.lanes.has_sign(branch))
   for _ in 0..7 {
     branch = rng.choice(signs) else panic("there are many")
-    world.nail_up(Board { branch, pairing: pictures.Pairing.all[rng.below(3)] })
+    world.nail_up(Board { branch, face: :pairs(pictures.Pairing.all[rng.below(3)]) })
   }
 
   before = copy world.post.lanes

@@ -205,7 +205,7 @@ test "a sign's card has its pictures and its blame, and a board goes up and come
 
   expect tab.texts(css(".board small")) == Pairing.all.map(pairing => {
     var boarded = copy lanes
-    expect boarded.nail_up(Board { branch: arm.branch, pairing })
+    expect boarded.nail_up(Board { branch: arm.branch, face: :pairs(pairing) })
     "would save {plainly.sum_of_worst_walks(lanes) - plainly.sum_of_worst_walks(boarded)} steps"
   })
 

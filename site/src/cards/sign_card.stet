@@ -35,7 +35,7 @@ pub view SignCard(branch: Spot) {
       "It fools {game.detours.size.with_noun("house", "houses")}, for {@lost.with_commas()} steps."
     }
   </p>
-  for pairing in Pairing.all { <BoardRow board={Board { branch, pairing }}/> }
+  for pairing in Pairing.all { <BoardRow branch={branch} pairing={pairing}/> }
 
   // This comes and goes as boards do, so it's last, where it can't move their buttons.
   if game.costliest is some(costliest) {
@@ -48,16 +48,17 @@ pub view SignCard(branch: Spot) {
   }
 }
 
-view BoardRow(board: Board) {
+view BoardRow(branch: Spot, pairing: Pairing) {
   var is_open = false
-  live is_up = game.world.post.lanes.boards.has(board)
+  live board = Board { branch, face: :pairs(pairing) }
+  live is_up = game.world.post.lanes.boards.has(@board)
   live has_spare = game.world.post.spare_boards() > 0
-  live worth = survey.worth_of(game.current_lanes, board)
+  live worth = survey.worth_of(game.current_lanes, @board)
 
-  name = "{board.pairing.first.name} and {board.pairing.second.name}"
+  name = "{pairing.first.name} and {pairing.second.name}"
 
   <div class="board">
-    <Drawn drawing={scenery.board_for(board.pairing).drawing()} label="Board"/>
+    <Drawn drawing={scenery.board_for(pairing).drawing()} label="Board"/>
     <div>
       <strong>{name}</strong>
       if @is_up {
@@ -70,7 +71,7 @@ view BoardRow(board: Board) {
       }
     </div>
     if @is_up {
-      <button class="small" aria-label="Take down {name}" on.click={game.take_down(board)}>
+      <button class="small" aria-label="Take down {name}" on.click={game.take_down(@board)}>
         "Take down"
       </button>
     } else {
@@ -79,18 +80,18 @@ view BoardRow(board: Board) {
         class.primary={@worth > 0}
         aria-label="Nail up {name}"
         disabled={not @has_spare}
-        on.click={game.nail_up(board)}
+        on.click={game.nail_up(@board)}
       >
         "Nail up"
       </button>
     }
   </div>
-  if @is_up and @is_open { <Pairs board={board}/> }
+  if @is_up and @is_open { <Pairs branch={branch} pairing={pairing}/> }
 }
 
 // A chart with a dot for each pair that's found at one house.
-view Pairs(board: Board) {
-  (downward, across) = (board.pairing.first.pictures(), board.pairing.second.pictures())
+view Pairs(branch: Spot, pairing: Pairing) {
+  (downward, across) = (pairing.first.pictures(), pairing.second.pictures())
 
   <div class="pairs">
     <span></span>
@@ -98,7 +99,7 @@ view Pairs(board: Board) {
     for first in downward {
       <DrawnPicture picture={first}/>
       for second in across {
-        <Pair branch={board.branch} first={first} second={second}/>
+        <Pair branch={branch} first={first} second={second}/>
       }
     }
   </div>

@@ -46,7 +46,7 @@ pub fn pictures_on(arm: Arm, lanes: Lanes) -> List<Sprite> {
 }
 
 fn boards_under(arm: Arm, lanes: Lanes) -> List<Sprite> {
-  lanes.boards_at(arm.branch).map(pairing => {
+  lanes.pairings_at(arm.branch).map(pairing => {
     middle = arm.place(vec2(F32(Int(pairing) - 1) * 9, arm_half_size.y + 4))
     sprites.of(scenery.board_for(pairing), middle + vec2(0, board_size * 0.42), board_size)
   })

@@ -45,7 +45,7 @@ test "a sign for no houses is blank" {
 test "a board hangs under its own sign, and no other" {
   var lanes = hamlet.with_lanes()
   pairing = Pairing.all[each(0..3)]
-  expect lanes.nail_up(Board { branch: 2, pairing })
+  expect lanes.nail_up(Board { branch: 2, face: :pairs(pairing) })
   expect boards_under(signposts.arm_for(lanes, 2), lanes).map(sprite => sprite.tile)
     == [atlas.scenery_tile(scenery.board_for(pairing))]
   expect boards_under(signposts.arm_for(lanes, 4), lanes).is_empty()
