@@ -13,8 +13,8 @@ pub const office: Spot = 547
 // One item for each spot.
 pub type BySpot<T> = List<T> where it.size == spot_count
 
-// What's written on a board.
-pub type Face = pairs(Pairing)
+// What's written on a board: the pairs that are down its branch, or one envelope, crossed out.
+pub type Face = pairs(Pairing) | notice(Address)
 
 // A board is nailed to the sign for a branch.
 pub data Board { branch: Spot, face: Face }
@@ -203,14 +203,15 @@ pub fn Lanes.allows(self, branch: Spot, address: Address) -> Bool {
     if @houses[home] == address and @routes[home].has(branch) { result }
   }
 
-  // It lets a letter by exactly when each picture is down there, and each boarded pair shares a
-  // house.
+  // It lets a letter by exactly when each picture is down there, each boarded pair shares a house,
+  // and any notice for that letter has been overtaken by a lane to its house.
   claim result
     == (not @has_sign(branch)
       or (every kind: Kind { @has_house_like(branch, address, kind, kind) }
         and every board in @boards {
           board.branch != branch or match board.face {
             :pairs(pairing) => @has_house_like(branch, address, pairing.first, pairing.second)
+            :notice(crossed_out) => crossed_out != address or @has_house_down(branch, address)
           }
         }))
 
@@ -227,6 +228,9 @@ pub fn Lanes.lets_by(self, branch: Spot, address: Address, faces: [Face]) -> Boo
 pub fn Lanes.is_stopped_by(self, board: Board, address: Address) -> Bool {
   match board.face {
     :pairs(pairing) => not @signs[board.branch].has_pair_of(address, pairing)
+
+    // The house may have been joined to this branch since the notice was pinned.
+    :notice(crossed_out) => crossed_out == address and not @is_way_to(board.branch, address)
   }
 }
 
@@ -251,12 +255,18 @@ pub fn Lanes.misleads(self, branch: Spot, address: Address) -> Bool {
   claim result
     == (@has_sign(branch) and @allows(branch, address) and not @has_house_down(branch, address))
 
-  if not @has_sign(branch) or not @allows(branch, address) { return false }
+  @has_sign(branch) and @allows(branch, address) and not @is_way_to(branch, address)
+}
+
+// Whether the house with this address is down the branch.
+pub fn Lanes.is_way_to(self, branch: Spot, address: Address) -> Bool {
+  claim result == @has_house_down(branch, address)
+
   for home in 0..spot_count {
-    if @houses[home] == address and @routes[home].has(branch) { return false }
+    if @houses[home] == address and @routes[home].has(branch) { return true }
   }
 
-  true
+  false
 }
 
 pub spec fn Lanes.has_house_down(self, branch: Spot, address: Address) -> Bool {

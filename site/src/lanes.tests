@@ -1,4 +1,5 @@
 import ./hamlet { cat_and_pine, cow_and_birch, goose_and_pear }
+import ./letter
 
 test "a lane has to start on the lanes, and can't make a loop" {
   var lanes = hamlet.with_lanes()
@@ -39,4 +40,27 @@ test "a board needs a sign, and comes down with it" {
   expect lanes.boards == [board] and not lanes.reaches(3)
   lanes.rub_out(6)
   expect lanes.boards.is_empty()
+}
+
+test "a notice turns away just its own envelope, at just its own sign" {
+  var lanes = hamlet.with_lanes()
+  expect lanes.nail_up(Board { branch: 2, face: :notice(goose_and_pear) })
+  changed = [2, 4, 6].flat_map(
+    branch => pictures.all_addresses()
+      .filter(it => lanes.allows(branch, it) != hamlet.with_lanes().allows(branch, it))
+      .map(it => (branch, it))
+  )
+  expect changed == [(2, goose_and_pear)]
+}
+
+test "a notice stays up, but lets its letter by for as long as the house is down its branch" {
+  var lanes = hamlet.with_lanes()
+  notice = Board { branch: 2, face: :notice(goose_and_pear) }
+  expect lanes.nail_up(notice) and not lanes.nail_up(notice)
+  lanes.rub_out(5)
+  expect lanes.lay(3, 5) and lanes.allows(2, goose_and_pear) and lanes.boards == [notice]
+  expect letter.search(lanes, goose_and_pear).at == 5
+
+  lanes.rub_out(5)
+  expect lanes.lay(4, 5) and not lanes.allows(2, goose_and_pear) and lanes.boards == [notice]
 }

@@ -18,6 +18,7 @@ pub fn allows(lanes: Lanes, branch: Spot, address: Address) -> Bool {
           kind => house.picture(kind) == address.picture(kind)
         )
       )
+      :notice(crossed_out) => crossed_out != address or houses.has(address)
     })
 }
 

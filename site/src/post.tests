@@ -61,10 +61,32 @@ test "boards run out, and 25 deliveries earn another" {
   expect post.nail_up(Board { branch: 6, face: :pairs(:animal_and_tree) })
 }
 
+test "boards and notices come out of the same seven" {
+  var post = open_post()
+  for address in addresses {
+    expect post.nail_up(Board { branch: 2, face: :notice(address) })
+  }
+
+  expect Pairing.all.map(pairing => post.nail_up(Board { branch: 4, face: :pairs(pairing) }))
+    == [true, true, false]
+  notice = Board { branch: 6, face: :notice(goose_and_pear) }
+  expect post.spare_boards() == 0 and not post.nail_up(notice)
+
+  post.take_down(Board { branch: 2, face: :notice(goose_and_pear) })
+  expect post.nail_up(notice) and post.spare_boards() == 0
+}
+
 const addresses = [goose_and_pine, cat_and_pear, goose_and_pear, cow_and_birch, cat_and_pine]
 type Near = Int where 1 <= it <= 7
 type Choice = Int where 0 <= it < 5
-type Action = send(Choice) | lay(Near, Near) | rub_out(Near) | nail_up(Near, Pairing) | step_all
+
+type Action =
+  | send(Choice)
+  | lay(Near, Near)
+  | rub_out(Near)
+  | nail_up(Near, Pairing)
+  | pin(Near, Choice)
+  | step_all
 
 test "several letters keep the rules while the lanes change under them" (actions: List<Action>) {
   var post = open_post(), walked = Set<(Int, Spot)>()
@@ -75,6 +97,7 @@ test "several letters keep the rules while the lanes change under them" (actions
       :lay(from, to) => _ = post.lay(from, to)
       :rub_out(branch) => post.rub_out(branch)
       :nail_up(branch, pairing) => _ = post.nail_up(Board { branch, face: :pairs(pairing) })
+      :pin(branch, choice) => _ = post.nail_up(Board { branch, face: :notice(addresses[choice]) })
       :step_all => step_all(edit post, edit walked)
     }
 

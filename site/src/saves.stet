@@ -8,8 +8,17 @@ import ./world { World }
 pub data BoardOfPairs { branch: Spot, pairing: Pairing }
 BoardOfPairs is Json
 
+pub data Notice { branch: Spot, address: Address }
+Notice is Json
+
 // What the player has made. Each lane comes after the one that leads to it.
-pub data Plan { seed: Int, lanes: List<(Spot, Spot)>, boards: List<BoardOfPairs> }
+pub data Plan {
+  seed: Int,
+  lanes: List<(Spot, Spot)>,
+  boards: List<BoardOfPairs>,
+  notices: List<Notice> = [],
+}
+
 Plan is Json
 
 // `received` counts each house's letters, `missed` has the houses that are owed one, and `out` has
@@ -32,10 +41,11 @@ pub fn plan_of(world: World) -> Plan { Plan(world.seed, world.post.lanes) }
 pub fn best_of(world: World) -> Plan? { Plan(world.seed, try world.score.best?.lanes) }
 
 fn Plan.new(seed: Int, lanes: Lanes) -> Plan {
-  var plan = Plan { seed, lanes: lanes.pieces(), boards: [] }
+  var plan = Plan { seed, lanes: lanes.pieces(), boards: [], notices: [] }
   for board in lanes.boards {
     match board.face {
       :pairs(pairing) => plan.boards.push(BoardOfPairs { branch: board.branch, pairing })
+      :notice(address) => plan.notices.push(Notice { branch: board.branch, address })
     }
   }
 
@@ -44,6 +54,7 @@ fn Plan.new(seed: Int, lanes: Lanes) -> Plan {
 
 pub fn Plan.all_boards(self) -> List<Board> {
   @boards.map(board => Board { branch: board.branch, face: :pairs(board.pairing) })
+    + @notices.map(notice => Board { branch: notice.branch, face: :notice(notice.address) })
 }
 
 // A plan may have been written by hand, so this leaves out any lane or board that has no place.

@@ -1,6 +1,7 @@
 import random
 import ./grid
 import ./hamlet { cat_and_pine, goose_and_pear }
+import ./letter
 import ./pictures { Pairing }
 import ./plainly
 import ./village { goose_house }
@@ -39,13 +40,20 @@ test "the average is rounded up, and is a dash if there are no houses to take it
   expect of(hamlet.without_lanes()).average() == "–"
 }
 
-// A first village with some more lanes, which needn't end at houses, and many boards.
+// A first village with some more lanes, which needn't end at houses, and many boards. Its notices
+// are for letters that their signs let by, whose houses may be down the branch or have no lane.
 fn tangled_lanes(seed: Int) -> Lanes {
   var lanes = copy World(seed).post.lanes, rng = random.new(seed)
   for _ in 0..80 {
     spot = rng.choice(lanes.spots_down(office)) else panic("there's the office")
     _ = lanes.lay(spot, rng.choice(grid.neighbors(spot)) else spot)
     _ = lanes.nail_up(Board { branch: spot, face: :pairs(Pairing.all[rng.below(3)]) })
+  }
+
+  for _ in 0..60 {
+    branch = rng.choice(lanes.spots_down(office)) else panic("there's the office")
+    let_by = lanes.houses.filter_map(house => house).filter(house => lanes.allows(branch, house))
+    _ = lanes.nail_up(Board { branch, face: :notice(rng.choice(let_by) else continue) })
   }
 
   lanes
@@ -110,5 +118,64 @@ test "a board changes the model's sum by just what its row said" (seed: u8) {
     was_up = lanes.boards.has(board)
     if was_up { lanes.take_down(board) } else { expect lanes.nail_up(board) }
     expect plainly.sum_of_worst_walks(lanes) == if was_up { before + row } else { before - row }
+  }
+}
+
+// ## Notices
+
+fn notice_rows_at(lanes: Lanes, branch: Spot) -> List<Int> {
+  lanes.boards
+    .filter(board => board.branch == branch and board.face is :notice(_))
+    .map(board => worth_of(lanes, board))
+}
+
+test "the hamlet's first sign turns away one envelope, and then another, until a board does both" {
+  var lanes = hamlet.with_lanes()
+  expect of(lanes).average() == "3.5"
+  expect lanes.nail_up(Board { branch: 2, face: :notice(goose_and_pear) })
+  expect of(lanes).average() == "2.5" and fooled_by(lanes, 2).is_empty()
+  expect rows_at(lanes, 2) == [0, 0, 0] and notice_rows_at(lanes, 2) == [4]
+  for whim in 0..6 {
+    expect letter.search(lanes, goose_and_pear, whim: whim).tried == [1, 4, 5]
+    expect letter.search(lanes, hamlet.goose_and_pine, whim: whim).tried == [1, 2]
+    expect letter.search(lanes, hamlet.cat_and_pear, whim: whim).tried == [1, 2, 3]
+  }
+
+  expect lanes.lay(6, 7) and of(lanes).average() == "3.4"
+  expect fooled_by(lanes, 2) == [Detour { address: cat_and_pine, steps: 4 }]
+  expect lanes.nail_up(Board { branch: 2, face: :notice(cat_and_pine) })
+  expect of(lanes).average() == "2.6" and lanes.boards.size == 2
+  expect notice_rows_at(lanes, 2) == [4, 4]
+
+  expect lanes.nail_up(Board { branch: 2, face: :pairs(:animal_and_tree) })
+  expect of(lanes).average() == "2.6" and notice_rows_at(lanes, 2) == [0, 0]
+}
+
+test "a notice is worth nothing while its house has no lane, or is down its branch" {
+  var lanes = hamlet.with_lanes()
+  expect lanes.nail_up(Board { branch: 2, face: :notice(goose_and_pear) })
+  lanes.rub_out(5)
+  expect notice_rows_at(lanes, 2) == [0]
+  expect lanes.lay(3, 5) and notice_rows_at(lanes, 2) == [0]
+  expect worst_walk(lanes, 5) == Walk { steps: 4, in_vain: 0 }
+}
+
+test "a notice changes the model's sum by what its envelope lost, or what its row said" (seed: u8) {
+  set_time_limit(2m)
+  var lanes = tangled_lanes(seed), rng = random.new(seed)
+  for _ in 0..4 {
+    branch = rng.choice(
+      grid.all_spots().filter(spot => not plainly.fooled_by(lanes, spot).is_empty())
+    ) else panic("some sign fools a house")
+    detour = rng.choice(fooled_by(lanes, branch)) else panic("that one does")
+    before = plainly.sum_of_worst_walks(lanes)
+    expect lanes.nail_up(Board { branch, face: :notice(detour.address) })
+    expect plainly.sum_of_worst_walks(lanes) == before - detour.steps
+
+    notice = rng.choice(lanes.boards.filter(board => board.face is :notice(_)))
+      else panic("one has just gone up")
+    row = worth_of(lanes, notice)
+    lanes.take_down(notice)
+    expect plainly.sum_of_worst_walks(lanes) == before - detour.steps + row
   }
 }
