@@ -12,6 +12,7 @@ test "in twenty minutes the apprentice reaches every house, and leaves some boar
   run_for(edit world, 1200, true)
   expect world.houses_without_lanes().is_empty() and world.logbook.missed.is_empty()
   expect world.post.lanes.boards.size > 20 and world.post.spare_boards() >= boards_left_spare
+  expect world.post.lanes.boards.all(board => board.face is :pairs(_))
   expect world.score.stars() > 0 and world.score.best?.survey == world.score.now
 }
 

@@ -38,6 +38,16 @@ test "a sign that has all its boards is passed over" {
   expect stained().worst_sign(lanes) == 2
 }
 
+test "a notice doesn't count as one of those boards" {
+  var lanes = hamlet.with_lanes()
+  for pairing in Pairing.all[..2] {
+    expect lanes.nail_up(Board { branch: 6, face: :pairs(pairing) })
+  }
+
+  expect lanes.nail_up(Board { branch: 6, face: :notice(goose_and_pear) })
+  expect stained().worst_sign(lanes) == 6
+}
+
 test "a sign that has all its boards is still found, if no other has misled anyone" {
   var ink = stained(), lanes = hamlet.with_lanes()
   for pairing in Pairing.all {

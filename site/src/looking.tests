@@ -3,6 +3,7 @@ import shading { Vec2, vec2 }
 import test_tabs { BrowserTab, TestColor, css, open_blank_tab, wait }
 import ./camera { Camera }
 import ./lanes { Lanes, Spot, office }
+import ./pictures { Address }
 import ./world { World }
 
 pub const map = css("canvas")
@@ -32,6 +33,9 @@ pub fn street_of_twenty(lanes: Lanes) -> Spot {
   lanes.onward[office].first_where(street => lanes.houses_down(street) == 20)
     else panic("the first village has one")
 }
+
+// The costliest of the houses that its sign fools.
+pub const rabbit_and_birch = Address { door: :yellow_door, animal: :rabbit, tree: :birch }
 
 // Lets time pass, and only draws the last frame.
 pub fn skip(tab: BrowserTab, time: Duration) {

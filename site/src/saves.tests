@@ -1,6 +1,7 @@
 import ./apprentice { Apprentice }
 import ./lanes { office }
 import ./planned
+import ./survey
 import ./village
 
 test "a village is the same after it's saved and resumed" (seed: u8, seconds: u8) {
@@ -63,6 +64,34 @@ test "the stars and the best plan are saved, whatever has become of the lanes" {
   resumed = saved_and_resumed(world)
   expect resumed.score.stars() == 2 and resumed.score.best?.lanes == best
   expect resumed.score.now == world.score.now and resumed.score.trend() is none
+}
+
+test "notices are saved, both on the map and in the best plan" {
+  var world = planned.village(down_to: 60)
+  branch = world.post.lanes.onward[office][0]
+  notices = survey.fooled_by(world.post.lanes, branch)[..3]
+    .map(detour => Board { branch, face: :notice(detour.address) })
+  for notice in notices { world.nail_up(notice) }
+  best = copy world.post.lanes
+  world.take_down(notices[1])
+
+  resumed = saved_and_resumed(world)
+  expect resumed.post.lanes == world.post.lanes and resumed.score.best?.lanes == best
+  expect resumed.post.spare_boards() == world.post.spare_boards()
+}
+
+test "a save with more boards and notices than it has earned keeps the boards first" {
+  world = World(1)
+  branch = world.post.lanes.onward[office][0]
+  plan = Plan {
+    ..plan_of(world),
+    boards: Pairing.all.map(pairing => BoardOfPairs { branch, pairing }),
+    notices: pictures.all_addresses().map(address => Notice { branch, address }),
+  }
+
+  resumed = World.resume(Save { ..of(world, false), plan })
+  expect resumed.post.lanes.boards == plan.all_boards()[..world.post.spare_boards()]
+  expect plan_of(resumed).boards == plan.boards
 }
 
 test "a saved best wins a tie with the plan that's on the map" {

@@ -1,6 +1,6 @@
 import ./curves
 import ./letter
-import ./looking
+import ./looking { rabbit_and_birch }
 import ./planned
 import ./survey
 import ./watching { Watcher }
@@ -147,18 +147,19 @@ fn village_at_dawn() -> World {
 }
 
 // Rubs out a branch that a letter is on, undoes any earlier rubbing, lays a lane to a letter's
-// house, or moves a board.
+// house, moves a board, or pins a notice for a letter, even on the way to its house.
 fn meddle(edit world: World, edit undoable: List<Rubbings>, edit rng: Rng) {
   lanes = copy world.post.lanes
   walker = rng.choice(world.walkers) else return
   branch = rng.choice(lanes.routes[walker.leg.spot()]) else panic("it's on a lane")
-  match rng.below(6) {
+  match rng.below(7) {
     0 => if world.rub_out(branch) is some(rubbings) { undoable.push(rubbings) }
     1 | 2 => if not undoable.is_empty() { world.restore(undoable.remove(rng.below(undoable.size))) }
     3 => for other in copy world.walkers {
       if lanes.home_of(other.address) is some(home) { world.lay_lane_to(home) }
     }
     4 => world.nail_up(Board { branch, face: :pairs(pictures.Pairing.all[rng.below(3)]) })
+    5 => world.nail_up(Board { branch, face: :notice(walker.address) })
     else => if rng.choice(lanes.boards) is some(board) { world.take_down(board) }
   }
 }
@@ -371,7 +372,13 @@ test "undoing every rubbing out, in any order, brings back all the lanes and boa
   signs = grid.all_spots().filter(branch => world.post.lanes.has_sign(branch))
   for _ in 0..7 {
     branch = rng.choice(signs) else panic("there are many")
-    world.nail_up(Board { branch, face: :pairs(pictures.Pairing.all[rng.below(3)]) })
+    face = if rng.chance(0.3) {
+      lanes.Face.notice(rabbit_and_birch)
+    } else {
+      :pairs(pictures.Pairing.all[rng.below(3)])
+    }
+
+    world.nail_up(Board { branch, face })
   }
 
   before = copy world.post.lanes
@@ -553,4 +560,78 @@ test "going back puts up no more boards than have been earned" {
   expect world.post.lanes.routes == best.post.lanes.routes
   expect world.post.lanes.boards == best.post.lanes.boards[..8] and world.post.spare_boards() == 0
   expect world.score.best?.survey == best.score.now
+}
+
+// ## Notices
+
+fn notice_at_street_of_twenty(world: World) -> Board {
+  Board { branch: looking.street_of_twenty(world.post.lanes), face: :notice(rabbit_and_birch) }
+}
+
+test "a letter that's past the sign when its notice goes up carries on, and the next goes straight" {
+  var world = village_at_dawn()
+  world.until_next_letter = 9999
+  notice = notice_at_street_of_twenty(world)
+  home = world.post.lanes.home_of(rabbit_and_birch) else panic("the first village has it")
+
+  // Which way a letter goes first is down to its whim.
+  var id = world.send(rabbit_and_birch)
+  while world.post.trips.get(id)?.letter.at != notice.branch {
+    if world.walker(id) is none { id = world.send(rabbit_and_birch) }
+    world.step(0.25)
+  }
+
+  var undisturbed = copy world
+  world.nail_up(notice)
+  expect world.post.trips == undisturbed.post.trips and world.walkers == undisturbed.walkers
+  ending = run_to_ending(edit world, id)
+  expect ending == run_to_ending(edit undisturbed, id)
+  expect ending.gate == home and ending.walker.steps == 32
+  expect undisturbed.ink.blame().has(notice.branch) and not world.ink.blame().has(notice.branch)
+
+  for _ in 0..12 {
+    id = world.send(rabbit_and_birch)
+    next = run_to_ending(edit world, id)
+    expect next.gate == home and next.walker.steps == 8
+  }
+}
+
+test "a notice clears its sign's blame for that envelope, and no other" {
+  var world = village_at_dawn()
+  notice = notice_at_street_of_twenty(world)
+  for detour in survey.fooled_by(world.post.lanes, notice.branch) {
+    survey.Detour { address, steps } = detour
+    world.ink.add_mistake(Mistake { branch: notice.branch, address, steps, time: 0 })
+  }
+
+  expect world.ink.blame()[notice.branch] == ink.Blame { letters: 22, steps: 272 }
+  world.nail_up(notice)
+  expect world.ink.blame()[notice.branch] == ink.Blame { letters: 21, steps: 248 }
+}
+
+test "a house that's joined down its notice's branch still gets its letters" {
+  var world = village_at_dawn()
+  world.until_next_letter = 9999
+  gate = world.houses_without_lanes()[0]
+  address = world.post.lanes.houses[gate] else panic("it's a house")
+  var joined = copy world
+  joined.lay_lane_to(gate)
+  notice = Board { branch: joined.post.lanes.routes[gate][1], face: :notice(address) }
+
+  world.nail_up(notice)
+  world.lay_lane_to(gate)
+  expect world.post.lanes.boards == [notice] and world.score.now == joined.score.now
+  id = world.send(address)
+  expect run_to_ending(edit world, id).gate == gate
+}
+
+test "Undo only pins a notice again if there's a board to spare" {
+  var world = village_at_dawn()
+  notice = notice_at_street_of_twenty(world)
+  world.nail_up(notice)
+  rubbings = world.rub_out(notice.branch) else panic("it's a branch")
+  used = each(6, 7)
+  for board in planned.boards_by_size(world)[..used] { world.nail_up(board) }
+  world.restore(rubbings)
+  expect world.post.lanes.boards.size == 7 and world.post.lanes.boards.has(notice) == (used == 6)
 }
