@@ -94,7 +94,23 @@ canvas:focus-visible + .sight { display: block; }
 .board { display: grid; grid-template-columns: 34px 1fr auto; gap: 8px; align-items: center; }
 .board > div { display: grid; justify-items: start; line-height: 1.25; }
 .board .link { font-size: 12px; }
-.costliest { display: grid; gap: 6px; font-size: 13px; line-height: 1.3; }
+.costliest { display: grid; grid-template-columns: 1fr auto; gap: 6px 8px; align-items: center; font-size: 13px; line-height: 1.3; }
+.costliest p, .notices p { grid-column: 1 / -1; }
+.costliest .envelope { padding: 4px 3px 2px; border-width: 4px; line-height: 1.1; }
+.costliest .drawn { width: 36px; }
+.costliest figcaption { font-size: 11px; }
+.notices { display: grid; gap: 6px; margin: 0; padding: 6px 0 0; border-top: 1px dotted #bfae90; }
+.notices li { display: grid; grid-template-columns: 68px 1fr auto; gap: 2px 8px; align-items: center; margin: 0; line-height: 1.2; }
+.notices small, .notices p { font-size: 12px; }
+.notices p { font-style: italic; }
+.crossed-out { position: relative; display: grid; grid-template-columns: repeat(3, 1fr); padding: 3px 1px; background: white; border: 1px solid var(--pen); }
+.crossed-out::after {
+  --stroke: transparent calc(50% - 1px), #d2402f 50%, transparent calc(50% + 1px);
+  content: "";
+  position: absolute;
+  inset: 0;
+  background: linear-gradient(to top right, var(--stroke)), linear-gradient(to bottom right, var(--stroke));
+}
 .pairs { display: grid; grid-template-columns: repeat(9, 1fr); gap: 1px; }
 .pairs span { background: #f7edd0; }
 .pairs .pair { background: radial-gradient(var(--pen) 28%, #f7edd0 33%); }
@@ -167,14 +183,20 @@ canvas:focus-visible + .sight { display: block; }
   .chosen:has(.board) .pictures { grid-template-columns: repeat(12, 1fr); }
   .board { grid-template-columns: 26px 1fr auto; }
   .board > div { display: flex; flex-wrap: wrap; gap: 0 6px; align-items: baseline; }
-  .costliest { grid-template-columns: 1fr 190px; align-items: center; font-size: 12px; }
-  .costliest .drawn { width: 24px; }
-  .costliest figcaption { font-size: 11px; }
+  .chosen:has(.notices) { max-height: min(42dvh, 304px); }
+
+  /* The card grows upward, so a button on the right would put Take down under the finger that pinned. */
+  .costliest { grid-template-columns: auto 1fr; gap: 2px 8px; font-size: 12px; }
+  .costliest button { grid-area: 2 / 1; }
+  .costliest .envelope { padding: 2px; }
+  .costliest figure { display: flex; gap: 2px; align-items: center; justify-content: center; }
+  .costliest .drawn { flex: none; width: 24px; margin: 0; }
+  .notices { gap: 4px; padding-top: 4px; }
   main:has(.board) .tally :is(h1, p, .switch, dl div:nth-child(-n + 4)) { display: none; }
 }
 
-/* A small phone has no room for the hint. */
+/* A small phone has no room for the hints. */
 @media (max-width: 640px) and (max-height: 740px), (max-height: 480px) {
-  .tally p { display: none; }
+  .tally p, .costliest .hint { display: none; }
   .tally h1 { margin-bottom: 4px; }
 }

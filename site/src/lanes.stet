@@ -196,6 +196,11 @@ pub fn Lanes.pairings_at(self, branch: Spot) -> List<Pairing> {
   @faces_at(branch).filter_map(face => if face is :pairs(pairing) { pairing } else { none })
 }
 
+// The envelopes that are crossed out on a sign, in the order that they were pinned.
+pub fn Lanes.notices_at(self, branch: Spot) -> List<Address> {
+  @faces_at(branch).filter_map(face => if face is :notice(address) { address } else { none })
+}
+
 // Whether a letter with this address may go down the branch.
 pub fn Lanes.allows(self, branch: Spot, address: Address) -> Bool {
   // A sign never rules out a branch that contains the right house.

@@ -4,6 +4,7 @@ import test_tabs { BrowserTab, TestColor, css, open_blank_tab, wait }
 import ./camera { Camera }
 import ./lanes { Lanes, Spot, office }
 import ./pictures { Address }
+import ./signposts
 import ./world { World }
 
 pub const map = css("canvas")
@@ -36,6 +37,10 @@ pub fn street_of_twenty(lanes: Lanes) -> Spot {
 
 // The costliest of the houses that its sign fools.
 pub const rabbit_and_birch = Address { door: :yellow_door, animal: :rabbit, tree: :birch }
+
+pub fn open_sign(tab: BrowserTab, lanes: Lanes, branch: Spot) {
+  click_on_map(tab, signposts.arm_for(lanes, branch).center())
+}
 
 // Lets time pass, and only draws the last frame.
 pub fn skip(tab: BrowserTab, time: Duration) {

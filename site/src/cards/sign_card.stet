@@ -1,9 +1,9 @@
-// The card for a sign, where boards of pairs are nailed up and taken down.
+// The card for a sign, where boards of pairs and notices are put up and taken down.
 import ../art/scenery
 import ../game
 import ../ink { Blame }
 import ../lanes { Board, Spot }
-import ../pictures { Pairing, Picture }
+import ../pictures { Address, Kind, Pairing, Picture }
 import ../survey
 import ./drawn { Drawn, DrawnAddress, DrawnPicture }
 
@@ -12,6 +12,8 @@ pub view SignCard(branch: Spot) {
   live shown = game.world.post.lanes.pictures_down(branch)
   live blame = game.world.ink.blame().get(branch) else Blame {}
   live lost = game.detours.sum(detour => detour.steps)
+  live has_spare = game.world.post.spare_boards() > 0
+  live crossed_out = game.current_lanes.notices_at(branch)
 
   <h2>"A sign for {@houses.with_noun("house", "houses")}"</h2>
   <div class="pictures">
@@ -35,24 +37,63 @@ pub view SignCard(branch: Spot) {
       "It fools {game.detours.size.with_noun("house", "houses")}, for {@lost.with_commas()} steps."
     }
   </p>
-  for pairing in Pairing.all { <BoardRow branch={branch} pairing={pairing}/> }
+  for pairing in Pairing.all {
+    <BoardRow branch={branch} pairing={pairing} has_spare={@has_spare}/>
+  }
 
-  // This comes and goes as boards do, so it's last, where it can't move their buttons.
+  // These come and go, so they're last, where they can't move the boards' buttons.
   if game.costliest is some(costliest) {
     <section class="costliest">
       <p>
-        "The costliest loses {costliest.steps.with_commas()} steps. The map marks its pictures down the branch."
+        "The costliest loses {costliest.steps.with_commas()} steps. "
+        <span class="hint">"The map marks its pictures down the branch."</span>
       </p>
       <DrawnAddress class="envelope" address={costliest.address}/>
+      <button
+        class="small primary"
+        disabled={not @has_spare}
+        on.click={game.nail_up(Board { branch, face: :notice(costliest.address) })}
+      >
+        "Turn it away"
+      </button>
     </section>
+  }
+  if not @crossed_out.is_empty() {
+    <ul class="notices" aria-label="Notices">
+      for address in @crossed_out key address { <NoticeRow branch={branch} address={address}/> }
+    </ul>
   }
 }
 
-view BoardRow(branch: Spot, pairing: Pairing) {
+view NoticeRow(branch: Spot, address: Address) {
+  live notice = Board { branch, face: :notice(address) }
+  live worth = survey.worth_of(game.current_lanes, @notice)
+  live is_overtaken = game.current_lanes.is_way_to(branch, address)
+
+  name = "{address.door.label}, {address.animal.label} and {address.tree.label}"
+
+  <li>
+    <span class="crossed-out">
+      for kind in Kind.all { <DrawnPicture picture={address.picture(kind)}/> }
+    </span>
+    <small>"taking it down would add {@worth.with_commas()} steps"</small>
+    <button
+      class="small"
+      aria-label="Take down the notice for the {name}"
+      on.click={game.take_down(@notice)}
+    >
+      "Take down"
+    </button>
+    if @is_overtaken {
+      <p>"Its house is now down this branch, so its letters are let by."</p>
+    }
+  </li>
+}
+
+view BoardRow(branch: Spot, pairing: Pairing, has_spare: Bool) {
   var is_open = false
   live board = Board { branch, face: :pairs(pairing) }
   live is_up = game.world.post.lanes.boards.has(@board)
-  live has_spare = game.world.post.spare_boards() > 0
   live worth = survey.worth_of(game.current_lanes, @board)
 
   name = "{pairing.first.name} and {pairing.second.name}"
@@ -79,7 +120,7 @@ view BoardRow(branch: Spot, pairing: Pairing) {
         class="small"
         class.primary={@worth > 0}
         aria-label="Nail up {name}"
-        disabled={not @has_spare}
+        disabled={not has_spare}
         on.click={game.nail_up(@board)}
       >
         "Nail up"
