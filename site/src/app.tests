@@ -433,6 +433,29 @@ test "a sign is painted afresh when a lane brings it new pictures, and its board
   expect pictures_missing(tab, camera, arm, lanes) == []
 }
 
+test "close up, a sign shows that it has a notice, which hides none of its pictures" {
+  set_time_limit(8m)
+  var tab = open_village(), camera = Camera()
+  lanes = opening_world().post.lanes
+  arm = signposts.arm_for(lanes, looking.street_of_twenty(lanes))
+  tab.click("Pause")
+  click_on_map(tab, arm.center())
+  tab.click("Turn it away")
+  look_closely(tab, edit camera, arm.center())
+  expect has_notice(tab, camera, arm) and pictures_missing(tab, camera, arm, lanes) == []
+
+  tab.click(test_tabs.css(".notices button"))
+  wait(100ms)
+  expect not has_notice(tab, camera, arm)
+}
+
+// A notice is a red cross on a white envelope.
+fn has_notice(tab: BrowserTab, camera: Camera, arm: Arm) -> Bool {
+  middle = arm.place(vec2(0, -12.2)) + arm.heading * 5
+  is_near(color_on_map(tab, middle, camera: camera), 0xd2402f, slack: 24)
+    and is_near(color_on_map(tab, middle + vec2(4.2, 0.8), camera: camera), 0xffffff, slack: 24)
+}
+
 test "the office's signs can be read, however many envelopes are at its fork" {
   set_time_limit(8m)
   var tab = open_village(), world = opening_world(), camera = Camera()

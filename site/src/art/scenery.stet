@@ -24,6 +24,7 @@ pub type Scenery =
   | door_and_animal_board
   | door_and_tree_board
   | animal_and_tree_board
+  | notice
 
 pub const house_styles = [Scenery.thatched_house, :gabled_house, :slate_house, :tall_house]
 
@@ -64,6 +65,7 @@ pub fn Scenery.drawing(self) -> Drawing {
     :door_and_animal_board => board(0xe0533f, door_mark(30) + animal_mark(69))
     :door_and_tree_board => board(0x2f8fd0, door_mark(30) + tree_mark(69))
     :animal_and_tree_board => board(0x3a9d5c, animal_mark(31) + tree_mark(69))
+    :notice => notice()
   }
 }
 
@@ -224,6 +226,13 @@ fn missed_letter() -> Drawing {
 // A board of pairs has a color of its own, and the outlines of the two kinds that it lists.
 fn board(color: u32, marks: [Shape]) -> Drawing {
   inked(color, [box(9, 20, 91, 80, rounding: 10)], width: 5) + plain(0xffffff, marks)
+}
+
+// An envelope, crossed out.
+fn notice() -> Drawing {
+  inked(0xffffff, [box(9, 22, 91, 78)], width: 5)
+    + pen([line(11, 24, 50, 56, 3), line(89, 24, 50, 56, 3)])
+    + plain(post_red, [line(22, 16, 78, 84, 13), line(78, 16, 22, 84, 13)])
 }
 
 fn door_mark(x: F32) -> List<Shape> { [dot(x, 43, 12), box(x - 12, 43, x + 12, 69)] }

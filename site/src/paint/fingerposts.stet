@@ -1,4 +1,4 @@
-// The signs: their posts and arms, the pictures on them, and their boards of pairs.
+// The signs: their posts and arms, the pictures on them, and their boards and notices.
 import gpu
 import graphics as g
 import shading { Quad, Rgba, Vec2, abs, noise, srgb, vec2 }
@@ -13,6 +13,7 @@ const pale_wood = srgb(0xffe7b0)
 const dark_wood = srgb(0xb07a45)
 const point_length: F32 = 5
 const board_size: F32 = 11
+const notice_size: F32 = 14
 
 data Plank { center: Vec2, heading: Vec2, foot: Vec2 }
 
@@ -25,7 +26,11 @@ pub fn Fingerposts.new(lanes: Lanes, arms: [Arm]) -> Fingerposts {
       heading: arm.heading,
       foot: arm.foot,
     })),
-    marks: gpu.Buffer.of(arms.flat_map(arm => pictures_on(arm, lanes) + boards_under(arm, lanes))),
+    marks: gpu.Buffer.of(
+      arms.flat_map(
+        arm => pictures_on(arm, lanes) + boards_under(arm, lanes) + notice_over(arm, lanes)
+      )
+    ),
   }
 }
 
@@ -50,6 +55,14 @@ fn boards_under(arm: Arm, lanes: Lanes) -> List<Sprite> {
     middle = arm.place(vec2(F32(Int(pairing) - 1) * 9, arm_half_size.y + 4))
     sprites.of(scenery.board_for(pairing), middle + vec2(0, board_size * 0.42), board_size)
   })
+}
+
+// One crossed-out envelope stands for all of a sign's notices, since its card lists them. It's toward
+// the point, clear of the next arm's boards.
+fn notice_over(arm: Arm, lanes: Lanes) -> List<Sprite> {
+  if lanes.notices_at(arm.branch).is_empty() { return [] }
+  middle = arm.place(vec2(0, -arm_half_size.y - 6)) + arm.heading * 5
+  [sprites.of(:notice, middle + vec2(0, notice_size * 0.42), notice_size)]
 }
 
 pub fn Fingerposts.draw(self, edit pass: g.RenderPass, atlas: Atlas, canvas: Canvas) {

@@ -50,3 +50,16 @@ test "a board hangs under its own sign, and no other" {
     == [atlas.scenery_tile(scenery.board_for(pairing))]
   expect boards_under(signposts.arm_for(lanes, 4), lanes).is_empty()
 }
+
+test "a sign that has notices has one mark for them, and no other sign does" {
+  var lanes = hamlet.with_lanes()
+  expect lanes.nail_up(Board { branch: 4, face: :pairs(:door_and_tree) })
+  for address in [hamlet.goose_and_pear, hamlet.cat_and_pine] {
+    expect lanes.nail_up(Board { branch: 2, face: :notice(address) })
+    expect notice_over(signposts.arm_for(lanes, 2), lanes).map(sprite => sprite.tile)
+      == [atlas.scenery_tile(:notice)]
+  }
+
+  expect boards_under(signposts.arm_for(lanes, 2), lanes).is_empty()
+  expect notice_over(signposts.arm_for(lanes, 4), lanes).is_empty()
+}
