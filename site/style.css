@@ -94,6 +94,7 @@ canvas:focus-visible + .sight { display: block; }
 .board { display: grid; grid-template-columns: 34px 1fr auto; gap: 8px; align-items: center; }
 .board > div { display: grid; justify-items: start; line-height: 1.25; }
 .board .link { font-size: 12px; }
+.also-stops { font-size: 12px; font-style: italic; line-height: 1.25; }
 .costliest { display: grid; grid-template-columns: 1fr auto; gap: 6px 8px; align-items: center; font-size: 13px; line-height: 1.3; }
 .costliest p, .notices p { grid-column: 1 / -1; }
 .costliest .envelope { padding: 4px 3px 2px; border-width: 4px; line-height: 1.1; }
@@ -183,7 +184,7 @@ canvas:focus-visible + .sight { display: block; }
   .chosen:has(.board) .pictures { grid-template-columns: repeat(12, 1fr); }
   .board { grid-template-columns: 26px 1fr auto; }
   .board > div { display: flex; flex-wrap: wrap; gap: 0 6px; align-items: baseline; }
-  .chosen:has(.notices) { max-height: min(42dvh, 304px); }
+  .chosen:has(.notices, .also-stops) { max-height: min(42dvh, 304px); }
 
   /* The card grows upward, so a button on the right would put Take down under the finger that pinned. */
   .costliest { grid-template-columns: auto 1fr; gap: 2px 8px; font-size: 12px; }

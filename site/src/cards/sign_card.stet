@@ -14,6 +14,13 @@ pub view SignCard(branch: Spot) {
   live lost = game.detours.sum(detour => detour.steps)
   live has_spare = game.world.post.spare_boards() > 0
   live crossed_out = game.current_lanes.notices_at(branch)
+  live worths = Map.of(Pairing.all, pairing => {
+    (pairing, survey.worth_of(game.current_lanes, Board { branch, face: :pairs(pairing) }))
+  })
+
+  live would_save_more = @worths.any(
+    (pairing, worth) => worth > @lost and not game.current_lanes.pairings_at(branch).has(pairing)
+  )
 
   <h2>"A sign for {@houses.with_noun("house", "houses")}"</h2>
   <div class="pictures">
@@ -38,10 +45,15 @@ pub view SignCard(branch: Spot) {
     }
   </p>
   for pairing in Pairing.all {
-    <BoardRow branch={branch} pairing={pairing} has_spare={@has_spare}/>
+    <BoardRow branch={branch} pairing={pairing} worth={@worths[pairing]} has_spare={@has_spare}/>
   }
 
   // These come and go, so they're last, where they can't move the boards' buttons.
+  if @would_save_more {
+    <p class="also-stops">
+      "A board would save more than the fooled houses lose, since it also stops letters that an earlier sign sent this way."
+    </p>
+  }
   if game.costliest is some(costliest) {
     <section class="costliest">
       <p>
@@ -90,11 +102,10 @@ view NoticeRow(branch: Spot, address: Address) {
   </li>
 }
 
-view BoardRow(branch: Spot, pairing: Pairing, has_spare: Bool) {
+view BoardRow(branch: Spot, pairing: Pairing, worth: Int, has_spare: Bool) {
   var is_open = false
   live board = Board { branch, face: :pairs(pairing) }
   live is_up = game.world.post.lanes.boards.has(@board)
-  live worth = survey.worth_of(game.current_lanes, @board)
 
   name = "{pairing.first.name} and {pairing.second.name}"
 
@@ -103,12 +114,12 @@ view BoardRow(branch: Spot, pairing: Pairing, has_spare: Bool) {
     <div>
       <strong>{name}</strong>
       if @is_up {
-        <small>"taking it down would add {@worth.with_commas()} steps"</small>
+        <small>"taking it down would add {worth.with_commas()} steps"</small>
         <button class="link" aria-expanded={@is_open} on.click={@is_open = not @is_open}>
           "Its pairs"
         </button>
       } else {
-        <small>"would save {@worth.with_commas()} steps"</small>
+        <small>"would save {worth.with_commas()} steps"</small>
       }
     </div>
     if @is_up {
@@ -118,7 +129,7 @@ view BoardRow(branch: Spot, pairing: Pairing, has_spare: Bool) {
     } else {
       <button
         class="small"
-        class.primary={@worth > 0}
+        class.primary={worth > 0}
         aria-label="Nail up {name}"
         disabled={not has_spare}
         on.click={game.nail_up(@board)}

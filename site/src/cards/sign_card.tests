@@ -1,4 +1,4 @@
-// The notices on a sign's card. Its boards are tested with the other cards.
+// A sign's notices, and its line about earlier signs. The rest of its card is in card.tests.
 import test_tabs { BrowserTab, css }
 import ../curves
 import ../looking { click_on_map, open_sign, open_village, opening_world, rabbit_and_birch }
@@ -108,6 +108,33 @@ test "a notice's row says so while its house is down the branch" {
   click_on_map(tab, curves.lane_to(lanes, way[way.size - 1]).at(0.7))
   tab.click("Draw lanes")
   expect notice_rows(tab).size == 1 and tab.count(css(".notices p")) == 0
+}
+
+// The first figure, those of the boards' rows, and whether there's a line to explain the gap.
+fn figures(tab: BrowserTab) -> (List<Text>, Bool) {
+  (
+    tab.texts(css(".fools")) + tab.texts(css(".board small")),
+    tab.has_text(css(".chosen"), "it also stops letters that an earlier sign sent this way."),
+  )
+}
+
+fn savings(steps: [Int]) -> List<Text> { steps.map(it => "would save {it} steps") }
+
+test "a card says why, just when a board would save more than the fooled houses lose" {
+  set_time_limit(8m)
+  (tab, lanes) = (open_sign_for_twenty(), opening_world().post.lanes)
+  expect figures(tab) == (["It fools 22 houses, for 272 steps."] + savings([102, 120, 150]), false)
+  open_sign(tab, lanes, 445)
+  expect figures(tab) == (["It fools 1 house, for 4 steps."] + savings([4, 0, 0]), false)
+  open_sign(tab, lanes, 493)
+  expect figures(tab) == (["It fools no house."] + savings([38, 24, 66]), true)
+  open_sign(tab, lanes, 654)
+  expect figures(tab) == (["It fools 1 house, for 4 steps."] + savings([4, 4, 14]), true)
+
+  // A board that's up has nothing more to save.
+  tab.click("Nail up animal and tree")
+  expect figures(tab)
+    == (["It fools no house."] + savings([0, 0]) + ["taking it down would add 14 steps"], false)
 }
 
 test "on a phone, a card with many notices leaves room to play, and each can be reached" {
