@@ -107,10 +107,13 @@ view Help(on.close) {
         "A sign fools a house if it lets that house's letter down the wrong branch. Its card says what that costs, and how many steps each board would save."
       </li>
       <li>
+        "The card also shows the costliest envelope. Turn it away pins a notice, and the sign then stops letters with just those three pictures, unless you join their house to its branch. Each notice takes a spare board, until you take it down."
+      </li>
+      <li>
         "Put every house on a lane to earn a star. An average of 35 or less then earns two, and 27 or less earns three. The apprentice's work counts, and stars are never lost."
       </li>
       <li>
-        "The village remembers its best plan that had every house, so try things freely. Back to best brings back that plan's lanes and boards."
+        "The village remembers its best plan that had every house, so try things freely. Back to best brings back that plan's lanes, boards and notices."
       </li>
       <li>"Click a letter to follow it, or a house to write to it."</li>
       <li>

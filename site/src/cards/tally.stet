@@ -71,7 +71,7 @@ action go_back() {
 
   if await dialog.confirm(
     "Go back to the best plan?",
-    detail: "Its lanes and boards will replace the ones that are there now, and that can't be undone.",
+    detail: "Its lanes, boards and notices will replace the ones that are there now, and that can't be undone.",
     accept: "Go back",
     decline: "Keep these",
     is_destructive: true,
