@@ -304,3 +304,80 @@ test "going back sends the apprentice home and takes away Undo, and an Undo ends
   wait(1s)
   expect not tab.is_visible("Undo") and not tab.is_checked("Apprentice at work")
 }
+
+// ## Notices
+
+fn average(tab: BrowserTab) -> List<Text> { tab.texts(css(".average")) + tab.texts(css(".trend")) }
+
+// Opens a sign's card, and reads its notices' rows.
+fn notices_on(tab: BrowserTab, of: World, branch: Spot) -> List<Text> {
+  tab.click("Draw lanes")
+  looking.open_sign(tab, of.post.lanes, branch)
+  expect tab.count(css(".fools")) == 1
+  tab.texts(css(".notices small"))
+}
+
+test "a notice goes with its sign, comes back with Undo, and outlasts a reload and a second tab" {
+  set_time_limit(8m)
+  (tab, first) = (open_paused(), opening_world())
+  street = looking.street_of_twenty(first.post.lanes)
+  pinned: List<Text> = ["taking it down would add 24 steps"]
+  expect notices_on(tab, first, street).is_empty() and figures(tab)[4] == "8"
+  tab.click("Turn it away")
+  expect figures(tab)[4] == "7"
+
+  tab.click("Rub out")
+  click_on_map(tab, curves.lane_to(first.post.lanes, street).at(0.7))
+  expect figures(tab)[0] == "30 of 351" and figures(tab)[4] == "8"
+  tab.click("Undo")
+  expect notices_on(tab, first, street) == pinned
+  expect average(tab)[0] == "20.1" and figures(tab)[4] == "7"
+
+  tab.reload()
+  tab.click("Pause")
+  other = open_paused()
+  for either in [tab, other] {
+    expect notices_on(either, first, street) == pinned and average(either) == ["20.1"]
+  }
+
+  other.click(css(".notices button"))
+  wait(200ms)
+  expect average(other) == ["20.6", "raised"] and figures(other)[4] == "8"
+  expect average(tab) == ["20.6"] and notices_on(tab, first, street).is_empty()
+
+  // A tab that's already open hears of a new one, too.
+  tab.click("Turn it away")
+  wait(200ms)
+  expect average(other) == ["20.1"] and notices_on(other, first, street) == pinned
+}
+
+test "a village from before there were notices opens as it was, and its best plan can have one" {
+  set_time_limit(8m)
+  village = planned.village(down_to: 35)
+  save = saves.of(village, false)
+  boards = save.plan.boards.map(it => "\{\"branch\":{it.branch},\"pairing\":\"{it.pairing.name}\"}")
+  plan = "\{\"seed\":1,\"lanes\":{json.encode(save.plan.lanes)},\"boards\":[{boards.join(",")}]}"
+  tab = planned.open_saved("""
+    \{"plan":{plan},"received":{json.encode(save.received)},"returned":9,
+    "missed":[],"out":[],"has_apprentice":false,"best":{plan}}
+    """)
+  street = village.post.lanes.onward[office][0]
+  expect standing(tab) == (2, "34.9") and average(tab) == ["34.9"] and cheers(tab).is_empty()
+  expect saved_plan(tab)?.all_boards() == village.post.lanes.boards
+  expect notices_on(tab, village, street).is_empty() and not tab.is_visible("Back to best")
+
+  tab.click("Turn it away")
+  (lower, pinned) = (average(tab)[0], notices_on(tab, village, street))
+  expect lower < "34.9" and standing(tab) == (2, lower) and not tab.is_visible("Back to best")
+
+  tab.click(css(".notices button"))
+  expect average(tab) == ["34.9", "raised"] and standing(tab) == (2, lower)
+  if each(false, true) {
+    tab.reload()
+    tab.click("Pause")
+  }
+
+  for button in ["Back to best", "Go back"] { tab.click(button) }
+  expect pinned.size == 1 and notices_on(tab, village, street) == pinned
+  expect average(tab)[0] == lower and not tab.is_visible("Back to best")
+}
