@@ -1,6 +1,7 @@
 import ./curves
 import ./letter
 import ./looking { rabbit_and_birch }
+import ./plainly
 import ./planned
 import ./survey
 import ./watching { Watcher }
@@ -492,6 +493,29 @@ test "lanes that are laid in one go are only judged once they're all there" {
   way = paths.from_nearest_lane(world.post.lanes, last)
   world.lay(way + beyond.filter(spot => not way.has(spot)))
   expect world.score.best?.lanes == world.post.lanes and world.score.stars() == 1
+}
+
+test "on the shortest ways, nailing up the board that saves most earns three stars with no notice" {
+  set_time_limit(4m)
+
+  // How many it takes depends on how the ties between ways fall. The owner's tries took 115 to 130.
+  (seed, needed) = each((0, 111), (1, 103), (2, 104), (3, 119), (4, 117))
+  var world = planned.village_of_shortest_ways(seed)
+  var offers =
+    planned.boards_by_size(world).map(board => (survey.worth_of(world.post.lanes, board), board))
+
+  // No board saves more because another is up, so only the leading offer has to be priced again.
+  while world.score.stars() < 3 {
+    offers.sort_by(offer => offer.0)
+    (stale, board) = offers.pop() else panic("boards can't earn it")
+    worth = survey.worth_of(world.post.lanes, board)
+    expect worth <= stale and world.post.spare_boards() > 0
+    if worth == stale { world.nail_up(board) } else { offers.push((worth, board)) }
+  }
+
+  boards = world.post.lanes.boards
+  expect boards.size == needed and boards.all(board => board.face is :pairs(_))
+  expect world.score.now.houses == 351 and plainly.sum_of_worst_walks(world.post.lanes) <= 27 * 351
 }
 
 // ## Back to best
