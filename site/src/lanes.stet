@@ -220,6 +220,15 @@ pub fn Lanes.allows(self, branch: Spot, address: Address) -> Bool {
           }
         }))
 
+  prove every board in @boards {
+    if board.branch == branch { @faces_at(branch).has(board.face) }
+  }
+
+  prove every pairing: Pairing {
+    @signs[branch].has_pair_of(address, pairing)
+      == @has_house_like(branch, address, pairing.first, pairing.second)
+  }
+
   not @has_sign(branch) or @lets_by(branch, address, @faces_at(branch))
 }
 

@@ -1,8 +1,11 @@
 // What the survey promises, proved against the real letters and boards. The page doesn't call this.
-import ./lanes { Board, Face, Lanes, Spot, office, spot_count }
+import ./lanes { Board, BySpot, Face, Lanes, Spot, office, spot_count }
 import ./pictures { Address }
 import ./post { Post }
-import ./survey { cost_of, every_spot, may_search, steps_spared, sum_of_worst_steps, worst_steps }
+import ./survey {
+  Detour, is_detour_of, cost_of, every_spot, may_search, steps_spared, sum_of_worst_steps,
+  worst_steps,
+}
 
 // Sends a letter to a house, and counts its steps until it's delivered. Only an edit could change
 // its way, since other letters' steps leave it and the lanes alone.
@@ -44,7 +47,7 @@ proof fn are_all_counted(tried: [Spot], lanes: Lanes, home: Spot, address: Addre
   pigeonhole(tried + [office], spot => spot, searchable)
 }
 
-// Nails up a board, and returns what its row said beforehand.
+// Nails up a board of pairs or a notice, and returns what its row said beforehand.
 pub fn nail_up(edit post: Post, board: Board) -> Int {
   require post.spare_boards() > 0 and post.lanes.has_sign(board.branch)
   require not post.lanes.boards.has(board)
@@ -60,7 +63,7 @@ pub fn nail_up(edit post: Post, board: Board) -> Int {
   row
 }
 
-// Takes down a board, and returns what its row said beforehand.
+// Takes down a board of pairs or a notice, and returns what its row said beforehand.
 pub fn take_down(edit post: Post, board: Board) -> Int {
   require post.lanes.boards.has(board) and post.lanes.has_sign(board.branch)
   claim sum_of_worst_steps(post.lanes) == sum_of_worst_steps(old post.lanes) + result
@@ -70,6 +73,79 @@ pub fn take_down(edit post: Post, board: Board) -> Int {
   post.take_down(board)
   proof spares_just_that(post.lanes, before, board)
   row
+}
+
+// Pins a notice for a sign's costliest envelope, and returns what the card said beforehand.
+pub fn turn_away(edit post: Post, branch: Spot) -> Detour? {
+  require post.spare_boards() > 0
+  proved require are_all_different(post.lanes.houses)
+  claim sum_of_worst_steps(post.lanes)
+    == sum_of_worst_steps(old post.lanes) - (result?.steps else 0)
+
+  // That sign now turns that letter away, and nothing else changes for any sign or letter.
+  claim every spot: Spot {
+    every address: Address {
+      post.lanes.allows(spot, address)
+        == ((old post.lanes).allows(spot, address)
+          and (spot != branch or result?.address != address))
+    }
+  }
+
+  claim identical(post.trips, old post.trips)
+
+  costliest = try survey.fooled_by(post.lanes, branch).max_by(detour => detour.steps)
+  notice = Board { branch, face: :notice(costliest.address) }
+  spec before = post.lanes
+  prove every home: Spot {
+    if is_detour_of(costliest, before, branch, home) {
+      before.is_stopped_by(notice, costliest.address)
+        and every_spot().sum(other => steps_spared(before, notice, other)) == costliest.steps
+    }
+  } by {
+    spares_only(before, branch, costliest, home)
+  }
+
+  _ = post.nail_up(notice)
+  proof spares_just_that(before, post.lanes, notice)
+  prove every spot: Spot {
+    every address: Address {
+      post.lanes.allows(spot, address)
+        == (before.allows(spot, address) and (spot != branch or costliest.address != address))
+    }
+  } by {
+    only_adds_a_test(before, post.lanes, notice, spot, address)
+  }
+
+  costliest
+}
+
+// A notice only spares the one house that has its address.
+proof fn spares_only(lanes: Lanes, branch: Spot, detour: Detour, home: Spot) {
+  require are_all_different(lanes.houses)
+
+  spec notice = Board { branch, face: :notice(detour.address) }
+  claim if is_detour_of(detour, lanes, branch, home) {
+    lanes.is_stopped_by(notice, detour.address)
+      and every_spot().sum(other => steps_spared(lanes, notice, other)) == detour.steps
+  }
+
+  if is_detour_of(detour, lanes, branch, home) {
+    prove every other: Spot {
+      steps_spared(lanes, notice, other) == if other == home { detour.steps } else { 0 }
+    }
+
+    proof sum_without(every_spot(), home, other => steps_spared(lanes, notice, other))
+    prove every other in every_spot().without(home) { other != home }
+    prove every_spot().without(home).sum(other => steps_spared(lanes, notice, other)) == 0
+  }
+}
+
+spec fn are_all_different(houses: BySpot<Address?>) -> Bool {
+  every one: Spot {
+    every other: Spot {
+      one == other or houses[one] is none or houses[one] != houses[other]
+    }
+  }
 }
 
 spec fn has_one_more(boarded: Lanes, bare: Lanes, board: Board) -> Bool {

@@ -237,18 +237,39 @@ pub data Detour { address: Address, steps: Int }
 // The way to a fooled house passes the sign's fork and takes another branch, but the sign lets its
 // letter by.
 pub fn fooled_by(lanes: Lanes, branch: Spot) -> List<Detour> {
+  claim every detour in result {
+    any home: Spot { is_detour_of(detour, lanes, branch, home) }
+  }
+
   fork = lanes.before(branch) else return []
   boards = by_branch(lanes.boards)
   var detours = List<Detour>()
   for home in 0..spot_count {
+    invariant every detour in detours {
+      any done: Spot { is_detour_of(detour, lanes, branch, done) }
+    }
+
     address = lanes.houses[home] else continue
     way = lanes.routes[home]
     if home == fork or not way.has(fork) or way.has(branch) { continue }
     if not lanes.allows(branch, address) { continue }
-    detours.push(Detour { address, steps: steps_lost_in(lanes, boards, branch, home, address) })
+    detour = Detour { address, steps: steps_lost_in(lanes, boards, branch, home, address) }
+    prove lanes.before(way[lanes.routes[fork].size]) == fork
+    prove is_detour_of(detour, lanes, branch, home)
+    detours.push(detour)
   }
 
   detours
+}
+
+// The sign lets this house's letter down a wrong branch, which costs it the detour's steps.
+pub spec fn is_detour_of(detour: Detour, lanes: Lanes, branch: Spot, home: Spot) -> Bool {
+  lanes.houses[home] == detour.address
+    and lanes.reaches(home)
+    and not lanes.routes[home].has(branch)
+    and lanes.has_sign(branch)
+    and lanes.allows(branch, detour.address)
+    and detour.steps == cost_of(lanes, branch, home, detour.address)
 }
 
 // Two steps for each of a wrong branch's lanes that the letter may search.

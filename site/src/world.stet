@@ -369,7 +369,7 @@ pub fn World.nail_up(edit self, board: Board) {
     @post.lanes.boards.has(board)
   }
 
-  claim only_adds(@post.lanes, old @post.lanes)
+  claim only_adds(@post.lanes, old @post.lanes) and moves_no_letter(@post, old @post)
 
   @put_up(board)
   @take_stock()

@@ -57,8 +57,8 @@ fn boards_under(arm: Arm, lanes: Lanes) -> List<Sprite> {
   })
 }
 
-// One crossed-out envelope stands for all of a sign's notices, since its card lists them. It's toward
-// the point, clear of the next arm's boards.
+// One crossed-out envelope stands for all of a sign's notices, since its card lists them. It's
+// toward the point, clear of the next arm's boards.
 fn notice_over(arm: Arm, lanes: Lanes) -> List<Sprite> {
   if lanes.notices_at(arm.branch).is_empty() { return [] }
   middle = arm.place(vec2(0, -arm_half_size.y - 6)) + arm.heading * 5
