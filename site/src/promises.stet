@@ -135,8 +135,6 @@ proof fn spares_only(lanes: Lanes, branch: Spot, detour: Detour, home: Spot) {
     }
 
     proof sum_without(every_spot(), home, other => steps_spared(lanes, notice, other))
-    prove every other in every_spot().without(home) { other != home }
-    prove every_spot().without(home).sum(other => steps_spared(lanes, notice, other)) == 0
   }
 }
 
