@@ -42,6 +42,7 @@ down or lifts it. `?` lists the keys.
 
 - "Turn it away" pins a **notice** for a sign's costliest envelope. The sign then turns away letters
   with exactly those three pictures. One that's already past it carries on.
+- The card lists a sign's notices, oldest first. On the map, one crossed-out envelope stands for all.
 - A notice is written on a spare board, and a sign may have several. It stays until it's taken down
   or its sign goes. The apprentice pins none. In all else, what this page says of boards goes for
   notices too.
@@ -58,7 +59,8 @@ These hold for any houses and lanes, and however edits fall between the letters'
 
 - **A sign never rules out a branch that contains the right house.** Every branch of a fork has a
   sign, and no other lane does. It has just the pictures that are down its branch, and lets a letter
-  by exactly when all three are there, and each pair that has a board is at one house there.
+  by exactly when all three are there, each pair that has a board is at one house there, and either
+  it has no notice for that letter or the letter's house is there.
 - **A letter never searches the same dead end twice.** It never walks down any lane twice, even one
   that has been rubbed out and drawn again.
 - **A letter obeys the signs,** and only turns back when each way on has been tried or is ruled out.
@@ -73,7 +75,7 @@ These hold for any houses and lanes, and however edits fall between the letters'
   down a board each work whenever they're allowed. A letter on a lane that's rubbed out is carried
   back to where the branch began, and the others stay where they are. Undo never moves a lane or
   takes a board down.
-- **Lanes never make a loop,** and no more boards are up than have been earned.
+- **Lanes never make a loop,** and boards and notices together never outnumber the boards earned.
 - **No sign is blamed for a letter whose house is down its branch.**
 - **No letter moves in a frame that takes no time,** which is what Pause gives the post.
 - **The survey is never out of date,** and taking it changes nothing but the score. A worst walk is
@@ -81,8 +83,10 @@ These hold for any houses and lanes, and however edits fall between the letters'
   a step back up each of those that's off the straight way.
 - **No letter takes more steps than its house's worst walk,** if nothing is edited after it's sent,
   and no other house has its address.
-- **A board changes the sum by exactly what its row said,** and nailing one up lengthens no worst
-  walk.
+- **A board or a notice changes the sum by exactly what its row said,** and putting one up lengthens
+  no worst walk and moves no letter.
+- **Turning the costliest away takes off the sum exactly what the card said it loses,** if no two
+  houses are alike. That sign then stops that envelope, and no sign treats any other differently.
 - **No edit loses a star or makes the best worse,** or replaces it with a tie. After each, the best
   is at least as good as the plan on the map, if that counts. Stars go by the limits above.
 - **Going back gives just the best plan's lanes.** Just its boards are up, and each of them is, if it
@@ -105,6 +109,10 @@ sign. Tests cover these:
 - That a reload keeps the village, and that two tabs don't undo each other's work.
 - That stars and the best plan outlast a reload, a second tab and two tabs that save at once, that an
   older save opens, and that each star is celebrated once.
+- That notices outlast a reload, a second tab and Undo, that a save from before them opens, and that
+  the apprentice pins none.
+- That boards alone can earn the third star in the first village, on the shortest ways. It took 103
+  to 133 of them, depending on how ties between ways fell.
 - That the worst walks are those of a plain model, which searches fork by fork, and that a letter's
   card never counts more steps. Which houses a sign fools is compared with that model too.
 - The rounding of the average, whether an edit raised or lowered it, and when Back to best is
@@ -115,11 +123,12 @@ sign. Tests cover these:
   and shows on the screen, for four signs.
 - That a sign that has wasted more steps has a larger blot, and that boards cut the wandering.
 - The controls, by pointer and by keys, the tally and the cards, including each reason for a letter's
-  coming back.
+  coming back, the figures that a sign's card shows, and when it has the line about earlier signs.
 
-Page tests also look in the picture for the land, lanes, bridges, houses, boards, envelopes, ink,
-highlights and stars, and for the office's signs in a crowd. Nothing checks the smoke, the woods,
-the mills, the boats, or how things sway and hop. It has only been seen on Chromium's software GPU.
+Page tests also look in the picture for the land, lanes, bridges, houses, boards, notices, envelopes,
+ink, highlights and stars, and for the office's signs in a crowd. Nothing checks the smoke, the
+woods, the mills, the boats, or how things sway and hop. It has only been seen on Chromium's software
+GPU.
 
 ## Where the brief was silent
 
@@ -140,7 +149,7 @@ the mills, the boats, or how things sway and hop. It has only been seen on Chrom
   out are posted afresh. Two tabs share the lanes and boards, and the better of their best plans. The
   tally that's kept is from the one that was last opened or edited, or that last bettered the plan.
 - If two tabs save at once, that tally may not have earned all of the best plan's boards. Going back
-  then puts up as many as it has, and stays on offer.
+  then puts up as many as it has, and stays on offer. A save keeps boards of pairs ahead of notices.
 - "Raised", "lowered" and the stars go by the exact average, so an edit can lower it without changing
   the figure. One stroke of the pen is one edit, though each piece of it can make a best plan. The
   apprentice's edits count, and nothing is shown after a reload or another tab's edit.
@@ -148,9 +157,11 @@ the mills, the boats, or how things sway and hop. It has only been seen on Chrom
   celebrates its own when it's first opened.
 - A step is in vain unless it's on the straight way to where the letter is now. The tally gives their
   share for the letters that were delivered, of the last 50 to come in.
-- "Inkiest sign" passes over a sign that has all three boards, unless no other has any blame. The red
-  blot doesn't: it's the one that has wasted the most steps.
-- On a phone, the tally shows only the survey and the boards while a sign's card is open.
+- "Inkiest sign" passes over a sign that has all three boards of pairs, unless no other has any
+  blame, even though a notice could still help it. The red blot doesn't: it's the one that has wasted
+  the most steps.
+- On a phone, the tally shows only the survey and the boards while a sign's card is open. That card
+  scrolls, so that its notices never crowd out the map.
 - A sign is blamed two steps for each of its branch's lanes that a misled letter tried. Ink and blame
   fade in a minute. A new board clears the blame for the letters that it would have stopped, and a
   new lane for those whose house it joins to the branch.
