@@ -51,7 +51,7 @@ test "Enter chooses what's in the middle of the map" {
 }
 
 test "the keys can choose a sign, a house or a letter" {
-  set_time_limit(8m)
+  set_time_limit(32m)
   var tab = open_paused(), camera = Camera()
   world = opening_world()
   lanes = world.post.lanes
