@@ -55,48 +55,64 @@ down or lifts it. `?` lists the keys.
 
 ## What's proved
 
-These hold for any houses and lanes, and however edits fall between the letters' steps:
+These hold for any houses and lanes, and however edits fall between the letters' steps. They share
+three gaps:
+
+- They're about one village in one open tab. A reload, or an edit in another tab, replaces it with
+  what was saved, and the saved letters start their searches again. Nothing about saving is proved.
+- They're about the rules and their figures. That the buttons do these things, and that the map, the
+  cards and the tally show them, is only tested.
+- Those marked † assume that no two houses have the same three pictures, which is only tested.
+
+The letters and the signs:
 
 - **A sign never rules out a branch that contains the right house.** Every branch of a fork has a
-  sign, and no other lane does. It has just the pictures that are down its branch, and lets a letter
-  by exactly when all three are there, each pair that has a board is at one house there, and either
-  it has no notice for that letter or the letter's house is there.
+  sign, and no other lane does. It has just the pictures that are down its branch.
+- **A sign turns a letter away for just three reasons:** one of the letter's pictures isn't down the
+  branch, a board shows that two of them share no house there, or a notice crosses the letter out and
+  its house isn't there.
 - **A letter never searches the same dead end twice.** It never walks down any lane twice, even one
   that has been rubbed out and drawn again.
 - **A letter obeys the signs,** and only turns back when each way on has been tried or is ruled out.
 - **A letter is delivered only where all its pictures match,** and always when it's at such a house.
 - **A letter only gives up at the office,** and never if the same lanes have led to its house ever
   since it was sent.
-- **Every search ends, and a letter with no house comes back,** within 2,081 moves. Only Undo can
-  stretch that: by up to 1,040 moves each time, for a letter that has a house.
+- **Every search ends, and a letter with no house comes back,** within 2,081 moves. For a letter that
+  has a house, each Undo can add up to 1,040 more.
 - **No letter is lost.** The number sent is the number delivered, returned or still out, and each
   that's out is on a lane.
+- **No sign is blamed for a letter whose house is down its branch.**
+- **No letter walks while the post's clock is stopped,** as it is by Pause.
+
+The edits:
+
 - **An edit does its job and no more.** Laying a lane, rubbing out a branch, and nailing up or taking
   down a board each work whenever they're allowed. A letter on a lane that's rubbed out is carried
-  back to where the branch began, and the others stay where they are. Undo never moves a lane or
-  takes a board down.
+  back to where the branch began, and the others stay where they are. Finding the way for a new lane
+  is only tested.
 - **Lanes never make a loop,** and boards and notices together never outnumber the boards earned.
-- **No sign is blamed for a letter whose house is down its branch.**
-- **No letter moves in a frame that takes no time,** which is what Pause gives the post.
-- **The survey is never out of date,** and taking it changes nothing but the score. A worst walk is
-  exactly a step down each lane that the signs let the letter reach, short of passing its house, and
-  a step back up each of those that's off the straight way.
-- **No letter takes more steps than its house's worst walk,** if nothing is edited after it's sent,
-  and no other house has its address.
+- **Undo never moves a lane or takes a board down.** That it brings back the lanes, boards and
+  notices is only tested.
+- **A letter that's put back after a rubbing out still finds its house,**† if it hasn't given up yet
+  and nothing else was edited in between. Its house must have had a lane from when it was sent until
+  the rubbing out. That Undo puts back every letter for the branch is only tested.
+
+The survey and the best plan:
+
+- **The survey is never out of date,** and taking it changes nothing but the score. A worst walk
+  counts a step down each lane that the signs let the letter reach without passing its house, and a
+  step back up each of those that's off the straight way.
+- **No letter takes more steps than its house's worst walk,**† if nothing is edited after it's sent.
 - **A board or a notice changes the sum by exactly what its row said,** and putting one up lengthens
   no worst walk and moves no letter.
-- **Turning the costliest away takes off the sum exactly what the card said it loses,** if no two
-  houses are alike. That sign then stops that envelope, and no sign treats any other differently.
-- **No edit loses a star or makes the best worse,** or replaces it with a tie. After each, the best
-  is at least as good as the plan on the map, if that counts. Stars go by the limits above.
-- **Going back gives just the best plan's lanes.** Just its boards are up, and each of them is, if it
-  has a sign and enough have been earned. Each letter is at the last spot whose way is unchanged, and
-  the counts of those delivered and returned stay as they were.
-
-Undo is proved for one letter and the way to its house, given that no two houses are alike and that
-nothing else is edited in between: if the letter was sure to be delivered and is still out, it's sure
-to be again. That the page's Undo takes those steps for every letter is only tested, and so is that it
-brings back every lane and board, in whatever order the rubbings out are undone.
+- **Turning an envelope away takes off the sum exactly what the card said it loses.**† That sign then
+  stops that envelope, and no sign treats any other differently. That the card finds every fooled
+  house, and so the costliest, is only tested.
+- **No edit loses a star, and only a lower average replaces the best plan.** If every house is on a
+  lane, the best is at least as good as the plan on the map. Stars go by the limits above.
+- **"Back to best" gives exactly the best plan's lanes, and no boards but that plan's.** A board is
+  only left off if it has no sign, or too few have been earned. Each letter ends up at the last spot
+  on its way that the two plans share, and the counts of those delivered and returned don't change.
 
 ## What's only tested
 
@@ -105,8 +121,10 @@ sign. Tests cover these:
 
 - That the envelopes keep every letter moving until it's in, and that no two houses are alike.
 - That a house whose letter came back is sent another, once it has a lane.
-- That rubbing out and undoing, over and over, keeps no letter out.
-- That a reload keeps the village, and that two tabs don't undo each other's work.
+- That rubbing out and undoing, over and over, keeps no letter out, and that several rubbings out can
+  be undone in any order.
+- That a reload keeps the village, and that two tabs don't undo each other's edits. The apprentice's
+  work and the deliveries can still be lost once a second tab has been open: see REVIEWS.md.
 - That stars and the best plan outlast a reload, a second tab and two tabs that save at once, that an
   older save opens, and that each star is celebrated once.
 - That notices outlast a reload, a second tab and Undo, that a save from before them opens, and that
