@@ -61,3 +61,74 @@ README.md allows each of these, or doesn't speak of it.
   branch, nail up a board elsewhere and press Undo. Seven come back.
 - **A save that can't be read opens as the first village,** with nothing said. Its text is kept under
   `village.unread`, but the page offers no way back to it.
+
+## 2027-01-09, a second look, at bddeb95
+
+**Tried,** in Chromium with the software GPU, where the review above didn't look.
+
+- Four random sessions of 700 steps mixed keys, the mouse, up to three fingers, canceled touches,
+  dialogs and resizing. Nothing panicked, and 39 reloads each kept the average, the houses on lanes,
+  the stars and the best.
+- These were fine too: a frozen tab, full storage, a lost GPU, dark mode, a drag that ends over a
+  card or under How to play, and two minutes of a full village in a hurry, for memory and script time.
+- Through tests: 150 new villages, in which no two houses were alike and each had a way to it, and
+  four hours of the apprentice in three villages, which earned two stars in each.
+- The bugs came from the Back button, 14 sizes of window, clicks at seven zooms, and pulling the pen
+  to every house from every spot near it.
+
+No proved rule was seen to break, and no wrong figure was seen. The bugs above are still open.
+
+### Bugs, worst first
+
+**4. The Back button can stop a tab from saving, and its work is lost.** This looks like bug 1, but
+it needs no second tab, so try it on any cure for that.
+
+- Input: in the first village, press "Inkiest sign" and "Turn it away", so that the village is kept.
+  In the same tab, go to another page, and then open the game's address again. Four seconds later, go
+  back two pages, to the first visit. Switch the apprentice on, press Hurry and watch for a minute.
+  The tally says 125 of 351 houses, and 430 delivered. Reload.
+- Right: 125 houses and about 430 delivered, as README.md says that the browser keeps the village.
+  That's what happens if the player just goes to the other page and back.
+- Seen: 50 of 351, and 39 delivered, with no warning.
+
+**5. On a small phone that's held sideways, the cards hide the map.**
+
+- Input: open the first village at 640x360.
+- Right: the village shows, with room to play, as it does at 667x331 and 641x400. The ticket asks
+  that a sign's card leave room to play on a phone.
+- Seen: the tally covers y = 8 to 158 and the letter's card 137 to 288, both from side to side. The
+  map only shows round the edges and beside the toolbar, and the card covers "Apprentice at work".
+  With a sign's card open, the strip of map between the two is 66 pixels high. The two overlap at
+  568x320 and 640x304 too, where a sign's card leaves 43 and 33 pixels.
+
+**6. Close up, a click on a sign's point, board or notice misses the sign.** This one is slight.
+
+- Input: in the first village at 1280x800, pause and open the office's sign for 20 houses. Press
+  "Turn it away", nail up door and animal, and press "Zoom in" twice. Click the crossed-out envelope
+  at (568, 563), the red board at (662, 600), or the arm itself near its point, at (612, 620).
+- Right: the sign's card, since each is part of the sign. At the opening zoom, its point and its
+  notice count as the sign.
+- Seen: each click chooses nothing, and closes the card. At the closest zoom, the point and the
+  notice's place miss on all 223 signs of a full village.
+
+**7. A drag from a lane onto a house can draw nothing.** This one is slight, and rare.
+
+- Input: in the first village, bring a lane from the north to spot 180, just behind the house with
+  the black door, rabbit and maple. Drag from its end onto that house.
+- Right: the lane goes round to the gate, as it does for nearly every other house. The page says
+  "Drag from a lane to reach the houses in pencil".
+- Seen: the pen stays where it is, and the house has no lane. In a test, 34 of 24,052 straight pulls
+  stopped short, at six of the 351 houses.
+
+### More gaps that could hurt a player, for the owner to decide
+
+- **From far away, a swipe to move the map usually draws lanes, and drawing has no Undo.** In a full
+  village at 390x800, zoomed out until some 60% of its width shows, 73% of the land counts
+  as a lane. Three of four swipes left new lanes, and one of those replaced the best plan.
+- **Rubbing out a small branch strips the sign across the fork.** In `planned.joined_village()`, rub
+  out the one house's lane at spot 595, and draw it again by hand. The four boards and notices on the
+  sign for 130 houses at 647 are spare again, and the average goes from 145.8 to 167.6. The toast's
+  words only count the houses that were cut off. This was seen by calling `World` from a test.
+- **"Start a new village" doesn't say that the stars and the best plan go.** It only warns that "Its
+  lanes will be gone for good", and its button is under "stars are never lost" in How to play.
+  Nothing of the old village is kept.
