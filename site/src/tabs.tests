@@ -1,0 +1,121 @@
+// What the browser keeps as tabs are opened, hidden, shown and closed.
+import json
+import test_tabs { BrowserTab, css, open_blank_tab, wait }
+import ./looking { opening_world }
+import ./saves { Save }
+import ./world
+
+with test_tabs
+
+// Four frames a second are the fewest at which the post keeps its pace.
+fn open() -> BrowserTab {
+  tab = open_blank_tab()
+  tab.add_gpu()
+  tab.set_frame_rate(4)
+  tab.set_gpu_drawing(false)
+  tab.visit("/")
+  wait(250ms)
+  tab
+}
+
+// The first village, with a notice on the office's sign for 20 houses, so that it's kept.
+fn open_and_pin() -> BrowserTab {
+  (tab, lanes) = (open(), opening_world().post.lanes)
+  looking.open_sign(tab, lanes, looking.street_of_twenty(lanes))
+  tab.click("Turn it away")
+  tab
+}
+
+fn watch_in_a_hurry(tab: BrowserTab, time: Duration) {
+  tab.click("Hurry")
+  wait(time)
+  tab.click("Pause")
+}
+
+// The average follows every lane and board.
+data Tally { houses: Int, average: Text, delivered: Int, returned: Int, spare_boards: Int }
+
+fn tally(tab: BrowserTab) -> Tally {
+  figures = tab.texts(css(".tally dd")).map(text => text.cut(' ').0.replace(",", "").to_int())
+  [some(houses), some(delivered), some(returned), _, some(spare_boards), _] =
+    figures else panic("the tally has six figures")
+  Tally { houses, average: tab.texts(css(".average"))[0], delivered, returned, spare_boards }
+}
+
+fn kept(tab: BrowserTab) -> Save {
+  json.try_decode<Save>(tab.stored(:local, "village") else "") else panic("the village is kept")
+}
+
+fn expect_to_outlast_reload(tab: BrowserTab) {
+  (before, plan) = (tally(tab), kept(tab).plan)
+  tab.reload()
+  tab.click("Pause")
+  expect tally(tab) == before and kept(tab).plan == plan
+}
+
+type Second = hides_the_first | is_beside_it | outlasts_it
+
+test "the tab that's left goes on saving, whichever of two was closed" {
+  set_time_limit(8m)
+  how = each(Second.hides_the_first, Second.is_beside_it, Second.outlasts_it)
+  first = open_and_pin()
+  first.click("Apprentice at work")
+
+  // The apprentice lays a lane while both are open, unless the first is hidden.
+  wait(6s)
+  if how == :hides_the_first { first.hide() }
+  second = open()
+  wait(3s)
+  (closed, left) = if how == :outlasts_it { (first, second) } else { (second, first) }
+  closed.close()
+  left.show()
+  watch_in_a_hurry(left, 75s)
+  expect tally(left).houses > 120 and tally(left).delivered > 250
+  expect_to_outlast_reload(left)
+  expect kept(left).plan.notices.size == 1
+}
+
+test "looking at a tab that has fallen behind takes nothing away" {
+  set_time_limit(8m)
+  first = open_and_pin()
+  first.click("Apprentice at work")
+  first.hide()
+  second = open()
+  wait(3s)
+  second.hide()
+  first.show()
+  watch_in_a_hurry(first, 75s)
+  reached = tally(first)
+  expect reached.houses > 120
+
+  first.hide()
+  second.show()
+  wait(3s)
+  for tab in [first, second, open()] {
+    now = tally(tab)
+    expect now.houses >= reached.houses and now.delivered >= reached.delivered
+    expect boards_up(now) >= boards_up(reached)
+  }
+}
+
+fn boards_up(of: Tally) -> Int { 7 + of.delivered / 25 - of.spare_boards }
+
+// The page that Back returns to was frozen during a later visit, and may or may not be told of what
+// that saved.
+test "a page that Back returns to goes on saving" {
+  set_time_limit(8m)
+  tab = open_and_pin()
+  tab.hide()
+  var later = world.World.resume(kept(tab))
+  for _ in 0..16 { later.step(0.25) }
+  visited = saves.of(later, false)
+  save = Save { ..kept(tab), received: visited.received, out: visited.out }
+  expect save != kept(tab)
+  tab.store(:local, "village", json.encode(save), is_heard: each(true, false))
+
+  tab.show()
+  tab.click("Apprentice at work")
+  watch_in_a_hurry(tab, 30s)
+  expect tally(tab).houses > 70
+  expect_to_outlast_reload(tab)
+}
