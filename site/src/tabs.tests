@@ -1,9 +1,10 @@
 // What the browser keeps as tabs are opened, hidden, shown and closed.
 import json
+import random
 import test_tabs { BrowserTab, css, open_blank_tab, wait }
 import ./looking { opening_world }
 import ./saves { Save }
-import ./world
+import ./world { World }
 
 with test_tabs
 
@@ -106,7 +107,7 @@ test "a page that Back returns to goes on saving" {
   set_time_limit(8m)
   tab = open_and_pin()
   tab.hide()
-  var later = world.World.resume(kept(tab))
+  var later = World.resume(kept(tab))
   for _ in 0..16 { later.step(0.25) }
   visited = saves.of(later, false)
   save = Save { ..kept(tab), received: visited.received, out: visited.out }
@@ -118,4 +119,74 @@ test "a page that Back returns to goes on saving" {
   watch_in_a_hurry(tab, 30s)
   expect tally(tab).houses > 70
   expect_to_outlast_reload(tab)
+}
+
+// ## Any use of tabs
+
+// None of these asks for anything to be taken away.
+type Step = open | close | hide | show | reload | pause | hurry | apprentice | pin
+
+data Held { houses: Int, boards: Int, delivered: Int }
+
+fn held_by(tab: BrowserTab) -> Held {
+  shown = tally(tab)
+  Held { houses: shown.houses, boards: boards_up(shown), delivered: shown.delivered }
+}
+
+fn held_in(save: Save) -> Held {
+  post = World.resume(save).post
+  Held {
+    houses: post.lanes.houses_reached(),
+    boards: post.lanes.boards.size,
+    delivered: post.delivered,
+  }
+}
+
+fn Held.is_within(self, other: Held) -> Bool {
+  @houses <= other.houses and @boards <= other.boards and @delivered <= other.delivered
+}
+
+fn take_step(step: Step, edit tabs: List<BrowserTab>, which: Int) {
+  tab = tabs[which]
+  if step is not :open | :close | :hide { tab.show() }
+  match step {
+    :open => if tabs.size < 3 { tabs.push(open()) }
+    :close => if tabs.size > 1 { tabs.remove(which).close() }
+    :hide => tab.hide()
+    :show => {}
+    :reload => tab.reload()
+    :pause => tab.click("Pause")
+    :hurry => tab.click("Hurry")
+    :apprentice => tab.click("Apprentice at work")
+    :pin => {
+      tab.click("Inkiest sign")
+      if tab.is_visible("Turn it away") and tab.is_enabled("Turn it away") {
+        tab.click("Turn it away")
+      }
+    }
+  }
+}
+
+test "whatever is done with tabs, all that any of them shows is kept, and none of them loses it" {
+  set_time_limit(8m)
+  var rng = random.new(each(0..3)), tabs: List<BrowserTab> = [open_and_pin()]
+  tabs[0].click("Apprentice at work")
+  tabs.push(open())
+
+  // Each kind of step is taken three times.
+  var steps: List<Step> = List.filled(3, Step.all).flat_map(all => all)
+  rng.shuffle(edit steps)
+  for step in steps {
+    before = kept(tabs[0])
+    take_step(step, edit tabs, rng.below(tabs.size))
+    wait(1s * (1 + rng.below(6)))
+
+    shown = tabs.map(held_by)
+    after = kept(tabs[0])
+    expect before.plan.lanes.all(lane => after.plan.lanes.has(lane))
+    expect before.plan.all_boards().all(board => after.plan.all_boards().has(board))
+    for gate, count in before.received { expect count <= after.received[gate] }
+    (least, most) = (held_in(before), held_in(after))
+    for held in shown { expect least.is_within(held) and held.is_within(most) }
+  }
 }
