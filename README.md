@@ -53,13 +53,28 @@ down or lifts it. `?` lists the keys.
 - If a board that isn't up would save more steps than the sign's fooled houses lose, the card says
   why: it also stops letters that an earlier sign sent this way. One line does for all three boards.
 
+## Saving, and several tabs
+
+- The browser keeps a village from when the player first changes it, or it first earns a star: its
+  lanes, boards, best plan and tally, and whether the apprentice is at work, but not its ink or Undo.
+  After a reload, the letters that were out are posted afresh.
+- From then on, every tab saves what it adds, and takes up what the others have saved. Opening,
+  hiding, showing or closing a tab takes nothing away, and nor does the Back button.
+- **Tabs that run at the same time share one village: an edit in either shows in both, and a delivery
+  in either counts in both.** Each has its own letters, which start again when the other edits. There's
+  one apprentice, who works in one tab at a time.
+- If two tabs change the plan in the same instant, only one change stands, and the player's comes
+  before the apprentice's. Two deliveries to one house in the same instant count as one. The better of
+  their best plans is kept.
+
 ## What's proved
 
 These hold for any houses and lanes, and however edits fall between the letters' steps. They share
 three gaps:
 
 - They're about one village in one open tab. A reload, or an edit in another tab, replaces it with
-  what was saved, and the saved letters start their searches again. Nothing about saving is proved.
+  what was saved, and the saved letters start their searches again. Of saving, only the rule under
+  "Two tabs" is proved.
 - They're about the rules and their figures. That the buttons do these things, and that the map, the
   cards and the tally show them, is only tested.
 - Those marked † assume that no two houses have the same three pictures, which is only tested.
@@ -114,6 +129,12 @@ The survey and the best plan:
   only left off if it has no sign, or too few have been earned. Each letter ends up at the last spot
   on its way that the two plans share, and the counts of those delivered and returned don't change.
 
+Two tabs:
+
+- **When two saves of a village are put together, no delivery is lost,** since each house gets the
+  higher of its two counts, and the plan is the one that has had more edits. Counting the edits, and
+  that each tab saves and takes up the result, are only tested.
+
 ## What's only tested
 
 The proofs stop at the letters' moves from one spot to the next, and at the list of pictures for a
@@ -123,8 +144,8 @@ sign. Tests cover these:
 - That a house whose letter came back is sent another, once it has a lane.
 - That rubbing out and undoing, over and over, keeps no letter out, and that several rubbings out can
   be undone in any order.
-- That a reload keeps the village, and that two tabs don't undo each other's edits. The apprentice's
-  work and the deliveries can still be lost once a second tab has been open: see REVIEWS.md.
+- That a reload keeps the village, and that no lane, board or delivery is lost while up to three tabs
+  are opened, hidden, shown, reloaded and closed at random, or by a tab that missed some saves.
 - That stars and the best plan outlast a reload, a second tab and two tabs that save at once, that an
   older save opens, and that each star is celebrated once.
 - That notices outlast a reload, a second tab and Undo, that a save from before them opens, and that
@@ -162,12 +183,8 @@ GPU.
 - Undo also puts each letter for that branch back as far along its way as it had got, unless newer
   lanes have changed that way. One that has already given up stays returned, and its house gets one
   new letter.
-- The browser keeps a village from when the player first changes it, or it first earns a star: its
-  lanes, boards, best plan and tally, but not its ink or Undo. After a reload, the letters that were
-  out are posted afresh. Two tabs share the lanes and boards, and the better of their best plans. The
-  tally that's kept is from the one that was last opened or edited, or that last bettered the plan.
-- If two tabs save at once, that tally may not have earned all of the best plan's boards. Going back
-  then puts up as many as it has, and stays on offer. A save keeps boards of pairs ahead of notices.
+- If a saved tally hasn't earned all of the best plan's boards, going back puts up as many as it has,
+  and stays on offer. A save keeps boards of pairs ahead of notices.
 - "Raised", "lowered" and the stars go by the exact average, so an edit can lower it without changing
   the figure. One stroke of the pen is one edit, though each piece of it can make a best plan. The
   apprentice's edits count, and nothing is shown after a reload or another tab's edit.

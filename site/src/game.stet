@@ -11,7 +11,7 @@ import ./lanes { Board, Spot }
 import ./paint/marks { Marks }
 import ./pictures { Address }
 import ./pointing { Thing }
-import ./saves { Plan, Save }
+import ./saves { Save }
 import ./signposts
 import ./survey { Detour }
 import ./world { World }
@@ -28,7 +28,7 @@ const lingering_seconds: F32 = 8
 
 const storage_key = "village"
 
-live saved = storage.slot<Save?>(storage_key, none, on.outside_change: follow_other_tab())
+live saved = storage.slot<Save?>(storage_key, none, on.outside_change: follow_other_tabs())
 
 // Everyone's first village is the same one.
 pub var world = if @saved.value is some(save) { World.resume(save) } else { World(1) }
@@ -59,41 +59,62 @@ pub var is_over_thing = false
 
 // ## Saving
 
-// A village is saved once the player has changed it or it has a best plan. That's done by the tab
-// that was last opened or edited, or that has found a better plan.
-var is_saved_here = @saved.value is not none
+// A village is kept once the player has changed it or it has a best plan. From then on, every tab
+// saves what it adds.
+var is_kept = @saved.value is not none
+
+// The save that this tab last wrote or took up.
+var last_seen = @saved.value
 
 task keep_saved {
-  run while @is_saved_here
-  restart on @world.seed, @world.edition, @world.post.sent, @world.post.trips.size, @has_apprentice
+  run while @is_kept
+  restart on @world.seed, @world.edition, @world.post.trips.keys(), @has_apprentice
+
+  follow_other_tabs()
+  ours = current_save()
+  if ours != @last_seen { write(ours) }
+}
+
+// A tab that was frozen, or left for another page, may not have been told of the others' saves.
+task follow_on_return {
+  loop {
+    await Window.wait_for(["visibilitychange", "pageshow"])
+    follow_other_tabs()
+  }
+}
+
+fn current_save() -> Save { saves.of(@world, @has_apprentice).following(@last_seen) }
+
+fn write(take save: Save) {
+  @saved.set(copy save)
+  @last_seen = save
+}
+
+fn take_over() { (@has_apprentice, @is_kept) = (false, true) }
+
+// This reads round the slot, which may not have heard yet of a save that was made a moment ago.
+fn follow_other_tabs() {
+  theirs = json.try_decode<Save>(Storage.get(:local, storage_key) else return) else return
+  if theirs == @last_seen { return }
+  ours = current_save()
+  both = if @is_kept { saves.combined(ours, theirs) } else { copy theirs }
+  if (both.plan, both.best) == (ours.plan, ours.best) {
+    @world.count_in(both)
+  } else {
+    move_to(World.resume(both, edition: @world.edition + 1))
+
+    // There's one apprentice, who stays away from here while working in another tab.
+    @apprentice = Apprentice()
+  }
 
   stars = @world.score.stars()
-  @world.remember(unheard_of_best())
+  for best in [ours.best, theirs.best] { @world.remember(best) }
   if @world.score.stars() > stars { @stars_celebrated = @world.score.stars() }
-  @saved.set(saves.of(@world, @has_apprentice))
-}
+  (@has_apprentice, @is_kept, @last_seen) = (both.has_apprentice, true, theirs)
 
-// Another tab may have saved a best plan a moment ago. This goes round the slot, since reading that
-// again would take up the other tab's lanes too, and lose the edit that's being saved.
-fn unheard_of_best() -> Plan? {
-  best = (try json.try_decode<Save>(try Storage.get(:local, storage_key))).best
-  if best == @saved.value?.best { none } else { best }
-}
-
-fn take_over() { (@has_apprentice, @is_saved_here) = (false, true) }
-
-// This tab takes up the other's lanes and boards, so that it can't save old ones over them. It only
-// holds on to a best plan that's better than the other's.
-fn follow_other_tab() {
-  @is_saved_here = false
-  save = @saved.value else return
-  best = saves.best_of(@world)
-  if save.plan == saves.plan_of(@world) and save.best == best { return }
-  @has_apprentice = false
-  var village = World.resume(save, edition: @world.edition + 1)
-  village.remember(best)
-  @is_saved_here = saves.best_of(village) != save.best
-  move_to(village)
+  // If two tabs saved at once, the save that landed last may lack something of this tab's.
+  now = Save { ..saves.of(@world, @has_apprentice), edits: both.edits }
+  if now.has_more_than(theirs) { write(now) }
 }
 
 fn move_to(take village: World) {
@@ -150,7 +171,7 @@ pub fn advance(seconds: F32, window: Vec2) {
 fn let_apprentice_work(seconds: F32) {
   best = @world.score.best?.survey
   @apprentice.work(edit @world, seconds)
-  if @world.score.best?.survey != best { @is_saved_here = true }
+  if @world.score.best?.survey != best { @is_kept = true }
 }
 
 pub fn toggle_pace(wanted: Pace) {
@@ -159,7 +180,7 @@ pub fn toggle_pace(wanted: Pace) {
 
 pub fn start_over() {
   move_to(World(@world.seed +% (1 + Random.below(1_000_000))))
-  (@camera, @pace, @is_saved_here) = (Camera(), :steady, true)
+  (@camera, @pace, @is_kept) = (Camera(), :steady, true)
 }
 
 // ## What's chosen
@@ -239,7 +260,6 @@ action rub_out(branch: Spot) {
     "Rubbed out the lanes to {houses.with_noun("house", "houses")}.",
     "Undo",
   ) {
-    @is_saved_here = true
     @world.restore(rubbings)
   }
 }

@@ -250,7 +250,7 @@ test "the office celebrates each new star once, even in a pause, and only in the
   expect standing(tab).0 == 2 and cheers(tab).is_empty() and not has_star_over_office(tab)
 }
 
-fn saved_plan(tab: BrowserTab) -> Plan? {
+fn saved_plan(tab: BrowserTab) -> saves.Plan? {
   json.try_decode<Save>(try tab.stored(:local, "village"))?.plan
 }
 

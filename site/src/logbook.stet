@@ -24,6 +24,8 @@ pub fn Logbook.record(edit self, ending: Ending) {
   if @endings.size > endings_kept { @endings.remove(0) }
 }
 
+pub fn Logbook.count_in(edit self, gate: Spot, letters: Int) { @received[gate] += letters }
+
 pub fn Logbook.ending_of(self, id: Int) -> Ending? {
   @endings.first_where(ending => ending.walker.id == id)
 }

@@ -68,6 +68,13 @@ pub fn Post.deliveries_to_next_board(self) -> Int {
   deliveries_per_board - @delivered % deliveries_per_board
 }
 
+// Counts letters that were sent, and came in, in another tab.
+pub fn Post.count_in(edit self, delivered: Size, returned: Size) {
+  @sent += delivered + returned
+  @delivered += delivered
+  @returned += returned
+}
+
 // Starts a letter at the office, and returns its id.
 pub fn Post.send(edit self, address: Address, whim: Size = 0) -> Int {
   spec has_house = (old @lanes).leads_to(address)

@@ -5,6 +5,7 @@ import test_tabs { BrowserTab, css, open_blank_tab, wait }
 import ./looking { opening_world }
 import ./saves { Save }
 import ./world { World }
+import ./planned
 
 with test_tabs
 
@@ -119,6 +120,59 @@ test "a page that Back returns to goes on saving" {
   watch_in_a_hurry(tab, 30s)
   expect tally(tab).houses > 70
   expect_to_outlast_reload(tab)
+}
+
+test "a tab that missed many saves has caught up before the player can edit in it" {
+  set_time_limit(8m)
+  tab = open_and_pin()
+  tab.click("Pause")
+  tab.hide()
+  later = Save { ..saves.of(planned.joined_village(), false), edits: 300 }
+  tab.store(:local, "village", json.encode(later), is_heard: false)
+  tab.show()
+  looking.open_sign(tab, World.resume(later).post.lanes, 445)
+  tab.click("Nail up door and tree")
+  expect held_by(tab) == held_in(kept(tab)) == Held { houses: 351, boards: 1, delivered: 5265 }
+}
+
+test "an edit and a delivery both stand, if two tabs save them at the same moment" {
+  set_time_limit(8m)
+  tab = open_and_pin()
+  tab.click("Pause")
+  var theirs = kept(tab)
+  theirs.received[theirs.received.find(1) else panic("some house has had one")] += 1
+  wanted = Held { houses: 50, boards: 2, delivered: tally(tab).delivered + 1 }
+
+  is_theirs_first = each(true, false)
+  if is_theirs_first {
+    tab.store(:local, "village", json.encode(theirs), is_heard: false)
+  }
+
+  tab.click("Turn it away")
+  if not is_theirs_first { tab.store(:local, "village", json.encode(theirs)) }
+  wait(250ms)
+  expect held_by(tab) == held_in(kept(tab)) == wanted
+}
+
+test "a hidden tab saves nothing of its own, and two that run add up their deliveries" {
+  set_time_limit(8m)
+  first = open_and_pin()
+  first.hide()
+  second = open()
+  second.hide()
+  (start, stale_letters) = (tally(first).delivered, kept(first).out)
+  first.show()
+  wait(20s)
+  first.click("Pause")
+  alone = tally(first).delivered
+  expect tally(second).delivered == alone > start and kept(first).out != stale_letters
+
+  second.show()
+  first.click("Pause")
+  wait(20s)
+  for tab in [first, second] { tab.click("Pause") }
+  expect tally(first) == tally(second)
+  expect 2 * (tally(first).delivered - alone) > 3 * (alone - start)
 }
 
 // ## Any use of tabs

@@ -104,6 +104,22 @@ pub fn World.remember(edit self, best: Plan?) {
   }
 }
 
+// Counts the letters that another tab has saved as delivered or returned, beyond those that this
+// one knows of. Its own letters carry on.
+pub fn World.count_in(edit self, save: Save) {
+  claim identical(@post.lanes, old @post.lanes) and identical(@post.trips, old @post.trips)
+  claim @post.delivered >= old @post.delivered
+
+  known = @deliveries()
+  unheard_of = List.filled_by(spot_count, gate => max(Int(save.received[gate]) - known[gate], 0))
+  for gate, letters in unheard_of { @logbook.count_in(gate, letters) }
+  @post.count_in(unheard_of.sum(), max(Int(save.returned) - @post.returned, 0))
+  waiting = @houses_without_lanes()
+  for gate in save.missed {
+    if waiting.has(gate) { @logbook.note_missed(gate) }
+  }
+}
+
 // A high street leaves the office in each direction. Joining the other houses in a random order
 // then makes a few long lanes and many short ones.
 fn World.lay_old_lanes(edit self) {
@@ -294,8 +310,7 @@ fn World.put_back_letters_for(edit self, houses: [Address]) {
   }
 }
 
-// If two tabs have saved at once, the tally that was kept may not have earned all of the best
-// plan's boards. Just those that it has go up.
+// A saved tally may not have earned all of the best plan's boards. Just those that it has go up.
 pub fn World.go_back_to_best(edit self) {
   claim if old @score.best is some(best) { is_laid_out_like(@post, best.lanes) }
   claim (@post.delivered, @post.returned) == old (@post.delivered, @post.returned)
@@ -407,6 +422,16 @@ pub fn World.send(edit self, address: Address) -> Int {
 }
 
 pub fn World.walker(self, id: Int) -> Walker? { @walkers.first_where(walker => walker.id == id) }
+
+// Each house's letters. One that's in the garden has been counted as delivered.
+pub fn World.deliveries(self) -> BySpot<Int> {
+  var received = copy @logbook.received
+  for walker in @walkers {
+    if walker.leg is :up_garden(gate) { received[gate] += 1 }
+  }
+
+  received
+}
 
 pub fn World.step(edit self, seconds: F32) {
   // Nothing happens while the post is paused.
