@@ -1,5 +1,6 @@
-// The map, for someone who has only a keyboard.
-import test_tabs { BrowserTab, css }
+// The map, for someone who has only a keyboard, or only fingers.
+import json
+import test_tabs { BrowserTab, css, wait }
 import ./camera { Camera }
 import ./curves
 import ./grid
@@ -8,8 +9,11 @@ import ./looking { color_on_map, is_in_plain_sight, is_near, map, open_village, 
 import ./paint/envelopes
 import ./paths
 import ./pictures { Kind }
+import ./planned
 import ./pointing
+import ./saves { Save }
 import ./signposts
+import ./world { World }
 
 with test_tabs
 
@@ -132,4 +136,109 @@ test "zooming out with the pen down draws nothing, though it moves the middle of
   expect drawn != lanes.houses_reached()
   for key in ["0", "up"] { tab.press(key) }
   expect houses_on_lanes(tab) == drawn
+}
+
+// ## Fingers
+
+// A phone's tab, and a camera that the test moves in step with the page's.
+type Phone { tab: BrowserTab, camera: Camera }
+
+fn Phone.new(village: World) -> Phone {
+  var phone = Phone { tab: planned.open(village), camera: Camera() }
+  phone.tab.resize(390, 800)
+  phone.camera.resize(vec2(390, 800))
+  phone.tab.click("Close")
+  wait(200ms)
+  phone
+}
+
+// Turns the wheel a little at a time, until the map is less than this share of its opening size.
+fn Phone.zoom_out_to(edit self, share: F32) {
+  while @camera.scale >= share * Camera().scale and @camera.can_zoom_out() {
+    @tab.point_at(map, 195.0, 400.0)
+    @tab.scroll_by(map, 0.0, 30.0)
+    @camera.follow(
+      gestures.wheel(PointerEvent { x: 195.0, y: 400.0, dy: 30.0 }, always_zooms: true)
+    )
+  }
+}
+
+// The ends of drags in the open part of the window, each from a lane to a spot that has none.
+fn Phone.ways_to_draw(self, lanes: lanes.Lanes) -> List<(Vec2, Vec2)> {
+  grid.all_spots()
+    .filter(spot => lanes.reaches(spot))
+    .flat_map(
+      spot => grid.neighbors(spot)
+        .filter(next => not lanes.reaches(next))
+        .map(next => (grid.place(spot), grid.place(spot).mix(grid.place(next), 3)))
+    )
+    .map(((from, to)) => (@camera.in_window(from), @camera.in_window(to)))
+    .filter(((from, to)) => [from, to].all(at => 10 < at.x < 380 and 250 < at.y < 720))
+}
+
+fn Phone.swipe(self, from: Vec2, to: Vec2) {
+  @tab.finger_down(map, F64(from.x), F64(from.y))
+  @tab.finger_move(map, F64(to.x), F64(to.y))
+  @tab.finger_up()
+}
+
+fn Phone.move_map(edit self, from: Vec2, to: Vec2) {
+  @swipe(from, to)
+  by = to - from
+  @camera.follow(Motion { x: F64(to.x), y: F64(to.y), dx: F64(by.x), dy: F64(by.y) })
+}
+
+// The lanes and boards, and those of the best plan.
+fn Phone.plans(self) -> (saves.Plan, saves.Plan?) {
+  save = json.try_decode<Save>(@tab.stored(:local, "village") else "") else panic("it's kept")
+  (save.plan, save.best)
+}
+
+// Taps the house that should be nearest to the middle of the window, to see if it's there.
+fn Phone.is_in_step(self, village: World) -> Bool {
+  gate = grid.all_spots()
+      .filter(it => {
+        pointing.thing_at(village, pointing.middle_of_building(it), @camera.scale) == :house(it)
+      })
+      .min_by(it => (grid.place(it) - @camera.center - vec2(0, 200)).length())
+    else panic("there are many")
+  at = @camera.in_window(pointing.middle_of_building(gate))
+  @tab.finger_down(map, F64(at.x), F64(at.y))
+  @tab.finger_up()
+  is_there = shows(@tab, village.post.lanes.houses[gate] else panic("it's a house"))
+  if is_there { @tab.click("Close") }
+  is_there
+}
+
+test "from far away a finger moves the map, though a mouse draws" {
+  set_time_limit(8m)
+  village = planned.joined_village()
+  var phone = Phone(village)
+  (plans, average) = (phone.plans(), phone.tab.texts(css(".average")))
+  for share in [F32(0.5), 0] {
+    phone.zoom_out_to(share)
+    (from, to) = phone.ways_to_draw(village.post.lanes)[0]
+    phone.move_map(from, to)
+    expect phone.plans().0.lanes.size == plans.0.lanes.size and phone.plans() == plans
+    expect phone.tab.texts(css(".average")) == average
+    if share > 0 { expect phone.is_in_step(village) }
+  }
+
+  (from, to) = phone.ways_to_draw(village.post.lanes)[0]
+  phone.tab.point_at(map, F64(from.x), F64(from.y))
+  phone.tab.pointer_down()
+  phone.tab.point_at(map, F64(to.x), F64(to.y))
+  phone.tab.pointer_up()
+  expect phone.plans().0.lanes.size > plans.0.lanes.size
+}
+
+test "a finger draws at the opening size, and down to half of it" {
+  set_time_limit(8m)
+  village = planned.joined_village()
+  var phone = Phone(village)
+  phone.zoom_out_to(each(F32(2), F32(0.55)))
+  expect phone.camera.scale >= Camera().scale / 2
+  (from, to) = phone.ways_to_draw(village.post.lanes)[0]
+  phone.swipe(from, to)
+  expect phone.plans().0.lanes.size > village.post.lanes.pieces().size
 }
