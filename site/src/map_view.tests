@@ -1,5 +1,6 @@
 // The map, for someone who has only a keyboard, or only fingers.
 import json
+import random
 import test_tabs { BrowserTab, css, wait }
 import ./camera { Camera }
 import ./curves
@@ -241,4 +242,36 @@ test "a finger draws at the opening size, and down to half of it" {
   (from, to) = phone.ways_to_draw(village.post.lanes)[0]
   phone.swipe(from, to)
   expect phone.plans().0.lanes.size > village.post.lanes.pieces().size
+}
+
+test "no drag of a finger changes the plan, at any size below half or after a zoom in mid-drag" {
+  set_time_limit(8m)
+  village = planned.joined_village()
+  var phone = Phone(village), rng = random.new(1)
+  (tab, plans) = (phone.tab, phone.plans())
+
+  // This finger is put down while it could still draw.
+  start = grid.all_spots()
+      .map(grid.place)
+      .filter(at => pointing.pen_start(village.post.lanes, at, 1) is not none)
+      .min_by(at => (at - phone.camera.center).length())
+    else panic("there are lanes")
+  held = phone.camera.in_window(start)
+  tab.finger_down(map, F64(held.x), F64(held.y))
+  phone.zoom_out_to(0.5)
+  tab.finger_move(map, F64(held.x) + 150.0, F64(held.y) + 100.0)
+  tab.finger_up()
+  phone.camera.follow(Motion { x: 195.0, y: 400.0, dx: 150.0, dy: 100.0 })
+  is_unchanged = phone.plans() == plans
+  expect is_unchanged and phone.is_in_step(village)
+
+  for share in [F32(0.5), 0.4, 0.3, 0.2, 0] {
+    phone.zoom_out_to(share)
+    for _ in 0..4 {
+      ways = phone.ways_to_draw(village.post.lanes)
+      (from, to) = ways[rng.below(ways.size)]
+      phone.move_map(from, to)
+      expect phone.plans() == plans
+    }
+  }
 }
