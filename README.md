@@ -17,9 +17,10 @@ that backs out drags ink behind it, and the sign that sent it there gets a blot.
 - **Earn stars** by joining every house, and then bringing the average worst walk down.
 - **Or just watch.** An apprentice lays lanes and nails up boards until you take over.
 
-Drag open land to move the map, and scroll or pinch to zoom. With a keyboard, tab to the map, and the
-arrows move it under a sight, in small steps with Shift. Enter clicks there, and Space puts the pen
-down or lifts it. `?` lists the keys.
+Drag open land to move the map, and scroll or pinch to zoom. While the map is at less than half its
+opening size, a finger's drag always moves it, and never draws. With a keyboard, tab to the map, and
+the arrows move it under a sight, in small steps with Shift. Enter clicks there, and Space puts the
+pen down or lifts it. `?` lists the keys.
 
 ## The survey, stars and the best plan
 
@@ -161,6 +162,7 @@ sign. Tests cover these:
 - That each of a sign's pictures has its own place on the arm, for every sign in three full villages,
   and shows on the screen, for four signs.
 - That a sign that has wasted more steps has a larger blot, and that boards cut the wandering.
+- That a finger draws down to half the opening size, and only moves the map below that.
 - The controls, by pointer and by keys, the tally and the cards, including each reason for a letter's
   coming back, the figures that a sign's card shows, and when it has the line about earlier signs.
 

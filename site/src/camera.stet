@@ -4,13 +4,14 @@ import extra/gestures { Motion }
 import ./grid
 import ./lanes { office }
 
+const opening: F32 = 1.1
 const closest: F32 = 5
 
 // `window` is in CSS pixels, and `scale` is how many of those a unit of the map takes.
 // `destination` is a place that the camera is on its way to.
 pub type Camera {
   pub readonly center: Vec2 = grid.place(office) - vec2(0, 30),
-  pub readonly scale: F32 = 1.1,
+  pub readonly scale: F32 = opening,
   pub readonly window: Vec2 = vec2(1280, 800),
   destination: Vec2? = none,
 }
@@ -48,6 +49,8 @@ pub fn Camera.head_for(edit self, destination: Vec2?) { @destination = destinati
 pub fn Camera.glide(edit self, seconds: F32) {
   if @destination is some(at) { @center = at.mix(@center, exp(seconds * -2.5)) }
 }
+
+pub fn Camera.is_far_away(self) -> Bool { @scale < opening / 2 }
 
 pub fn Camera.can_zoom_in(self) -> Bool { @scale < closest }
 

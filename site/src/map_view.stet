@@ -58,8 +58,15 @@ fn press(event: PointerEvent) {
   }
 }
 
+// From far away, a finger could hardly miss a lane, and would draw ones too small to see.
 fn move(event: PointerEvent) {
-  game.hover(pixel_of(event))
+  if event.touch and game.camera.is_far_away() {
+    game.lift_pen()
+    game.hover(none)
+  } else {
+    game.hover(pixel_of(event))
+  }
+
   if @pointers.move(event) is some(motion) { game.drag(pixel_of(event), motion) }
 }
 

@@ -92,7 +92,7 @@ view Help(on.close) {
     </p>
     <ul>
       <li>
-        "Drag from a lane to draw a new one. Drag anywhere else to move the map, and scroll or pinch to zoom."
+        "Drag from a lane to draw a new one. Drag anywhere else to move the map, and scroll or pinch to zoom. From far away a finger only moves the map, so zoom in to draw with a finger."
       </li>
       <li>
         "Click a sign to nail up a board of pairs, which turns more letters away. Deliveries earn more boards."
