@@ -1,0 +1,114 @@
+// Where the cards lie, in windows of many sizes.
+import test_tabs { BoundingBox, BrowserTab, css, wait }
+import ./lanes { Board, office }
+import ./looking { click_on_map, open_sign }
+import ./planned
+import ./pointing
+import ./survey
+import ./world { World }
+import ./grid
+
+with test_tabs
+
+// All that lies on the map.
+fn covers(tab: BrowserTab) -> List<BoundingBox> {
+  tab.bounding_boxes(css(".tally, .chosen, .toolbar, .zoom button"))
+}
+
+fn is_inside(inner: BoundingBox, outer: BoundingBox) -> Bool {
+  outer.x <= inner.x
+    and outer.y <= inner.y
+    and inner.x + inner.width <= outer.x + outer.width
+    and inner.y + inner.height <= outer.y + outer.height
+}
+
+// If there's such a square, it can be slid left and up until it meets something.
+fn has_clear_square(tab: BrowserTab, side: F64) -> Bool {
+  (window, boxes) = (tab.bounding_box(looking.map), covers(tab))
+  ([0.0] + boxes.map(box => box.x + box.width)).any(
+    x => ([0.0] + boxes.map(box => box.y + box.height)).any(y => {
+      square = BoundingBox { x, y, width: side, height: side }
+      is_inside(square, window) and not boxes.any(box => box.overlaps(square))
+    })
+  )
+}
+
+fn expect_no_overlap(tab: BrowserTab) {
+  (window, boxes) = (tab.bounding_box(looking.map), covers(tab))
+  for k, box in boxes {
+    expect is_inside(box, window)
+    for other in boxes[..k] { expect not box.overlaps(other) }
+  }
+}
+
+// The pointer is brought to each control, which scrolls its sheet if need be.
+fn expect_in_reach(tab: BrowserTab, sheet: Str, controls: [Text]) {
+  expect not tab.overflows_horizontally(css(sheet))
+  for control in controls {
+    tab.hover(control)
+    expect is_inside(tab.bounding_box(control), tab.bounding_box(css(sheet)))
+  }
+}
+
+type Card = letter | house | writing | sign
+
+// The sign is the office's for its first street, which must have three notices.
+fn open_card(tab: BrowserTab, card: Card, village: World) {
+  tab.resize(1280, 800)
+  wait(200ms)
+  match card {
+    :letter => for button in ["Write a letter", "Post it"] { tab.click(button) }
+    :house => click_on_map(tab, pointing.middle_of_building(house_in_pencil(village)))
+    :writing => tab.click("Write a letter")
+    :sign => open_sign(tab, village.post.lanes, village.post.lanes.onward[office][0])
+  }
+}
+
+fn house_in_pencil(village: World) -> lanes.Spot {
+  village.houses_without_lanes().last_where(
+    gate => looking.is_in_plain_sight(village, pointing.middle_of_building(gate))
+      and 300 < looking.in_window(grid.place(gate)).x < 950
+      and looking.in_window(grid.place(gate)).y < 720
+  ) else panic("there's one in view")
+}
+
+fn controls_of(card: Card) -> List<Text> {
+  own: List<Text> = match card {
+    :letter => ["Ride along"]
+    :house => ["Write to it", "Lay a lane to it"]
+    :writing => [1, 8, 24].map(k => css(".pictures button:nth-child({k})")) + ["Post it"]
+    :sign => [1, 2, 3].flat_map(k => [
+      css(".board:nth-of-type({k + 1}) > button"),
+      css(".notices li:nth-child({k}) button"),
+    ]) + ["Turn it away"]
+  }
+
+  own + ["Close"]
+}
+
+fn with_three_notices(take village: World) -> World {
+  branch = village.post.lanes.onward[office][0]
+  for detour in survey.fooled_by(village.post.lanes, branch)[..3] {
+    village.nail_up(Board { branch, face: :notice(detour.address) })
+  }
+
+  village
+}
+
+test "on a phone held sideways, no card hides another, a control or all of the map" {
+  set_time_limit(8m)
+  village = with_three_notices(World(1))
+  tab = planned.open(village)
+  for card in Card.all {
+    open_card(tab, card, village)
+    for (width, height) in [(568, 320), (640, 360), (667, 375)] {
+      tab.resize(width, height)
+      expect_no_overlap(tab)
+      expect has_clear_square(tab, 120.0)
+      expect_in_reach(tab, ".chosen", controls_of(card))
+      was_at_work = tab.is_checked("Apprentice at work")
+      tab.click("Apprentice at work")
+      expect tab.is_checked("Apprentice at work") != was_at_work and tab.is_visible("Close")
+    }
+  }
+}
