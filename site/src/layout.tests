@@ -112,3 +112,29 @@ test "on a phone held sideways, no card hides another, a control or all of the m
     }
   }
 }
+
+// These are common screens, and the sizes on either side of each limit in the style sheet.
+const widths = [320, 360, 390, 480, 568, 600, 640, 641, 667, 740, 844, 860, 861, 932, 1280]
+const heights = [320, 360, 390, 430, 480, 481, 568, 640, 740, 741]
+
+test "in a window of any size, with the fullest tally and any card, nothing overlaps" {
+  set_time_limit(8m)
+  var village = with_three_notices(planned.village(down_to: 100))
+  _ = village.rub_out(village.post.lanes.onward[office][1])
+  tab = planned.open(village)
+  card = each(Card.letter, Card.house, Card.writing, Card.sign)
+  open_card(tab, card, village)
+  for width in widths {
+    for height in heights {
+      tab.resize(width, height)
+      expect_no_overlap(tab)
+      if width >= 568 and height <= 480 { expect has_clear_square(tab, 120.0) }
+    }
+
+    if width >= 568 {
+      tab.resize(width, 320)
+      expect_in_reach(tab, ".chosen", controls_of(card))
+      expect_in_reach(tab, ".tally", ["Back to best", "Apprentice at work"])
+    }
+  }
+}
