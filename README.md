@@ -163,6 +163,8 @@ sign. Tests cover these:
   and shows on the screen, for four signs.
 - That a sign that has wasted more steps has a larger blot, and that boards cut the wandering.
 - That a finger draws down to half the opening size, and only moves the map below that.
+- That no card covers another in 150 sizes of window, and that a phone held sideways shows a square of
+  the map and has its controls in reach.
 - The controls, by pointer and by keys, the tally and the cards, including each reason for a letter's
   coming back, the figures that a sign's card shows, and when it has the line about earlier signs.
 
@@ -197,8 +199,10 @@ GPU.
 - "Inkiest sign" passes over a sign that has all three boards of pairs, unless no other has any
   blame, even though a notice could still help it. The red blot doesn't: it's the one that has wasted
   the most steps.
-- On a phone, the tally shows only the survey and the boards while a sign's card is open. That card
-  scrolls, so that its notices never crowd out the map.
+- On an upright phone, the tally shows only the survey and the boards while a sign's card is open.
+  That card scrolls, so that its notices never crowd out the map.
+- On a phone held sideways, down to 568x320, the tally is on the left and the card on the right, and
+  each scrolls. At least 120 pixels of the map show between them, and a toast goes at the top of that.
 - A sign is blamed two steps for each of its branch's lanes that a misled letter tried. Ink and blame
   fade in a minute. A new board clears the blame for the letters that it would have stopped, and a
   new lane for those whose house it joins to the branch.

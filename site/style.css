@@ -154,7 +154,7 @@ canvas:focus-visible + .sight { display: block; }
   .toolbar span { display: none; }
 }
 
-/* On a phone, the cards shrink to strips along the top and the bottom. */
+/* On a phone, the cards shrink. */
 @media (max-width: 640px), (max-height: 480px) {
   .sheet { padding: 8px 10px; }
   .toolbar { gap: 0; padding: 4px; }
@@ -166,24 +166,57 @@ canvas:focus-visible + .sight { display: block; }
   .chosen { gap: 6px; }
   .address .drawn { width: 34px; }
   .envelope { padding: 2px; border-width: 4px; }
+
+  /* A sign's card is the tallest, so it's packed tight. */
+  .chosen:has(.board) { gap: 4px; font-size: 12px; }
+  .chosen:has(.board) .pictures { grid-template-columns: repeat(12, 1fr); }
+  .board { grid-template-columns: 26px 1fr auto; }
+  .board > div { display: flex; flex-wrap: wrap; gap: 0 6px; align-items: baseline; }
+  .notices { gap: 4px; padding-top: 4px; }
 }
 
 @media (max-width: 640px) {
-  .tally { inset: 8px 8px auto; width: auto; }
+  .zoom { display: none; }
+}
+
+/* Held sideways, it has one at each side, with at least 136px of the map between them. */
+@media (max-height: 480px) and (orientation: landscape) {
+  main {
+    --room: calc(100vw - 2 * 8px - 136px);
+    --card-width: min(272px, 0.56 * var(--room));
+    --tally-width: min(236px, var(--room) - var(--card-width));
+  }
+  .tally, .chosen { top: 8px; max-height: calc(100dvh - 72px); }
+  .tally { left: 8px; width: var(--tally-width); }
+  .tally h1 { font-size: min(16px, var(--tally-width) / 15.5); }
+  .chosen { right: 8px; width: var(--card-width); }
+  .chosen:has(.board) :is(button, small) { font-size: 12px; }
+  .notices li { grid-template-columns: 68px 1fr; }
+  .notices li button { grid-area: 1 / 2; justify-self: end; }
+  .notices small { grid-column: 1 / -1; }
+
+  /* A toast goes between them, where it hides no button. */
+  main:has(.chosen) .toasts {
+    --toasts-inset: 8px calc(var(--card-width) + 12px) auto calc(var(--tally-width) + 12px);
+    width: auto;
+  }
+  main:has(.chosen) .toast { flex-wrap: wrap; gap: 2px 8px; padding: 4px 8px; font-size: 12px; }
+  main:has(.chosen) .toast > :not(button) { flex-basis: 100px; }
+}
+
+/* Held upright, it has strips along the top and the bottom, which scroll before they'd meet. */
+@media (max-width: 640px) and (min-height: 481px), (max-width: 640px) and (orientation: portrait) {
+  .tally { inset: 8px 8px auto; width: auto; max-height: calc(58dvh - 88px); }
   .tally dl { display: grid; grid-template-columns: 1fr 1fr; gap: 0 14px; }
   .chosen { inset: auto 8px 72px; width: auto; max-height: 42dvh; }
   .pictures, .pairs { width: 272px; justify-self: center; }
-  .zoom { display: none; }
 
   .standing { display: flex; flex-wrap: wrap; gap: 0 14px; align-items: center; justify-content: space-between; }
   .standing > div { flex: auto; }
   .standing button { width: auto; }
 
-  /* A sign's card is the tallest. It's packed tight, and the tally keeps just the survey and the boards. */
-  .chosen:has(.board) { gap: 4px; font-size: 12px; }
-  .chosen:has(.board) .pictures { grid-template-columns: repeat(12, 1fr); }
-  .board { grid-template-columns: 26px 1fr auto; }
-  .board > div { display: flex; flex-wrap: wrap; gap: 0 6px; align-items: baseline; }
+  /* Beside a sign's card, the tally keeps just the survey and the boards. */
+  main:has(.board) .tally :is(h1, p, .switch, dl div:nth-child(-n + 4)) { display: none; }
   .chosen:has(.notices, .also-stops) { max-height: min(42dvh, 304px); }
 
   /* The card grows upward, so a button on the right would put Take down under the finger that pinned. */
@@ -192,8 +225,6 @@ canvas:focus-visible + .sight { display: block; }
   .costliest .envelope { padding: 2px; }
   .costliest figure { display: flex; gap: 2px; align-items: center; justify-content: center; }
   .costliest .drawn { flex: none; width: 24px; margin: 0; }
-  .notices { gap: 4px; padding-top: 4px; }
-  main:has(.board) .tally :is(h1, p, .switch, dl div:nth-child(-n + 4)) { display: none; }
 }
 
 /* A small phone has no room for the hints. */

@@ -1,18 +1,18 @@
 // Where the cards lie, in windows of many sizes.
 import test_tabs { BoundingBox, BrowserTab, css, wait }
+import ./curves
 import ./lanes { Board, office }
 import ./looking { click_on_map, open_sign }
 import ./planned
 import ./pointing
 import ./survey
 import ./world { World }
-import ./grid
 
 with test_tabs
 
 // All that lies on the map.
 fn covers(tab: BrowserTab) -> List<BoundingBox> {
-  tab.bounding_boxes(css(".tally, .chosen, .toolbar, .zoom button"))
+  tab.bounding_boxes(css(".tally, .chosen, .toolbar, .zoom button, .toast"))
 }
 
 fn is_inside(inner: BoundingBox, outer: BoundingBox) -> Bool {
@@ -65,11 +65,10 @@ fn open_card(tab: BrowserTab, card: Card, village: World) {
 }
 
 fn house_in_pencil(village: World) -> lanes.Spot {
-  village.houses_without_lanes().last_where(
-    gate => looking.is_in_plain_sight(village, pointing.middle_of_building(gate))
-      and 300 < looking.in_window(grid.place(gate)).x < 950
-      and looking.in_window(grid.place(gate)).y < 720
-  ) else panic("there's one in view")
+  village.houses_without_lanes().first_where(gate => {
+    at = pointing.middle_of_building(gate)
+    looking.is_in_plain_sight(village, at) and 500 < looking.in_window(at).y < 720
+  }) else panic("there's one in view, below the cards")
 }
 
 fn controls_of(card: Card) -> List<Text> {
@@ -110,6 +109,19 @@ test "on a phone held sideways, no card hides another, a control or all of the m
       tab.click("Apprentice at work")
       expect tab.is_checked("Apprentice at work") != was_at_work and tab.is_visible("Close")
     }
+  }
+}
+
+test "on a phone held sideways, a toast hides no card, and leaves a piece of the map" {
+  set_time_limit(8m)
+  village = World(1)
+  (tab, street) = (planned.open(village), village.post.lanes.onward[office][0])
+  for button in ["Write a letter", "Rub out"] { tab.click(button) }
+  click_on_map(tab, curves.lane_to(village.post.lanes, street).at(0.7))
+  for (width, height) in [(568, 320), (667, 375), (932, 430)] {
+    tab.resize(width, height)
+    expect tab.is_visible("Undo") and has_clear_square(tab, 120.0)
+    expect_no_overlap(tab)
   }
 }
 

@@ -85,7 +85,13 @@ test "on a phone, the fullest tally and a sign's card leave room to play, and th
   tab.click("How to play")
   expect tab.bounding_box(css(".help h2")).y > 0
   for words in [
-    "worst walk", "fools", "35 or less", "27 or less", "Back to best", "Turn it away", "notice",
+    "worst walk",
+    "fools",
+    "35 or less",
+    "27 or less",
+    "Back to best",
+    "Turn it away",
+    "notice",
     "zoom in to draw with a finger",
   ] {
     expect tab.has_text(css(".help"), words)
