@@ -150,3 +150,48 @@ test "in a window of any size, with the fullest tally and any card, nothing over
     }
   }
 }
+
+// ## Finding the inkiest sign
+
+// The middle of the window, and those of the gaps between the tally and the card.
+fn places_to_look(tab: BrowserTab) -> List<(F64, F64)> {
+  (window, tally, card) = (
+    tab.bounding_box(looking.map),
+    tab.bounding_box(css(".tally")),
+    tab.bounding_box(css(".chosen")),
+  )
+  (x, y) = (window.width / 2, window.height / 2)
+  [
+    (x, y),
+    (x, (tally.y + tally.height + card.y) / 2),
+    ((tally.x + tally.width + card.x) / 2, tab.bounding_box(css(".toolbar")).y / 2),
+  ]
+}
+
+// Whether the picture has a sign's whole ring, with nothing on top of it. It throbs a little.
+fn shows_ring(tab: BrowserTab, scale: F64 = 1.1) -> Bool {
+  looking.skip(tab, 0s)
+  tab.set_gpu_drawing(false)
+  (window, boxes, reach) = (tab.bounding_box(looking.map), covers(tab), 25 * scale)
+  places_to_look(tab).any(((x, y)) => {
+    box = BoundingBox { x: x - reach, y: y - reach, width: 2 * reach, height: 2 * reach }
+    is_inside(box, window)
+      and not boxes.any(cover => cover.overlaps(box))
+      and [(1.0, 0.0), (0.0, 1.0), (-1.0, 0.0), (0.0, -1.0)].all(
+        ((dx, dy)) => [23.0, 22.0, 24.0].any(radius => {
+          color = tab.color_at(looking.map, x + dx * radius * scale, y + dy * radius * scale)
+          looking.is_near(color, 0xffb81f, slack: 30)
+        })
+      )
+  })
+}
+
+test "the inkiest sign and its ring come to rest in the clear" {
+  set_time_limit(8m)
+  (width, height) = each((390, 664), (360, 640), (568, 320), (1280, 720))
+  tab = looking.open_village(width, height)
+  tab.set_gpu_drawing(false)
+  tab.click("Inkiest sign")
+  wait(3s)
+  expect tab.texts(css(".chosen h2")) == ["A sign for 20 houses"] and shows_ring(tab)
+}
