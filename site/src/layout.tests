@@ -195,3 +195,17 @@ test "the inkiest sign and its ring come to rest in the clear" {
   wait(3s)
   expect tab.texts(css(".chosen h2")) == ["A sign for 20 houses"] and shows_ring(tab)
 }
+
+test "the sign that was found stays in the clear, as its card grows and the window changes" {
+  set_time_limit(8m)
+  tab = looking.open_village()
+  tab.set_gpu_drawing(false)
+  for button in ["Pause", "Inkiest sign", "Turn it away", "Turn it away"] { tab.click(button) }
+  for (width, height) in [
+    (320, 481), (320, 568), (390, 800), (640, 481), (641, 481), (640, 360), (667, 375), (932, 430),
+  ] {
+    tab.resize(width, height)
+    wait(3s)
+    expect shows_ring(tab)
+  }
+}
