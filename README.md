@@ -165,6 +165,7 @@ sign. Tests cover these:
 - That a finger draws down to half the opening size, and only moves the map below that.
 - That no card covers another in 150 sizes of window, and that a phone held sideways shows a square of
   the map and has its controls in reach.
+- That no card or toolbar covers the sign that "Inkiest sign" has found, or its ring.
 - The controls, by pointer and by keys, the tally and the cards, including each reason for a letter's
   coming back, the figures that a sign's card shows, and when it has the line about earlier signs.
 
@@ -199,6 +200,9 @@ GPU.
 - "Inkiest sign" passes over a sign that has all three boards of pairs, unless no other has any
   blame, even though a notice could still help it. The red blot doesn't: it's the one that has wasted
   the most steps.
+- That button brings its sign to the middle of the window, or if a card is there, to the middle of the
+  broadest clear part. It zooms out if the ring wouldn't fit, and keeps the sign clear of the cards
+  until the player moves the map or chooses something else.
 - On an upright phone, the tally shows only the survey and the boards while a sign's card is open.
   That card scrolls, so that its notices never crowd out the map.
 - On a phone held sideways, down to 568x320, the tally is on the left and the card on the right, and
@@ -220,7 +224,7 @@ It's all in site/src.
 | What the browser keeps | saves, whose layout is recorded in saved/ at the project's top |
 | The drawings | art/, as lists of shapes that both the GPU and the cards' SVG draw |
 | The picture | paint/, starting from painter |
-| The page | app, map_view, toolbar and cards/, with their state in game |
+| The page | app, map_view, camera, clearing, toolbar and cards/, with their state in game |
 | The tests' models | plainly for the signs and the survey, and watching for the ink, the figures and the letters owed |
 
 The page uses Stet's look, icons, dialogs, toasts, tooltips, shortcuts, gestures and zoom buttons. It

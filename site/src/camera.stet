@@ -1,11 +1,15 @@
 // Which part of the map the window shows.
 import shading { Camera2d, Vec2, clamp, exp, vec2 }
 import extra/gestures { Motion }
+import ./clearing { Area }
 import ./grid
 import ./lanes { office }
 
 const opening: F32 = 1.1
 const closest: F32 = 5
+
+// The pixels that are left between a ring and the cards.
+const margin: F32 = 6
 
 // `window` is in CSS pixels, and `scale` is how many of those a unit of the map takes.
 // `destination` is a place that the camera is on its way to.
@@ -36,7 +40,7 @@ pub fn Camera.follow(edit self, motion: Motion) {
   @destination = none
   pixel = vec2(F32(motion.x), F32(motion.y))
   held = @on_map(pixel - vec2(F32(motion.dx), F32(motion.dy)))
-  @scale = clamp(@scale * F32(motion.scale), min(@whole_map(), 1), closest)
+  @scale = clamp(@scale * F32(motion.scale), @farthest(), closest)
   @center += held - @on_map(pixel)
 
   // The farther out it is, the nearer the middle it has to stay, so the map can't get lost.
@@ -46,6 +50,18 @@ pub fn Camera.follow(edit self, motion: Motion) {
 
 pub fn Camera.head_for(edit self, destination: Vec2?) { @destination = destination }
 
+// Heads for where a ring on the map will show whole: the middle of the window if that's clear, and
+// otherwise that of the broadest clearing. It only zooms out if the ring is too large for that.
+pub fn Camera.bring_into_view(edit self, center: Vec2, radius: F32, covers: [Area]) {
+  (middle, reach) = (@window / 2, radius * @scale + margin)
+  wanted = Area { low: middle - reach, high: middle + reach }
+  whole = Area { low: Vec2.zero(), high: @window }
+  is_clear = wanted.breadth() <= whole.breadth() and not covers.any(cover => cover.overlaps(wanted))
+  room = if is_clear { whole } else { whole.clearing(covers) else whole }
+  @scale = min(@scale, max((room.breadth() / 2 - margin) / radius, @farthest()))
+  @destination = center - (room.middle() - middle) / @scale
+}
+
 pub fn Camera.glide(edit self, seconds: F32) {
   if @destination is some(at) { @center = at.mix(@center, exp(seconds * -2.5)) }
 }
@@ -54,7 +70,9 @@ pub fn Camera.is_far_away(self) -> Bool { @scale < opening / 2 }
 
 pub fn Camera.can_zoom_in(self) -> Bool { @scale < closest }
 
-pub fn Camera.can_zoom_out(self) -> Bool { @scale > min(@whole_map(), 1) }
+pub fn Camera.can_zoom_out(self) -> Bool { @scale > @farthest() }
+
+fn Camera.farthest(self) -> F32 { min(@whole_map(), 1) }
 
 // The scale at which all of the map shows.
 fn Camera.whole_map(self) -> F32 { min(@window.x / grid.size.x, @window.y / grid.size.y) * 0.92 }

@@ -6,6 +6,7 @@ import extra/gestures { Motion }
 import widgets/toasts
 import ./apprentice { Apprentice }
 import ./camera { Camera }
+import ./clearing { Area }
 import ./highlights
 import ./lanes { Board, Spot }
 import ./paint/marks { Marks }
@@ -47,6 +48,9 @@ var apprentice = Apprentice()
 
 // Whether the camera goes with the chosen letter.
 pub var is_riding = false
+
+// The sign that "Inkiest sign" found, until the player moves the map.
+var found_sign: Spot? = none
 
 // Where the pointer is in the window, and where the pen is while a lane is being drawn.
 var pointer: Vec2? = none
@@ -201,8 +205,17 @@ pub fn post_letter(address: Address) { @chosen = :letter(@world.send(address)) }
 pub fn find_inkiest_sign() {
   branch = @world.ink.worst_sign(@world.post.lanes)
     else return toasts.show("No sign has misled anyone lately.")
-  @chosen = :sign(branch)
-  @camera.head_for(signposts.arm_for(@world.post.lanes, branch).center())
+  (@chosen, @found_sign) = (:sign(branch), branch)
+}
+
+// A card changes its size as it's used, and so may the window, so this is done on each frame.
+pub fn keep_found_sign_in_view(covers: fn() -> List<Area>) {
+  branch = @found_sign else return
+  if @chosen != :sign(branch) or @pen is not none { return }
+
+  // The ring throbs, and its line has a width.
+  center = signposts.arm_for(@world.post.lanes, branch).center()
+  @camera.bring_into_view(center, highlights.sign_radius + 3, covers())
 }
 
 // A little while after a letter's story ends, the card goes on to a new one.
@@ -221,10 +234,14 @@ fn newest_letter(village: World) -> Thing? { :letter(try village.walkers.last()?
 // Someone who is riding along can zoom, but any other move takes the camera back.
 pub fn move_camera(motion: Motion) {
   @camera.follow(motion)
+  @found_sign = none
   if motion.scale == 1.0 { @is_riding = false }
 }
 
-pub fn zoom(factor: F64) { @camera.zoom(factor) }
+pub fn zoom(factor: F64) {
+  @camera.zoom(factor)
+  @found_sign = none
+}
 
 pub fn ride_along(is_on: Bool) {
   @is_riding = is_on

@@ -11,6 +11,8 @@ import ./pointing { Thing }
 import ./signposts
 import ./world { World }
 
+pub const sign_radius: F32 = 23
+
 pub fn of_thing(world: World, thing: Thing, zoom: F32) -> Marks {
   lanes = world.post.lanes
   match thing {
@@ -18,7 +20,7 @@ pub fn of_thing(world: World, thing: Thing, zoom: F32) -> Marks {
     :house(gate) => Marks { lit: curves_of(lanes, lanes.routes[gate]), rings: [ring_round(gate)] }
     :sign(branch) => Marks {
       lit: curves_of(lanes, lanes.spots_down(branch)),
-      rings: [Ring { center: signposts.arm_for(lanes, branch).center(), radius: 23 }],
+      rings: [Ring { center: signposts.arm_for(lanes, branch).center(), radius: sign_radius }],
     }
     :post_office => Marks {}
   }

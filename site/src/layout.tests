@@ -168,7 +168,8 @@ fn places_to_look(tab: BrowserTab) -> List<(F64, F64)> {
   ]
 }
 
-// Whether the picture has a sign's whole ring, with nothing on top of it. It throbs a little.
+// Whether the picture has a sign's ring, with no card on any of it. It throbs a little, and letters
+// and the office's other arms are drawn over parts of it.
 fn shows_ring(tab: BrowserTab, scale: F64 = 1.1) -> Bool {
   looking.skip(tab, 0s)
   tab.set_gpu_drawing(false)
@@ -177,12 +178,13 @@ fn shows_ring(tab: BrowserTab, scale: F64 = 1.1) -> Bool {
     box = BoundingBox { x: x - reach, y: y - reach, width: 2 * reach, height: 2 * reach }
     is_inside(box, window)
       and not boxes.any(cover => cover.overlaps(box))
-      and [(1.0, 0.0), (0.0, 1.0), (-1.0, 0.0), (0.0, -1.0)].all(
-        ((dx, dy)) => [23.0, 22.0, 24.0].any(radius => {
-          color = tab.color_at(looking.map, x + dx * radius * scale, y + dy * radius * scale)
-          looking.is_near(color, 0xffb81f, slack: 30)
-        })
-      )
+      and List
+          .filled_by(12, hour => F64(hour) * 0.5236)
+          .count(angle => [23.0, 22.0, 24.0].any(radius => {
+            (dx, dy) = (angle.cos() * radius * scale, angle.sin() * radius * scale)
+            looking.is_near(tab.color_at(looking.map, x + dx, y + dy), 0xffb81f, slack: 30)
+          }))
+        >= 5
   })
 }
 
@@ -208,4 +210,21 @@ test "the sign that was found stays in the clear, as its card grows and the wind
     wait(3s)
     expect shows_ring(tab)
   }
+}
+
+test "from close up, the map zooms out just enough for the ring, and then stays where it's put" {
+  set_time_limit(8m)
+  tab = looking.open_village()
+  tab.set_gpu_drawing(false)
+  for button in ["Pause", "Zoom in", "Zoom in", "Zoom in"] { tab.click(button) }
+  tab.resize(568, 320)
+  tab.click("Inkiest sign")
+  wait(3s)
+
+  // The gap is 136 pixels, of which 12 are left round a ring that's 52 across with its line.
+  scale = (136.0 - 12) / 52
+  expect shows_ring(tab, scale: scale)
+  tab.press_in(looking.map, "down")
+  wait(3s)
+  expect not shows_ring(tab, scale: scale)
 }

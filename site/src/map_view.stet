@@ -2,9 +2,11 @@
 import browser
 import gpu
 import graphics
+import page
 import shading { Vec2, vec2 }
 import extra/gestures { Motion }
 import extra/zoomable/buttons { Buttons }
+import ./clearing { Area }
 import ./game
 import ./paint/painter { Painter }
 
@@ -42,8 +44,18 @@ task play {
     last_frame = now
     graphics.resize_to_display(canvas)
     game.advance(seconds, vec2(F32(canvas.client_width), F32(canvas.client_height)))
+    game.keep_found_sign_in_view(() => covers())
     painter.draw(canvas, game.world, game.camera, game.current_marks())
   }
+}
+
+// All that lies on the map.
+fn covers() -> List<Area> {
+  [".tally", ".chosen", ".toolbar", ".zoom > *"].filter_map(selector => {
+    box = try page.rect(selector)
+    low = vec2(F32(box.x), F32(box.y))
+    Area { low, high: low + vec2(F32(box.width), F32(box.height)) }
+  })
 }
 
 fn pixel_of(event: PointerEvent) -> Vec2 { vec2(F32(event.x), F32(event.y)) }
