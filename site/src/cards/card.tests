@@ -1,3 +1,4 @@
+import json
 import shading { vec2 }
 import test_tabs { BrowserTab, css, wait }
 import ../curves
@@ -10,8 +11,11 @@ import ../paint/envelopes
 import ../paths
 import ../pictures { Kind, Pairing }
 import ../plainly
+import ../planned
 import ../pointing
+import ../saves
 import ../signposts
+import ../survey
 import ../village { goose_house }
 
 with test_tabs
@@ -255,6 +259,42 @@ test "a button finds the sign that has wasted the most steps" {
   tab.click("Inkiest sign")
   most = world.ink.blame().values().map(blame => blame.steps).max() else 0
   expect news(tab).ends_with("wasted {most} steps.")
+}
+
+test "it finds a sign that has all three boards, just while that still fools a house" {
+  set_time_limit(8m)
+  var village = planned.joined_village()
+  street = planned.boards_by_size(village)[0].branch
+  for board in planned.boards_by_size(village)[..60] { village.nail_up(board) }
+  detours = survey.fooled_by(village.post.lanes, street)
+  expect not detours.is_empty()
+  heading = "A sign for {village.post.lanes.houses_down(street)} houses"
+
+  // Strays that the sign lets by give it the most blame.
+  strays = pictures.all_addresses()
+    .filter(it => village.post.lanes.home_of(it) is none and village.post.lanes.allows(street, it))
+  is_fooling = each(true, false)
+  if not is_fooling {
+    for detour in detours {
+      village.nail_up(Board { branch: street, face: :notice(detour.address) })
+    }
+  }
+
+  tab = planned.open_saved(json.encode(saves.Save { ..saves.of(village, false), out: strays }))
+  tab.click("Hurry")
+  wait(20s)
+  tab.click("Pause")
+  looking.open_sign(tab, village.post.lanes, street)
+  wasted = steps_wasted(tab)
+  expect tab.texts(css(".chosen h2")) == [heading]
+
+  for button in ["Close", "Inkiest sign"] { tab.click(button) }
+  expect (tab.texts(css(".chosen h2")) == [heading]) == is_fooling
+  expect is_fooling or 0 < steps_wasted(tab) < wasted
+}
+
+fn steps_wasted(tab: BrowserTab) -> Int {
+  news(tab).cut_text("wasted ").1?.cut(' ').0.to_int() else 0
 }
 
 test "the apprentice lays lanes until the player takes over" {
