@@ -2,6 +2,7 @@
 // blame. Both fade, so the map shows what's misleading now.
 import ./lanes { Board, Lanes, Spot }
 import ./pictures { Address, Pairing }
+import ./survey
 
 pub const fading_seconds: F32 = 60
 
@@ -71,6 +72,13 @@ fn Blame.add(edit self, mistake: Mistake) {
 pub fn Ink.worst_sign(self, lanes: Lanes) -> Spot? {
   // It finds a sign that has misled a letter, whenever there is one.
   claim if result is some(branch) { @blame().has(branch) } else { @blame().is_empty() }
+
+  // It never passes over a worse sign that a board or a notice could help.
+  claim every branch, blame in @blame() {
+    if lanes.pairings_at(branch).size < 3 or not survey.fooled_by(lanes, branch).is_empty() {
+      result is some(found) and @blame()[found].steps >= blame.steps
+    }
+  }
 
   blamed = @blame()
   blamed.keys()
