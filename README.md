@@ -98,6 +98,8 @@ The letters and the signs:
 - **No letter is lost.** The number sent is the number delivered, returned or still out, and each
   that's out is on a lane.
 - **No sign is blamed for a letter whose house is down its branch.**
+- **"Inkiest sign" never passes over a worse sign** that has room for a board, or whose card lists a
+  fooled house. That it does pass over the others is only tested.
 - **No letter walks while the post's clock is stopped,** as it is by Pause.
 
 The edits:
@@ -197,9 +199,8 @@ GPU.
   celebrates its own when it's first opened.
 - A step is in vain unless it's on the straight way to where the letter is now. The tally gives their
   share for the letters that were delivered, of the last 50 to come in.
-- "Inkiest sign" passes over a sign that has all three boards of pairs, unless no other has any
-  blame, even though a notice could still help it. The red blot doesn't: it's the one that has wasted
-  the most steps.
+- "Inkiest sign" passes over a sign that has all three boards of pairs and fools no house, unless only
+  such signs have any blame. The red blot doesn't: it's the one that has wasted the most steps.
 - That button brings its sign to the middle of the window, or if a card is there, to the middle of the
   broadest clear part. It zooms out if the ring wouldn't fit, and keeps the sign clear of the cards
   until the player moves the map or chooses something else.

@@ -68,7 +68,7 @@ fn Blame.add(edit self, mistake: Mistake) {
   @steps += mistake.steps
 }
 
-// The sign that has wasted the most steps. Those that have room for another board come first.
+// The sign that has wasted the most steps. Those that can still be helped come first.
 pub fn Ink.worst_sign(self, lanes: Lanes) -> Spot? {
   // It finds a sign that has misled a letter, whenever there is one.
   claim if result is some(branch) { @blame().has(branch) } else { @blame().is_empty() }
@@ -81,8 +81,13 @@ pub fn Ink.worst_sign(self, lanes: Lanes) -> Spot? {
   }
 
   blamed = @blame()
-  blamed.keys()
-    .max_by(branch => (lanes.pairings_at(branch).size < Pairing.all.size, blamed[branch].steps))
+  blamed.keys().max_by(branch => (can_be_helped(lanes, branch), blamed[branch].steps))
+}
+
+// It has room for another board, or fools a house that a notice could turn away.
+fn can_be_helped(lanes: Lanes, branch: Spot) -> Bool {
+  lanes.pairings_at(branch).size < Pairing.all.size
+    or not survey.fooled_by(lanes, branch).is_empty()
 }
 
 // The part of a sign's blame that this board would have prevented.

@@ -29,7 +29,7 @@ test "a board is credited with just the letters that it would have turned away" 
   expect ink.blame()[2] == Blame { letters: 1, steps: 4 }
 }
 
-test "a sign that has all its boards is passed over" {
+test "a sign that has all its boards, and fools no house, is passed over" {
   var lanes = hamlet.with_lanes()
   for pairing in Pairing.all {
     expect lanes.nail_up(Board { branch: 6, face: :pairs(pairing) })
