@@ -1,4 +1,4 @@
-// The survey, as the tally shows it.
+// The survey and the steps in vain, as the tally shows them.
 import test_tabs { BrowserTab, css, wait }
 import ../curves
 import ../grid
@@ -71,3 +71,24 @@ test "a stroke of the pen is one edit, however many pieces it's drawn in" {
   expect world.score.trend() == :lowered
   expect average(tab) == "{world.score.now.average()} raised"
 }
+
+test "after a reload, the steps in vain are a dash until a letter has been delivered" {
+  set_time_limit(8m)
+  (tab, lanes) = (open_paused(), opening_world().post.lanes)
+  click_on_map(tab, signposts.arm_for(lanes, street_of_twenty(lanes)).center())
+  tab.click("Turn it away")
+  expect figures(tab)[3] == "34%"
+  tab.reload()
+  tab.click("Pause")
+  expect figures(tab)[1] == "32" and figures(tab)[3] == "–"
+
+  tab.click("Pause")
+  while figures(tab)[1] == "32" {
+    expect figures(tab)[3] == "–"
+    wait(100ms)
+  }
+
+  expect figures(tab)[3].strip_suffix("%")?.to_int() is not none
+}
+
+fn figures(tab: BrowserTab) -> List<Text> { tab.texts(css(".tally dd")) }
