@@ -27,6 +27,8 @@ test "on the same lanes, boards cut the wandering and get more letters delivered
   var boarded = copy plain
   run_for(edit plain, 900, false)
   run_for(edit boarded, 900, true)
-  expect boarded.logbook.percent_in_vain() < plain.logbook.percent_in_vain() - 15
+  expect boarded.logbook.percent_in_vain() is some(with_boards)
+    and plain.logbook.percent_in_vain() is some(without)
+    and with_boards < without - 15
   expect boarded.post.delivered * 4 > plain.post.delivered * 5
 }

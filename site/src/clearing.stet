@@ -10,7 +10,10 @@ pub fn Area.middle(self) -> Vec2 { (@low + @high) / 2 }
 pub fn Area.breadth(self) -> F32 { min(@high.x - @low.x, @high.y - @low.y) }
 
 pub fn Area.overlaps(self, other: Area) -> Bool {
-  @low.x < other.high.x and other.low.x < @high.x and @low.y < other.high.y and other.low.y < @high.y
+  @low.x < other.high.x
+    and other.low.x < @high.x
+    and @low.y < other.high.y
+    and other.low.y < @high.y
 }
 
 // The broadest part of this that nothing covers, if any is left.

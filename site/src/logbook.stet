@@ -41,7 +41,10 @@ pub fn Logbook.cross_off(edit self, gate: Spot) -> Bool {
 }
 
 // How much of the latest delivered letters' walking was in vain.
-pub fn Logbook.percent_in_vain(self) -> Int {
+pub fn Logbook.percent_in_vain(self) -> Int? {
+  // It gives no figure that no letter stands behind.
+  claim result is none or @endings.any(ending => ending.gate is not none)
+
   delivered = @endings.filter(ending => ending.gate is not none)
   steps = delivered.sum(ending => ending.walker.steps)
   if steps == 0 {

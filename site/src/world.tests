@@ -60,7 +60,7 @@ test "left alone, the post delivers most letters and returns some" {
   var world = World(1)
   run_for(edit world, 300)
   expect world.post.delivered > 3 * world.post.returned > 30
-  expect 10 < world.logbook.percent_in_vain() < 80
+  expect world.logbook.percent_in_vain() is some(percent) and 10 < percent < 80
   expect 10 < world.walkers.size < 25
 }
 

@@ -9,7 +9,7 @@ pub view Tally() {
   live houses = game.world.post.lanes.houses.count(house => house is not none)
   live delivered = game.world.post.delivered
   live returned = game.world.post.returned
-  live in_vain = game.world.logbook.percent_in_vain()
+  live in_vain = game.world.logbook.percent_in_vain().map(percent => "{percent}%") else "–"
   live spare = game.world.post.spare_boards()
   live to_next_board = game.world.post.deliveries_to_next_board()
 
@@ -21,7 +21,7 @@ pub view Tally() {
       <div><dt>"Houses on lanes"</dt><dd>"{@reached} of {@houses}"</dd></div>
       <div><dt>"Delivered"</dt><dd>{@delivered.with_commas()}</dd></div>
       <div><dt>"Came back"</dt><dd>{@returned.with_commas()}</dd></div>
-      <div><dt>"Steps in vain"</dt><dd>"{@in_vain}%"</dd></div>
+      <div><dt>"Steps in vain"</dt><dd>{@in_vain}</dd></div>
       <div><dt>"Spare boards"</dt><dd>{@spare}</dd></div>
       <div>
         <dt>"Next board in"</dt><dd>{@to_next_board.with_noun("delivery", "deliveries")}</dd>
