@@ -198,7 +198,8 @@ GPU.
 - A star is celebrated in the tab that earns it. A village that was saved before there were stars
   celebrates its own when it's first opened.
 - A step is in vain unless it's on the straight way to where the letter is now. The tally gives their
-  share for the letters that were delivered, of the last 50 to come in.
+  share for the letters that were delivered, of the last 50 to come in. While there are none, as after
+  a reload, it shows a dash.
 - "Inkiest sign" passes over a sign that has all three boards of pairs and fools no house, unless only
   such signs have any blame. The red blot doesn't: it's the one that has wasted the most steps.
 - That button brings its sign to the middle of the window, or if a card is there, to the middle of the

@@ -45,11 +45,7 @@ pub fn Logbook.percent_in_vain(self) -> Int? {
   // It gives no figure that no letter stands behind.
   claim result is none or @endings.any(ending => ending.gate is not none)
 
-  delivered = @endings.filter(ending => ending.gate is not none)
-  steps = delivered.sum(ending => ending.walker.steps)
-  if steps == 0 {
-    0
-  } else {
-    100 * delivered.sum(ending => ending.walker.steps_in_vain()) / steps
-  }
+  walkers.percent_in_vain(
+    @endings.filter(ending => ending.gate is not none).map(ending => ending.walker)
+  )
 }

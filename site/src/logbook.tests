@@ -17,9 +17,10 @@ fn ending_for(address: Address) -> Ending {
 
 test "steps in vain are a share of all the steps of the delivered letters, rounded down" {
   var logbook = Logbook()
-  expect logbook.percent_in_vain() == 0
+  expect logbook.percent_in_vain() is none
+  logbook.record(ending_for(cat_and_pine))
+  expect logbook.percent_in_vain() is none
   for (address, percent) in [
-    (cat_and_pine, 0),
     (goose_and_pear, 57),
     (cow_and_birch, 44),
     (cat_and_pine, 44),

@@ -75,6 +75,12 @@ pub fn Walker.waiting_at(self, spot: Spot, lanes: Lanes) -> Walker {
 // Every step was in vain, but for those on the straight way to where its letter is now.
 pub fn Walker.steps_in_vain(self) -> Int { @steps - @steps_from_office }
 
+// The share of all their steps, rounded down, if they've taken any.
+pub fn percent_in_vain(group: [Walker]) -> Int? {
+  steps = group.sum(walker => walker.steps)
+  if steps == 0 { none } else { 100 * group.sum(walker => walker.steps_in_vain()) / steps }
+}
+
 pub fn Walker.place(self, lanes: Lanes) -> Vec2 {
   match @leg {
     :down(spot) => curves.lane_to(lanes, spot).at(@progress)

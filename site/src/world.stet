@@ -433,6 +433,12 @@ pub fn World.deliveries(self) -> BySpot<Int> {
   received
 }
 
+// Until a delivered letter has gone indoors, this goes by any that are in the gardens.
+pub fn World.percent_in_vain(self) -> Int? {
+  @logbook.percent_in_vain()
+    else walkers.percent_in_vain(@walkers.filter(walker => walker.leg is :up_garden(_)))
+}
+
 pub fn World.step(edit self, seconds: F32) {
   // Nothing happens while the post is paused.
   claim if seconds == 0 { identical(self, old self) }

@@ -9,7 +9,7 @@ pub view Tally() {
   live houses = game.world.post.lanes.houses.count(house => house is not none)
   live delivered = game.world.post.delivered
   live returned = game.world.post.returned
-  live in_vain = game.world.logbook.percent_in_vain().map(percent => "{percent}%") else "–"
+  live in_vain = game.world.percent_in_vain().map(percent => "{percent}%") else "–"
   live spare = game.world.post.spare_boards()
   live to_next_board = game.world.post.deliveries_to_next_board()
 
