@@ -70,9 +70,12 @@ var is_kept = @saved.value is not none
 // The save that this tab last wrote or took up.
 var last_seen = @saved.value
 
+// These change when one of this tab's own letters sets out or comes in, and not for another tab's.
+live own_letters = (@world.walkers.last()?.id, @world.post.trips.size)
+
 task keep_saved {
   run while @is_kept
-  restart on @world.seed, @world.edition, @world.post.trips.keys(), @has_apprentice
+  restart on @world.seed, @world.edition, @own_letters, @has_apprentice
 
   follow_other_tabs()
   ours = current_save()

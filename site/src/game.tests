@@ -192,14 +192,14 @@ test "when two tabs save at the same moment, the better of their best plans is k
   expect standing(tab) == (2, "34.9") and (figures(tab)[0] == "351 of 351") == is_ours_better
 }
 
-test "a star that the apprentice earns is saved, even by a tab that wasn't saving" {
+test "a star that the apprentice earns is saved, even after another tab has saved" {
   set_time_limit(8m)
   var village = planned.joined_village()
   _ = village.rub_out(planned.last_house_in_view(village))
   save = Save { ..saves.of(village, true), received: List.filled(lanes.spot_count, 0), best: none }
   tab = planned.open_saved(json.encode(save))
 
-  // Another tab takes over the saving, and is then closed.
+  // The other tab is then closed.
   tab.store(:local, "village", json.encode(Save { ..save, returned: 99 }))
   expect standing(tab).0 == 0
   tab.click("Hurry")

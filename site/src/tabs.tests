@@ -175,6 +175,17 @@ test "a hidden tab saves nothing of its own, and two that run add up their deliv
   expect 2 * (tally(first).delivered - alone) > 3 * (alone - start)
 }
 
+test "a village that's only watched is kept from its first star" {
+  set_time_limit(8m)
+  tab = open()
+  tab.click("Hurry")
+  wait(10s)
+  expect tab.stored(:local, "village") is none
+  expect test_tabs.becomes_true(10m, () => planned.standing(tab).0 > 0)
+  tab.click("Pause")
+  expect_to_outlast_reload(tab)
+}
+
 // ## Any use of tabs
 
 // None of these asks for anything to be taken away.
