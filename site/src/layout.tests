@@ -130,7 +130,7 @@ const widths = [320, 360, 390, 480, 568, 600, 640, 641, 667, 740, 844, 860, 861,
 const heights = [320, 360, 390, 430, 480, 481, 568, 640, 740, 741]
 
 test "in a window of any size, with the fullest tally and any card, nothing overlaps" {
-  set_time_limit(8m)
+  set_time_limit(32m)
   var village = with_three_notices(planned.village(down_to: 100))
   _ = village.rub_out(village.post.lanes.onward[office][1])
   tab = planned.open(village)

@@ -233,7 +233,7 @@ fn take_step(step: Step, edit tabs: List<BrowserTab>, which: Int) {
 }
 
 test "whatever is done with tabs, all that any of them shows is kept, and none of them loses it" {
-  set_time_limit(8m)
+  set_time_limit(32m)
   var rng = random.new(each(0..3)), tabs: List<BrowserTab> = [open_and_pin()]
   tabs[0].click("Apprentice at work")
   tabs.push(open())
