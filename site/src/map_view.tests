@@ -275,3 +275,19 @@ test "no drag of a finger changes the plan, at any size below half or after a zo
     }
   }
 }
+
+test "a second finger lifts the pen, which stays up when that finger goes" {
+  set_time_limit(8m)
+  (tab, lanes) = (open_paused(), opening_world().post.lanes)
+  on_street = curves.lane_to(lanes, looking.street_of_twenty(lanes)).at(0.7)
+  expect pointing.pen_start(lanes, on_street, Camera().scale) is not none
+  (x, y) = (F64(looking.in_window(on_street).x), F64(looking.in_window(on_street).y))
+  tab.finger_down(map, x, y)
+  tab.finger_down(map, x + 60.0, y, finger: 2)
+  tab.finger_move(map, x - 250.0, y)
+  tab.finger_up(finger: 2)
+  tab.finger_move(map, x - 500.0, y)
+  tab.finger_up()
+  expect houses_on_lanes(tab) == 50 and tab.count(css(".trend")) == 0
+  expect heading(tab) == ["A letter"] and tab.stored(:local, "village") is none
+}

@@ -2,7 +2,9 @@
 import json
 import random
 import test_tabs { BrowserTab, css, open_blank_tab, wait }
-import ./looking { opening_world }
+import ./curves
+import ./lanes { office }
+import ./looking { click_on_map, opening_world }
 import ./saves { Save }
 import ./world { World }
 import ./planned
@@ -184,6 +186,86 @@ test "a village that's only watched is kept from its first star" {
   expect test_tabs.becomes_true(10m, () => planned.standing(tab).0 > 0)
   tab.click("Pause")
   expect_to_outlast_reload(tab)
+}
+
+test "the apprentice's first chore comes after eight seconds, and isn't saved" {
+  set_time_limit(8m)
+  tab = open()
+  wait(6750ms)
+  expect tally(tab).average == "20.6" and tally(tab).spare_boards == 8
+  wait(2s)
+  expect tally(tab).average == "17.6" and tally(tab).spare_boards == 7
+  expect tab.stored(:local, "village") is none
+}
+
+test "a save that can't be read opens as the first village, and is set aside at the next save" {
+  set_time_limit(8m)
+  (cut_short, lanes) = (`{"plan":`, opening_world().post.lanes)
+  tab = planned.open_saved(cut_short)
+  expect tab.texts(css(".tally dd"))[0] == "50 of 351"
+  expect tally(tab).delivered == 32 and tally(tab).average == "20.6"
+
+  looking.open_sign(tab, lanes, looking.street_of_twenty(lanes))
+  tab.click("Turn it away")
+  expect tab.stored(:local, "village.unread") == cut_short
+  tab.reload()
+  expect tally(tab).average == "20.1"
+}
+
+test "the apprentice's switch is the same in both tabs, whichever it's pressed in" {
+  set_time_limit(8m)
+  first = open_and_pin()
+  first.click("Apprentice at work")
+  second = open()
+  expect [first, second].all(tab => tab.is_checked("Apprentice at work"))
+  for (pressed_in, is_on) in [(first, false), (second, true)] {
+    pressed_in.click("Apprentice at work")
+    wait(250ms)
+    expect [first, second].all(tab => tab.is_checked("Apprentice at work") == is_on)
+  }
+}
+
+test "a hidden tab follows a rubbing out and its Undo, and doesn't take that Undo away" {
+  set_time_limit(8m)
+  (first, lanes) = (open_and_pin(), opening_world().post.lanes)
+  second = open()
+  second.hide()
+  first.click("Rub out")
+  click_on_map(first, curves.lane_to(lanes, looking.street_of_twenty(lanes)).at(0.7))
+  wait(2s)
+  for tab in [first, second] {
+    expect tab.texts(css(".tally dd"))[0] == "30 of 351" and tally(tab).average == "12.0"
+  }
+
+  first.click("Undo")
+  wait(250ms)
+  for tab in [first, second] {
+    expect tab.texts(css(".tally dd"))[0] == "50 of 351" and tally(tab).average == "20.1"
+    expect tally(tab).spare_boards == 7
+  }
+}
+
+test "going back does nothing, if another tab started a new village during the question" {
+  set_time_limit(8m)
+  var village = planned.village(down_to: 39)
+  _ = village.rub_out(village.post.lanes.onward[office][0])
+  (first, second) = (planned.open(village), open())
+  expect planned.standing(first) == planned.standing(second) == (1, "38.8")
+  first.click("Back to best")
+  for button in ["How to play", "Start a new village", "Leave it", "Pause"] { second.click(button) }
+  wait(250ms)
+  (shown, save) = (tally(second), kept(second))
+  expect save.plan.seed != village.seed
+
+  first.click("Go back")
+  wait(250ms)
+  expect kept(first) == save
+  for tab in [first, second] {
+    expect tally(tab) == shown and planned.standing(tab) == (0, "")
+  }
+
+  expect_to_outlast_reload(first)
+  expect planned.standing(first) == (0, "")
 }
 
 // ## Any use of tabs

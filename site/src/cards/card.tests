@@ -46,6 +46,20 @@ test "the first card follows the letter with the goose to its house" {
   expect tab.texts(css(".steps")) == ["{walker.steps} steps, {in_vain} in vain"]
 }
 
+test "a delivered letter's card stays a while, and then goes on to a letter that's still out" {
+  set_time_limit(8m)
+  tab = open_village()
+  tab.set_gpu_drawing(false)
+  for time in [11750ms, 6s] {
+    wait(time)
+    expect pictures_shown(tab) == ["red door", "goose", "pear tree"] and news(tab) == "Delivered!"
+  }
+
+  wait(2s)
+  expect pictures_shown(tab) != ["red door", "goose", "pear tree"]
+  expect news(tab) is "Following the signs." | "Misled! Backing out."
+}
+
 test "clicking a letter or a house shows its card, and a house can be given a lane from there" {
   set_time_limit(8m)
   (tab, world) = (open_village(), opening_world())
@@ -259,6 +273,19 @@ test "a button finds the sign that has wasted the most steps" {
   tab.click("Inkiest sign")
   most = world.ink.blame().values().map(blame => blame.steps).max() else 0
   expect news(tab).ends_with("wasted {most} steps.")
+}
+
+test "after a reload no sign has any blame, so the button says so and leaves the card open" {
+  set_time_limit(8m)
+  (tab, lanes) = (open_village(), opening_world().post.lanes)
+  tab.set_gpu_drawing(false)
+  tab.click("Pause")
+  looking.open_sign(tab, lanes, looking.street_of_twenty(lanes))
+  tab.click("Turn it away")
+  tab.reload()
+  for button in ["Pause", "Inkiest sign"] { tab.click(button) }
+  expect tab.is_visible("No sign has misled anyone lately.")
+  expect tab.texts(css(".chosen h2")) == ["A letter"]
 }
 
 test "it finds a sign that has all three boards, just while that still fools a house" {
