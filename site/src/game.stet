@@ -13,6 +13,7 @@ import ./paint/marks { Marks }
 import ./pictures { Address }
 import ./pointing { Thing }
 import ./saves { Save }
+import ./sharing
 import ./signposts
 import ./survey { Detour }
 import ./world { World }
@@ -104,50 +105,37 @@ fn follow_other_tabs() {
   theirs = json.try_decode<Save>(Storage.get(:local, storage_key) else return) else return
   if theirs == @last_seen { return }
   ours = current_save()
-  both = if @is_kept { saves.combined(ours, theirs) } else { copy theirs }
-  if (both.plan, both.best) == (ours.plan, ours.best) {
-    @world.count_in(both)
-  } else {
-    move_to(World.resume(both, edition: @world.edition + 1))
+  outcome = sharing.take_up(edit @world, ours, theirs, @is_kept)
+  (@has_apprentice, @is_kept, @last_seen) = (outcome.save.has_apprentice, true, theirs)
+  if outcome.is_replaced {
+    forget_old_world()
 
     // There's one apprentice, who stays away from here while working in another tab.
     @apprentice = Apprentice()
   }
 
-  stars = @world.score.stars()
-  for best in [ours.best, theirs.best] { @world.remember(best) }
-  if @world.score.stars() > stars { @stars_celebrated = @world.score.stars() }
-  (@has_apprentice, @is_kept, @last_seen) = (both.has_apprentice, true, theirs)
-
   // If two tabs saved at once, the save that landed last may lack something of this tab's.
-  now = Save { ..saves.of(@world, @has_apprentice), edits: both.edits }
-  if now.has_more_than(theirs) { write(now) }
+  if outcome.is_ahead { write(outcome.save) }
 }
 
-fn move_to(take village: World) {
+// An Undo, a card and a stroke of the pen all belong to the world that they began in.
+fn forget_old_world() {
   rub_out.stop()
-  (@chosen, @pen) = (newest_letter(village), none)
-  @stars_celebrated = village.score.stars()
-  @world = village
+  (@chosen, @pen) = (newest_letter(@world), none)
 }
 
 // ## Stars and the best plan
 
-// Those of a saved best plan were celebrated when they were earned.
-var stars_celebrated = if @saved.value?.best is none { 0 } else { @world.score.stars() }
-
 task celebrate {
   restart on @world.score.stars()
 
-  for earned in @stars_celebrated..@world.score.stars() {
+  for earned in @world.stars_celebrated..@world.score.stars() {
     @world.celebrate()
     toasts.show(
       "The office celebrates your {["first", "second", "third"][earned]} star!",
       kind: :success,
     )
   }
-
-  @stars_celebrated = @world.score.stars()
 }
 
 live best_lanes = @world.score.best?.lanes
@@ -186,7 +174,8 @@ pub fn toggle_pace(wanted: Pace) {
 }
 
 pub fn start_over() {
-  move_to(World(@world.seed +% (1 + Random.below(1_000_000))))
+  @world = World(@world.seed +% (1 + Random.below(1_000_000)))
+  forget_old_world()
   (@camera, @pace, @is_kept) = (Camera(), :steady, true)
 }
 

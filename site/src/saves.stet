@@ -1,7 +1,7 @@
 // What the browser keeps of a village. The land and the houses come from its seed.
 import json { Json }
 import ./grid
-import ./lanes { Board, BySpot, Lanes, Spot, spot_count }
+import ./lanes { Board, BySpot, Lanes, Spot }
 import ./pictures { Address, Pairing }
 import ./world { World }
 
@@ -87,37 +87,6 @@ pub fn Save.following(take self, earlier: Save?) -> Save {
   was = earlier else return Save { ..self, edits: 1 }
   is_edited = (@plan, @has_apprentice) != (was.plan, was.has_apprentice)
   Save { ..self, edits: if is_edited { capped(Int(was.edits) + 1) } else { was.edits } }
-}
-
-// Puts this tab's village together with one that another tab has saved. The plan is the one that
-// has had more edits, and the counts of letters are the higher of the two.
-pub fn combined(ours: Save, theirs: Save) -> Save {
-  // A tab that has fallen behind takes no lane or board away, and nor does its save.
-  claim if ours.edits < theirs.edits { result.plan == theirs.plan }
-  claim if theirs.edits < ours.edits { result.plan == ours.plan }
-  claim result.edits == max(ours.edits, theirs.edits)
-
-  // No delivery is lost or made up.
-  claim if ours.plan.seed == theirs.plan.seed {
-    every gate: Spot {
-      result.received[gate] == max(ours.received[gate], theirs.received[gate])
-    }
-  }
-
-  // Of two edits at once, the player's outranks the apprentice's, and otherwise what's saved stays.
-  is_ours_later = (ours.edits, not ours.has_apprentice) > (theirs.edits, not theirs.has_apprentice)
-  later = if is_ours_later { ours } else { theirs }
-  if ours.plan.seed != theirs.plan.seed { return later }
-  Save {
-    ..later,
-    received: List.filled_by(spot_count, gate => max(ours.received[gate], theirs.received[gate])),
-    returned: max(ours.returned, theirs.returned),
-  }
-}
-
-// Each tab has letters of its own, so two saves that differ only in those are up to date.
-pub fn Save.has_more_than(self, taken_up: Save) -> Bool {
-  Save { ..self, missed: taken_up.missed, out: taken_up.out } != taken_up
 }
 
 // Only a save that was written by hand could bring a count this far.

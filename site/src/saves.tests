@@ -112,47 +112,3 @@ test "another village's best plan is no use" {
   world.remember(plan)
   expect world.score.stars() == 1
 }
-
-// ## Two tabs
-
-fn run_for(take world: World, seconds: Int) -> World {
-  for _ in 0..seconds { world.step(1) }
-  world
-}
-
-test "a tab counts in another's letters once, and its own carry on" {
-  var world = World(1)
-  while not world.walkers.any(walker => walker.leg is :up_garden(_)) { world.step(0.1) }
-  other = run_for(World(1), 60)
-  (walkers, theirs) = (copy world.walkers, of(other, false))
-  expect theirs.missed != world.logbook.missed
-  for _ in 0..2 {
-    world.count_in(theirs)
-    expect not of(world, false).has_more_than(theirs) and world.walkers == walkers
-    expect (world.post.delivered, world.post.returned)
-      == (other.post.delivered, other.post.returned)
-    expect world.logbook.missed == theirs.missed
-  }
-
-  // A tab that's behind has nothing to add.
-  world.count_in(of(World(1), false))
-  expect not of(world, false).has_more_than(theirs)
-}
-
-test "of two edits at once, the player's outranks the apprentice's, and otherwise the saved one" {
-  start = of(World(1), true).following(none)
-  var laid = World(1), nailed = World(1)
-  laid.lay_lane_to(laid.houses_without_lanes()[0])
-  nailed.nail_up(planned.boards_by_size(nailed)[0])
-  (chore, edit_here) = (of(laid, true).following(start), of(nailed, false).following(start))
-  expect combined(chore, edit_here) == edit_here and combined(edit_here, chore) == edit_here
-
-  edit_there = of(laid, false).following(start)
-  expect combined(edit_here, edit_there) == edit_there
-}
-
-test "a new village has none of the old one's letters, whichever tab saves last" {
-  old_one = of(run_for(World(1), 60), false).following(none)
-  new_one = of(World(2), false).following(old_one)
-  expect combined(old_one, new_one) == new_one and combined(new_one, old_one) == new_one
-}

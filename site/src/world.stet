@@ -31,6 +31,7 @@ pub type World {
   pub readonly logbook: Logbook = Logbook(),
   pub readonly ink: Ink = Ink(),
   pub readonly score: Score = Score(),
+  pub readonly stars_celebrated: Int = 0,
   pub readonly celebrated_at: F32? = none,
   laid_at: BySpot<F32> = List.filled(spot_count, -99),
   boards_due: List<Board> = [],
@@ -94,6 +95,9 @@ pub fn World.resume(save: Save, edition: Int = 0) -> World {
   world.let_paint_dry(warm_up_seconds)
   world.remember(save.best)
   world.take_stock()
+
+  // A save from before there were stars has no best plan, so its stars are still to celebrate.
+  if save.best is not none { world.count_stars_as_celebrated() }
   world
 }
 
@@ -178,7 +182,12 @@ pub fn World.lane_since(self, spot: Spot) -> F32? {
 }
 
 // A star may be earned during a pause, so this goes by the real time too.
-pub fn World.celebrate(edit self) { @celebrated_at = F32(@real_time) }
+pub fn World.celebrate(edit self) {
+  @celebrated_at = F32(@real_time)
+  @count_stars_as_celebrated()
+}
+
+pub fn World.count_stars_as_celebrated(edit self) { @stars_celebrated = @score.stars() }
 
 pub fn World.let_paint_dry(edit self, real_seconds: F32) { @real_time += real_seconds }
 
