@@ -4,6 +4,7 @@ import widgets/tooltips
 import ./cards/card { Card }
 import ./cards/tally { Tally }
 import ./map_view { MapView }
+import ./saving  // Its tasks start with the page.
 import ./toolbar { Toolbar }
 
 view Page() {

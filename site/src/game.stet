@@ -1,7 +1,5 @@
 // The page's state, and the things that a person can do to it.
-import json
 import shading { Vec2 }
-import storage
 import extra/gestures { Motion }
 import widgets/toasts
 import ./apprentice { Apprentice }
@@ -13,7 +11,8 @@ import ./paint/marks { Marks }
 import ./pictures { Address }
 import ./pointing { Thing }
 import ./saves { Save }
-import ./sharing
+import ./sharing { Outcome }
+import ./shelf
 import ./signposts
 import ./survey { Detour }
 import ./world { World }
@@ -28,12 +27,14 @@ pub table Pace | speed: F32 {
 
 const lingering_seconds: F32 = 8
 
-const storage_key = "village"
-
-live saved = storage.slot<Save?>(storage_key, none, on.outside_change: follow_other_tabs())
-
 // Everyone's first village is the same one.
-pub var world = if @saved.value is some(save) { World.resume(save) } else { World(1) }
+const first_seed = 1
+
+pub var world = if shelf.opening_save is some(save) {
+  World.resume(save)
+} else {
+  World(first_seed)
+}
 
 // The world changes on every frame, so what's slow to work out reads the lanes from here.
 pub live current_lanes = @world.post.lanes
@@ -44,8 +45,13 @@ pub var tool = Tool.pen
 pub var chosen: Thing? = newest_letter(@world)
 
 // The apprentice steps aside as soon as the player changes a lane or a sign.
-pub var has_apprentice = @saved.value?.has_apprentice else true
+pub var has_apprentice = shelf.opening_save?.has_apprentice else true
 var apprentice = Apprentice()
+var has_taken_over = false
+
+// The player has changed the village or started a new one, or it has earned a star.
+pub live is_worth_keeping =
+  @has_taken_over or @world.seed != first_seed or @world.score.best is not none
 
 // Whether the camera goes with the chosen letter.
 pub var is_riding = false
@@ -62,51 +68,18 @@ var has_pen_drawn = false
 pub var is_over_lane = false
 pub var is_over_thing = false
 
-// ## Saving
+// ## A different village
 
-// A village is kept once the player has changed it or it has a best plan. From then on, every tab
-// saves what it adds.
-var is_kept = @saved.value is not none
-
-// The save that this tab last wrote or took up.
-var last_seen = @saved.value
-
-// These change when one of this tab's own letters sets out or comes in, and not for another tab's.
-live own_letters = (@world.walkers.last()?.id, @world.post.trips.size)
-
-task keep_saved {
-  run while @is_kept
-  restart on @world.seed, @world.edition, @own_letters, @has_apprentice
-
-  follow_other_tabs()
-  ours = current_save()
-  if ours != @last_seen { write(ours) }
+pub fn start_over() {
+  @world = World(@world.seed +% (1 + Random.below(1_000_000)))
+  forget_old_world()
+  (@camera, @pace) = (Camera(), :steady)
 }
 
-// A tab that was frozen, or left for another page, may not have been told of the others' saves.
-task follow_on_return {
-  loop {
-    await Window.wait_for(["visibilitychange", "pageshow"])
-    follow_other_tabs()
-  }
-}
-
-fn current_save() -> Save { saves.of(@world, @has_apprentice).following(@last_seen) }
-
-fn write(take save: Save) {
-  @saved.set(copy save)
-  @last_seen = save
-}
-
-fn take_over() { (@has_apprentice, @is_kept) = (false, true) }
-
-// This reads round the slot, which may not have heard yet of a save that was made a moment ago.
-fn follow_other_tabs() {
-  theirs = json.try_decode<Save>(Storage.get(:local, storage_key) else return) else return
-  if theirs == @last_seen { return }
-  ours = current_save()
-  outcome = sharing.take_up(edit @world, ours, theirs, @is_kept)
-  (@has_apprentice, @is_kept, @last_seen) = (outcome.save.has_apprentice, true, theirs)
+// Another tab has saved `theirs`.
+pub fn take_up(ours: Save, theirs: Save, is_kept: Bool) -> Outcome {
+  outcome = sharing.take_up(edit @world, ours, theirs, is_kept)
+  @has_apprentice = outcome.save.has_apprentice
   if outcome.is_replaced {
     forget_old_world()
 
@@ -114,8 +87,7 @@ fn follow_other_tabs() {
     @apprentice = Apprentice()
   }
 
-  // If two tabs saved at once, the save that landed last may lack something of this tab's.
-  if outcome.is_ahead { write(outcome.save) }
+  outcome
 }
 
 // An Undo, a card and a stroke of the pen all belong to the world that they began in.
@@ -126,9 +98,7 @@ fn forget_old_world() {
 
 // ## Stars and the best plan
 
-task celebrate {
-  restart on @world.score.stars()
-
+pub fn celebrate_new_stars() {
   for earned in @world.stars_celebrated..@world.score.stars() {
     @world.celebrate()
     toasts.show(
@@ -157,26 +127,14 @@ pub fn advance(seconds: F32, window: Vec2) {
   @camera.resize(window)
   @world.let_paint_dry(seconds)
   @world.step(seconds * @pace.speed)
-  if @has_apprentice { let_apprentice_work(seconds * @pace.speed) }
+  if @has_apprentice { @apprentice.work(edit @world, seconds * @pace.speed) }
   if @chosen is some(:letter(id)) { keep_up_with(id) }
   if @chosen is some(:sign(branch)) and not @world.post.lanes.has_sign(branch) { @chosen = none }
   if @pen is none { @camera.glide(seconds) }
 }
 
-fn let_apprentice_work(seconds: F32) {
-  best = @world.score.best?.survey
-  @apprentice.work(edit @world, seconds)
-  if @world.score.best?.survey != best { @is_kept = true }
-}
-
 pub fn toggle_pace(wanted: Pace) {
   @pace = if @pace == wanted { :steady } else { wanted }
-}
-
-pub fn start_over() {
-  @world = World(@world.seed +% (1 + Random.below(1_000_000)))
-  forget_old_world()
-  (@camera, @pace, @is_kept) = (Camera(), :steady, true)
 }
 
 // ## What's chosen
@@ -241,6 +199,8 @@ pub fn ride_along(is_on: Bool) {
 }
 
 // ## Lanes and signs
+
+fn take_over() { (@has_apprentice, @has_taken_over) = (false, true) }
 
 pub fn employ_apprentice(is_on: Bool) { @has_apprentice = is_on }
 

@@ -45,6 +45,12 @@ view Standing() {
   live stars = game.world.score.stars()
   live best = game.world.score.best?.survey.average()
 
+  task celebrate {
+    restart on @stars
+
+    game.celebrate_new_stars()
+  }
+
   <section class="standing" aria-label="Survey">
     <div>
       <span>"Average worst walk"</span>
