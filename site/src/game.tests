@@ -142,7 +142,7 @@ fn rub_out_street(tab: BrowserTab, of: World) {
 test "a village that was saved before there were stars is judged as it stands" {
   set_time_limit(8m)
   village = planned.village(down_to: 39)
-  save = saves.of(village, false)
+  save = village.to_save(false)
   tab = planned.open_saved("""
     \{"plan":{json.encode(save.plan)},"received":{json.encode(save.received)},"returned":9,
     "missed":[],"out":[],"has_apprentice":false}
@@ -183,7 +183,7 @@ test "when two tabs save at the same moment, the better of their best plans is k
   tab = planned.open(if is_ours_better { better } else { worse })
 
   // If ours is better, theirs lands on top of it. Otherwise this tab saves before it has heard.
-  theirs = saves.of(if is_ours_better { worse } else { better }, false)
+  theirs = (if is_ours_better { worse } else { better }).to_save(false)
   tab.store(:local, "village", json.encode(theirs), is_heard: is_ours_better)
   if not is_ours_better { rub_out_street(tab, worse) }
   wait(200ms)
@@ -196,7 +196,7 @@ test "a star that the apprentice earns is saved, even after another tab has save
   set_time_limit(8m)
   var village = planned.joined_village()
   _ = village.rub_out(planned.last_house_in_view(village))
-  save = Save { ..saves.of(village, true), received: List.filled(lanes.spot_count, 0), best: none }
+  save = Save { ..village.to_save(true), received: List.filled(lanes.spot_count, 0), best: none }
   tab = planned.open_saved(json.encode(save))
 
   // The other tab is then closed.
@@ -226,7 +226,7 @@ test "the office celebrates each new star once, even in a pause, and only in the
   var village = planned.village(down_to: 34)
   gate = planned.last_house_in_view(village)
   _ = village.rub_out(gate)
-  save = Save { ..saves.of(village, false), best: none }
+  save = Save { ..village.to_save(false), best: none }
   tab = planned.open_saved(json.encode(save), will_look: true)
   other = open_paused()
   expect standing(tab).0 == 0 and cheers(tab).is_empty()
@@ -354,7 +354,7 @@ test "a notice goes with its sign, comes back with Undo, and outlasts a reload a
 test "a village from before there were notices opens as it was, and its best plan can have one" {
   set_time_limit(8m)
   village = planned.village(down_to: 35)
-  save = saves.of(village, false)
+  save = village.to_save(false)
   boards = save.plan.boards.map(it => "\{\"branch\":{it.branch},\"pairing\":\"{it.pairing.name}\"}")
   plan = "\{\"seed\":1,\"lanes\":{json.encode(save.plan.lanes)},\"boards\":[{boards.join(",")}]}"
   tab = planned.open_saved("""

@@ -378,6 +378,8 @@ pub fn Lanes.take_down(edit self, board: Board) {
   @boards.retain(other => other != board)
 }
 
+pub fn Lanes.keep_first_boards(edit self, count: Size) { @boards.truncate(count) }
+
 pub fn Lanes.without(self, board: Board) -> Lanes {
   Lanes { ..self, boards: @boards.filter(other => other != board) }
 }

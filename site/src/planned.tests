@@ -18,7 +18,7 @@ pub fn joined_village() -> World {
 }
 
 fn with_boards_earned(world: World) -> World {
-  save = saves.of(world, false)
+  save = world.to_save(false)
   World.resume(Save {
     ..save,
     received: world.post.lanes.houses.map(house => u32(if house is none { 0 } else { 15 })),
@@ -112,7 +112,7 @@ pub fn open_saved(text: Str, will_look: Bool = false) -> BrowserTab {
   tab
 }
 
-pub fn open(world: World) -> BrowserTab { open_saved(json.encode(saves.of(world, false))) }
+pub fn open(world: World) -> BrowserTab { open_saved(json.encode(world.to_save(false))) }
 
 // The stars and the best figure, as the tally has them.
 pub fn standing(tab: BrowserTab) -> (Int, Text) {

@@ -51,10 +51,14 @@ spec fn is_on_course(trip: Trip, lanes: Lanes) -> Bool {
     and if trip.home is some(home) { can_still_find(trip.letter, lanes, home) }
 }
 
-fn boards_earned(delivered: Size) -> Int { starting_boards + delivered / deliveries_per_board }
+fn boards_earned(delivered: Size) -> Size { starting_boards + delivered / deliveries_per_board }
 
-pub fn Post.new(houses: lanes.BySpot<Address?>, delivered: Size = 0, returned: Size = 0) -> Post {
-  Post { lanes: Lanes(houses), sent: delivered + returned, delivered, returned }
+pub fn Post.new(houses: lanes.BySpot<Address?>) -> Post { Post { lanes: Lanes(houses) } }
+
+// A post that has no letters out. Of the boards that are up, it keeps as many as it has earned.
+pub fn Post.resume(take lanes: Lanes, delivered: Size, returned: Size) -> Post {
+  lanes.keep_first_boards(boards_earned(delivered))
+  Post { lanes, sent: delivered + returned, delivered, returned }
 }
 
 pub fn Post.spare_boards(self) -> Int {

@@ -3,7 +3,6 @@ import json { Json }
 import ./grid
 import ./lanes { Board, BySpot, Lanes, Spot }
 import ./pictures { Address, Pairing }
-import ./world { World }
 
 pub data BoardOfPairs { branch: Spot, pairing: Pairing }
 BoardOfPairs is Json
@@ -38,11 +37,7 @@ pub data Save {
 
 Save is Json
 
-pub fn plan_of(world: World) -> Plan { Plan(world.seed, world.post.lanes) }
-
-pub fn best_of(world: World) -> Plan? { Plan(world.seed, try world.score.best?.lanes) }
-
-fn Plan.new(seed: Int, lanes: Lanes) -> Plan {
+pub fn Plan.new(seed: Int, lanes: Lanes) -> Plan {
   var plan = Plan { seed, lanes: lanes.pieces(), boards: [], notices: [] }
   for board in lanes.boards {
     match board.face {
@@ -70,18 +65,6 @@ pub fn Plan.laid_out(self, houses: BySpot<Address?>) -> Lanes {
   laid
 }
 
-pub fn of(world: World, has_apprentice: Bool) -> Save {
-  Save {
-    plan: plan_of(world),
-    received: world.deliveries().map(capped),
-    returned: capped(world.post.returned),
-    missed: world.logbook.missed,
-    out: world.post.trips.map((_, trip) => trip.letter.address),
-    has_apprentice,
-    best: best_of(world),
-  }
-}
-
 // Gives a save its count of edits, from the one that its tab last wrote or took up.
 pub fn Save.following(take self, earlier: Save?) -> Save {
   was = earlier else return Save { ..self, edits: 1 }
@@ -90,4 +73,4 @@ pub fn Save.following(take self, earlier: Save?) -> Save {
 }
 
 // Only a save that was written by hand could bring a count this far.
-fn capped(count: Int) -> u32 { u32.of(count) else u32.max_value() }
+pub fn capped(count: Int) -> u32 { u32.of(count) else u32.max_value() }

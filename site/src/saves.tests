@@ -3,6 +3,7 @@ import ./lanes { office }
 import ./planned
 import ./survey
 import ./village
+import ./world { World }
 
 test "a village is the same after it's saved and resumed" (seed: u8, seconds: u8) {
   set_time_limit(2m)
@@ -12,14 +13,14 @@ test "a village is the same after it's saved and resumed" (seed: u8, seconds: u8
     apprentice.work(edit world, 1)
   }
 
-  save = json.try_decode<Save>(json.encode(of(world, false))) else panic("it can be read")
+  save = json.try_decode<Save>(json.encode(world.to_save(false))) else panic("it can be read")
   resumed = World.resume(save)
   expect resumed.post.lanes == world.post.lanes and resumed.logbook.missed == world.logbook.missed
   expect (resumed.post.sent, resumed.post.delivered, resumed.post.returned)
     == (world.post.sent, world.post.delivered, world.post.returned)
   expect resumed.walkers.map(walker => walker.address)
     == world.post.trips.values().map(trip => trip.letter.address)
-  expect of(resumed, false) == save
+  expect resumed.to_save(false) == save
 }
 
 test "a save that was written by hand still makes a village that runs" (
@@ -40,7 +41,7 @@ test "a save that was written by hand still makes a village that runs" (
     best: best.map(other => Plan { ..other, seed: plan.seed }),
   })
 
-  for (from, to) in plan_of(world).lanes { expect grid.neighbors(from).has(to) }
+  for (from, to) in world.plan().lanes { expect grid.neighbors(from).has(to) }
   expect world.score.stars() == 0
   expect world.logbook.missed.all(gate => world.houses_without_lanes().has(gate))
 
@@ -50,11 +51,19 @@ test "a save that was written by hand still makes a village that runs" (
     apprentice.work(edit world, 1)
   }
 
-  expect of(world, true).returned >= count
+  expect world.to_save(true).returned >= count
 }
 
 fn saved_and_resumed(world: World) -> World {
-  World.resume(json.try_decode<Save>(json.encode(of(world, false))) else panic("it can be read"))
+  World.resume(
+    json.try_decode<Save>(json.encode(world.to_save(false))) else panic("it can be read")
+  )
+}
+
+test "a village is resumed with its paint dry" {
+  resumed = saved_and_resumed(World(1))
+  laid_at = grid.all_spots().filter_map(spot => resumed.lane_since(spot))
+  expect laid_at.size > 50 and laid_at.all(time => F32(resumed.real_time) - time > 10)
 }
 
 test "the stars and the best plan are saved, whatever has become of the lanes" {
@@ -84,14 +93,14 @@ test "a save with more boards and notices than it has earned keeps the boards fi
   world = World(1)
   branch = world.post.lanes.onward[office][0]
   plan = Plan {
-    ..plan_of(world),
+    ..world.plan(),
     boards: Pairing.all.map(pairing => BoardOfPairs { branch, pairing }),
     notices: pictures.all_addresses().map(address => Notice { branch, address }),
   }
 
-  resumed = World.resume(Save { ..of(world, false), plan })
+  resumed = World.resume(Save { ..world.to_save(false), plan })
   expect resumed.post.lanes.boards == plan.all_boards()[..world.post.spare_boards()]
-  expect plan_of(resumed).boards == plan.boards
+  expect resumed.plan().boards == plan.boards
 }
 
 test "a saved best wins a tie with the plan that's on the map" {
@@ -106,7 +115,7 @@ test "a saved best wins a tie with the plan that's on the map" {
 
 test "another village's best plan is no use" {
   var world = World(1)
-  plan = plan_of(planned.village(down_to: 60))
+  plan = planned.village(down_to: 60).plan()
   world.remember(Plan { ..plan, seed: 2 })
   expect world.score.best is none
   world.remember(plan)

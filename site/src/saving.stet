@@ -40,7 +40,7 @@ fn follow_other_tabs() {
 }
 
 fn current_save() -> Save {
-  saves.of(game.world, game.has_apprentice).following(@last_seen)
+  game.world.to_save(game.has_apprentice).following(@last_seen)
 }
 
 fn write(take save: Save) {

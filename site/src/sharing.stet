@@ -26,7 +26,7 @@ pub fn take_up(edit world: World, ours: Save, theirs: Save, is_kept: Bool) -> Ou
   for best in [ours.best, theirs.best] { world.remember(best) }
   if is_replaced or world.score.stars() > stars { world.count_stars_as_celebrated() }
 
-  save = Save { ..saves.of(world, both.has_apprentice), edits: both.edits }
+  save = Save { ..world.to_save(both.has_apprentice), edits: both.edits }
   Outcome { is_ahead: has_more_than(save, theirs), save, is_replaced }
 }
 

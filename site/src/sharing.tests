@@ -10,45 +10,44 @@ test "a tab counts in another's letters once, and its own carry on" {
   var world = World(1)
   while not world.walkers.any(walker => walker.leg is :up_garden(_)) { world.step(0.1) }
   other = run_for(World(1), 60)
-  (walkers, theirs) = (copy world.walkers, saves.of(other, false))
+  (walkers, theirs) = (copy world.walkers, other.to_save(false))
   expect theirs.missed != world.logbook.missed
   for _ in 0..2 {
     world.count_in(theirs)
-    expect not has_more_than(saves.of(world, false), theirs) and world.walkers == walkers
+    expect not has_more_than(world.to_save(false), theirs) and world.walkers == walkers
     expect (world.post.delivered, world.post.returned)
       == (other.post.delivered, other.post.returned)
     expect world.logbook.missed == theirs.missed
   }
 
   // A tab that's behind has nothing to add.
-  world.count_in(saves.of(World(1), false))
-  expect not has_more_than(saves.of(world, false), theirs)
+  world.count_in(World(1).to_save(false))
+  expect not has_more_than(world.to_save(false), theirs)
 }
 
 test "of two edits at once, the player's outranks the apprentice's, and otherwise the saved one" {
-  start = saves.of(World(1), true).following(none)
+  start = World(1).to_save(true).following(none)
   var laid = World(1), nailed = World(1)
   laid.lay_lane_to(laid.houses_without_lanes()[0])
   nailed.nail_up(planned.boards_by_size(nailed)[0])
-  (chore, edit_here) =
-    (saves.of(laid, true).following(start), saves.of(nailed, false).following(start))
+  (chore, edit_here) = (laid.to_save(true).following(start), nailed.to_save(false).following(start))
   expect combined(chore, edit_here) == edit_here and combined(edit_here, chore) == edit_here
 
-  edit_there = saves.of(laid, false).following(start)
+  edit_there = laid.to_save(false).following(start)
   expect combined(edit_here, edit_there) == edit_there
 }
 
 test "a new village has none of the old one's letters, whichever tab saves last" {
-  old_one = saves.of(run_for(World(1), 60), false).following(none)
-  new_one = saves.of(World(2), false).following(old_one)
+  old_one = run_for(World(1), 60).to_save(false).following(none)
+  new_one = World(2).to_save(false).following(old_one)
   expect combined(old_one, new_one) == new_one and combined(new_one, old_one) == new_one
 }
 
 test "a later plan replaces this tab's, whose deliveries only count if its village was kept" {
   var world = run_for(World(1), 60), other = World(1)
   other.lay_lane_to(other.houses_without_lanes()[0])
-  ours = Save { ..saves.of(world, true), edits: 1 }
-  theirs = Save { ..saves.of(other, false), edits: 2 }
+  ours = Save { ..world.to_save(true), edits: 1 }
+  theirs = Save { ..other.to_save(false), edits: 2 }
 
   is_kept = each(true, false)
   outcome = take_up(edit world, ours, theirs, is_kept)
@@ -59,12 +58,12 @@ test "a later plan replaces this tab's, whose deliveries only count if its villa
 
 test "the better best plan is kept whichever plan stands, and its stars aren't celebrated again" {
   var better = planned.village(down_to: 35)
-  best = saves.best_of(better)
+  best = better.best_plan()
   _ = better.rub_out(better.post.lanes.onward[office][0])
   var world = planned.village(down_to: 39)
   (our_edits, their_edits) = each((u32(1), u32(2)), (2, 1))
-  ours = Save { ..saves.of(world, false), edits: our_edits }
-  theirs = Save { ..saves.of(better, false), edits: their_edits }
+  ours = Save { ..world.to_save(false), edits: our_edits }
+  theirs = Save { ..better.to_save(false), edits: their_edits }
 
   outcome = take_up(edit world, ours, theirs, true)
   is_ours_later = our_edits > their_edits

@@ -112,7 +112,7 @@ test "a page that Back returns to goes on saving" {
   tab.hide()
   var later = World.resume(kept(tab))
   for _ in 0..16 { later.step(0.25) }
-  visited = saves.of(later, false)
+  visited = later.to_save(false)
   save = Save { ..kept(tab), received: visited.received, out: visited.out }
   expect save != kept(tab)
   tab.store(:local, "village", json.encode(save), is_heard: each(true, false))
@@ -129,7 +129,7 @@ test "a tab that missed many saves has caught up before the player can edit in i
   tab = open_and_pin()
   tab.click("Pause")
   tab.hide()
-  later = Save { ..saves.of(planned.joined_village(), false), edits: 300 }
+  later = Save { ..planned.joined_village().to_save(false), edits: 300 }
   tab.store(:local, "village", json.encode(later), is_heard: false)
   tab.show()
   looking.open_sign(tab, World.resume(later).post.lanes, 445)

@@ -17,6 +17,14 @@ import ./walkers { Walker }
 const old_houses = 50
 const warm_up_seconds = 40
 
+// A lane that a world opens with, such as the one from the office's door, was laid at this time.
+// It's so far before the start that the paint round that lane is dry.
+const long_ago: F32 = -99
+
+// A letter's whim chooses among up to three ways on. Two and three both go into six, so no way is
+// favored.
+const whims = 6
+
 // A letter that's carried to the office might give up at once, before anyone could press Undo.
 const seconds_to_undo: F32 = 3
 
@@ -33,7 +41,7 @@ pub type World {
   pub readonly score: Score = Score(),
   pub readonly stars_celebrated: Int = 0,
   pub readonly celebrated_at: F32? = none,
-  laid_at: BySpot<F32> = List.filled(spot_count, -99),
+  laid_at: BySpot<F32> = List.filled(spot_count, long_ago),
   boards_due: List<Board> = [],
   pub readonly edition: Int = 0,
   pub readonly time: F64 = 0.0,
@@ -64,6 +72,22 @@ pub fn World.new(seed: Int) -> World {
   world
 }
 
+pub fn World.plan(self) -> Plan { Plan(@seed, @post.lanes) }
+
+pub fn World.best_plan(self) -> Plan? { Plan(@seed, try @score.best?.lanes) }
+
+pub fn World.to_save(self, has_apprentice: Bool) -> Save {
+  Save {
+    plan: @plan(),
+    received: @deliveries().map(saves.capped),
+    returned: saves.capped(@post.returned),
+    missed: @logbook.missed,
+    out: @post.trips.map((_, trip) => trip.letter.address),
+    has_apprentice,
+    best: @best_plan(),
+  }
+}
+
 // A save may have been written by hand, so whatever couldn't have been done in the village is left
 // out. The letters that were out start again from the office. To replace a world that has been
 // drawn, pass a later `edition` than its own.
@@ -75,24 +99,18 @@ pub fn World.resume(save: Save, edition: Int = 0) -> World {
   received = save.received.map(count => Int(count))
   var world = World {
     seed: save.plan.seed,
-    post: Post(village.houses(), delivered: received.sum(), returned: save.returned),
+    post: Post.resume(save.plan.laid_out(village.houses()), received.sum(), save.returned),
     logbook: Logbook.resume(received),
     village,
     edition,
     rng,
   }
 
-  for (from, to) in save.plan.lanes {
-    if grid.neighbors(from).has(to) { world.lay_piece(from, to) }
-  }
-
-  for board in save.plan.all_boards() { world.put_up(board) }
   for gate in save.missed {
     if world.post.lanes.houses[gate] is some(address) { world.note_return(address) }
   }
 
   for address in save.out { _ = world.send(address) }
-  world.let_paint_dry(warm_up_seconds)
   world.remember(save.best)
   world.take_stock()
 
@@ -103,7 +121,7 @@ pub fn World.resume(save: Save, edition: Int = 0) -> World {
 
 // Takes a saved plan as the best, if it's for this village and is better than any so far.
 pub fn World.remember(edit self, best: Plan?) {
-  if best is some(plan) and plan.seed == @seed and best != saves.best_of(self) {
+  if best is some(plan) and plan.seed == @seed and best != @best_plan() {
     @score.remember(plan.laid_out(@post.lanes.houses))
   }
 }
@@ -425,7 +443,7 @@ fn World.note_change(edit self) {
 pub fn World.send(edit self, address: Address) -> Int {
   claim moves_no_letter(@post, old @post) and identical(@post.lanes, old @post.lanes)
 
-  id = @post.send(address, whim: @rng.below(6))
+  id = @post.send(address, whim: @rng.below(whims))
   @walkers.push(Walker { id, address })
   id
 }

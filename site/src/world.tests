@@ -579,7 +579,7 @@ test "after going back, each house that had a letter out or was owed one gets it
 test "going back puts up no more boards than have been earned" {
   best = planned.village(down_to: 90)
   var world = World(1)
-  world.remember(saves.best_of(best))
+  world.remember(best.best_plan())
   world.go_back_to_best()
   expect world.post.lanes.routes == best.post.lanes.routes
   expect world.post.lanes.boards == best.post.lanes.boards[..8] and world.post.spare_boards() == 0

@@ -307,7 +307,7 @@ test "it finds a sign that has all three boards, just while that still fools a h
     }
   }
 
-  tab = planned.open_saved(json.encode(saves.Save { ..saves.of(village, false), out: strays }))
+  tab = planned.open_saved(json.encode(saves.Save { ..village.to_save(false), out: strays }))
   tab.click("Hurry")
   wait(20s)
   tab.click("Pause")
