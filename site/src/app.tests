@@ -10,9 +10,9 @@ import ./grid
 import ./lanes { Lanes, Spot, office }
 import ./logbook { Ending }
 import ./looking {
-  click_on_map, color_on_map, is_in_plain_sight, is_near, map, open_village, opening_world,
-  point_on_map, run_until,
+  click_on_map, color_on_map, is_in_plain_sight, is_near, map, point_on_map, run_until,
 }
+import ./opening { open_paused, open_village, opening_world }
 import ./paint/atlas
 import ./paint/envelopes
 import ./paint/fingerposts
@@ -320,9 +320,7 @@ test "the rubber shows what it will take, rubs that out, and can be undone" {
 
 test "a house is painted when a lane reaches it, even while the post is paused" {
   set_time_limit(8m)
-  var tab = open_village(), world = opening_world()
-  tab.set_gpu_drawing(false)
-  tab.click("Pause")
+  var tab = open_paused(), world = opening_world()
   gate = world.houses_without_lanes().first_where(
     it => world.post.lanes.houses[it]?.door == :blue_door
       and is_in_plain_sight(world, grid.place(it))

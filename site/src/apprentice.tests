@@ -1,15 +1,9 @@
-fn run_for(edit world: World, seconds: Int, has_apprentice: Bool) {
-  var apprentice = Apprentice()
-  for _ in 0..seconds * 4 {
-    world.step(0.25)
-    if has_apprentice { apprentice.work(edit world, 0.25) }
-  }
-}
+import ./running { run_for }
 
 test "in twenty minutes the apprentice reaches every house, and leaves some boards spare" {
   set_time_limit(2m)
   var world = World(1)
-  run_for(edit world, 1200, true)
+  run_for(edit world, 1200, has_apprentice: true)
   expect world.houses_without_lanes().is_empty() and world.logbook.missed.is_empty()
   expect world.post.lanes.boards.size > 20 and world.post.spare_boards() >= boards_left_spare
   expect world.post.lanes.boards.all(board => board.face is :pairs(_))
@@ -25,8 +19,8 @@ test "on the same lanes, boards cut the wandering and get more letters delivered
   }
 
   var boarded = copy plain
-  run_for(edit plain, 900, false)
-  run_for(edit boarded, 900, true)
+  run_for(edit plain, 900)
+  run_for(edit boarded, 900, has_apprentice: true)
   expect boarded.logbook.percent_in_vain() is some(with_boards)
     and plain.logbook.percent_in_vain() is some(without)
     and with_boards < without - 15

@@ -5,20 +5,14 @@ import test_tabs { BrowserTab, css, wait }
 import ./curves
 import ./grid
 import ./lanes { office }
-import ./looking { click_on_map, is_in_plain_sight, open_village, opening_world }
+import ./looking { click_on_map, is_in_plain_sight }
+import ./opening { open_paused, open_saved, open_saved_text, opening_world }
 import ./paint/news
 import ./planned { standing }
 
 with test_tabs
 
 fn figures(tab: BrowserTab) -> List<Text> { tab.texts(css(".tally dd")) }
-
-fn open_paused() -> BrowserTab {
-  tab = open_village()
-  tab.set_gpu_drawing(false)
-  tab.click("Pause")
-  tab
-}
 
 // The houses in view that have no lane at first, from the south up.
 fn gates_in_view() -> List<Spot> {
@@ -143,7 +137,7 @@ test "a village that was saved before there were stars is judged as it stands" {
   set_time_limit(8m)
   village = planned.village(down_to: 39)
   save = village.to_save(false)
-  tab = planned.open_saved("""
+  tab = open_saved_text("""
     \{"plan":{json.encode(save.plan)},"received":{json.encode(save.received)},"returned":9,
     "missed":[],"out":[],"has_apprentice":false}
     """)
@@ -164,7 +158,7 @@ test "a village that was saved before there were stars is judged as it stands" {
 test "the stars and the best figure survive rubbing out, a second tab and a reload" {
   set_time_limit(8m)
   village = planned.village(down_to: 35)
-  left = planned.open(village)
+  left = open_saved(village)
   expect standing(left) == (2, "34.9")
   expect left.texts(css(".next-star")) == ["Next star: every house, at 27 or less."]
   right = open_paused()
@@ -180,7 +174,7 @@ test "when two tabs save at the same moment, the better of their best plans is k
   set_time_limit(8m)
   (better, worse) = (planned.village(down_to: 35), planned.village(down_to: 39))
   is_ours_better = each(true, false)
-  tab = planned.open(if is_ours_better { better } else { worse })
+  tab = open_saved(if is_ours_better { better } else { worse })
 
   // If ours is better, theirs lands on top of it. Otherwise this tab saves before it has heard.
   theirs = (if is_ours_better { worse } else { better }).to_save(false)
@@ -197,7 +191,7 @@ test "a star that the apprentice earns is saved, even after another tab has save
   var village = planned.joined_village()
   _ = village.rub_out(planned.last_house_in_view(village))
   save = Save { ..village.to_save(true), received: List.filled(lanes.spot_count, 0), best: none }
-  tab = planned.open_saved(json.encode(save))
+  tab = open_saved_text(json.encode(save))
 
   // The other tab is then closed.
   tab.store(:local, "village", json.encode(Save { ..save, returned: 99 }))
@@ -227,7 +221,7 @@ test "the office celebrates each new star once, even in a pause, and only in the
   gate = planned.last_house_in_view(village)
   _ = village.rub_out(gate)
   save = Save { ..village.to_save(false), best: none }
-  tab = planned.open_saved(json.encode(save), will_look: true)
+  tab = open_saved_text(json.encode(save), will_look: true)
   other = open_paused()
   expect standing(tab).0 == 0 and cheers(tab).is_empty()
 
@@ -257,7 +251,7 @@ fn saved_plan(tab: BrowserTab) -> saves.Plan? {
 test "after a reload, Back to best asks, and then brings back the old lanes and boards" {
   set_time_limit(8m)
   village = planned.village(down_to: 39)
-  tab = planned.open(village)
+  tab = open_saved(village)
   expect not tab.is_visible("Back to best")
 
   // The house at the far end of the street, of those in view, is nearer to another street.
@@ -290,7 +284,7 @@ test "after a reload, Back to best asks, and then brings back the old lanes and 
 test "going back sends the apprentice home and takes away Undo, and an Undo ends the offer" {
   set_time_limit(8m)
   village = planned.village(down_to: 39)
-  tab = planned.open(village)
+  tab = open_saved(village)
   rub_out_street(tab, village)
   expect tab.is_visible("Back to best")
   tab.click("Undo")
@@ -357,7 +351,7 @@ test "a village from before there were notices opens as it was, and its best pla
   save = village.to_save(false)
   boards = save.plan.boards.map(it => "\{\"branch\":{it.branch},\"pairing\":\"{it.pairing.name}\"}")
   plan = "\{\"seed\":1,\"lanes\":{json.encode(save.plan.lanes)},\"boards\":[{boards.join(",")}]}"
-  tab = planned.open_saved("""
+  tab = open_saved_text("""
     \{"plan":{plan},"received":{json.encode(save.received)},"returned":9,
     "missed":[],"out":[],"has_apprentice":false,"best":{plan}}
     """)

@@ -3,6 +3,7 @@ import test_tabs { BoundingBox, BrowserTab, css, wait }
 import ./curves
 import ./lanes { Board, office }
 import ./looking { click_on_map, open_sign }
+import ./opening { open_saved, open_village }
 import ./planned
 import ./pointing
 import ./survey
@@ -97,7 +98,7 @@ fn with_three_notices(take village: World) -> World {
 test "on a phone held sideways, no card hides another, a control or all of the map" {
   set_time_limit(8m)
   village = with_three_notices(World(1))
-  tab = planned.open(village)
+  tab = open_saved(village)
   for card in Card.all {
     open_card(tab, card, village)
     for (width, height) in [(568, 320), (640, 360), (667, 375)] {
@@ -115,7 +116,7 @@ test "on a phone held sideways, no card hides another, a control or all of the m
 test "on a phone held sideways, a toast hides no card, and leaves a piece of the map" {
   set_time_limit(8m)
   village = World(1)
-  (tab, street) = (planned.open(village), village.post.lanes.onward[office][0])
+  (tab, street) = (open_saved(village), village.post.lanes.onward[office][0])
   for button in ["Write a letter", "Rub out"] { tab.click(button) }
   click_on_map(tab, curves.lane_to(village.post.lanes, street).at(0.7))
   for (width, height) in [(568, 320), (667, 375), (932, 430)] {
@@ -133,7 +134,7 @@ test "in a window of any size, with the fullest tally and any card, nothing over
   set_time_limit(32m)
   var village = with_three_notices(planned.village(down_to: 100))
   _ = village.rub_out(village.post.lanes.onward[office][1])
-  tab = planned.open(village)
+  tab = open_saved(village)
   card = each(Card.letter, Card.house, Card.writing, Card.sign)
   open_card(tab, card, village)
   for width in widths {
@@ -191,7 +192,7 @@ fn shows_ring(tab: BrowserTab, scale: F64 = 1.1) -> Bool {
 test "the inkiest sign and its ring come to rest in the clear" {
   set_time_limit(8m)
   (width, height) = each((390, 664), (360, 640), (568, 320), (1280, 720))
-  tab = looking.open_village(width, height)
+  tab = open_village(width, height)
   tab.set_gpu_drawing(false)
   tab.click("Inkiest sign")
   wait(3s)
@@ -200,7 +201,7 @@ test "the inkiest sign and its ring come to rest in the clear" {
 
 test "the sign that was found stays in the clear, as its card grows and the window changes" {
   set_time_limit(8m)
-  tab = looking.open_village()
+  tab = open_village()
   tab.set_gpu_drawing(false)
   for button in ["Pause", "Inkiest sign", "Turn it away", "Turn it away"] { tab.click(button) }
   for (width, height) in [
@@ -214,7 +215,7 @@ test "the sign that was found stays in the clear, as its card grows and the wind
 
 test "from close up, the map zooms out just enough for the ring, and then stays where it's put" {
   set_time_limit(8m)
-  tab = looking.open_village()
+  tab = open_village()
   tab.set_gpu_drawing(false)
   for button in ["Pause", "Zoom in", "Zoom in", "Zoom in"] { tab.click(button) }
   tab.resize(568, 320)

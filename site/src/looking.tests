@@ -1,6 +1,6 @@
-// Helpers for the tests that open the page and look at what it draws.
-import shading { Vec2, vec2 }
-import test_tabs { BrowserTab, TestColor, css, open_blank_tab, wait }
+// Helpers for the tests that point at the map and look at what it draws.
+import shading { Vec2 }
+import test_tabs { BrowserTab, TestColor, css, wait }
 import ./camera { Camera }
 import ./lanes { Lanes, Spot, office }
 import ./pictures { Address }
@@ -8,26 +8,6 @@ import ./signposts
 import ./world { World }
 
 pub const map = css("canvas")
-
-// Ten frames a second are enough, and are much quicker to draw in software. The apprentice is
-// sent home, so that only the test changes the lanes.
-pub fn open_village(width: Int = 1280, height: Int = 800) -> BrowserTab {
-  tab = open_blank_tab()
-  tab.add_gpu()
-  tab.resize(width, height)
-  tab.set_frame_rate(10)
-  tab.visit("/")
-  tab.click("Apprentice at work")
-  wait(250ms)
-  tab
-}
-
-// The world as the page has it once `open_village` returns, a quarter of a second in.
-pub fn opening_world() -> World {
-  var world = World(1)
-  for seconds in [F32(0.05), 0.1, 0.1] { world.step(seconds) }
-  world
-}
 
 // The first village's high street that has 20 houses.
 pub fn street_of_twenty(lanes: Lanes) -> Spot {

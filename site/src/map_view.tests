@@ -6,7 +6,8 @@ import ./camera { Camera }
 import ./curves
 import ./grid
 import ./lanes { office }
-import ./looking { color_on_map, is_in_plain_sight, is_near, map, open_village, opening_world }
+import ./looking { color_on_map, is_in_plain_sight, is_near, map }
+import ./opening { open_paused, open_saved, open_village, opening_world }
 import ./paint/envelopes
 import ./paths
 import ./pictures { Kind }
@@ -18,10 +19,8 @@ import ./world { World }
 
 with test_tabs
 
-fn open_paused() -> BrowserTab {
-  tab = open_village()
-  tab.set_gpu_drawing(false)
-  tab.press("p")
+fn open_with_map_focused() -> BrowserTab {
+  tab = open_paused()
   tab.focus(map)
   tab
 }
@@ -57,7 +56,7 @@ test "Enter chooses what's in the middle of the map" {
 
 test "the keys can choose a sign, a house or a letter" {
   set_time_limit(32m)
-  var tab = open_paused(), camera = Camera()
+  var tab = open_with_map_focused(), camera = Camera()
   world = opening_world()
   lanes = world.post.lanes
   for arm in signposts.all_arms(lanes)[..6] {
@@ -89,7 +88,7 @@ fn shows(tab: BrowserTab, address: pictures.Address) -> Bool {
 
 test "the keys can rub out a street, undo that, and draw a lane" {
   set_time_limit(8m)
-  var tab = open_paused(), camera = Camera(), world = opening_world()
+  var tab = open_with_map_focused(), camera = Camera(), world = opening_world()
   lanes = copy world.post.lanes
   (street, at_first) = (lanes.onward[office][0], lanes.houses_reached())
   tab.press("r")
@@ -127,7 +126,7 @@ test "the keys can rub out a street, undo that, and draw a lane" {
 
 test "zooming out with the pen down draws nothing, though it moves the middle of the map" {
   set_time_limit(8m)
-  var tab = open_paused(), camera = Camera()
+  var tab = open_with_map_focused(), camera = Camera()
   lanes = opening_world().post.lanes
   east = lanes.spots_down(office).max_by(spot => grid.place(spot).x) else office
   steer_to(tab, edit camera, grid.place(east))
@@ -145,7 +144,7 @@ test "zooming out with the pen down draws nothing, though it moves the middle of
 type Phone { tab: BrowserTab, camera: Camera }
 
 fn Phone.new(village: World) -> Phone {
-  var phone = Phone { tab: planned.open(village), camera: Camera() }
+  var phone = Phone { tab: open_saved(village), camera: Camera() }
   phone.tab.resize(390, 800)
   phone.camera.resize(vec2(390, 800))
   phone.tab.click("Close")

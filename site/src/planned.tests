@@ -1,7 +1,6 @@
 // Villages that have every house on a lane, for the tests of stars and the best plan.
-import json
 import random
-import test_tabs { BrowserTab, css, open_blank_tab, wait }
+import test_tabs { BrowserTab, css }
 import ./grid
 import ./lanes { Board, Spot, office }
 import ./pictures { Pairing }
@@ -95,24 +94,6 @@ pub fn last_house_in_view(world: World) -> Spot {
       .min_by(gate => (grid.place(gate) - grid.place(office)).length())
     else panic("there are many")
 }
-
-// Opens the page on a saved village, and pauses it. The little drawings are painted as it opens, so
-// a test that will look at the map has to say so.
-pub fn open_saved(text: Str, will_look: Bool = false) -> BrowserTab {
-  tab = open_blank_tab()
-  tab.add_gpu()
-  tab.resize(1280, 800)
-  tab.set_frame_rate(10)
-  tab.set_gpu_drawing(will_look)
-  tab.store(:local, "village", text)
-  tab.visit("/")
-  tab.click("Pause")
-  wait(200ms)
-  tab.set_gpu_drawing(false)
-  tab
-}
-
-pub fn open(world: World) -> BrowserTab { open_saved(json.encode(world.to_save(false))) }
 
 // The stars and the best figure, as the tally has them.
 pub fn standing(tab: BrowserTab) -> (Int, Text) {

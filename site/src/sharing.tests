@@ -1,15 +1,11 @@
 import ./lanes { office }
 import ./planned
-
-fn run_for(take world: World, seconds: Int) -> World {
-  for _ in 0..seconds { world.step(1) }
-  world
-}
+import ./running { run_for }
 
 test "a tab counts in another's letters once, and its own carry on" {
-  var world = World(1)
+  var world = World(1), other = World(1)
   while not world.walkers.any(walker => walker.leg is :up_garden(_)) { world.step(0.1) }
-  other = run_for(World(1), 60)
+  run_for(edit other, 60)
   (walkers, theirs) = (copy world.walkers, other.to_save(false))
   expect theirs.missed != world.logbook.missed
   for _ in 0..2 {
@@ -38,13 +34,16 @@ test "of two edits at once, the player's outranks the apprentice's, and otherwis
 }
 
 test "a new village has none of the old one's letters, whichever tab saves last" {
-  old_one = run_for(World(1), 60).to_save(false).following(none)
+  var world = World(1)
+  run_for(edit world, 60)
+  old_one = world.to_save(false).following(none)
   new_one = World(2).to_save(false).following(old_one)
   expect combined(old_one, new_one) == new_one and combined(new_one, old_one) == new_one
 }
 
 test "a later plan replaces this tab's, whose deliveries only count if its village was kept" {
-  var world = run_for(World(1), 60), other = World(1)
+  var world = World(1), other = World(1)
+  run_for(edit world, 60)
   other.lay_lane_to(other.houses_without_lanes()[0])
   ours = Save { ..world.to_save(true), edits: 1 }
   theirs = Save { ..other.to_save(false), edits: 2 }

@@ -1,30 +1,20 @@
 // What the browser keeps as tabs are opened, hidden, shown and closed.
 import json
 import random
-import test_tabs { BrowserTab, css, open_blank_tab, wait }
+import test_tabs { BrowserTab, css, wait }
 import ./curves
 import ./lanes { office }
-import ./looking { click_on_map, opening_world }
+import ./looking { click_on_map }
+import ./opening { open_saved, open_saved_text, open_untouched, opening_world }
+import ./planned
 import ./saves { Save }
 import ./world { World }
-import ./planned
 
 with test_tabs
 
-// Four frames a second are the fewest at which the post keeps its pace.
-fn open() -> BrowserTab {
-  tab = open_blank_tab()
-  tab.add_gpu()
-  tab.set_frame_rate(4)
-  tab.set_gpu_drawing(false)
-  tab.visit("/")
-  wait(250ms)
-  tab
-}
-
 // The first village, with a notice on the office's sign for 20 houses, so that it's kept.
 fn open_and_pin() -> BrowserTab {
-  (tab, lanes) = (open(), opening_world().post.lanes)
+  (tab, lanes) = (open_untouched(), opening_world().post.lanes)
   looking.open_sign(tab, lanes, looking.street_of_twenty(lanes))
   tab.click("Turn it away")
   tab
@@ -68,7 +58,7 @@ test "the tab that's left goes on saving, whichever of two was closed" {
   // The apprentice lays a lane while both are open, unless the first is hidden.
   wait(6s)
   if how == :hides_the_first { first.hide() }
-  second = open()
+  second = open_untouched()
   wait(3s)
   (closed, left) = if how == :outlasts_it { (first, second) } else { (second, first) }
   closed.close()
@@ -84,7 +74,7 @@ test "looking at a tab that has fallen behind takes nothing away" {
   first = open_and_pin()
   first.click("Apprentice at work")
   first.hide()
-  second = open()
+  second = open_untouched()
   wait(3s)
   second.hide()
   first.show()
@@ -95,7 +85,7 @@ test "looking at a tab that has fallen behind takes nothing away" {
   first.hide()
   second.show()
   wait(3s)
-  for tab in [first, second, open()] {
+  for tab in [first, second, open_untouched()] {
     now = tally(tab)
     expect now.houses >= reached.houses and now.delivered >= reached.delivered
     expect boards_up(now) >= boards_up(reached)
@@ -160,7 +150,7 @@ test "a hidden tab saves nothing of its own, and two that run add up their deliv
   set_time_limit(8m)
   first = open_and_pin()
   first.hide()
-  second = open()
+  second = open_untouched()
   second.hide()
   (start, stale_letters) = (tally(first).delivered, kept(first).out)
   first.show()
@@ -179,7 +169,7 @@ test "a hidden tab saves nothing of its own, and two that run add up their deliv
 
 test "a village that's only watched is kept from its first star" {
   set_time_limit(8m)
-  tab = open()
+  tab = open_untouched()
   tab.click("Hurry")
   wait(10s)
   expect tab.stored(:local, "village") is none
@@ -190,7 +180,7 @@ test "a village that's only watched is kept from its first star" {
 
 test "the apprentice's first chore comes after eight seconds, and isn't saved" {
   set_time_limit(8m)
-  tab = open()
+  tab = open_untouched()
   wait(6750ms)
   expect tally(tab).average == "20.6" and tally(tab).spare_boards == 8
   wait(2s)
@@ -201,7 +191,7 @@ test "the apprentice's first chore comes after eight seconds, and isn't saved" {
 test "a save that can't be read opens as the first village, and is set aside at the next save" {
   set_time_limit(8m)
   (cut_short, lanes) = (`{"plan":`, opening_world().post.lanes)
-  tab = planned.open_saved(cut_short)
+  tab = open_saved_text(cut_short)
   expect tab.texts(css(".tally dd"))[0] == "50 of 351"
   expect tally(tab).delivered == 32 and tally(tab).average == "20.6"
 
@@ -216,7 +206,7 @@ test "the apprentice's switch is the same in both tabs, whichever it's pressed i
   set_time_limit(8m)
   first = open_and_pin()
   first.click("Apprentice at work")
-  second = open()
+  second = open_untouched()
   expect [first, second].all(tab => tab.is_checked("Apprentice at work"))
   for (pressed_in, is_on) in [(first, false), (second, true)] {
     pressed_in.click("Apprentice at work")
@@ -228,7 +218,7 @@ test "the apprentice's switch is the same in both tabs, whichever it's pressed i
 test "a hidden tab follows a rubbing out and its Undo, and doesn't take that Undo away" {
   set_time_limit(8m)
   (first, lanes) = (open_and_pin(), opening_world().post.lanes)
-  second = open()
+  second = open_untouched()
   second.hide()
   first.click("Rub out")
   click_on_map(first, curves.lane_to(lanes, looking.street_of_twenty(lanes)).at(0.7))
@@ -249,7 +239,7 @@ test "going back does nothing, if another tab started a new village during the q
   set_time_limit(8m)
   var village = planned.village(down_to: 39)
   _ = village.rub_out(village.post.lanes.onward[office][0])
-  (first, second) = (planned.open(village), open())
+  (first, second) = (open_saved(village), open_untouched())
   expect planned.standing(first) == planned.standing(second) == (1, "38.8")
   first.click("Back to best")
   for button in ["How to play", "Start a new village", "Leave it", "Pause"] { second.click(button) }
@@ -297,7 +287,7 @@ fn take_step(step: Step, edit tabs: List<BrowserTab>, which: Int) {
   tab = tabs[which]
   if step is not :open | :close | :hide { tab.show() }
   match step {
-    :open => if tabs.size < 3 { tabs.push(open()) }
+    :open => if tabs.size < 3 { tabs.push(open_untouched()) }
     :close => if tabs.size > 1 { tabs.remove(which).close() }
     :hide => tab.hide()
     :show => {}
@@ -318,7 +308,7 @@ test "whatever is done with tabs, all that any of them shows is kept, and none o
   set_time_limit(32m)
   var rng = random.new(each(0..3)), tabs: List<BrowserTab> = [open_and_pin()]
   tabs[0].click("Apprentice at work")
-  tabs.push(open())
+  tabs.push(open_untouched())
 
   // Each kind of step is taken three times.
   var steps: List<Step> = List.filled(3, Step.all).flat_map(all => all)

@@ -1,7 +1,8 @@
 import test_tabs { BrowserTab, css, wait }
 import ./curves
 import ./lanes { office }
-import ./looking { open_village }
+import ./looking
+import ./opening { open_paused, open_saved, open_village, opening_world }
 import ./planned
 
 with test_tabs
@@ -18,9 +19,7 @@ fn delivered_in_twenty_seconds(tab: BrowserTab) -> Int {
 
 test "the post can be paused and hurried, by a button or a key" {
   set_time_limit(8m)
-  tab = open_village()
-  tab.set_gpu_drawing(false)
-  tab.click("Pause")
+  tab = open_paused()
   expect delivered_in_twenty_seconds(tab) == 0
   tab.press("p")
   steady = delivered_in_twenty_seconds(tab)
@@ -65,7 +64,7 @@ test "on a phone, the fullest tally and a sign's card leave room to play, and th
   set_time_limit(8m)
   var village = planned.village(down_to: 100)
   _ = village.rub_out(village.post.lanes.onward[office][0])
-  tab = planned.open(village)
+  tab = open_saved(village)
   tab.click("Hurry")
   wait(10s)
   tab.click("Pause")
@@ -101,7 +100,7 @@ test "on a phone, the fullest tally and a sign's card leave room to play, and th
 test "with every lane rubbed out, letters only come back, and the paint is gone" {
   set_time_limit(8m)
   tab = open_village()
-  lanes = looking.opening_world().post.lanes
+  lanes = opening_world().post.lanes
   tab.click("Rub out")
   for branch in lanes.onward[office] {
     looking.click_on_map(tab, curves.lane_to(lanes, branch).at(0.7))

@@ -1,10 +1,7 @@
 // The helpers that the tests of the world's parts share, and the tests that mix all kinds of edit.
 import ./looking { rabbit_and_birch }
+import ./running { run_for }
 import ./watching { Watcher }
-
-fn run_for(edit world: World, seconds: Int) {
-  for _ in 0..seconds * 4 { world.step(0.25) }
-}
 
 fn run_to_ending(edit world: World, id: Int) -> Ending {
   for _ in 0..2000 {

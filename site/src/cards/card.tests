@@ -4,9 +4,8 @@ import test_tabs { BrowserTab, css, wait }
 import ../curves
 import ../grid
 import ../lanes { Board, Spot }
-import ../looking {
-  click_on_map, color_on_map, is_in_plain_sight, is_near, open_village, opening_world, run_until,
-}
+import ../looking { click_on_map, color_on_map, is_in_plain_sight, is_near, run_until }
+import ../opening { open_paused, open_saved_text, open_village, opening_world }
 import ../paint/envelopes
 import ../paths
 import ../pictures { Kind, Pairing }
@@ -244,9 +243,7 @@ test "a sign's card has its pictures and its blame, and a board goes up and come
 
 test "a sign's card says whom it fools and what each board is worth, and follows an edit at once" {
   set_time_limit(8m)
-  (tab, lanes) = (open_village(), opening_world().post.lanes)
-  tab.set_gpu_drawing(false)
-  tab.click("Pause")
+  (tab, lanes) = (open_paused(), opening_world().post.lanes)
   click_on_map(tab, signposts.arm_for(lanes, looking.street_of_twenty(lanes)).center())
   expect tab.texts(css(".fools")) == ["It fools 22 houses, for 272 steps."]
   expect pictures_shown(tab) == ["yellow door", "rabbit", "birch"]
@@ -277,9 +274,7 @@ test "a button finds the sign that has wasted the most steps" {
 
 test "after a reload no sign has any blame, so the button says so and leaves the card open" {
   set_time_limit(8m)
-  (tab, lanes) = (open_village(), opening_world().post.lanes)
-  tab.set_gpu_drawing(false)
-  tab.click("Pause")
+  (tab, lanes) = (open_paused(), opening_world().post.lanes)
   looking.open_sign(tab, lanes, looking.street_of_twenty(lanes))
   tab.click("Turn it away")
   tab.reload()
@@ -307,7 +302,7 @@ test "it finds a sign that has all three boards, just while that still fools a h
     }
   }
 
-  tab = planned.open_saved(json.encode(saves.Save { ..village.to_save(false), out: strays }))
+  tab = open_saved_text(json.encode(saves.Save { ..village.to_save(false), out: strays }))
   tab.click("Hurry")
   wait(20s)
   tab.click("Pause")

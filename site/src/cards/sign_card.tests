@@ -1,7 +1,8 @@
 // A sign's notices, and its line about earlier signs. The rest of its card is in card.tests.
 import test_tabs { BrowserTab, css }
 import ../curves
-import ../looking { click_on_map, open_sign, open_village, opening_world, rabbit_and_birch }
+import ../looking { click_on_map, open_sign, rabbit_and_birch }
+import ../opening { open_paused, open_saved, opening_world }
 import ../planned
 import ../pointing
 import ../signposts
@@ -20,9 +21,7 @@ fn notice_rows(tab: BrowserTab) -> List<Text> { tab.texts(css(".notices small"))
 
 // The first village, paused, with the card open for the office's sign for 20 houses.
 fn open_sign_for_twenty() -> BrowserTab {
-  (tab, lanes) = (open_village(), opening_world().post.lanes)
-  tab.set_gpu_drawing(false)
-  tab.click("Pause")
+  (tab, lanes) = (open_paused(), opening_world().post.lanes)
   open_sign(tab, lanes, looking.street_of_twenty(lanes))
   tab
 }
@@ -66,7 +65,7 @@ test "a notice needs a spare board, and then that board can't be nailed up" {
     if board.branch != street { village.nail_up(board) }
   }
 
-  tab = planned.open(village)
+  tab = open_saved(village)
   open_sign(tab, lanes, street)
   expect tally(tab).last() == "0" and tab.is_disabled("Turn it away")
 
@@ -98,7 +97,7 @@ test "a notice's row says so while its house is down the branch" {
   lanes = copy village.post.lanes
   way = lanes.routes[lanes.home_of(rabbit_and_birch) else panic("the first village has it")]
   village.nail_up(Board { branch: way[1], face: :notice(rabbit_and_birch) })
-  tab = planned.open(village)
+  tab = open_saved(village)
   open_sign(tab, lanes, way[1])
   expect notice_rows(tab) == ["taking it down would add 0 steps"]
   expect tab.texts(css(".notices p"))
@@ -140,7 +139,7 @@ test "a card says why, just when a board would save more than the fooled houses 
 test "on a phone, a card with many notices leaves room to play, and each can be reached" {
   set_time_limit(8m)
   village = planned.village(down_to: 100)
-  tab = planned.open(village)
+  tab = open_saved(village)
   open_sign(tab, village.post.lanes, village.post.lanes.onward[lanes.office][0])
   for _ in 0..12 { tab.click("Turn it away") }
   for (width, height, room) in [(390, 800, 320.0), (360, 640, 190.0)] {

@@ -3,20 +3,12 @@ import test_tabs { BrowserTab, css, wait }
 import ../curves
 import ../grid
 import ../lanes { office }
-import ../looking {
-  click_on_map, is_in_plain_sight, open_village, opening_world, point_on_map, street_of_twenty,
-}
+import ../looking { click_on_map, is_in_plain_sight, point_on_map, street_of_twenty }
+import ../opening { open_paused, opening_world }
 import ../paths
 import ../signposts
 
 with test_tabs
-
-fn open_paused() -> BrowserTab {
-  tab = open_village()
-  tab.set_gpu_drawing(false)
-  tab.click("Pause")
-  tab
-}
 
 fn average(tab: BrowserTab) -> Text {
   (tab.texts(css(".average")) + tab.texts(css(".trend"))).join(" ")

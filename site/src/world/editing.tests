@@ -1,6 +1,7 @@
 import ../looking { rabbit_and_birch }
 import ../plainly
 import ../planned
+import ../running { run_for }
 import ../survey
 
 // ## The survey

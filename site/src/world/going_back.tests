@@ -1,4 +1,5 @@
 import ../planned
+import ../running { run_for }
 
 // A busy village with a best plan, in which a high street has been rubbed out and some of its
 // houses joined by other ways.

@@ -1,5 +1,6 @@
 import ../looking { rabbit_and_birch }
 import ../planned
+import ../running { run_for }
 
 test "rubbing out a busy branch strands no letter, and can be undone" {
   var world = World(1)

@@ -1,5 +1,6 @@
 import ../curves
 import ../letter
+import ../running { run_for }
 import ../survey
 
 test "a letter walks from the office's door to its house's, and never jumps" {
