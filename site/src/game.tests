@@ -8,11 +8,12 @@ import ./lanes { office }
 import ./looking { click_on_map, is_in_plain_sight }
 import ./opening { open_paused, open_saved, open_saved_text, opening_world }
 import ./paint/news
-import ./planned { standing }
+import ./planned
+import ./reading {
+  average, average_and_trend, cheers, expect_to_outlast_reload, kept, notice_rows, standing, tally,
+}
 
 with test_tabs
-
-fn figures(tab: BrowserTab) -> List<Text> { tab.texts(css(".tally dd")) }
 
 // The houses in view that have no lane at first, from the south up.
 fn gates_in_view() -> List<Spot> {
@@ -32,25 +33,9 @@ test "a lane is still there after a reload" {
   set_time_limit(8m)
   tab = open_paused()
   join_house(tab, 0)
-  expect figures(tab)[0] == "51 of 351"
+  expect tally(tab).houses == "51 of 351"
   tab.reload()
-  expect figures(tab)[0] == "51 of 351"
-}
-
-// All of the tally but the steps in vain, which are only those of the latest letters.
-fn lasting_figures(tab: BrowserTab) -> List<Text> {
-  var all = figures(tab)
-  all.remove(3)
-  all
-}
-
-fn expect_to_outlast_reload(tab: BrowserTab, earlier: [Text]) {
-  now = lasting_figures(tab)
-  expect now != earlier
-  tab.reload()
-  tab.click("Pause")
-  expect lasting_figures(tab) == now
-  wait(200ms)
+  expect tally(tab).houses == "51 of 351"
 }
 
 test "a reload loses nothing that the player has done or earned" {
@@ -60,7 +45,7 @@ test "a reload loses nothing that the player has done or earned" {
   street = curves.lane_to(first.post.lanes, first.post.lanes.onward[office][0])
   arm = signposts.all_arms(first.post.lanes).last() else panic("there are many")
   for deed in 0..7 {
-    var earlier = lasting_figures(tab)
+    var earlier = tally(tab).lasting()
     match deed {
       0 | 1 => {
         click_on_map(tab, arm.center())
@@ -76,7 +61,7 @@ test "a reload loses nothing that the player has done or earned" {
         tab.click("Rub out")
         click_on_map(tab, street.at(0.7))
         if deed == 4 {
-          earlier = lasting_figures(tab)
+          earlier = tally(tab).lasting()
           tab.click("Undo")
         }
       }
@@ -87,7 +72,9 @@ test "a reload loses nothing that the player has done or earned" {
       }
     }
 
-    expect_to_outlast_reload(tab, earlier)
+    expect tally(tab).lasting() != earlier
+    expect_to_outlast_reload(tab)
+    wait(200ms)
   }
 }
 
@@ -96,22 +83,22 @@ test "two tabs share one village, so neither undoes the other's work" {
   (left, right) = (open_paused(), open_paused())
   join_house(left, 0)
   wait(200ms)
-  expect figures(right)[0] == figures(left)[0] == "51 of 351"
+  expect tally(right).houses == tally(left).houses == "51 of 351"
   looking.skip(right, 0s)
   expect looking.is_near(looking.color_on_map(right, grid.place(gates_in_view()[0])), 0xf7e9c4)
   right.set_gpu_drawing(false)
   join_house(right, 1)
   wait(200ms)
-  joined = figures(right)[0]
-  expect joined != "51 of 351" and figures(left)[0] == joined
+  joined = tally(right).houses
+  expect joined != "51 of 351" and tally(left).houses == joined
 
   // Both run on, and each delivers its own letters.
-  before = (figures(left)[1], figures(right)[1])
+  before = (tally(left).delivered, tally(right).delivered)
   for tab in [left, right] { tab.click("Pause") }
   wait(20s)
-  expect figures(left)[1] != before.0 and figures(right)[1] != before.1
+  expect tally(left).delivered != before.0 and tally(right).delivered != before.1
   left.reload()
-  expect figures(left)[0] == joined and figures(right)[0] == joined
+  expect tally(left).houses == joined and tally(right).houses == joined
 }
 
 test "a new village takes away the old one's Undo" {
@@ -142,10 +129,11 @@ test "a village that was saved before there were stars is judged as it stands" {
     "missed":[],"out":[],"has_apprentice":false}
     """)
   expect cheers(tab) == ["first"]
-  expect standing(tab) == (1, "38.8") and tab.texts(css(".average")) == ["38.8"]
+  expect standing(tab) == (1, "38.8") and average(tab) == "38.8"
   expect tab.texts(css(".next-star")) == ["Next star: every house, at 35 or less."]
-  expect figures(tab)[..3] == ["351 of 351", "5,265", "9"]
-  expect figures(tab)[4] == "{7 + 5265 / 25 - save.plan.boards.size}"
+  shown = tally(tab)
+  expect (shown.houses, shown.delivered, shown.came_back) == ("351 of 351", 5265, 9)
+  expect shown.spare_boards == 7 + 5265 / 25 - save.plan.boards.size
 
   rub_out_street(tab, village)
   expect tab.is_visible("Back to best")
@@ -164,7 +152,7 @@ test "the stars and the best figure survive rubbing out, a second tab and a relo
   right = open_paused()
   rub_out_street(right, village)
   wait(200ms)
-  expect figures(left)[0] == figures(right)[0] and figures(left)[0] != "351 of 351"
+  expect tally(left).houses == tally(right).houses and tally(left).houses != "351 of 351"
   expect standing(left) == standing(right) == (2, "34.9")
   left.reload()
   expect standing(left) == (2, "34.9")
@@ -183,7 +171,7 @@ test "when two tabs save at the same moment, the better of their best plans is k
   wait(200ms)
   expect standing(tab) == (2, "34.9")
   tab.reload()
-  expect standing(tab) == (2, "34.9") and (figures(tab)[0] == "351 of 351") == is_ours_better
+  expect standing(tab) == (2, "34.9") and (tally(tab).houses == "351 of 351") == is_ours_better
 }
 
 test "a star that the apprentice earns is saved, even after another tab has saved" {
@@ -200,12 +188,6 @@ test "a star that the apprentice earns is saved, even after another tab has save
   expect test_tabs.becomes_true(30s, () => standing(tab).0 == 1)
   tab.reload()
   expect standing(tab).0 == 1
-}
-
-fn cheers(tab: BrowserTab) -> List<Text> {
-  ["first", "second", "third"]
-    .filter(star => tab.is_visible("The office celebrates your {star} star!"))
-    .map(star => Text(star))
 }
 
 fn has_star_over_office(tab: BrowserTab) -> Bool {
@@ -236,16 +218,12 @@ test "the office celebrates each new star once, even in a pause, and only in the
 
   rub_out_street(tab, village)
   tab.click("Undo")
-  expect figures(tab)[0] == "351 of 351" and cheers(tab).is_empty()
+  expect tally(tab).houses == "351 of 351" and cheers(tab).is_empty()
   tab.set_gpu_drawing(true)
   tab.reload()
   wait(100ms)
   looking.skip(tab, 1s)
   expect standing(tab).0 == 2 and cheers(tab).is_empty() and not has_star_over_office(tab)
-}
-
-fn saved_plan(tab: BrowserTab) -> saves.Plan? {
-  json.try_decode<Save>(try tab.stored(:local, "village"))?.plan
 }
 
 test "after a reload, Back to best asks, and then brings back the old lanes and boards" {
@@ -267,18 +245,19 @@ test "after a reload, Back to best asks, and then brings back the old lanes and 
   tab.click("Lay a lane to it")
   tab.reload()
   tab.click("Pause")
-  (changed, before) = (saved_plan(tab) else panic("it's saved"), figures(tab))
+  (changed, before) = (kept(tab).plan, tally(tab))
   expect changed.lanes.any(piece => not lanes.pieces().has(piece))
   expect standing(tab) == (1, "38.8") and cheers(tab).is_empty()
 
   for button in ["Back to best", "Keep these"] { tab.click(button) }
-  expect saved_plan(tab) == changed and figures(tab) == before
+  expect kept(tab).plan == changed and tally(tab) == before
 
   for button in ["Back to best", "Go back"] { tab.click(button) }
-  back = saved_plan(tab) else panic("it's saved")
+  back = kept(tab).plan
   expect Set.of(back.lanes) == Set.of(lanes.pieces()) and back.all_boards() == lanes.boards
-  expect tab.texts(css(".average")) == ["38.8"] and not tab.is_visible("Back to best")
-  expect figures(tab)[..3] == ["351 of 351", before[1], before[2]]
+  expect average(tab) == "38.8" and not tab.is_visible("Back to best")
+  expect tally(tab).houses == "351 of 351"
+  expect (tally(tab).delivered, tally(tab).came_back) == (before.delivered, before.came_back)
 }
 
 test "going back sends the apprentice home and takes away Undo, and an Undo ends the offer" {
@@ -301,14 +280,12 @@ test "going back sends the apprentice home and takes away Undo, and an Undo ends
 
 // ## Notices
 
-fn average(tab: BrowserTab) -> List<Text> { tab.texts(css(".average")) + tab.texts(css(".trend")) }
-
 // Opens a sign's card, and reads its notices' rows.
 fn notices_on(tab: BrowserTab, of: World, branch: Spot) -> List<Text> {
   tab.click("Draw lanes")
   looking.open_sign(tab, of.post.lanes, branch)
   expect tab.count(css(".fools")) == 1
-  tab.texts(css(".notices small"))
+  notice_rows(tab)
 }
 
 test "a notice goes with its sign, comes back with Undo, and outlasts a reload and a second tab" {
@@ -316,33 +293,33 @@ test "a notice goes with its sign, comes back with Undo, and outlasts a reload a
   (tab, first) = (open_paused(), opening_world())
   street = looking.street_of_twenty(first.post.lanes)
   pinned: List<Text> = ["taking it down would add 24 steps"]
-  expect notices_on(tab, first, street).is_empty() and figures(tab)[4] == "8"
+  expect notices_on(tab, first, street).is_empty() and tally(tab).spare_boards == 8
   tab.click("Turn it away")
-  expect figures(tab)[4] == "7"
+  expect tally(tab).spare_boards == 7
 
   tab.click("Rub out")
   click_on_map(tab, curves.lane_to(first.post.lanes, street).at(0.7))
-  expect figures(tab)[0] == "30 of 351" and figures(tab)[4] == "8"
+  expect tally(tab).houses == "30 of 351" and tally(tab).spare_boards == 8
   tab.click("Undo")
   expect notices_on(tab, first, street) == pinned
-  expect average(tab)[0] == "20.1" and figures(tab)[4] == "7"
+  expect average(tab) == "20.1" and tally(tab).spare_boards == 7
 
   tab.reload()
   tab.click("Pause")
   other = open_paused()
   for either in [tab, other] {
-    expect notices_on(either, first, street) == pinned and average(either) == ["20.1"]
+    expect notices_on(either, first, street) == pinned and average_and_trend(either) == "20.1"
   }
 
   other.click(css(".notices button"))
   wait(200ms)
-  expect average(other) == ["20.6", "raised"] and figures(other)[4] == "8"
-  expect average(tab) == ["20.6"] and notices_on(tab, first, street).is_empty()
+  expect average_and_trend(other) == "20.6 raised" and tally(other).spare_boards == 8
+  expect average_and_trend(tab) == "20.6" and notices_on(tab, first, street).is_empty()
 
   // A tab that's already open hears of a new one, too.
   tab.click("Turn it away")
   wait(200ms)
-  expect average(other) == ["20.1"] and notices_on(other, first, street) == pinned
+  expect average_and_trend(other) == "20.1" and notices_on(other, first, street) == pinned
 }
 
 test "a village from before there were notices opens as it was, and its best plan can have one" {
@@ -356,16 +333,18 @@ test "a village from before there were notices opens as it was, and its best pla
     "missed":[],"out":[],"has_apprentice":false,"best":{plan}}
     """)
   street = village.post.lanes.onward[office][0]
-  expect standing(tab) == (2, "34.9") and average(tab) == ["34.9"] and cheers(tab).is_empty()
-  expect saved_plan(tab)?.all_boards() == village.post.lanes.boards
+  expect standing(tab) == (2, "34.9")
+    and average_and_trend(tab) == "34.9"
+    and cheers(tab).is_empty()
+  expect kept(tab).plan.all_boards() == village.post.lanes.boards
   expect notices_on(tab, village, street).is_empty() and not tab.is_visible("Back to best")
 
   tab.click("Turn it away")
-  (lower, pinned) = (average(tab)[0], notices_on(tab, village, street))
+  (lower, pinned) = (average(tab), notices_on(tab, village, street))
   expect lower < "34.9" and standing(tab) == (2, lower) and not tab.is_visible("Back to best")
 
   tab.click(css(".notices button"))
-  expect average(tab) == ["34.9", "raised"] and standing(tab) == (2, lower)
+  expect average_and_trend(tab) == "34.9 raised" and standing(tab) == (2, lower)
   if each(false, true) {
     tab.reload()
     tab.click("Pause")
@@ -373,5 +352,5 @@ test "a village from before there were notices opens as it was, and its best pla
 
   for button in ["Back to best", "Go back"] { tab.click(button) }
   expect pinned.size == 1 and notices_on(tab, village, street) == pinned
-  expect average(tab)[0] == lower and not tab.is_visible("Back to best")
+  expect average(tab) == lower and not tab.is_visible("Back to best")
 }

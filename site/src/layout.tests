@@ -6,6 +6,7 @@ import ./looking { click_on_map, open_sign }
 import ./opening { open_saved, open_village }
 import ./planned
 import ./pointing
+import ./reading { heading }
 import ./survey
 import ./world { World }
 
@@ -196,7 +197,7 @@ test "the inkiest sign and its ring come to rest in the clear" {
   tab.set_gpu_drawing(false)
   tab.click("Inkiest sign")
   wait(3s)
-  expect tab.texts(css(".chosen h2")) == ["A sign for 20 houses"] and shows_ring(tab)
+  expect heading(tab) == "A sign for 20 houses" and shows_ring(tab)
 }
 
 test "the sign that was found stays in the clear, as its card grows and the window changes" {

@@ -1,5 +1,4 @@
 // The map, for someone who has only a keyboard, or only fingers.
-import json
 import random
 import test_tabs { BrowserTab, css, wait }
 import ./camera { Camera }
@@ -10,10 +9,10 @@ import ./looking { color_on_map, is_in_plain_sight, is_near, map }
 import ./opening { open_paused, open_saved, open_village, opening_world }
 import ./paint/envelopes
 import ./paths
-import ./pictures { Kind }
 import ./planned
 import ./pointing
-import ./saves { Save }
+import ./reading { average, heading, is_kept, kept, news, shows, tally }
+import ./saves
 import ./signposts
 import ./world { World }
 
@@ -41,17 +40,13 @@ fn steer_to(tab: BrowserTab, edit camera: Camera, at: Vec2) {
   }
 }
 
-fn heading(tab: BrowserTab) -> List<Text> { tab.texts(css(".chosen h2")) }
-
-fn houses_on_lanes(tab: BrowserTab) -> Int? { tab.texts(css(".tally dd"))[0].cut(' ').0.to_int() }
-
 test "Enter chooses what's in the middle of the map" {
   set_time_limit(8m)
   tab = open_village()
   tab.set_gpu_drawing(false)
   tab.press_in(map, "up")
   tab.press("enter")
-  expect heading(tab) == ["Write a letter"]
+  expect heading(tab) == "Write a letter"
 }
 
 test "the keys can choose a sign, a house or a letter" {
@@ -63,7 +58,7 @@ test "the keys can choose a sign, a house or a letter" {
     steer_to(tab, edit camera, arm.center())
     tab.press("enter")
     houses = lanes.houses_down(arm.branch)
-    expect heading(tab) == ["A sign for {houses.with_noun("house", "houses")}"]
+    expect heading(tab) == "A sign for {houses.with_noun("house", "houses")}"
   }
 
   // These are the houses that are farthest to the north, south, west and east.
@@ -72,18 +67,14 @@ test "the keys can choose a sign, a house or a letter" {
   for gate in [by_y[0], by_y[by_y.size - 1], by_x[0], by_x[by_x.size - 1]] {
     steer_to(tab, edit camera, pointing.middle_of_building(gate))
     tab.press("enter")
-    expect heading(tab) == ["A house"] and shows(tab, lanes.houses[gate] else panic("it's a house"))
+    expect heading(tab) == "A house" and shows(tab, lanes.houses[gate] else panic("it's a house"))
   }
 
   walker = world.walkers.first_where(it => it.leg is :back(_) and 0.2 < it.progress < 0.8)
     else panic("one is backing out")
   steer_to(tab, edit camera, envelopes.center_of(walker, lanes, camera.scale) - vec2(0, 6))
   tab.press("enter")
-  expect heading(tab) == ["A letter"] and shows(tab, walker.address)
-}
-
-fn shows(tab: BrowserTab, address: pictures.Address) -> Bool {
-  tab.texts(css(".chosen figcaption")) == Kind.all.map(kind => Text(address.picture(kind).label))
+  expect heading(tab) == "A letter" and shows(tab, walker.address)
 }
 
 test "the keys can rub out a street, undo that, and draw a lane" {
@@ -99,10 +90,10 @@ test "the keys can rub out a street, undo that, and draw a lane" {
   expect is_near(color_on_map(tab, verge, camera: camera), 0xe8483a)
   tab.set_gpu_drawing(false)
   tab.press("enter")
-  expect houses_on_lanes(tab) == at_first - lanes.houses_down(street)
+  expect tally(tab).houses_reached() == at_first - lanes.houses_down(street)
   tab.press("f8")
   tab.press("enter")
-  expect houses_on_lanes(tab) == at_first
+  expect tally(tab).houses_reached() == at_first
 
   // Two houses are joined, and the pen is up on the way from the first to the second.
   tab.press("d")
@@ -115,13 +106,13 @@ test "the keys can rub out a street, undo that, and draw a lane" {
     tab.press("space")
     steer_to(tab, edit camera, pointing.middle_of_building(gate))
     tab.press("enter")
-    expect tab.texts(css(".news")) == ["It has had 0 letters."]
+    expect news(tab) == "It has had 0 letters."
     world.lay(way)
   }
 
-  before = houses_on_lanes(tab)
+  before = tally(tab).houses_reached()
   steer_to(tab, edit camera, grid.place(world.houses_without_lanes()[0]))
-  expect houses_on_lanes(tab) == before
+  expect tally(tab).houses_reached() == before
 }
 
 test "zooming out with the pen down draws nothing, though it moves the middle of the map" {
@@ -132,10 +123,10 @@ test "zooming out with the pen down draws nothing, though it moves the middle of
   steer_to(tab, edit camera, grid.place(east))
   tab.press("space")
   for _ in 0..10 { tab.press("down") }
-  drawn = houses_on_lanes(tab)
+  drawn = tally(tab).houses_reached()
   expect drawn != lanes.houses_reached()
   for key in ["0", "up"] { tab.press(key) }
-  expect houses_on_lanes(tab) == drawn
+  expect tally(tab).houses_reached() == drawn
 }
 
 // ## Fingers
@@ -190,7 +181,7 @@ fn Phone.move_map(edit self, from: Vec2, to: Vec2) {
 
 // The lanes and boards, and those of the best plan.
 fn Phone.plans(self) -> (saves.Plan, saves.Plan?) {
-  save = json.try_decode<Save>(@tab.stored(:local, "village") else "") else panic("it's kept")
+  save = kept(@tab)
   (save.plan, save.best)
 }
 
@@ -214,13 +205,13 @@ test "from far away a finger moves the map, though a mouse draws" {
   set_time_limit(8m)
   village = planned.joined_village()
   var phone = Phone(village)
-  (plans, average) = (phone.plans(), phone.tab.texts(css(".average")))
+  (plans, figure) = (phone.plans(), average(phone.tab))
   for share in [F32(0.5), 0] {
     phone.zoom_out_to(share)
     (from, to) = phone.ways_to_draw(village.post.lanes)[0]
     phone.move_map(from, to)
     expect phone.plans().0.lanes.size == plans.0.lanes.size and phone.plans() == plans
-    expect phone.tab.texts(css(".average")) == average
+    expect average(phone.tab) == figure
     if share > 0 { expect phone.is_in_step(village) }
   }
 
@@ -287,6 +278,6 @@ test "a second finger lifts the pen, which stays up when that finger goes" {
   tab.finger_up(finger: 2)
   tab.finger_move(map, x - 500.0, y)
   tab.finger_up()
-  expect houses_on_lanes(tab) == 50 and tab.count(css(".trend")) == 0
-  expect heading(tab) == ["A letter"] and tab.stored(:local, "village") is none
+  expect tally(tab).houses_reached() == 50 and tab.count(css(".trend")) == 0
+  expect heading(tab) == "A letter" and not is_kept(tab)
 }

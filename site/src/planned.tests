@@ -1,6 +1,5 @@
 // Villages that have every house on a lane, for the tests of stars and the best plan.
 import random
-import test_tabs { BrowserTab, css }
 import ./grid
 import ./lanes { Board, Spot, office }
 import ./pictures { Pairing }
@@ -93,9 +92,4 @@ pub fn last_house_in_view(world: World) -> Spot {
       .filter(gate => lanes.houses[gate] is not none and lanes.onward[gate].is_empty())
       .min_by(gate => (grid.place(gate) - grid.place(office)).length())
     else panic("there are many")
-}
-
-// The stars and the best figure, as the tally has them.
-pub fn standing(tab: BrowserTab) -> (Int, Text) {
-  (tab.count(css(".stars .earned")), tab.texts(css(".best strong")).join(""))
 }

@@ -1,12 +1,13 @@
 // What the browser keeps as tabs are opened, hidden, shown and closed.
 import json
 import random
-import test_tabs { BrowserTab, css, wait }
+import test_tabs { BrowserTab, wait }
 import ./curves
 import ./lanes { office }
 import ./looking { click_on_map }
 import ./opening { open_saved, open_saved_text, open_untouched, opening_world }
 import ./planned
+import ./reading { Tally, average, expect_to_outlast_reload, is_kept, kept, standing, tally }
 import ./saves { Save }
 import ./world { World }
 
@@ -26,27 +27,6 @@ fn watch_in_a_hurry(tab: BrowserTab, time: Duration) {
   tab.click("Pause")
 }
 
-// The average follows every lane and board.
-data Tally { houses: Int, average: Text, delivered: Int, returned: Int, spare_boards: Int }
-
-fn tally(tab: BrowserTab) -> Tally {
-  figures = tab.texts(css(".tally dd")).map(text => text.cut(' ').0.replace(",", "").to_int())
-  [some(houses), some(delivered), some(returned), _, some(spare_boards), _] =
-    figures else panic("the tally has six figures")
-  Tally { houses, average: tab.texts(css(".average"))[0], delivered, returned, spare_boards }
-}
-
-fn kept(tab: BrowserTab) -> Save {
-  json.try_decode<Save>(tab.stored(:local, "village") else "") else panic("the village is kept")
-}
-
-fn expect_to_outlast_reload(tab: BrowserTab) {
-  (before, plan) = (tally(tab), kept(tab).plan)
-  tab.reload()
-  tab.click("Pause")
-  expect tally(tab) == before and kept(tab).plan == plan
-}
-
 type Second = hides_the_first | is_beside_it | outlasts_it
 
 test "the tab that's left goes on saving, whichever of two was closed" {
@@ -64,7 +44,7 @@ test "the tab that's left goes on saving, whichever of two was closed" {
   closed.close()
   left.show()
   watch_in_a_hurry(left, 75s)
-  expect tally(left).houses > 120 and tally(left).delivered > 250
+  expect tally(left).houses_reached() > 120 and tally(left).delivered > 250
   expect_to_outlast_reload(left)
   expect kept(left).plan.notices.size == 1
 }
@@ -80,14 +60,14 @@ test "looking at a tab that has fallen behind takes nothing away" {
   first.show()
   watch_in_a_hurry(first, 75s)
   reached = tally(first)
-  expect reached.houses > 120
+  expect reached.houses_reached() > 120
 
   first.hide()
   second.show()
   wait(3s)
   for tab in [first, second, open_untouched()] {
     now = tally(tab)
-    expect now.houses >= reached.houses and now.delivered >= reached.delivered
+    expect now.houses_reached() >= reached.houses_reached() and now.delivered >= reached.delivered
     expect boards_up(now) >= boards_up(reached)
   }
 }
@@ -110,7 +90,7 @@ test "a page that Back returns to goes on saving" {
   tab.show()
   tab.click("Apprentice at work")
   watch_in_a_hurry(tab, 30s)
-  expect tally(tab).houses > 70
+  expect tally(tab).houses_reached() > 70
   expect_to_outlast_reload(tab)
 }
 
@@ -163,7 +143,7 @@ test "a hidden tab saves nothing of its own, and two that run add up their deliv
   first.click("Pause")
   wait(20s)
   for tab in [first, second] { tab.click("Pause") }
-  expect tally(first) == tally(second)
+  expect tally(first).lasting() == tally(second).lasting() and average(first) == average(second)
   expect 2 * (tally(first).delivered - alone) > 3 * (alone - start)
 }
 
@@ -172,8 +152,8 @@ test "a village that's only watched is kept from its first star" {
   tab = open_untouched()
   tab.click("Hurry")
   wait(10s)
-  expect tab.stored(:local, "village") is none
-  expect test_tabs.becomes_true(10m, () => planned.standing(tab).0 > 0)
+  expect not is_kept(tab)
+  expect test_tabs.becomes_true(10m, () => standing(tab).0 > 0)
   tab.click("Pause")
   expect_to_outlast_reload(tab)
 }
@@ -182,24 +162,24 @@ test "the apprentice's first chore comes after eight seconds, and isn't saved" {
   set_time_limit(8m)
   tab = open_untouched()
   wait(6750ms)
-  expect tally(tab).average == "20.6" and tally(tab).spare_boards == 8
+  expect average(tab) == "20.6" and tally(tab).spare_boards == 8
   wait(2s)
-  expect tally(tab).average == "17.6" and tally(tab).spare_boards == 7
-  expect tab.stored(:local, "village") is none
+  expect average(tab) == "17.6" and tally(tab).spare_boards == 7
+  expect not is_kept(tab)
 }
 
 test "a save that can't be read opens as the first village, and is set aside at the next save" {
   set_time_limit(8m)
   (cut_short, lanes) = (`{"plan":`, opening_world().post.lanes)
   tab = open_saved_text(cut_short)
-  expect tab.texts(css(".tally dd"))[0] == "50 of 351"
-  expect tally(tab).delivered == 32 and tally(tab).average == "20.6"
+  expect tally(tab).houses == "50 of 351"
+  expect tally(tab).delivered == 32 and average(tab) == "20.6"
 
   looking.open_sign(tab, lanes, looking.street_of_twenty(lanes))
   tab.click("Turn it away")
   expect tab.stored(:local, "village.unread") == cut_short
   tab.reload()
-  expect tally(tab).average == "20.1"
+  expect average(tab) == "20.1"
 }
 
 test "the apprentice's switch is the same in both tabs, whichever it's pressed in" {
@@ -224,13 +204,13 @@ test "a hidden tab follows a rubbing out and its Undo, and doesn't take that Und
   click_on_map(first, curves.lane_to(lanes, looking.street_of_twenty(lanes)).at(0.7))
   wait(2s)
   for tab in [first, second] {
-    expect tab.texts(css(".tally dd"))[0] == "30 of 351" and tally(tab).average == "12.0"
+    expect tally(tab).houses == "30 of 351" and average(tab) == "12.0"
   }
 
   first.click("Undo")
   wait(250ms)
   for tab in [first, second] {
-    expect tab.texts(css(".tally dd"))[0] == "50 of 351" and tally(tab).average == "20.1"
+    expect tally(tab).houses == "50 of 351" and average(tab) == "20.1"
     expect tally(tab).spare_boards == 7
   }
 }
@@ -240,22 +220,22 @@ test "going back does nothing, if another tab started a new village during the q
   var village = planned.village(down_to: 39)
   _ = village.rub_out(village.post.lanes.onward[office][0])
   (first, second) = (open_saved(village), open_untouched())
-  expect planned.standing(first) == planned.standing(second) == (1, "38.8")
+  expect standing(first) == standing(second) == (1, "38.8")
   first.click("Back to best")
   for button in ["How to play", "Start a new village", "Leave it", "Pause"] { second.click(button) }
   wait(250ms)
-  (shown, save) = (tally(second), kept(second))
+  (shown, figure, save) = (tally(second).lasting(), average(second), kept(second))
   expect save.plan.seed != village.seed
 
   first.click("Go back")
   wait(250ms)
   expect kept(first) == save
   for tab in [first, second] {
-    expect tally(tab) == shown and planned.standing(tab) == (0, "")
+    expect tally(tab).lasting() == shown and average(tab) == figure and standing(tab) == (0, "")
   }
 
   expect_to_outlast_reload(first)
-  expect planned.standing(first) == (0, "")
+  expect standing(first) == (0, "")
 }
 
 // ## Any use of tabs
@@ -267,7 +247,7 @@ data Held { houses: Int, boards: Int, delivered: Int }
 
 fn held_by(tab: BrowserTab) -> Held {
   shown = tally(tab)
-  Held { houses: shown.houses, boards: boards_up(shown), delivered: shown.delivered }
+  Held { houses: shown.houses_reached(), boards: boards_up(shown), delivered: shown.delivered }
 }
 
 fn held_in(save: Save) -> Held {

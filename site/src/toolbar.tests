@@ -4,17 +4,14 @@ import ./lanes { office }
 import ./looking
 import ./opening { open_paused, open_saved, open_village, opening_world }
 import ./planned
+import ./reading { tally }
 
 with test_tabs
 
-fn delivered(tab: BrowserTab) -> Int {
-  tab.texts(css(".tally dd"))[1].to_int() else panic("it's a number")
-}
-
 fn delivered_in_twenty_seconds(tab: BrowserTab) -> Int {
-  before = delivered(tab)
+  before = tally(tab).delivered
   wait(20s)
-  delivered(tab) - before
+  tally(tab).delivered - before
 }
 
 test "the post can be paused and hurried, by a button or a key" {
@@ -32,16 +29,16 @@ test "the help can start a new village, and the old one outlasts a lost GPU" {
   tab = open_village()
   tab.click("Pause")
   wait(100ms)
-  (figures, picture) = (tab.texts(css(".tally dd")), samples(tab))
+  (figures, picture) = (tally(tab), samples(tab))
   tab.lose_gpu(missing_for: 1s)
   looking.skip(tab, 3s)
-  expect tab.texts(css(".tally dd")) == figures and samples(tab) == picture
+  expect tally(tab) == figures and samples(tab) == picture
 
   tab.click("How to play")
   tab.click("Start a new village")
   tab.click("Leave it")
   wait(300ms)
-  expect tab.texts(css(".tally dd")) != figures and samples(tab) != picture
+  expect tally(tab) != figures and samples(tab) != picture
 }
 
 fn samples(tab: BrowserTab) -> List<test_tabs.TestColor> {
@@ -51,13 +48,13 @@ fn samples(tab: BrowserTab) -> List<test_tabs.TestColor> {
 test "on a phone, the cards fit the window and leave the middle of the map clear" {
   set_time_limit(8m)
   tab = open_village(390, 800)
-  (tally, card, tools) = (
+  (top, card, tools) = (
     tab.bounding_box(css(".tally")),
     tab.bounding_box(css(".chosen")),
     tab.bounding_box(css(".toolbar")),
   )
-  expect [tally, card, tools].all(box => box.x >= 0 and box.x + box.width <= 390)
-  expect tally.y + tally.height < 220 and card.y > 500 and card.y + card.height < tools.y
+  expect [top, card, tools].all(box => box.x >= 0 and box.x + box.width <= 390)
+  expect top.y + top.height < 220 and card.y > 500 and card.y + card.height < tools.y
 }
 
 test "on a phone, the fullest tally and a sign's card leave room to play, and the help starts at its top" {
@@ -72,8 +69,8 @@ test "on a phone, the fullest tally and a sign's card leave room to play, and th
     tab.resize(width, height)
     for buttons in [["Write a letter", "Post it"], ["Close", "Inkiest sign"]] {
       for button in buttons { tab.click(button) }
-      (tally, card) = (tab.bounding_box(css(".tally")), tab.bounding_box(css(".chosen")))
-      expect card.y - (tally.y + tally.height) > room
+      (top, card) = (tab.bounding_box(css(".tally")), tab.bounding_box(css(".chosen")))
+      expect card.y - (top.y + top.height) > room
       expect tab.is_visible("Back to best") and tab.is_visible("Spare boards")
       expect not [".tally", ".chosen"].any(sheet => tab.overflows_horizontally(css(sheet)))
     }
@@ -107,11 +104,11 @@ test "with every lane rubbed out, letters only come back, and the paint is gone"
   }
 
   looking.skip(tab, 2s)
-  expect tab.texts(css(".tally dd"))[0].starts_with("0 of ")
+  expect tally(tab).houses == "0 of 351"
 
-  returned = tab.texts(css(".tally dd"))[2]
+  returned = tally(tab).came_back
   tab.set_gpu_drawing(false)
-  expect delivered_in_twenty_seconds(tab) == 0 and tab.texts(css(".tally dd"))[2] != returned
+  expect delivered_in_twenty_seconds(tab) == 0 and tally(tab).came_back != returned
   looking.skip(tab, 0s)
   expect looking.is_near(tab.color_at(looking.map, 300.0, 520.0), 0xf2ecd6, slack: 24)
 }

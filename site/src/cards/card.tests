@@ -12,16 +12,13 @@ import ../pictures { Kind, Pairing }
 import ../plainly
 import ../planned
 import ../pointing
+import ../reading { Tally, heading, news, pictures_shown, tally }
 import ../saves
 import ../signposts
 import ../survey
 import ../village { goose_house }
 
 with test_tabs
-
-fn pictures_shown(tab: BrowserTab) -> List<Text> { tab.texts(css(".chosen figcaption")) }
-
-fn news(tab: BrowserTab) -> Text { tab.texts(css(".chosen .news")).join("") }
 
 test "the first card follows the letter with the goose to its house" {
   set_time_limit(8m)
@@ -170,8 +167,6 @@ test "a letter whose lane is rubbed out under it is still delivered after Undo" 
   expect news(tab) == "Delivered!" and pictures_shown(tab) == ["red door", "goose", "pear tree"]
 }
 
-fn figures(tab: BrowserTab) -> List<Text> { tab.texts(css(".tally dd")) }
-
 test "the tally has the office's figures" {
   set_time_limit(8m)
   (tab, world) = (open_village(), opening_world())
@@ -188,13 +183,17 @@ test "the tally has the office's figures" {
   }
 
   expect walked > needed > 0
-  expect figures(tab) == [
-    "{reached} of {houses}",
-    "{post.delivered}",
-    "{post.returned}",
-    "{100 * (walked - needed) / walked}%",
-    "{7 + post.delivered / 25}",
-    "{25 - post.delivered % 25} deliveries",
+  expect tally(tab) == Tally {
+    houses: "{reached} of {houses}",
+    delivered: post.delivered,
+    came_back: post.returned,
+    in_vain: "{100 * (walked - needed) / walked}%",
+    spare_boards: 7 + post.delivered / 25,
+    next_board: "{25 - post.delivered % 25} deliveries",
+  }
+
+  expect tab.texts(css(".tally dt")) == [
+    "Houses on lanes", "Delivered", "Came back", "Steps in vain", "Spare boards", "Next board in",
   ]
 }
 
@@ -208,7 +207,7 @@ test "a sign's card has its pictures and its blame, and a board goes up and come
     else panic("there are signs")
   houses = lanes.spots_down(arm.branch).filter_map(spot => lanes.houses[spot])
   click_on_map(tab, arm.center())
-  expect tab.texts(css(".chosen h2")) == ["A sign for {houses.size} houses"]
+  expect heading(tab) == "A sign for {houses.size} houses"
   expect news(tab)
     == "It has lately misled {blame[arm.branch].letters} letters, and wasted {blame[arm.branch].steps} steps."
   expect tab.count(css(".pictures span:not(.absent)"))
@@ -228,7 +227,7 @@ test "a sign's card has its pictures and its blame, and a board goes up and come
 
   tab.click("Nail up door and tree")
   tab.click("Its pairs")
-  expect figures(tab)[4] == "{world.post.spare_boards() - 1}"
+  expect tally(tab).spare_boards == world.post.spare_boards() - 1
   expect tab.count(css(".pair")) == Set.of(houses.map(house => (house.door, house.tree))).size
   for house in houses {
     expect tab.is_visible(test_tabs.role(:img, "{house.door.label} and {house.tree.label}"))
@@ -280,7 +279,7 @@ test "after a reload no sign has any blame, so the button says so and leaves the
   tab.reload()
   for button in ["Pause", "Inkiest sign"] { tab.click(button) }
   expect tab.is_visible("No sign has misled anyone lately.")
-  expect tab.texts(css(".chosen h2")) == ["A letter"]
+  expect heading(tab) == "A letter"
 }
 
 test "it finds a sign that has all three boards, just while that still fools a house" {
@@ -290,7 +289,7 @@ test "it finds a sign that has all three boards, just while that still fools a h
   for board in planned.boards_by_size(village)[..60] { village.nail_up(board) }
   detours = survey.fooled_by(village.post.lanes, street)
   expect not detours.is_empty()
-  heading = "A sign for {village.post.lanes.houses_down(street)} houses"
+  its_heading = "A sign for {village.post.lanes.houses_down(street)} houses"
 
   // Strays that the sign lets by give it the most blame.
   strays = pictures.all_addresses()
@@ -308,10 +307,10 @@ test "it finds a sign that has all three boards, just while that still fools a h
   tab.click("Pause")
   looking.open_sign(tab, village.post.lanes, street)
   wasted = steps_wasted(tab)
-  expect tab.texts(css(".chosen h2")) == [heading]
+  expect heading(tab) == its_heading
 
   for button in ["Close", "Inkiest sign"] { tab.click(button) }
-  expect (tab.texts(css(".chosen h2")) == [heading]) == is_fooling
+  expect (heading(tab) == its_heading) == is_fooling
   expect is_fooling or 0 < steps_wasted(tab) < wasted
 }
 
@@ -323,19 +322,19 @@ test "the apprentice lays lanes until the player takes over" {
   set_time_limit(8m)
   tab = open_village()
   tab.set_gpu_drawing(false)
-  at_first = figures(tab)[0]
+  at_first = tally(tab).houses
   wait(20s)
-  expect figures(tab)[0] == at_first
+  expect tally(tab).houses == at_first
 
   tab.click("Apprentice at work")
   wait(30s)
-  later = figures(tab)[0]
+  later = tally(tab).houses
   expect later != at_first and tab.is_checked("Apprentice at work")
 
   tab.click("Inkiest sign")
   tab.click(css(".board:last-of-type button.small"))
   wait(20s)
-  expect figures(tab)[0] == later and not tab.is_checked("Apprentice at work")
+  expect tally(tab).houses == later and not tab.is_checked("Apprentice at work")
 }
 
 test "riding along keeps the letter in the middle of the window" {

@@ -5,19 +5,13 @@ import ../looking { click_on_map, open_sign, rabbit_and_birch }
 import ../opening { open_paused, open_saved, opening_world }
 import ../planned
 import ../pointing
+import ../reading { average_and_trend, notice_rows, tally }
 import ../signposts
 import ../world { World }
 
 with test_tabs
 
 const take_down_first = "Take down the notice for the yellow door, rabbit and birch"
-
-// The average, what the latest edit did to it, and the spare boards.
-fn tally(tab: BrowserTab) -> List<Text> {
-  tab.texts(css(".average")) + tab.texts(css(".trend")) + [tab.texts(css(".tally dd"))[4]]
-}
-
-fn notice_rows(tab: BrowserTab) -> List<Text> { tab.texts(css(".notices small")) }
 
 // The first village, paused, with the card open for the office's sign for 20 houses.
 fn open_sign_for_twenty() -> BrowserTab {
@@ -30,10 +24,12 @@ test "turning the costliest away pins its notice, and the card, the tally and it
   set_time_limit(8m)
   (tab, lanes) = (open_sign_for_twenty(), opening_world().post.lanes)
   tab.click("Apprentice at work")
-  expect tally(tab) == ["20.6", "8"] and notice_rows(tab).is_empty()
+  expect average_and_trend(tab) == "20.6" and tally(tab).spare_boards == 8
+  expect notice_rows(tab).is_empty()
 
   tab.click("Turn it away")
-  expect tally(tab) == ["20.1", "lowered", "7"] and not tab.is_checked("Apprentice at work")
+  expect average_and_trend(tab) == "20.1 lowered" and tally(tab).spare_boards == 7
+  expect not tab.is_checked("Apprentice at work")
   expect tab.texts(css(".fools")) == ["It fools 21 houses, for 248 steps."]
   expect tab.has_text(css(".costliest p"), "The costliest loses 22 steps.")
   expect tab.texts(css(".board small"))
@@ -52,7 +48,7 @@ test "turning the costliest away pins its notice, and the card, the tally and it
   tab.click("Turn it away")
   expect notice_rows(tab) == [24, 22].map(steps => "taking it down would add {steps} steps")
   tab.click(take_down_first)
-  expect tally(tab) == ["20.2", "raised", "7"]
+  expect average_and_trend(tab) == "20.2 raised" and tally(tab).spare_boards == 7
   expect notice_rows(tab) == ["taking it down would add 22 steps"]
 }
 
@@ -67,14 +63,14 @@ test "a notice needs a spare board, and then that board can't be nailed up" {
 
   tab = open_saved(village)
   open_sign(tab, lanes, street)
-  expect tally(tab).last() == "0" and tab.is_disabled("Turn it away")
+  expect tally(tab).spare_boards == 0 and tab.is_disabled("Turn it away")
 
   open_sign(tab, lanes, village.post.lanes.boards[0].branch)
   tab.click("Take down door and animal")
   open_sign(tab, lanes, street)
   expect not tab.is_disabled("Nail up door and tree")
   tab.click("Turn it away")
-  expect notice_rows(tab).size == 1 and tally(tab).last() == "0"
+  expect notice_rows(tab).size == 1 and tally(tab).spare_boards == 0
   expect tab.is_disabled("Nail up door and tree") and tab.is_disabled("Turn it away")
 }
 

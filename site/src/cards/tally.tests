@@ -1,28 +1,25 @@
 // The survey and the steps in vain, as the tally shows them.
-import test_tabs { BrowserTab, css, wait }
+import test_tabs { css, wait }
 import ../curves
 import ../grid
 import ../lanes { office }
 import ../looking { click_on_map, is_in_plain_sight, point_on_map, street_of_twenty }
 import ../opening { open_paused, opening_world }
 import ../paths
+import ../reading { average_and_trend, tally }
 import ../signposts
 
 with test_tabs
 
-fn average(tab: BrowserTab) -> Text {
-  (tab.texts(css(".average")) + tab.texts(css(".trend"))).join(" ")
-}
-
 test "the average follows each board at once, and says which way it went" {
   set_time_limit(8m)
   (tab, lanes) = (open_paused(), opening_world().post.lanes)
-  expect average(tab) == "20.6" and tab.count(css(".best")) == 0
+  expect average_and_trend(tab) == "20.6" and tab.count(css(".best")) == 0
   click_on_map(tab, signposts.arm_for(lanes, street_of_twenty(lanes)).center())
   tab.click("Nail up animal and tree")
-  expect average(tab) == "17.6 lowered"
+  expect average_and_trend(tab) == "17.6 lowered"
   tab.click("Take down animal and tree")
-  expect average(tab) == "20.6 raised"
+  expect average_and_trend(tab) == "20.6 raised"
 }
 
 test "the average follows rubbing out and Undo, and is a dash with no house on a lane" {
@@ -30,13 +27,13 @@ test "the average follows rubbing out and Undo, and is a dash with no house on a
   (tab, lanes) = (open_paused(), opening_world().post.lanes)
   tab.click("Rub out")
   click_on_map(tab, curves.lane_to(lanes, street_of_twenty(lanes)).at(0.7))
-  expect average(tab) == "12.0 lowered"
+  expect average_and_trend(tab) == "12.0 lowered"
     and tab.attribute(css(".stars"), "aria-label") == "0 of 3 stars"
   expect tab.texts(css(".next-star")) == ["Next star: every house on a lane."]
   tab.click("Undo")
-  expect average(tab) == "20.6 raised"
+  expect average_and_trend(tab) == "20.6 raised"
   for street in lanes.onward[office] { click_on_map(tab, curves.lane_to(lanes, street).at(0.7)) }
-  expect average(tab) == "–"
+  expect average_and_trend(tab) == "–"
 }
 
 test "a stroke of the pen is one edit, however many pieces it's drawn in" {
@@ -50,7 +47,7 @@ test "a stroke of the pen is one edit, however many pieces it's drawn in" {
   tab.pointer_down()
   for spot in way[1..] { point_on_map(tab, grid.place(spot)) }
   world.lay(way)
-  expect average(tab) == "{world.score.now.average()} raised"
+  expect average_and_trend(tab) == "{world.score.now.average()} raised"
 
   // The pen goes on to draw a stub each way. The second makes a fork, whose signs turn letters
   // away.
@@ -61,7 +58,7 @@ test "a stroke of the pen is one edit, however many pieces it's drawn in" {
   }
 
   expect world.score.trend() == :lowered
-  expect average(tab) == "{world.score.now.average()} raised"
+  expect average_and_trend(tab) == "{world.score.now.average()} raised"
 }
 
 test "after a reload, the steps in vain are a dash until a letter has been delivered" {
@@ -69,18 +66,16 @@ test "after a reload, the steps in vain are a dash until a letter has been deliv
   (tab, lanes) = (open_paused(), opening_world().post.lanes)
   click_on_map(tab, signposts.arm_for(lanes, street_of_twenty(lanes)).center())
   tab.click("Turn it away")
-  expect figures(tab)[3] == "34%"
+  expect tally(tab).in_vain == "34%"
   tab.reload()
   tab.click("Pause")
-  expect figures(tab)[1] == "32" and figures(tab)[3] == "–"
+  expect tally(tab).delivered == 32 and tally(tab).in_vain == "–"
 
   tab.click("Pause")
-  while figures(tab)[1] == "32" {
-    expect figures(tab)[3] == "–"
+  while tally(tab).delivered == 32 {
+    expect tally(tab).in_vain == "–"
     wait(100ms)
   }
 
-  expect figures(tab)[3].strip_suffix("%")?.to_int() is not none
+  expect tally(tab).in_vain.strip_suffix("%")?.to_int() is not none
 }
-
-fn figures(tab: BrowserTab) -> List<Text> { tab.texts(css(".tally dd")) }
