@@ -6,7 +6,7 @@ import ./looking { click_on_map, open_sign }
 import ./opening { open_saved, open_village }
 import ./planned
 import ./pointing
-import ./reading { heading }
+import ./reading { heading, notice_rows }
 import ./survey
 import ./world { World }
 
@@ -94,6 +94,61 @@ fn with_three_notices(take village: World) -> World {
   }
 
   village
+}
+
+test "on an upright phone, the cards fit the window and leave the middle of the map clear" {
+  set_time_limit(8m)
+  tab = open_village(390, 800)
+  (top, card, tools) = (
+    tab.bounding_box(css(".tally")),
+    tab.bounding_box(css(".chosen")),
+    tab.bounding_box(css(".toolbar")),
+  )
+  expect [top, card, tools].all(box => box.x >= 0 and box.x + box.width <= 390)
+  expect top.y + top.height < 220 and card.y > 500 and card.y + card.height < tools.y
+}
+
+test "on an upright phone, the fullest tally and a sign's card leave room to play, and the help starts at its top" {
+  set_time_limit(8m)
+  var village = planned.village(down_to: 100)
+  _ = village.rub_out(village.post.lanes.onward[office][0])
+  tab = open_saved(village)
+  tab.click("Hurry")
+  wait(10s)
+  tab.click("Pause")
+  for (width, height, room) in [(390, 800, 320.0), (360, 640, 190.0)] {
+    tab.resize(width, height)
+    for buttons in [["Write a letter", "Post it"], ["Close", "Inkiest sign"]] {
+      for button in buttons { tab.click(button) }
+      (top, card) = (tab.bounding_box(css(".tally")), tab.bounding_box(css(".chosen")))
+      expect card.y - (top.y + top.height) > room
+      expect tab.is_visible("Back to best") and tab.is_visible("Spare boards")
+      expect not [".tally", ".chosen"].any(sheet => tab.overflows_horizontally(css(sheet)))
+    }
+
+    expect tab.count(css(".costliest")) == 1
+  }
+
+  tab.click("How to play")
+  expect tab.bounding_box(css(".help h2")).y > 0
+}
+
+test "on an upright phone, a card with many notices leaves room to play, and each can be reached" {
+  set_time_limit(8m)
+  village = planned.village(down_to: 100)
+  tab = open_saved(village)
+  open_sign(tab, village.post.lanes, village.post.lanes.onward[office][0])
+  for _ in 0..12 { tab.click("Turn it away") }
+  for (width, height, room) in [(390, 800, 320.0), (360, 640, 190.0)] {
+    tab.resize(width, height)
+    tab.click("Turn it away")
+    tab.click(css(".notices li:last-child button"))
+    (top, card) = (tab.bounding_box(css(".tally")), tab.bounding_box(css(".chosen")))
+    expect tab.is_visible("Back to best") and card.y - (top.y + top.height) > room
+    expect not tab.overflows_horizontally(css(".chosen"))
+  }
+
+  expect notice_rows(tab).size == 12
 }
 
 test "on a phone held sideways, no card hides another, a control or all of the map" {

@@ -2,8 +2,12 @@
 import shading { Vec2 }
 import test_tabs { BrowserTab, TestColor, css, wait }
 import ./camera { Camera }
+import ./curves
 import ./lanes { Lanes, Spot, office }
+import ./opening { opening_world }
 import ./pictures { Address }
+import ./pointing
+import ./reading { notice_rows }
 import ./signposts
 import ./world { World }
 
@@ -71,4 +75,34 @@ pub fn is_near(color: TestColor, hex: Int, slack: Int = 16) -> Bool {
   [(color.r, hex / 0x10000), (color.g, hex / 0x100 % 0x100), (color.b, hex % 0x100)].all(
     ((seen, wanted)) => (Int(seen) - wanted).abs() <= slack
   )
+}
+
+// ## Playing
+
+// The houses in view that have no lane at first, from the south up.
+pub fn gates_in_view() -> List<Spot> {
+  first = opening_world()
+  first.houses_without_lanes().reversed().filter(gate => {
+    at = pointing.middle_of_building(gate)
+    is_in_plain_sight(first, at) and in_window(at).y > 300
+  })
+}
+
+pub fn join_house(tab: BrowserTab, which: Int) {
+  click_on_map(tab, pointing.middle_of_building(gates_in_view()[which]))
+  tab.click("Lay a lane to it")
+}
+
+// Rubs out the first of the high streets.
+pub fn rub_out_street(tab: BrowserTab, of: World) {
+  tab.click("Rub out")
+  click_on_map(tab, curves.lane_to(of.post.lanes, of.post.lanes.onward[office][0]).at(0.7))
+}
+
+// Opens a sign's card, and reads its notices' rows.
+pub fn notices_on(tab: BrowserTab, of: World, branch: Spot) -> List<Text> {
+  tab.click("Draw lanes")
+  open_sign(tab, of.post.lanes, branch)
+  expect tab.count(css(".fools")) == 1
+  notice_rows(tab)
 }

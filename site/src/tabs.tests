@@ -1,13 +1,16 @@
-// What the browser keeps as tabs are opened, hidden, shown and closed.
+// What tabs share, and what the browser keeps as they're opened, hidden, shown and closed.
 import json
 import random
-import test_tabs { BrowserTab, wait }
+import test_tabs { BrowserTab, css, wait }
 import ./curves
+import ./grid
 import ./lanes { office }
-import ./looking { click_on_map }
-import ./opening { open_saved, open_saved_text, open_untouched, opening_world }
+import ./looking { click_on_map, gates_in_view, join_house, notices_on, rub_out_street }
+import ./opening { open_paused, open_saved, open_saved_text, open_untouched, opening_world }
 import ./planned
-import ./reading { Tally, average, expect_to_outlast_reload, is_kept, kept, standing, tally }
+import ./reading {
+  Tally, average, average_and_trend, expect_to_outlast_reload, kept, standing, tally,
+}
 import ./saves { Save }
 import ./world { World }
 
@@ -26,6 +29,100 @@ fn watch_in_a_hurry(tab: BrowserTab, time: Duration) {
   wait(time)
   tab.click("Pause")
 }
+
+// ## One village
+
+test "two tabs share one village, so neither undoes the other's work" {
+  set_time_limit(8m)
+  (left, right) = (open_paused(), open_paused())
+  join_house(left, 0)
+  wait(200ms)
+  expect tally(right).houses == tally(left).houses == "51 of 351"
+  looking.skip(right, 0s)
+  expect looking.is_near(looking.color_on_map(right, grid.place(gates_in_view()[0])), 0xf7e9c4)
+  right.set_gpu_drawing(false)
+  join_house(right, 1)
+  wait(200ms)
+  joined = tally(right).houses
+  expect joined != "51 of 351" and tally(left).houses == joined
+
+  // Both run on, and each delivers its own letters.
+  before = (tally(left).delivered, tally(right).delivered)
+  for tab in [left, right] { tab.click("Pause") }
+  wait(20s)
+  expect tally(left).delivered != before.0 and tally(right).delivered != before.1
+  left.reload()
+  expect tally(left).houses == joined and tally(right).houses == joined
+}
+
+test "a notice goes with its sign, comes back with Undo, and outlasts a reload and a second tab" {
+  set_time_limit(8m)
+  (tab, first) = (open_paused(), opening_world())
+  street = looking.street_of_twenty(first.post.lanes)
+  pinned: List<Text> = ["taking it down would add 24 steps"]
+  expect notices_on(tab, first, street).is_empty() and tally(tab).spare_boards == 8
+  tab.click("Turn it away")
+  expect tally(tab).spare_boards == 7
+
+  tab.click("Rub out")
+  click_on_map(tab, curves.lane_to(first.post.lanes, street).at(0.7))
+  expect tally(tab).houses == "30 of 351" and tally(tab).spare_boards == 8
+  tab.click("Undo")
+  expect notices_on(tab, first, street) == pinned
+  expect average(tab) == "20.1" and tally(tab).spare_boards == 7
+
+  tab.reload()
+  tab.click("Pause")
+  other = open_paused()
+  for either in [tab, other] {
+    expect notices_on(either, first, street) == pinned and average_and_trend(either) == "20.1"
+  }
+
+  other.click(css(".notices button"))
+  wait(200ms)
+  expect average_and_trend(other) == "20.6 raised" and tally(other).spare_boards == 8
+  expect average_and_trend(tab) == "20.6" and notices_on(tab, first, street).is_empty()
+
+  // A tab that's already open hears of a new one, too.
+  tab.click("Turn it away")
+  wait(200ms)
+  expect average_and_trend(other) == "20.1" and notices_on(other, first, street) == pinned
+}
+
+test "the apprentice's switch is the same in both tabs, whichever it's pressed in" {
+  set_time_limit(8m)
+  first = open_and_pin()
+  first.click("Apprentice at work")
+  second = open_untouched()
+  expect [first, second].all(tab => tab.is_checked("Apprentice at work"))
+  for (pressed_in, is_on) in [(first, false), (second, true)] {
+    pressed_in.click("Apprentice at work")
+    wait(250ms)
+    expect [first, second].all(tab => tab.is_checked("Apprentice at work") == is_on)
+  }
+}
+
+test "a hidden tab follows a rubbing out and its Undo, and doesn't take that Undo away" {
+  set_time_limit(8m)
+  (first, lanes) = (open_and_pin(), opening_world().post.lanes)
+  second = open_untouched()
+  second.hide()
+  first.click("Rub out")
+  click_on_map(first, curves.lane_to(lanes, looking.street_of_twenty(lanes)).at(0.7))
+  wait(2s)
+  for tab in [first, second] {
+    expect tally(tab).houses == "30 of 351" and average(tab) == "12.0"
+  }
+
+  first.click("Undo")
+  wait(250ms)
+  for tab in [first, second] {
+    expect tally(tab).houses == "50 of 351" and average(tab) == "20.1"
+    expect tally(tab).spare_boards == 7
+  }
+}
+
+// ## Tabs that come, go and fall behind
 
 type Second = hides_the_first | is_beside_it | outlasts_it
 
@@ -147,72 +244,53 @@ test "a hidden tab saves nothing of its own, and two that run add up their deliv
   expect 2 * (tally(first).delivered - alone) > 3 * (alone - start)
 }
 
-test "a village that's only watched is kept from its first star" {
+// ## Stars and the best plan
+
+test "the stars and the best figure survive rubbing out, a second tab and a reload" {
   set_time_limit(8m)
-  tab = open_untouched()
-  tab.click("Hurry")
-  wait(10s)
-  expect not is_kept(tab)
-  expect test_tabs.becomes_true(10m, () => standing(tab).0 > 0)
-  tab.click("Pause")
-  expect_to_outlast_reload(tab)
+  village = planned.village(down_to: 35)
+  left = open_saved(village)
+  expect standing(left) == (2, "34.9")
+  expect left.texts(css(".next-star")) == ["Next star: every house, at 27 or less."]
+  right = open_paused()
+  rub_out_street(right, village)
+  wait(200ms)
+  expect tally(left).houses == tally(right).houses and tally(left).houses != "351 of 351"
+  expect standing(left) == standing(right) == (2, "34.9")
+  left.reload()
+  expect standing(left) == (2, "34.9")
 }
 
-test "the apprentice's first chore comes after eight seconds, and isn't saved" {
+test "when two tabs save at the same moment, the better of their best plans is kept" {
   set_time_limit(8m)
-  tab = open_untouched()
-  wait(6750ms)
-  expect average(tab) == "20.6" and tally(tab).spare_boards == 8
-  wait(2s)
-  expect average(tab) == "17.6" and tally(tab).spare_boards == 7
-  expect not is_kept(tab)
-}
+  (better, worse) = (planned.village(down_to: 35), planned.village(down_to: 39))
+  is_ours_better = each(true, false)
+  tab = open_saved(if is_ours_better { better } else { worse })
 
-test "a save that can't be read opens as the first village, and is set aside at the next save" {
-  set_time_limit(8m)
-  (cut_short, lanes) = (`{"plan":`, opening_world().post.lanes)
-  tab = open_saved_text(cut_short)
-  expect tally(tab).houses == "50 of 351"
-  expect tally(tab).delivered == 32 and average(tab) == "20.6"
-
-  looking.open_sign(tab, lanes, looking.street_of_twenty(lanes))
-  tab.click("Turn it away")
-  expect tab.stored(:local, "village.unread") == cut_short
+  // If ours is better, theirs lands on top of it. Otherwise this tab saves before it has heard.
+  theirs = (if is_ours_better { worse } else { better }).to_save(false)
+  tab.store(:local, "village", json.encode(theirs), is_heard: is_ours_better)
+  if not is_ours_better { rub_out_street(tab, worse) }
+  wait(200ms)
+  expect standing(tab) == (2, "34.9")
   tab.reload()
-  expect average(tab) == "20.1"
+  expect standing(tab) == (2, "34.9") and (tally(tab).houses == "351 of 351") == is_ours_better
 }
 
-test "the apprentice's switch is the same in both tabs, whichever it's pressed in" {
+test "a star that the apprentice earns is saved, even after another tab has saved" {
   set_time_limit(8m)
-  first = open_and_pin()
-  first.click("Apprentice at work")
-  second = open_untouched()
-  expect [first, second].all(tab => tab.is_checked("Apprentice at work"))
-  for (pressed_in, is_on) in [(first, false), (second, true)] {
-    pressed_in.click("Apprentice at work")
-    wait(250ms)
-    expect [first, second].all(tab => tab.is_checked("Apprentice at work") == is_on)
-  }
-}
+  var village = planned.joined_village()
+  _ = village.rub_out(planned.last_house_in_view(village))
+  save = Save { ..village.to_save(true), received: List.filled(lanes.spot_count, 0), best: none }
+  tab = open_saved_text(json.encode(save))
 
-test "a hidden tab follows a rubbing out and its Undo, and doesn't take that Undo away" {
-  set_time_limit(8m)
-  (first, lanes) = (open_and_pin(), opening_world().post.lanes)
-  second = open_untouched()
-  second.hide()
-  first.click("Rub out")
-  click_on_map(first, curves.lane_to(lanes, looking.street_of_twenty(lanes)).at(0.7))
-  wait(2s)
-  for tab in [first, second] {
-    expect tally(tab).houses == "30 of 351" and average(tab) == "12.0"
-  }
-
-  first.click("Undo")
-  wait(250ms)
-  for tab in [first, second] {
-    expect tally(tab).houses == "50 of 351" and average(tab) == "20.1"
-    expect tally(tab).spare_boards == 7
-  }
+  // The other tab is then closed.
+  tab.store(:local, "village", json.encode(Save { ..save, returned: 99 }))
+  expect standing(tab).0 == 0
+  tab.click("Hurry")
+  expect test_tabs.becomes_true(30s, () => standing(tab).0 == 1)
+  tab.reload()
+  expect standing(tab).0 == 1
 }
 
 test "going back does nothing, if another tab started a new village during the question" {

@@ -1,10 +1,15 @@
+// The toolbar's buttons, and the zoom buttons beside it.
+import json
 import test_tabs { BrowserTab, css, wait }
 import ./curves
-import ./lanes { office }
+import ./lanes { Board, office }
 import ./looking
-import ./opening { open_paused, open_saved, open_village, opening_world }
+import ./opening { open_paused, open_saved_text, open_village, opening_world }
+import ./pictures
 import ./planned
-import ./reading { tally }
+import ./reading { heading, news, tally }
+import ./saves
+import ./survey
 
 with test_tabs
 
@@ -45,41 +50,10 @@ fn samples(tab: BrowserTab) -> List<test_tabs.TestColor> {
   List.filled_by(6, k => tab.color_at(looking.map, 300.0 + F64(k) * 110.0, 520.0))
 }
 
-test "on a phone, the cards fit the window and leave the middle of the map clear" {
+test "the help explains the survey, the stars, notices and fingers" {
   set_time_limit(8m)
-  tab = open_village(390, 800)
-  (top, card, tools) = (
-    tab.bounding_box(css(".tally")),
-    tab.bounding_box(css(".chosen")),
-    tab.bounding_box(css(".toolbar")),
-  )
-  expect [top, card, tools].all(box => box.x >= 0 and box.x + box.width <= 390)
-  expect top.y + top.height < 220 and card.y > 500 and card.y + card.height < tools.y
-}
-
-test "on a phone, the fullest tally and a sign's card leave room to play, and the help starts at its top" {
-  set_time_limit(8m)
-  var village = planned.village(down_to: 100)
-  _ = village.rub_out(village.post.lanes.onward[office][0])
-  tab = open_saved(village)
-  tab.click("Hurry")
-  wait(10s)
-  tab.click("Pause")
-  for (width, height, room) in [(390, 800, 320.0), (360, 640, 190.0)] {
-    tab.resize(width, height)
-    for buttons in [["Write a letter", "Post it"], ["Close", "Inkiest sign"]] {
-      for button in buttons { tab.click(button) }
-      (top, card) = (tab.bounding_box(css(".tally")), tab.bounding_box(css(".chosen")))
-      expect card.y - (top.y + top.height) > room
-      expect tab.is_visible("Back to best") and tab.is_visible("Spare boards")
-      expect not [".tally", ".chosen"].any(sheet => tab.overflows_horizontally(css(sheet)))
-    }
-
-    expect tab.count(css(".costliest")) == 1
-  }
-
+  tab = open_paused()
   tab.click("How to play")
-  expect tab.bounding_box(css(".help h2")).y > 0
   for words in [
     "worst walk",
     "fools",
@@ -126,4 +100,61 @@ test "the map stays where Show all puts it, once there's no letter to ride along
   picture = samples(tab)
   looking.skip(tab, 3s)
   expect samples(tab) == picture
+}
+
+// ## Inkiest sign
+
+test "a button finds the sign that has wasted the most steps" {
+  set_time_limit(8m)
+  (tab, world) = (open_village(), opening_world())
+  tab.click("Inkiest sign")
+  most = world.ink.blame().values().map(blame => blame.steps).max() else 0
+  expect news(tab).ends_with("wasted {most} steps.")
+}
+
+test "after a reload no sign has any blame, so the button says so and leaves the card open" {
+  set_time_limit(8m)
+  (tab, lanes) = (open_paused(), opening_world().post.lanes)
+  looking.open_sign(tab, lanes, looking.street_of_twenty(lanes))
+  tab.click("Turn it away")
+  tab.reload()
+  for button in ["Pause", "Inkiest sign"] { tab.click(button) }
+  expect tab.is_visible("No sign has misled anyone lately.")
+  expect heading(tab) == "A letter"
+}
+
+test "it finds a sign that has all three boards, just while that still fools a house" {
+  set_time_limit(8m)
+  var village = planned.joined_village()
+  street = planned.boards_by_size(village)[0].branch
+  for board in planned.boards_by_size(village)[..60] { village.nail_up(board) }
+  detours = survey.fooled_by(village.post.lanes, street)
+  expect not detours.is_empty()
+  its_heading = "A sign for {village.post.lanes.houses_down(street)} houses"
+
+  // Strays that the sign lets by give it the most blame.
+  strays = pictures.all_addresses()
+    .filter(it => village.post.lanes.home_of(it) is none and village.post.lanes.allows(street, it))
+  is_fooling = each(true, false)
+  if not is_fooling {
+    for detour in detours {
+      village.nail_up(Board { branch: street, face: :notice(detour.address) })
+    }
+  }
+
+  tab = open_saved_text(json.encode(saves.Save { ..village.to_save(false), out: strays }))
+  tab.click("Hurry")
+  wait(20s)
+  tab.click("Pause")
+  looking.open_sign(tab, village.post.lanes, street)
+  wasted = steps_wasted(tab)
+  expect heading(tab) == its_heading
+
+  for button in ["Close", "Inkiest sign"] { tab.click(button) }
+  expect (heading(tab) == its_heading) == is_fooling
+  expect is_fooling or 0 < steps_wasted(tab) < wasted
+}
+
+fn steps_wasted(tab: BrowserTab) -> Int {
+  news(tab).cut_text("wasted ").1?.cut(' ').0.to_int() else 0
 }

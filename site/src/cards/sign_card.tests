@@ -1,15 +1,87 @@
-// A sign's notices, and its line about earlier signs. The rest of its card is in card.tests.
-import test_tabs { BrowserTab, css }
+// A sign's card: its pictures, its blame, its boards and its notices.
+import shading { vec2 }
+import test_tabs { BrowserTab, css, wait }
 import ../curves
-import ../looking { click_on_map, open_sign, rabbit_and_birch }
-import ../opening { open_paused, open_saved, opening_world }
+import ../looking {
+  click_on_map, color_on_map, is_in_plain_sight, is_near, open_sign, rabbit_and_birch,
+}
+import ../opening { open_paused, open_saved, open_village, opening_world }
+import ../plainly
 import ../planned
 import ../pointing
-import ../reading { average_and_trend, notice_rows, tally }
+import ../reading { average_and_trend, heading, news, notice_rows, pictures_shown, tally }
 import ../signposts
 import ../world { World }
 
 with test_tabs
+
+test "a sign's card has its pictures and its blame, and a board goes up and comes down" {
+  set_time_limit(8m)
+  (tab, world) = (open_village(), opening_world())
+  (lanes, blame) = (world.post.lanes, world.ink.blame())
+  arm = signposts.all_arms(lanes)
+      .filter(it => is_in_plain_sight(world, it.center()))
+      .max_by(it => blame.get(it.branch)?.steps else 0)
+    else panic("there are signs")
+  houses = lanes.spots_down(arm.branch).filter_map(spot => lanes.houses[spot])
+  click_on_map(tab, arm.center())
+  expect heading(tab) == "A sign for {houses.size} houses"
+  expect news(tab)
+    == "It has lately misled {blame[arm.branch].letters} letters, and wasted {blame[arm.branch].steps} steps."
+  expect tab.count(css(".pictures span:not(.absent)"))
+    == Set.of(houses.flat_map(house => [house.door, house.animal, house.tree])).size
+  for picture in houses.flat_map(house => [house.door, house.animal, house.tree]) {
+    expect tab.attribute(
+      css(".pictures span:nth-child({Int(picture) + 1}):not(.absent) svg"),
+      "aria-label",
+    ) == picture.label
+  }
+
+  expect tab.texts(css(".board small")) == Pairing.all.map(pairing => {
+    var boarded = copy lanes
+    expect boarded.nail_up(Board { branch: arm.branch, face: :pairs(pairing) })
+    "would save {plainly.sum_of_worst_walks(lanes) - plainly.sum_of_worst_walks(boarded)} steps"
+  })
+
+  tab.click("Nail up door and tree")
+  tab.click("Its pairs")
+  expect tally(tab).spare_boards == world.post.spare_boards() - 1
+  expect tab.count(css(".pair")) == Set.of(houses.map(house => (house.door, house.tree))).size
+  for house in houses {
+    expect tab.is_visible(test_tabs.role(:img, "{house.door.label} and {house.tree.label}"))
+  }
+
+  wait(100ms)
+  expect is_near(color_on_map(tab, arm.place(vec2(0, 10.2)) + vec2(0, -2.4)), 0x2f8fd0, slack: 50)
+
+  tab.click("Take down door and tree")
+  expect tab.count(css(".pair")) == 0 and not tab.is_disabled("Nail up door and tree")
+}
+
+test "a sign's card says whom it fools and what each board is worth, and follows an edit at once" {
+  set_time_limit(8m)
+  (tab, lanes) = (open_paused(), opening_world().post.lanes)
+  click_on_map(tab, signposts.arm_for(lanes, looking.street_of_twenty(lanes)).center())
+  expect tab.texts(css(".fools")) == ["It fools 22 houses, for 272 steps."]
+  expect pictures_shown(tab) == ["yellow door", "rabbit", "birch"]
+  expect tab.texts(css(".costliest p"))
+    == ["The costliest loses 24 steps. The map marks its pictures down the branch."]
+  expect tab.texts(css(".board small"))
+    == ["would save 102 steps", "would save 120 steps", "would save 150 steps"]
+
+  tab.click("Nail up animal and tree")
+  expect tab.texts(css(".fools")) == ["It fools 8 houses, for 122 steps."]
+  expect tab.texts(css(".board small"))
+    == ["would save 30 steps", "would save 98 steps", "taking it down would add 150 steps"]
+
+  // A sign for one house has just that house's pictures.
+  arm = signposts.all_arms(lanes).last_where(it => lanes.houses_down(it.branch) == 1)
+    else panic("there are many")
+  click_on_map(tab, arm.center())
+  expect tab.texts(css(".fools")) == ["It fools no house."] and pictures_shown(tab).is_empty()
+}
+
+// ## Notices
 
 const take_down_first = "Take down the notice for the yellow door, rabbit and birch"
 
@@ -105,6 +177,8 @@ test "a notice's row says so while its house is down the branch" {
   expect notice_rows(tab).size == 1 and tab.count(css(".notices p")) == 0
 }
 
+// ## The line about earlier signs
+
 // The first figure, those of the boards' rows, and whether there's a line to explain the gap.
 fn figures(tab: BrowserTab) -> (List<Text>, Bool) {
   (
@@ -130,22 +204,4 @@ test "a card says why, just when a board would save more than the fooled houses 
   tab.click("Nail up animal and tree")
   expect figures(tab)
     == (["It fools no house."] + savings([0, 0]) + ["taking it down would add 14 steps"], false)
-}
-
-test "on a phone, a card with many notices leaves room to play, and each can be reached" {
-  set_time_limit(8m)
-  village = planned.village(down_to: 100)
-  tab = open_saved(village)
-  open_sign(tab, village.post.lanes, village.post.lanes.onward[lanes.office][0])
-  for _ in 0..12 { tab.click("Turn it away") }
-  for (width, height, room) in [(390, 800, 320.0), (360, 640, 190.0)] {
-    tab.resize(width, height)
-    tab.click("Turn it away")
-    tab.click(css(".notices li:last-child button"))
-    (top, card) = (tab.bounding_box(css(".tally")), tab.bounding_box(css(".chosen")))
-    expect tab.is_visible("Back to best") and card.y - (top.y + top.height) > room
-    expect not tab.overflows_horizontally(css(".chosen"))
-  }
-
-  expect notice_rows(tab).size == 12
 }

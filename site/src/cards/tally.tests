@@ -1,15 +1,45 @@
-// The survey and the steps in vain, as the tally shows them.
+// The office's figures and the survey, as the tally shows them.
 import test_tabs { css, wait }
 import ../curves
 import ../grid
 import ../lanes { office }
 import ../looking { click_on_map, is_in_plain_sight, point_on_map, street_of_twenty }
-import ../opening { open_paused, opening_world }
+import ../opening { open_paused, open_village, opening_world }
 import ../paths
-import ../reading { average_and_trend, tally }
+import ../reading { Tally, average_and_trend, tally }
 import ../signposts
 
 with test_tabs
+
+test "the tally has the office's figures" {
+  set_time_limit(8m)
+  (tab, world) = (open_village(), opening_world())
+  (post, reached) = (world.post, world.post.lanes.houses_reached())
+  houses = reached + world.houses_without_lanes().size
+  expect post.delivered != post.returned
+
+  // A delivered letter only needed the steps on the way to its house.
+  var walked = 0, needed = 0
+  for ending in world.logbook.endings {
+    gate = ending.gate else continue
+    walked += ending.walker.steps
+    needed += post.lanes.routes[gate].size - 1
+  }
+
+  expect walked > needed > 0
+  expect tally(tab) == Tally {
+    houses: "{reached} of {houses}",
+    delivered: post.delivered,
+    came_back: post.returned,
+    in_vain: "{100 * (walked - needed) / walked}%",
+    spare_boards: 7 + post.delivered / 25,
+    next_board: "{25 - post.delivered % 25} deliveries",
+  }
+
+  expect tab.texts(css(".tally dt")) == [
+    "Houses on lanes", "Delivered", "Came back", "Steps in vain", "Spare boards", "Next board in",
+  ]
+}
 
 test "the average follows each board at once, and says which way it went" {
   set_time_limit(8m)
