@@ -153,7 +153,7 @@ pub fn choose(thing: Thing?) { @chosen = thing }
 pub fn post_letter(address: Address) { @chosen = :letter(@world.send(address)) }
 
 pub fn find_inkiest_sign() {
-  branch = @world.ink.worst_sign(@world.post.lanes)
+  branch = @world.ink.inkiest_sign(@world.post.lanes)
     else return toasts.show("No sign has misled anyone lately.")
   (@chosen, @found_sign) = (:sign(branch), branch)
 }

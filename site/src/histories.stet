@@ -8,6 +8,7 @@ import ./post { Post }
 // There's a case for each method that changes a Post. If one is added without a case, the claims on
 // Post itself still stop it from losing a letter or making a search longer.
 pub type Event =
+  | count_in(Size, Size)
   | send(Address, Size)
   | step(Int)
   | lay(Spot, Spot)
@@ -73,6 +74,7 @@ fn apply(edit post: Post, event: Event) {
   }
 
   match event {
+    :count_in(delivered, returned) => post.count_in(delivered, returned)
     :send(address, whim) => _ = post.send(address, whim: whim)
     :step(id) => if post.trips.has(id) { _ = post.step(id) }
     :lay(from, to) => _ = post.lay(from, to)

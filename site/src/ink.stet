@@ -68,8 +68,9 @@ fn Blame.add(edit self, mistake: Mistake) {
   @steps += mistake.steps
 }
 
-// The sign that has wasted the most steps. Those that can still be helped come first.
-pub fn Ink.worst_sign(self, lanes: Lanes) -> Spot? {
+// The sign that the button "Inkiest sign" finds. Those that can still be helped come first, and
+// then those that have wasted the most steps. So it needn't be the one that has the red blot.
+pub fn Ink.inkiest_sign(self, lanes: Lanes) -> Spot? {
   // It finds a sign that has misled a letter, whenever there is one.
   claim if result is some(branch) { @blame().has(branch) } else { @blame().is_empty() }
 

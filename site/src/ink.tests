@@ -9,14 +9,14 @@ fn stained() -> Ink {
   ink
 }
 
-test "the worst sign is the one that wasted the most steps, until that's forgotten" {
+test "the inkiest sign is the one that wasted the most steps, until that's forgotten" {
   var ink = stained()
   lanes = hamlet.with_lanes()
-  expect ink.blame()[2] == Blame { letters: 2, steps: 8 } and ink.worst_sign(lanes) == 6
+  expect ink.blame()[2] == Blame { letters: 2, steps: 8 } and ink.inkiest_sign(lanes) == 6
   ink.fade(75)
-  expect ink.blame()[2] == Blame { letters: 1, steps: 4 } and ink.worst_sign(lanes) == 2
+  expect ink.blame()[2] == Blame { letters: 1, steps: 4 } and ink.inkiest_sign(lanes) == 2
   ink.fade(95)
-  expect ink.worst_sign(lanes) is none
+  expect ink.inkiest_sign(lanes) is none
 }
 
 test "a board is credited with just the letters that it would have turned away" {
@@ -35,7 +35,7 @@ test "a sign that has all its boards, and fools no house, is passed over" {
     expect lanes.nail_up(Board { branch: 6, face: :pairs(pairing) })
   }
 
-  expect stained().worst_sign(lanes) == 2
+  expect stained().inkiest_sign(lanes) == 2
 }
 
 test "a notice doesn't count as one of those boards" {
@@ -45,7 +45,7 @@ test "a notice doesn't count as one of those boards" {
   }
 
   expect lanes.nail_up(Board { branch: 6, face: :notice(goose_and_pear) })
-  expect stained().worst_sign(lanes) == 6
+  expect stained().inkiest_sign(lanes) == 6
 }
 
 test "a sign that has all its boards is still found, if no other has misled anyone" {
@@ -55,5 +55,5 @@ test "a sign that has all its boards is still found, if no other has misled anyo
   }
 
   ink.fade(75)
-  expect ink.blame().keys() == [2] and ink.worst_sign(lanes) == 2
+  expect ink.blame().keys() == [2] and ink.inkiest_sign(lanes) == 2
 }

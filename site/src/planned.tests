@@ -65,7 +65,7 @@ fn steps_from_office() -> Map<Spot, Int> {
   distances
 }
 
-// Every board that could go up, starting with those for the largest branches.
+// Every board of pairs that could go up, starting with those for the largest branches.
 pub fn boards_by_size(world: World) -> List<Board> {
   lanes = world.post.lanes
   grid.all_spots()

@@ -14,11 +14,12 @@ Notice is Json
 pub data Plan {
   seed: Int,
   lanes: List<(Spot, Spot)>,
-  boards: List<BoardOfPairs>,
+  boards_of_pairs: List<BoardOfPairs>,
   notices: List<Notice> = [],
 }
 
-Plan is Json
+// When this was first saved, there were no notices, so every board had pairs.
+Plan is Json { boards_of_pairs as "boards" }
 
 // `received` counts each house's letters, `missed` has the houses that are owed one, and `out` has
 // the letters that were still searching. `best` is surveyed afresh when it's read, which gives the
@@ -38,10 +39,10 @@ pub data Save {
 Save is Json
 
 pub fn Plan.new(seed: Int, lanes: Lanes) -> Plan {
-  var plan = Plan { seed, lanes: lanes.pieces(), boards: [], notices: [] }
+  var plan = Plan { seed, lanes: lanes.pieces(), boards_of_pairs: [], notices: [] }
   for board in lanes.boards {
     match board.face {
-      :pairs(pairing) => plan.boards.push(BoardOfPairs { branch: board.branch, pairing })
+      :pairs(pairing) => plan.boards_of_pairs.push(BoardOfPairs { branch: board.branch, pairing })
       :notice(address) => plan.notices.push(Notice { branch: board.branch, address })
     }
   }
@@ -50,7 +51,7 @@ pub fn Plan.new(seed: Int, lanes: Lanes) -> Plan {
 }
 
 pub fn Plan.all_boards(self) -> List<Board> {
-  @boards.map(board => Board { branch: board.branch, face: :pairs(board.pairing) })
+  @boards_of_pairs.map(board => Board { branch: board.branch, face: :pairs(board.pairing) })
     + @notices.map(notice => Board { branch: notice.branch, face: :notice(notice.address) })
 }
 

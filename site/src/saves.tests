@@ -60,6 +60,12 @@ fn saved_and_resumed(world: World) -> World {
   )
 }
 
+test "a plan's boards of pairs are saved as its boards" {
+  boards_of_pairs = [BoardOfPairs { branch: 494, pairing: :door_and_tree }]
+  expect json.encode(Plan { seed: 1, lanes: [(547, 494)], boards_of_pairs })
+    == `{"seed":1,"lanes":[[547,494]],"boards":[{"branch":494,"pairing":"door_and_tree"}],"notices":[]}`
+}
+
 test "a village is resumed with its paint dry" {
   resumed = saved_and_resumed(World(1))
   laid_at = grid.all_spots().filter_map(spot => resumed.lane_since(spot))
@@ -94,13 +100,13 @@ test "a save with more boards and notices than it has earned keeps the boards fi
   branch = world.post.lanes.onward[office][0]
   plan = Plan {
     ..world.plan(),
-    boards: Pairing.all.map(pairing => BoardOfPairs { branch, pairing }),
+    boards_of_pairs: Pairing.all.map(pairing => BoardOfPairs { branch, pairing }),
     notices: pictures.all_addresses().map(address => Notice { branch, address }),
   }
 
   resumed = World.resume(Save { ..world.to_save(false), plan })
   expect resumed.post.lanes.boards == plan.all_boards()[..world.post.spare_boards()]
-  expect resumed.plan().boards == plan.boards
+  expect resumed.plan().boards_of_pairs == plan.boards_of_pairs
 }
 
 test "a saved best wins a tie with the plan that's on the map" {

@@ -79,7 +79,7 @@ test "a village that was saved before there were stars is judged as it stands" {
   expect tab.texts(css(".next-star")) == ["Next star: every house, at 35 or less."]
   shown = tally(tab)
   expect (shown.houses, shown.delivered, shown.came_back) == ("351 of 351", 5265, 9)
-  expect shown.spare_boards == 7 + 5265 / 25 - save.plan.boards.size
+  expect shown.spare_boards == 7 + 5265 / 25 - save.plan.boards_of_pairs.size
 
   rub_out_street(tab, village)
   expect tab.is_visible("Back to best")
@@ -93,7 +93,9 @@ test "a village from before there were notices opens as it was, and its best pla
   set_time_limit(8m)
   village = planned.village(down_to: 35)
   save = village.to_save(false)
-  boards = save.plan.boards.map(it => "\{\"branch\":{it.branch},\"pairing\":\"{it.pairing.name}\"}")
+  boards = save.plan.boards_of_pairs.map(
+    it => "\{\"branch\":{it.branch},\"pairing\":\"{it.pairing.name}\"}"
+  )
   plan = "\{\"seed\":1,\"lanes\":{json.encode(save.plan.lanes)},\"boards\":[{boards.join(",")}]}"
   tab = open_saved_text("""
     \{"plan":{plan},"received":{json.encode(save.received)},"returned":9,

@@ -33,10 +33,11 @@ pub spec fn sum_of_worst_steps(lanes: Lanes) -> Int {
 
 // ## Searching
 
-// The boards under each branch's sign. A survey reads every sign many times, so it sorts them once.
-type Boards = BySpot<List<Face>>
+// What's on the boards of each branch's sign. A survey reads every sign many times, so it sorts
+// them once.
+type Faces = BySpot<List<Face>>
 
-spec fn has_just(sorted: Boards, boards: [Board]) -> Bool {
+spec fn has_just(sorted: Faces, boards: [Board]) -> Bool {
   every branch: Spot {
     every face: Face {
       sorted[branch].has(face) == boards.has(Board { branch, face })
@@ -44,17 +45,17 @@ spec fn has_just(sorted: Boards, boards: [Board]) -> Bool {
   }
 }
 
-fn by_branch(boards: [Board]) -> Boards {
+fn faces_by_branch(boards: [Board]) -> Faces {
   claim has_just(result, boards)
 
-  var sorted: Boards = List.filled(spot_count, [])
+  var sorted: Faces = List.filled(spot_count, [])
   for board in boards { sorted[board.branch].push(board.face) }
   sorted
 }
 
 // The office, and each spot that the signs let a letter reach without passing its house.
-fn spots_searched(lanes: Lanes, boards: Boards, home: Spot, address: Address) -> List<Spot> {
-  proved require has_just(boards, lanes.boards)
+fn spots_searched(lanes: Lanes, faces: Faces, home: Spot, address: Address) -> List<Spot> {
+  proved require has_just(faces, lanes.boards)
   claim result.all_distinct(spot => spot)
   claim every spot: Spot { result.has(spot) == may_search(lanes, home, address, spot) }
 
@@ -73,7 +74,7 @@ fn spots_searched(lanes: Lanes, boards: Boards, home: Spot, address: Address) ->
     spot = found[done]
     done += 1
     if spot == home { continue }
-    add_ways_on(edit found, lanes, boards, spot, address)
+    add_ways_on(edit found, lanes, faces, spot, address)
   }
 
   prove every spot: Spot {
@@ -85,8 +86,8 @@ fn spots_searched(lanes: Lanes, boards: Boards, home: Spot, address: Address) ->
   found
 }
 
-fn add_ways_on(edit found: List<Spot>, lanes: Lanes, boards: Boards, spot: Spot, address: Address) {
-  proved require has_just(boards, lanes.boards)
+fn add_ways_on(edit found: List<Spot>, lanes: Lanes, faces: Faces, spot: Spot, address: Address) {
+  proved require has_just(faces, lanes.boards)
   claim found == old found + ways_on(lanes, spot, address)
 
   is_fork = lanes.is_fork(spot)
@@ -94,8 +95,8 @@ fn add_ways_on(edit found: List<Spot>, lanes: Lanes, boards: Boards, spot: Spot,
     invariant found
       == old found + lanes.onward[spot][..k].filter(done => lanes.allows(done, address))
 
-    proof if is_fork { reads_alike(lanes, boards, next, address) }
-    if not is_fork or lanes.lets_by(next, address, boards[next]) { found.push(next) }
+    proof if is_fork { reads_alike(lanes, faces, next, address) }
+    if not is_fork or lanes.lets_by(next, address, faces[next]) { found.push(next) }
   }
 }
 
@@ -108,11 +109,11 @@ spec fn ways_on(lanes: Lanes, spot: Spot, address: Address) -> List<Spot> {
   lanes.onward[spot].filter(next => lanes.allows(next, address))
 }
 
-proof fn reads_alike(lanes: Lanes, boards: Boards, branch: Spot, address: Address) {
-  require has_just(boards, lanes.boards), lanes.has_sign(branch)
-  claim lanes.allows(branch, address) == lanes.lets_by(branch, address, boards[branch])
+proof fn reads_alike(lanes: Lanes, faces: Faces, branch: Spot, address: Address) {
+  require has_just(faces, lanes.boards), lanes.has_sign(branch)
+  claim lanes.allows(branch, address) == lanes.lets_by(branch, address, faces[branch])
 
-  prove every face: Face { lanes.faces_at(branch).has(face) == boards[branch].has(face) }
+  prove every face: Face { lanes.faces_at(branch).has(face) == faces[branch].has(face) }
 }
 
 // If the search goes on from every spot that it finds, it finds all that the letter may reach.
@@ -151,7 +152,7 @@ pub data Walk { steps: Int, in_vain: Int }
 pub fn worst_walk(lanes: Lanes, home: Spot) -> Walk? {
   claim is_worst_walk(result, lanes, home)
 
-  walk_to(lanes, by_branch(lanes.boards), home)
+  walk_to(lanes, faces_by_branch(lanes.boards), home)
 }
 
 pub spec fn is_worst_walk(found: Walk?, lanes: Lanes, home: Spot) -> Bool {
@@ -162,14 +163,14 @@ pub spec fn is_worst_walk(found: Walk?, lanes: Lanes, home: Spot) -> Bool {
     }
 }
 
-fn walk_to(lanes: Lanes, boards: Boards, home: Spot) -> Walk? {
-  proved require has_just(boards, lanes.boards)
+fn walk_to(lanes: Lanes, faces: Faces, home: Spot) -> Walk? {
+  proved require has_just(faces, lanes.boards)
   claim is_worst_walk(result, lanes, home)
 
   address = try lanes.houses[home]
   if not lanes.reaches(home) { return none }
   straight = lanes.routes[home].size - 1
-  searched = spots_searched(lanes, boards, home, address)
+  searched = spots_searched(lanes, faces, home, address)
   proof counts_its_spots(searched, spot => may_search(lanes, home, address, spot))
   in_vain = 2 * (searched.size - 1 - straight)
   Walk { steps: straight + in_vain, in_vain }
@@ -191,7 +192,7 @@ pub spec fn is_survey_of(found: Survey, lanes: Lanes) -> Bool {
 pub fn of(lanes: Lanes) -> Survey {
   claim is_survey_of(result, lanes)
 
-  boards = by_branch(lanes.boards)
+  faces = faces_by_branch(lanes.boards)
   var houses = 0, steps = 0, left_out = 0
   for home in 0..spot_count {
     invariant steps == every_spot()[..home].sum(done => worst_steps(lanes, done))
@@ -200,7 +201,7 @@ pub fn of(lanes: Lanes) -> Survey {
     invariant left_out == every_spot()[..home]
       .count(done => lanes.houses[done] is not none and not lanes.reaches(done))
 
-    if walk_to(lanes, boards, home) is some(walk) {
+    if walk_to(lanes, faces, home) is some(walk) {
       houses += 1
       steps += walk.steps
     } else if lanes.houses[home] is not none {
@@ -242,7 +243,7 @@ pub fn fooled_by(lanes: Lanes, branch: Spot) -> List<Detour> {
   }
 
   fork = lanes.before(branch) else return []
-  boards = by_branch(lanes.boards)
+  faces = faces_by_branch(lanes.boards)
   var detours = List<Detour>()
   for home in 0..spot_count {
     address = lanes.houses[home] else continue
@@ -252,7 +253,7 @@ pub fn fooled_by(lanes: Lanes, branch: Spot) -> List<Detour> {
 
     // The house's own branch starts at the fork too, so there's a sign there.
     prove lanes.before(way[lanes.routes[fork].size]) == fork
-    detours.push(Detour { address, steps: steps_lost_in(lanes, boards, branch, home, address) })
+    detours.push(Detour { address, steps: steps_lost_in(lanes, faces, branch, home, address) })
   }
 
   detours
@@ -274,8 +275,8 @@ pub spec fn cost_of(lanes: Lanes, branch: Spot, home: Spot, address: Address) ->
     .count(spot => may_search(lanes, home, address, spot) and lanes.routes[spot].has(branch))
 }
 
-fn steps_lost_in(lanes: Lanes, boards: Boards, branch: Spot, home: Spot, address: Address) -> Int {
-  proved require has_just(boards, lanes.boards)
+fn steps_lost_in(lanes: Lanes, faces: Faces, branch: Spot, home: Spot, address: Address) -> Int {
+  proved require has_just(faces, lanes.boards)
   claim result == cost_of(lanes, branch, home, address)
 
   // A branch is at the same depth in every route that has it, so there's just one place to look.
@@ -284,7 +285,7 @@ fn steps_lost_in(lanes: Lanes, boards: Boards, branch: Spot, home: Spot, address
     (lanes.routes[spot].get(depth) == branch) == lanes.routes[spot].has(branch)
   }
 
-  searched = spots_searched(lanes, boards, home, address)
+  searched = spots_searched(lanes, faces, home, address)
   proof counts_its_spots(
     searched.filter(spot => lanes.routes[spot].get(depth) == branch),
     spot => may_search(lanes, home, address, spot) and lanes.routes[spot].has(branch),
@@ -310,21 +311,21 @@ pub fn worth_of(lanes: Lanes, board: Board) -> Int {
 
   if not lanes.has_sign(board.branch) { return 0 }
   bare = lanes.without(board)
-  boards = by_branch(bare.boards)
+  faces = faces_by_branch(bare.boards)
   var saved = 0
-  for home in 0..spot_count { saved += spared_for(bare, boards, board, home) }
+  for home in 0..spot_count { saved += spared_for(bare, faces, board, home) }
   saved
 }
 
-fn spared_for(bare: Lanes, boards: Boards, board: Board, home: Spot) -> Int {
-  proved require has_just(boards, bare.boards) and bare.has_sign(board.branch)
+fn spared_for(bare: Lanes, faces: Faces, board: Board, home: Spot) -> Int {
+  proved require has_just(faces, bare.boards) and bare.has_sign(board.branch)
   claim result == steps_spared(bare, board, home)
 
   address = bare.houses[home] else return 0
   if not bare.reaches(home) or not bare.is_stopped_by(board, address) { return 0 }
 
   // There's no need to search for the many letters that the sign turns away already.
-  proof reads_alike(bare, boards, board.branch, address)
-  if not bare.lets_by(board.branch, address, boards[board.branch]) { return 0 }
-  steps_lost_in(bare, boards, board.branch, home, address)
+  proof reads_alike(bare, faces, board.branch, address)
+  if not bare.lets_by(board.branch, address, faces[board.branch]) { return 0 }
+  steps_lost_in(bare, faces, board.branch, home, address)
 }

@@ -45,7 +45,7 @@ pub view SignCard(branch: Spot) {
     }
   </p>
   for pairing in Pairing.all {
-    <BoardRow branch={branch} pairing={pairing} worth={@worths[pairing]} has_spare={@has_spare}/>
+    <PairingRow branch={branch} pairing={pairing} worth={@worths[pairing]} has_spare={@has_spare}/>
   }
 
   // These come and go, so they're last, where they can't move the boards' buttons.
@@ -102,7 +102,7 @@ view NoticeRow(branch: Spot, address: Address) {
   </li>
 }
 
-view BoardRow(branch: Spot, pairing: Pairing, worth: Int, has_spare: Bool) {
+view PairingRow(branch: Spot, pairing: Pairing, worth: Int, has_spare: Bool) {
   var is_open = false
   live board = Board { branch, face: :pairs(pairing) }
   live is_up = game.world.post.lanes.boards.has(@board)

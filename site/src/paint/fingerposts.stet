@@ -28,7 +28,7 @@ pub fn Fingerposts.new(lanes: Lanes, arms: [Arm]) -> Fingerposts {
     })),
     marks: gpu.Buffer.of(
       arms.flat_map(
-        arm => pictures_on(arm, lanes) + boards_under(arm, lanes) + notice_over(arm, lanes)
+        arm => pictures_on(arm, lanes) + pairings_under(arm, lanes) + notice_over(arm, lanes)
       )
     ),
   }
@@ -50,7 +50,7 @@ pub fn pictures_on(arm: Arm, lanes: Lanes) -> List<Sprite> {
   })
 }
 
-fn boards_under(arm: Arm, lanes: Lanes) -> List<Sprite> {
+fn pairings_under(arm: Arm, lanes: Lanes) -> List<Sprite> {
   lanes.pairings_at(arm.branch).map(pairing => {
     middle = arm.place(vec2(F32(Int(pairing) - 1) * 9, arm_half_size.y + 4))
     sprites.of(scenery.board_for(pairing), middle + vec2(0, board_size * 0.42), board_size)

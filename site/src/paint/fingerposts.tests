@@ -46,9 +46,9 @@ test "a board hangs under its own sign, and no other" {
   var lanes = hamlet.with_lanes()
   pairing = Pairing.all[each(0..3)]
   expect lanes.nail_up(Board { branch: 2, face: :pairs(pairing) })
-  expect boards_under(signposts.arm_for(lanes, 2), lanes).map(sprite => sprite.tile)
+  expect pairings_under(signposts.arm_for(lanes, 2), lanes).map(sprite => sprite.tile)
     == [atlas.scenery_tile(scenery.board_for(pairing))]
-  expect boards_under(signposts.arm_for(lanes, 4), lanes).is_empty()
+  expect pairings_under(signposts.arm_for(lanes, 4), lanes).is_empty()
 }
 
 test "a sign that has notices has one mark for them, and no other sign does" {
@@ -60,6 +60,6 @@ test "a sign that has notices has one mark for them, and no other sign does" {
       == [atlas.scenery_tile(:notice)]
   }
 
-  expect boards_under(signposts.arm_for(lanes, 2), lanes).is_empty()
+  expect pairings_under(signposts.arm_for(lanes, 2), lanes).is_empty()
   expect notice_over(signposts.arm_for(lanes, 4), lanes).is_empty()
 }

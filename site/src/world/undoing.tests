@@ -5,7 +5,7 @@ import ../running { run_for }
 test "rubbing out a busy branch strands no letter, and can be undone" {
   var world = World(1)
   before = copy world.post.lanes
-  branch = world.ink.worst_sign(before) else panic("some sign has misled")
+  branch = world.ink.inkiest_sign(before) else panic("some sign has misled")
   world.nail_up(Board { branch, face: :pairs(:door_and_tree) })
   expect world.walkers.any(walker => before.routes[walker.leg.spot()].has(branch))
 
