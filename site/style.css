@@ -42,9 +42,22 @@ canvas:focus-visible + .sight { display: block; }
 
 .no-gpu { position: fixed; inset: 45% auto auto 50%; translate: -50%; }
 
+/* The tally and the card keep --edge from the window's edges, and stop short of the toolbar. Its
+   height comes from its buttons and its padding, so if those change, measure it again. */
+main {
+  --edge: 12px;
+  --toolbar-bottom: 12px;
+  --toolbar-height: 46px;
+  --toolbar-top: calc(var(--toolbar-bottom) + var(--toolbar-height));
+
+  /* What's left for the toolbar, with the usual gap above it, and with the least. */
+  --toolbar-room: calc(var(--toolbar-top) + 18px);
+  --least-toolbar-room: calc(var(--toolbar-top) + 10px);
+}
+
 .toolbar {
   position: fixed;
-  inset: auto auto 12px 50%;
+  inset: auto auto var(--toolbar-bottom) 50%;
   translate: -50%;
   display: flex;
   gap: 6px;
@@ -55,16 +68,20 @@ canvas:focus-visible + .sight { display: block; }
 
 .toolbar > [aria-pressed=true] { background: #ffd772; }
 .zoom { position: fixed; inset: auto 4px 4px auto; }
-.toasts { --toasts-inset: auto 12px 76px auto; }
+.toasts { --toasts-inset: auto 12px var(--toolbar-room) auto; }
+
+/* As the window narrows, the toolbar loses its words, and then the zoom buttons beside it go. */
+@media (width <= 860px) { .toolbar span { display: none; } }
+@media (width <= 640px) { .zoom { display: none; } }
 
 /* The card for whatever is chosen. */
 .chosen {
   position: fixed;
-  inset: 12px 12px auto auto;
+  inset: var(--edge) var(--edge) auto auto;
   display: grid;
   gap: 10px;
   width: 272px;
-  max-height: calc(100dvh - 88px);
+  max-height: calc(100dvh - var(--edge) - var(--toolbar-room));
   overflow-y: auto;
 }
 .chosen h2 { font-size: 17px; font-style: italic; }
@@ -119,9 +136,9 @@ canvas:focus-visible + .sight { display: block; }
 /* The title and the figures. */
 .tally {
   position: fixed;
-  inset: 12px auto auto 12px;
+  inset: var(--edge) auto auto var(--edge);
   width: 236px;
-  max-height: calc(100dvh - 80px);
+  max-height: calc(100dvh - var(--edge) - var(--least-toolbar-room));
   overflow-y: auto;
 }
 .tally h1 { margin: 0; font-size: 21px; font-style: italic; line-height: 1.1; color: #27339c; }
@@ -150,12 +167,9 @@ canvas:focus-visible + .sight { display: block; }
 .help ul { margin: 0 0 12px; padding-left: 1.2em; }
 .help dl.shortcuts { columns: 2; display: block; }
 
-@media (max-width: 860px) {
-  .toolbar span { display: none; }
-}
-
-/* On a phone, the cards shrink. */
-@media (max-width: 640px), (max-height: 480px) {
+/* A phone is any window that's narrow or low. Its cards shrink, and it's either sideways or upright. */
+@media (width <= 640px), (height <= 480px) {
+  main { --edge: 8px; --toolbar-height: 42px; }
   .sheet { padding: 8px 10px; }
   .toolbar { gap: 0; padding: 4px; }
   .tally h1 { font-size: 16px; }
@@ -167,68 +181,72 @@ canvas:focus-visible + .sight { display: block; }
   .address .drawn { width: 34px; }
   .envelope { padding: 2px; border-width: 4px; }
 
+  /* The toolbar is 4px shorter here, and a toast stays where it was. */
+  .toasts { --toasts-inset: auto 12px calc(var(--toolbar-room) + 4px) auto; }
+
   /* A sign's card is the tallest, so it's packed tight. */
-  .chosen:has(.board) { gap: 4px; font-size: 12px; }
-  .chosen:has(.board) .pictures { grid-template-columns: repeat(12, 1fr); }
+  .sign-card { gap: 4px; font-size: 12px; }
+  .sign-card .pictures { grid-template-columns: repeat(12, 1fr); }
   .board { grid-template-columns: 26px 1fr auto; }
   .board > div { display: flex; flex-wrap: wrap; gap: 0 6px; align-items: baseline; }
   .notices { gap: 4px; padding-top: 4px; }
-}
 
-@media (max-width: 640px) {
-  .zoom { display: none; }
-}
-
-/* Held sideways, it has one at each side, with at least 136px of the map between them. */
-@media (max-height: 480px) and (orientation: landscape) {
-  main {
-    --room: calc(100vw - 2 * 8px - 136px);
-    --card-width: min(272px, 0.56 * var(--room));
-    --tally-width: min(236px, var(--room) - var(--card-width));
+  /* Only a tall phone has room for the hints. */
+  @media (height <= 740px) {
+    :is(.tally, .chosen) .hint { display: none; }
+    .tally h1 { margin-bottom: 4px; }
   }
-  .tally, .chosen { top: 8px; max-height: calc(100dvh - 72px); }
-  .tally { left: 8px; width: var(--tally-width); }
-  .tally h1 { font-size: min(16px, var(--tally-width) / 15.5); }
-  .chosen { right: 8px; width: var(--card-width); }
-  .chosen:has(.board) :is(button, small) { font-size: 12px; }
-  .notices li { grid-template-columns: 68px 1fr; }
-  .notices li button { grid-area: 1 / 2; justify-self: end; }
-  .notices small { grid-column: 1 / -1; }
 
-  /* A toast goes between them, where it hides no button. */
-  main:has(.chosen) .toasts {
-    --toasts-inset: 8px calc(var(--card-width) + 12px) auto calc(var(--tally-width) + 12px);
-    width: auto;
+  /* Sideways, it has a card at each side, with at least --map-width of the map between them. */
+  @media (height <= 480px) and (orientation: landscape) {
+    main {
+      --map-width: 136px;
+      --both-widths: calc(100vw - 2 * var(--edge) - var(--map-width));
+      --card-width: min(272px, 0.56 * var(--both-widths));
+      --tally-width: min(236px, var(--both-widths) - var(--card-width));
+    }
+    .tally { width: var(--tally-width); }
+    .tally h1 { font-size: min(16px, var(--tally-width) / 15.5); }
+    .chosen { width: var(--card-width); max-height: calc(100dvh - var(--edge) - var(--least-toolbar-room)); }
+    .chosen.sign-card :is(button, small) { font-size: 12px; }
+    .notices li { grid-template-columns: 68px 1fr; }
+    .notices li button { grid-area: 1 / 2; justify-self: end; }
+    .notices small { grid-column: 1 / -1; }
+
+    /* A toast goes between them, where it hides no button. */
+    main:has(.chosen) .toasts {
+      --toasts-inset: var(--edge) calc(var(--card-width) + 12px) auto calc(var(--tally-width) + 12px);
+      width: auto;
+    }
+    main:has(.chosen) .toast { flex-wrap: wrap; gap: 2px 8px; padding: 4px 8px; font-size: 12px; }
+    main:has(.chosen) .toast > :not(button) { flex-basis: 100px; }
   }
-  main:has(.chosen) .toast { flex-wrap: wrap; gap: 2px 8px; padding: 4px 8px; font-size: 12px; }
-  main:has(.chosen) .toast > :not(button) { flex-basis: 100px; }
-}
 
-/* Held upright, it has strips along the top and the bottom, which scroll before they'd meet. */
-@media (max-width: 640px) and (min-height: 481px), (max-width: 640px) and (orientation: portrait) {
-  .tally { inset: 8px 8px auto; width: auto; max-height: calc(58dvh - 88px); }
-  .tally dl { display: grid; grid-template-columns: 1fr 1fr; gap: 0 14px; }
-  .chosen { inset: auto 8px 72px; width: auto; max-height: 42dvh; }
-  .pictures, .pairs { width: 272px; justify-self: center; }
+  /* Upright, it has strips along the top and the bottom, which scroll before they'd meet. */
+  @media (height > 480px), (orientation: portrait) {
+    main { --card-height: 42dvh; }
+    .tally {
+      right: var(--edge);
+      width: auto;
+      max-height: calc(100dvh - var(--card-height) - 2 * var(--edge) - var(--toolbar-room));
+    }
+    .tally dl { display: grid; grid-template-columns: 1fr 1fr; gap: 0 14px; }
+    .chosen { inset: auto var(--edge) var(--toolbar-room); width: auto; max-height: var(--card-height); }
+    .pictures, .pairs { width: 272px; justify-self: center; }
 
-  .standing { display: flex; flex-wrap: wrap; gap: 0 14px; align-items: center; justify-content: space-between; }
-  .standing > div { flex: auto; }
-  .standing button { width: auto; }
+    .standing { display: flex; flex-wrap: wrap; gap: 0 14px; align-items: center; justify-content: space-between; }
+    .standing > div { flex: auto; }
+    .standing button { width: auto; }
 
-  /* Beside a sign's card, the tally keeps just the survey and the boards. */
-  main:has(.board) .tally :is(h1, p, .switch, dl div:nth-child(-n + 4)) { display: none; }
-  .chosen:has(.notices, .also-stops) { max-height: min(42dvh, 304px); }
+    /* Beside a sign's card, the tally keeps just the survey and the boards. */
+    main:has(.sign-card) .gives-way { display: none; }
+    .sign-card:has(.notices, .also-stops) { max-height: min(var(--card-height), 304px); }
 
-  /* The card grows upward, so a button on the right would put Take down under the finger that pinned. */
-  .costliest { grid-template-columns: auto 1fr; gap: 2px 8px; font-size: 12px; }
-  .costliest button { grid-area: 2 / 1; }
-  .costliest .envelope { padding: 2px; }
-  .costliest figure { display: flex; gap: 2px; align-items: center; justify-content: center; }
-  .costliest .drawn { flex: none; width: 24px; margin: 0; }
-}
-
-/* A small phone has no room for the hints. */
-@media (max-width: 640px) and (max-height: 740px), (max-height: 480px) {
-  .tally p, .costliest .hint { display: none; }
-  .tally h1 { margin-bottom: 4px; }
+    /* The card grows upward, so a button on the right would put Take down under the finger that pinned. */
+    .costliest { grid-template-columns: auto 1fr; gap: 2px 8px; font-size: 12px; }
+    .costliest button { grid-area: 2 / 1; }
+    .costliest .envelope { padding: 2px; }
+    .costliest figure { display: flex; gap: 2px; align-items: center; justify-content: center; }
+    .costliest .drawn { flex: none; width: 24px; margin: 0; }
+  }
 }

@@ -127,6 +127,8 @@ test "on an upright phone, the fullest tally and a sign's card leave room to pla
     }
 
     expect tab.count(css(".costliest")) == 1
+    expect tab.texts(css(".tally dt")) == ["Spare boards", "Next board in"]
+    expect tab.texts(css(".tally :is(h1, p, .switch)")).is_empty()
   }
 
   tab.click("How to play")

@@ -9,7 +9,7 @@ import ./writing_card { WritingCard }
 pub view Card() {
   chosen = game.chosen else return
 
-  <aside class="chosen sheet" aria-label="Chosen">
+  <aside class="chosen sheet" class.sign-card={chosen is :sign(_)} aria-label="Chosen">
     <button class="close ghost icon small" aria-label="Close" on.click={game.choose(none)}>
       <Icon name={icons.x}/>
     </button>

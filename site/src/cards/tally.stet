@@ -13,21 +13,24 @@ pub view Tally() {
   live spare = game.world.post.spare_boards()
   live to_next_board = game.world.post.deliveries_to_next_board()
 
+  // What gives way is hidden while a sign's card needs the room, on an upright phone.
   <header class="tally sheet">
-    <h1>"Addressed With Little Drawings"</h1>
-    <p>"Drag from a lane to reach the houses in pencil. Click an inky sign to sharpen it."</p>
+    <h1 class="gives-way">"Addressed With Little Drawings"</h1>
+    <p class="hint gives-way">
+      "Drag from a lane to reach the houses in pencil. Click an inky sign to sharpen it."
+    </p>
     <Standing/>
     <dl>
-      <div><dt>"Houses on lanes"</dt><dd>"{@reached} of {@houses}"</dd></div>
-      <div><dt>"Delivered"</dt><dd>{@delivered.with_commas()}</dd></div>
-      <div><dt>"Came back"</dt><dd>{@returned.with_commas()}</dd></div>
-      <div><dt>"Steps in vain"</dt><dd>{@in_vain}</dd></div>
+      <div class="gives-way"><dt>"Houses on lanes"</dt><dd>"{@reached} of {@houses}"</dd></div>
+      <div class="gives-way"><dt>"Delivered"</dt><dd>{@delivered.with_commas()}</dd></div>
+      <div class="gives-way"><dt>"Came back"</dt><dd>{@returned.with_commas()}</dd></div>
+      <div class="gives-way"><dt>"Steps in vain"</dt><dd>{@in_vain}</dd></div>
       <div><dt>"Spare boards"</dt><dd>{@spare}</dd></div>
       <div>
         <dt>"Next board in"</dt><dd>{@to_next_board.with_noun("delivery", "deliveries")}</dd>
       </div>
     </dl>
-    <label class="switch">
+    <label class="switch gives-way">
       <input
         type="checkbox"
         role="switch"
