@@ -213,6 +213,18 @@ GPU.
   fade in a minute. A new board clears the blame for the letters that it would have stopped, and a
   new lane for those whose house it joins to the branch.
 
+## Known limits
+
+- Close up, a click on a sign's point, board or notice misses the sign.
+- A drag onto a few of the houses can stop short.
+- Undo can put a notice on another fork's sign, and says nothing if boards are too few.
+- Rubbing out a branch can strip the sign across the fork.
+- A save that can't be read opens as the first village. Its text is set aside under `village.unread`
+  at the next save.
+- "Start a new village" doesn't warn that the stars and the best plan go.
+- A tab loses its ink, its open card and its Undo whenever another tab changes the plan, even by the
+  apprentice's hand.
+
 ## The code
 
 It's all in site/src.
