@@ -4,10 +4,10 @@ import test_tabs { BrowserTab, css, wait }
 import ./curves
 import ./lanes { Board, office }
 import ./looking
-import ./opening { open_paused, open_saved_text, open_village, opening_world }
+import ./opening { open_paused, open_saved_text, open_untouched, open_village, opening_world }
 import ./pictures
 import ./planned
-import ./reading { heading, news, tally }
+import ./reading { average, heading, news, tally }
 import ./saves
 import ./survey
 
@@ -110,6 +110,19 @@ test "a button finds the sign that has wasted the most steps" {
   tab.click("Inkiest sign")
   most = world.ink.blame().values().map(blame => blame.steps).max() else 0
   expect news(tab).ends_with("wasted {most} steps.")
+}
+
+test "README.md's example goes as it says, however late the pause comes" {
+  set_time_limit(8m)
+  tab = open_untouched()
+  wait(each(0s, 2s, 4s, 6750ms))
+  tab.click("Pause")
+  expect tally(tab).houses == "50 of 351" and average(tab) == "20.6"
+  expect tally(tab).spare_boards == 8
+  tab.click("Inkiest sign")
+  expect tab.texts(css(".fools")) == ["It fools 22 houses, for 272 steps."]
+  tab.click("Turn it away")
+  expect average(tab) == "20.1" and tally(tab).spare_boards == 7
 }
 
 test "after a reload no sign has any blame, so the button says so and leaves the card open" {
