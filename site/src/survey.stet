@@ -45,7 +45,7 @@ spec fn has_just(sorted: Faces, boards: [Board]) -> Bool {
   }
 }
 
-fn faces_by_branch(boards: [Board]) -> Faces {
+fn by_branch(boards: [Board]) -> Faces {
   claim has_just(result, boards)
 
   var sorted: Faces = List.filled(spot_count, [])
@@ -152,7 +152,7 @@ pub data Walk { steps: Int, in_vain: Int }
 pub fn worst_walk(lanes: Lanes, home: Spot) -> Walk? {
   claim is_worst_walk(result, lanes, home)
 
-  walk_to(lanes, faces_by_branch(lanes.boards), home)
+  walk_to(lanes, by_branch(lanes.boards), home)
 }
 
 pub spec fn is_worst_walk(found: Walk?, lanes: Lanes, home: Spot) -> Bool {
@@ -192,7 +192,7 @@ pub spec fn is_survey_of(found: Survey, lanes: Lanes) -> Bool {
 pub fn of(lanes: Lanes) -> Survey {
   claim is_survey_of(result, lanes)
 
-  faces = faces_by_branch(lanes.boards)
+  faces = by_branch(lanes.boards)
   var houses = 0, steps = 0, left_out = 0
   for home in 0..spot_count {
     invariant steps == every_spot()[..home].sum(done => worst_steps(lanes, done))
@@ -243,7 +243,7 @@ pub fn fooled_by(lanes: Lanes, branch: Spot) -> List<Detour> {
   }
 
   fork = lanes.before(branch) else return []
-  faces = faces_by_branch(lanes.boards)
+  faces = by_branch(lanes.boards)
   var detours = List<Detour>()
   for home in 0..spot_count {
     address = lanes.houses[home] else continue
@@ -311,7 +311,7 @@ pub fn worth_of(lanes: Lanes, board: Board) -> Int {
 
   if not lanes.has_sign(board.branch) { return 0 }
   bare = lanes.without(board)
-  faces = faces_by_branch(bare.boards)
+  faces = by_branch(bare.boards)
   var saved = 0
   for home in 0..spot_count { saved += spared_for(bare, faces, board, home) }
   saved
